@@ -1,0 +1,3 @@
+# weave
+
+A library for C++ that finds the repeat of a woven sample, and the faults that break it.

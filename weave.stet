@@ -1,0 +1,1 @@
+// Finds the smallest repeating unit of a woven sample, and the places that break the pattern.
