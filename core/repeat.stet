@@ -1,0 +1,74 @@
+// How a rectangular unit tiles a sample.
+
+import ./sample { Crossing, Sample, ThreadCount, ThreadIndex }
+
+// A unit of `width` by `height` cells. The copy below it is moved `step_x` ends to the right, as in
+// a twill or a brick wall, or else the copy on its right is moved `step_y` picks down, as in a half
+// drop. A straight repeat has neither step.
+pub data Repeat {
+  width: ThreadCount,
+  height: ThreadCount,
+  step_x: ThreadIndex = 0,
+  step_y: ThreadIndex = 0,
+} where step_x < width and step_y < height and (step_x == 0 or step_y == 0)
+
+pub fn Repeat.cell_count(self) -> Size { @width * @height }
+
+pub fn Repeat.fits_twice_in(self, sample: Sample) -> Bool {
+  2 * @width <= sample.width and 2 * @height <= sample.height
+}
+
+// Returns the cell that a crossing maps to. Cells are numbered from 0, row by row.
+export fn Repeat.cell_of(self, at: Crossing) -> Size {
+  claim never panics
+  claim result < @width * @height
+
+  column = (at.x - at.y / @height * @step_x).floor_mod(@width)
+  row = (at.y - at.x / @width * @step_y).floor_mod(@height)
+  row * @width + column
+}
+
+// Lists the crossings of the sample that map to a cell.
+pub fn Repeat.crossings_of(self, cell: Size, sample: Sample) -> List<Crossing> {
+  var crossings = List<Crossing>()
+  for down in 0..sample.height.ceil_div(@height) {
+    for across in 0..sample.width.ceil_div(@width) {
+      if @crossing_in_block(cell, across, down, sample) is some(at) { crossings.push(at) }
+    }
+  }
+
+  crossings
+}
+
+// If the sample is cut straight into blocks of the unit's size, each has every cell once, wherever
+// the step has carried it. Returns none if the sample's edge cuts that place off.
+pub fn Repeat.crossing_in_block(
+  self,
+  cell: Size,
+  across: Size,
+  down: Size,
+  sample: Sample,
+) -> Crossing? {
+  x = across * @width + (cell % @width + down * @step_x) % @width
+  y = down * @height + (cell / @width + across * @step_y) % @height
+  sample.crossing(x, y)
+}
+
+// The copy of the unit at the sample's corner has each cell once, in order.
+pub proof fn first_copy_is_the_unit(repeat: Repeat, at: Crossing) {
+  require at.x < repeat.width and at.y < repeat.height
+
+  claim repeat.cell_of(at) == at.y * repeat.width + at.x
+}
+
+pub proof fn copy_on_the_right_has_the_same_cells(repeat: Repeat, from: Crossing, to: Crossing) {
+  require to.x == from.x + repeat.width and to.y == from.y + repeat.step_y
+
+  claim repeat.cell_of(to) == repeat.cell_of(from)
+}
+
+pub proof fn copy_below_has_the_same_cells(repeat: Repeat, from: Crossing, to: Crossing) {
+  require to.x == from.x + repeat.step_x and to.y == from.y + repeat.height
+
+  claim repeat.cell_of(to) == repeat.cell_of(from)
+}

@@ -1,0 +1,45 @@
+fn cell_rows(repeat: Repeat, width: ThreadCount, height: ThreadCount) -> List<Text> {
+  List.filled_by(height, y => {
+    List.filled_by(width, x => "{repeat.cell_of(Crossing { x, y })}").join("")
+  })
+}
+
+test "a straight repeat tiles in rows and columns" {
+  expect cell_rows(Repeat { width: 3, height: 2 }, 7, 3) == ["0120120", "3453453", "0120120"]
+}
+
+test "a twill steps to the right on each pick" {
+  expect cell_rows(Repeat { width: 4, height: 1, step_x: 1 }, 6, 3)
+    == ["012301", "301230", "230123"]
+}
+
+test "a drop repeat steps down in each column of units" {
+  expect cell_rows(Repeat { width: 2, height: 3, step_y: 1 }, 6, 3)
+    == ["014523", "230145", "452301"]
+}
+
+test "each crossing is listed once, under the cell that it maps to" {
+  sample = Sample { width: 11, height: 9 }
+  (width, height) = (each(1..5), each(1..5))
+  repeat = if each(true, false) {
+    Repeat { width, height, step_x: each(0..width) }
+  } else {
+    Repeat { width, height, step_y: each(0..height) }
+  }
+
+  var listed = List<Crossing>()
+  for cell in 0..repeat.cell_count() {
+    crossings = repeat.crossings_of(cell, sample)
+    expect crossings.all(at => repeat.cell_of(at) == cell and at.x < 11 and at.y < 9)
+    listed.extend(crossings)
+  }
+
+  expect listed.size == 99 and Set.of(listed).size == 99
+}
+
+test "a unit has to fit twice in both directions" {
+  repeat = Repeat { width: 4, height: 3 }
+  expect repeat.fits_twice_in(Sample { width: 8, height: 6 })
+  expect not repeat.fits_twice_in(Sample { width: 7, height: 6 })
+  expect not repeat.fits_twice_in(Sample { width: 8, height: 5 })
+}

@@ -1,0 +1,18 @@
+// A woven sample, which the library knows only by its size and by what the scanner says about it.
+
+// With this many threads each way, the number of crossings is the largest size of a list.
+const max_threads = 1 << 28
+
+pub type ThreadCount = Int where 1 <= it <= max_threads
+pub type ThreadIndex = Int where 0 <= it < max_threads
+
+// The place where warp end `x` meets weft pick `y`. Both count from 0.
+pub data Crossing { x: ThreadIndex, y: ThreadIndex }
+
+// A sample that's `width` warp ends across, and `height` weft picks down.
+pub data Sample { width: ThreadCount, height: ThreadCount }
+
+// Returns none for a place that's outside the sample.
+pub fn Sample.crossing(self, x: Int, y: Int) -> Crossing? {
+  if 0 <= x < @width and 0 <= y < @height { Crossing { x, y } } else { none }
+}
