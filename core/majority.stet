@@ -1,0 +1,77 @@
+// Finds the look that most of one cell's crossings share.
+
+import ./sample { Crossing }
+import ./scanner { Compare, Likeness, judge }
+
+// How a crossing compares with its cell of the unit.
+pub type Mark =
+  // It looks like the majority.
+  | matches
+  // It looks different from the majority, so it's a fault.
+  | departs
+  // The scanner couldn't tell. This is neither a fault nor agreement.
+  | unclear
+  // It's clear, but its cell has no majority, so there's no telling which side is at fault.
+  | disputed
+
+// `witnesses` are a few crossings that have the majority's look, or none if there's no majority.
+// There's a mark for each crossing that voted.
+pub data Vote { witnesses: List<Crossing>, marks: List<Mark> }
+
+pub fn vote(crossings: [Crossing], compare: Compare) -> Vote {
+  claim if succeeds { result.marks.size == crossings.size }
+
+  // A majority has to be of all that any nominee could judge, or a blurred one that only a few
+  // crossings can be compared with might win.
+  var is_clear = List.filled(crossings.size, false)
+  for nominee in nominate(crossings, compare) {
+    verdicts = crossings.map(at => judge(at, nominee.witnesses, compare))
+    for index, verdict in verdicts {
+      if verdict is not :unclear { is_clear[index] = true }
+    }
+
+    if 2 * verdicts.count(verdict => verdict is :alike) > is_clear.count(clear => clear) {
+      return Vote { witnesses: nominee.witnesses, marks: verdicts.map(mark_for) }
+    }
+  }
+
+  Vote { witnesses: [], marks: is_clear.map(clear => if clear { Mark.disputed } else { :unclear }) }
+}
+
+table mark_for(verdict: Likeness) -> Mark {
+  :alike     => :matches
+  :different => :departs
+  :unclear   => :unclear
+}
+
+type Nominee { witnesses: List<Crossing>, support: Int }
+
+const max_witnesses = 3
+
+// Each smudge matches nothing, and so is a look of its own. To keep them all would take a number of
+// comparisons that grows as the square of the cell's size.
+const max_nominees = 16
+
+// Returns the looks that might be the majority's, likeliest first. This is the Misra-Gries summary,
+// which keeps any look that more than one in `max_nominees` of the crossings have.
+fn nominate(crossings: [Crossing], compare: Compare) -> List<Nominee> {
+  var nominees = List<Nominee>()
+  for at in crossings {
+    found = nominees.find_where(nominee => judge(at, nominee.witnesses, compare) is :alike)
+    if found is some(index) {
+      nominees[index].support += 1
+      if nominees[index].witnesses.size < max_witnesses { nominees[index].witnesses.push(at) }
+      if index > 0 { nominees.sort_by(nominee => -nominee.support) }
+      continue
+    }
+
+    if nominees.size == max_nominees {
+      for edit nominee in nominees { nominee.support -= 1 }
+      nominees.retain(nominee => nominee.support > 0)
+    }
+
+    if nominees.size < max_nominees { nominees.push(Nominee { witnesses: [at], support: 1 }) }
+  }
+
+  nominees
+}

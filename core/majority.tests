@@ -1,0 +1,80 @@
+import ./cloth { Cloth }
+
+table letter(mark: Mark) -> Str {
+  :matches  => "."
+  :departs  => "X"
+  :unclear  => "?"
+  :disputed => "!"
+}
+
+fn row_of(size: Size) -> List<Crossing> { List.filled_by(size, x => Crossing { x, y: 0 }) }
+
+fn marks_of(looks: Str) -> Text {
+  cloth = Cloth(looks)
+  vote(row_of(looks.size), (a, b) => cloth.compare(a, b)).marks.map(letter).join("")
+}
+
+test marks_of {
+  "aaaa"    => "...."
+  "baaa"    => "X..."
+  "bbaaa"   => "XX..."
+  "???baa?" => "???X..?"
+  "aabb?"   => "!!!!?"
+  "aabc"    => "!!!!"
+  "a??b"    => "!??!"
+  "?a??"    => "????"
+  "????"    => "????"
+}
+
+type Look = a | b | c | smudge
+
+test "the marks are those of a plain count" (looks: List<Look>) {
+  clear = looks.filter(look => look is not :smudge)
+  winner = clear.first_where(look => 2 * clear.count(other => other == look) > clear.size)
+  expected = looks.map(look => {
+    if look is :smudge or clear.size < 2 { return "?" }
+    best = winner else return "!"
+    if look == best { "." } else { "X" }
+  })
+
+  picture = looks.map(look => if look is :smudge { "?" } else { look.name }).join("")
+  expect marks_of(picture) == expected.join("")
+}
+
+test "a majority is found among many more smudges" {
+  expect marks_of("aaaaaaab" + "?".repeat(92)) == ".......X" + "?".repeat(92)
+}
+
+test "one wrong or unclear answer about a crossing doesn't change its mark" {
+  cloth = Cloth("aaaaaab")
+  (judged, witness, answer) = (each(3..7), each(0..3), each(Likeness.all))
+  outcome = vote(row_of(7), (a, b) => {
+    if a.x == judged and b.x == witness { answer } else { cloth.compare(a, b) }
+  })
+
+  expect outcome.marks.map(letter).join("") == "......X"
+}
+
+test "a crossing that looks like everything doesn't hide a fault" {
+  cloth = Cloth("*baaaab")
+  outcome =
+    vote(row_of(7), (a, b) => if a.x == 0 or b.x == 0 { :alike } else { cloth.compare(a, b) })
+  expect outcome.marks.map(letter).join("") == ".X....X"
+}
+
+test "two blurred crossings that only match each other don't settle a tie" {
+  cloth = Cloth("aaabbb??")
+  outcome =
+    vote(row_of(8), (a, b) => if a.x > 5 and b.x > 5 { :alike } else { cloth.compare(a, b) })
+  expect outcome.witnesses.is_empty()
+}
+
+test "the comparisons for an unclear cell grow only in line with its size" {
+  var asked = 0
+  _ = vote(row_of(1000), (_, _) => {
+    asked += 1
+    :unclear
+  })
+
+  expect asked <= 32_000
+}
