@@ -16,3 +16,8 @@ pub data Sample { width: ThreadCount, height: ThreadCount }
 pub fn Sample.crossing(self, x: Int, y: Int) -> Crossing? {
   if 0 <= x < @width and 0 <= y < @height { Crossing { x, y } } else { none }
 }
+
+pub fn Sample.crossing_count(self) -> Size { @width * @height }
+
+// Returns a crossing's position in a list that goes row by row.
+pub fn Sample.index_of(self, at: Crossing) -> Size { at.y * @width + at.x }

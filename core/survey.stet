@@ -1,0 +1,72 @@
+// Verifies a repeat against every crossing of the sample, and decides whether to accept it.
+
+import ./majority { Mark, vote }
+import ./repeat { Repeat }
+import ./sample { Crossing, Sample }
+import ./scanner { Compare }
+
+// A share of the clear crossings, in thousandths. A unit that's built by majority needs over half.
+pub type Threshold = Int where 500 < it <= 1000
+
+// How many crossings have each mark.
+pub data Tally { matches: Size, departs: Size, unclear: Size, disputed: Size }
+
+// `witnesses` has those of each cell's majority, and `marks` has each crossing's, row by row.
+pub data Survey {
+  sample: Sample,
+  repeat: Repeat,
+  witnesses: List<List<Crossing>>,
+  marks: List<Mark>,
+}
+
+pub fn Survey.new(sample: Sample, repeat: Repeat, compare: Compare) -> Survey {
+  var witnesses = List<List<Crossing>>()
+  var marks = List.filled(sample.crossing_count(), Mark.unclear)
+  for cell in 0..repeat.cell_count() {
+    crossings = repeat.crossings_of(cell, sample)
+    outcome = vote(crossings, compare)
+    for index, at in crossings { marks[sample.index_of(at)] = outcome.marks[index] }
+    witnesses.push(outcome.witnesses)
+  }
+
+  Survey { sample, repeat, witnesses, marks }
+}
+
+pub fn Survey.tally(self) -> Tally {
+  Tally {
+    matches: @marks.count(mark => mark is :matches),
+    departs: @marks.count(mark => mark is :departs),
+    unclear: @marks.count(mark => mark is :unclear),
+    disputed: @marks.count(mark => mark is :disputed),
+  }
+}
+
+// Some crossings match, and they're at least the threshold's share of all that aren't unclear.
+pub spec fn meets_threshold(marks: [Mark], threshold: Int) -> Bool {
+  matches = marks.count(mark => mark is :matches)
+  matches > 0 and 1000 * matches >= threshold * marks.count(mark => mark is not :unclear)
+}
+
+// Returns the thousandths of the clear crossings that match, rounded down, or none if none is
+// clear.
+pub fn Survey.agreement(self) -> Int? {
+  clear = @marks.count(mark => mark is not :unclear)
+  if clear == 0 { return none }
+  Int(1000 * i128(@marks.count(mark => mark is :matches)) / clear)
+}
+
+// A unit that's mostly unknown can agree with a few clear crossings by chance.
+pub fn Survey.is_mostly_known(self) -> Bool {
+  2 * @witnesses.count(majority => not majority.is_empty()) > @witnesses.size
+}
+
+pub fn Survey.is_acceptable(self, threshold: Threshold) -> Bool {
+  claim result
+    == (2 * @repeat.width <= @sample.width
+      and 2 * @repeat.height <= @sample.height
+      and meets_threshold(@marks, threshold)
+      and @is_mostly_known())
+
+  agreement = @agreement() else return false
+  @repeat.fits_twice_in(@sample) and agreement >= threshold and @is_mostly_known()
+}

@@ -1,0 +1,46 @@
+import ./cloth { Cloth }
+
+const plain_weave = Repeat { width: 2, height: 1, step_x: 1 }
+
+fn survey_of(picture: Str, repeat: Repeat = plain_weave) -> Survey {
+  cloth = Cloth(picture)
+  Survey(cloth.sample(), repeat, (a, b) => cloth.compare(a, b))
+}
+
+test "a fault in the first copy of the unit is outvoted" {
+  survey = survey_of("..#.#\n.#.#.")
+  expect survey.marks[0] == :departs
+  expect survey.tally() == Tally { matches: 9, departs: 1, unclear: 0, disputed: 0 }
+}
+
+test "agreement that's exactly at the threshold is enough" {
+  survey = survey_of("..#.#\n.#.#.")
+  expect survey.is_acceptable(900) and not survey.is_acceptable(901)
+}
+
+test "smudges neither raise nor lower the agreement" {
+  survey = survey_of("..#.#\n.#.#.\n?????\n?????")
+  expect survey.agreement() == 900
+  expect survey.tally() == Tally { matches: 9, departs: 1, unclear: 10, disputed: 0 }
+}
+
+test "a sample that's all unclear agrees with nothing" {
+  survey = survey_of("????\n????")
+  expect survey.agreement() is none and not survey.is_acceptable(501)
+}
+
+test "a tied cell has no faults, but all of it counts against the agreement" {
+  survey = survey_of("abcdabcx\nabcdabcx", Repeat { width: 4, height: 1 })
+  expect survey.tally() == Tally { matches: 12, departs: 0, unclear: 0, disputed: 4 }
+  expect survey.agreement() == 750 and survey.witnesses[3].is_empty()
+}
+
+test "a repeat that agrees perfectly still has to fit twice" {
+  expect not survey_of(each("#.#\n.#.", "#.#.#.")).is_acceptable(501)
+}
+
+test "most of the unit's cells have to be known" {
+  repeat = Repeat { width: 4, height: 1 }
+  expect survey_of("abc?abc?\nabc?abc?", repeat).is_acceptable(1000)
+  expect not survey_of("ab??ab??\nab??ab??", repeat).is_acceptable(501)
+}
