@@ -21,3 +21,7 @@ pub fn Sample.crossing_count(self) -> Size { @width * @height }
 
 // Returns a crossing's position in a list that goes row by row.
 pub fn Sample.index_of(self, at: Crossing) -> Size { at.y * @width + at.x }
+
+pub fn Sample.crossing_at(self, index: Size) -> Crossing {
+  Crossing { x: index % @width, y: index / @width }
+}
