@@ -15,3 +15,18 @@ pub fn Cloth.compare(self, first: Crossing, second: Crossing) -> Likeness {
   (a, b) = (@rows[first.y][first.x], @rows[second.y][second.x])
   if a == '?' or b == '?' { :unclear } else if a == b { :alike } else { :different }
 }
+
+// Weaves a cloth in which `is_raised` says where the warp is on top.
+pub fn woven(width: Size, height: Size, is_raised: fn(Int, Int) -> Bool) -> Cloth {
+  rows = List.filled_by(height, y => {
+    List.filled_by(width, x => if is_raised(x, y) { raised } else { sunk })
+  })
+
+  Cloth { rows }
+}
+
+const raised: u8 = '#'
+const sunk: u8 = '.'
+
+pub fn plain(x: Int, y: Int) -> Bool { (x + y) % 2 == 0 }
+pub fn twill(x: Int, y: Int) -> Bool { (x - y).floor_mod(4) < 2 }

@@ -1,44 +1,59 @@
 // Tells from a few comparisons whether some crossings look like those that they're paired with.
+//
+// Each trial compares one probe with a few of its partners, and succeeds if they're all alike. A
+// score goes up with each success and down with each failure, until it's plain which way it's
+// going.
 
 import random { Rng }
 import ./sample { Crossing }
-import ./scanner { Compare, Likeness, ask }
+import ./scanner { Compare, ask }
 
 pub type Evidence = supported | refuted | unseen
 
-// A trial compares one probe with this many partners, and succeeds if they're all alike. So a probe
-// that's like no more than half of its partners, as by chance, succeeds at most one time in 8.
+// By chance, a typical crossing may be like half of the others. A departure is like far fewer.
+pub type ProbeKind = typical | departures
+pub data Probes { kind: ProbeKind, crossings: List<Crossing> }
+
 const partners_per_trial = 3
+const failure_cost = 5
+
+// What a success scores, by how many clear partners it had. With three, chance succeeds at most one
+// time in 8, and the score rises only above twice that rate. A long shift leaves a probe fewer
+// partners, so success is easier and is worth less.
+table success_score(kind: ProbeKind, partners: Int) -> Int {
+  :typical    | 1 => 3
+  :typical    | 2 => 7
+  :departures | 1 => 7
+  _           | _ => 15
+}
+
+// With three partners, chance reaches this score about twice in ten million checks.
+const decisive_score = 200
+
+// These limit the work where most answers are unclear. When the draws run out, the score so far
+// decides.
 const max_draws_per_trial = 32
-
-// A success scores this much, and a failure costs 1. The score then rises if over a quarter of the
-// trials succeed, which is twice the rate of chance.
-const success_score = 3
-
-// Chance reaches this score about twice in ten million checks.
-const decisive_score = 40
-
-// When this many partners have been drawn, the score so far decides.
 const max_draws = 1024
 
-// `partner_of` draws one of a probe's partners at random, or returns none if that draw missed.
+// Each probe has `count_of(probe)` places, which `partner_of` takes by number. It returns none for
+// one that's outside the sample, and may return the probe itself, which is skipped.
 pub fn spot_check(
-  probes: [Crossing],
+  probes: Probes,
   edit rng: Rng,
   compare: Compare,
-  partner_of: fn(Crossing, edit Rng) -> Crossing?,
+  count_of: fn(Crossing) -> Int,
+  partner_of: fn(Crossing, Size) -> Crossing?,
 ) -> Evidence {
-  var score = 0, draws = 0, saw_any = false
+  var score = 0, draws = 0, saw_any = false, drawn = List<Int>()
   while score.abs() < decisive_score and draws < max_draws {
-    probe = rng.choice(probes) else break
-    outcome = trial(probe, compare, () => {
-      draws += 1
-      partner_of(probe, edit rng)
-    })
+    probe = rng.choice(probes.crossings) else break
+    drawn.clear()
+    outcome = trial(probe, count_of(probe), edit drawn, edit rng, compare, partner_of)
+    draws += drawn.size
 
     match outcome {
-      :alike => score += success_score
-      :different => score -= 1
+      :all_alike(partners) => score += success_score(probes.kind, partners)
+      :mismatch => score -= failure_cost
       :unclear => continue
     }
 
@@ -48,18 +63,33 @@ pub fn spot_check(
   if not saw_any { :unseen } else if score > 0 { :supported } else { :refuted }
 }
 
-fn trial(probe: Crossing, compare: Compare, next_partner: fn() -> Crossing?) -> Likeness {
+type Trial = all_alike(Int) | mismatch | unclear
+
+// No place is drawn twice, since a second answer about the same pair isn't more evidence.
+fn trial(
+  probe: Crossing,
+  places: Int,
+  edit drawn: List<Int>,
+  edit rng: Rng,
+  compare: Compare,
+  partner_of: fn(Crossing, Size) -> Crossing?,
+) -> Trial {
+  require places > 0
+
   var alike = 0
-  for _ in 0..max_draws_per_trial {
-    partner = next_partner() else continue
+  while alike < partners_per_trial and drawn.size < min(places, max_draws_per_trial) {
+    place = rng.below(places)
+    if drawn.has(place) { continue }
+    drawn.push(place)
+
+    partner = partner_of(probe, place) else continue
+    if partner == probe { continue }
     match ask(probe, partner, compare) {
       :alike => alike += 1
-      :different => return :different
+      :different => return :mismatch
       :unclear => {}
     }
-
-    if alike == partners_per_trial { return :alike }
   }
 
-  :unclear
+  if alike > 0 { :all_alike(alike) } else { :unclear }
 }

@@ -1,0 +1,123 @@
+// Rules out shifts and repeats cheaply, so that few have to be verified on the whole sample. It
+// only proposes, so a mistake here can cost time or miss a repeat, but can't get a bad one
+// accepted.
+
+import random { Rng }
+import ./repeat { Repeat }
+import ./sample { Crossing, Sample, ThreadIndex }
+import ./scanner { Compare, ask }
+import ./spot_check { Evidence, Probes, spot_check }
+
+pub data Shift { x: ThreadIndex, y: ThreadIndex } where x > 0 or y > 0
+
+pub type Screen {
+  sample: Sample,
+  rng: Rng,
+  // A spot check starts from each set in turn. The first is spread over the sample, and each of the
+  // others has the crossings that some repeat failed to explain.
+  probe_sets: List<Probes>,
+  // What's known of each shift of up to half the sample, by its y and then its x.
+  shifts: List<List<Findings>>,
+}
+
+type Findings { evidence: Evidence = :unseen, sets_checked: u32 = 0 }
+
+// The seed is fixed, so that the same answers always lead to the same questions and the same
+// report.
+const seed = 1
+
+// A first probe is kept only if it gave a clear answer. There are enough draws to fill the set even
+// if only one answer in 64 is clear.
+const first_probes = 256
+const max_probe_draws = 64 * first_probes
+
+pub fn Screen.new(sample: Sample, compare: Compare) -> Screen {
+  var rng = random.new(seed), probes = List<Crossing>()
+  for _ in 0..max_probe_draws {
+    probe = sample.crossing_at(rng.below(sample.crossing_count()))
+    other = sample.crossing_at(rng.below(sample.crossing_count()))
+    if probe != other and ask(probe, other, compare) is not :unclear { probes.push(probe) }
+    if probes.size == first_probes { break }
+  }
+
+  shifts = List.filled(sample.height / 2 + 1, List.filled(sample.width / 2 + 1, Findings {}))
+  Screen { sample, rng, probe_sets: [Probes { kind: :typical, crossings: probes }], shifts }
+}
+
+pub fn Screen.sees_nothing(self) -> Bool { @probe_sets[0].crossings.is_empty() }
+
+// From now on, passes only the shifts and repeats under which these crossings recur.
+pub fn Screen.require_explaining(edit self, take crossings: List<Crossing>) {
+  @probe_sets.push(Probes { kind: :departures, crossings })
+}
+
+// Says whether crossings look like those that are a whole number of such shifts away.
+pub fn Screen.evidence_for(edit self, shift: Shift, compare: Compare) -> Evidence {
+  edit findings = @shifts[shift.y][shift.x]
+  while findings.evidence is not :refuted and findings.sets_checked < @probe_sets.size {
+    evidence = check_shift(shift, @sample, @probe_sets[findings.sets_checked], edit @rng, compare)
+    if evidence is not :unseen { findings.evidence = evidence }
+    findings.sets_checked += 1
+  }
+
+  findings.evidence
+}
+
+// Says whether crossings look like the others of their cells, anywhere in the sample.
+pub fn Screen.passes(edit self, repeat: Repeat, compare: Compare) -> Bool {
+  for probes in reverse @probe_sets {
+    if check_repeat(repeat, @sample, probes, edit @rng, compare) is not :supported { return false }
+  }
+
+  true
+}
+
+// A probe's partners are on the line that the shift draws through it.
+fn check_shift(
+  shift: Shift,
+  sample: Sample,
+  probes: Probes,
+  edit rng: Rng,
+  compare: Compare,
+) -> Evidence {
+  spot_check(
+    probes,
+    edit rng,
+    compare,
+    at => {
+      ahead = shift.times_within(sample.width - 1 - at.x, sample.height - 1 - at.y)
+      shift.times_within(at.x, at.y) + 1 + ahead
+    },
+    (at, place) => {
+      times = place - shift.times_within(at.x, at.y)
+      sample.crossing(at.x + times * shift.x, at.y + times * shift.y)
+    },
+  )
+}
+
+fn Shift.times_within(self, room_x: Int, room_y: Int) -> Int {
+  if @x == 0 { return room_y / @y }
+  if @y == 0 { return room_x / @x }
+  min(room_x / @x, room_y / @y)
+}
+
+// A probe's partners are the crossings of its cell, one in each block.
+fn check_repeat(
+  repeat: Repeat,
+  sample: Sample,
+  probes: Probes,
+  edit rng: Rng,
+  compare: Compare,
+) -> Evidence {
+  across = sample.width.ceil_div(repeat.width)
+  down = sample.height.ceil_div(repeat.height)
+  spot_check(
+    probes,
+    edit rng,
+    compare,
+    _ => across * down,
+    (at, block) => {
+      repeat.crossing_in_block(repeat.cell_of(at), block % across, block / across, sample)
+    },
+  )
+}

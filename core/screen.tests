@@ -1,0 +1,52 @@
+import ./cloth { Cloth, plain, twill, woven }
+
+fn screen_of(cloth: Cloth) -> Screen { Screen(cloth.sample(), (a, b) => cloth.compare(a, b)) }
+
+fn Screen.on_shift(edit self, x: ThreadIndex, y: ThreadIndex, cloth: Cloth) -> Evidence {
+  @evidence_for(Shift { x, y }, (a, b) => cloth.compare(a, b))
+}
+
+test "only the shifts that carry a twill onto itself survive" {
+  cloth = woven(16, 16, twill)
+  var screen = screen_of(cloth)
+  for y in 0..=8 {
+    for x in 1..=8 {
+      expect screen.on_shift(x, y, cloth) == if (x - y) % 4 == 0 { :supported } else { :refuted }
+    }
+  }
+}
+
+test "only the right step survives" {
+  cloth = woven(16, 16, twill)
+  var screen = screen_of(cloth)
+  repeat = Repeat { width: 4, height: 1, step_x: each(0..4) }
+  expect screen.passes(repeat, (a, b) => cloth.compare(a, b)) == (repeat.step_x == 1)
+}
+
+test "a shift isn't screened twice" {
+  cloth = woven(16, 16, twill)
+  var screen = screen_of(cloth)
+  x = each(3, 4)
+  first = screen.on_shift(x, 0, cloth)
+  expect screen.evidence_for(Shift { x, y: 0 }, (_, _) => panic("asked again")) == first
+}
+
+test "a rare stripe counts once it has to be explained" {
+  var cloth = woven(100, 8, plain)
+  for edit row in cloth.rows {
+    for x in 0..100 by 40 { row[x] = 'r' }
+  }
+
+  var screen = screen_of(cloth)
+  expect screen.on_shift(2, 0, cloth) == :supported
+  screen.require_explaining([Crossing { x: 40, y: 3 }])
+  expect screen.on_shift(2, 0, cloth) == :refuted
+  expect screen.on_shift(40, 0, cloth) == :supported
+}
+
+test "a shift that only lands on smudges is neither supported nor refuted" {
+  cloth = Cloth("#.#.\n????")
+  var screen = screen_of(cloth)
+  expect screen.on_shift(1, 1, cloth) == :unseen and not screen.sees_nothing()
+  expect screen_of(Cloth("????\n????")).sees_nothing()
+}
