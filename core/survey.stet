@@ -70,3 +70,13 @@ pub fn Survey.is_acceptable(self, threshold: Threshold) -> Bool {
   agreement = @agreement() else return false
   @repeat.fits_twice_in(@sample) and agreement >= threshold and @is_mostly_known()
 }
+
+// Lists the crossings that count against the agreement.
+pub fn Survey.unexplained(self) -> List<Crossing> {
+  var crossings = List<Crossing>()
+  for index, mark in @marks {
+    if mark is :departs | :disputed { crossings.push(@sample.crossing_at(index)) }
+  }
+
+  crossings
+}

@@ -1,0 +1,82 @@
+import random
+import ./cloth { Cloth, plain, twill, woven }
+
+const plain_weave = Repeat { width: 2, height: 1, step_x: 1 }
+const twill_weave = Repeat { width: 4, height: 1, step_x: 1 }
+
+fn repeat_of(cloth: Cloth, threshold: Threshold = 950) -> Repeat {
+  smallest_repeat(cloth.sample(), threshold, (a, b) => cloth.compare(a, b)).repeat
+}
+
+test "the classic weaves" {
+  expect repeat_of(woven(2, 2, (_, _) => true)) == Repeat { width: 1, height: 1 }
+  expect repeat_of(woven(21, 17, plain)) == plain_weave
+  expect repeat_of(woven(21, 17, twill)) == twill_weave
+  expect repeat_of(woven(21, 17, (x, y) => twill(x, -y))) == Repeat { ..twill_weave, step_x: 3 }
+
+  satin = woven(21, 17, (x, y) => (x - 3 * y) % 8 == 0)
+  expect repeat_of(satin) == Repeat { width: 8, height: 1, step_x: 3 }
+  basket = woven(21, 17, (x, y) => plain(x / 2, y / 2))
+  expect repeat_of(basket) == Repeat { width: 4, height: 2, step_x: 2 }
+  herringbone = woven(40, 17, (x, y) => twill(if x % 16 < 8 { x } else { 1 - x }, y))
+  expect repeat_of(herringbone) == Repeat { width: 16, height: 4 }
+}
+
+test "a half drop is found, whether or not it would fit as a brick" {
+  cloth = woven(each(12, 40), 12, (x, y) => x % 6 < (y + x / 6 * 3) % 6)
+  expect repeat_of(cloth) == Repeat { width: 6, height: 6, step_y: 3 }
+}
+
+test "a repeat has to fit twice" {
+  expect repeat_of(woven(8, 2, twill)) == twill_weave
+  expect repeat_of(woven(2, 8, twill)) == Repeat { width: 1, height: 4, step_y: 1 }
+  expect repeat_of(woven(7, 7, twill)) fails :no_pattern
+  expect repeat_of(Cloth(each("#", "####", "#\n#\n#"))) fails :no_pattern
+}
+
+test "the threshold decides whether a rare detail is part of the pattern" {
+  satin = woven(48, 48, (x, y) => (x - 3 * y) % 16 == 0)
+  expect repeat_of(satin, 900) == Repeat { width: 1, height: 1 }
+  expect repeat_of(satin, 950) == Repeat { width: 16, height: 1, step_x: 3 }
+}
+
+test "a repeat that misses the threshold is named" {
+  var cloth = woven(10, 10, plain)
+  cloth.rows[4][4] = 'x'
+  expect repeat_of(cloth, 990) == plain_weave
+  expect repeat_of(cloth, 991) fails :below_threshold(NearMiss {
+    repeat: Repeat { width: 2, height: 1, .. },
+    agreement_per_mille: 990,
+  })
+}
+
+test "noise has no pattern" {
+  var rng = random.new(each(0..5))
+  expect repeat_of(woven(40, 40, (_, _) => rng.chance(0.5))) fails :no_pattern
+}
+
+test "a sample that's too unclear says so" {
+  expect repeat_of(Cloth(each("????\n????", "ab???ab???\nab???ab???"))) fails :too_unclear
+}
+
+test "a scanner that's often unclear and sometimes wrong still finds the repeat" {
+  cloth = woven(40, 40, twill)
+  var rng = random.new(each(0..10))
+  survey = smallest_repeat(cloth.sample(), 950, (a, b) => {
+    if rng.chance(0.3) { return :unclear }
+    if (cloth.compare(a, b) is :alike) != rng.chance(0.02) { :alike } else { :different }
+  })
+
+  expect survey.repeat == twill_weave
+}
+
+test "the search ends early if only the scanner's mistakes keep a repeat from the threshold" {
+  cloth = woven(40, 40, plain)
+  var rng = random.new(1), asked = 0
+  expect smallest_repeat(cloth.sample(), 1000, (a, b) => {
+    asked += 1
+    if rng.chance(0.1) { :different } else { cloth.compare(a, b) }
+  }) fails :below_threshold(_)
+
+  expect asked < 10 * 40 * 40
+}
