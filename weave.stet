@@ -1,1 +1,62 @@
 // Finds the smallest repeating unit of a woven sample, and the places that break the pattern.
+
+import ./core/faults { Faults, RunSize }
+import ./core/majority { Mark }
+import ./core/repeat { Repeat }
+import ./core/sample { Sample }
+import ./core/scanner { Compare, Stopped }
+import ./core/search { NoRepeat }
+import ./core/survey { Tally, Threshold, meets_threshold }
+import ./core/unit { Cell }
+
+pub data Options {
+  // How many of each thousand clear crossings have to match the unit.
+  min_agreement_per_mille: Threshold = 950,
+  // The fewest departures along one thread that make a run.
+  min_run: RunSize = 3,
+  // The most matching crossings between two departures of a run. A missing thread only shows where
+  // it should have been on top, so its run has gaps as long as the weave's floats.
+  max_gap: Size = 4,
+}
+
+pub data Report {
+  repeat: Repeat,
+  // The unit's cells, row by row. One that has no majority is none.
+  unit: List<Cell?>,
+  faults: Faults,
+  // How each crossing of the sample compares with the unit, row by row.
+  marks: List<Mark>,
+  tally: Tally,
+}
+
+export fn default_options() -> Options { Options {} }
+
+// Finds the sample's repeat and its faults. `compare` says whether two crossings look alike. It's
+// called on this thread, with two different crossings of the sample, and may fail to stop the work.
+export fn analyze(sample: Sample, options: Options, compare: Compare) -> Report
+    fails NoRepeat | Stopped {
+  // The repeat fits twice in each direction.
+  claim if succeeds {
+    2 * result.repeat.width <= sample.width and 2 * result.repeat.height <= sample.height
+  }
+
+  // It meets the threshold, over the whole sample.
+  claim if succeeds {
+    result.marks.size == sample.width * sample.height
+      and meets_threshold(result.marks, options.min_agreement_per_mille)
+  }
+
+  // The unit has every cell that a crossing can map to.
+  claim if succeeds {
+    result.unit.size == result.repeat.width * result.repeat.height
+  }
+
+  found = search.smallest_repeat(sample, options.min_agreement_per_mille, compare)
+  Report {
+    repeat: found.repeat,
+    unit: unit.describe(found.witnesses, compare),
+    faults: faults.group(sample, found.marks, options.min_run, options.max_gap),
+    tally: found.tally(),
+    marks: found.marks,
+  }
+}

@@ -79,6 +79,10 @@ fn Search.refutes(edit self, shift: Shift, compare: Compare) -> Bool {
 // Returns the repeat's survey if it's acceptable. If it isn't, its many multiples would fail in the
 // same way, so the screen is told what a larger repeat has to explain.
 fn Search.verify(edit self, repeat: Repeat, compare: Compare) -> Survey? {
+  claim if succeeds and result is some(found) {
+    found.sample == @sample and found.is_acceptable(@threshold)
+  }
+
   if not @screen.passes(repeat, compare) { return none }
   survey = Survey(@sample, repeat, compare)
   if survey.is_acceptable(@threshold) { return survey }

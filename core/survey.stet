@@ -12,12 +12,14 @@ pub type Threshold = Int where 500 < it <= 1000
 pub data Tally { matches: Size, departs: Size, unclear: Size, disputed: Size }
 
 // `witnesses` has those of each cell's majority, and `marks` has each crossing's, row by row.
-pub data Survey {
-  sample: Sample,
-  repeat: Repeat,
-  witnesses: List<List<Crossing>>,
-  marks: List<Mark>,
+pub type Survey {
+  pub readonly sample: Sample,
+  pub readonly repeat: Repeat,
+  pub readonly witnesses: List<List<Crossing>>,
+  pub readonly marks: List<Mark>,
 }
+  claim @witnesses.size == @repeat.width * @repeat.height
+  claim @marks.size == @sample.width * @sample.height
 
 pub fn Survey.new(sample: Sample, repeat: Repeat, compare: Compare) -> Survey {
   var witnesses = List<List<Crossing>>()

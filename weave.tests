@@ -1,0 +1,56 @@
+import ./core/cloth { Cloth, plain, twill, woven }
+import ./core/sample { Crossing }
+
+fn report_on(cloth: Cloth, threshold: Threshold = 900) -> Report {
+  analyze(
+    cloth.sample(),
+    Options { min_agreement_per_mille: threshold },
+    (a, b) => cloth.compare(a, b),
+  )
+}
+
+test "a twill with a missing end, a knot and a smudge" {
+  var cloth = woven(20, 12, twill)
+  for edit row in cloth.rows { row[0] = '.' }
+  cloth.rows[7][13] = 'o'
+  cloth.rows[2][9] = '?'
+
+  report = report_on(cloth)
+  expect report.repeat == Repeat { width: 4, height: 1, step_x: 1 }
+  expect report.unit.filter_map(cell => cell?.look) == [0, 0, 1, 1]
+  expect report.tally == Tally { matches: 232, departs: 7, unclear: 1, disputed: 0 }
+  expect report.faults.isolated == [Crossing { x: 13, y: 7 }]
+
+  [run] = report.faults.runs else panic("there should be one run")
+  expect run.direction == :warp and run.thread == 0
+  expect run.crossings.map(at => at.y) == [0, 3, 4, 7, 8, 11]
+}
+
+test "a cell's example is one of its sound crossings" {
+  var cloth = woven(20, 12, twill)
+  cloth.rows[0][each(0..4)] = each('o', '?')
+  report = report_on(cloth)
+  for index, cell in report.unit {
+    at = cell?.example else panic("every cell has a majority")
+    expect report.repeat.cell_of(at) == index and cloth.rows[at.y][at.x] == "##.."[index]
+  }
+}
+
+test "a cell that's always unclear is unknown, and has no faults" {
+  report = report_on(Cloth("ab?ab?ab?\nab?ab?ab?"))
+  expect report.unit.map(cell => cell is none) == [false, false, true]
+  expect report.faults == Faults { runs: [], isolated: [] }
+}
+
+test "a scanner that stops isn't asked again" {
+  cloth = woven(8, 8, plain)
+  limit = each(1, 300, 800)
+  var asked = 0
+  expect analyze(cloth.sample(), default_options(), (a, b) => {
+    asked += 1
+    if asked == limit { fail Stopped {} }
+    cloth.compare(a, b)
+  }) fails Stopped {}
+
+  expect asked == limit
+}
