@@ -16,8 +16,8 @@ pub type Screen {
   // A spot check starts from each set in turn. The first is spread over the sample, and each of the
   // others has the crossings that some repeat failed to explain.
   probe_sets: List<Probes>,
-  // What's known of each shift of up to half the sample, by its y and then its x.
-  shifts: List<List<Findings>>,
+  // What's known of each shift of up to half the sample, row by row.
+  shifts: List<Findings>,
 }
 
 type Findings { evidence: Evidence = :unseen, sets_checked: u32 = 0 }
@@ -40,7 +40,7 @@ pub fn Screen.new(sample: Sample, compare: Compare) -> Screen {
     if probes.size == first_probes { break }
   }
 
-  shifts = List.filled(sample.height / 2 + 1, List.filled(sample.width / 2 + 1, Findings {}))
+  shifts = List.filled((sample.height / 2 + 1) * (sample.width / 2 + 1), Findings {})
   Screen { sample, rng, probe_sets: [Probes { kind: :typical, crossings: probes }], shifts }
 }
 
@@ -53,7 +53,7 @@ pub fn Screen.require_explaining(edit self, take crossings: List<Crossing>) {
 
 // Says whether crossings look like those that are a whole number of such shifts away.
 pub fn Screen.evidence_for(edit self, shift: Shift, compare: Compare) -> Evidence {
-  edit findings = @shifts[shift.y][shift.x]
+  edit findings = @shifts[shift.y * (@sample.width / 2 + 1) + shift.x]
   while findings.evidence is not :refuted and findings.sets_checked < @probe_sets.size {
     evidence = check_shift(shift, @sample, @probe_sets[findings.sets_checked], edit @rng, compare)
     if evidence is not :unseen { findings.evidence = evidence }

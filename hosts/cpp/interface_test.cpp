@@ -1,0 +1,93 @@
+// Tests what crosses between C++ and the library.
+#include <thread>
+#include <vector>
+
+#include "check.hpp"
+
+template <class Exception>
+Exception thrown_by(weave::Sample sample, const weave::Compare& compare,
+                    weave::Options options = weave::default_options()) {
+  try {
+    weave::analyze(sample, compare, options);
+  } catch (const Exception& thrown) {
+    return thrown;
+  }
+  throw std::runtime_error("nothing was thrown");
+}
+
+static int faulty_twill(int64_t x, int64_t y) {
+  if (x == 3 && y == 2) return smudge;
+  if (x == 17 && y == 5) return 2;
+  return y == 20 ? !twill(x, y) : twill(x, y);
+}
+
+static void a_report_arrives_whole() {
+  auto first = weave::analyze({24, 30}, scanner_of(faulty_twill));
+  auto report = std::move(first);
+  check(report.repeat() == weave::Repeat{4, 1, 1, 0});
+  check(report.unit().size() == 4 && report.cell_of({0, 1}) == 3);
+  check(report.unit()[3].is_some && report.unit()[3].value.look == 1);
+  check(report.tally().matches == 694 && report.tally().departs == 25);
+  check(report.marks().size() == 720 && report.marks()[2 * 24 + 3] == weave_Mark_unclear);
+  check(report.isolated().size() == 1 && report.runs().size() == 1);
+  check(report.isolated()[0].x == 17 && report.isolated()[0].y == 5);
+
+  const auto& run = report.runs()[0];
+  check(run.direction == weave_Direction_weft && run.thread == 20);
+  check(weave::crossings(run).size() == 24 && weave::crossings(run).back().x == 23);
+}
+
+static void a_refusal_says_why() {
+  auto strict = weave::default_options();
+  strict.min_agreement_per_mille = 990;
+  auto miss = thrown_by<weave::NoRepeat>({24, 30}, scanner_of(faulty_twill), strict).reason;
+  check(miss.kind == weave_NoRepeat_below_threshold);
+  check(miss.below_threshold.agreement_per_mille == 965);
+
+  auto small = thrown_by<weave::NoRepeat>({7, 7}, scanner_of(twill)).reason;
+  check(small.kind == weave_NoRepeat_no_pattern);
+  auto blind = thrown_by<weave::NoRepeat>({8, 8}, scanner_of([](auto, auto) { return smudge; }));
+  check(blind.reason.kind == weave_NoRepeat_too_unclear);
+}
+
+static void bad_arguments_throw() {
+  for (weave::Sample sample : {weave::Sample{0, 8}, {8, -1}, {INT64_MAX, INT64_MAX}}) {
+    thrown_by<std::logic_error>(sample, scanner_of(plain));
+  }
+  for (weave::Options options : {weave::Options{500, 3, 4}, {1001, 3, 4}, {950, 1, 4}, {950, 3, -1}}) {
+    thrown_by<std::logic_error>({8, 8}, scanner_of(plain), options);
+  }
+  thrown_by<std::logic_error>({8, 8}, [](auto, auto) { return weave::Likeness{9}; });
+}
+
+static void a_sample_too_large_for_memory_throws() {
+  thrown_by<std::bad_alloc>({1 << 28, 1 << 28}, scanner_of(plain));
+}
+
+static void the_scanners_exception_comes_back() {
+  struct LampFailed { int after; };
+  int asked = 0;
+  auto thrown = thrown_by<LampFailed>({24, 30}, [&](auto a, auto b) {
+    if (++asked == 2000) throw LampFailed{asked};
+    return scanner_of(twill)(a, b);
+  });
+  check(thrown.after == 2000 && asked == 2000);
+}
+
+static void threads_can_analyze_at_once() {
+  std::vector<std::jthread> threads;
+  for (int i = 0; i < 4; i++) {
+    threads.emplace_back([] {
+      for (int round = 0; round < 50; round++) a_report_arrives_whole();
+    });
+  }
+}
+
+int main() {
+  a_report_arrives_whole();
+  a_refusal_says_why();
+  bad_arguments_throw();
+  a_sample_too_large_for_memory_throws();
+  the_scanners_exception_comes_back();
+  threads_can_analyze_at_once();
+}
