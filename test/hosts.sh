@@ -3,5 +3,29 @@
 set -e
 
 stet build --lib c weave.stet -o dist/c
-make -s -j3 dist/interface_test
+make -s -j3 dist/interface_test dist/scan
 dist/interface_test
+
+dist/scan hosts/cpp/twill.txt > dist/printed
+diff - dist/printed <<'END'
+repeat: 4 by 1, stepping 1 to the right
+  ##..
+crossings: 232 match, 6 depart, 2 unclear, 0 disputed
+run on end 6: 5 faults from (6, 1) to (6, 9)
+isolated fault at (17, 7)
+END
+
+# Takes the exit code and the message to expect, and then scan's arguments.
+refuses() {
+  expected=$1 message=$2 code=0
+  shift 2
+  dist/scan "$@" 2> dist/printed || code=$?
+  [ "$code" = "$expected" ] && grep -q "$message" dist/printed
+}
+
+refuses 1 'closest repeat is 4 by 1, but only 974 in 1000' hosts/cpp/twill.txt 990
+refuses 2 '500 < it <= 1000' hosts/cpp/twill.txt 95
+refuses 2 "isn't a whole number" hosts/cpp/twill.txt 0.95
+refuses 2 "can't read" hosts/cpp/missing.txt
+refuses 2 'differ in length' Makefile
+refuses 2 'is empty' /dev/null

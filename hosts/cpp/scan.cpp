@@ -1,0 +1,95 @@
+// A small scanner. Its image is a text file with a character for each crossing, where ? is a smudge.
+#include <charconv>
+#include <fstream>
+#include <iostream>
+#include <vector>
+
+#include "weave.hpp"
+
+using Image = std::vector<std::string>;
+
+static Image read_image(const std::string& path) {
+  std::ifstream file(path);
+  Image rows;
+  for (std::string row; std::getline(file, row);) {
+    if (row.ends_with('\r')) row.pop_back();
+    if (!rows.empty() && row.size() != rows[0].size()) {
+      throw std::runtime_error("the rows of " + path + " differ in length");
+    }
+    rows.push_back(row);
+  }
+  if (!file.eof()) throw std::runtime_error("can't read " + path);
+  if (rows.empty() || rows[0].empty()) throw std::runtime_error(path + " is empty");
+  return rows;
+}
+
+static weave::Likeness compare(const Image& image, weave::Crossing a, weave::Crossing b) {
+  char first = image[a.y][a.x], second = image[b.y][b.x];
+  if (first == '?' || second == '?') return weave::Likeness::unclear;
+  return first == second ? weave::Likeness::alike : weave::Likeness::different;
+}
+
+static std::ostream& operator<<(std::ostream& out, weave::Crossing at) {
+  return out << "(" << at.x << ", " << at.y << ")";
+}
+
+static void print_unit(const weave::Report& report, const Image& image) {
+  auto repeat = report.repeat();
+  std::cout << "repeat: " << repeat.width << " by " << repeat.height;
+  if (repeat.step_x) std::cout << ", stepping " << repeat.step_x << " to the right";
+  if (repeat.step_y) std::cout << ", dropping " << repeat.step_y;
+  std::cout << "\n";
+
+  for (int64_t y = 0; y < repeat.height; y++) {
+    std::cout << "  ";
+    for (const auto& cell : report.unit().subspan(y * repeat.width, repeat.width)) {
+      std::cout << (cell.is_some ? image[cell.value.example.y][cell.value.example.x] : '?');
+    }
+    std::cout << "\n";
+  }
+}
+
+static void print_faults(const weave::Report& report, weave::Sample sample) {
+  auto tally = report.tally();
+  std::cout << "crossings: " << tally.matches << " match, " << tally.departs << " depart, "
+            << tally.unclear << " unclear, " << tally.disputed << " disputed\n";
+
+  for (const auto& run : report.runs()) {
+    auto crossings = weave::crossings(run);
+    std::cout << "run on " << (run.direction == weave_Direction_warp ? "end " : "pick ")
+              << run.thread << ": " << crossings.size() << " faults from " << crossings.front()
+              << " to " << crossings.back() << "\n";
+  }
+  for (auto at : report.isolated()) std::cout << "isolated fault at " << at << "\n";
+
+  for (int64_t index = 0; index < sample.width * sample.height; index++) {
+    if (report.marks()[index] != weave_Mark_disputed) continue;
+    weave::Crossing at{.x = index % sample.width, .y = index / sample.width};
+    std::cout << "disputed crossing at " << at << "\n";
+  }
+}
+
+static int64_t parse_number(const std::string& text) {
+  int64_t number = 0;
+  auto [end, error] = std::from_chars(text.data(), text.data() + text.size(), number);
+  if (error != std::errc() || *end) throw std::runtime_error(text + " isn't a whole number");
+  return number;
+}
+
+int main(int argc, char** argv) try {
+  if (argc < 2 || argc > 3) throw std::runtime_error("usage: scan FILE [AGREEMENT_PER_MILLE]");
+  auto options = weave::default_options();
+  if (argc == 3) options.min_agreement_per_mille = parse_number(argv[2]);
+
+  Image image = read_image(argv[1]);
+  weave::Sample sample{.width = std::ssize(image[0]), .height = std::ssize(image)};
+  auto report = weave::analyze(sample, [&](auto a, auto b) { return compare(image, a, b); }, options);
+  print_unit(report, image);
+  print_faults(report, sample);
+} catch (const weave::NoRepeat& refusal) {
+  std::cerr << "scan: " << refusal.what() << "\n";
+  return 1;
+} catch (const std::exception& error) {
+  std::cerr << "scan: " << error.what() << "\n";
+  return 2;
+}

@@ -1,0 +1,10 @@
+##..##..##..##..##..##..
+.##..#...##..##..##..##.
+..##...#..##??##..##..##
+#..##..##..##..##..##..#
+##..##..##..##..##..##..
+.##..#...##..##..##..##.
+..##...#..##..##..##..##
+#..##..##..##..##o.##..#
+##..##..##..##..##..##..
+.##..#...##..##..##..##.
