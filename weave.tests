@@ -44,7 +44,13 @@ test "a cell that's always unclear is unknown, and has no faults" {
 
 test "a scanner that stops isn't asked again" {
   cloth = woven(8, 8, plain)
-  limit = each(1, 300, 800)
+  var total = 0
+  _ = analyze(cloth.sample(), default_options(), (a, b) => {
+    total += 1
+    cloth.compare(a, b)
+  })
+
+  limit = each(1, total / 3, total * 2 / 3, total)
   var asked = 0
   expect analyze(cloth.sample(), default_options(), (a, b) => {
     asked += 1

@@ -28,16 +28,17 @@ const seed = 1
 
 // A first probe is kept only if it gave a clear answer. There are enough draws to fill the set even
 // if only one answer in 64 is clear.
-const first_probes = 256
-const max_probe_draws = 64 * first_probes
+const max_first_probes = 1024
+const draws_per_probe = 64
 
 pub fn Screen.new(sample: Sample, compare: Compare) -> Screen {
   var rng = random.new(seed), probes = List<Crossing>()
-  for _ in 0..max_probe_draws {
+  wanted = min(sample.crossing_count(), max_first_probes)
+  for _ in 0..wanted * draws_per_probe {
     probe = sample.crossing_at(rng.below(sample.crossing_count()))
     other = sample.crossing_at(rng.below(sample.crossing_count()))
     if probe != other and ask(probe, other, compare) is not :unclear { probes.push(probe) }
-    if probes.size == first_probes { break }
+    if probes.size == wanted { break }
   }
 
   shifts = List.filled((sample.height / 2 + 1) * (sample.width / 2 + 1), Findings {})

@@ -16,27 +16,44 @@ pub type NoRepeat =
 
 pub data NearMiss { repeat: Repeat, agreement_per_mille: Int }
 
-type Search { sample: Sample, threshold: Threshold, screen: Screen, closest: NearMiss? = none }
+type Search {
+  sample: Sample,
+  threshold: Threshold,
+  screen: Screen,
+  accepted: Survey? = none,
+  // What to say if nothing is accepted.
+  refusal: NoRepeat = :no_pattern,
+  // Only units with fewer cells than this are still of interest.
+  cell_limit: Int,
+}
+  claim if @accepted is some(best) { best.sample == @sample and best.is_acceptable(@threshold) }
 
+// Returns the smallest acceptable repeat, unless one of less than twice its area fits better.
 pub fn smallest_repeat(sample: Sample, threshold: Threshold, compare: Compare) -> Survey {
   claim if succeeds { result.sample == sample and result.is_acceptable(threshold) }
 
   if sample.width < 2 or sample.height < 2 { fail NoRepeat.no_pattern }
-  var search = Search { sample, threshold, screen: Screen(sample, compare) }
+  var search = Search {
+    sample,
+    threshold,
+    screen: Screen(sample, compare),
+    cell_limit: sample.crossing_count(),
+  }
+
   if search.screen.sees_nothing() { fail NoRepeat.too_unclear }
 
   var shapes = Shapes(sample)
-  while shapes.next() is some(shape) {
+  while shapes.next() is some(shape) and shape.width * shape.height < search.cell_limit {
     for repeat in search.survivors(shape, compare) {
-      if search.verify(repeat, compare) is some(survey) { return survey }
+      if repeat.cell_count() < search.cell_limit { search.verify(repeat, compare) }
     }
   }
 
-  fail if search.closest is some(miss) { NoRepeat.below_threshold(miss) } else { :no_pattern }
+  search.accepted else fail search.refusal
 }
 
 // Returns the repeats of one shape whose shifts survive the screen. Nearby copies of a stepped unit
-// may all be in one faulty band, so a distant copy is tried too.
+// may all be in one faulty band, so one that's a quarter of the sample away is tried too.
 fn Search.survivors(edit self, shape: Shape, compare: Compare) -> List<Repeat> {
   Shape { width, height } = shape
   repeats_across = @supports(Shift { x: width, y: 0 }, compare)
@@ -46,7 +63,7 @@ fn Search.survivors(edit self, shape: Shape, compare: Compare) -> List<Repeat> {
   if repeats_across and repeats_down { repeats.push(Repeat { width, height }) }
 
   if repeats_across {
-    copies = @sample.height / 2 / height
+    copies = @sample.height.ceil_div(4 * height)
     for step_x in 1..width {
       if @supports(Shift { x: step_x, y: height }, compare)
           and not @refutes(Shift { x: copies * step_x % width, y: copies * height }, compare) {
@@ -56,7 +73,7 @@ fn Search.survivors(edit self, shape: Shape, compare: Compare) -> List<Repeat> {
   }
 
   if repeats_down {
-    copies = @sample.width / 2 / width
+    copies = @sample.width.ceil_div(4 * width)
     for step_y in 1..height {
       if @supports(Shift { x: width, y: step_y }, compare)
           and not @refutes(Shift { x: copies * width, y: copies * step_y % height }, compare) {
@@ -76,33 +93,40 @@ fn Search.refutes(edit self, shift: Shift, compare: Compare) -> Bool {
   @screen.evidence_for(shift, compare) is :refuted
 }
 
-// Returns the repeat's survey if it's acceptable. If it isn't, its many multiples would fail in the
-// same way, so the screen is told what a larger repeat has to explain.
-fn Search.verify(edit self, repeat: Repeat, compare: Compare) -> Survey? {
-  claim if succeeds and result is some(found) {
-    found.sample == @sample and found.is_acceptable(@threshold)
-  }
-
-  if not @screen.passes(repeat, compare) { return none }
+// Surveys a repeat if it passes the screen. Many others would fit no better, such as its multiples,
+// so the screen is then told what they have to explain.
+fn Search.verify(edit self, repeat: Repeat, compare: Compare) {
+  if not @screen.passes(repeat, compare) { return }
   survey = Survey(@sample, repeat, compare)
-  if survey.is_acceptable(@threshold) { return survey }
+  is_acceptable = survey.is_acceptable(@threshold)
+  @screen.require_explaining(if is_acceptable { survey.worst_misfits() } else { survey.misfits() })
+  if is_acceptable { @accept(survey) } else { @reject(survey) }
 
-  // If it agrees, then it failed for its unknown cells, and a larger unit would only have more.
-  agreement = survey.agreement() else fail NoRepeat.too_unclear
-  if agreement >= @threshold { fail NoRepeat.too_unclear }
+  // Misfits that match on a second look were the scanner's mistakes. No repeat can explain those,
+  // and the screen would pass every multiple of this one.
+  if @screen.passes(repeat, compare) { @cell_limit = 0 }
+}
 
-  closest = match @closest {
-    some(miss) if miss.agreement_per_mille >= agreement => miss
-    else => NearMiss { repeat, agreement_per_mille: agreement }
+// A check that's 200 threads wide may meet the threshold with a repeat of 198, whose errors would
+// be reported as faults. So the search goes on, but it stops short of the first repeat's multiples,
+// which would take faults that recur for a part of the pattern.
+fn Search.accept(edit self, take survey: Survey) {
+  proved require survey.sample == @sample and survey.is_acceptable(@threshold)
+
+  @cell_limit = min(@cell_limit, 2 * survey.repeat.cell_count())
+  if @accepted is some(best) and best.tally().matches >= survey.tally().matches { return }
+  @accepted = survey
+}
+
+fn Search.reject(edit self, survey: Survey) {
+  if survey.agreement() is some(agreement) and agreement < @threshold {
+    if @refusal is :below_threshold(miss) and miss.agreement_per_mille >= agreement { return }
+    @refusal = :below_threshold(NearMiss { repeat: survey.repeat, agreement_per_mille: agreement })
+  } else {
+    // It failed for its unknown cells, and a larger unit would have even less to go on.
+    if @refusal is :no_pattern { @refusal = :too_unclear }
+    @cell_limit = 0
   }
-
-  @closest = closest
-  @screen.require_explaining(survey.unexplained())
-
-  // Departures that match on a second look were the scanner's mistakes. No repeat can explain
-  // those, and the screen would pass every multiple of this one.
-  if @screen.passes(repeat, compare) { fail NoRepeat.below_threshold(closest) }
-  none
 }
 
 type Shape { width: ThreadCount, height: ThreadCount }

@@ -80,3 +80,12 @@ test "the search ends early if only the scanner's mistakes keep a repeat from th
 
   expect asked < 10 * 40 * 40
 }
+
+test "a repeat that's slightly off gives way to the true one" {
+  var cloth = woven(240, 8, (x, _) => x % 60 < 30)
+  for fault in 0..each(0, 30) { cloth.rows[fault % 8][fault * 7] = 'o' }
+
+  short = Survey(cloth.sample(), Repeat { width: 59, height: 1 }, (a, b) => cloth.compare(a, b))
+  expect short.is_acceptable(900)
+  expect repeat_of(cloth, 900) == Repeat { width: 60, height: 1 }
+}

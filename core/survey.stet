@@ -74,11 +74,21 @@ pub fn Survey.is_acceptable(self, threshold: Threshold) -> Bool {
 }
 
 // Lists the crossings that count against the agreement.
-pub fn Survey.unexplained(self) -> List<Crossing> {
+pub fn Survey.misfits(self) -> List<Crossing> {
   var crossings = List<Crossing>()
   for index, mark in @marks {
     if mark is :departs | :disputed { crossings.push(@sample.crossing_at(index)) }
   }
 
   crossings
+}
+
+// Lists the misfits of the cells that have at least half as many as the worst. A repeat that's
+// slightly off piles them up at the pattern's edges, while real faults are spread among the cells.
+pub fn Survey.worst_misfits(self) -> List<Crossing> {
+  misfits = @misfits()
+  var counts = List.filled(@repeat.cell_count(), 0)
+  for at in misfits { counts[@repeat.cell_of(at)] += 1 }
+  worst = counts.max() else panic("a unit has at least one cell")
+  misfits.filter(at => 2 * counts[@repeat.cell_of(at)] >= worst)
 }
