@@ -33,7 +33,9 @@ const draws_per_probe = 64
 
 pub fn Screen.new(sample: Sample, compare: Compare) -> Screen {
   var rng = random.new(seed), probes = List<Crossing>()
-  wanted = min(sample.crossing_count(), max_first_probes)
+
+  // Several probes for each crossing keep a tiny sample's faults from being overrepresented.
+  wanted = min(8 * sample.crossing_count(), max_first_probes)
   for _ in 0..wanted * draws_per_probe {
     probe = sample.crossing_at(rng.below(sample.crossing_count()))
     other = sample.crossing_at(rng.below(sample.crossing_count()))
@@ -71,6 +73,12 @@ pub fn Screen.passes(edit self, repeat: Repeat, compare: Compare) -> Bool {
   }
 
   true
+}
+
+// Says whether these crossings recur under a repeat.
+pub fn Screen.explains(edit self, repeat: Repeat, crossings: [Crossing], compare: Compare) -> Bool {
+  probes = Probes { kind: :departures, crossings }
+  check_repeat(repeat, @sample, probes, edit @rng, compare) is :supported
 }
 
 // A probe's partners are on the line that the shift draws through it.

@@ -25,6 +25,7 @@ type Search {
   refusal: NoRepeat = :no_pattern,
   // Only units with fewer cells than this are still of interest.
   cell_limit: Int,
+  crossings_surveyed: Int = 0,
 }
   claim if @accepted is some(best) { best.sample == @sample and best.is_acceptable(@threshold) }
 
@@ -93,18 +94,27 @@ fn Search.refutes(edit self, shift: Shift, compare: Compare) -> Bool {
   @screen.evidence_for(shift, compare) is :refuted
 }
 
-// Surveys a repeat if it passes the screen. Many others would fit no better, such as its multiples,
-// so the screen is then told what they have to explain.
+// Millions of repeats may fit no better than one that was surveyed, such as its multiples, so the
+// screen is narrowed to those that explain its misfits. That can lose a repeat whose pattern is
+// fainter than its faults. So a rejection only does it once this many crossings have been surveyed.
+const thorough_crossings = 100_000
+
+// Surveys a repeat if it passes the screen.
 fn Search.verify(edit self, repeat: Repeat, compare: Compare) {
   if not @screen.passes(repeat, compare) { return }
   survey = Survey(@sample, repeat, compare)
+  @crossings_surveyed += survey.marks.size
   is_acceptable = survey.is_acceptable(@threshold)
-  @screen.require_explaining(if is_acceptable { survey.worst_misfits() } else { survey.misfits() })
-  if is_acceptable { @accept(survey) } else { @reject(survey) }
+  misfits = if is_acceptable { survey.worst_misfits() } else { survey.misfits() }
 
-  // Misfits that match on a second look were the scanner's mistakes. No repeat can explain those,
-  // and the screen would pass every multiple of this one.
-  if @screen.passes(repeat, compare) { @cell_limit = 0 }
+  // Misfits that match on a second look were the scanner's mistakes, and no repeat can do better.
+  if @screen.explains(repeat, misfits, compare) {
+    @cell_limit = 0
+  } else if is_acceptable or @crossings_surveyed >= thorough_crossings {
+    if misfits.is_empty() { @cell_limit = 0 } else { @screen.require_explaining(misfits) }
+  }
+
+  if is_acceptable { @accept(survey) } else { @reject(survey) }
 }
 
 // A check that's 200 threads wide may meet the threshold with a repeat of 198, whose errors would
@@ -122,10 +132,8 @@ fn Search.reject(edit self, survey: Survey) {
   if survey.agreement() is some(agreement) and agreement < @threshold {
     if @refusal is :below_threshold(miss) and miss.agreement_per_mille >= agreement { return }
     @refusal = :below_threshold(NearMiss { repeat: survey.repeat, agreement_per_mille: agreement })
-  } else {
-    // It failed for its unknown cells, and a larger unit would have even less to go on.
-    if @refusal is :no_pattern { @refusal = :too_unclear }
-    @cell_limit = 0
+  } else if @refusal is :no_pattern {
+    @refusal = :too_unclear  // It failed for its unknown cells.
   }
 }
 

@@ -1,0 +1,150 @@
+// Compares the library with a slow model, which sees each crossing's look and tries every repeat.
+
+import random { Rng }
+import /core/cloth { Cloth }
+import /core/majority { Mark }
+import /core/repeat { Repeat }
+import /weave { Options, analyze }
+
+// Slides a crossing by whole copies of the unit until it's in the first, and returns its cell.
+fn model_cell(repeat: Repeat, start_x: Int, start_y: Int) -> Int {
+  var x = start_x, y = start_y
+  loop {
+    if x >= repeat.width {
+      (x, y) = (x - repeat.width, y - repeat.step_y)
+    } else if y >= repeat.height {
+      (x, y) = (x - repeat.step_x, y - repeat.height)
+    } else if x < 0 {
+      x += repeat.width
+    } else if y < 0 {
+      y += repeat.height
+    } else {
+      return y * repeat.width + x
+    }
+  }
+}
+
+fn model_mark(look: u8, clear: [u8]) -> Mark {
+  if look == '?' or clear.size < 2 { return :unclear }
+  winner = clear.first_where(one => 2 * clear.count(other => other == one) > clear.size)
+  if winner is none { :disputed } else if winner == look { :matches } else { :departs }
+}
+
+type Fit { repeat: Repeat, marks: List<Mark>, known_cells: Int }
+
+fn model_fit(cloth: Cloth, repeat: Repeat) -> Fit {
+  var cells = List.filled(repeat.width * repeat.height, List<u8>()), marks = List<Mark>()
+  for y, row in cloth.rows {
+    for x, look in row {
+      if look != '?' { cells[model_cell(repeat, x, y)].push(look) }
+    }
+  }
+
+  for y, row in cloth.rows {
+    for x, look in row {
+      marks.push(model_mark(look, cells[model_cell(repeat, x, y)]))
+    }
+  }
+
+  known_cells = cells.count(clear => clear.any(look => model_mark(look, clear) is :matches))
+  Fit { repeat, marks, known_cells }
+}
+
+fn Fit.area(self) -> Int { @repeat.width * @repeat.height }
+fn Fit.matches(self) -> Int { @marks.count(mark => mark is :matches) }
+
+// Says whether any two clear crossings are a whole number of such shifts apart.
+fn is_seen(cloth: Cloth, right: Int, down: Int) -> Bool {
+  for y, row in cloth.rows {
+    for x, look in row {
+      var times = 1
+      while cloth.rows.get(y + times * down)?.get(x + times * right) is some(other) {
+        if look != '?' and other != '?' { return true }
+        times += 1
+      }
+    }
+  }
+
+  false
+}
+
+fn acceptable_fits(cloth: Cloth, threshold: Int) -> List<Fit> {
+  var repeats = List<Repeat>()
+  for width in 1..=cloth.rows[0].size / 2 {
+    for height in 1..=cloth.rows.size / 2 {
+      for step_x in 0..width { repeats.push(Repeat { width, height, step_x }) }
+      for step_y in 1..height { repeats.push(Repeat { width, height, step_y }) }
+    }
+  }
+
+  repeats.map(repeat => model_fit(cloth, repeat)).filter(fit => {
+    clear = fit.marks.count(mark => mark is not :unclear)
+    1000 * fit.matches() >= threshold * clear
+      and 2 * fit.known_cells > fit.area()
+      and is_seen(cloth, fit.repeat.width, fit.repeat.step_y)
+      and is_seen(cloth, fit.repeat.step_x, fit.repeat.height)
+  })
+}
+
+// Weaves a random unit that fits at least twice, and spoils some of its crossings.
+fn random_cloth(edit rng: Rng, faulty: F64, smudged: F64) -> Cloth {
+  (width, height) = (1 + rng.below(5), 1 + rng.below(5))
+  repeat = if rng.chance(0.5) {
+    Repeat { width, height, step_x: rng.below(width) }
+  } else {
+    Repeat { width, height, step_y: rng.below(height) }
+  }
+
+  looks = 2 + rng.below(2)
+  unit = List.filled_by(width * height, _ => "abc"[rng.below(looks)])
+  across = 2 * width + rng.below(6)
+  rows = List.filled_by(2 * height + rng.below(6), y => List.filled_by(across, x => {
+    if rng.chance(smudged) { return u8('?') }
+    if rng.chance(faulty) { "abcd"[rng.below(4)] } else { unit[model_cell(repeat, x, y)] }
+  }))
+
+  Cloth { rows }
+}
+
+// `missed` means that the screen dropped a repeat that the model would choose.
+type Comparison = same | missed | wrong
+
+fn against_model(cloth: Cloth, threshold: Int) -> Comparison {
+  fits = acceptable_fits(cloth, threshold)
+  options = Options { min_agreement_per_mille: threshold }
+  report = analyze(cloth.sample(), options, (a, b) => cloth.compare(a, b)) catch _ {
+    return if fits.is_empty() { :same } else { :missed }
+  }
+
+  found = fits.first_where(fit => fit.repeat == report.repeat) else return :wrong
+  if report.marks != found.marks { return :wrong }
+
+  smaller = fits.filter(fit => fit.area() < found.area())
+  is_best = smaller.all(fit => 2 * fit.area() > found.area() and fit.matches() < found.matches())
+  if is_best { :same } else { :missed }
+}
+
+test "a sample with no faults gets the smallest unit" {
+  var rng = random.new(each(0..100))
+  expect against_model(random_cloth(edit rng, 0.0, each(0.0, 0.2)), each(900, 1000)) == :same
+}
+
+test "a sample with a few faults gets the smallest unit" {
+  var rng = random.new(each(0..200))
+  expect against_model(random_cloth(edit rng, 0.04, 0.0), 950) == :same
+}
+
+test "a badly damaged sample may be refused, but is never misreported" {
+  var rng = random.new(each(0..200))
+  expect against_model(random_cloth(edit rng, 0.1, 0.3), 850) is not :wrong
+}
+
+test "a repeat is found after a smaller one has been rejected" {
+  picture = each(
+    "?? b? ?a ?b bb ?? aa ??",
+    "?bbbbb??b aaab?a?a? ?babab?ba bbb?baaba aa??a?aaa bb?bab?ba bbbbbbbbb aaaaa?aaa dbabababa "
+      + "?b?ba?b?b aabaa??aa",
+  )
+
+  expect against_model(Cloth(picture.replace(" ", "\n")), 850) == :same
+}
