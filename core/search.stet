@@ -11,7 +11,7 @@ pub type NoRepeat =
   | too_unclear
   // No repeat that fits twice survived the screen.
   | no_pattern
-  // Of the repeats that survived, this came closest to the threshold.
+  // Some repeats survived, but none met the threshold. This is the likeliest.
   | below_threshold(NearMiss)
 
 pub data NearMiss { repeat: Repeat, agreement_per_mille: Int }
@@ -130,7 +130,12 @@ fn Search.accept(edit self, take survey: Survey) {
 
 fn Search.reject(edit self, survey: Survey) {
   if survey.agreement() is some(agreement) and agreement < @threshold {
-    if @refusal is :below_threshold(miss) and miss.agreement_per_mille >= agreement { return }
+    // A larger unit can gain a little just by absorbing faults, so it has to halve the misfits.
+    if @refusal is :below_threshold(miss)
+        and 2 * (1000 - agreement) > 1000 - miss.agreement_per_mille {
+      return
+    }
+
     @refusal = :below_threshold(NearMiss { repeat: survey.repeat, agreement_per_mille: agreement })
   } else if @refusal is :no_pattern {
     @refusal = :too_unclear  // It failed for its unknown cells.

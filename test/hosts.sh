@@ -3,8 +3,9 @@
 set -e
 
 stet build --lib c weave.stet -o dist/c
-make -s -j3 dist/interface_test dist/scan
+make -s -j3 dist/interface_test dist/scan dist/large_test
 dist/interface_test
+dist/large_test
 
 dist/scan hosts/cpp/twill.txt > dist/printed
 diff - dist/printed <<'END'
@@ -23,7 +24,7 @@ refuses() {
   [ "$code" = "$expected" ] && grep -q "$message" dist/printed
 }
 
-refuses 1 'closest repeat is 4 by 1, but only 974 in 1000' hosts/cpp/twill.txt 990
+refuses 1 'likeliest repeat is 4 by 1, but only 974 in 1000' hosts/cpp/twill.txt 990
 refuses 2 '500 < it <= 1000' hosts/cpp/twill.txt 95
 refuses 2 "isn't a whole number" hosts/cpp/twill.txt 0.95
 refuses 2 "can't read" hosts/cpp/missing.txt

@@ -47,7 +47,7 @@ struct NoRepeat : std::runtime_error {
     if (why.kind == weave_NoRepeat_too_unclear) return "too little of the sample is clear";
     if (why.kind == weave_NoRepeat_no_pattern) return "no repeat fits twice in each direction";
     const auto& [repeat, agreement] = why.below_threshold;
-    return "the closest repeat is " + std::to_string(repeat.width) + " by " +
+    return "the likeliest repeat is " + std::to_string(repeat.width) + " by " +
            std::to_string(repeat.height) + ", but only " + std::to_string(agreement) +
            " in 1000 crossings agree with it";
   }

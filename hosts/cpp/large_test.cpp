@@ -1,0 +1,115 @@
+// Analyzes large samples, including those that could make the search try a great many repeats.
+// The argument is the number of threads each way, which has to be at least 1000.
+#include <chrono>
+#include <cstdio>
+
+#include "check.hpp"
+
+using Look = std::function<int(int64_t, int64_t)>;
+
+static int64_t side = 1000;
+
+// A sample that has no true repeat may come closest to the threshold with any.
+static const std::string any_refusal = "any refusal";
+
+// Returns a number below 1000 that looks random, and is always the same for one place.
+static int noise(uint64_t x, uint64_t y) {
+  uint64_t bits = ((x << 32) + y + 1) * 0x9e3779b97f4a7c15;
+  bits = (bits ^ bits >> 30) * 0xbf58476d1ce4e5b9;
+  bits = (bits ^ bits >> 27) * 0x94d049bb133111eb;
+  return (bits ^ bits >> 31) % 1000;
+}
+
+static std::string text_of(weave::Repeat repeat) {
+  return std::to_string(repeat.width) + "x" + std::to_string(repeat.height) + " step " +
+         std::to_string(repeat.step_x) + "," + std::to_string(repeat.step_y);
+}
+
+// `budget` is the most comparisons that the analysis may make for each crossing.
+static void expect(const char* name, const std::string& expected, int threshold, int budget,
+                   Look look) {
+  auto options = weave::default_options();
+  options.min_agreement_per_mille = threshold;
+  int64_t asked = 0;
+  auto counting = [&, compare = scanner_of(look)](weave::Crossing a, weave::Crossing b) {
+    if (++asked > budget * side * side) throw std::length_error("over budget");
+    return compare(a, b);
+  };
+
+  auto start = std::chrono::steady_clock::now();
+  std::string found;
+  bool was_refused = false;
+  try {
+    found = text_of(weave::analyze({side, side}, counting, options).repeat());
+  } catch (const weave::NoRepeat& refusal) {
+    was_refused = true;
+    const auto& reason = refusal.reason;
+    if (reason.kind == weave_NoRepeat_no_pattern) found = "no pattern";
+    else if (reason.kind == weave_NoRepeat_too_unclear) found = "too unclear";
+    else found = "near " + text_of(reason.below_threshold.repeat);
+  } catch (const std::length_error& error) {
+    found = error.what();
+  }
+
+  std::chrono::duration<double> time = std::chrono::steady_clock::now() - start;
+  std::printf("%-24s %-22s %6.1f comparisons a crossing, %5.2f s\n", name, found.c_str(),
+              double(asked) / (side * side), time.count());
+  check(expected == any_refusal ? was_refused : found == expected);
+}
+
+int main(int argc, char** argv) {
+  if (argc > 1) side = std::stoll(argv[1]);
+
+  expect("clean twill", "4x1 step 1,0", 950, 5, twill);
+  expect("faults and smudges", "4x1 step 1,0", 950, 10, [](auto x, auto y) {
+    return noise(x, y) < 300 ? smudge : twill(x, y) ^ (noise(x, y) >= 970);
+  });
+  expect("nearly all smudged", "4x1 step 1,0", 950, 20, [](auto x, auto y) {
+    return noise(x, y) < 900 ? smudge : twill(x, y);
+  });
+  expect("a fifth faulty", "4x1 step 1,0", 750, 6, [](auto x, auto y) {
+    return twill(x, y) ^ (noise(x, y) < 200);
+  });
+  expect("half-drop jacquard", "300x240 step 0,120", 950, 15, [](auto x, auto y) {
+    return noise(x, y + side) < 10 ? 9 : noise(x % 300, (y + x / 300 * 120) % 240) % 4;
+  });
+  expect("motif on a plain ground", "200x200 step 0,0", 990, 50, [](auto x, auto y) {
+    return x % 200 < 30 && y % 200 < 30 ? 2 : plain(x, y) ^ (noise(x, y) < 3);
+  });
+  expect("one spot in 10,000", "100x100 step 0,0", 1000, 20, [](auto x, auto y) {
+    return x % 100 == 7 && y % 100 == 9 ? 2 : plain(x, y);
+  });
+  expect("large check", "200x100 step 100,0", 950, 150, [](auto x, auto y) {
+    return plain(x / 100, y / 100);
+  });
+
+  expect("noise", "no pattern", 950, 1, [](auto x, auto y) { return noise(x, y) % 2; });
+  expect("lopsided noise", "near 1x1 step 0,0", 950, 20, [](auto x, auto y) {
+    return noise(x, y) < 250;
+  });
+  expect("barely lopsided noise", any_refusal, 950, 20, [](auto x, auto y) {
+    return noise(x, y) < 320;
+  });
+  expect("random stripes", any_refusal, 950, 100, [](auto, auto y) { return noise(0, y) % 2; });
+  expect("all smudged", "too unclear", 950, 1, [](auto, auto) { return smudge; });
+
+  const std::string near_plain = "near 2x1 step 1,0";
+  expect("just too many faults", near_plain, 950, 10, [](auto x, auto y) {
+    return plain(x, y) ^ (noise(x, y) < 52);
+  });
+  expect("two broken ends", near_plain, 1000, 50, [](auto x, auto y) {
+    return x == 100 || x == 300 ? 0 : plain(x, y);
+  });
+  expect("many bad picks", near_plain, 950, 50, [](auto x, auto y) {
+    return plain(x, y) ^ (noise(0, y) < 80);
+  });
+  expect("a stain", near_plain, 950, 50, [](auto x, auto y) {
+    return x < side * 2 / 5 && y < side * 2 / 5 ? 2 : plain(x, y);
+  });
+  expect("a band", "near 1x2 step 0,1", 950, 70, [](auto x, auto y) {
+    return y < side / 5 ? 2 : plain(x, y);
+  });
+  expect("two weaves joined", any_refusal, 950, 100, [](auto x, auto y) {
+    return y < side / 2 ? twill(x, y) : plain(x, y);
+  });
+}
