@@ -25,13 +25,23 @@ pub fn group(sample: Sample, marks: [Mark], min_run: RunSize, max_gap: Size) -> 
     }
   }
 
+  // Nothing else is listed, so no crossing that's unclear is ever a fault.
+  claim every at in result.isolated { departs(at, sample, marks) }
+  claim every run in result.runs {
+    run.crossings.size >= min_run and is_true_run(run, sample, marks)
+  }
+
   var chains = List<Run>()
   for x in 0..sample.width {
-    chains.append(chains_along(:warp, x, sample, marks, max_gap))
+    invariant every chain in chains { is_true_run(chain, sample, marks) }
+
+    chains.append(chains_along(:warp, x, sample, marks, min_run, max_gap))
   }
 
   for y in 0..sample.height {
-    chains.append(chains_along(:weft, y, sample, marks, max_gap))
+    invariant every chain in chains { is_true_run(chain, sample, marks) }
+
+    chains.append(chains_along(:weft, y, sample, marks, min_run, max_gap))
   }
 
   chains.sort_by(chain => -chain.crossings.size)
@@ -39,6 +49,9 @@ pub fn group(sample: Sample, marks: [Mark], min_run: RunSize, max_gap: Size) -> 
   var runs = List<Run>(), taken = Set<Crossing>()
   for chain in chains {
     invariant every at: Crossing { taken.has(at) == is_in_a_run(at, runs) }
+    invariant every run in runs {
+      run.crossings.size >= min_run and is_true_run(run, sample, marks)
+    }
 
     crossings = chain.crossings.filter(at => not taken.has(at))
     if crossings.size < min_run { continue }
@@ -48,7 +61,7 @@ pub fn group(sample: Sample, marks: [Mark], min_run: RunSize, max_gap: Size) -> 
 
   var isolated = List<Crossing>()
   for index, mark in marks {
-    invariant every at in isolated { not taken.has(at) }
+    invariant every at in isolated { not taken.has(at) and departs(at, sample, marks) }
     invariant every done in 0..index {
       if marks[done] is :departs {
         taken.has(sample.crossing_at(done)) or isolated.has(sample.crossing_at(done))
@@ -63,35 +76,55 @@ pub fn group(sample: Sample, marks: [Mark], min_run: RunSize, max_gap: Size) -> 
   Faults { runs, isolated }
 }
 
+pub spec fn departs(at: Crossing, sample: Sample, marks: [Mark]) -> Bool {
+  marks.get(at.y * sample.width + at.x) is some(:departs)
+}
+
+// Each of the run's crossings departs, and is on the run's thread.
+pub spec fn is_true_run(run: Run, sample: Sample, marks: [Mark]) -> Bool {
+  every at in run.crossings {
+    departs(at, sample, marks) and run.thread == if run.direction is :warp { at.x } else { at.y }
+  }
+}
+
 pub spec fn is_in_a_run(at: Crossing, runs: [Run]) -> Bool {
   any run in runs { run.crossings.has(at) }
 }
 
 // Splits a thread's departures wherever more than `max_gap` matching crossings lie between two. A
-// crossing that's unclear or disputed isn't known to be sound, so it doesn't widen a gap.
+// crossing that's unclear or disputed isn't known to be sound, so it doesn't widen a gap. Chains
+// that are too short for a run are left out.
 fn chains_along(
   direction: Direction,
   thread: ThreadIndex,
   sample: Sample,
   marks: [Mark],
+  min_run: RunSize,
   max_gap: Size,
 ) -> List<Run> {
+  claim every chain in result { is_true_run(chain, sample, marks) }
+
   is_warp = direction is :warp
   length = if is_warp { sample.height } else { sample.width }
-  var chains = List<Run>(), gap = 0
+  var chains = List<Run>(), current = Run { direction, thread, crossings: [] }, gap = 0
   for along in 0..length {
+    invariant every chain in chains { is_true_run(chain, sample, marks) }
+    invariant current.direction == direction and current.thread == thread
+    invariant is_true_run(current, sample, marks)
+
     at = if is_warp { Crossing { x: thread, y: along } } else { Crossing { x: along, y: thread } }
     match marks[sample.index_of(at)] {
       :departs => {
-        if chains.is_empty() or gap > max_gap {
-          chains.push(Run { direction, thread, crossings: [] })
-        }
-
-        chains[chains.size - 1].crossings.push(at)
+        current.crossings.push(at)
         gap = 0
       }
       :matches => gap += 1
       :unclear | :disputed => {}
+    }
+
+    if gap > max_gap or along == length - 1 {
+      if current.crossings.size >= min_run { chains.push(current) }
+      current.crossings.clear()
     }
   }
 

@@ -1,7 +1,7 @@
 // Finds the look that most of one cell's crossings share.
 
 import ./sample { Crossing }
-import ./scanner { Compare, Likeness, judge }
+import ./scanner { Compare, Likeness, ask, judge }
 
 // How a crossing compares with its cell of the unit.
 pub type Mark =
@@ -21,11 +21,19 @@ pub data Vote { witnesses: List<Crossing>, marks: List<Mark> }
 pub fn vote(crossings: [Crossing], compare: Compare) -> Vote {
   claim if succeeds { result.marks.size == crossings.size }
 
+  // A crossing matches or departs only if the scanner clearly said so of that crossing.
+  claim if succeeds {
+    every index, mark in result.marks {
+      (mark is not :matches or ask(first: crossings[index]) returned :alike)
+        and (mark is not :departs or ask(first: crossings[index]) returned :different)
+    }
+  }
+
   // A majority has to be of all that any nominee could judge, or a blurred one that only a few
   // crossings can be compared with might win.
   var is_clear = List.filled(crossings.size, false)
   for nominee in nominate(crossings, compare) {
-    verdicts = crossings.map(at => judge(at, nominee.witnesses, compare))
+    verdicts = judge_each(crossings, nominee.witnesses, compare)
     for index, verdict in verdicts {
       if verdict is not :unclear { is_clear[index] = true }
     }
@@ -36,6 +44,29 @@ pub fn vote(crossings: [Crossing], compare: Compare) -> Vote {
   }
 
   Vote { witnesses: [], marks: is_clear.map(clear => if clear { Mark.disputed } else { :unclear }) }
+}
+
+fn judge_each(crossings: [Crossing], witnesses: [Crossing], compare: Compare) -> List<Likeness> {
+  claim if succeeds { result.size == crossings.size }
+  claim if succeeds {
+    every index, verdict in result {
+      (verdict is not :alike or ask(first: crossings[index]) returned :alike)
+        and (verdict is not :different or ask(first: crossings[index]) returned :different)
+    }
+  }
+
+  var verdicts = List<Likeness>()
+  for done, at in crossings {
+    invariant verdicts.size == done
+    invariant every index, verdict in verdicts {
+      (verdict is not :alike or ask(first: crossings[index]) returned :alike)
+        and (verdict is not :different or ask(first: crossings[index]) returned :different)
+    }
+
+    verdicts.push(judge(at, witnesses, compare))
+  }
+
+  verdicts
 }
 
 table mark_for(verdict: Likeness) -> Mark {

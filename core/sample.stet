@@ -23,5 +23,7 @@ pub fn Sample.crossing_count(self) -> Size { @width * @height }
 pub fn Sample.index_of(self, at: Crossing) -> Size { at.y * @width + at.x }
 
 pub fn Sample.crossing_at(self, index: Size) -> Crossing {
+  claim result.x < @width and result.y * @width + result.x == index
+
   Crossing { x: index % @width, y: index / @width }
 }
