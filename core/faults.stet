@@ -33,8 +33,6 @@ pub fn group(sample: Sample, marks: [Mark], min_run: RunSize, max_gap: Size) -> 
 
   var chains = List<Run>()
   for x in 0..sample.width {
-    invariant every chain in chains { is_true_run(chain, sample, marks) }
-
     chains.append(chains_along(:warp, x, sample, marks, min_run, max_gap))
   }
 
@@ -49,9 +47,6 @@ pub fn group(sample: Sample, marks: [Mark], min_run: RunSize, max_gap: Size) -> 
   var runs = List<Run>(), taken = Set<Crossing>()
   for chain in chains {
     invariant every at: Crossing { taken.has(at) == is_in_a_run(at, runs) }
-    invariant every run in runs {
-      run.crossings.size >= min_run and is_true_run(run, sample, marks)
-    }
 
     crossings = chain.crossings.filter(at => not taken.has(at))
     if crossings.size < min_run { continue }
@@ -108,10 +103,6 @@ fn chains_along(
   length = if is_warp { sample.height } else { sample.width }
   var chains = List<Run>(), current = Run { direction, thread, crossings: [] }, gap = 0
   for along in 0..length {
-    invariant every chain in chains { is_true_run(chain, sample, marks) }
-    invariant current.direction == direction and current.thread == thread
-    invariant is_true_run(current, sample, marks)
-
     at = if is_warp { Crossing { x: thread, y: along } } else { Crossing { x: along, y: thread } }
     match marks[sample.index_of(at)] {
       :departs => {

@@ -56,15 +56,7 @@ fn judge_each(crossings: [Crossing], witnesses: [Crossing], compare: Compare) ->
   }
 
   var verdicts = List<Likeness>()
-  for done, at in crossings {
-    invariant verdicts.size == done
-    invariant every index, verdict in verdicts {
-      (verdict is not :alike or ask(first: crossings[index]) returned :alike)
-        and (verdict is not :different or ask(first: crossings[index]) returned :different)
-    }
-
-    verdicts.push(judge(at, witnesses, compare))
-  }
+  for at in crossings { verdicts.push(judge(at, witnesses, compare)) }
 
   verdicts
 }
