@@ -1,7 +1,8 @@
 # Notes
 
 ## Open questions
-- **Is a rare detail that repeats a pattern or a fault?** The threshold alone decides. One crossing in 16 of a 16-end satin differs from the rest, so at 90% its unit is one cell and the binding points are faults. At 95% it's a satin. Absorbing whatever recurs would hide a loom's periodic faults, which seems the greater harm.
+- **Is a rare detail that repeats a pattern or a fault?** The threshold alone decides. One crossing in 16 of a 16-end satin differs from the rest, so at 90% its unit is one cell and the binding points are faults. At 95% it's a satin. Absorbing whatever recurs would hide a loom's periodic faults, which seems the greater harm. It works the other way too: if the true repeat just misses the threshold, a larger unit that takes in some faults may meet it.
+- **Should the smallest repeat win when a slightly larger one fits better?** Here it doesn't. A flawless check of 200 threads meets 95% with a repeat of 198, which would list thousands of false faults. So a repeat of less than twice the area wins if more crossings match it. A multiple of the smallest never does.
 - **What does "fits twice" mean for a repeat that steps?** Here the sample has to be twice as wide and twice as high as the unit's rectangle. A 2/2 twill is a 4 by 1 unit that steps by 1, so it needs 8 ends and 2 picks.
 
 ## Rules that always hold
@@ -9,5 +10,19 @@
 2. A repeat is accepted only if it meets the agreement threshold.
 3. Every crossing maps to exactly one cell of the unit.
 4. Unclear comparisons never count as faults or as agreement.
-5. The unit is the smallest that's acceptable, and each cell looks like the majority of its crossings.
+5. The unit is the smallest that's acceptable, unless one of less than twice its area fits better, and each cell looks like the majority of its crossings.
 6. Every departure is listed once, alone or in a run along one thread, and nothing else is listed.
+
+## Other rules
+- Agreement is the share of the crossings that match their cell, among all that aren't unclear. Disputed crossings count against it.
+- A crossing is judged against up to three members of its cell's majority. It's unclear if their clear answers are tied, or if there are none.
+- A cell has a majority if at least two of its crossings, and over half of its clear ones, look alike. Otherwise it's unknown. Over half of a unit's cells have to be known.
+- A repeat needs some clear comparisons along each of its two shifts.
+- Of two units that have the same area and fit equally well, the squarer is chosen, and then the wider.
+- The screen drops a shift under which fewer than about 63% of the pairs are alike, whatever the threshold. So it may miss a repeat when a fifth of the sample is faulty, or less in a tiny one.
+- After a repeat is accepted, or is rejected once 100,000 crossings have been verified, another is tried only if it explains about a third of that one's misfits. So a detail that's rarer than the faults may be missed.
+- A cell's majority may be missed if at most one in 16 of its crossings shows it.
+- A refusal for low agreement names the smallest repeat that was verified, unless a larger one had at most half its misfits.
+- Unclear and disputed crossings neither end a run nor count toward its size.
+- A departure that could be in a warp run and a weft run goes to the one with more departures, or to the warp if they're equal.
+- The same answers always give the same report.

@@ -1,3 +1,68 @@
 # weave
 
-A library for C++ that finds the repeat of a woven sample, and the faults that break it.
+A library for C++ that finds the smallest repeating unit of a woven sample, and the faults that break it. Your scanner keeps the images, and says whether two thread crossings look alike, different or unclear. The library screens shifts by spot checks, verifies the survivors on every crossing, and builds the unit by majority. A repeat may be straight, step sideways like a twill, or drop.
+
+## Build and try it
+
+You need Stet, make and a C++20 compiler.
+
+    stet release --lib c weave.stet -o dist/c
+    make dist/scan
+    dist/scan hosts/cpp/twill.txt
+
+[scan](hosts/cpp/scan.cpp) is a small caller, whose image is a text file with a character for each crossing and `?` for a smudge. It prints:
+
+    repeat: 4 by 1, stepping 1 to the right
+      ##..
+    crossings: 232 match, 6 depart, 2 unclear, 0 disputed
+    run on end 6: 5 faults from (6, 1) to (6, 9)
+    isolated fault at (17, 7)
+
+## Call it
+
+Include [hosts/cpp/weave.hpp](hosts/cpp/weave.hpp), and link as the Makefile does. `x` counts warp ends and `y` weft picks, both from 0.
+
+```cpp
+#include <iostream>
+#include "weave.hpp"
+
+int main() {
+  auto look = [](weave::Crossing at) { return at.x == 5 && at.y == 9 ? 2 : (at.x + at.y) % 2; };
+  auto options = weave::default_options();
+  options.min_agreement_per_mille = 980;
+
+  auto report = weave::analyze({.width = 40, .height = 30}, [&](auto a, auto b) {
+    return look(a) == look(b) ? weave::Likeness::alike : weave::Likeness::different;
+  }, options);
+
+  std::cout << report.repeat().width << " by " << report.repeat().height << "\n";  // 2 by 1
+  for (auto at : report.isolated()) std::cout << at.x << ", " << at.y << "\n";     // 5, 9
+}
+```
+
+| Option | Default | Meaning |
+|-|-|-|
+| `min_agreement_per_mille` | 950 | How many in 1000 clear crossings have to match the unit, from 501 to 1000 |
+| `min_run` | 3 | The fewest departures along one thread that make a run, at least 2 |
+| `max_gap` | 4 | The most matching crossings between two departures of a run |
+
+Set the threshold to suit the fabric's rarest detail. At 950, a stripe on one thread in 30 is reported as faults, and at 980 it's part of the unit.
+
+The report also marks each crossing as matching, departing, unclear or *disputed*. A disputed one is in a cell that has no majority, so something is wrong there, but it isn't listed as a fault. If no repeat is acceptable, `analyze` throws `weave::NoRepeat`, which says why. To cancel, throw from your comparison.
+
+A simple weave takes about 4 comparisons a crossing, or 0.1 s for 1000 by 1000 with a trivial scanner. A large motif or a refusal can take about 100. Refusing a small sample can take a million or so in all. A pair may be asked about more than once, so cache your answers if they're costly.
+
+## What's proved
+
+- A repeat that's reported fits at least twice in each direction, and its matching crossings meet the threshold, with the unclear ones left out of the count.
+- Every crossing maps to one cell of the unit, and moving by a whole repeat leads to the same cell.
+- A cell's vote marks a crossing as matching, or as departing, only if the scanner clearly said so of that crossing. Copying the votes into the report's marks is only tested.
+- The grouping lists every departure, either alone or in a run, and lists nothing else. Each run is on one thread, and has at least `min_run` departures.
+
+## What's only tested
+
+- That a repeat is found and is the smallest, and that each cell follows its majority. These are compared with a model that tries every repeat. The screen is statistical, so it can miss a repeat in a badly damaged sample ([NOTES.md](NOTES.md) says when).
+- Where runs begin and end, that no departure is listed twice, the tally, and the unit's looks and examples.
+- The C++ interface, and the number of comparisons on large and awkward samples.
+
+Sizes, options and the scanner's answers are checked at run time, and so are the indexes that weren't proved. A failed check throws `std::logic_error`.
