@@ -21,7 +21,7 @@
 - Of two units that have the same area and fit equally well, the squarer is chosen, and then the wider.
 - The screen drops a shift under which fewer than about 63% of the pairs are alike, whatever the threshold. So it may miss a repeat when a fifth of the sample is faulty, or less in a tiny one.
 - After a repeat is accepted, or is rejected once 100,000 crossings have been verified, another is tried only if it explains about a third of that one's misfits. So a detail that's rarer than the faults may be missed.
-- A cell's majority may be missed if at most one in 16 of its crossings shows it.
+- A cell counts as all unclear if none of its crossings gives a clear answer against any of the next 32.
 - A refusal for low agreement names the smallest repeat that was verified, unless a larger one had at most half its misfits.
 - Unclear and disputed crossings neither end a run nor count toward its size.
 - A departure that could be in a warp run and a weft run goes to the one with more departures, or to the warp if they're equal.

@@ -10,6 +10,9 @@ table mark_for(letter: u8) -> Mark {
 // Takes rows with spaces between them. Draws warp runs as |, weft runs as - and isolated faults as
 // o.
 fn drawn(picture: Str) -> Text {
+  require not picture.is_blank()
+  require picture.words().all(row => picture.words().all(other => other.size == row.size))
+
   var rows = picture.words().map(row => copy row.bytes)
   sample = Sample { width: rows[0].size, height: rows.size }
   faults = group(sample, rows.flat_map(row => row.map(mark_for)), 3, 1)

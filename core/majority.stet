@@ -71,30 +71,51 @@ type Nominee { witnesses: List<Crossing>, support: Int }
 
 const max_witnesses = 3
 
-// Each smudge matches nothing, and so is a look of its own. To keep them all would take a number of
-// comparisons that grows as the square of the cell's size.
+// Without these limits, the comparisons for a smudged cell would grow as the square of its size.
 const max_nominees = 16
+const max_unclear_nominees = 4
+const clear_pair_reach = 32
 
-// Returns the looks that might be the majority's, likeliest first. This is the Misra-Gries summary,
-// which keeps any look that more than one in `max_nominees` of the crossings have.
+// Returns the looks that might be the majority's, likeliest first. This is the Misra-Gries summary
+// of the clear crossings. It starts from a clear one, so that it can tell which the others are.
 fn nominate(crossings: [Crossing], compare: Compare) -> List<Nominee> {
+  start = find_clear(crossings, compare) else return []
   var nominees = List<Nominee>()
-  for at in crossings {
-    found = nominees.find_where(nominee => judge(at, nominee.witnesses, compare) is :alike)
-    if found is some(index) {
-      nominees[index].support += 1
-      if nominees[index].witnesses.size < max_witnesses { nominees[index].witnesses.push(at) }
-      if index > 0 { nominees.sort_by(nominee => -nominee.support) }
-      continue
-    }
+  for at in crossings[start..] { consider(at, edit nominees, compare) }
+  for at in crossings[..start] { consider(at, edit nominees, compare) }
+  nominees
+}
 
-    if nominees.size == max_nominees {
-      for edit nominee in nominees { nominee.support -= 1 }
-      nominees.retain(nominee => nominee.support > 0)
-    }
-
-    if nominees.size < max_nominees { nominees.push(Nominee { witnesses: [at], support: 1 }) }
+fn find_clear(crossings: [Crossing], compare: Compare) -> Size? {
+  for index, at in crossings {
+    nearby = crossings[index + 1..].first_items(clear_pair_reach)
+    if nearby.any(other => ask(at, other, compare) is not :unclear) { return index }
   }
 
-  nominees
+  none
+}
+
+fn consider(at: Crossing, edit nominees: List<Nominee>, compare: Compare) {
+  var is_clear = false
+  for index in 0..nominees.size {
+    match judge(at, nominees[index].witnesses, compare) {
+      :alike => {
+        nominees[index].support += 1
+        if nominees[index].witnesses.size < max_witnesses { nominees[index].witnesses.push(at) }
+        if index > 0 { nominees.sort_by(nominee => -nominee.support) }
+        return
+      }
+      :different => is_clear = true
+      :unclear => {}
+    }
+  }
+
+  if is_clear and nominees.size == max_nominees {
+    for edit nominee in nominees { nominee.support -= 1 }
+    nominees.retain(nominee => nominee.support > 0)
+  }
+
+  // An unclear crossing displaces nobody. It may still stand, since the blur may be the others'.
+  room = if is_clear { max_nominees } else { max_unclear_nominees }
+  if nominees.size < room { nominees.push(Nominee { witnesses: [at], support: 1 }) }
 }

@@ -31,8 +31,12 @@ type Look = a | b | c | smudge
 test "the marks are those of a plain count" (looks: List<Look>) {
   clear = looks.filter(look => look is not :smudge)
   winner = clear.first_where(look => 2 * clear.count(other => other == look) > clear.size)
+
+  // Not every pair is compared, so some two clear crossings have to be within 32 of each other.
+  places = List.filled_by(looks.size, at => at).filter(at => looks[at] is not :smudge)
+  is_seen = places.any(first => places.any(second => 0 < second - first <= 32))
   expected = looks.map(look => {
-    if look is :smudge or clear.size < 2 { return "?" }
+    if look is :smudge or not is_seen { return "?" }
     best = winner else return "!"
     if look == best { "." } else { "X" }
   })
@@ -43,6 +47,12 @@ test "the marks are those of a plain count" (looks: List<Look>) {
 
 test "a majority is found among many more smudges" {
   expect marks_of("aaaaaaab" + "?".repeat(92)) == ".......X" + "?".repeat(92)
+}
+
+test "smudges don't crowd out the few clear crossings" {
+  gap = "?".repeat(40)
+  expect marks_of("aa??????????c???c" + "?".repeat(16)) == "!!??????????!???!" + "?".repeat(16)
+  expect marks_of("a{gap}a{gap}a{gap}bb") == ".{gap}.{gap}.{gap}XX"
 }
 
 test "one wrong or unclear answer about a crossing doesn't change its mark" {
