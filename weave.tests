@@ -26,6 +26,39 @@ test "a twill with a missing end, a knot and a smudge" {
   expect run.crossings.map(at => at.y) == [0, 3, 4, 7, 8, 11]
 }
 
+// Puts a knot at each X along one pick of a twill, and returns the sizes of the runs.
+fn run_sizes(pick: Str, options: Options) -> List<Size> {
+  var cloth = woven(20, 12, twill)
+  for x, letter in pick.bytes {
+    if letter == 'X' { cloth.rows[5][x] = 'o' }
+  }
+
+  report = analyze(cloth.sample(), options, (a, b) => cloth.compare(a, b))
+  report.faults.runs.map(run => run.crossings.size)
+}
+
+test "by default a run has three departures, with at most four matches between them" {
+  expect run_sizes("XX", default_options()) == []
+  expect run_sizes("X....X....X", default_options()) == [3]
+  expect run_sizes("X....X.....X", default_options()) == []
+}
+
+test "the caller's min_run decides how short a run can be" {
+  min_run = each(2..=6)
+  expect run_sizes("X".repeat(min_run), Options { min_run }) == [min_run]
+  expect run_sizes("X".repeat(min_run - 1), Options { min_run }) == []
+}
+
+test "the caller's max_gap decides where a run ends" {
+  max_gap = each(0..=8)
+  expect run_sizes("XXX" + ".".repeat(max_gap) + "XXX", Options { max_gap }) == [6]
+  expect run_sizes("XXX" + ".".repeat(max_gap + 1) + "XXX", Options { max_gap }) == [3, 3]
+}
+
+test "the defaults are those in README.md" {
+  expect default_options() == Options { min_agreement_per_mille: 950, min_run: 3, max_gap: 4 }
+}
+
 test "a cell's example is one of its sound crossings" {
   var cloth = woven(20, 12, twill)
   cloth.rows[0][each(0..4)] = each('o', '?')

@@ -37,6 +37,19 @@ static void a_report_arrives_whole() {
   check(weave::crossings(run).size() == 24 && weave::crossings(run).back().x == 23);
 }
 
+static void the_options_reach_the_grouping() {
+  auto knotted = scanner_of([](auto x, auto y) {
+    return y == 7 && (x == 2 || x == 9) ? 2 : twill(x, y);
+  });
+  auto runs_with = [&](int min_run, int max_gap) {
+    auto options = weave::default_options();
+    options.min_run = min_run;
+    options.max_gap = max_gap;
+    return weave::analyze({24, 30}, knotted, options).runs().size();
+  };
+  check(runs_with(2, 6) == 1 && runs_with(3, 6) == 0 && runs_with(2, 5) == 0);
+}
+
 static void a_refusal_says_why() {
   auto strict = weave::default_options();
   strict.min_agreement_per_mille = 990;
@@ -85,6 +98,7 @@ static void threads_can_analyze_at_once() {
 
 int main() {
   a_report_arrives_whole();
+  the_options_reach_the_grouping();
   a_refusal_says_why();
   bad_arguments_throw();
   a_sample_too_large_for_memory_throws();
