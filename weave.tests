@@ -75,6 +75,16 @@ test "a cell that's always unclear is unknown, and has no faults" {
   expect report.faults == Faults { runs: [], isolated: [] }
 }
 
+test "two cells that the scanner can't compare aren't given the same look" {
+  cloth = Cloth("abcabcabc\nabcabcabc")
+  report = analyze(cloth.sample(), default_options(), (a, b) => {
+    is_a_and_b = a.x % 3 + b.x % 3 == 1
+    if is_a_and_b { :unclear } else { cloth.compare(a, b) }
+  })
+
+  expect report.unit.filter_map(cell => cell?.look) == [0, 1, 2]
+}
+
 test "a scanner that stops isn't asked again" {
   cloth = woven(8, 8, plain)
   var total = 0
