@@ -24,5 +24,5 @@
 - A cell counts as all unclear if none of its crossings gives a clear answer against any of the next 32.
 - A refusal for low agreement names the smallest repeat that was verified, unless a larger one had at most half its misfits.
 - Unclear and disputed crossings neither end a run nor count toward its size.
-- A departure that could be in a warp run and a weft run goes to the one with more departures, or to the warp if they're equal.
+- A departure that could be in a warp run and a weft run goes to the one with more departures, or to the warp if they're equal. It still bridges a gap in the other run, so a broken end isn't cut in two by a broken pick.
 - The same answers always give the same report.

@@ -41,6 +41,10 @@ test drawn {
   ".X.. XXXX .X.. .X.." => ".|.. -|-- .|.. .|.."
 }
 
+test "a departure that goes to a run on its other thread still bridges a gap" {
+  expect drawn("..X... ..X... X.X.XX ..X... ..X...") == "..|... ..|... -.|.-- ..|... ..|..."
+}
+
 test "every departure is listed once, and nothing else is" (seed: u32) {
   var rng = random.new(seed)
   sample = Sample { width: 1 + rng.below(12), height: 1 + rng.below(12) }
