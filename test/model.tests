@@ -4,7 +4,10 @@ import random { Rng }
 import /core/cloth { Cloth }
 import /core/majority { Mark }
 import /core/repeat { Repeat }
-import /weave { Options, analyze }
+import /core/search { NearMiss, NoRepeat }
+import /core/survey { Tally }
+import /weave { Options, Report, analyze }
+import ./grouping { are_same_faults, model_faults }
 
 // Slides a crossing by whole copies of the unit until it's in the first, and returns its cell.
 fn model_cell(repeat: Repeat, start_x: Int, start_y: Int) -> Int {
@@ -24,13 +27,19 @@ fn model_cell(repeat: Repeat, start_x: Int, start_y: Int) -> Int {
   }
 }
 
+fn model_majority(clear: [u8]) -> u8? {
+  if clear.size < 2 { return none }
+  clear.first_where(one => 2 * clear.count(other => other == one) > clear.size)
+}
+
 fn model_mark(look: u8, clear: [u8]) -> Mark {
   if look == '?' or clear.size < 2 { return :unclear }
-  winner = clear.first_where(one => 2 * clear.count(other => other == one) > clear.size)
+  winner = model_majority(clear)
   if winner is none { :disputed } else if winner == look { :matches } else { :departs }
 }
 
-type Fit { repeat: Repeat, marks: List<Mark>, known_cells: Int }
+// `unit` has the look of each cell's majority.
+type Fit { repeat: Repeat, marks: List<Mark>, unit: List<u8?> }
 
 fn model_fit(cloth: Cloth, repeat: Repeat) -> Fit {
   var cells = List.filled(repeat.width * repeat.height, List<u8>()), marks = List<Mark>()
@@ -46,12 +55,12 @@ fn model_fit(cloth: Cloth, repeat: Repeat) -> Fit {
     }
   }
 
-  known_cells = cells.count(clear => clear.any(look => model_mark(look, clear) is :matches))
-  Fit { repeat, marks, known_cells }
+  Fit { repeat, marks, unit: cells.map(clear => model_majority(clear)) }
 }
 
 fn Fit.area(self) -> Int { @repeat.width * @repeat.height }
 fn Fit.matches(self) -> Int { @marks.count(mark => mark is :matches) }
+fn Fit.clear(self) -> Int { @marks.count(mark => mark is not :unclear) }
 
 // Says whether any two clear crossings are a whole number of such shifts apart.
 fn is_seen(cloth: Cloth, right: Int, down: Int) -> Bool {
@@ -78,9 +87,8 @@ fn acceptable_fits(cloth: Cloth, threshold: Int) -> List<Fit> {
   }
 
   repeats.map(repeat => model_fit(cloth, repeat)).filter(fit => {
-    clear = fit.marks.count(mark => mark is not :unclear)
-    1000 * fit.matches() >= threshold * clear
-      and 2 * fit.known_cells > fit.area()
+    1000 * fit.matches() >= threshold * fit.clear()
+      and 2 * fit.unit.count(look => look is not none) > fit.area()
       and is_seen(cloth, fit.repeat.width, fit.repeat.step_y)
       and is_seen(cloth, fit.repeat.step_x, fit.repeat.height)
   })
@@ -106,18 +114,56 @@ fn random_cloth(edit rng: Rng, faulty: F64, smudged: F64) -> Cloth {
   Cloth { rows }
 }
 
+// Each known cell has an example of its majority, and looks are numbered as they first appear.
+fn has_unit_of(report: Report, fit: Fit, cloth: Cloth) -> Bool {
+  var looks = List<u8>()
+  for look in fit.unit.filter_map(look => look) { looks.push_unique(look) }
+  for index, cell in report.unit {
+    at = cell?.example else continue
+    if model_cell(fit.repeat, at.x, at.y) != index or fit.unit[index] != cloth.rows[at.y][at.x] {
+      return false
+    }
+  }
+
+  report.unit.map(cell => cell?.look) == fit.unit.map(look => Size.of(try looks.find(try look)))
+}
+
+fn is_report_of(report: Report, fit: Fit, cloth: Cloth, options: Options) -> Bool {
+  tally = Tally {
+    matches: fit.marks.count(mark => mark is :matches),
+    departs: fit.marks.count(mark => mark is :departs),
+    unclear: fit.marks.count(mark => mark is :unclear),
+    disputed: fit.marks.count(mark => mark is :disputed),
+  }
+
+  faults = model_faults(cloth.sample(), fit.marks, options.min_run, options.max_gap)
+  report.marks == fit.marks
+    and report.tally == tally
+    and are_same_faults(report.faults, faults)
+    and has_unit_of(report, fit, cloth)
+}
+
+fn is_true_miss(miss: NearMiss, cloth: Cloth, threshold: Int) -> Bool {
+  fit = model_fit(cloth, miss.repeat)
+  miss.agreement_per_mille == 1000 * fit.matches() / fit.clear()
+    and miss.agreement_per_mille < threshold
+}
+
 // `missed` means that the screen dropped a repeat that the model would choose.
 type Comparison = same | missed | wrong
 
 fn against_model(cloth: Cloth, threshold: Int) -> Comparison {
   fits = acceptable_fits(cloth, threshold)
-  options = Options { min_agreement_per_mille: threshold }
-  report = analyze(cloth.sample(), options, (a, b) => cloth.compare(a, b)) catch _ {
+
+  // Short runs are common enough to turn up in these small samples.
+  options = Options { min_agreement_per_mille: threshold, min_run: 2, max_gap: 3 }
+  report = analyze(cloth.sample(), options, (a, b) => cloth.compare(a, b)) catch NoRepeat(why) {
+    if why is :below_threshold(miss) and not is_true_miss(miss, cloth, threshold) { return :wrong }
     return if fits.is_empty() { :same } else { :missed }
   }
 
   found = fits.first_where(fit => fit.repeat == report.repeat) else return :wrong
-  if report.marks != found.marks { return :wrong }
+  if not is_report_of(report, found, cloth, options) { return :wrong }
 
   smaller = fits.filter(fit => fit.area() < found.area())
   is_best = smaller.all(fit => 2 * fit.area() > found.area() and fit.matches() < found.matches())
