@@ -16,7 +16,7 @@
 ## Other rules
 - Agreement is the share of the crossings that match their cell, among all that aren't unclear. Disputed crossings count against it.
 - A crossing is judged against up to three members of its cell's majority. It's unclear if their clear answers are tied, or if there are none.
-- A cell has a majority if at least two of its crossings, and over half of its clear ones, look alike. Otherwise it's unknown. Over half of a unit's cells have to be known.
+- A cell has a majority if at least two of its crossings, and over half of its clear ones, look alike, counting those with tied answers as clear. Otherwise it's unknown. Over half of a unit's cells have to be known.
 - A repeat needs some clear comparisons along each of its two shifts.
 - Of two units that have the same area and fit equally well, the squarer is chosen, and then the wider.
 - The screen drops a shift under which fewer than about 63% of the pairs are alike, whatever the threshold. So it may miss a repeat when a fifth of the sample is faulty, or less in a tiny one.

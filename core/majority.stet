@@ -1,7 +1,7 @@
 // Finds the look that most of one cell's crossings share.
 
 import ./sample { Crossing }
-import ./scanner { Compare, Likeness, ask, judge }
+import ./scanner { Compare, Verdict, ask, judge }
 
 // How a crossing compares with its cell of the unit.
 pub type Mark =
@@ -29,8 +29,9 @@ pub fn vote(crossings: [Crossing], compare: Compare) -> Vote {
     }
   }
 
-  // A majority has to be of all that any nominee could judge, or a blurred one that only a few
-  // crossings can be compared with might win.
+  // A majority has to be of all that this nominee or a likelier one could judge, or a blurred one
+  // that only a few crossings can be compared with might win. A tied crossing counts too, since a
+  // wrong answer can give a nominee witnesses of two looks, and then all the others are tied.
   var is_clear = List.filled(crossings.size, false)
   for nominee in nominate(crossings, compare) {
     verdicts = judge_each(crossings, nominee.witnesses, compare)
@@ -46,7 +47,7 @@ pub fn vote(crossings: [Crossing], compare: Compare) -> Vote {
   Vote { witnesses: [], marks: is_clear.map(clear => if clear { Mark.disputed } else { :unclear }) }
 }
 
-fn judge_each(crossings: [Crossing], witnesses: [Crossing], compare: Compare) -> List<Likeness> {
+fn judge_each(crossings: [Crossing], witnesses: [Crossing], compare: Compare) -> List<Verdict> {
   claim if succeeds { result.size == crossings.size }
   claim if succeeds {
     every index, verdict in result {
@@ -55,16 +56,16 @@ fn judge_each(crossings: [Crossing], witnesses: [Crossing], compare: Compare) ->
     }
   }
 
-  var verdicts = List<Likeness>()
+  var verdicts = List<Verdict>()
   for at in crossings { verdicts.push(judge(at, witnesses, compare)) }
 
   verdicts
 }
 
-table mark_for(verdict: Likeness) -> Mark {
-  :alike     => :matches
-  :different => :departs
-  :unclear   => :unclear
+table mark_for(verdict: Verdict) -> Mark {
+  :alike            => :matches
+  :different        => :departs
+  :tied or :unclear => :unclear
 }
 
 type Nominee { witnesses: List<Crossing>, support: Int }
@@ -106,7 +107,7 @@ fn consider(at: Crossing, edit nominees: List<Nominee>, compare: Compare) {
         return
       }
       :different => is_clear = true
-      :unclear => {}
+      :tied | :unclear => {}
     }
   }
 

@@ -1,4 +1,5 @@
 import ./cloth { Cloth }
+import ./scanner { Likeness }
 
 table letter(mark: Mark) -> Str {
   :matches  => "."
@@ -63,6 +64,36 @@ test "one wrong or unclear answer about a crossing doesn't change its mark" {
   })
 
   expect outcome.marks.map(letter).join("") == "......X"
+}
+
+// The scanner gives the opposite answer about one pair, whichever way it's asked.
+fn marks_with_wrong_pair(looks: Str, first: Size, second: Size) -> Text {
+  cloth = Cloth(looks)
+  outcome = vote(row_of(looks.size), (a, b) => {
+    is_wrong = (a.x, b.x) == (first, second) or (b.x, a.x) == (first, second)
+    if (cloth.compare(a, b) is :alike) != is_wrong { :alike } else { :different }
+  })
+
+  outcome.marks.map(letter).join("")
+}
+
+test "a fault and a sound crossing that's mistaken for it don't outvote the rest" {
+  expect marks_with_wrong_pair("baaa", 0, 1) == "X..."
+  expect marks_with_wrong_pair("abaab", 0, 1) == ".X..X"
+}
+
+test "one wrong pair never hides a fault or makes one, in a cell of four or more" {
+  size = each(4..=7)
+  looks = List.filled_by(size, _ => each("a", "b")).join("")
+  if 2 * looks.count("a") <= size { return }
+
+  for second in 1..size {
+    for first in 0..second {
+      for index, mark in marks_with_wrong_pair(looks, first, second).bytes {
+        expect mark != if looks[index] == 'a' { 'X' } else { '.' }
+      }
+    }
+  }
 }
 
 test "a crossing that looks like everything doesn't hide a fault" {

@@ -8,6 +8,15 @@ pub table Likeness | vote: Int {
   unclear          | 0
 }
 
+// What several answers about one crossing add up to. They're `tied` if the clear ones cancel out,
+// and `unclear` if none is clear.
+pub table Verdict | vote: Int {
+  alike           | 1
+  different       | -1
+  tied            | 0
+  unclear         | 0
+}
+
 // The scanner can't go on, or its user has canceled the analysis.
 pub data Stopped {}
 
@@ -23,19 +32,30 @@ pub fn ask(first: Crossing, second: Crossing, compare: Compare) -> Likeness {
 
 // Says whether a crossing has the look that some witnesses share, by a majority of the clear
 // answers. With three witnesses, no single wrong or unclear answer decides it.
-pub fn judge(at: Crossing, witnesses: [Crossing], compare: Compare) -> Likeness {
+pub fn judge(at: Crossing, witnesses: [Crossing], compare: Compare) -> Verdict {
   // An unclear answer is never the ground for a verdict, and a clear one is never ignored.
-  claim if succeeds and result is :alike { ask(first: at) returned :alike }
-  claim if succeeds and result is :different { ask(first: at) returned :different }
+  claim if succeeds and result is :alike | :tied { ask(first: at) returned :alike }
+  claim if succeeds and result is :different | :tied { ask(first: at) returned :different }
   claim if succeeds and result is :unclear {
-    (ask(first: at) returned :alike) == (ask(first: at) returned :different)
+    not ask(first: at) returned :alike and not ask(first: at) returned :different
   }
 
-  var lead = 0
+  var lead = 0, is_clear = false
   for witness in witnesses {
-    if witness != at { lead += ask(at, witness, compare).vote }
+    if witness == at { continue }
+    answer = ask(at, witness, compare)
+    lead += answer.vote
+    if answer is not :unclear { is_clear = true }
     if 2 * lead.abs() > witnesses.size { break }  // The rest couldn't change the verdict.
   }
 
-  if lead > 0 { :alike } else if lead < 0 { :different } else { :unclear }
+  if lead > 0 {
+    :alike
+  } else if lead < 0 {
+    :different
+  } else if is_clear {
+    :tied
+  } else {
+    :unclear
+  }
 }

@@ -6,6 +6,7 @@ test "a verdict is the majority of the clear answers, whatever their order" {
   different = answers.count(answer => answer is :different)
   expect (verdict is :alike) == (alike > different)
   expect (verdict is :different) == (different > alike)
+  expect (verdict is :unclear) == (alike + different == 0)
 }
 
 test "a crossing isn't its own witness" {
