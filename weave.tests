@@ -69,6 +69,17 @@ test "a cell's example is one of its sound crossings" {
   }
 }
 
+test "a cell's example is never listed as a fault, even if the scanner contradicts itself" {
+  cloth = woven(20, 12, twill)
+  corner = Crossing { x: 0, y: 0 }
+  report = analyze(cloth.sample(), default_options(), (a, b) => {
+    if a == corner { :different } else { cloth.compare(a, b) }
+  })
+
+  expect report.faults.isolated == [corner]
+  expect report.unit[0] is some(cell) and cell.example != corner
+}
+
 test "a cell that's always unclear is unknown, and has no faults" {
   report = report_on(Cloth("ab?ab?ab?\nab?ab?ab?"))
   expect report.unit.map(cell => cell is none) == [false, false, true]

@@ -14,7 +14,7 @@ pub type Mark =
   // It's clear, but its cell has no majority, so there's no telling which side is at fault.
   | disputed
 
-// `witnesses` are a few crossings that have the majority's look, or none if there's no majority.
+// `witnesses` are a few of the crossings that match, or none if there's no majority.
 // There's a mark for each crossing that voted.
 pub data Vote { witnesses: List<Crossing>, marks: List<Mark> }
 
@@ -40,7 +40,8 @@ pub fn vote(crossings: [Crossing], compare: Compare) -> Vote {
     }
 
     if 2 * verdicts.count(verdict => verdict is :alike) > is_clear.count(clear => clear) {
-      return Vote { witnesses: nominee.witnesses, marks: verdicts.map(mark_for) }
+      marks = verdicts.map(mark_for)
+      return Vote { witnesses: first_matching(crossings, marks), marks }
     }
   }
 
@@ -60,6 +61,17 @@ fn judge_each(crossings: [Crossing], witnesses: [Crossing], compare: Compare) ->
   for at in crossings { verdicts.push(judge(at, witnesses, compare)) }
 
   verdicts
+}
+
+// A nominee's own witnesses won't do, since a scanner that has changed its mind may fault them.
+fn first_matching(crossings: [Crossing], marks: [Mark]) -> List<Crossing> {
+  var matching = List<Crossing>()
+  for index, mark in marks {
+    if mark is :matches { matching.push(crossings[index]) }
+    if matching.size == max_witnesses { break }
+  }
+
+  matching
 }
 
 table mark_for(verdict: Verdict) -> Mark {
