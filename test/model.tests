@@ -10,7 +10,7 @@ import /weave { Options, Report, analyze }
 import ./grouping { are_same_faults, model_faults }
 
 // Slides a crossing by whole copies of the unit until it's in the first, and returns its cell.
-fn model_cell(repeat: Repeat, start_x: Int, start_y: Int) -> Int {
+pub fn model_cell(repeat: Repeat, start_x: Int, start_y: Int) -> Int {
   var x = start_x, y = start_y
   loop {
     if x >= repeat.width {
@@ -39,9 +39,9 @@ fn model_mark(look: u8, clear: [u8]) -> Mark {
 }
 
 // `unit` has the look of each cell's majority.
-type Fit { repeat: Repeat, marks: List<Mark>, unit: List<u8?> }
+pub data Fit { repeat: Repeat, marks: List<Mark>, unit: List<u8?> }
 
-fn model_fit(cloth: Cloth, repeat: Repeat) -> Fit {
+pub fn model_fit(cloth: Cloth, repeat: Repeat) -> Fit {
   var cells = List.filled(repeat.width * repeat.height, List<u8>()), marks = List<Mark>()
   for y, row in cloth.rows {
     for x, look in row {
@@ -94,8 +94,8 @@ fn acceptable_fits(cloth: Cloth, threshold: Int) -> List<Fit> {
   })
 }
 
-// Weaves a random unit that fits at least twice, and spoils some of its crossings.
-fn random_cloth(edit rng: Rng, faulty: F64, smudged: F64) -> Cloth {
+// Weaves a random unit that fits at least `copies` times each way, and spoils some crossings.
+pub fn random_cloth(edit rng: Rng, faulty: F64, smudged: F64, copies: Size = 2) -> Cloth {
   (width, height) = (1 + rng.below(5), 1 + rng.below(5))
   repeat = if rng.chance(0.5) {
     Repeat { width, height, step_x: rng.below(width) }
@@ -105,8 +105,8 @@ fn random_cloth(edit rng: Rng, faulty: F64, smudged: F64) -> Cloth {
 
   looks = 2 + rng.below(2)
   unit = List.filled_by(width * height, _ => "abc"[rng.below(looks)])
-  across = 2 * width + rng.below(6)
-  rows = List.filled_by(2 * height + rng.below(6), y => List.filled_by(across, x => {
+  across = copies * width + rng.below(6)
+  rows = List.filled_by(copies * height + rng.below(6), y => List.filled_by(across, x => {
     if rng.chance(smudged) { return u8('?') }
     if rng.chance(faulty) { "abcd"[rng.below(4)] } else { unit[model_cell(repeat, x, y)] }
   }))
@@ -128,7 +128,7 @@ fn has_unit_of(report: Report, fit: Fit, cloth: Cloth) -> Bool {
   report.unit.map(cell => cell?.look) == fit.unit.map(look => Size.of(try looks.find(try look)))
 }
 
-fn is_report_of(report: Report, fit: Fit, cloth: Cloth, options: Options) -> Bool {
+pub fn is_report_of(report: Report, fit: Fit, cloth: Cloth, options: Options) -> Bool {
   tally = Tally {
     matches: fit.marks.count(mark => mark is :matches),
     departs: fit.marks.count(mark => mark is :departs),

@@ -1,0 +1,159 @@
+// Tries scanners that are unclear or wrong about single pairs, however the two crossings look.
+
+import random { Rng }
+import /core/cloth { Cloth, twill, woven }
+import /core/repeat { Repeat }
+import /core/sample { Crossing }
+import /core/scanner { Likeness }
+import /core/search { NoRepeat }
+import /weave { Options, Report, analyze }
+import ./grouping { are_same_faults, model_faults }
+import ./model { is_report_of, model_cell, model_fit, random_cloth }
+
+table opposite(answer: Likeness) -> Likeness {
+  :alike     => :different
+  :different => :alike
+  :unclear   => :unclear
+}
+
+// How often a scanner is unclear, and how often it's wrong when it isn't.
+data Flaws { unclear: F64, wrong: F64 = 0.0 }
+
+fn Flaws.spoil(self, truth: Likeness, edit rng: Rng) -> Likeness {
+  if rng.chance(@unclear) { return :unclear }
+  if rng.chance(@wrong) { opposite(truth) } else { truth }
+}
+
+// Gives a pair the same answer each time, whichever way it's asked.
+fn Flaws.steady_answer(self, cloth: Cloth, seed: Int, a: Crossing, b: Crossing) -> Likeness {
+  sample = cloth.sample()
+  (first, second) = (sample.index_of(a), sample.index_of(b))
+  var rng = random.stream(seed, min(first, second) * sample.crossing_count() + max(first, second))
+  @spoil(cloth.compare(a, b), edit rng)
+}
+
+fn look_at(cloth: Cloth, at: Crossing) -> u8 { cloth.rows[at.y][at.x] }
+
+fn crossings_of(cloth: Cloth) -> List<Crossing> {
+  width = cloth.rows[0].size
+  List.filled_by(width * cloth.rows.size, index => Crossing { x: index % width, y: index / width })
+}
+
+// Pairs off the crossings of each cell, since those are the ones that get compared.
+fn random_partners(cloth: Cloth, repeat: Repeat, edit rng: Rng) -> Map<Crossing, Crossing> {
+  var partners = Map<Crossing, Crossing>()
+  for cell in 0..repeat.width * repeat.height {
+    var members = crossings_of(cloth).filter(at => model_cell(repeat, at.x, at.y) == cell)
+    rng.shuffle(edit members)
+    for index in 1..members.size by 2 {
+      partners[members[index]] = members[index - 1]
+      partners[members[index - 1]] = members[index]
+    }
+  }
+
+  partners
+}
+
+test "one wrong or unclear pair for every crossing leaves the report as the model's" {
+  var rng = random.new(each(0..100))
+  is_wrong = each(true, false)
+  cloth = random_cloth(edit rng, 0.03, 0.0, copies: 4)
+  options = Options { min_agreement_per_mille: 900, min_run: 2 }
+  repeat = analyze(cloth.sample(), options, (a, b) => cloth.compare(a, b)).repeat
+
+  partners = random_partners(cloth, repeat, edit rng)
+  report = analyze(cloth.sample(), options, (a, b) => {
+    if partners.get(a) != b { return cloth.compare(a, b) }
+    if is_wrong { opposite(cloth.compare(a, b)) } else { :unclear }
+  })
+
+  expect report.repeat == repeat
+  expect is_report_of(report, model_fit(cloth, repeat), cloth, options)
+}
+
+test "unclear pairs alone never make a flawless cloth look faulty" {
+  seed = each(0..60)
+  var rng = random.new(seed)
+  cloth = random_cloth(edit rng, 0.0, 0.0, copies: 4)
+  flaws = Flaws { unclear: each(0.2, 0.6) }
+  options = Options { min_agreement_per_mille: 1000 }
+  report = analyze(cloth.sample(), options, (a, b) => flaws.steady_answer(cloth, seed, a, b))
+  expect report.repeat == analyze(cloth.sample(), options, (a, b) => cloth.compare(a, b)).repeat
+  expect report.tally.departs == 0 and report.tally.disputed == 0
+}
+
+test "however many pairs are unclear, what's said of the rest is true" (seed: u32) {
+  var rng = random.new(seed)
+  cloth = random_cloth(edit rng, 0.08, 0.1)
+  flaws = Flaws { unclear: 0.9 * rng.float() }
+  options = Options { min_agreement_per_mille: 800 }
+  report = analyze(
+    cloth.sample(),
+    options,
+    (a, b) => flaws.steady_answer(cloth, seed, a, b),
+  ) catch NoRepeat(_) {
+    return
+  }
+
+  for index, at in crossings_of(cloth) {
+    mark = report.marks[index]
+    if look_at(cloth, at) == '?' { expect mark == :unclear }
+    if mark is :unclear { continue }
+    expect mark == match report.unit[model_cell(report.repeat, at.x, at.y)] {
+      none => :disputed
+      some(cell) if look_at(cloth, cell.example) == look_at(cloth, at) => :matches
+      some(_) => :departs
+    }
+  }
+
+  cells = report.unit.filter_map(cell => cell)
+  for a in cells {
+    for b in cells {
+      if a.look == b.look {
+        expect look_at(cloth, a.example) == look_at(cloth, b.example)
+      }
+    }
+  }
+}
+
+test "a scanner that contradicts itself gets a report that doesn't" (seed: u32) {
+  var rng = random.new(seed)
+  cloth = random_cloth(edit rng, 0.05, 0.05)
+  flaws = Flaws { unclear: 0.6 * rng.float(), wrong: 0.25 * rng.float() }
+  options = Options { min_agreement_per_mille: 600, min_run: 2 + rng.below(3), max_gap: 2 }
+  report = analyze(
+    cloth.sample(),
+    options,
+    (a, b) => flaws.spoil(cloth.compare(a, b), edit rng),
+  ) catch NoRepeat(_) {
+    return
+  }
+
+  expected = model_faults(cloth.sample(), report.marks, options.min_run, options.max_gap)
+  expect are_same_faults(report.faults, expected)
+
+  for index, cell in report.unit {
+    members = crossings_of(cloth).filter(at => model_cell(report.repeat, at.x, at.y) == index)
+    marks = members.map(at => report.marks[at.y * cloth.rows[0].size + at.x])
+    if cell is some(known) {
+      expect members.find(known.example) is some(place) and marks[place] == :matches
+      expect 2 * marks.count(mark => mark is :matches) > marks.count(mark => mark is not :unclear)
+    } else {
+      expect marks.all(mark => mark is :unclear | :disputed)
+    }
+  }
+}
+
+// With one witness and not three, 2 in 100 sound crossings would be listed.
+test "a broken end is found by a poor scanner, with few false faults" {
+  seed = each(0..20)
+  var cloth = woven(60, 60, twill)
+  for edit row in cloth.rows { row[17] = 'o' }
+  flaws = Flaws { unclear: 0.1, wrong: 0.02 }
+  report = analyze(cloth.sample(), Options {}, (a, b) => flaws.steady_answer(cloth, seed, a, b))
+  expect report.repeat == Repeat { width: 4, height: 1, step_x: 1 }
+
+  [run] = report.faults.runs else panic("there should be one run")
+  expect run.direction == :warp and run.thread == 17 and run.crossings.size >= 57
+  expect report.faults.isolated.size <= 60 * 60 / 200
+}
