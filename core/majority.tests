@@ -1,3 +1,4 @@
+import random
 import ./cloth { Cloth }
 import ./scanner { Likeness }
 
@@ -44,6 +45,25 @@ test "the marks are those of a plain count" (looks: List<Look>) {
 
   picture = looks.map(look => if look is :smudge { "?" } else { look.name }).join("")
   expect marks_of(picture) == expected.join("")
+}
+
+test "a bare majority is found among more looks than there can be nominees" (seed: u32) {
+  var rng = random.new(seed)
+  others = 20 + rng.below(40)
+  var looks = List.filled_by(others, _ => u8(Int('A') + rng.below(26)))
+  looks.grow_by(rng.below(10), '?')
+  rng.shuffle(edit looks)
+  looks.grow_by(others + 1, 'a')
+  if rng.chance(0.5) { rng.shuffle(edit looks) }
+
+  expected = looks.map(look => if look == 'a' { "." } else if look == '?' { "?" } else { "X" })
+  expect marks_of(looks.utf8_lossy()) == expected.join("")
+}
+
+test "two clear crossings are compared if they're within 32 of each other" {
+  (near, far) = ("?".repeat(31), "?".repeat(32))
+  expect marks_of("a{near}a") == ".{near}."
+  expect marks_of("a{far}a") == "?{far}?"
 }
 
 test "a majority is found among many more smudges" {
@@ -108,6 +128,21 @@ test "two blurred crossings that only match each other don't settle a tie" {
   outcome =
     vote(row_of(8), (a, b) => if a.x > 5 and b.x > 5 { :alike } else { cloth.compare(a, b) })
   expect outcome.witnesses.is_empty()
+}
+
+test "a group that can't be compared with the majority is unclear, and isn't faulty" {
+  outcome = vote(row_of(4), (a, b) => if a.x / 2 == b.x / 2 { :alike } else { :unclear })
+  expect outcome.marks.map(letter).join("") == "..??"
+}
+
+test "a sound crossing takes two comparisons to nominate, and two to judge" {
+  var asked = 0
+  _ = vote(row_of(1000), (_, _) => {
+    asked += 1
+    :alike
+  })
+
+  expect asked <= 4000
 }
 
 test "the comparisons for an unclear cell grow only in line with its size" {

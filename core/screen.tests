@@ -44,6 +44,15 @@ test "a rare stripe counts once it has to be explained" {
   expect screen.on_shift(40, 0, cloth) == :supported
 }
 
+test "a crossing that's unlike all the others is still clear" {
+  expect not screen_of(Cloth("ab\ncd")).sees_nothing()
+}
+
+test "a repeat doesn't pass on unclear answers" {
+  var screen = screen_of(woven(8, 8, plain))
+  expect not screen.passes(Repeat { width: 2, height: 2 }, (_, _) => :unclear)
+}
+
 test "a shift that only lands on smudges is neither supported nor refuted" {
   cloth = Cloth("#.#.\n????")
   var screen = screen_of(cloth)

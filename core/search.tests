@@ -50,6 +50,22 @@ test "a repeat that misses the threshold is named" {
   })
 }
 
+// Returns the width of the near miss, in a cloth with some knots and a stripe on every 12th end.
+fn near_miss_width(knots: Size) -> Int? {
+  var cloth = woven(48, 20, (x, _) => x % 12 == 0), rng = random.new(1)
+  for at in rng.sample(List.filled_by(48 * 20, index => index), knots) {
+    cloth.rows[at / 48][at % 48] = 'o'
+  }
+
+  _ = repeat_of(cloth, 1000) catch :below_threshold(miss) { return miss.repeat.width }
+  none
+}
+
+test "a refusal names a larger repeat only if that has at most half the misfits" {
+  expect near_miss_width(60) == 12
+  expect near_miss_width(90) == 1
+}
+
 test "noise has no pattern" {
   var rng = random.new(each(0..5))
   expect repeat_of(woven(40, 40, (_, _) => rng.chance(0.5))) fails :no_pattern
@@ -79,6 +95,18 @@ test "the search ends early if only the scanner's mistakes keep a repeat from th
   }) fails :below_threshold(_)
 
   expect asked < 10 * 40 * 40
+}
+
+test "a later repeat that fits just as well doesn't replace the first" {
+  cloth = woven(8, 8, plain)
+  sample = cloth.sample()
+  screen = Screen(sample, (a, b) => cloth.compare(a, b))
+  var search = Search { sample, threshold: 950, screen, cell_limit: 64 }
+  for repeat in [plain_weave, Repeat { width: 1, height: 2, step_y: 1 }] {
+    search.accept(Survey(sample, repeat, (a, b) => cloth.compare(a, b)))
+  }
+
+  expect search.accepted?.repeat == plain_weave
 }
 
 test "a repeat that's slightly off gives way to the true one" {

@@ -33,6 +33,7 @@ test "a tied cell has no faults, but all of it counts against the agreement" {
   survey = survey_of("abcdabcx\nabcdabcx", Repeat { width: 4, height: 1 })
   expect survey.tally() == Tally { matches: 12, departs: 0, unclear: 0, disputed: 4 }
   expect survey.agreement() == 750 and survey.witnesses[3].is_empty()
+  expect survey.misfits().map(at => (at.x, at.y)) == [(3, 0), (7, 0), (3, 1), (7, 1)]
 }
 
 test "a repeat that agrees perfectly still has to fit twice" {

@@ -60,6 +60,7 @@ pub fn model_fit(cloth: Cloth, repeat: Repeat) -> Fit {
 
 fn Fit.area(self) -> Int { @repeat.width * @repeat.height }
 fn Fit.matches(self) -> Int { @marks.count(mark => mark is :matches) }
+fn Fit.shape_rank(self) -> (Int, Int) { ((@repeat.width - @repeat.height).abs(), -@repeat.width) }
 fn Fit.clear(self) -> Int { @marks.count(mark => mark is not :unclear) }
 
 // Says whether any two clear crossings are a whole number of such shifts apart.
@@ -167,6 +168,9 @@ fn against_model(cloth: Cloth, threshold: Int) -> Comparison {
 
   smaller = fits.filter(fit => fit.area() < found.area())
   is_best = smaller.all(fit => 2 * fit.area() > found.area() and fit.matches() < found.matches())
+    and fits
+      .filter(fit => fit.area() == found.area() and fit.matches() == found.matches())
+      .all(fit => fit.shape_rank() >= found.shape_rank())
   if is_best { :same } else { :missed }
 }
 
