@@ -1,5 +1,7 @@
 // How a rectangular unit tiles a sample.
 
+part proofs/repeat
+
 import ./sample { Crossing, Sample, ThreadCount, ThreadIndex }
 
 // A unit of `width` by `height` cells. The copy below it is moved `step_x` ends to the right, as in
@@ -28,11 +30,28 @@ export fn Repeat.cell_of(self, at: Crossing) -> Size {
   row * @width + column
 }
 
-// Lists the crossings of the sample that map to a cell.
+pub spec fn Repeat.is_in_cell(self, at: Crossing, cell: Int, sample: Sample) -> Bool {
+  sample.has(at) and @cell_of(at) == cell
+}
+
+// Lists the crossings of the sample that map to a cell, each once.
 pub fn Repeat.crossings_of(self, cell: Size, sample: Sample) -> List<Crossing> {
+  proved require cell < @width * @height
+
+  claim every at: Crossing { result.count_of(at) == Int(@is_in_cell(at, cell, sample)) }
+
   var crossings = List<Crossing>()
   for down in 0..sample.height.ceil_div(@height) {
+    invariant every at: Crossing {
+      crossings.count_of(at) == Int(@is_in_cell(at, cell, sample) and at.y / @height < down)
+    }
+
     for across in 0..sample.width.ceil_div(@width) {
+      invariant every at: Crossing {
+        is_done = at.y / @height < down or at.y / @height == down and at.x / @width < across
+        crossings.count_of(at) == Int(@is_in_cell(at, cell, sample) and is_done)
+      }
+
       if @crossing_in_block(cell, across, down, sample) is some(at) { crossings.push(at) }
     }
   }
@@ -49,8 +68,22 @@ pub fn Repeat.crossing_in_block(
   down: Size,
   sample: Sample,
 ) -> Crossing? {
+  proved require cell < @width * @height
+
+  claim every at: Crossing {
+    (result == at)
+      == (@is_in_cell(at, cell, sample) and at.x / @width == across and at.y / @height == down)
+  }
+
   x = across * @width + (cell % @width + down * @step_x) % @width
   y = down * @height + (cell / @width + across * @step_y) % @height
+  prove every at: Crossing {
+    (@cell_of(at) == cell and at.x / @width == across and at.y / @height == down)
+      == (at.x == x and at.y == y)
+  } by {
+    place_in_block(self, cell, across, down, at)
+  }
+
   sample.crossing(x, y)
 }
 

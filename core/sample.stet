@@ -12,6 +12,8 @@ pub data Crossing { x: ThreadIndex, y: ThreadIndex }
 // A sample that's `width` warp ends across, and `height` weft picks down.
 pub data Sample { width: ThreadCount, height: ThreadCount }
 
+pub spec fn Sample.has(self, at: Crossing) -> Bool { at.x < @width and at.y < @height }
+
 // Returns none for a place that's outside the sample.
 pub fn Sample.crossing(self, x: Int, y: Int) -> Crossing? {
   if 0 <= x < @width and 0 <= y < @height { Crossing { x, y } } else { none }
