@@ -1,7 +1,9 @@
 // Finds the look that most of one cell's crossings share.
 
+part proofs/majority
+
 import ./sample { Crossing }
-import ./scanner { Compare, Verdict, ask, judge }
+import ./scanner { Compare, Verdict, ask, judge, was_told, was_undecided }
 
 // How a crossing compares with its cell of the unit.
 pub type Mark =
@@ -21,12 +23,29 @@ pub data Vote { witnesses: List<Crossing>, marks: List<Mark> }
 pub fn vote(crossings: [Crossing], compare: Compare) -> Vote {
   claim if succeeds { result.marks.size == crossings.size }
 
-  // A crossing matches or departs only if the scanner clearly said so of that crossing.
+  // Only a clear answer about a crossing and another of these can give it a mark that counts.
   claim if succeeds {
-    every index, mark in result.marks {
-      (mark is not :matches or ask(first: crossings[index]) returned :alike)
-        and (mark is not :departs or ask(first: crossings[index]) returned :different)
+    every index, mark in result.marks { has_grounds(mark, crossings[index], crossings) }
+  }
+
+  // Over half of the crossings that count match the majority. Without one, none matches or departs.
+  claim if succeeds {
+    if result.witnesses.is_empty() {
+      every mark in result.marks { mark is :unclear | :disputed }
+    } else {
+      not result.marks.has(:disputed)
+        and 2 * result.marks.count(mark => mark is :matches)
+          > result.marks.count(mark => mark is not :unclear)
     }
+  }
+
+  // Where there's a majority, a crossing is left out only if its answers decided nothing.
+  claim if succeeds and not result.witnesses.is_empty() {
+    every index, mark in result.marks { mark is not :unclear or was_undecided(crossings[index]) }
+  }
+
+  claim if succeeds {
+    every witness in result.witnesses { is_matching(witness, crossings, result.marks) }
   }
 
   // A majority has to be of all that this nominee or a likelier one could judge, or a blurred one
@@ -34,13 +53,26 @@ pub fn vote(crossings: [Crossing], compare: Compare) -> Vote {
   // wrong answer can give a nominee witnesses of two looks, and then all the others are tied.
   var is_clear = List.filled(crossings.size, false)
   for nominee in nominate(crossings, compare) {
+    invariant is_clear.size == crossings.size
+    invariant every index, clear in is_clear {
+      not clear or has_grounds(:disputed, crossings[index], crossings)
+    }
+
     verdicts = judge_each(crossings, nominee.witnesses, compare)
     for index, verdict in verdicts {
+      invariant is_clear.size == crossings.size
+      invariant every done, clear in is_clear {
+        not clear or has_grounds(:disputed, crossings[done], crossings)
+      }
+
+      invariant every done in 0..index { verdicts[done] is :unclear or is_clear[done] }
+
       if verdict is not :unclear { is_clear[index] = true }
     }
 
     if 2 * verdicts.count(verdict => verdict is :alike) > is_clear.count(clear => clear) {
       marks = verdicts.map(mark_for)
+      proof marks_count_as_verdicts(marks, verdicts, is_clear)
       return Vote { witnesses: first_matching(crossings, marks), marks }
     }
   }
@@ -48,12 +80,26 @@ pub fn vote(crossings: [Crossing], compare: Compare) -> Vote {
   Vote { witnesses: [], marks: is_clear.map(clear => if clear { Mark.disputed } else { :unclear }) }
 }
 
+pub spec fn has_grounds(mark: Mark, at: Crossing, others: [Crossing]) -> Bool {
+  match mark {
+    :matches => was_told(:alike, at, others)
+    :departs => was_told(:different, at, others)
+    :disputed => was_told(:alike, at, others) or was_told(:different, at, others)
+    :unclear => true
+  }
+}
+
+pub spec fn is_matching(at: Crossing, crossings: [Crossing], marks: [Mark]) -> Bool {
+  any index, mark in marks { mark is :matches and crossings.get(index) == at }
+}
+
 fn judge_each(crossings: [Crossing], witnesses: [Crossing], compare: Compare) -> List<Verdict> {
   claim if succeeds { result.size == crossings.size }
   claim if succeeds {
     every index, verdict in result {
-      (verdict is not :alike or ask(first: crossings[index]) returned :alike)
-        and (verdict is not :different or ask(first: crossings[index]) returned :different)
+      (verdict is not :alike | :tied or was_told(:alike, crossings[index], witnesses))
+        and (verdict is not :tied | :unclear or was_undecided(crossings[index]))
+        and (verdict is not :different or was_told(:different, crossings[index], witnesses))
     }
   }
 
@@ -65,6 +111,9 @@ fn judge_each(crossings: [Crossing], witnesses: [Crossing], compare: Compare) ->
 
 // A nominee's own witnesses won't do, since a scanner that has changed its mind may fault them.
 fn first_matching(crossings: [Crossing], marks: [Mark]) -> List<Crossing> {
+  claim result.is_empty() == not marks.has(:matches)
+  claim every at in result { is_matching(at, crossings, marks) }
+
   var matching = List<Crossing>()
   for index, mark in marks {
     if mark is :matches { matching.push(crossings[index]) }
@@ -82,6 +131,10 @@ table mark_for(verdict: Verdict) -> Mark {
 
 type Nominee { witnesses: List<Crossing>, support: Int }
 
+spec fn is_witness(at: Crossing, nominees: [Nominee]) -> Bool {
+  any nominee in nominees { nominee.witnesses.has(at) }
+}
+
 const max_witnesses = 3
 
 // Without these limits, the comparisons for a smudged cell would grow as the square of its size.
@@ -92,6 +145,12 @@ const clear_pair_reach = 32
 // Returns the looks that might be the majority's, likeliest first. This is the Misra-Gries summary
 // of the clear crossings. It starts from a clear one, so that it can tell which the others are.
 fn nominate(crossings: [Crossing], compare: Compare) -> List<Nominee> {
+  claim if succeeds {
+    every at: Crossing {
+      if is_witness(at, result) { crossings.has(at) }
+    }
+  }
+
   start = find_clear(crossings, compare) else return []
   var nominees = List<Nominee>()
   for at in crossings[start..] { consider(at, edit nominees, compare) }
@@ -109,6 +168,10 @@ fn find_clear(crossings: [Crossing], compare: Compare) -> Size? {
 }
 
 fn consider(at: Crossing, edit nominees: List<Nominee>, compare: Compare) {
+  claim every other: Crossing {
+    if is_witness(other, nominees) { other == at or is_witness(other, old nominees) }
+  }
+
   var is_clear = false
   for index in 0..nominees.size {
     match judge(at, nominees[index].witnesses, compare) {

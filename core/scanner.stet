@@ -30,12 +30,21 @@ pub fn ask(first: Crossing, second: Crossing, compare: Compare) -> Likeness {
   compare(first, second)
 }
 
+// The scanner gave this answer about a crossing and one of some others.
+pub spec fn was_told(answer: Likeness, at: Crossing, others: [Crossing]) -> Bool {
+  any ask(first, second) returned said { said == answer and first == at and others.has(second) }
+}
+
+pub spec fn was_undecided(at: Crossing) -> Bool {
+  any judge(judged) returned verdict { judged == at and verdict is :tied | :unclear }
+}
+
 // Says whether a crossing has the look that some witnesses share, by a majority of the clear
 // answers. With three witnesses, no single wrong or unclear answer decides it.
 pub fn judge(at: Crossing, witnesses: [Crossing], compare: Compare) -> Verdict {
   // An unclear answer is never the ground for a verdict, and a clear one is never ignored.
-  claim if succeeds and result is :alike | :tied { ask(first: at) returned :alike }
-  claim if succeeds and result is :different | :tied { ask(first: at) returned :different }
+  claim if succeeds and result is :alike | :tied { was_told(:alike, at, witnesses) }
+  claim if succeeds and result is :different | :tied { was_told(:different, at, witnesses) }
   claim if succeeds and result is :unclear {
     not ask(first: at) returned :alike and not ask(first: at) returned :different
   }
