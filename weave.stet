@@ -3,10 +3,10 @@
 import ./core/faults { Faults, RunSize }
 import ./core/majority { Mark }
 import ./core/repeat { Repeat }
-import ./core/sample { Sample }
+import ./core/sample { Crossing, Sample }
 import ./core/scanner { Compare, Stopped }
 import ./core/search { NoRepeat }
-import ./core/survey { Tally, Threshold, meets_threshold }
+import ./core/survey { Tally, Threshold, is_grounded_at, mark_at, meets_threshold }
 import ./core/unit { Cell }
 
 pub data Options {
@@ -46,9 +46,31 @@ export fn analyze(sample: Sample, options: Options, compare: Compare) -> Report
       and meets_threshold(result.marks, options.min_agreement_per_mille)
   }
 
-  // The unit has every cell that a crossing can map to.
+  // The unit has every cell that a crossing can map to, and over half of them are known.
   claim if succeeds {
     result.unit.size == result.repeat.width * result.repeat.height
+      and 2 * result.unit.count(cell => cell is not none) > result.unit.size
+  }
+
+  // A crossing matches or departs only if the scanner clearly said so of it and another of its
+  // cell.
+  claim if succeeds {
+    every at: Crossing {
+      if sample.has(at) {
+        is_known = result.unit[result.repeat.cell_of(at)] is not none
+        is_grounded_at(at, mark_at(at, sample, result.marks), is_known, result.repeat)
+      }
+    }
+  }
+
+  // A cell's example is one of its own crossings, and matches it.
+  claim if succeeds {
+    every index, cell in result.unit {
+      if cell is some(known) {
+        result.repeat.cell_of(known.example) == index
+          and mark_at(known.example, sample, result.marks) is some(:matches)
+      }
+    }
   }
 
   found = search.smallest_repeat(sample, options.min_agreement_per_mille, compare)

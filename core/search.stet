@@ -32,6 +32,7 @@ type Search {
 // Returns the smallest acceptable repeat, unless one of less than twice its area fits better.
 pub fn smallest_repeat(sample: Sample, threshold: Threshold, compare: Compare) -> Survey {
   claim if succeeds { result.sample == sample and result.is_acceptable(threshold) }
+  claim if succeeds { result.is_grounded() }
 
   if sample.width < 2 or sample.height < 2 { fail NoRepeat.no_pattern }
   var search = Search {
@@ -45,7 +46,11 @@ pub fn smallest_repeat(sample: Sample, threshold: Threshold, compare: Compare) -
 
   var shapes = Shapes(sample)
   while shapes.next() is some(shape) and shape.width * shape.height < search.cell_limit {
+    invariant search.is_grounded()
+
     for repeat in search.survivors(shape, compare) {
+      invariant search.is_grounded()
+
       if repeat.cell_count() < search.cell_limit { search.verify(repeat, compare) }
     }
   }
@@ -53,9 +58,15 @@ pub fn smallest_repeat(sample: Sample, threshold: Threshold, compare: Compare) -
   search.accepted else fail search.refusal
 }
 
+spec fn Search.is_grounded(self) -> Bool {
+  if @accepted is some(best) { best.is_grounded() }
+}
+
 // Returns the repeats of one shape whose shifts survive the screen. Nearby copies of a stepped unit
 // may all be in one faulty band, so one that's a quarter of the sample away is tried too.
 fn Search.survivors(edit self, shape: Shape, compare: Compare) -> List<Repeat> {
+  claim identical(@accepted, old @accepted)
+
   Shape { width, height } = shape
   repeats_across = @supports(Shift { x: width, y: 0 }, compare)
   repeats_down = @supports(Shift { x: 0, y: height }, compare)
@@ -101,6 +112,8 @@ const thorough_crossings = 100_000
 
 // Surveys a repeat if it passes the screen.
 fn Search.verify(edit self, repeat: Repeat, compare: Compare) {
+  claim if succeeds { identical(@accepted, old @accepted) or @is_grounded() }
+
   if not @screen.passes(repeat, compare) { return }
   survey = Survey(@sample, repeat, compare)
   @crossings_surveyed += survey.marks.size

@@ -3,7 +3,7 @@
 import ./majority { Mark, vote }
 import ./repeat { Repeat }
 import ./sample { Crossing, Sample }
-import ./scanner { Compare }
+import ./scanner { Compare, Likeness, ask, was_undecided }
 
 // A share of the clear crossings, in thousandths. A unit that's built by majority needs over half.
 pub type Threshold = Int where 500 < it <= 1000
@@ -20,18 +20,104 @@ pub type Survey {
 }
   claim @witnesses.size == @repeat.width * @repeat.height
   claim @marks.size == @sample.width * @sample.height
+  // A cell's witnesses are crossings of that cell which match it.
+  claim every cell, majority in @witnesses {
+    every at in majority {
+      @repeat.is_in_cell(at, cell, @sample) and mark_at(at, @sample, @marks) is some(:matches)
+    }
+  }
 
 pub fn Survey.new(sample: Sample, repeat: Repeat, compare: Compare) -> Survey {
+  claim if succeeds { result.sample == sample and result.is_grounded() }
+
   var witnesses = List<List<Crossing>>()
   var marks = List.filled(sample.crossing_count(), Mark.unclear)
   for cell in 0..repeat.cell_count() {
+    invariant witnesses.size == cell and marks.size == sample.width * sample.height
+    invariant every done, majority in witnesses {
+      every at in majority {
+        repeat.is_in_cell(at, done, sample) and mark_at(at, sample, marks) is some(:matches)
+      }
+    }
+
+    invariant every at: Crossing {
+      if sample.has(at) and repeat.cell_of(at) < cell {
+        is_grounded_at(
+          at,
+          mark_at(at, sample, marks),
+          not witnesses[repeat.cell_of(at)].is_empty(),
+          repeat,
+        )
+      }
+    }
+
     crossings = repeat.crossings_of(cell, sample)
     outcome = vote(crossings, compare)
-    for index, at in crossings { marks[sample.index_of(at)] = outcome.marks[index] }
+    set_marks(edit marks, sample, crossings, outcome.marks)
     witnesses.push(outcome.witnesses)
   }
 
   Survey { sample, repeat, witnesses, marks }
+}
+
+// Puts each crossing's mark in its place in the sample's list.
+fn set_marks(edit marks: [Mark], sample: Sample, crossings: [Crossing], new_marks: [Mark]) {
+  proved require marks.size == sample.width * sample.height and new_marks.size == crossings.size
+  proved require every at in crossings { sample.has(at) and crossings.count_of(at) == 1 }
+
+  claim every index, at in crossings { mark_at(at, sample, marks) == new_marks[index] }
+  claim every at: Crossing {
+    crossings.has(at) or mark_at(at, sample, marks) == mark_at(at, sample, old marks)
+  }
+
+  for index, at in crossings {
+    invariant every done in 0..index { mark_at(crossings[done], sample, marks) == new_marks[done] }
+    invariant every other: Crossing {
+      crossings.has(other) or mark_at(other, sample, marks) == mark_at(other, sample, old marks)
+    }
+
+    prove every other: Crossing {
+      not sample.has(other)
+        or other == at
+        or other.y * sample.width + other.x != at.y * sample.width + at.x
+    }
+
+    marks[sample.index_of(at)] = new_marks[index]
+  }
+}
+
+// A crossing that's outside the sample has no mark.
+pub spec fn mark_at(at: Crossing, sample: Sample, marks: [Mark]) -> Mark? {
+  if sample.has(at) { marks.get(at.y * sample.width + at.x) } else { none }
+}
+
+// The scanner gave this answer about a crossing and another of its cell.
+spec fn was_told_in_cell(answer: Likeness, at: Crossing, repeat: Repeat) -> Bool {
+  any ask(first, second) returned said {
+    said == answer and first == at and repeat.cell_of(second) == repeat.cell_of(at)
+  }
+}
+
+// The scanner's answers bear out a crossing's mark. `is_known` says if its cell has a majority.
+pub spec fn is_grounded_at(at: Crossing, mark: Mark?, is_known: Bool, repeat: Repeat) -> Bool {
+  was_alike = was_told_in_cell(:alike, at, repeat)
+  was_different = was_told_in_cell(:different, at, repeat)
+  match mark {
+    some(:matches) => is_known and was_alike
+    some(:departs) => is_known and was_different
+    some(:disputed) => not is_known and (was_alike or was_different)
+    some(:unclear) => not is_known or was_undecided(at)
+    none => false
+  }
+}
+
+pub spec fn Survey.is_grounded(self) -> Bool {
+  every at: Crossing {
+    if @sample.has(at) {
+      is_known = not @witnesses[@repeat.cell_of(at)].is_empty()
+      is_grounded_at(at, mark_at(at, @sample, @marks), is_known, @repeat)
+    }
+  }
 }
 
 pub fn Survey.tally(self) -> Tally {

@@ -10,6 +10,15 @@ pub data Cell { look: Size, example: Crossing }
 // Takes the witnesses of each cell's majority. A cell that has none is unknown.
 pub fn describe(majorities: [List<Crossing>], compare: Compare) -> List<Cell?> {
   claim if succeeds { result.size == majorities.size }
+  claim if succeeds {
+    every index, cell in result {
+      if cell is some(known) {
+        majorities[index].has(known.example)
+      } else {
+        majorities[index].is_empty()
+      }
+    }
+  }
 
   var looks = List<List<Crossing>>()
   majorities.map(witnesses => {
