@@ -1,6 +1,6 @@
 // Finds the smallest repeating unit of a woven sample, and the places that break the pattern.
 
-import ./core/faults { Faults, RunSize }
+import ./core/faults { Faults, RunSize, is_true_run }
 import ./core/majority { Mark }
 import ./core/repeat { Repeat }
 import ./core/sample { Crossing, Sample }
@@ -61,6 +61,28 @@ export fn analyze(sample: Sample, options: Options, compare: Compare) -> Report
         is_grounded_at(at, mark_at(at, sample, result.marks), is_known, result.repeat)
       }
     }
+  }
+
+  // Each crossing that departs is listed as a fault once, and no other is.
+  claim if succeeds {
+    every at: Crossing {
+      result.faults.times_listed(at) == Int(mark_at(at, sample, result.marks) is some(:departs))
+    }
+  }
+
+  // A run is on one thread, and is as long as the caller asked.
+  claim if succeeds {
+    every run in result.faults.runs {
+      is_true_run(run, sample, result.marks) and run.crossings.size >= options.min_run
+    }
+  }
+
+  // The tally counts each crossing under its mark.
+  claim if succeeds {
+    result.tally.matches == result.marks.count(mark => mark is :matches)
+      and result.tally.departs == result.marks.count(mark => mark is :departs)
+      and result.tally.unclear == result.marks.count(mark => mark is :unclear)
+      and result.tally.disputed == result.marks.count(mark => mark is :disputed)
   }
 
   // A cell's example is one of its own crossings, and matches it.

@@ -2,6 +2,7 @@
 
 import ./majority { Mark }
 import ./sample { Crossing, Sample, ThreadIndex }
+import ./survey { mark_at }
 
 pub type RunSize = Int where it >= 2
 
@@ -17,22 +18,18 @@ pub data Faults { runs: List<Run>, isolated: List<Crossing> }
 // A departure can be in a chain along both of its threads. The longer chain gets it, so that a band
 // of bad picks is a few long runs and not a short one on every end.
 pub fn group(sample: Sample, marks: [Mark], min_run: RunSize, max_gap: Size) -> Faults {
-  // No departure is lost, or is both isolated and in a run.
-  claim every index, mark in marks {
-    if mark is :departs {
-      result.isolated.has(sample.crossing_at(index))
-        != is_in_a_run(sample.crossing_at(index), result.runs)
-    }
-  }
+  proved require marks.size == sample.width * sample.height
 
-  // Nothing else is listed, so no crossing that's unclear is ever a fault.
-  claim every at in result.isolated { departs(at, sample, marks) }
+  // Each departure is listed once, and nothing else is. So an unclear crossing is never a fault.
+  claim every at: Crossing { result.times_listed(at) == Int(departs(at, sample, marks)) }
   claim every run in result.runs {
     run.crossings.size >= min_run and is_true_run(run, sample, marks)
   }
 
   var chains = List<Run>()
   for x in 0..sample.width {
+    invariant every chain in chains { is_true_run(chain, sample, marks) }
+
     chains.append(chains_along(:warp, x, sample, marks, min_run, max_gap))
   }
 
@@ -46,7 +43,11 @@ pub fn group(sample: Sample, marks: [Mark], min_run: RunSize, max_gap: Size) -> 
 
   var runs = List<Run>(), taken = Set<Crossing>()
   for chain in chains {
-    invariant every at: Crossing { taken.has(at) == is_in_a_run(at, runs) }
+    invariant every at: Crossing { times_in_runs(at, runs) == Int(taken.has(at)) }
+    invariant every at: Crossing { not taken.has(at) or departs(at, sample, marks) }
+    invariant every run in runs {
+      run.crossings.size >= min_run and is_true_run(run, sample, marks)
+    }
 
     crossings = chain.crossings.filter(at => not taken.has(at))
     if crossings.size < min_run { continue }
@@ -56,11 +57,9 @@ pub fn group(sample: Sample, marks: [Mark], min_run: RunSize, max_gap: Size) -> 
 
   var isolated = List<Crossing>()
   for index, mark in marks {
-    invariant every at in isolated { not taken.has(at) and departs(at, sample, marks) }
-    invariant every done in 0..index {
-      if marks[done] is :departs {
-        taken.has(sample.crossing_at(done)) or isolated.has(sample.crossing_at(done))
-      }
+    invariant every at: Crossing {
+      is_done = at.y * sample.width + at.x < index
+      isolated.count_of(at) == Int(is_done and departs(at, sample, marks) and not taken.has(at))
     }
 
     if mark is not :departs { continue }
@@ -72,18 +71,24 @@ pub fn group(sample: Sample, marks: [Mark], min_run: RunSize, max_gap: Size) -> 
 }
 
 pub spec fn departs(at: Crossing, sample: Sample, marks: [Mark]) -> Bool {
-  marks.get(at.y * sample.width + at.x) is some(:departs)
+  mark_at(at, sample, marks) is some(:departs)
 }
 
-// Each of the run's crossings departs, and is on the run's thread.
+// Each of the run's crossings departs, is on the run's thread, and is in the run once.
 pub spec fn is_true_run(run: Run, sample: Sample, marks: [Mark]) -> Bool {
   every at in run.crossings {
-    departs(at, sample, marks) and run.thread == if run.direction is :warp { at.x } else { at.y }
+    departs(at, sample, marks)
+      and run.thread == if run.direction is :warp { at.x } else { at.y }
+      and run.crossings.count_of(at) == 1
   }
 }
 
-pub spec fn is_in_a_run(at: Crossing, runs: [Run]) -> Bool {
-  any run in runs { run.crossings.has(at) }
+pub spec fn Faults.times_listed(self, at: Crossing) -> Int {
+  @isolated.count_of(at) + times_in_runs(at, @runs)
+}
+
+spec fn times_in_runs(at: Crossing, runs: [Run]) -> Int {
+  runs.sum(run => run.crossings.count_of(at))
 }
 
 // Splits a thread's departures wherever more than `max_gap` matching crossings lie between two. A
@@ -97,12 +102,22 @@ fn chains_along(
   min_run: RunSize,
   max_gap: Size,
 ) -> List<Run> {
+  proved require thread < if direction is :warp { sample.width } else { sample.height }
+
   claim every chain in result { is_true_run(chain, sample, marks) }
 
   is_warp = direction is :warp
   length = if is_warp { sample.height } else { sample.width }
   var chains = List<Run>(), current = Run { direction, thread, crossings: [] }, gap = 0
   for along in 0..length {
+    invariant every chain in chains { is_true_run(chain, sample, marks) }
+    invariant current.direction == direction
+      and current.thread == thread
+      and is_true_run(current, sample, marks)
+    invariant every done in current.crossings {
+      along > if is_warp { done.y } else { done.x }
+    }
+
     at = if is_warp { Crossing { x: thread, y: along } } else { Crossing { x: along, y: thread } }
     match marks[sample.index_of(at)] {
       :departs => {
