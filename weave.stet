@@ -4,10 +4,10 @@ import ./core/faults { Faults, RunSize, is_true_run }
 import ./core/majority { Mark }
 import ./core/repeat { Repeat }
 import ./core/sample { Crossing, Sample }
-import ./core/scanner { Compare, Stopped }
+import ./core/scanner { Compare, Stopped, ask }
 import ./core/search { NoRepeat }
 import ./core/survey { Tally, Threshold, is_grounded_at, mark_at, meets_threshold }
-import ./core/unit { Cell }
+import ./core/unit { Cell, has_look_before }
 
 pub data Options {
   // How many of each thousand clear crossings have to match the unit.
@@ -91,6 +91,20 @@ export fn analyze(sample: Sample, options: Options, compare: Compare) -> Report
       if cell is some(known) {
         result.repeat.cell_of(known.example) == index
           and mark_at(known.example, sample, result.marks) is some(:matches)
+      }
+    }
+  }
+
+  // A cell shares a look only if one of its crossings was found alike to an earlier cell's.
+  claim if succeeds {
+    every index, cell in result.unit {
+      if cell is some(known) and has_look_before(index, known.look, result.unit) {
+        any ask(first, second) returned :alike {
+          earlier = result.repeat.cell_of(second)
+          result.repeat.cell_of(first) == index
+            and earlier < index
+            and result.unit[earlier]?.look == known.look
+        }
       }
     }
   }

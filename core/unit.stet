@@ -1,7 +1,7 @@
 // Describes the repeating unit, by which of its cells look alike.
 
 import ./sample { Crossing }
-import ./scanner { Compare, judge }
+import ./scanner { Compare, ask, judge }
 
 // A cell that has a majority. `example` is a crossing of that majority, whose image shows the cell.
 // Looks are numbered from 0, and a cell gets a new one unless it's found alike to an earlier one.
@@ -20,12 +20,72 @@ pub fn describe(majorities: [List<Crossing>], compare: Compare) -> List<Cell?> {
     }
   }
 
-  var looks = List<List<Crossing>>()
-  majorities.map(witnesses => {
-    example = try witnesses.first()
-    found = looks.find_where(look => witnesses.sum(at => judge(at, look, compare).vote) > 0)
-    if found is some(look) { return Cell { look, example } }
-    looks.push(witnesses)
-    Cell { look: looks.size - 1, example }
-  })
+  // Unclear answers never give two cells the same look.
+  claim if succeeds {
+    every index, cell in result {
+      if cell is some(known) and has_look_before(index, known.look, result) {
+        any earlier in 0..index {
+          result[earlier]?.look == known.look and were_alike(majorities[index], majorities[earlier])
+        }
+      }
+    }
+  }
+
+  // `firsts` has the first cell of each look.
+  var cells = List<Cell?>(), firsts = List<Size>()
+  for index, witnesses in majorities {
+    invariant cells.size == index
+    invariant every look, first in firsts { first < index and cells[first]?.look == look }
+    invariant every cell in cells {
+      if cell is some(known) { known.look < firsts.size }
+    }
+
+    invariant every done, cell in cells {
+      if cell is some(known) {
+        majorities[done].has(known.example)
+      } else {
+        majorities[done].is_empty()
+      }
+    }
+
+    invariant every done, cell in cells {
+      if cell is some(known) {
+        first = firsts[known.look]
+        first == done or first < done and were_alike(majorities[done], majorities[first])
+      }
+    }
+
+    example = witnesses.first() else {
+      cells.push(none)
+      continue
+    }
+
+    found = firsts.find_where(first => look_alike(witnesses, majorities[first], compare))
+    cells.push(Cell { look: found else firsts.size, example })
+    if found is none { firsts.push(index) }
+  }
+
+  cells
+}
+
+fn look_alike(witnesses: [Crossing], others: [Crossing], compare: Compare) -> Bool {
+  claim if succeeds and result { were_alike(witnesses, others) }
+
+  var lead = 0
+  for at in witnesses {
+    invariant lead <= 0 or were_alike(witnesses, others)
+
+    lead += judge(at, others, compare).vote
+  }
+
+  lead > 0
+}
+
+pub spec fn has_look_before(index: Int, look: Int, cells: [Cell?]) -> Bool {
+  any earlier, cell in cells { earlier < index and cell?.look == look }
+}
+
+// The scanner said that one of these crossings is like one of the others.
+spec fn were_alike(crossings: [Crossing], others: [Crossing]) -> Bool {
+  any ask(first, second) returned :alike { crossings.has(first) and others.has(second) }
 }
