@@ -35,6 +35,9 @@ export fn default_options() -> Options { Options {} }
 // called on this thread, with two different crossings of the sample, and may fail to stop the work.
 export fn analyze(sample: Sample, options: Options, compare: Compare) -> Report
     fails NoRepeat | Stopped {
+  // The scanner is never asked about a place that's outside its images.
+  claim before ask(first, second) { sample.has(first) and sample.has(second) }
+
   // The repeat fits twice in each direction.
   claim if succeeds {
     2 * result.repeat.width <= sample.width and 2 * result.repeat.height <= sample.height

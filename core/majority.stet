@@ -21,6 +21,7 @@ pub type Mark =
 pub data Vote { witnesses: List<Crossing>, marks: List<Mark> }
 
 pub fn vote(crossings: [Crossing], compare: Compare) -> Vote {
+  claim before ask(first, second) { crossings.has(first) and crossings.has(second) }
   claim if succeeds { result.marks.size == crossings.size }
 
   // Only a clear answer about a crossing and another of these can give it a mark that counts.
@@ -145,6 +146,7 @@ const clear_pair_reach = 32
 // Returns the looks that might be the majority's, likeliest first. This is the Misra-Gries summary
 // of the clear crossings. It starts from a clear one, so that it can tell which the others are.
 fn nominate(crossings: [Crossing], compare: Compare) -> List<Nominee> {
+  claim before ask(first, second) { crossings.has(first) and crossings.has(second) }
   claim if succeeds {
     every at: Crossing {
       if is_witness(at, result) { crossings.has(at) }
@@ -153,8 +155,22 @@ fn nominate(crossings: [Crossing], compare: Compare) -> List<Nominee> {
 
   start = find_clear(crossings, compare) else return []
   var nominees = List<Nominee>()
-  for at in crossings[start..] { consider(at, edit nominees, compare) }
-  for at in crossings[..start] { consider(at, edit nominees, compare) }
+  for at in crossings[start..] {
+    invariant every other: Crossing {
+      if is_witness(other, nominees) { crossings.has(other) }
+    }
+
+    consider(at, edit nominees, compare)
+  }
+
+  for at in crossings[..start] {
+    invariant every other: Crossing {
+      if is_witness(other, nominees) { crossings.has(other) }
+    }
+
+    consider(at, edit nominees, compare)
+  }
+
   nominees
 }
 
@@ -168,6 +184,7 @@ fn find_clear(crossings: [Crossing], compare: Compare) -> Size? {
 }
 
 fn consider(at: Crossing, edit nominees: List<Nominee>, compare: Compare) {
+  claim before ask(first, second) { first == at and is_witness(second, old nominees) }
   claim every other: Crossing {
     if is_witness(other, nominees) { other == at or is_witness(other, old nominees) }
   }

@@ -14,6 +14,10 @@ pub data Sample { width: ThreadCount, height: ThreadCount }
 
 pub spec fn Sample.has(self, at: Crossing) -> Bool { at.x < @width and at.y < @height }
 
+pub spec fn Sample.has_all(self, crossings: [Crossing]) -> Bool {
+  every at in crossings { @has(at) }
+}
+
 // Returns none for a place that's outside the sample.
 pub fn Sample.crossing(self, x: Int, y: Int) -> Crossing? {
   if 0 <= x < @width and 0 <= y < @height { Crossing { x, y } } else { none }

@@ -42,6 +42,8 @@ pub spec fn was_undecided(at: Crossing) -> Bool {
 // Says whether a crossing has the look that some witnesses share, by a majority of the clear
 // answers. With three witnesses, no single wrong or unclear answer decides it.
 pub fn judge(at: Crossing, witnesses: [Crossing], compare: Compare) -> Verdict {
+  claim before ask(first, second) { first == at and witnesses.has(second) }
+
   // An unclear answer is never the ground for a verdict, and a clear one is never ignored.
   claim if succeeds and result is :alike | :tied { was_told(:alike, at, witnesses) }
   claim if succeeds and result is :different | :tied { was_told(:different, at, witnesses) }

@@ -11,7 +11,7 @@ import ./spot_check { Evidence, Probes, spot_check }
 pub data Shift { x: ThreadIndex, y: ThreadIndex } where x > 0 or y > 0
 
 pub type Screen {
-  sample: Sample,
+  pub readonly sample: Sample,
   rng: Rng,
   // A spot check starts from each set in turn. The first is spread over the sample, and each of the
   // others has the crossings that some repeat failed to explain.
@@ -19,6 +19,7 @@ pub type Screen {
   // What's known of each shift of up to half the sample, row by row.
   shifts: List<Findings>,
 }
+  claim every probes in @probe_sets { @sample.has_all(probes.crossings) }
 
 type Findings { evidence: Evidence = :unseen, sets_checked: u32 = 0 }
 
@@ -32,6 +33,9 @@ const max_first_probes = 1024
 const draws_per_probe = 64
 
 pub fn Screen.new(sample: Sample, compare: Compare) -> Screen {
+  claim before ask(first, second) { sample.has(first) and sample.has(second) }
+  claim if succeeds { result.sample == sample }
+
   var rng = random.new(seed), probes = List<Crossing>()
 
   // Several probes for each crossing keep a tiny sample's faults from being overrepresented.
@@ -51,11 +55,17 @@ pub fn Screen.sees_nothing(self) -> Bool { @probe_sets[0].crossings.is_empty() }
 
 // From now on, passes only the shifts and repeats under which these crossings recur.
 pub fn Screen.require_explaining(edit self, take crossings: List<Crossing>) {
+  proved require @sample.has_all(crossings)
+
   @probe_sets.push(Probes { kind: :departures, crossings })
 }
 
 // Says whether crossings look like those that are a whole number of such shifts away.
 pub fn Screen.evidence_for(edit self, shift: Shift, compare: Compare) -> Evidence {
+  claim before ask(first, second) {
+    (old self).sample.has(first) and (old self).sample.has(second)
+  }
+
   edit findings = @shifts[shift.y * (@sample.width / 2 + 1) + shift.x]
   while findings.evidence is not :refuted and findings.sets_checked < @probe_sets.size {
     evidence = check_shift(shift, @sample, @probe_sets[findings.sets_checked], edit @rng, compare)
@@ -68,6 +78,10 @@ pub fn Screen.evidence_for(edit self, shift: Shift, compare: Compare) -> Evidenc
 
 // Says whether crossings look like the others of their cells, anywhere in the sample.
 pub fn Screen.passes(edit self, repeat: Repeat, compare: Compare) -> Bool {
+  claim before ask(first, second) {
+    (old self).sample.has(first) and (old self).sample.has(second)
+  }
+
   for probes in reverse @probe_sets {
     if check_repeat(repeat, @sample, probes, edit @rng, compare) is not :supported { return false }
   }
@@ -77,6 +91,12 @@ pub fn Screen.passes(edit self, repeat: Repeat, compare: Compare) -> Bool {
 
 // Says whether these crossings recur under a repeat.
 pub fn Screen.explains(edit self, repeat: Repeat, crossings: [Crossing], compare: Compare) -> Bool {
+  proved require @sample.has_all(crossings)
+
+  claim before ask(first, second) {
+    (old self).sample.has(first) and (old self).sample.has(second)
+  }
+
   probes = Probes { kind: :departures, crossings }
   check_repeat(repeat, @sample, probes, edit @rng, compare) is :supported
 }
@@ -89,6 +109,8 @@ fn check_shift(
   edit rng: Rng,
   compare: Compare,
 ) -> Evidence {
+  claim before ask(first, second) { probes.crossings.has(first) and sample.has(second) }
+
   spot_check(
     probes,
     edit rng,
@@ -118,6 +140,8 @@ fn check_repeat(
   edit rng: Rng,
   compare: Compare,
 ) -> Evidence {
+  claim before ask(first, second) { probes.crossings.has(first) and sample.has(second) }
+
   across = sample.width.ceil_div(repeat.width)
   down = sample.height.ceil_div(repeat.height)
   spot_check(

@@ -2,7 +2,7 @@
 
 import ./repeat { Repeat }
 import ./sample { Sample, ThreadCount }
-import ./scanner { Compare }
+import ./scanner { Compare, ask }
 import ./screen { Screen, Shift }
 import ./survey { Survey, Threshold }
 
@@ -27,10 +27,12 @@ type Search {
   cell_limit: Int,
   crossings_surveyed: Int = 0,
 }
+  claim @screen.sample == @sample
   claim if @accepted is some(best) { best.sample == @sample and best.is_acceptable(@threshold) }
 
 // Returns the smallest acceptable repeat, unless one of less than twice its area fits better.
 pub fn smallest_repeat(sample: Sample, threshold: Threshold, compare: Compare) -> Survey {
+  claim before ask(first, second) { sample.has(first) and sample.has(second) }
   claim if succeeds { result.sample == sample and result.is_acceptable(threshold) }
   claim if succeeds { result.is_grounded() }
 
@@ -65,6 +67,10 @@ spec fn Search.is_grounded(self) -> Bool {
 // Returns the repeats of one shape whose shifts survive the screen. Nearby copies of a stepped unit
 // may all be in one faulty band, so one that's a quarter of the sample away is tried too.
 fn Search.survivors(edit self, shape: Shape, compare: Compare) -> List<Repeat> {
+  claim before ask(first, second) {
+    (old self).sample.has(first) and (old self).sample.has(second)
+  }
+
   claim identical(@accepted, old @accepted)
 
   Shape { width, height } = shape
@@ -112,6 +118,10 @@ const thorough_crossings = 100_000
 
 // Surveys a repeat if it passes the screen.
 fn Search.verify(edit self, repeat: Repeat, compare: Compare) {
+  claim before ask(first, second) {
+    (old self).sample.has(first) and (old self).sample.has(second)
+  }
+
   claim if succeeds { identical(@accepted, old @accepted) or @is_grounded() }
 
   if not @screen.passes(repeat, compare) { return }

@@ -28,6 +28,7 @@ pub type Survey {
   }
 
 pub fn Survey.new(sample: Sample, repeat: Repeat, compare: Compare) -> Survey {
+  claim before ask(first, second) { sample.has(first) and sample.has(second) }
   claim if succeeds { result.sample == sample and result.is_grounded() }
 
   var witnesses = List<List<Crossing>>()
@@ -161,6 +162,8 @@ pub fn Survey.is_acceptable(self, threshold: Threshold) -> Bool {
 
 // Lists the crossings that count against the agreement.
 pub fn Survey.misfits(self) -> List<Crossing> {
+  claim @sample.has_all(result)
+
   var crossings = List<Crossing>()
   for index, mark in @marks {
     if mark is :departs | :disputed { crossings.push(@sample.crossing_at(index)) }
@@ -172,6 +175,8 @@ pub fn Survey.misfits(self) -> List<Crossing> {
 // Lists the misfits of the cells that have at least half as many as the worst. A repeat that's
 // slightly off piles them up at the pattern's edges, while real faults are spread among the cells.
 pub fn Survey.worst_misfits(self) -> List<Crossing> {
+  claim @sample.has_all(result)
+
   misfits = @misfits()
   var counts = List.filled(@repeat.cell_count(), 0)
   for at in misfits { counts[@repeat.cell_of(at)] += 1 }

@@ -9,6 +9,11 @@ pub data Cell { look: Size, example: Crossing }
 
 // Takes the witnesses of each cell's majority. A cell that has none is unknown.
 pub fn describe(majorities: [List<Crossing>], compare: Compare) -> List<Cell?> {
+  claim before ask(first, second) {
+    majorities.any(majority => majority.has(first))
+      and majorities.any(majority => majority.has(second))
+  }
+
   claim if succeeds { result.size == majorities.size }
   claim if succeeds {
     every index, cell in result {
