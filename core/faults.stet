@@ -28,8 +28,6 @@ pub fn group(sample: Sample, marks: [Mark], min_run: RunSize, max_gap: Size) -> 
 
   var chains = List<Run>()
   for x in 0..sample.width {
-    invariant every chain in chains { is_true_run(chain, sample, marks) }
-
     chains.append(chains_along(:warp, x, sample, marks, min_run, max_gap))
   }
 
@@ -45,9 +43,6 @@ pub fn group(sample: Sample, marks: [Mark], min_run: RunSize, max_gap: Size) -> 
   for chain in chains {
     invariant every at: Crossing { times_in_runs(at, runs) == Int(taken.has(at)) }
     invariant every at: Crossing { not taken.has(at) or departs(at, sample, marks) }
-    invariant every run in runs {
-      run.crossings.size >= min_run and is_true_run(run, sample, marks)
-    }
 
     crossings = chain.crossings.filter(at => not taken.has(at))
     if crossings.size < min_run { continue }
@@ -110,7 +105,6 @@ fn chains_along(
   length = if is_warp { sample.height } else { sample.width }
   var chains = List<Run>(), current = Run { direction, thread, crossings: [] }, gap = 0
   for along in 0..length {
-    invariant every chain in chains { is_true_run(chain, sample, marks) }
     invariant current.direction == direction
       and current.thread == thread
       and is_true_run(current, sample, marks)

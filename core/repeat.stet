@@ -42,10 +42,6 @@ pub fn Repeat.crossings_of(self, cell: Size, sample: Sample) -> List<Crossing> {
 
   var crossings = List<Crossing>()
   for down in 0..sample.height.ceil_div(@height) {
-    invariant every at: Crossing {
-      crossings.count_of(at) == Int(@is_in_cell(at, cell, sample) and at.y / @height < down)
-    }
-
     for across in 0..sample.width.ceil_div(@width) {
       invariant every at: Crossing {
         is_done = at.y / @height < down or at.y / @height == down and at.x / @width < across

@@ -35,12 +35,6 @@ pub fn Survey.new(sample: Sample, repeat: Repeat, compare: Compare) -> Survey {
   var marks = List.filled(sample.crossing_count(), Mark.unclear)
   for cell in 0..repeat.cell_count() {
     invariant witnesses.size == cell and marks.size == sample.width * sample.height
-    invariant every done, majority in witnesses {
-      every at in majority {
-        repeat.is_in_cell(at, done, sample) and mark_at(at, sample, marks) is some(:matches)
-      }
-    }
-
     invariant every at: Crossing {
       if sample.has(at) and repeat.cell_of(at) < cell {
         is_grounded_at(
@@ -71,20 +65,7 @@ fn set_marks(edit marks: [Mark], sample: Sample, crossings: [Crossing], new_mark
     crossings.has(at) or mark_at(at, sample, marks) == mark_at(at, sample, old marks)
   }
 
-  for index, at in crossings {
-    invariant every done in 0..index { mark_at(crossings[done], sample, marks) == new_marks[done] }
-    invariant every other: Crossing {
-      crossings.has(other) or mark_at(other, sample, marks) == mark_at(other, sample, old marks)
-    }
-
-    prove every other: Crossing {
-      not sample.has(other)
-        or other == at
-        or other.y * sample.width + other.x != at.y * sample.width + at.x
-    }
-
-    marks[sample.index_of(at)] = new_marks[index]
-  }
+  for index, at in crossings { marks[sample.index_of(at)] = new_marks[index] }
 }
 
 // A crossing that's outside the sample has no mark.

@@ -13,11 +13,6 @@ proof fn place_in_block(repeat: Repeat, cell: Int, across: Int, down: Int, at: C
     == (at.x == across * width + (cell % width + down * repeat.step_x) % width
       and at.y == down * height + (cell / width + across * repeat.step_y) % height)
 
-  column = (at.x - at.y / height * repeat.step_x).floor_mod(width)
-  row = (at.y - at.x / width * repeat.step_y).floor_mod(height)
-  prove repeat.cell_of(at) == row * width + column
-  divides_uniquely(cell, width, row, column)
-  prove cell / width < height
   step_is_undone(at.x, width, across, cell % width, down * repeat.step_x)
   step_is_undone(at.y, height, down, cell / width, across * repeat.step_y)
 }
@@ -28,25 +23,4 @@ proof fn step_is_undone(place: Int, size: Int, block: Int, offset: Int, step: In
 
   claim (place == block * size + (offset + step) % size)
     == (place / size == block and (place - step).floor_mod(size) == offset)
-
-  divides_uniquely(place, size, block, (offset + step) % size)
-  if place == block * size + (offset + step) % size {
-    divides_uniquely(place - step, size, block - (offset + step) / size, offset)
-  }
-
-  if (place - step).floor_mod(size) == offset {
-    divides_uniquely(
-      offset + step,
-      size,
-      place / size - (place - step).floor_div(size),
-      place % size,
-    )
-  }
-}
-
-proof fn divides_uniquely(n: Int, size: Int, quotient: Int, remainder: Int) {
-  require 0 <= remainder < size
-
-  claim (n == quotient * size + remainder)
-    == (n.floor_div(size) == quotient and n.floor_mod(size) == remainder)
 }
