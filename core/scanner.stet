@@ -51,6 +51,11 @@ pub fn judge(at: Crossing, witnesses: [Crossing], compare: Compare) -> Verdict {
     not ask(first: at) returned :alike and not ask(first: at) returned :different
   }
 
+  // It's only called unclear once every witness has been tried.
+  claim if succeeds and result is :unclear {
+    every witness in witnesses { witness == at or ask(at, witness) returned :unclear }
+  }
+
   var lead = 0, is_clear = false
   for witness in witnesses {
     if witness == at { continue }
