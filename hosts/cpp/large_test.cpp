@@ -1,5 +1,6 @@
 // Analyzes large samples, including those that could make the search try a great many repeats.
 // The argument is the number of threads each way, which has to be at least 1000.
+#include <algorithm>
 #include <chrono>
 #include <cstdio>
 
@@ -26,12 +27,12 @@ static std::string text_of(weave::Repeat repeat) {
 }
 
 // `budget` is the most comparisons that the analysis may make for each crossing.
-static void expect(const char* name, const std::string& expected, int threshold, int budget,
-                   Look look) {
+static void expect_of_scanner(const char* name, const std::string& expected, int threshold,
+                              int budget, weave::Compare compare) {
   auto options = weave::default_options();
   options.min_agreement_per_mille = threshold;
   int64_t asked = 0;
-  auto counting = [&, compare = scanner_of(look)](weave::Crossing a, weave::Crossing b) {
+  auto counting = [&](weave::Crossing a, weave::Crossing b) {
     if (++asked > budget * side * side) throw std::length_error("over budget");
     return compare(a, b);
   };
@@ -57,6 +58,22 @@ static void expect(const char* name, const std::string& expected, int threshold,
   check(expected == any_refusal ? was_refused : found == expected);
 }
 
+static void expect(const char* name, const std::string& expected, int threshold, int budget,
+                   Look look) {
+  expect_of_scanner(name, expected, threshold, budget, scanner_of(look));
+}
+
+// Is unclear about some in each thousand pairs, and wrong about some others.
+static weave::Compare poor_scanner_of(Look look, int unclear, int wrong) {
+  return [=](weave::Crossing a, weave::Crossing b) {
+    int64_t first = a.y * side + a.x, second = b.y * side + b.x;
+    int luck = noise(std::min(first, second), std::max(first, second));
+    if (luck < unclear) return weave::Likeness::unclear;
+    bool is_alike = (look(a.x, a.y) == look(b.x, b.y)) != (luck < unclear + wrong);
+    return is_alike ? weave::Likeness::alike : weave::Likeness::different;
+  };
+}
+
 int main(int argc, char** argv) {
   if (argc > 1) side = std::stoll(argv[1]);
 
@@ -70,6 +87,8 @@ int main(int argc, char** argv) {
   expect("a fifth faulty", "4x1 step 1,0", 750, 6, [](auto x, auto y) {
     return twill(x, y) ^ (noise(x, y) < 200);
   });
+  expect_of_scanner("a poor scanner", "4x1 step 1,0", 950, 8, poor_scanner_of(twill, 300, 20));
+  expect_of_scanner("unclear pairs", "4x1 step 1,0", 1000, 20, poor_scanner_of(twill, 800, 0));
   expect("half-drop jacquard", "300x240 step 0,120", 950, 15, [](auto x, auto y) {
     return noise(x, y + side) < 10 ? 9 : noise(x % 300, (y + x / 300 * 120) % 240) % 4;
   });
