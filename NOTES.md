@@ -4,6 +4,7 @@
 - **Is a rare detail that repeats a pattern or a fault?** The threshold alone decides. One crossing in 16 of a 16-end satin differs from the rest, so at 90% its unit is one cell and the binding points are faults. At 95% it's a satin. Absorbing whatever recurs would hide a loom's periodic faults, which seems the greater harm. It works the other way too: if the true repeat just misses the threshold, a larger unit that takes in some faults may meet it.
 - **Should the smallest repeat win when a slightly larger one fits better?** Here it doesn't. A flawless check of 200 threads meets 95% with a repeat of 198, which would list thousands of false faults. So a repeat of less than twice the area wins if more crossings match it. A multiple of the smallest never does.
 - **What does "fits twice" mean for a repeat that steps?** Here the sample has to be twice as wide and twice as high as the unit's rectangle. A 2/2 twill is a 4 by 1 unit that steps by 1, so it needs 8 ends and 2 picks.
+- **What if a cell has two groups that the scanner can't compare with each other?** Here the one with more alike crossings is tried first, or the earlier if they're equal. If it has a majority among the crossings that it can be compared with, it wins, and the other group is unclear, even if that hides a fault there. Calling the cell disputed would let unclear answers alone count against a flawless cloth, which seems the greater harm.
 
 ## Rules that always hold
 1. A repeat is accepted only if it fits in the sample at least twice in each direction.
@@ -17,6 +18,7 @@
 - Agreement is the share of the crossings that match their cell, among all that aren't unclear. Disputed crossings count against it.
 - A crossing is judged against up to three members of its cell's majority. It's unclear if their clear answers are tied, or if there are none.
 - A cell has a majority if at least two of its crossings, and over half of its clear ones, look alike, counting those with tied answers as clear. Otherwise it's unknown. Over half of a unit's cells have to be known.
+- A cell's example is a crossing that matches it, so it's never listed as a fault. Unclear answers never give two cells the same look.
 - A repeat needs some clear comparisons along each of its two shifts.
 - Of two units that have the same area and fit equally well, the squarer is chosen, and then the wider.
 - The screen drops a shift under which fewer than about 63% of the pairs are alike, whatever the threshold. So it may miss a repeat when a fifth of the sample is faulty, or less in a tiny one.

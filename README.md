@@ -54,15 +54,26 @@ A simple weave takes about 4 comparisons a crossing, or 0.1 s for 1000 by 1000 w
 
 ## What's proved
 
-- A repeat that's reported fits at least twice in each direction, and its matching crossings meet the threshold, with the unclear ones left out of the count.
+These hold for every report that `analyze` returns, whatever your scanner answers.
+
+- The repeat fits at least twice in each direction. Its matching crossings meet the threshold, with the unclear ones left out of the count, and over half of its cells are known.
 - Every crossing maps to one cell of the unit, and moving by a whole repeat leads to the same cell.
-- A cell's vote marks a crossing as matching, or as departing, only if the scanner clearly said so of that crossing. Copying the votes into the report's marks is only tested.
-- The grouping lists every departure, either alone or in a run, and lists nothing else. Each run is on one thread, and has at least `min_run` departures.
+- Unclear comparisons never count as faults or as agreement. A crossing matches only if the scanner called it alike to another of its cell, and departs only if it called it different from one. A disputed crossing had a clear answer too, and is in an unknown cell, where none matches or departs.
+- Each crossing that departs is listed exactly once, alone or in a run, and no other is listed. Each run is on one thread, and has at least `min_run` departures.
+- The tally counts the marks.
+- A cell's example is one of its own crossings, and is marked as matching. A cell takes an earlier one's look only if the scanner called one of its crossings alike to one in an earlier cell of that look.
+
+It's also proved that the scanner is only asked about crossings that are in the sample, even if the analysis ends in a refusal.
+
+The proofs stop at `ask` in [core/scanner.stet](core/scanner.stet), which passes a question to your scanner and returns its answer. They don't show that `analyze` ever returns a report, so they'd allow a needless refusal. They say that a mark has a clear answer behind it, and not that it's the right mark.
 
 ## What's only tested
 
-- That a repeat is found and is the smallest, and that each cell follows its majority. These are compared with a model that tries every repeat. The screen is statistical, so it can miss a repeat in a badly damaged sample ([NOTES.md](NOTES.md) says when).
-- Where runs begin and end, that no departure is listed twice, the tally, and the unit's looks and examples.
-- The C++ interface, and the number of comparisons on large and awkward samples.
+- That a repeat is found and is the smallest, that each cell follows its majority, that cells which look alike share a look, and that a refusal's near miss is true. These are compared with a [model](test/model.tests) that tries every repeat. The screen is statistical, so it can miss a repeat in a badly damaged sample ([NOTES.md](NOTES.md) says when).
+- Which departures make a run, where it begins and ends, and so all that `max_gap` does. These are compared with [another model](test/grouping.tests).
+- How it copes with a scanner that's unclear or wrong about [single pairs](test/pairs.tests). In samples that held the unit four times each way, one such pair for every crossing left the report as the model's. Wrong answers can still make a false fault or hide a true one. With 10% unclear and 2% wrong, at most 1 in 200 crossings of a twill was falsely listed as isolated.
+- The defaults, the C++ interface, and the number of comparisons on large and awkward samples.
 
-Sizes, options and the scanner's answers are checked at run time, and so are the indexes that weren't proved. A failed check throws `std::logic_error`.
+Every scanner in the tests is synthetic.
+
+Sizes, options and the scanner's answers are checked at run time. So are the indexes that weren't proved, and that no crossing is compared with itself. A failed check throws `std::logic_error`.
