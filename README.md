@@ -63,7 +63,7 @@ These hold for every report that `analyze` returns, whatever your scanner answer
 - The tally counts the marks.
 - A cell's example is one of its own crossings, and is marked as matching. A cell takes an earlier one's look only if the scanner called one of its crossings alike to one in an earlier cell of that look.
 
-It's also proved that the scanner is only asked about crossings that are in the sample, even if the analysis ends in a refusal.
+It's also proved that the scanner is only asked about crossings that are in the sample, even if the analysis ends in a refusal. The compiler checks that `analyze` uses no clock, outside randomness or other input.
 
 The proofs stop at `ask` in [core/scanner.stet](core/scanner.stet), which passes a question to your scanner and returns its answer. They don't show that `analyze` ever returns a report, so they'd allow a needless refusal. They say that a mark has a clear answer behind it, and not that it's the right mark.
 

@@ -33,8 +33,9 @@ export fn default_options() -> Options { Options {} }
 
 // Finds the sample's repeat and its faults. `compare` says whether two crossings look alike. It's
 // called on this thread, with two different crossings of the sample, and may fail to stop the work.
+// It uses no clock or outside randomness, so the same answers always give the same report.
 export fn analyze(sample: Sample, options: Options, compare: Compare) -> Report
-    fails NoRepeat | Stopped {
+    fails NoRepeat | Stopped uses nothing {
   // The scanner is never asked about a place that's outside its images.
   claim before ask(first, second) { sample.has(first) and sample.has(second) }
 
