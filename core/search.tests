@@ -117,3 +117,9 @@ test "a repeat that's slightly off gives way to the true one" {
   expect short.is_acceptable(900)
   expect repeat_of(cloth, 900) == Repeat { width: 60, height: 1 }
 }
+
+test "a badly damaged twill gets its own unit, and not several copies of it" {
+  var cloth = woven(200, 200, twill)
+  for edit row in cloth.rows[..60] { row = List.filled(200, 'o') }
+  expect repeat_of(cloth, 600) == twill_weave
+}
