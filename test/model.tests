@@ -78,7 +78,7 @@ fn is_seen(cloth: Cloth, right: Int, down: Int) -> Bool {
   false
 }
 
-fn acceptable_fits(cloth: Cloth, threshold: Int) -> List<Fit> {
+fn fitting_repeats(cloth: Cloth) -> List<Repeat> {
   var repeats = List<Repeat>()
   for width in 1..=cloth.rows[0].size / 2 {
     for height in 1..=cloth.rows.size / 2 {
@@ -87,12 +87,19 @@ fn acceptable_fits(cloth: Cloth, threshold: Int) -> List<Fit> {
     }
   }
 
-  repeats.map(repeat => model_fit(cloth, repeat)).filter(fit => {
-    1000 * fit.matches() >= threshold * fit.clear()
-      and 2 * fit.unit.count(look => look is not none) > fit.area()
-      and is_seen(cloth, fit.repeat.width, fit.repeat.step_y)
-      and is_seen(cloth, fit.repeat.step_x, fit.repeat.height)
-  })
+  repeats
+}
+
+fn Fit.is_acceptable(self, cloth: Cloth, threshold: Int) -> Bool {
+  1000 * @matches() >= threshold * @clear()
+    and 2 * @unit.count(look => look is not none) > @area()
+    and is_seen(cloth, @repeat.width, @repeat.step_y)
+    and is_seen(cloth, @repeat.step_x, @repeat.height)
+}
+
+fn acceptable_fits(cloth: Cloth, threshold: Int) -> List<Fit> {
+  fits = fitting_repeats(cloth).map(repeat => model_fit(cloth, repeat))
+  fits.filter(fit => fit.is_acceptable(cloth, threshold))
 }
 
 // Weaves a random unit that fits at least `copies` times each way, and spoils some crossings.
@@ -197,4 +204,26 @@ test "a repeat is found after a smaller one has been rejected" {
   )
 
   expect against_model(Cloth(picture.replace(" ", "\n")), 850) == :same
+}
+
+// Both of a multiple's shifts lead from the smaller unit's first cell back to it.
+fn is_multiple_of(larger: Repeat, smaller: Repeat) -> Bool {
+  larger.width * larger.height > smaller.width * smaller.height
+    and model_cell(smaller, larger.width, larger.step_y) == 0
+    and model_cell(smaller, larger.step_x, larger.height) == 0
+}
+
+test "however damaged a sample is, its unit isn't made of copies of an acceptable one" {
+  var rng = random.new(each(0..60))
+  cloth = random_cloth(edit rng, 0.35, 0.05, copies: 4)
+  options = Options { min_agreement_per_mille: 600 }
+  report = analyze(cloth.sample(), options, (a, b) => cloth.compare(a, b)) catch NoRepeat(_) {
+    return
+  }
+
+  for repeat in fitting_repeats(cloth) {
+    if is_multiple_of(report.repeat, repeat) {
+      expect not model_fit(cloth, repeat).is_acceptable(cloth, 600)
+    }
+  }
 }
