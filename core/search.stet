@@ -1,5 +1,6 @@
 // Tries repeats from the smallest up, and verifies those that survive the screen.
 
+import ./divisors
 import ./repeat { Repeat }
 import ./sample { Sample, ThreadCount }
 import ./scanner { Compare, ask }
@@ -57,7 +58,39 @@ pub fn smallest_repeat(sample: Sample, threshold: Threshold, compare: Compare) -
     }
   }
 
+  loop {
+    invariant search.is_grounded()
+
+    if not search.accept_divisor(compare) { break }
+  }
+
   search.accepted else fail search.refusal
+}
+
+// The screen may drop a repeat and, by luck, pass one of its multiples. This replaces the accepted
+// repeat with one that it's copies of, or returns false if there's none.
+fn Search.accept_divisor(edit self, compare: Compare) -> Bool {
+  claim before ask(first, second) {
+    (old self).sample.has(first) and (old self).sample.has(second)
+  }
+
+  claim if succeeds { identical(@accepted, old @accepted) or @is_grounded() }
+
+  multiple = @accepted else return false
+  var repeats = divisors.promising(multiple, compare)
+  repeats.sort_with((a, b) => comes_before(shape_of(a), shape_of(b)))
+  for repeat in repeats {
+    if @sees(Shift { x: repeat.width, y: repeat.step_y }, compare)
+        and @sees(Shift { x: repeat.step_x, y: repeat.height }, compare) {
+      survey = Survey(@sample, repeat, compare)
+      if survey.is_acceptable(@threshold) {
+        @accepted = survey
+        return true
+      }
+    }
+  }
+
+  false
 }
 
 spec fn Search.is_grounded(self) -> Bool {
@@ -109,6 +142,10 @@ fn Search.supports(edit self, shift: Shift, compare: Compare) -> Bool {
 
 fn Search.refutes(edit self, shift: Shift, compare: Compare) -> Bool {
   @screen.evidence_for(shift, compare) is :refuted
+}
+
+fn Search.sees(edit self, shift: Shift, compare: Compare) -> Bool {
+  @screen.evidence_for(shift, compare) is not :unseen
 }
 
 // Millions of repeats may fit no better than one that was surveyed, such as its multiples, so the
@@ -166,6 +203,8 @@ fn Search.reject(edit self, survey: Survey) {
 }
 
 type Shape { width: ThreadCount, height: ThreadCount }
+
+fn shape_of(repeat: Repeat) -> Shape { Shape { width: repeat.width, height: repeat.height } }
 
 // One pattern can have two units of the same area, such as a square that drops and a long brick
 // that steps sideways. The squarer comes first, and then the wider.

@@ -123,3 +123,8 @@ test "a badly damaged twill gets its own unit, and not several copies of it" {
   for edit row in cloth.rows[..60] { row = List.filled(200, 'o') }
   expect repeat_of(cloth, 600) == twill_weave
 }
+
+test "a flawless weave isn't cut down to a part of it that just meets a low threshold" {
+  cloth = woven(30, 30, (x, y) => (x - y) % 3 == 0)
+  expect repeat_of(cloth, 600) == Repeat { width: 3, height: 1, step_x: 1 }
+}

@@ -125,6 +125,17 @@ pub fn Survey.agreement(self) -> Int? {
   Int(1000 * i128(@marks.count(mark => mark is :matches)) / clear)
 }
 
+// Returns how many more of each cell's crossings match than depart.
+pub fn Survey.leads(self) -> List<Int> {
+  var leads = List.filled(@repeat.cell_count(), 0)
+  for index, mark in @marks {
+    leads[@repeat.cell_of(@sample.crossing_at(index))] += Int(mark is :matches)
+      - Int(mark is :departs)
+  }
+
+  leads
+}
+
 // A unit that's mostly unknown can agree with a few clear crossings by chance.
 pub fn Survey.is_mostly_known(self) -> Bool {
   2 * @witnesses.count(majority => not majority.is_empty()) > @witnesses.size

@@ -213,8 +213,8 @@ fn is_multiple_of(larger: Repeat, smaller: Repeat) -> Bool {
     and model_cell(smaller, larger.step_x, larger.height) == 0
 }
 
-test "however damaged a sample is, its unit isn't made of copies of an acceptable one" {
-  var rng = random.new(each(0..60))
+test "however damaged a sample is, its unit isn't a multiple of one that fits as well" {
+  var rng = random.new(each(0..200))
   cloth = random_cloth(edit rng, 0.35, 0.05, copies: 4)
   options = Options { min_agreement_per_mille: 600 }
   report = analyze(cloth.sample(), options, (a, b) => cloth.compare(a, b)) catch NoRepeat(_) {
@@ -223,7 +223,8 @@ test "however damaged a sample is, its unit isn't made of copies of an acceptabl
 
   for repeat in fitting_repeats(cloth) {
     if is_multiple_of(report.repeat, repeat) {
-      expect not model_fit(cloth, repeat).is_acceptable(cloth, 600)
+      fit = model_fit(cloth, repeat)
+      expect not fit.is_acceptable(cloth, 600) or fit.matches() < report.tally.matches
     }
   }
 }
