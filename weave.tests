@@ -114,3 +114,16 @@ test "a scanner that stops isn't asked again" {
 
   expect asked == limit
 }
+
+test "a strip of tape with a blurred edge doesn't hide the cloth below it" {
+  var cloth = woven(40, 40, twill)
+  for edit row in cloth.rows { row[17] = 'o' }
+  for y in 0..4 { cloth.rows[y] = List.filled(40, "tt??"[y]) }
+
+  report = analyze(cloth.sample(), default_options(), (a, b) => {
+    if (a.y < 2) == (b.y < 2) { cloth.compare(a, b) } else { :unclear }
+  })
+
+  expect report.tally == Tally { matches: 39 * 36, departs: 36, unclear: 160, disputed: 0 }
+  expect report.unit.filter_map(cell => cell?.look) == [0, 0, 1, 1]
+}
