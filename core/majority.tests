@@ -154,3 +154,32 @@ test "the comparisons for an unclear cell grow only in line with its size" {
 
   expect asked <= 32_000
 }
+
+// The scanner can only compare two crossings of the same group.
+data Patch { group: Int, look: Int }
+
+test "the commonest look wins, whatever smudges and other groups come before it" (seed: u32) {
+  var rng = random.new(seed), patches = List<Patch?>()
+  for _ in 0..rng.below(12) {
+    patches.grow_by(2 + rng.below(3), Patch { group: rng.below(4), look: rng.below(3) })
+    patches.grow_by(rng.below(8), none)
+  }
+
+  commonest = Patch { group: 0, look: 0 }
+  for _ in 0..patches.size + 2 {
+    patches.push(commonest)
+    patches.grow_by(rng.below(3), none)
+  }
+
+  outcome = vote(row_of(patches.size), (a, b) => {
+    (first, second) = (patches[a.x], patches[b.x])
+    if first is none or first?.group != second?.group { return :unclear }
+    if first == second { :alike } else { :different }
+  })
+
+  expected = patches.map(patch => {
+    if patch == commonest { "." } else if patch?.group == commonest.group { "X" } else { "?" }
+  })
+
+  expect outcome.marks.map(letter).join("") == expected.join("")
+}
