@@ -130,7 +130,8 @@ table mark_for(verdict: Verdict) -> Mark {
   :tied or :unclear => :unclear
 }
 
-type Nominee { witnesses: List<Crossing>, support: Int }
+// Until a nominee has had a clear answer, it may just be a smudge.
+type Nominee { witnesses: List<Crossing>, support: Int, is_clear: Bool }
 
 spec fn is_witness(at: Crossing, nominees: [Nominee]) -> Bool {
   any nominee in nominees { nominee.witnesses.has(at) }
@@ -140,7 +141,7 @@ const max_witnesses = 3
 
 // Without these limits, the comparisons for a smudged cell would grow as the square of its size.
 const max_nominees = 16
-const max_unclear_nominees = 4
+const max_unclear_nominees = 3
 const clear_pair_reach = 32
 
 // Returns the looks that might be the majority's, likeliest first. This is the Misra-Gries summary
@@ -189,16 +190,20 @@ fn consider(at: Crossing, edit nominees: List<Nominee>, compare: Compare) {
     if is_witness(other, nominees) { other == at or is_witness(other, old nominees) }
   }
 
-  var is_clear = false
+  var is_clear = nominees.is_empty()  // The first crossing was chosen for being clear.
   for index in 0..nominees.size {
     match judge(at, nominees[index].witnesses, compare) {
       :alike => {
+        nominees[index].is_clear = true
         nominees[index].support += 1
         if nominees[index].witnesses.size < max_witnesses { nominees[index].witnesses.push(at) }
         if index > 0 { nominees.sort_by(nominee => -nominee.support) }
         return
       }
-      :different => is_clear = true
+      :different => {
+        nominees[index].is_clear = true
+        is_clear = true
+      }
       :tied | :unclear => {}
     }
   }
@@ -208,7 +213,14 @@ fn consider(at: Crossing, edit nominees: List<Nominee>, compare: Compare) {
     nominees.retain(nominee => nominee.support > 0)
   }
 
-  // An unclear crossing displaces nobody. It may still stand, since the blur may be the others'.
-  room = if is_clear { max_nominees } else { max_unclear_nominees }
-  if nominees.size < room { nominees.push(Nominee { witnesses: [at], support: 1 }) }
+  // An unclear crossing may still stand, since the blur may be the others'. It only displaces the
+  // oldest unclear nominee, so that smudges can't keep a later group from standing.
+  if not is_clear and nominees.count(nominee => not nominee.is_clear) == max_unclear_nominees {
+    oldest = nominees.find_where(nominee => not nominee.is_clear) else panic("some were counted")
+    _ = nominees.remove(oldest)
+  }
+
+  if nominees.size < max_nominees {
+    nominees.push(Nominee { witnesses: [at], support: 1, is_clear })
+  }
 }
