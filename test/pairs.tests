@@ -1,7 +1,7 @@
 // Tries scanners that are unclear or wrong about single pairs, however the two crossings look.
 
 import random { Rng }
-import /core/cloth { Cloth, twill, woven }
+import /core/cloth { Cloth, plain, twill, woven }
 import /core/repeat { Repeat }
 import /core/sample { Crossing }
 import /core/scanner { Likeness }
@@ -156,4 +156,22 @@ test "a broken end is found by a poor scanner, with few false faults" {
   [run] = report.faults.runs else panic("there should be one run")
   expect run.direction == :warp and run.thread == 17 and run.crossings.size >= 57
   expect report.faults.isolated.size <= 60 * 60 / 200
+}
+
+// A plain weave that has a stripe on one end in each `period`.
+fn striped(period: Size) -> Cloth {
+  var cloth = woven(120, 40, plain)
+  for edit row in cloth.rows {
+    for x in 7..120 by period { row[x] = 'r' }
+  }
+
+  cloth
+}
+
+test "a poor scanner's mistakes don't hide a stripe" {
+  seed = each(0..5)
+  (cloth, flaws) = (striped(30), Flaws { unclear: 0.0, wrong: 0.08 })
+  options = Options { min_agreement_per_mille: 970 }
+  report = analyze(cloth.sample(), options, (a, b) => flaws.steady_answer(cloth, seed, a, b))
+  expect report.repeat == Repeat { width: 30, height: 2 }
 }
