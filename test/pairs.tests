@@ -6,6 +6,7 @@ import /core/repeat { Repeat }
 import /core/sample { Crossing }
 import /core/scanner { Likeness }
 import /core/search { NoRepeat }
+import /core/survey { Survey }
 import /weave { Options, Report, analyze }
 import ./grouping { are_same_faults, model_faults }
 import ./model { is_report_of, model_cell, model_fit, random_cloth }
@@ -174,4 +175,16 @@ test "a poor scanner's mistakes don't hide a stripe" {
   options = Options { min_agreement_per_mille: 970 }
   report = analyze(cloth.sample(), options, (a, b) => flaws.steady_answer(cloth, seed, a, b))
   expect report.repeat == Repeat { width: 30, height: 2 }
+}
+
+test "a flawless cloth isn't refused if its repeat meets the threshold despite wrong answers" {
+  seed = each(0..40)
+  var rng = random.new(seed)
+  repeat = Repeat { width: 2 * (5 + rng.below(16)), height: 2 }
+  cloth = striped(repeat.width)
+  flaws = Flaws { unclear: 0.3 * rng.float(), wrong: 0.1 * rng.float() }
+  survey = Survey(cloth.sample(), repeat, (a, b) => flaws.steady_answer(cloth, seed, a, b))
+
+  options = Options { min_agreement_per_mille: survey.agreement() else panic("most is clear") }
+  _ = analyze(cloth.sample(), options, (a, b) => flaws.steady_answer(cloth, seed, a, b))
 }
