@@ -89,7 +89,7 @@ pub fn Screen.passes(edit self, repeat: Repeat, compare: Compare) -> Bool {
   true
 }
 
-// Says whether these crossings recur under a repeat.
+// Says whether at least about a third of these crossings recur under a repeat.
 pub fn Screen.explains(edit self, repeat: Repeat, crossings: [Crossing], compare: Compare) -> Bool {
   proved require @sample.has_all(crossings)
 
@@ -99,6 +99,29 @@ pub fn Screen.explains(edit self, repeat: Repeat, crossings: [Crossing], compare
 
   probes = Probes { kind: :departures, crossings }
   check_repeat(repeat, @sample, probes, edit @rng, compare) is :supported
+}
+
+// Checks each of these crossings by itself, and returns those that don't recur under a repeat.
+pub fn Screen.unexplained(
+  edit self,
+  repeat: Repeat,
+  crossings: [Crossing],
+  compare: Compare,
+) -> List<Crossing> {
+  proved require @sample.has_all(crossings)
+
+  claim before ask(first, second) {
+    (old self).sample.has(first) and (old self).sample.has(second)
+  }
+
+  claim if succeeds { @sample.has_all(result) }
+
+  var left = List<Crossing>()
+  for at in crossings {
+    if not @explains(repeat, [at], compare) { left.push(at) }
+  }
+
+  left
 }
 
 // A probe's partners are on the line that the shift draws through it.

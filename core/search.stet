@@ -165,12 +165,16 @@ fn Search.verify(edit self, repeat: Repeat, compare: Compare) {
   survey = Survey(@sample, repeat, compare)
   @crossings_surveyed += survey.marks.size
   is_acceptable = survey.is_acceptable(@threshold)
-  misfits = if is_acceptable { survey.worst_misfits() } else { survey.misfits() }
+  var misfits = if is_acceptable { survey.worst_misfits() } else { survey.misfits() }
 
-  // Misfits that match on a second look were the scanner's mistakes, and no repeat can do better.
+  // Misfits that match on a second look were the scanner's mistakes. If they all were, no repeat
+  // can do better.
   if @screen.explains(repeat, misfits, compare) {
-    @cell_limit = 0
-  } else if is_acceptable or @crossings_surveyed >= thorough_crossings {
+    misfits = @screen.unexplained(repeat, misfits, compare)
+    if misfits.is_empty() { @cell_limit = 0 }
+  }
+
+  if is_acceptable or @crossings_surveyed >= thorough_crossings {
     if misfits.is_empty() { @cell_limit = 0 } else { @screen.require_explaining(misfits) }
   }
 
