@@ -128,3 +128,21 @@ test "a flawless weave isn't cut down to a part of it that just meets a low thre
   cloth = woven(30, 30, (x, y) => (x - y) % 3 == 0)
   expect repeat_of(cloth, 600) == Repeat { width: 3, height: 1, step_x: 1 }
 }
+
+test "broken ends that line up by chance aren't taken for a stripe" {
+  var cloth = woven(400, 260, plain), rng = random.new(each(0..3))
+  for x in rng.sample(List.filled_by(400, x => x), 21) {
+    for edit row in cloth.rows { row[x] = 'o' }
+  }
+
+  expect repeat_of(cloth) fails :below_threshold(NearMiss { agreement_per_mille: 947, .. })
+}
+
+test "a faulty check that only just fits twice is found, after many near misses" {
+  var cloth = woven(160, 160, (x, y) => plain(x / 40, y / 40)), rng = random.new(1)
+  for at in rng.sample(List.filled_by(160 * 160, index => index), 768) {
+    cloth.rows[at / 160][at % 160] = 'o'
+  }
+
+  expect repeat_of(cloth) == Repeat { width: 80, height: 40, step_x: 40 }
+}
