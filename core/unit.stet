@@ -25,6 +25,10 @@ pub fn describe(majorities: [List<Crossing>], compare: Compare) -> List<Cell?> {
     }
   }
 
+  claim if succeeds {
+    result.count(cell => cell is not none) == majorities.count(majority => not majority.is_empty())
+  }
+
   // Unclear answers never give two cells the same look.
   claim if succeeds {
     every index, cell in result {
