@@ -30,3 +30,14 @@ refuses 2 "isn't a whole number" hosts/cpp/twill.txt 0.95
 refuses 2 "can't read" hosts/cpp/missing.txt
 refuses 2 'differ in length' Makefile
 refuses 2 'is empty' /dev/null
+
+# Takes what to draw for a raised crossing, a sunk one and a knot. Only the printed unit may change.
+reads_redrawn() {
+  redraw="s/#/$1/g; s/\./$2/g; s/o/$3/g"
+  sed "$redraw; s/?/$3/g" hosts/cpp/twill.txt > dist/redrawn.txt
+  sed 's/?/o/g' hosts/cpp/twill.txt > dist/plain.txt
+  dist/scan dist/redrawn.txt > dist/printed
+  dist/scan dist/plain.txt | sed "2{$redraw;}" | diff - dist/printed
+}
+
+reads_redrawn █ ░ ▒
