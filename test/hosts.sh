@@ -40,4 +40,6 @@ reads_redrawn() {
   dist/scan dist/plain.txt | sed "2{$redraw;}" | diff - dist/printed
 }
 
-reads_redrawn █ ░ ▒
+for raised in █ X é 🟥; do
+  for sunk in ░ _ · 🟦; do reads_redrawn "$raised" "$sunk" ▒; done
+done
