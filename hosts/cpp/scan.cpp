@@ -6,13 +6,26 @@
 
 #include "weave.hpp"
 
-using Image = std::vector<std::string>;
+using Row = std::vector<std::string>;
+using Image = std::vector<Row>;
+
+// In UTF-8, a character of several bytes begins with 11xxxxxx, and goes on with 10xxxxxx.
+static Row characters_of(const std::string& line) {
+  Row row;
+  for (char byte : line) {
+    bool continues = !row.empty() && (row.back()[0] & 0xc0) == 0xc0 && (byte & 0xc0) == 0x80;
+    if (!continues) row.emplace_back();
+    row.back() += byte;
+  }
+  return row;
+}
 
 static Image read_image(const std::string& path) {
   std::ifstream file(path);
   Image rows;
-  for (std::string row; std::getline(file, row);) {
-    if (row.ends_with('\r')) row.pop_back();
+  for (std::string line; std::getline(file, line);) {
+    if (line.ends_with('\r')) line.pop_back();
+    Row row = characters_of(line);
     if (!rows.empty() && row.size() != rows[0].size()) {
       throw std::runtime_error("the rows of " + path + " differ in length");
     }
@@ -24,8 +37,8 @@ static Image read_image(const std::string& path) {
 }
 
 static weave::Likeness compare(const Image& image, weave::Crossing a, weave::Crossing b) {
-  char first = image[a.y][a.x], second = image[b.y][b.x];
-  if (first == '?' || second == '?') return weave::Likeness::unclear;
+  const std::string &first = image[a.y][a.x], &second = image[b.y][b.x];
+  if (first == "?" || second == "?") return weave::Likeness::unclear;
   return first == second ? weave::Likeness::alike : weave::Likeness::different;
 }
 
@@ -43,7 +56,7 @@ static void print_unit(const weave::Report& report, const Image& image) {
   for (int64_t y = 0; y < repeat.height; y++) {
     std::cout << "  ";
     for (const auto& cell : report.unit().subspan(y * repeat.width, repeat.width)) {
-      std::cout << (cell.is_some ? image[cell.value.example.y][cell.value.example.x] : '?');
+      std::cout << (cell.is_some ? image[cell.value.example.y][cell.value.example.x] : "?");
     }
     std::cout << "\n";
   }
