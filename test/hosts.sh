@@ -30,6 +30,7 @@ refuses 2 "isn't a whole number" hosts/cpp/twill.txt 0.95
 refuses 2 "can't read" hosts/cpp/missing.txt
 refuses 2 'differ in length' Makefile
 refuses 2 'is empty' /dev/null
+refuses 2 "can't write" hosts/cpp/twill.txt 1< /dev/null
 
 # Takes what to draw for a raised crossing, a sunk one and a knot. Only the printed unit may change.
 reads_redrawn() {
