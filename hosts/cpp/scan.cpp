@@ -99,6 +99,7 @@ int main(int argc, char** argv) try {
   auto report = weave::analyze(sample, [&](auto a, auto b) { return compare(image, a, b); }, options);
   print_unit(report, image);
   print_faults(report, sample);
+  if (!std::cout.flush()) throw std::runtime_error("can't write the report");
 } catch (const weave::NoRepeat& refusal) {
   std::cerr << "scan: " << refusal.what() << "\n";
   return 1;
