@@ -45,7 +45,7 @@ struct NoRepeat : std::runtime_error {
  private:
   static std::string describe(const weave_NoRepeat& why) {
     if (why.kind == weave_NoRepeat_too_unclear) return "too little of the sample is clear";
-    if (why.kind == weave_NoRepeat_no_pattern) return "no repeat fits twice in each direction";
+    if (why.kind == weave_NoRepeat_no_pattern) return "found no repeat that fits twice each way";
     const auto& [repeat, agreement] = why.below_threshold;
     return "the likeliest repeat is " + std::to_string(repeat.width) + " by " +
            std::to_string(repeat.height) + ", but only " + std::to_string(agreement) +
