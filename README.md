@@ -10,7 +10,7 @@ You need Stet, make and a C++20 compiler.
     make dist/scan
     dist/scan hosts/cpp/twill.txt
 
-[scan](hosts/cpp/scan.cpp) is a small caller, whose image is a text file with a character for each crossing and `?` for a smudge. It prints:
+[scan](hosts/cpp/scan.cpp) is a small caller, whose image is a UTF-8 text file with a character for each crossing and `?` for a smudge. It prints:
 
     repeat: 4 by 1, stepping 1 to the right
       ##..
@@ -46,11 +46,11 @@ int main() {
 | `min_run` | 3 | The fewest departures along one thread that make a run, at least 2 |
 | `max_gap` | 4 | The most matching crossings between two departures of a run |
 
-Set the threshold to suit the fabric's rarest detail. At 950, a stripe on one thread in 30 is reported as faults, and at 980 it's part of the unit.
+Set the threshold to suit the fabric's rarest detail. At 950, a stripe on one thread in 30 is reported as faults, and at 980 it's part of the unit. A sample that's over a fifth faulty may be refused however low the threshold is.
 
-The report also marks each crossing as matching, departing, unclear or *disputed*. A disputed one is in a cell that has no majority, so something is wrong there, but it isn't listed as a fault. If no repeat is acceptable, `analyze` throws `weave::NoRepeat`, which says why. To cancel, throw from your comparison.
+The report also marks each crossing as matching, departing, unclear or *disputed*. A disputed one is in a cell that has no majority, so something is wrong there, but it isn't listed as a fault. Look at `tally().unclear` before you trust a short list of faults, since a repeat can be accepted when most of the sample is unclear. If no repeat is acceptable, `analyze` throws `weave::NoRepeat`, which says why. To cancel, throw from your comparison.
 
-A simple weave takes about 4 comparisons a crossing, or 0.1 s for 1000 by 1000 with a trivial scanner. A large motif or a refusal can take about 100. Refusing a small sample can take a million or so in all. A pair may be asked about more than once, so cache your answers if they're costly.
+A simple weave takes about 4 comparisons a crossing, or 0.1 s for 1000 by 1000 with a trivial scanner. A large motif or a refusal often takes about 100, and a sample with a wide blank border nearly 300, so crop it. Refusing a mottled yarn with a scanner that's often wrong can take over 2,000, and refusing a small sample a million or so in all. Numbering the unit's looks takes up to 6 comparisons for each cell and look, which matters if there are thousands of looks. There's no limit on the work, so throw from your comparison if you need one. A pair may be asked about more than once, so cache your answers if they're costly.
 
 ## What's proved
 
@@ -65,7 +65,7 @@ These hold for every report that `analyze` returns, whatever your scanner answer
 
 It's also proved that the scanner is only asked about crossings that are in the sample, even if the analysis ends in a refusal. The compiler checks that `analyze` uses no clock, outside randomness or other input.
 
-The proofs stop at `ask` in [core/scanner.stet](core/scanner.stet), which passes a question to your scanner and returns its answer. They don't show that `analyze` ever returns a report, so they'd allow a needless refusal. They say that a mark has a clear answer behind it, and not that it's the right mark.
+The proofs stop at `ask` in [core/scanner.stet](core/scanner.stet), which passes a question to your scanner and returns its answer. No proof says that every question goes through it. They don't show that `analyze` ever returns a report, so they'd allow a needless refusal. They say that a mark has a clear answer behind it, and not that it's the right mark. They'd also allow a disputed crossing to be marked unclear, which would raise the agreement. Only tests rule that out.
 
 ## What's only tested
 
