@@ -1,13 +1,7 @@
 # Notes
 
 ## Open questions
-- **Is a rare detail that repeats a pattern or a fault?** The threshold alone decides. One crossing in 16 of a 16-end satin differs from the rest, so at 90% its unit is one cell and the binding points are faults. At 95% it's a satin. Absorbing whatever recurs would hide a loom's periodic faults, which seems the greater harm. It works the other way too: if the true repeat just misses the threshold, a larger unit that takes in some faults may meet it.
-- **Should the smallest repeat win when a slightly larger one fits better?** Here it doesn't. A flawless check of 200 threads meets 95% with a repeat of 198, which would list thousands of false faults. So a repeat of less than twice the area wins if more crossings match it. A multiple of the smallest never does.
-- **What does "fits twice" mean for a repeat that steps?** Here the sample has to be twice as wide and twice as high as the unit's rectangle. A 2/2 twill is a 4 by 1 unit that steps by 1, so it needs 8 ends and 2 picks. But a motif that steps both ways, by (20, 3) and (-3, 20), is a 409 by 1 unit, so it's refused in a sample of 200 by 200 that holds nearly 100 copies. The alternative is to measure along its two shortest shifts.
-- **What if a cell has two groups that the scanner can't compare with each other?** Here the one with more alike crossings is tried first, or the earlier if they're equal. If it has a majority among the crossings that it can be compared with, it wins, and the other group is unclear, even if that hides a fault there. Calling the cell disputed would let unclear answers alone count against a flawless cloth, which seems the greater harm.
 - **How much of a sample has to be clear?** Here only enough to know over half of the cells. A scanner that can only compare crossings within 20 threads gets a report in which 95% of 200 by 200 is unclear, and faults there aren't listed. The alternatives are a least share that has to be clear, or judging a crossing by its matching neighbors, which would let a look drift.
-- **Should a threshold under about 800 be allowed?** Here it is, but the screen doesn't follow it down. At 600, a twill with 35% faults is refused as having no pattern, and a flawless 2/1 twill keeps its unit though one cell would fit 67%. The alternatives are to refuse such thresholds, or a far slower screen.
-- **Should a detail that's fainter than the faults be found?** Here it may not be. With 4% faults, about 1 in 50 drawn samples is refused at 950 though its true repeat would pass. A more lenient screen found most of those, but took randomly broken ends for a stripe in 42 of 60 samples that just missed the threshold, which seems the greater harm.
 
 ## Rules that always hold
 1. A repeat is accepted only if it fits in the sample at least twice in each direction.
@@ -19,15 +13,19 @@
 
 ## Other rules
 - Agreement is the share of the crossings that match their cell, among all that aren't unclear. Disputed crossings count against it.
+- The threshold alone decides whether a rare detail is pattern. A 16-end satin is one cell with faults at 900, and a satin at 950. If the true repeat just misses the threshold, a larger unit that takes in some faults may meet it.
+- A repeat of less than twice the smallest's area wins if more crossings match it, so a check of 200 threads isn't reported as one of 198.
+- "Fits twice" is measured on the unit's rectangle. A 2/2 twill is a 4 by 1 unit that steps by 1, so it needs 8 ends and 2 picks.
 - A crossing is judged against up to three members of its cell's majority. It's unclear if their clear answers are tied, or if there are none.
 - A cell has a majority if at least two of its crossings, and over half of its clear ones, look alike, counting those with tied answers as clear. Otherwise it's unknown. Over half of a unit's cells have to be known.
 - A cell's example is a crossing that matches it, so it's never listed as a fault. Unclear answers never give two cells the same look.
 - A repeat needs some clear comparisons along each of its two shifts.
 - An accepted unit gives way to a smaller, acceptable one that it's copies of, apart from a few absorbed faults, even if the screen dropped that one.
 - Of two units that survive the screen, have the same area and fit equally well, the squarer is chosen, and then the wider.
-- The screen drops a shift under which fewer than about 63% of the pairs are alike, whatever the threshold. So it may miss a repeat when a fifth of the sample is faulty, or less in a tiny one.
-- After a repeat is accepted, or is rejected once 100,000 crossings have been verified, another is tried only if it explains about a third of that one's misfits. So a detail that's rarer than the faults may be missed.
+- Thresholds down to 501 are allowed, but whatever the threshold, the screen drops a shift under which fewer than about 63% of the pairs are alike. So it may miss a repeat when a fifth of the sample is faulty, or less in a tiny one.
+- After a repeat is accepted, or is rejected once 100,000 crossings have been verified, another is tried only if it explains about a third of that one's misfits. So a detail that's fainter than the faults may be missed, and its sample refused.
 - The search stops early if all of a repeat's misfits match on a second look, as the scanner's mistakes do.
+- Of two groups in a cell that can't be compared with each other, one wins and the other is unclear, even if that hides a fault there. The one with more alike crossings is tried first, or the earlier if they're equal.
 - In a cell, a group that can't be compared with the others is passed over if 16 looks stand before it, or if three or more smudges lie between each of its crossings and the next.
 - A cell counts as all unclear if none of its crossings gives a clear answer against any of the next 32.
 - A refusal for low agreement names the smallest repeat that was verified, unless a larger one had at most half its misfits.
