@@ -127,3 +127,11 @@ test "a strip of tape with a blurred edge doesn't hide the cloth below it" {
   expect report.tally == Tally { matches: 39 * 36, departs: 36, unclear: 160, disputed: 0 }
   expect report.unit.filter_map(cell => cell?.look) == [0, 0, 1, 1]
 }
+
+test "a small sample still shows its fault" {
+  var cloth = woven(8, 3, twill)
+  cloth.rows[1][5] = 'o'
+  report = report_on(cloth, 950)
+  expect report.repeat == Repeat { width: 4, height: 1, step_x: 1 } and report.tally.matches == 23
+  expect report.faults == Faults { runs: [], isolated: [Crossing { x: 5, y: 1 }] }
+}

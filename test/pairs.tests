@@ -188,3 +188,25 @@ test "a flawless cloth isn't refused if its repeat meets the threshold despite w
   options = Options { min_agreement_per_mille: survey.agreement() else panic("most is clear") }
   _ = analyze(cloth.sample(), options, (a, b) => flaws.steady_answer(cloth, seed, a, b))
 }
+
+const twill_weave = Repeat { width: 4, height: 1, step_x: 1 }
+
+test "wrong answers don't make a flawless twill look faulty" {
+  cloth = woven(240, 240, twill)
+  flaws = each(Flaws { unclear: 0.0, wrong: 0.03 }, Flaws { unclear: 0.3, wrong: 0.02 / 0.7 })
+  report = analyze(cloth.sample(), Options {}, (a, b) => flaws.steady_answer(cloth, 1, a, b))
+  expect report.repeat == twill_weave
+  expect report.faults.isolated.size <= 5
+  expect report.faults.runs.is_empty()
+}
+
+test "a broken end stands out from the scanner's wrong answers" {
+  var cloth = woven(240, 240, twill)
+  for edit row in cloth.rows { row[70] = 'o' }
+  flaws = Flaws { unclear: 0.0, wrong: 0.03 }
+  report = analyze(cloth.sample(), Options {}, (a, b) => flaws.steady_answer(cloth, 1, a, b))
+  expect report.faults.isolated.size <= 5
+
+  [run] = report.faults.runs else panic("there should be one run")
+  expect run.direction == :warp and run.thread == 70 and run.crossings.size >= 235
+}
