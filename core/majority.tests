@@ -116,6 +116,40 @@ test "one wrong pair never hides a fault or makes one, in a cell of four or more
   }
 }
 
+test "no two wrong pairs make a fault in a flawless cell of five or more" {
+  size = each(5..=7)
+  for one in 0..size * size {
+    for other in 0..one {
+      outcome = vote(row_of(size), (a, b) => {
+        pair = min(a.x, b.x) * size + max(a.x, b.x)
+        if pair == one or pair == other { :different } else { :alike }
+      })
+
+      expect not outcome.marks.has(:departs)
+    }
+  }
+}
+
+// Marks a cell's last crossing, which gets these answers about the others. They're all alike.
+fn mark_after(answers: [Likeness]) -> Mark {
+  last = answers.size
+  vote(row_of(last + 1), (a, b) => if a.x == last { answers[b.x] } else { :alike }).marks[last]
+}
+
+test "a crossing is listed on one or two answers only if no further answer clears it" {
+  answers = List.filled_by(each(3..=7), _ => each(Likeness.all))
+  (first, further) = (answers[..3], answers[3..])
+  different = answers.count(answer => answer is :different)
+  mark = mark_after(answers)
+  if first.sum(answer => answer.vote) >= 0 {
+    expect mark == mark_after(first)
+  } else if not further.has(:alike) or different >= 3 and answers.sum(answer => answer.vote) < 0 {
+    expect mark == :departs
+  } else {
+    expect mark == if further.sum(answer => answer.vote) > 0 { :matches } else { :unclear }
+  }
+}
+
 test "a crossing that looks like everything doesn't hide a fault" {
   cloth = Cloth("*baaaab")
   outcome =

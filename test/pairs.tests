@@ -210,3 +210,23 @@ test "a broken end stands out from the scanner's wrong answers" {
   [run] = report.faults.runs else panic("there should be one run")
   expect run.direction == :warp and run.thread == 70 and run.crossings.size >= 235
 }
+
+test "in large cells, a poor scanner's mistakes are cleared and the true faults aren't" {
+  var faulty = 0, found = 0, false_faults = 0
+  for seed in 0..40 {
+    var rng = random.new(seed)
+    cloth = random_cloth(edit rng, 0.04, 0.05, copies: 8)
+    flaws = Flaws { unclear: 0.3 * rng.float(), wrong: 0.05 * rng.float() }
+    options = Options { min_agreement_per_mille: 900 }
+    report = analyze(cloth.sample(), options, (a, b) => flaws.steady_answer(cloth, seed, a, b))
+    for index, truth in model_fit(cloth, report.repeat).marks {
+      is_listed = report.marks[index] is :departs
+      faulty += Int(truth is :departs)
+      found += Int(is_listed and truth is :departs)
+      false_faults += Int(is_listed and truth is not :departs)
+    }
+  }
+
+  expect false_faults == 0
+  expect faulty == 850 and found >= 831  // The witnesses alone find this many.
+}
