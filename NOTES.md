@@ -1,6 +1,7 @@
 # Notes
 
 ## Open questions
+- **In a cell of four, do two answers of different outweigh one of alike?** Here they do, so two wrong answers can still list a sound crossing there. A true fault with one wrong answer looks just the same, and is far likelier. The three others are the crossing's witnesses, so no further answer can be had.
 - **How much of a sample has to be clear?** Here only enough to know over half of the cells. A scanner that can only compare crossings within 20 threads gets a report in which 95% of 200 by 200 is unclear, and faults there aren't listed. The alternatives are a least share that has to be clear, or judging a crossing by its matching neighbors, which would let a look drift.
 
 ## Rules that always hold
@@ -16,7 +17,8 @@
 - The threshold alone decides whether a rare detail is pattern. A 16-end satin is one cell with faults at 900, and a satin at 950. If the true repeat just misses the threshold, a larger unit that takes in some faults may meet it.
 - A repeat of less than twice the smallest's area wins if more crossings match it, so a check of 200 threads isn't reported as one of 198.
 - "Fits twice" is measured on the unit's rectangle. A 2/2 twill is a 4 by 1 unit that steps by 1, so it needs 8 ends and 2 picks.
-- A crossing is judged against up to three members of its cell's majority. It's unclear if their clear answers are tied, or if there are none.
+- A crossing is judged against up to three members of its cell's majority, its witnesses. It's unclear if their clear answers are tied, or if there are none.
+- If they call it different, it's compared with the cell's other matching crossings, until different leads by three, alike leads by six or none is left. It departs if none of those is alike to it, or if at least three of all its clear answers, and most of them, say different. Otherwise it matches if most of the further clear answers say alike, and is unclear if they're tied. The agreement counts these marks.
 - A cell has a majority if at least two of its crossings, and over half of its clear ones, look alike, counting those with tied answers as clear. Otherwise it's unknown. Over half of a unit's cells have to be known.
 - A cell's example is a crossing that matches it, so it's never listed as a fault. Unclear answers never give two cells the same look.
 - A repeat needs some clear comparisons along each of its two shifts.

@@ -57,6 +57,19 @@ The report also marks each crossing as matching, departing, unclear or *disputed
 
 A simple weave takes about 4 comparisons a crossing, or 0.1 s for 1000 by 1000 with a trivial scanner. A large motif or a refusal often takes about 100, and a sample with a wide blank border nearly 300, so crop it. Refusing a mottled yarn with a scanner that's often wrong can take over 2,000, and refusing a small sample a million or so in all. Numbering the unit's looks takes up to 6 comparisons for each cell and look, which matters if there are thousands of looks. There's no limit on the work, so throw from your comparison if you need one. A pair may be asked about more than once, so cache your answers if they're costly.
 
+## False faults
+
+Before a crossing is listed, it's compared with more of the crossings that match its cell, which takes about three comparisons for each fault. These rates are from 200 twills of 240 by 240, whose wrong and unclear pairs were drawn independently.
+
+| Pairs wrong | Pairs unclear | False faults in 11.5 million sound crossings | True faults listed |
+|-|-|-|-|
+| 3% | none | 1 | 99.7% |
+| 2% | 10% | 0 | 98.7% |
+| 2% | 30% | 2 | 94.2% |
+| 10% | none | 418 | 97.2% |
+
+A small cell has fewer crossings to ask. With 3% wrong, about 1 sound crossing in 70,000 was listed where each cell had eight, 1 in 1,700 where it had five, and 1 in 400 where it had four.
+
 ## What's proved
 
 These hold for every report that `analyze` returns, whatever your scanner answers.
@@ -76,7 +89,7 @@ The proofs stop at `ask` in [core/scanner.stet](core/scanner.stet), which passes
 
 - That a repeat is found and is the smallest, that each cell follows its majority, that cells which look alike share a look, and that a refusal's near miss is true. These are compared with a [model](test/model.tests) that tries every repeat. The screen is statistical, so it can miss a repeat in a badly damaged sample ([NOTES.md](NOTES.md) says when).
 - Which departures make a run, where it begins and ends, and so all that `max_gap` does. These are compared with [another model](test/grouping.tests).
-- How it copes with a scanner that's unclear or wrong about [single pairs](test/pairs.tests). In samples that held the unit four times each way, one such pair for every crossing left the report as the model's. Wrong answers can still make a false fault or hide a true one. With 10% unclear and 2% wrong, at most 1 in 200 crossings of a twill was falsely listed as isolated.
+- How it copes with a scanner that's unclear or wrong about [single pairs](test/pairs.tests). In samples that held the unit four times each way, one such pair for every crossing left the report as the model's. No two wrong pairs made a fault in a flawless cell of five to seven crossings.
 - The defaults, the C++ interface, and the number of comparisons on large and awkward samples.
 
 Every scanner in the tests is synthetic.

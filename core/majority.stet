@@ -3,7 +3,7 @@
 part proofs/majority
 
 import ./sample { Crossing }
-import ./scanner { Compare, Verdict, ask, judge, was_told, was_undecided }
+import ./scanner { Compare, Verdict, ask, judge, recheck, was_told, was_undecided }
 
 // How a crossing compares with its cell of the unit.
 pub type Mark =
@@ -72,7 +72,7 @@ pub fn vote(crossings: [Crossing], compare: Compare) -> Vote {
     }
 
     if 2 * verdicts.count(verdict => verdict is :alike) > is_clear.count(clear => clear) {
-      marks = verdicts.map(mark_for)
+      marks = recheck_departures(verdicts, crossings, nominee.witnesses, compare).map(mark_for)
       proof marks_count_as_verdicts(marks, verdicts, is_clear)
       return Vote { witnesses: first_matching(crossings, marks), marks }
     }
@@ -108,6 +108,56 @@ fn judge_each(crossings: [Crossing], witnesses: [Crossing], compare: Compare) ->
   for at in crossings { verdicts.push(judge(at, witnesses, compare)) }
 
   verdicts
+}
+
+// A few wrong answers from the witnesses would make a fault, so the rest of the majority is asked.
+fn recheck_departures(
+  verdicts: [Verdict],
+  crossings: [Crossing],
+  witnesses: [Crossing],
+  compare: Compare,
+) -> List<Verdict> {
+  proved require verdicts.size == crossings.size
+
+  claim before ask(first, second) {
+    crossings.has(first) and (crossings.has(second) or witnesses.has(second))
+  }
+
+  claim if succeeds { result.size == verdicts.size }
+  claim if succeeds {
+    every index, verdict in result {
+      may_become(verdicts[index], verdict, crossings[index], crossings)
+    }
+  }
+
+  var rechecked = copy verdicts
+  if not verdicts.has(:different) { return rechecked }
+
+  var others = List<Crossing>()
+  for index, at in crossings {
+    invariant every other in others { crossings.has(other) }
+
+    if verdicts[index] is :alike and not witnesses.has(at) { others.push(at) }
+  }
+
+  for index, at in crossings {
+    invariant rechecked.size == verdicts.size
+    invariant every done, verdict in rechecked {
+      may_become(verdicts[done], verdict, crossings[done], crossings)
+    }
+
+    if verdicts[index] is :different { rechecked[index] = recheck(at, witnesses, others, compare) }
+  }
+
+  rechecked
+}
+
+// Only a departure's verdict can change, and only if it was found alike to another of its cell.
+spec fn may_become(first: Verdict, last: Verdict, at: Crossing, crossings: [Crossing]) -> Bool {
+  last == first
+    or first is :different
+      and was_told(:alike, at, crossings)
+      and (last is :alike or last is :tied and was_undecided(at))
 }
 
 // A nominee's own witnesses won't do, since a scanner that has changed its mind may fault them.

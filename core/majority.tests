@@ -179,6 +179,29 @@ test "a sound crossing takes two comparisons to nominate, and two to judge" {
   expect asked <= 4000
 }
 
+test "a fault takes three comparisons more, however large its cell is" {
+  cloth = Cloth("a".repeat(1000) + "b")
+  var asked = 0
+  _ = vote(row_of(1001), (a, b) => {
+    asked += Int(a.x == 1000)
+    cloth.compare(a, b)
+  })
+
+  expect asked == 4 + 3
+}
+
+test "a false fault is cleared however many unclear answers come first" {
+  expect mark_after(
+    List.filled(2, Likeness.different) + List.filled(500, Likeness.unclear) + [:alike]
+  ) == :matches
+}
+
+test "a few wrong answers in a row neither clear a true fault nor keep a false one" {
+  (alike, different) = (List.filled(20, Likeness.alike), List.filled(20, Likeness.different))
+  expect mark_after(different[..3] + alike[..5] + different) == :departs
+  expect mark_after(different[..5] + alike) == :matches
+}
+
 test "the comparisons for an unclear cell grow only in line with its size" {
   var asked = 0
   _ = vote(row_of(1000), (_, _) => {

@@ -37,6 +37,7 @@ pub spec fn was_told(answer: Likeness, at: Crossing, others: [Crossing]) -> Bool
 
 pub spec fn was_undecided(at: Crossing) -> Bool {
   any judge(judged) returned verdict { judged == at and verdict is :tied | :unclear }
+    or any recheck(judged) returned :tied { judged == at }
 }
 
 // Says whether a crossing has the look that some witnesses share, by a majority of the clear
@@ -74,4 +75,83 @@ pub fn judge(at: Crossing, witnesses: [Crossing], compare: Compare) -> Verdict {
   } else {
     :unclear
   }
+}
+
+// One or two answers may be wrong, so it takes this many to stand against one that's alike.
+const answers_to_confirm = 3
+
+// Takes a crossing that its witnesses judged different, and tries it against others of their look.
+// Their verdict stands unless one of those is alike to it.
+pub fn recheck(
+  at: Crossing,
+  witnesses: [Crossing],
+  others: [Crossing],
+  compare: Compare,
+) -> Verdict {
+  claim before ask(first, second) {
+    first == at and (witnesses.has(second) or others.has(second))
+  }
+
+  // Unclear answers never clear a fault.
+  claim if succeeds { result is not :unclear }
+  claim if succeeds and result is not :different { was_told(:alike, at, others) }
+
+  // It departs on one or two answers only if all the others have been tried.
+  claim if succeeds and result is :different {
+    times_told_different() >= 3 or was_asked_about_all(at, others)
+  }
+
+  further = count_answers(at, others, compare)
+  if further.alike == 0 { return :different }
+
+  // `judge` may not have asked every witness, and in a small cell the last one can decide it.
+  first = count_answers(at, witnesses, compare)
+  different = first.different + further.different
+
+  // With only three to ask, two have to do, or one wrong answer would hide a small sample's fault.
+  askable = witnesses.count(witness => witness != at) + others.size
+  is_enough = different >= answers_to_confirm or 2 * different > askable
+  if is_enough and different > first.alike + further.alike {
+    :different
+  } else if further.alike > further.different {
+    :alike
+  } else {
+    :tied
+  }
+}
+
+spec fn times_told_different() -> Int { ask.calls.count(call => call.result == :different) }
+
+spec fn was_asked_about_all(at: Crossing, others: [Crossing]) -> Bool {
+  every other in others { other == at or ask(at, other) returned _ }
+}
+
+type Answers { alike: Size = 0, different: Size = 0 }
+
+// Compares a crossing with each of some others, until one answer is well ahead. `alike` needs twice
+// the lead, since it has the witnesses to outweigh.
+fn count_answers(at: Crossing, others: [Crossing], compare: Compare) -> Answers {
+  claim if succeeds { result.different == times_told_different() }
+  claim if succeeds and result.alike > 0 { was_told(:alike, at, others) }
+  claim if succeeds {
+    result.different >= 3 or result.alike > result.different + 3 or was_asked_about_all(at, others)
+  }
+
+  var answers = Answers {}
+  for index, other in others {
+    invariant answers.different == times_told_different()
+    invariant was_asked_about_all(at, others[..index])
+
+    if other == at { continue }
+    match ask(at, other, compare) {
+      :alike => answers.alike += 1
+      :different => answers.different += 1
+      :unclear => {}
+    }
+
+    lead = answers.alike - answers.different
+    if lead == -answers_to_confirm or lead == 2 * answers_to_confirm { break }
+  }
+
+  answers
 }

@@ -86,12 +86,23 @@ test "a scanner that's often unclear and sometimes wrong still finds the repeat"
   expect survey.repeat == twill_weave
 }
 
+test "mistakes that further answers clear don't count against the threshold" {
+  cloth = woven(40, 40, plain)
+  var rng = random.new(1), asked = 0
+  survey = smallest_repeat(cloth.sample(), 1000, (a, b) => {
+    asked += 1
+    if rng.chance(0.1) { :different } else { cloth.compare(a, b) }
+  })
+
+  expect survey.repeat == plain_weave and asked < 10 * 40 * 40
+}
+
 test "the search ends early if only the scanner's mistakes keep a repeat from the threshold" {
   cloth = woven(40, 40, plain)
   var rng = random.new(1), asked = 0
   expect smallest_repeat(cloth.sample(), 1000, (a, b) => {
     asked += 1
-    if rng.chance(0.1) { :different } else { cloth.compare(a, b) }
+    if rng.chance(0.2) { :different } else { cloth.compare(a, b) }
   }) fails :below_threshold(_)
 
   expect asked < 10 * 40 * 40

@@ -145,8 +145,7 @@ test "a scanner that contradicts itself gets a report that doesn't" (seed: u32) 
   }
 }
 
-// With one witness and not three, 2 in 100 sound crossings would be listed.
-test "a broken end is found by a poor scanner, with few false faults" {
+test "a broken end is found by a poor scanner, with no false faults" {
   seed = each(0..20)
   var cloth = woven(60, 60, twill)
   for edit row in cloth.rows { row[17] = 'o' }
@@ -156,7 +155,7 @@ test "a broken end is found by a poor scanner, with few false faults" {
 
   [run] = report.faults.runs else panic("there should be one run")
   expect run.direction == :warp and run.thread == 17 and run.crossings.size >= 57
-  expect report.faults.isolated.size <= 60 * 60 / 200
+  expect report.faults.isolated.is_empty()
 }
 
 // A plain weave that has a stripe on one end in each `period`.

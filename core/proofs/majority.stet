@@ -5,10 +5,11 @@ part of majority
 proof fn marks_count_as_verdicts(marks: [Mark], verdicts: [Verdict], is_clear: [Bool]) {
   require marks.size == verdicts.size, is_clear.size == verdicts.size
   require every index, verdict in verdicts {
-    marks[index] == mark_for(verdict) and (verdict is :unclear or is_clear[index])
+    (verdict is not :alike or marks[index] is :matches)
+      and (marks[index] is :unclear or is_clear[index])
   }
 
-  claim marks.count(mark => mark is :matches) == verdicts.count(verdict => verdict is :alike)
+  claim marks.count(mark => mark is :matches) >= verdicts.count(verdict => verdict is :alike)
   claim marks.count(mark => mark is not :unclear) <= is_clear.count(clear => clear)
 
   if marks.is_empty() { return }
