@@ -135,3 +135,19 @@ test "a small sample still shows its fault" {
   expect report.repeat == Repeat { width: 4, height: 1, step_x: 1 } and report.tally.matches == 23
   expect report.faults == Faults { runs: [], isolated: [Crossing { x: 5, y: 1 }] }
 }
+
+// Weaves a twill of 100 by 100, and smudges all but its first few picks.
+fn smudged_twill(clear_picks: Size) -> Cloth {
+  var cloth = woven(100, 100, twill)
+  for edit row in cloth.rows[clear_picks..] { row = List.filled(100, '?') }
+  cloth
+}
+
+test "by default, half of the sample has to be clear" {
+  expect report_on(smudged_twill(2)) fails NoRepeat.too_unclear
+
+  var cloth = smudged_twill(50)
+  expect report_on(cloth).tally == Tally { matches: 5000, departs: 0, unclear: 5000, disputed: 0 }
+  cloth.rows[0][0] = '?'
+  expect report_on(cloth) fails NoRepeat.too_unclear
+}
