@@ -9,6 +9,8 @@ import ./core/search { NoRepeat }
 import ./core/survey { Tally, Threshold, is_grounded_at, mark_at, meets_threshold }
 import ./core/unit { Cell, has_look_before }
 
+pub type PerMille = Int where 0 <= it <= 1000
+
 pub data Options {
   // How many of each thousand clear crossings have to match the unit.
   min_agreement_per_mille: Threshold = 950,
@@ -17,6 +19,8 @@ pub data Options {
   // The most matching crossings between two departures of a run. A missing thread only shows where
   // it should have been on top, so its run has gaps as long as the weave's floats.
   max_gap: Size = 4,
+  // How many of each thousand crossings of the sample have to match, depart or be disputed.
+  min_clear_per_mille: PerMille = 500,
 }
 
 pub data Report {
@@ -48,6 +52,12 @@ export fn analyze(sample: Sample, options: Options, compare: Compare) -> Report
   claim if succeeds {
     result.marks.size == sample.width * sample.height
       and meets_threshold(result.marks, options.min_agreement_per_mille)
+  }
+
+  // At least as much of the sample is clear as the caller asked for.
+  claim if succeeds {
+    1000 * result.marks.count(mark => mark is not :unclear)
+      >= options.min_clear_per_mille * sample.width * sample.height
   }
 
   // The unit has every cell that a crossing can map to, and over half of them are known.

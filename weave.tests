@@ -56,7 +56,8 @@ test "the caller's max_gap decides where a run ends" {
 }
 
 test "the defaults are those in README.md" {
-  expect default_options() == Options { min_agreement_per_mille: 950, min_run: 3, max_gap: 4 }
+  expect default_options()
+    == Options { min_agreement_per_mille: 950, min_run: 3, max_gap: 4, min_clear_per_mille: 500 }
 }
 
 test "a cell's example is one of its sound crossings" {
@@ -150,4 +151,13 @@ test "by default, half of the sample has to be clear" {
   expect report_on(cloth).tally == Tally { matches: 5000, departs: 0, unclear: 5000, disputed: 0 }
   cloth.rows[0][0] = '?'
   expect report_on(cloth) fails NoRepeat.too_unclear
+}
+
+test "exactly the caller's min_clear_per_mille is enough" {
+  cloth = smudged_twill(2)
+  (enough, too_much) =
+    (Options { min_clear_per_mille: each(0, 20) }, Options { min_clear_per_mille: 21 })
+  report = analyze(cloth.sample(), enough, (a, b) => cloth.compare(a, b))
+  expect report.tally == Tally { matches: 200, departs: 0, unclear: 9800, disputed: 0 }
+  expect analyze(cloth.sample(), too_much, (a, b) => cloth.compare(a, b)) fails NoRepeat.too_unclear
 }

@@ -25,6 +25,8 @@ refuses() {
 }
 
 refuses 1 'likeliest repeat is 4 by 1, but only 974 in 1000' hosts/cpp/twill.txt 990
+sed '3,$s/./?/g' hosts/cpp/twill.txt > dist/smudged.txt
+refuses 1 'too little of the sample is clear' dist/smudged.txt
 refuses 2 '500 < it <= 1000' hosts/cpp/twill.txt 95
 refuses 2 "isn't a whole number" hosts/cpp/twill.txt 0.95
 refuses 2 "can't read" hosts/cpp/missing.txt

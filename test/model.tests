@@ -228,3 +228,30 @@ test "however damaged a sample is, its unit isn't a multiple of one that fits as
     }
   }
 }
+
+type Outcome = accepted(Report) | refused(NoRepeat)
+
+fn outcome_of(cloth: Cloth, options: Options) -> Outcome {
+  report = analyze(cloth.sample(), options, (a, b) => cloth.compare(a, b)) catch NoRepeat(why) {
+    return :refused(why)
+  }
+
+  :accepted(report)
+}
+
+test "min_clear_per_mille refuses a report with less that's clear, and changes nothing else" {
+  var rng = random.new(each(0..200))
+  cloth = random_cloth(edit rng, 0.15, each(0.0, 0.4))
+  options = Options { min_agreement_per_mille: 800, min_clear_per_mille: 0 }
+  outcome = outcome_of(cloth, options)
+  share = match outcome {
+    :accepted(report) => 1000 * model_fit(cloth, report.repeat).clear() / report.marks.size
+    :refused(_) => 1000
+  }
+
+  expect outcome_of(cloth, Options { ..options, min_clear_per_mille: share }) == outcome
+  if share < 1000 {
+    expect outcome_of(cloth, Options { ..options, min_clear_per_mille: share + 1 })
+      == :refused(:too_unclear)
+  }
+}

@@ -50,6 +50,16 @@ static void the_options_reach_the_grouping() {
   check(runs_with(2, 6) == 1 && runs_with(3, 6) == 0 && runs_with(2, 5) == 0);
 }
 
+static void the_least_clear_share_reaches_the_library() {
+  auto two_picks = scanner_of([](auto x, auto y) { return y < 2 ? twill(x, y) : smudge; });
+  auto options = weave::default_options();
+  options.min_clear_per_mille = 20;
+  check(weave::analyze({100, 100}, two_picks, options).tally().unclear == 9800);
+  options.min_clear_per_mille = 21;
+  auto refusal = thrown_by<weave::NoRepeat>({100, 100}, two_picks, options);
+  check(refusal.reason.kind == weave_NoRepeat_too_unclear);
+}
+
 static void a_refusal_says_why() {
   auto strict = weave::default_options();
   strict.min_agreement_per_mille = 990;
@@ -67,7 +77,8 @@ static void bad_arguments_throw() {
   for (weave::Sample sample : {weave::Sample{0, 8}, {8, -1}, {INT64_MAX, INT64_MAX}}) {
     thrown_by<std::logic_error>(sample, scanner_of(plain));
   }
-  for (weave::Options options : {weave::Options{500, 3, 4}, {1001, 3, 4}, {950, 1, 4}, {950, 3, -1}}) {
+  for (weave::Options options : {weave::Options{500, 3, 4, 500}, {1001, 3, 4, 500}, {950, 1, 4, 500},
+                                 {950, 3, -1, 500}, {950, 3, 4, -1}, {950, 3, 4, 1001}}) {
     thrown_by<std::logic_error>({8, 8}, scanner_of(plain), options);
   }
   thrown_by<std::logic_error>({8, 8}, [](auto, auto) { return weave::Likeness{9}; });
@@ -99,6 +110,7 @@ static void threads_can_analyze_at_once() {
 int main() {
   a_report_arrives_whole();
   the_options_reach_the_grouping();
+  the_least_clear_share_reaches_the_library();
   a_refusal_says_why();
   bad_arguments_throw();
   a_sample_too_large_for_memory_throws();
