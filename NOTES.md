@@ -2,7 +2,6 @@
 
 ## Open questions
 - **In a cell of four, do two answers of different outweigh one of alike?** Here they do, so two wrong answers can still list a sound crossing there. A true fault with one wrong answer looks just the same, and is far likelier. The three others are the crossing's witnesses, so no further answer can be had.
-- **How much of a sample has to be clear?** Here only enough to know over half of the cells. A scanner that can only compare crossings within 20 threads gets a report in which 95% of 200 by 200 is unclear, and faults there aren't listed. The alternatives are a least share that has to be clear, or judging a crossing by its matching neighbors, which would let a look drift.
 
 ## Rules that always hold
 1. A repeat is accepted only if it fits in the sample at least twice in each direction.
@@ -11,6 +10,7 @@
 4. Unclear comparisons never count as faults or as agreement.
 5. The unit is the smallest that survives the screen and is acceptable, or a smaller one that it's copies of, unless one of less than twice its area fits better, and each cell looks like the majority of its crossings.
 6. Every departure is listed once, alone or in a run along one thread, and nothing else is listed.
+7. No report has a smaller share of clear crossings than the caller asked for.
 
 ## Other rules
 - Agreement is the share of the crossings that match their cell, among all that aren't unclear. Disputed crossings count against it.
@@ -30,6 +30,7 @@
 - Of two groups in a cell that can't be compared with each other, one wins and the other is unclear, even if that hides a fault there. The one with more alike crossings is tried first, or the earlier if they're equal.
 - In a cell, a group that can't be compared with the others is passed over if 16 looks stand before it, or if three or more smudges lie between each of its crossings and the next.
 - A cell counts as all unclear if none of its crossings gives a clear answer against any of the next 32.
+- `min_clear_per_mille` plays no part in choosing the repeat. It's tested on the one that's chosen, so other refusals keep their reasons.
 - A refusal for low agreement names the smallest repeat that was verified, unless a larger one had at most half its misfits.
 - Unclear and disputed crossings neither end a run nor count toward its size.
 - A departure that could be in a warp run and a weft run goes to the one with more departures, or to the warp if they're equal. It still bridges a gap in the other run, so a broken end isn't cut in two by a broken pick.

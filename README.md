@@ -45,6 +45,7 @@ int main() {
 | `min_agreement_per_mille` | 950 | How many in 1000 clear crossings have to match the unit, from 501 to 1000 |
 | `min_run` | 3 | The fewest departures along one thread that make a run, at least 2 |
 | `max_gap` | 4 | The most matching crossings between two departures of a run |
+| `min_clear_per_mille` | 500 | How many in 1000 of all the crossings have to match, depart or be disputed, from 0 to 1000 |
 
 Set the threshold to suit the fabric's rarest detail. At 950, a stripe on one thread in 30 is reported as faults, and at 980 it's part of the unit. A sample that's over a fifth faulty may be refused however low the threshold is.
 
@@ -53,7 +54,7 @@ Two things call for a larger sample:
 - **A motif that steps both ways needs a very wide sample.** One that steps by (20, 3) and (-3, 20) is a 409 by 1 unit, so it needs 818 ends, or as many picks. It's refused at 200 by 200, though that holds nearly 100 copies.
 - **A unit that fits only two or three times may have taken faults for pattern.** A 40 by 40 twill with ends 2, 9 and 27 broken is accepted as 18 by 4, with only end 2 listed.
 
-The report also marks each crossing as matching, departing, unclear or *disputed*. A disputed one is in a cell that has no majority, so something is wrong there, but it isn't listed as a fault. Look at `tally().unclear` before you trust a short list of faults, since a repeat can be accepted when most of the sample is unclear. If no repeat is acceptable, `analyze` throws `weave::NoRepeat`, which says why. To cancel, throw from your comparison.
+The report also marks each crossing as matching, departing, unclear or *disputed*. A disputed one is in a cell that has no majority, so something is wrong there, but it isn't listed as a fault. Look at `tally().unclear` before you trust a short list of faults, since by default half of the sample may be unclear. If no repeat is acceptable, or too little is clear, `analyze` throws `weave::NoRepeat`, which says why. To cancel, throw from your comparison.
 
 A simple weave takes about 4 comparisons a crossing, or 0.1 s for 1000 by 1000 with a trivial scanner. A large motif or a refusal often takes about 100, and a sample with a wide blank border nearly 300, so crop it. Refusing a mottled yarn with a scanner that's often wrong can take over 2,000, and refusing a small sample a million or so in all. Numbering the unit's looks takes up to 6 comparisons for each cell and look, which matters if there are thousands of looks. There's no limit on the work, so throw from your comparison if you need one. A pair may be asked about more than once, so cache your answers if they're costly.
 
@@ -75,6 +76,7 @@ A small cell has fewer crossings to ask. With 3% wrong, about 1 sound crossing i
 These hold for every report that `analyze` returns, whatever your scanner answers.
 
 - The repeat fits at least twice in each direction. Its matching crossings meet the threshold, with the unclear ones left out of the count, and over half of its cells are known.
+- At least `min_clear_per_mille` in 1000 of the sample's crossings are marked as matching, departing or disputed.
 - Every crossing maps to one cell of the unit, and moving by a whole repeat leads to the same cell.
 - Unclear comparisons never count as faults or as agreement. A crossing matches only if the scanner called it alike to another of its cell, and departs only if it called it different from one. A disputed crossing had a clear answer too, and is in an unknown cell, where none matches or departs.
 - Each crossing that departs is listed exactly once, alone or in a run, and no other is listed. Each run is on one thread, and has at least `min_run` departures.

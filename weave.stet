@@ -124,6 +124,8 @@ export fn analyze(sample: Sample, options: Options, compare: Compare) -> Report
   }
 
   found = search.smallest_repeat(sample, options.min_agreement_per_mille, compare)
+  if found.clear_per_mille() < options.min_clear_per_mille { fail NoRepeat.too_unclear }
+
   Report {
     repeat: found.repeat,
     unit: unit.describe(found.witnesses, compare),

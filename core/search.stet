@@ -8,7 +8,7 @@ import ./screen { Screen, Shift }
 import ./survey { Survey, Threshold }
 
 pub type NoRepeat =
-  // Too little of the sample is clear to build a unit from.
+  // Too little of the sample is clear to build a unit from, or less than the caller asked for.
   | too_unclear
   // No repeat that fits twice survived the screen.
   | no_pattern

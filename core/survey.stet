@@ -125,6 +125,11 @@ pub fn Survey.agreement(self) -> Int? {
   Int(1000 * i128(@marks.count(mark => mark is :matches)) / clear)
 }
 
+// Returns the thousandths of all the crossings that aren't unclear, rounded down.
+pub fn Survey.clear_per_mille(self) -> Int {
+  Int(1000 * i128(@marks.count(mark => mark is not :unclear)) / @marks.size)
+}
+
 // Returns how many more of each cell's crossings match than depart.
 pub fn Survey.leads(self) -> List<Int> {
   var leads = List.filled(@repeat.cell_count(), 0)

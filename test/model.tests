@@ -164,7 +164,13 @@ fn against_model(cloth: Cloth, threshold: Int) -> Comparison {
   fits = acceptable_fits(cloth, threshold)
 
   // Short runs are common enough to turn up in these small samples.
-  options = Options { min_agreement_per_mille: threshold, min_run: 2, max_gap: 3 }
+  options = Options {
+    min_agreement_per_mille: threshold,
+    min_run: 2,
+    max_gap: 3,
+    min_clear_per_mille: 0,
+  }
+
   report = analyze(cloth.sample(), options, (a, b) => cloth.compare(a, b)) catch NoRepeat(why) {
     if why is :below_threshold(miss) and not is_true_miss(miss, cloth, threshold) { return :wrong }
     return if fits.is_empty() { :same } else { :missed }

@@ -87,7 +87,7 @@ test "however many pairs are unclear, what's said of the rest is true" (seed: u3
   var rng = random.new(seed)
   cloth = random_cloth(edit rng, 0.08, 0.1)
   flaws = Flaws { unclear: 0.9 * rng.float() }
-  options = Options { min_agreement_per_mille: 800 }
+  options = Options { min_agreement_per_mille: 800, min_clear_per_mille: 0 }
   report = analyze(
     cloth.sample(),
     options,
@@ -121,7 +121,13 @@ test "a scanner that contradicts itself gets a report that doesn't" (seed: u32) 
   var rng = random.new(seed)
   cloth = random_cloth(edit rng, 0.05, 0.05)
   flaws = Flaws { unclear: 0.6 * rng.float(), wrong: 0.25 * rng.float() }
-  options = Options { min_agreement_per_mille: 600, min_run: 2 + rng.below(3), max_gap: 2 }
+  options = Options {
+    min_agreement_per_mille: 600,
+    min_run: 2 + rng.below(3),
+    max_gap: 2,
+    min_clear_per_mille: 0,
+  }
+
   report = analyze(
     cloth.sample(),
     options,

@@ -31,6 +31,7 @@ static void expect_of_scanner(const char* name, const std::string& expected, int
                               int budget, weave::Compare compare) {
   auto options = weave::default_options();
   options.min_agreement_per_mille = threshold;
+  options.min_clear_per_mille = 0;  // The search has to cope with mostly unclear samples too.
   int64_t asked = 0;
   auto counting = [&](weave::Crossing a, weave::Crossing b) {
     if (++asked > budget * side * side) throw std::length_error("over budget");
