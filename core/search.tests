@@ -66,6 +66,27 @@ test "a refusal names a larger repeat only if that has at most half the misfits"
   expect near_miss_width(90) == 1
 }
 
+fn stained(take cloth: Cloth, first_pick: Size, last_pick: Size) -> Cloth {
+  for edit row in cloth.rows[first_pick..last_pick + 1] { row = List.filled(row.size, 'o') }
+  cloth
+}
+
+test "a near miss gives way to a smaller unit that agrees just as well" {
+  cloth = stained(woven(40, 40, (_, _) => true), 0, 10)
+  expect repeat_of(cloth) fails :below_threshold(NearMiss {
+    repeat: Repeat { width: 1, height: 1, .. },
+    agreement_per_mille: 725,
+  })
+}
+
+test "a near miss gives way to a smaller unit that agrees better, and gives its agreement" {
+  cloth = stained(woven(64, 64, twill), 34, 49)
+  expect repeat_of(cloth) fails :below_threshold(NearMiss {
+    repeat: Repeat { width: 4, height: 1, step_x: 1, .. },
+    agreement_per_mille: 750,
+  })
+}
+
 test "noise has no pattern" {
   var rng = random.new(each(0..5))
   expect repeat_of(woven(40, 40, (_, _) => rng.chance(0.5))) fails :no_pattern
