@@ -62,6 +62,7 @@ fn Fit.area(self) -> Int { @repeat.width * @repeat.height }
 fn Fit.matches(self) -> Int { @marks.count(mark => mark is :matches) }
 fn Fit.shape_rank(self) -> (Int, Int) { ((@repeat.width - @repeat.height).abs(), -@repeat.width) }
 fn Fit.clear(self) -> Int { @marks.count(mark => mark is not :unclear) }
+fn Fit.agreement(self) -> Int? { (1000 * @matches()).checked_div(@clear()) }
 
 // Says whether any two clear crossings are a whole number of such shifts apart.
 fn is_seen(cloth: Cloth, right: Int, down: Int) -> Bool {
@@ -93,8 +94,11 @@ fn fitting_repeats(cloth: Cloth) -> List<Repeat> {
 fn Fit.is_acceptable(self, cloth: Cloth, threshold: Int) -> Bool {
   1000 * @matches() >= threshold * @clear()
     and 2 * @unit.count(look => look is not none) > @area()
-    and is_seen(cloth, @repeat.width, @repeat.step_y)
-    and is_seen(cloth, @repeat.step_x, @repeat.height)
+    and @is_seen_in(cloth)
+}
+
+fn Fit.is_seen_in(self, cloth: Cloth) -> Bool {
+  is_seen(cloth, @repeat.width, @repeat.step_y) and is_seen(cloth, @repeat.step_x, @repeat.height)
 }
 
 fn acceptable_fits(cloth: Cloth, threshold: Int) -> List<Fit> {
@@ -151,9 +155,15 @@ pub fn is_report_of(report: Report, fit: Fit, cloth: Cloth, options: Options) ->
     and has_unit_of(report, fit, cloth)
 }
 
+// It has the agreement that it gives, and isn't copies of a unit that agrees as well.
 fn is_true_miss(miss: NearMiss, cloth: Cloth, threshold: Int) -> Bool {
-  fit = model_fit(cloth, miss.repeat)
-  miss.agreement_per_mille == 1000 * fit.matches() / fit.clear()
+  for repeat in fitting_repeats(cloth).filter(repeat => is_multiple_of(miss.repeat, repeat)) {
+    fit = model_fit(cloth, repeat)
+    agreement = fit.agreement() else continue
+    if agreement >= miss.agreement_per_mille and fit.is_seen_in(cloth) { return false }
+  }
+
+  model_fit(cloth, miss.repeat).agreement() == miss.agreement_per_mille
     and miss.agreement_per_mille < threshold
 }
 
@@ -233,6 +243,16 @@ test "however damaged a sample is, its unit isn't a multiple of one that fits as
       expect not fit.is_acceptable(cloth, 600) or fit.matches() < report.tally.matches
     }
   }
+}
+
+test "however damaged a sample is, its near miss isn't a multiple of a unit that agrees as well" {
+  var rng = random.new(each(0..300))
+  var cloth = random_cloth(edit rng, 0.3 * rng.float(), each(0.0, 0.3), copies: 3)
+  stained = cloth.rows.size / (3 + rng.below(3))
+  top = rng.below(cloth.rows.size - stained)
+  for edit row in cloth.rows[top..top + stained] { row = List.filled(row.size, 'o') }
+
+  expect against_model(cloth, each(650, 950)) is not :wrong
 }
 
 type Outcome = accepted(Report) | refused(NoRepeat)
