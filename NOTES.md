@@ -1,6 +1,7 @@
 # Notes
 
 ## Open questions
+- **What if a near miss is copies of a unit that meets the threshold?** The screen can drop such a unit in a badly damaged sample. Here it's passed over, since accepting it would break rule 5, and naming it as below the threshold would be false. So a 64 by 64 twill with picks 34 to 49 stained is told 4 by 1 at 750 if the threshold is 751, but 4 by 27 at 546 if it's 750. Accepting it would serve a lab better, if rule 5 may change.
 - **In a cell of four, do two answers of different outweigh one of alike?** Here they do, so two wrong answers can still list a sound crossing there. A true fault with one wrong answer looks just the same, and is far likelier. The three others are the crossing's witnesses, so no further answer can be had.
 
 ## Rules that always hold
@@ -31,7 +32,7 @@
 - In a cell, a group that can't be compared with the others is passed over if 16 looks stand before it, or if three or more smudges lie between each of its crossings and the next.
 - A cell counts as all unclear if none of its crossings gives a clear answer against any of the next 32.
 - `min_clear_per_mille` plays no part in choosing the repeat. It's tested on the one that's chosen, so other refusals keep their reasons.
-- A refusal for low agreement names the smallest repeat that was verified, unless a larger one had at most half its misfits.
+- A refusal for low agreement names the smallest repeat that was verified, unless a larger one had at most half its misfits. That near miss then gives way to the smallest unit that it's copies of and that agrees at least as well, in whole thousandths, and gives that unit's agreement. The agreement that's named is always below the threshold.
 - Unclear and disputed crossings neither end a run nor count toward its size.
 - A departure that could be in a warp run and a weft run goes to the one with more departures, or to the warp if they're equal. It still bridges a gap in the other run, so a broken end isn't cut in two by a broken pick.
 - The same answers always give the same report.

@@ -56,7 +56,7 @@ Two things call for a larger sample:
 
 The report also marks each crossing as matching, departing, unclear or *disputed*. A disputed one is in a cell that has no majority, so something is wrong there, but it isn't listed as a fault. Look at `tally().unclear` before you trust a short list of faults, since by default half of the sample may be unclear. If no repeat is acceptable, or too little is clear, `analyze` throws `weave::NoRepeat`, which says why. To cancel, throw from your comparison.
 
-A simple weave takes about 4 comparisons a crossing, or 0.1 s for 1000 by 1000 with a trivial scanner. A large motif or a refusal often takes about 100, and a sample with a wide blank border nearly 300, so crop it. Refusing a mottled yarn with a scanner that's often wrong can take over 2,000, and refusing a small sample a million or so in all. Numbering the unit's looks takes up to 6 comparisons for each cell and look, which matters if there are thousands of looks. There's no limit on the work, so throw from your comparison if you need one. A pair may be asked about more than once, so cache your answers if they're costly.
+A simple weave takes about 4 comparisons a crossing, or 0.1 s for 1000 by 1000 with a trivial scanner. A large motif or a refusal often takes about 100, and a sample with a wide blank border nearly 300, so crop it. Refusing a mottled yarn with a scanner that's often wrong can take over 2,000, and refusing a small sample a million or so in all. Looking for a smaller near miss usually adds under 20, but took over 500 for a stained motif with 1,000 looks. Numbering the unit's looks takes up to 6 comparisons for each cell and look, which matters if there are thousands of looks. There's no limit on the work, so throw from your comparison if you need one. A pair may be asked about more than once, so cache your answers if they're costly.
 
 ## False faults
 
@@ -89,7 +89,7 @@ The proofs stop at `ask` in [core/scanner.stet](core/scanner.stet), which passes
 
 ## What's only tested
 
-- That a repeat is found and is the smallest, that each cell follows its majority, that cells which look alike share a look, and that a refusal's near miss is true. These are compared with a [model](test/model.tests) that tries every repeat. The screen is statistical, so it can miss a repeat in a badly damaged sample ([NOTES.md](NOTES.md) says when).
+- That a repeat is found and is the smallest, that each cell follows its majority, that cells which look alike share a look, and that a refusal's near miss is true and isn't copies of a miss that agrees as well. These are compared with a [model](test/model.tests) that tries every repeat. The screen is statistical, so it can miss a repeat in a badly damaged sample ([NOTES.md](NOTES.md) says when).
 - Which departures make a run, where it begins and ends, and so all that `max_gap` does. These are compared with [another model](test/grouping.tests).
 - How it copes with a scanner that's unclear or wrong about [single pairs](test/pairs.tests). In samples that held the unit four times each way, one such pair for every crossing left the report as the model's. No two wrong pairs made a fault in a flawless cell of five to seven crossings.
 - The defaults, the C++ interface, and the number of comparisons on large and awkward samples.

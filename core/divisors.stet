@@ -1,4 +1,4 @@
-// Finds the smaller repeats that an accepted unit may just be copies of.
+// Finds the smaller repeats that an accepted unit or a near miss may just be copies of.
 
 import ./repeat { Repeat }
 import ./sample { Crossing, Sample }
@@ -10,10 +10,7 @@ import ./survey { Survey }
 pub fn promising(survey: Survey, compare: Compare) -> List<Repeat> {
   claim before ask(first, second) { survey.sample.has(first) and survey.sample.has(second) }
 
-  // A multiple gains a little by absorbing faults, but up to half of a disputed cell may match once
-  // it's merged. Don't spare all that the threshold would: a third of a two-color motif fits 75%.
-  tally = survey.tally()
-  spare = tally.departs / 8 + tally.disputed / 2
+  spare = spare_matches(survey)
   leads = survey.leads()
 
   var divisors = List<Repeat>()
@@ -24,14 +21,53 @@ pub fn promising(survey: Survey, compare: Compare) -> List<Repeat> {
   divisors
 }
 
+// Lists all the divisors of a survey's repeat that may agree at least as well, in thousandths. The
+// nearest won't do, since one of them may have tied cells that a smaller divisor settles.
+pub fn contenders(survey: Survey, compare: Compare) -> List<Repeat> {
+  claim before ask(first, second) { survey.sample.has(first) and survey.sample.has(second) }
+
+  // Rounding may hide a few more lost matches, and an unknown cell may have one clear crossing that
+  // had nothing to be compared with.
+  spare = spare_matches(survey)
+    + (survey.marks.size - survey.tally().unclear).ceil_div(1000)
+    + survey.witnesses.count(majority => majority.is_empty())
+  leads = survey.leads()
+
+  // If a divisor loses too many, so does each of its own.
+  losers = nearest(survey.repeat, survey.sample)
+    .filter(divisor => loses_more_than(spare, divisor, survey, leads, compare))
+  var divisors = List<Repeat>()
+  for copies in 2..=survey.repeat.cell_count() {
+    divisors.append(smaller_by(copies, survey.repeat, survey.sample))
+  }
+
+  divisors.filter(divisor => not losers.any(loser => is_copies_of(loser, divisor)))
+}
+
+// A multiple gains a little by absorbing faults, but up to half of a disputed cell may match once
+// it's merged. Don't spare all that the threshold would: a third of a two-color motif fits 75%.
+fn spare_matches(survey: Survey) -> Int {
+  tally = survey.tally()
+  tally.departs / 8 + tally.disputed / 2
+}
+
 // Lists the repeats that fit twice, and of which this one is a prime number of copies. Its other
 // divisors are divisors of those.
 fn nearest(repeat: Repeat, sample: Sample) -> List<Repeat> {
+  prime_factors(repeat.cell_count()).flat_map(copies => smaller_by(copies, repeat, sample))
+}
+
+// Lists the repeats that fit twice, and of which this one is that many copies.
+fn smaller_by(copies: Int, repeat: Repeat, sample: Sample) -> List<Repeat> {
+  if repeat.cell_count() % copies != 0 { return [] }
+  repeats_of_area(repeat.cell_count() / copies, sample)
+    .filter(smaller => is_copies_of(repeat, smaller))
+}
+
+fn is_copies_of(repeat: Repeat, smaller: Repeat) -> Bool {
   right = Crossing { x: repeat.width, y: repeat.step_y }
   below = Crossing { x: repeat.step_x, y: repeat.height }
-  prime_factors(repeat.cell_count())
-    .flat_map(copies => repeats_of_area(repeat.cell_count() / copies, sample))
-    .filter(smaller => smaller.cell_of(right) == 0 and smaller.cell_of(below) == 0)
+  smaller.cell_of(right) == 0 and smaller.cell_of(below) == 0
 }
 
 fn prime_factors(number: Size) -> List<Int> {

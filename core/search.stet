@@ -1,5 +1,6 @@
 // Tries repeats from the smallest up, and verifies those that survive the screen.
 
+import ./census { Census }
 import ./divisors
 import ./repeat { Repeat }
 import ./sample { Sample, ThreadCount }
@@ -24,12 +25,15 @@ type Search {
   accepted: Survey? = none,
   // What to say if nothing is accepted.
   refusal: NoRepeat = :no_pattern,
+  // The survey of the near miss that it names.
+  near_miss: Survey? = none,
   // Only units with fewer cells than this are still of interest.
   cell_limit: Int,
   crossings_surveyed: Int = 0,
 }
   claim @screen.sample == @sample
   claim if @accepted is some(best) { best.sample == @sample and best.is_acceptable(@threshold) }
+  claim if @near_miss is some(miss) { miss.sample == @sample }
 
 // Returns the smallest acceptable repeat, unless one of less than twice its area fits better.
 pub fn smallest_repeat(sample: Sample, threshold: Threshold, compare: Compare) -> Survey {
@@ -58,6 +62,8 @@ pub fn smallest_repeat(sample: Sample, threshold: Threshold, compare: Compare) -
     }
   }
 
+  if search.accepted is none { search.reduce_near_miss(compare) }
+
   loop {
     invariant search.is_grounded()
 
@@ -77,9 +83,7 @@ fn Search.accept_divisor(edit self, compare: Compare) -> Bool {
   claim if succeeds { identical(@accepted, old @accepted) or @is_grounded() }
 
   multiple = @accepted else return false
-  var repeats = divisors.promising(multiple, compare)
-  repeats.sort_with((a, b) => comes_before(shape_of(a), shape_of(b)))
-  for repeat in repeats {
+  for repeat in smallest_first(divisors.promising(multiple, compare)) {
     if @sees(Shift { x: repeat.width, y: repeat.step_y }, compare)
         and @sees(Shift { x: repeat.step_x, y: repeat.height }, compare) {
       survey = Survey(@sample, repeat, compare)
@@ -91,6 +95,31 @@ fn Search.accept_divisor(edit self, compare: Compare) -> Bool {
   }
 
   false
+}
+
+// Replaces the near miss with the smallest repeat that it's copies of, and that agrees at least as
+// well. The screen may have dropped one that meets the threshold, which can't be named as a miss.
+fn Search.reduce_near_miss(edit self, compare: Compare) {
+  claim before ask(first, second) {
+    (old self).sample.has(first) and (old self).sample.has(second)
+  }
+
+  claim identical(@accepted, old @accepted)
+
+  multiple = @near_miss.take() else return
+  least = multiple.agreement() else panic("a near miss has clear crossings")
+  contenders = smallest_first(divisors.contenders(multiple, compare))
+  if contenders.is_empty() { return }
+
+  census = Census(multiple, compare)
+  for repeat in contenders {
+    if not census.may_reach(least, repeat) { continue }
+    survey = Survey(@sample, repeat, compare)
+    if survey.agreement() is some(agreement) and least <= agreement < @threshold {
+      @refusal = :below_threshold(NearMiss { repeat, agreement_per_mille: agreement })
+      return
+    }
+  }
 }
 
 spec fn Search.is_grounded(self) -> Bool {
@@ -192,7 +221,9 @@ fn Search.accept(edit self, take survey: Survey) {
   @accepted = survey
 }
 
-fn Search.reject(edit self, survey: Survey) {
+fn Search.reject(edit self, take survey: Survey) {
+  proved require survey.sample == @sample
+
   if survey.agreement() is some(agreement) and agreement < @threshold {
     // A larger unit can gain a little just by absorbing faults, so it has to halve the misfits.
     if @refusal is :below_threshold(miss)
@@ -201,6 +232,7 @@ fn Search.reject(edit self, survey: Survey) {
     }
 
     @refusal = :below_threshold(NearMiss { repeat: survey.repeat, agreement_per_mille: agreement })
+    @near_miss = survey
   } else if @refusal is :no_pattern {
     @refusal = :too_unclear  // It failed for its unknown cells.
   }
@@ -215,6 +247,11 @@ fn shape_of(repeat: Repeat) -> Shape { Shape { width: repeat.width, height: repe
 fn comes_before(a: Shape, b: Shape) -> Bool {
   (a.width * a.height, a.width + a.height, a.height)
     < (b.width * b.height, b.width + b.height, b.height)
+}
+
+fn smallest_first(take repeats: List<Repeat>) -> List<Repeat> {
+  repeats.sort_with((a, b) => comes_before(shape_of(a), shape_of(b)))
+  repeats
 }
 
 // Goes through the shapes that fit twice, in order. `waiting` has the next one of each width.

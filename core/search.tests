@@ -87,6 +87,12 @@ test "a near miss gives way to a smaller unit that agrees better, and gives its 
   })
 }
 
+test "a near miss doesn't give way to a unit that meets the threshold" {
+  cloth = stained(woven(64, 64, twill), 34, 49)
+  expect repeat_of(cloth, 751) fails :below_threshold(NearMiss { agreement_per_mille: 750, .. })
+  expect repeat_of(cloth, 750) fails :below_threshold(NearMiss { agreement_per_mille: 546, .. })
+}
+
 test "noise has no pattern" {
   var rng = random.new(each(0..5))
   expect repeat_of(woven(40, 40, (_, _) => rng.chance(0.5))) fails :no_pattern

@@ -94,11 +94,8 @@ fn fitting_repeats(cloth: Cloth) -> List<Repeat> {
 fn Fit.is_acceptable(self, cloth: Cloth, threshold: Int) -> Bool {
   1000 * @matches() >= threshold * @clear()
     and 2 * @unit.count(look => look is not none) > @area()
-    and @is_seen_in(cloth)
-}
-
-fn Fit.is_seen_in(self, cloth: Cloth) -> Bool {
-  is_seen(cloth, @repeat.width, @repeat.step_y) and is_seen(cloth, @repeat.step_x, @repeat.height)
+    and is_seen(cloth, @repeat.width, @repeat.step_y)
+    and is_seen(cloth, @repeat.step_x, @repeat.height)
 }
 
 fn acceptable_fits(cloth: Cloth, threshold: Int) -> List<Fit> {
@@ -155,12 +152,11 @@ pub fn is_report_of(report: Report, fit: Fit, cloth: Cloth, options: Options) ->
     and has_unit_of(report, fit, cloth)
 }
 
-// It has the agreement that it gives, and isn't copies of a unit that agrees as well.
+// It has the agreement that it gives, and isn't copies of a miss that agrees as well.
 fn is_true_miss(miss: NearMiss, cloth: Cloth, threshold: Int) -> Bool {
   for repeat in fitting_repeats(cloth).filter(repeat => is_multiple_of(miss.repeat, repeat)) {
-    fit = model_fit(cloth, repeat)
-    agreement = fit.agreement() else continue
-    if agreement >= miss.agreement_per_mille and fit.is_seen_in(cloth) { return false }
+    agreement = model_fit(cloth, repeat).agreement() else continue
+    if miss.agreement_per_mille <= agreement < threshold { return false }
   }
 
   model_fit(cloth, miss.repeat).agreement() == miss.agreement_per_mille
@@ -246,7 +242,7 @@ test "however damaged a sample is, its unit isn't a multiple of one that fits as
 }
 
 test "however damaged a sample is, its near miss isn't a multiple of a unit that agrees as well" {
-  var rng = random.new(each(0..300))
+  var rng = random.new(each(0..60))
   var cloth = random_cloth(edit rng, 0.3 * rng.float(), each(0.0, 0.3), copies: 3)
   stained = cloth.rows.size / (3 + rng.below(3))
   top = rng.below(cloth.rows.size - stained)

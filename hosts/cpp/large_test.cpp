@@ -107,7 +107,7 @@ int main(int argc, char** argv) {
   expect("lopsided noise", "near 1x1 step 0,0", 950, 20, [](auto x, auto y) {
     return noise(x, y) < 250;
   });
-  expect("barely lopsided noise", any_refusal, 950, 20, [](auto x, auto y) {
+  expect("barely lopsided noise", "near 1x1 step 0,0", 950, 20, [](auto x, auto y) {
     return noise(x, y) < 320;
   });
   expect("random stripes", any_refusal, 950, 100, [](auto, auto y) { return noise(0, y) % 2; });
@@ -128,6 +128,9 @@ int main(int argc, char** argv) {
   });
   expect("a band", "near 1x2 step 0,1", 950, 70, [](auto x, auto y) {
     return y < side / 5 ? 2 : plain(x, y);
+  });
+  expect("a faulty jacquard", "near 300x240 step 0,0", 950, 25, [](auto x, auto y) {
+    return noise(x, y + side) < 60 ? 9 : noise(x % 300, y % 240) % 4;
   });
   expect("two weaves joined", any_refusal, 950, 100, [](auto x, auto y) {
     return y < side / 2 ? twill(x, y) : plain(x, y);
