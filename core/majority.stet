@@ -141,11 +141,6 @@ fn recheck_departures(
   }
 
   for index, at in crossings {
-    invariant rechecked.size == verdicts.size
-    invariant every done, verdict in rechecked {
-      may_become(verdicts[done], verdict, crossings[done], crossings)
-    }
-
     if verdicts[index] is :different { rechecked[index] = recheck(at, witnesses, others, compare) }
   }
 

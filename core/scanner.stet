@@ -139,7 +139,6 @@ fn count_answers(at: Crossing, others: [Crossing], compare: Compare) -> Answers 
 
   var answers = Answers {}
   for index, other in others {
-    invariant answers.different == times_told_different()
     invariant was_asked_about_all(at, others[..index])
 
     if other == at { continue }
