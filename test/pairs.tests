@@ -235,3 +235,17 @@ test "in large cells, a poor scanner's mistakes are cleared and the true faults 
   expect false_faults == 0
   expect faulty == 850 and found >= 831  // The witnesses alone find this many.
 }
+
+test "a stain isn't cleared by the few of its crossings that were mistaken for sound" {
+  (seed, top) = (each(0..8), each(0, 25, 50))
+  cloth = woven(80, 80, (_, y) => top <= y < top + 30)
+  flaws = Flaws { unclear: 0.3, wrong: 0.03 }
+  survey = Survey(
+    cloth.sample(),
+    Repeat { width: 1, height: 1 },
+    (a, b) => flaws.steady_answer(cloth, seed, a, b),
+  )
+
+  // The witnesses leave about 6 in 100 unclear or matching.
+  expect survey.tally().departs >= 80 * 30 * 92 / 100
+}
