@@ -66,8 +66,8 @@ Before a crossing is listed, it's compared with more of the crossings that match
 |-|-|-|-|
 | 3% | none | 1 | 99.7% |
 | 2% | 10% | 0 | 98.7% |
-| 2% | 30% | 2 | 94.2% |
-| 10% | none | 418 | 97.2% |
+| 2% | 30% | 1 | 94.2% |
+| 10% | none | 429 | 97.2% |
 
 A small cell has fewer crossings to ask. With 3% wrong, about 1 sound crossing in 70,000 was listed where each cell had eight, 1 in 1,700 where it had five, and 1 in 400 where it had four.
 

@@ -2,6 +2,7 @@
 
 part proofs/majority
 
+import random
 import ./sample { Crossing }
 import ./scanner { Compare, Verdict, ask, judge, recheck, was_told, was_undecided }
 
@@ -139,6 +140,11 @@ fn recheck_departures(
 
     if verdicts[index] is :alike and not witnesses.has(at) { others.push(at) }
   }
+
+  // In order, the first few might all be a stain's crossings that were mistaken for sound, and they
+  // would clear the rest of it. The seed is fixed, so the same answers give the same marks.
+  var rng = random.new(1)
+  rng.shuffle(edit others)
 
   for index, at in crossings {
     if verdicts[index] is :different { rechecked[index] = recheck(at, witnesses, others, compare) }

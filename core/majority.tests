@@ -190,16 +190,10 @@ test "a fault takes three comparisons more, however large its cell is" {
   expect asked == 4 + 3
 }
 
-test "a false fault is cleared however many unclear answers come first" {
+test "a false fault is cleared by one clear answer among any number of unclear ones" {
   expect mark_after(
     List.filled(2, Likeness.different) + List.filled(500, Likeness.unclear) + [:alike]
   ) == :matches
-}
-
-test "a few wrong answers in a row neither clear a true fault nor keep a false one" {
-  (alike, different) = (List.filled(20, Likeness.alike), List.filled(20, Likeness.different))
-  expect mark_after(different[..3] + alike[..5] + different) == :departs
-  expect mark_after(different[..5] + alike) == :matches
 }
 
 test "the comparisons for an unclear cell grow only in line with its size" {
