@@ -161,3 +161,20 @@ test "exactly the caller's min_clear_per_mille is enough" {
   expect report.tally == Tally { matches: 200, departs: 0, unclear: 9800, disputed: 0 }
   expect analyze(cloth.sample(), too_much, (a, b) => cloth.compare(a, b)) fails NoRepeat.too_unclear
 }
+
+fn comparisons_for(cloth: Cloth) -> Int {
+  var asked = 0
+  _ = analyze(cloth.sample(), default_options(), (a, b) => {
+    asked += 1
+    cloth.compare(a, b)
+  })
+
+  asked
+}
+
+// Each number is what the cloth takes if no departure is rechecked.
+test "rechecking costs a flawless plain weave or twill nothing, and at most doubles a satin's" {
+  expect comparisons_for(woven(60, 60, plain)) <= 15_869
+  expect comparisons_for(woven(60, 60, twill)) <= 16_674
+  expect comparisons_for(woven(60, 60, (x, y) => (x - 2 * y) % 5 == 0)) <= 2 * 244_458
+}

@@ -249,3 +249,28 @@ test "a stain isn't cleared by the few of its crossings that were mistaken for s
   // The witnesses leave about 6 in 100 unclear or matching.
   expect survey.tally().departs >= 80 * 30 * 92 / 100
 }
+
+test "with a poor scanner, a stained twill's near miss is its own unit, or else agrees better" {
+  var cloth = woven(64, 64, twill), near_misses = 0
+  for edit row in cloth.rows[34..50] { row = List.filled(64, 'o') }
+  for seed in 0..20 {
+    flaws = Flaws { unclear: if seed < 10 { 0.3 } else { 0.0 }, wrong: 0.03 }
+    own = Survey(cloth.sample(), twill_weave, (a, b) => flaws.steady_answer(cloth, seed, a, b))
+    agreement = own.agreement() else panic("most is clear")
+    _ = analyze(
+      cloth.sample(),
+      Options {},
+      (a, b) => flaws.steady_answer(cloth, seed, a, b),
+    ) catch NoRepeat(why) {
+      // With over a fifth of the sample faulty, the screen may drop every repeat.
+      :below_threshold(miss) = why else continue
+      expect miss.repeat.cell_count() == 4 or miss.agreement_per_mille > agreement
+      near_misses += 1
+      continue
+    }
+
+    panic("a quarter of the sample is stained, so it should be refused")
+  }
+
+  expect near_misses == 18
+}
