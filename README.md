@@ -56,7 +56,9 @@ Two things call for a larger sample:
 
 The report also marks each crossing as matching, departing, unclear or *disputed*. A disputed one is in a cell that has no majority, so something is wrong there, but it isn't listed as a fault. Look at `tally().unclear` before you trust a short list of faults, since by default half of the sample may be unclear. If no repeat is acceptable, or too little is clear, `analyze` throws `weave::NoRepeat`, which says why. To cancel, throw from your comparison.
 
-A simple weave takes about 4 comparisons a crossing, or 0.1 s for 1000 by 1000 with a trivial scanner. A large motif or a refusal often takes about 100, and a sample with a wide blank border nearly 300, so crop it. Refusing a mottled yarn with a scanner that's often wrong can take over 2,000, and refusing a small sample a million or so in all. Looking for a smaller near miss usually adds under 20, but took over 500 for a stained motif with 1,000 looks. Numbering the unit's looks takes up to 6 comparisons for each cell and look, which matters if there are thousands of looks. There's no limit on the work, so throw from your comparison if you need one. A pair may be asked about more than once, so cache your answers if they're costly.
+A simple weave takes about 4 comparisons a crossing, or 0.1 s for 1000 by 1000 with a trivial scanner. A large motif or a refusal often takes about 100, and a sample with a wide blank border nearly 300, so crop it. Refusing a mottled yarn with a scanner that's often wrong can take over 2,000, and refusing a small sample a million or so in all. Numbering the unit's looks takes up to 6 comparisons for each cell and look, which matters if there are thousands of looks. There's no limit on the work, so throw from your comparison if you need one. A pair may be asked about more than once, so cache your answers if they're costly.
+
+Looking for a smaller near miss usually adds under 20 comparisons a crossing to a refusal. A stained motif that fits only twice costs the most. One with 1,000 looks took over 500. One of 480 by 480 took 25 s, mostly between comparisons, where it can't be canceled.
 
 ## False faults
 
@@ -69,7 +71,7 @@ Before a crossing is listed, it's compared with more of the crossings that match
 | 2% | 30% | 1 | 94.2% |
 | 10% | none | 429 | 97.2% |
 
-A small cell has fewer crossings to ask. With 3% wrong, about 1 sound crossing in 70,000 was listed where each cell had eight, 1 in 1,700 where it had five, and 1 in 400 where it had four.
+A small cell has fewer crossings to ask. With 3% wrong, about 1 sound crossing in 70,000 was listed where each cell had eight, 1 in 1,700 where it had five, and 1 in 400 where it had four. A wrong answer can also clear a true fault in a small cell, if few others are clear. With 2% wrong and 30% unclear, 92.7% were listed where each cell had six.
 
 ## What's proved
 
@@ -92,6 +94,7 @@ The proofs stop at `ask` in [core/scanner.stet](core/scanner.stet), which passes
 - That a repeat is found and is the smallest, that each cell follows its majority, that cells which look alike share a look, and that a refusal's near miss is true and isn't copies of a miss that agrees as well. These are compared with a [model](test/model.tests) that tries every repeat. The screen is statistical, so it can miss a repeat in a badly damaged sample ([NOTES.md](NOTES.md) says when).
 - Which departures make a run, where it begins and ends, and so all that `max_gap` does. These are compared with [another model](test/grouping.tests).
 - How it copes with a scanner that's unclear or wrong about [single pairs](test/pairs.tests). In samples that held the unit four times each way, one such pair for every crossing left the report as the model's. No two wrong pairs made a fault in a flawless cell of five to seven crossings.
+- That a departure is compared with more of its cell before it's listed, and that `min_clear_per_mille` refuses no sample that has enough clear.
 - The defaults, the C++ interface, and the number of comparisons on large and awkward samples.
 
 Every scanner in the tests is synthetic.
