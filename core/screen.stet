@@ -76,6 +76,16 @@ pub fn Screen.evidence_for(edit self, shift: Shift, compare: Compare) -> Evidenc
   findings.evidence
 }
 
+// Says whether there are any clear comparisons along each of a repeat's two shifts.
+pub fn Screen.sees_shifts_of(edit self, repeat: Repeat, compare: Compare) -> Bool {
+  claim before ask(first, second) {
+    (old self).sample.has(first) and (old self).sample.has(second)
+  }
+
+  @evidence_for(Shift { x: repeat.width, y: repeat.step_y }, compare) is not :unseen
+    and @evidence_for(Shift { x: repeat.step_x, y: repeat.height }, compare) is not :unseen
+}
+
 // Says whether crossings look like the others of their cells, anywhere in the sample.
 pub fn Screen.passes(edit self, repeat: Repeat, compare: Compare) -> Bool {
   claim before ask(first, second) {

@@ -84,8 +84,7 @@ fn Search.accept_divisor(edit self, compare: Compare) -> Bool {
 
   multiple = @accepted else return false
   for repeat in smallest_first(divisors.promising(multiple, compare)) {
-    if @sees(Shift { x: repeat.width, y: repeat.step_y }, compare)
-        and @sees(Shift { x: repeat.step_x, y: repeat.height }, compare) {
+    if @screen.sees_shifts_of(repeat, compare) {
       survey = Survey(@sample, repeat, compare)
       if survey.is_acceptable(@threshold) {
         @accepted = survey
@@ -98,26 +97,32 @@ fn Search.accept_divisor(edit self, compare: Compare) -> Bool {
 }
 
 // Replaces the near miss with the smallest repeat that it's copies of, and that agrees at least as
-// well. The screen may have dropped one that meets the threshold, which can't be named as a miss.
+// well. The screen may have dropped one that's acceptable, and then that's accepted.
 fn Search.reduce_near_miss(edit self, compare: Compare) {
   claim before ask(first, second) {
     (old self).sample.has(first) and (old self).sample.has(second)
   }
 
-  claim identical(@accepted, old @accepted)
+  claim if succeeds { identical(@accepted, old @accepted) or @is_grounded() }
 
   multiple = @near_miss.take() else return
-  least = multiple.agreement() else panic("a near miss has clear crossings")
+  var least = multiple.agreement() else panic("a near miss has clear crossings")
   contenders = smallest_first(divisors.contenders(multiple, compare))
   if contenders.is_empty() { return }
 
   census = Census(multiple, compare)
   for repeat in contenders {
+    invariant identical(@accepted, old @accepted) or @is_grounded()
+
+    if @accepted is not none and repeat.cell_count() >= @cell_limit { return }
     if not census.may_reach(least, repeat) { continue }
     survey = Survey(@sample, repeat, compare)
     if survey.agreement() is some(agreement) and least <= agreement < @threshold {
       @refusal = :below_threshold(NearMiss { repeat, agreement_per_mille: agreement })
-      return
+      least = @threshold
+    } else if survey.is_acceptable(@threshold) and @screen.sees_shifts_of(repeat, compare) {
+      @accept(survey)
+      least = @threshold
     }
   }
 }
@@ -171,10 +176,6 @@ fn Search.supports(edit self, shift: Shift, compare: Compare) -> Bool {
 
 fn Search.refutes(edit self, shift: Shift, compare: Compare) -> Bool {
   @screen.evidence_for(shift, compare) is :refuted
-}
-
-fn Search.sees(edit self, shift: Shift, compare: Compare) -> Bool {
-  @screen.evidence_for(shift, compare) is not :unseen
 }
 
 // Millions of repeats may fit no better than one that was surveyed, such as its multiples, so the

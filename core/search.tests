@@ -87,10 +87,13 @@ test "a near miss gives way to a smaller unit that agrees better, and gives its 
   })
 }
 
-test "a near miss doesn't give way to a unit that meets the threshold" {
+test "a near miss that's copies of an acceptable unit gets that unit accepted" {
   cloth = stained(woven(64, 64, twill), 34, 49)
-  expect repeat_of(cloth, 751) fails :below_threshold(NearMiss { agreement_per_mille: 750, .. })
-  expect repeat_of(cloth, 750) fails :below_threshold(NearMiss { agreement_per_mille: 546, .. })
+  expect repeat_of(cloth, 750) == twill_weave
+  expect repeat_of(cloth, 751) fails :below_threshold(NearMiss {
+    repeat: Repeat { width: 4, height: 1, step_x: 1, .. },
+    agreement_per_mille: 750,
+  })
 }
 
 test "noise has no pattern" {

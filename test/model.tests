@@ -152,10 +152,13 @@ pub fn is_report_of(report: Report, fit: Fit, cloth: Cloth, options: Options) ->
     and has_unit_of(report, fit, cloth)
 }
 
-// It has the agreement that it gives, and isn't copies of a miss that agrees as well.
+// It has the agreement that it gives, and isn't copies of a miss that agrees as well, or of an
+// acceptable unit.
 fn is_true_miss(miss: NearMiss, cloth: Cloth, threshold: Int) -> Bool {
   for repeat in fitting_repeats(cloth).filter(repeat => is_multiple_of(miss.repeat, repeat)) {
-    agreement = model_fit(cloth, repeat).agreement() else continue
+    fit = model_fit(cloth, repeat)
+    agreement = fit.agreement() else continue
+    if fit.is_acceptable(cloth, threshold) { return false }
     if miss.agreement_per_mille <= agreement < threshold { return false }
   }
 
