@@ -1,6 +1,6 @@
 // The questions that go to the scanner, and how its answers are weighed.
 
-import ./sample { Crossing }
+import ./sample { Crossing, Sample }
 
 pub table Likeness | vote: Int {
   alike            | 1
@@ -28,6 +28,14 @@ pub fn ask(first: Crossing, second: Crossing, compare: Compare) -> Likeness {
   require first != second
 
   compare(first, second)
+}
+
+// The caller can only cancel from a comparison, so long work that needs none asks an idle question.
+pub fn offer_to_stop(sample: Sample, compare: Compare) {
+  claim before ask(first, second) { sample.has(first) and sample.has(second) }
+
+  corner = Crossing { x: sample.width - 1, y: sample.height - 1 }
+  _ = ask(Crossing { x: 0, y: 0 }, corner, compare)
 }
 
 // The scanner gave this answer about a crossing and one of some others.

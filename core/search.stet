@@ -4,7 +4,7 @@ import ./census { Census }
 import ./divisors
 import ./repeat { Repeat }
 import ./sample { Sample, ThreadCount }
-import ./scanner { Compare, ask }
+import ./scanner { Compare, ask, offer_to_stop }
 import ./screen { Screen, Shift }
 import ./survey { Survey, Threshold }
 
@@ -115,6 +115,7 @@ fn Search.reduce_near_miss(edit self, compare: Compare) {
     invariant identical(@accepted, old @accepted) or @is_grounded()
 
     if @accepted is not none and repeat.cell_count() >= @cell_limit { return }
+    offer_to_stop(@sample, compare)
     if not census.may_reach(least, repeat) { continue }
     survey = Survey(@sample, repeat, compare)
     if survey.agreement() is some(agreement) and least <= agreement < @threshold {
