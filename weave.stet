@@ -51,7 +51,7 @@ export fn analyze(sample: Sample, options: Options, compare: Compare) -> Report
   // It meets the threshold, over the whole sample.
   claim if succeeds {
     result.marks.size == sample.width * sample.height
-      and meets_threshold(result.marks, options.min_agreement_per_mille)
+      and meets_threshold(result.marks, [], sample, options.min_agreement_per_mille)
   }
 
   // At least as much of the sample is clear as the caller asked for.
@@ -72,7 +72,7 @@ export fn analyze(sample: Sample, options: Options, compare: Compare) -> Report
     every at: Crossing {
       if sample.has(at) {
         is_known = result.unit[result.repeat.cell_of(at)] is not none
-        is_grounded_at(at, mark_at(at, sample, result.marks), is_known, result.repeat)
+        is_grounded_at(at, mark_at(at, sample, result.marks), is_known, result.repeat, [])
       }
     }
   }

@@ -1,7 +1,8 @@
 // A scanner for tests. Each crossing is a character, and '?' is a smudge that's always unclear.
 
-import ./sample { Crossing, Sample }
+import ./sample { Crossing, Direction, Sample, ThreadIndex }
 import ./scanner { Likeness }
+import ./slips { Slip }
 
 pub data Cloth { rows: List<List<u8>> }
 
@@ -30,3 +31,26 @@ const sunk: u8 = '.'
 
 pub fn plain(x: Int, y: Int) -> Bool { (x + y) % 2 == 0 }
 pub fn twill(x: Int, y: Int) -> Bool { (x - y).floor_mod(4) < 2 }
+
+pub fn left_out(direction: Direction, thread: ThreadIndex) -> Slip {
+  Slip { direction, thread, kind: :left_out }
+}
+
+pub fn doubled(direction: Direction, thread: ThreadIndex) -> Slip {
+  Slip { direction, thread, kind: :doubled }
+}
+
+// Returns the thread of the pattern that one of the sample's threads shows.
+pub fn shown_by(thread: Int, direction: Direction, slips: [Slip]) -> Int {
+  var shown = thread
+  for slip in slips {
+    if slip.direction != direction or thread < slip.thread { continue }
+    if slip.kind is :left_out { shown += 1 } else { shown -= 1 }
+  }
+
+  shown
+}
+
+pub fn slipped(width: Size, height: Size, slips: [Slip], is_raised: fn(Int, Int) -> Bool) -> Cloth {
+  woven(width, height, (x, y) => is_raised(shown_by(x, :warp, slips), shown_by(y, :weft, slips)))
+}

@@ -1,13 +1,10 @@
 // Groups the departures from a pattern into runs along one thread, and isolated faults.
 
 import ./majority { Mark }
-import ./sample { Crossing, Sample, ThreadIndex }
+import ./sample { Crossing, Direction, Sample, ThreadIndex }
 import ./survey { mark_at }
 
 pub type RunSize = Int where it >= 2
-
-// A warp end's crossings share an x, and a weft pick's share a y.
-pub type Direction = warp | weft
 
 // Departures along one thread, in order.
 pub data Run { direction: Direction, thread: ThreadIndex, crossings: List<Crossing> }

@@ -16,17 +16,20 @@ pub data Repeat {
 
 pub fn Repeat.cell_count(self) -> Size { @width * @height }
 
-pub fn Repeat.fits_twice_in(self, sample: Sample) -> Bool {
-  2 * @width <= sample.width and 2 * @height <= sample.height
-}
-
 // Returns the cell that a crossing maps to. Cells are numbered from 0, row by row.
 export fn Repeat.cell_of(self, at: Crossing) -> Size {
   claim never panics
   claim result < @width * @height
 
-  column = (at.x - at.y / @height * @step_x).floor_mod(@width)
-  row = (at.y - at.x / @width * @step_y).floor_mod(@height)
+  @cell_at(at.x, at.y)
+}
+
+// Returns the cell at any place in the pattern, which a slip may have moved beyond the sample.
+pub fn Repeat.cell_at(self, x: Int, y: Int) -> Size {
+  claim result < @width * @height
+
+  column = (x - y.floor_div(@height) * @step_x).floor_mod(@width)
+  row = (y - x.floor_div(@width) * @step_y).floor_mod(@height)
   row * @width + column
 }
 

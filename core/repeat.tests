@@ -36,10 +36,3 @@ test "each crossing is listed once, under the cell that it maps to" {
 
   expect listed.size == 99 and Set.of(listed).size == 99
 }
-
-test "a unit has to fit twice in both directions" {
-  repeat = Repeat { width: 4, height: 3 }
-  expect repeat.fits_twice_in(Sample { width: 8, height: 6 })
-  expect not repeat.fits_twice_in(Sample { width: 7, height: 6 })
-  expect not repeat.fits_twice_in(Sample { width: 8, height: 5 })
-}

@@ -9,6 +9,9 @@ pub type ThreadIndex = Int where 0 <= it < max_threads
 // The place where warp end `x` meets weft pick `y`. Both count from 0.
 pub data Crossing { x: ThreadIndex, y: ThreadIndex }
 
+// A warp end's crossings share an x, and a weft pick's share a y.
+pub type Direction = warp | weft
+
 // A sample that's `width` warp ends across, and `height` weft picks down.
 pub data Sample { width: ThreadCount, height: ThreadCount }
 
@@ -24,6 +27,14 @@ pub fn Sample.crossing(self, x: Int, y: Int) -> Crossing? {
 }
 
 pub fn Sample.crossing_count(self) -> Size { @width * @height }
+
+pub fn Sample.thread_count(self, direction: Direction) -> ThreadCount {
+  if direction is :warp { @width } else { @height }
+}
+
+pub fn Sample.thread_length(self, direction: Direction) -> ThreadCount {
+  if direction is :warp { @height } else { @width }
+}
 
 // Returns a crossing's position in a list that goes row by row.
 pub fn Sample.index_of(self, at: Crossing) -> Size { at.y * @width + at.x }

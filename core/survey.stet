@@ -4,6 +4,7 @@ import ./majority { Mark, vote }
 import ./repeat { Repeat }
 import ./sample { Crossing, Sample }
 import ./scanner { Compare, Likeness, ask, was_undecided }
+import ./slips { Slip, charge, crossings_by_cell, leave_room, slipped_cell }
 
 // A share of the clear crossings, in thousandths. A unit that's built by majority needs over half.
 pub type Threshold = Int where 500 < it <= 1000
@@ -15,6 +16,7 @@ pub data Tally { matches: Size, departs: Size, unclear: Size, disputed: Size }
 pub type Survey {
   pub readonly sample: Sample,
   pub readonly repeat: Repeat,
+  pub readonly slips: List<Slip>,
   pub readonly witnesses: List<List<Crossing>>,
   pub readonly marks: List<Mark>,
 }
@@ -23,36 +25,46 @@ pub type Survey {
   // A cell's witnesses are crossings of that cell which match it.
   claim every cell, majority in @witnesses {
     every at in majority {
-      @repeat.is_in_cell(at, cell, @sample) and mark_at(at, @sample, @marks) is some(:matches)
+      slipped_cell(at, @repeat, @slips) == cell and mark_at(at, @sample, @marks) is some(:matches)
     }
   }
 
-pub fn Survey.new(sample: Sample, repeat: Repeat, compare: Compare) -> Survey {
+pub fn Survey.new(sample: Sample, repeat: Repeat, compare: Compare, slips: [Slip] = []) -> Survey {
   claim before ask(first, second) { sample.has(first) and sample.has(second) }
-  claim if succeeds { result.sample == sample and result.is_grounded() }
+  claim if succeeds {
+    result.sample == sample and result.slips == slips and result.is_grounded()
+  }
+
+  // Without slips, one cell's crossings can be listed at a time, which takes less memory.
+  by_cell = if slips.is_empty() {
+    List<List<Crossing>>()
+  } else {
+    crossings_by_cell(repeat, slips, sample)
+  }
 
   var witnesses = List<List<Crossing>>()
   var marks = List.filled(sample.crossing_count(), Mark.unclear)
   for cell in 0..repeat.cell_count() {
     invariant witnesses.size == cell and marks.size == sample.width * sample.height
     invariant every at: Crossing {
-      if sample.has(at) and repeat.cell_of(at) < cell {
+      if sample.has(at) and slipped_cell(at, repeat, slips) < cell {
         is_grounded_at(
           at,
           mark_at(at, sample, marks),
-          not witnesses[repeat.cell_of(at)].is_empty(),
+          not witnesses[slipped_cell(at, repeat, slips)].is_empty(),
           repeat,
+          slips,
         )
       }
     }
 
-    crossings = repeat.crossings_of(cell, sample)
+    crossings = if slips.is_empty() { repeat.crossings_of(cell, sample) } else { by_cell[cell] }
     outcome = vote(crossings, compare)
     set_marks(edit marks, sample, crossings, outcome.marks)
     witnesses.push(outcome.witnesses)
   }
 
-  Survey { sample, repeat, witnesses, marks }
+  Survey { sample, repeat, slips, witnesses, marks }
 }
 
 // Puts each crossing's mark in its place in the sample's list.
@@ -74,16 +86,24 @@ pub spec fn mark_at(at: Crossing, sample: Sample, marks: [Mark]) -> Mark? {
 }
 
 // The scanner gave this answer about a crossing and another of its cell.
-spec fn was_told_in_cell(answer: Likeness, at: Crossing, repeat: Repeat) -> Bool {
+spec fn was_told_in_cell(answer: Likeness, at: Crossing, repeat: Repeat, slips: [Slip]) -> Bool {
   any ask(first, second) returned said {
-    said == answer and first == at and repeat.cell_of(second) == repeat.cell_of(at)
+    said == answer
+      and first == at
+      and slipped_cell(second, repeat, slips) == slipped_cell(at, repeat, slips)
   }
 }
 
 // The scanner's answers bear out a crossing's mark. `is_known` says if its cell has a majority.
-pub spec fn is_grounded_at(at: Crossing, mark: Mark?, is_known: Bool, repeat: Repeat) -> Bool {
-  was_alike = was_told_in_cell(:alike, at, repeat)
-  was_different = was_told_in_cell(:different, at, repeat)
+pub spec fn is_grounded_at(
+  at: Crossing,
+  mark: Mark?,
+  is_known: Bool,
+  repeat: Repeat,
+  slips: [Slip],
+) -> Bool {
+  was_alike = was_told_in_cell(:alike, at, repeat, slips)
+  was_different = was_told_in_cell(:different, at, repeat, slips)
   match mark {
     some(:matches) => is_known and was_alike
     some(:departs) => is_known and was_different
@@ -96,11 +116,13 @@ pub spec fn is_grounded_at(at: Crossing, mark: Mark?, is_known: Bool, repeat: Re
 pub spec fn Survey.is_grounded(self) -> Bool {
   every at: Crossing {
     if @sample.has(at) {
-      is_known = not @witnesses[@repeat.cell_of(at)].is_empty()
-      is_grounded_at(at, mark_at(at, @sample, @marks), is_known, @repeat)
+      is_known = not @witnesses[slipped_cell(at, @repeat, @slips)].is_empty()
+      is_grounded_at(at, mark_at(at, @sample, @marks), is_known, @repeat, @slips)
     }
   }
 }
+
+fn Survey.cell_of(self, at: Crossing) -> Size { slipped_cell(at, @repeat, @slips) }
 
 pub fn Survey.tally(self) -> Tally {
   Tally {
@@ -111,18 +133,23 @@ pub fn Survey.tally(self) -> Tally {
   }
 }
 
-// Some crossings match, and they're at least the threshold's share of all that aren't unclear.
-pub spec fn meets_threshold(marks: [Mark], threshold: Int) -> Bool {
-  matches = marks.count(mark => mark is :matches)
-  matches > 0 and 1000 * matches >= threshold * marks.count(mark => mark is not :unclear)
+// The matches, less a thread for each slip, are at least the threshold's share of all the crossings
+// that aren't unclear.
+pub spec fn meets_threshold(marks: [Mark], slips: [Slip], sample: Sample, threshold: Int) -> Bool {
+  score = marks.count(mark => mark is :matches)
+    - slips.sum(slip => Int(if slip.direction is :weft { sample.width } else { sample.height }))
+  score > 0 and 1000 * score >= threshold * marks.count(mark => mark is not :unclear)
 }
 
-// Returns the thousandths of the clear crossings that match, rounded down, or none if none is
-// clear.
+pub fn Survey.score(self) -> Int {
+  @marks.count(mark => mark is :matches) - charge(@slips, @sample)
+}
+
+// Returns the score in thousandths of the clear crossings, rounded down, or none if none is clear.
 pub fn Survey.agreement(self) -> Int? {
   clear = @marks.count(mark => mark is not :unclear)
   if clear == 0 { return none }
-  Int(1000 * i128(@marks.count(mark => mark is :matches)) / clear)
+  Int(1000 * i128(@score()) / clear)
 }
 
 // Returns the thousandths of all the crossings that aren't unclear, rounded down.
@@ -134,8 +161,7 @@ pub fn Survey.clear_per_mille(self) -> Int {
 pub fn Survey.leads(self) -> List<Int> {
   var leads = List.filled(@repeat.cell_count(), 0)
   for index, mark in @marks {
-    leads[@repeat.cell_of(@sample.crossing_at(index))] += Int(mark is :matches)
-      - Int(mark is :departs)
+    leads[@cell_of(@sample.crossing_at(index))] += Int(mark is :matches) - Int(mark is :departs)
   }
 
   leads
@@ -148,13 +174,12 @@ pub fn Survey.is_mostly_known(self) -> Bool {
 
 pub fn Survey.is_acceptable(self, threshold: Threshold) -> Bool {
   claim result
-    == (2 * @repeat.width <= @sample.width
-      and 2 * @repeat.height <= @sample.height
-      and meets_threshold(@marks, threshold)
+    == (leave_room(@slips, @repeat, @sample)
+      and meets_threshold(@marks, @slips, @sample, threshold)
       and @is_mostly_known())
 
   agreement = @agreement() else return false
-  @repeat.fits_twice_in(@sample) and agreement >= threshold and @is_mostly_known()
+  leave_room(@slips, @repeat, @sample) and agreement >= threshold and @is_mostly_known()
 }
 
 // Lists the crossings that count against the agreement.
@@ -176,7 +201,7 @@ pub fn Survey.worst_misfits(self) -> List<Crossing> {
 
   misfits = @misfits()
   var counts = List.filled(@repeat.cell_count(), 0)
-  for at in misfits { counts[@repeat.cell_of(at)] += 1 }
+  for at in misfits { counts[@cell_of(at)] += 1 }
   worst = counts.max() else panic("a unit has at least one cell")
-  misfits.filter(at => 2 * counts[@repeat.cell_of(at)] >= worst)
+  misfits.filter(at => 2 * counts[@cell_of(at)] >= worst)
 }

@@ -1,4 +1,4 @@
-import ./cloth { Cloth }
+import ./cloth { Cloth, left_out, plain, slipped }
 
 const plain_weave = Repeat { width: 2, height: 1, step_x: 1 }
 
@@ -44,4 +44,22 @@ test "most of the unit's cells have to be known" {
   repeat = Repeat { width: 4, height: 1 }
   expect survey_of("abc?abc?\nabc?abc?", repeat).is_acceptable(1000)
   expect not survey_of("ab??ab??\nab??ab??", repeat).is_acceptable(501)
+}
+
+test "a slip is charged against the threshold, and adds nothing to the tally" {
+  slips = [left_out(:weft, 4)]
+  var cloth = slipped(20, 10, slips, plain)
+  cloth.rows[7][3] = 'o'
+  survey = Survey(cloth.sample(), plain_weave, (a, b) => cloth.compare(a, b), slips)
+  expect survey.tally() == Tally { matches: 199, departs: 1, unclear: 0, disputed: 0 }
+  expect survey.score() == 179 and survey.misfits() == [Crossing { x: 3, y: 7 }]
+  expect survey.is_acceptable(895) and not survey.is_acceptable(896)
+}
+
+test "a repeat has to fit twice on one side of a slip" {
+  end = each(1..6)
+  slips = [left_out(:warp, end)]
+  cloth = slipped(6, 10, slips, plain)
+  survey = Survey(cloth.sample(), plain_weave, (a, b) => cloth.compare(a, b), slips)
+  expect survey.is_acceptable(800) == (end != 3)
 }

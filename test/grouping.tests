@@ -1,9 +1,9 @@
 // Compares the grouping of departures with a slow model of the rules in README.md and NOTES.md.
 
 import random
-import /core/faults { Direction, Faults, Run, group }
+import /core/faults { Faults, Run, group }
 import /core/majority { Mark }
-import /core/sample { Crossing, Sample }
+import /core/sample { Crossing, Direction, Sample }
 
 // Takes the marks of one thread. Two departures are linked if no stretch between them that's free
 // of departures has too many matches.

@@ -1,0 +1,92 @@
+// Threads that were left out or doubled, each of which moves all the cloth beyond it.
+
+import ./repeat { Repeat }
+import ./sample { Crossing, Direction, Sample, ThreadIndex }
+
+// `offset` is how many threads further on the pattern is, beyond the slip.
+pub table SlipKind | offset: Int {
+  left_out         | 1
+  doubled          | -1
+}
+
+// `thread` is the first that's moved.
+pub data Slip { direction: Direction, thread: ThreadIndex, kind: SlipKind } where thread > 0
+
+// Returns how many threads further on the pattern is at a thread.
+pub fn offset_at(thread: Int, direction: Direction, slips: [Slip]) -> Int {
+  slips.sum(slip => if slip.direction == direction and slip.thread <= thread {
+    slip.kind.offset
+  } else {
+    0
+  })
+}
+
+// Lists the offset at each of a sample's ends, or at each of its picks.
+pub fn offsets(direction: Direction, slips: [Slip], sample: Sample) -> List<Int> {
+  List.filled_by(sample.thread_count(direction), thread => offset_at(thread, direction, slips))
+}
+
+// Returns the cell that a crossing maps to, with a report's slips counted.
+export fn slipped_cell(at: Crossing, repeat: Repeat, slips: [Slip]) -> Size {
+  claim result < repeat.width * repeat.height
+  claim if slips.is_empty() { result == repeat.cell_of(at) }
+  claim if at.x == 0 and at.y == 0 { result == 0 }
+
+  repeat.cell_at(at.x + offset_at(at.x, :warp, slips), at.y + offset_at(at.y, :weft, slips))
+}
+
+// Lists the crossings of each cell. Every crossing of the sample is listed once.
+pub fn crossings_by_cell(repeat: Repeat, slips: [Slip], sample: Sample) -> List<List<Crossing>> {
+  claim result.size == repeat.width * repeat.height
+  claim every cell, crossings in result {
+    every at: Crossing {
+      crossings.count_of(at) == Int(sample.has(at) and slipped_cell(at, repeat, slips) == cell)
+    }
+  }
+
+  (right, down) = (offsets(:warp, slips, sample), offsets(:weft, slips, sample))
+  var cells = List.filled(repeat.cell_count(), List<Crossing>())
+  for y in 0..sample.height {
+    for x in 0..sample.width {
+      cells[repeat.cell_at(x + right[x], y + down[y])].push(Crossing { x, y })
+    }
+  }
+
+  cells
+}
+
+// Returns the matching crossings that some slips cost, which is one whole thread for each.
+pub fn charge(slips: [Slip], sample: Sample) -> Int {
+  slips.sum(slip => Int(sample.thread_length(slip.direction)))
+}
+
+// Says whether some rectangle with no slip inside it holds the unit twice each way.
+pub fn leave_room(slips: [Slip], repeat: Repeat, sample: Sample) -> Bool {
+  claim if result { fits_between(slips, repeat, sample) }
+
+  has_stretch(2 * repeat.width, :warp, slips, sample)
+    and has_stretch(2 * repeat.height, :weft, slips, sample)
+}
+
+pub spec fn fits_between(slips: [Slip], repeat: Repeat, sample: Sample) -> Bool {
+  any left in 0..=sample.width - 2 * repeat.width {
+    is_unbroken(left, 2 * repeat.width, :warp, slips)
+  }
+    and any top in 0..=sample.height - 2 * repeat.height {
+      is_unbroken(top, 2 * repeat.height, :weft, slips)
+    }
+}
+
+// A longest stretch begins at the sample's edge or at a slip.
+fn has_stretch(threads: Size, direction: Direction, slips: [Slip], sample: Sample) -> Bool {
+  last = sample.thread_count(direction) - threads
+  0 <= last and is_unbroken(0, threads, direction, slips)
+    or slips.any(
+      slip => slip.thread <= last and is_unbroken(slip.thread, threads, direction, slips)
+    )
+}
+
+// No slip lies between any two of this many threads.
+fn is_unbroken(first: Size, threads: Size, direction: Direction, slips: [Slip]) -> Bool {
+  not slips.any(slip => slip.direction == direction and first < slip.thread < first + threads)
+}
