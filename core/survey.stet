@@ -122,7 +122,7 @@ pub spec fn Survey.is_grounded(self) -> Bool {
   }
 }
 
-fn Survey.cell_of(self, at: Crossing) -> Size { slipped_cell(at, @repeat, @slips) }
+pub fn Survey.cell_of(self, at: Crossing) -> Size { slipped_cell(at, @repeat, @slips) }
 
 pub fn Survey.tally(self) -> Tally {
   Tally {

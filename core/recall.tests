@@ -1,0 +1,37 @@
+import ./cloth { Cloth }
+import ./repeat { Repeat }
+import ./scanner { Stopped }
+
+const picture = "aabaabaab\naxbaa?aab\naabaabbax"
+
+fn recall_of(cloth: Cloth) -> Recall {
+  survey = Survey(cloth.sample(), Repeat { width: 3, height: 1 }, (a, b) => cloth.compare(a, b))
+  Recall.of(survey, unit.describe(survey.witnesses, (a, b) => cloth.compare(a, b)))
+}
+
+test "every pair gets the answer that a faultless scanner gives" {
+  cloth = Cloth(picture)
+  var recall = if each(true, false) { recall_of(cloth) } else { Recall(cloth.sample()) }
+  for pair in 0..27 * 27 {
+    (first, second) = (cloth.sample().crossing_at(pair / 27), cloth.sample().crossing_at(pair % 27))
+    if first == second { continue }
+    expect recall.likeness(first, second, (a, b) => cloth.compare(a, b))
+      == cloth.compare(first, second)
+  }
+}
+
+test "a misfit is judged against a look only once, and a match never" {
+  cloth = Cloth(picture)
+  var recall = recall_of(cloth)
+  (fault, sound) = (Crossing { x: 1, y: 1 }, Crossing { x: 0, y: 0 })
+  _ = recall.likeness(fault, sound, (a, b) => cloth.compare(a, b))
+  expect recall.likeness(Crossing { x: 4, y: 2 }, fault, (_, _) => panic("asked")) == :different
+  expect recall.likeness(Crossing { x: 4, y: 2 }, sound, (_, _) => panic("asked")) == :alike
+}
+
+test "a long run of recalled answers can be canceled" {
+  var recall = recall_of(Cloth(picture))
+  (first, second) = (Crossing { x: 0, y: 0 }, Crossing { x: 1, y: 0 })
+  for _ in 1..steps_per_offer { _ = recall.likeness(first, second, (_, _) => panic("asked")) }
+  expect recall.likeness(first, second, (_, _) => fail Stopped {}) fails Stopped {}
+}
