@@ -1,7 +1,7 @@
 // Groups the departures from a pattern into runs along one thread, and isolated faults.
 
 import ./majority { Mark }
-import ./sample { Crossing, Direction, Sample, ThreadIndex }
+import ./sample { Crossing, Direction, Sample, ThreadIndex, crossing_on }
 import ./survey { mark_at }
 
 pub type RunSize = Int where it >= 2
@@ -98,18 +98,17 @@ fn chains_along(
 
   claim every chain in result { is_true_run(chain, sample, marks) }
 
-  is_warp = direction is :warp
-  length = if is_warp { sample.height } else { sample.width }
+  length = sample.thread_length(direction)
   var chains = List<Run>(), current = Run { direction, thread, crossings: [] }, gap = 0
   for along in 0..length {
     invariant current.direction == direction
       and current.thread == thread
       and is_true_run(current, sample, marks)
     invariant every done in current.crossings {
-      along > if is_warp { done.y } else { done.x }
+      along > if direction is :warp { done.y } else { done.x }
     }
 
-    at = if is_warp { Crossing { x: thread, y: along } } else { Crossing { x: along, y: thread } }
+    at = crossing_on(direction, thread, along)
     match marks[sample.index_of(at)] {
       :departs => {
         current.crossings.push(at)

@@ -12,6 +12,14 @@ pub data Crossing { x: ThreadIndex, y: ThreadIndex }
 // A warp end's crossings share an x, and a weft pick's share a y.
 pub type Direction = warp | weft
 
+pub fn crossing_on(direction: Direction, thread: Size, along: Size) -> Crossing {
+  if direction is :warp {
+    Crossing { x: thread, y: along }
+  } else {
+    Crossing { x: along, y: thread }
+  }
+}
+
 // A sample that's `width` warp ends across, and `height` weft picks down.
 pub data Sample { width: ThreadCount, height: ThreadCount }
 
