@@ -2,7 +2,7 @@
 
 part proofs/repeat
 
-import ./sample { Crossing, Sample, ThreadCount, ThreadIndex }
+import ./sample { Crossing, Direction, Sample, ThreadCount, ThreadIndex }
 
 // A unit of `width` by `height` cells. The copy below it is moved `step_x` ends to the right, as in
 // a twill or a brick wall, or else the copy on its right is moved `step_y` picks down, as in a half
@@ -15,6 +15,15 @@ pub data Repeat {
 } where step_x < width and step_y < height and (step_x == 0 or step_y == 0)
 
 pub fn Repeat.cell_count(self) -> Size { @width * @height }
+
+// Returns the fewest ends, or picks, by which every crossing can be moved and stay in its cell.
+pub fn Repeat.period(self, direction: Direction) -> Int {
+  if direction is :warp {
+    @cell_count() / Int(@height).gcd(@step_y)
+  } else {
+    @cell_count() / Int(@width).gcd(@step_x)
+  }
+}
 
 // Returns the cell that a crossing maps to. Cells are numbered from 0, row by row.
 export fn Repeat.cell_of(self, at: Crossing) -> Size {
