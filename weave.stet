@@ -2,12 +2,15 @@
 
 import ./core/faults { Faults, RunSize, is_true_run }
 import ./core/majority { Mark }
+import ./core/recall { Recall }
 import ./core/repeat { Repeat }
 import ./core/sample { Crossing, Sample }
 import ./core/scanner { Compare, Stopped, ask }
 import ./core/search { NoRepeat }
-import ./core/survey { Tally, Threshold, is_grounded_at, mark_at, meets_threshold }
+import ./core/slips { Slip, fits_between, slipped_cell }
+import ./core/survey { Survey, Tally, Threshold, is_grounded_at, mark_at, meets_threshold }
 import ./core/unit { Cell, has_look_before }
+import ./core/slip_search
 
 pub type PerMille = Int where 0 <= it <= 1000
 
@@ -21,6 +24,8 @@ pub data Options {
   max_gap: Size = 4,
   // How many of each thousand crossings of the sample have to match, depart or be disputed.
   min_clear_per_mille: PerMille = 500,
+  // Whether to look for threads that were left out or doubled.
+  find_slips: Bool = true,
 }
 
 pub data Report {
@@ -31,7 +36,11 @@ pub data Report {
   // How each crossing of the sample compares with the unit, row by row.
   marks: List<Mark>,
   tally: Tally,
+  // The warp's come first, and each direction's are in order of thread.
+  slips: List<Slip>,
 }
+
+spec fn Report.cell_of(self, at: Crossing) -> Int { slipped_cell(at, @repeat, @slips) }
 
 export fn default_options() -> Options { Options {} }
 
@@ -43,16 +52,20 @@ export fn analyze(sample: Sample, options: Options, compare: Compare) -> Report
   // The scanner is never asked about a place that's outside its images.
   claim before ask(first, second) { sample.has(first) and sample.has(second) }
 
-  // The repeat fits twice in each direction.
+  // The repeat fits twice in each direction, with no slip between.
   claim if succeeds {
-    2 * result.repeat.width <= sample.width and 2 * result.repeat.height <= sample.height
+    2 * result.repeat.width <= sample.width
+      and 2 * result.repeat.height <= sample.height
+      and fits_between(result.slips, result.repeat, sample)
   }
 
-  // It meets the threshold, over the whole sample.
+  // It meets the threshold, over the whole sample, with its slips charged.
   claim if succeeds {
     result.marks.size == sample.width * sample.height
-      and meets_threshold(result.marks, [], sample, options.min_agreement_per_mille)
+      and meets_threshold(result.marks, result.slips, sample, options.min_agreement_per_mille)
   }
+
+  claim if succeeds and not options.find_slips { result.slips.is_empty() }
 
   // At least as much of the sample is clear as the caller asked for.
   claim if succeeds {
@@ -71,8 +84,8 @@ export fn analyze(sample: Sample, options: Options, compare: Compare) -> Report
   claim if succeeds {
     every at: Crossing {
       if sample.has(at) {
-        is_known = result.unit[result.repeat.cell_of(at)] is not none
-        is_grounded_at(at, mark_at(at, sample, result.marks), is_known, result.repeat, [])
+        is_known = result.unit[result.cell_of(at)] is not none
+        is_grounded_at(at, mark_at(at, sample, result.marks), is_known, result.repeat, result.slips)
       }
     }
   }
@@ -103,7 +116,7 @@ export fn analyze(sample: Sample, options: Options, compare: Compare) -> Report
   claim if succeeds {
     every index, cell in result.unit {
       if cell is some(known) {
-        result.repeat.cell_of(known.example) == index
+        result.cell_of(known.example) == index
           and mark_at(known.example, sample, result.marks) is some(:matches)
       }
     }
@@ -114,8 +127,8 @@ export fn analyze(sample: Sample, options: Options, compare: Compare) -> Report
     every index, cell in result.unit {
       if cell is some(known) and has_look_before(index, known.look, result.unit) {
         any ask(first, second) returned :alike {
-          earlier = result.repeat.cell_of(second)
-          result.repeat.cell_of(first) == index
+          earlier = result.cell_of(second)
+          result.cell_of(first) == index
             and earlier < index
             and result.unit[earlier]?.look == known.look
         }
@@ -123,14 +136,32 @@ export fn analyze(sample: Sample, options: Options, compare: Compare) -> Report
     }
   }
 
-  found = search.smallest_repeat(sample, options.min_agreement_per_mille, compare)
+  (found, cells) = find_repeat(sample, options, compare)
   if found.clear_per_mille() < options.min_clear_per_mille { fail NoRepeat.too_unclear }
 
   Report {
     repeat: found.repeat,
-    unit: unit.describe(found.witnesses, compare),
+    unit: cells else unit.describe(found.witnesses, compare),
     faults: faults.group(sample, found.marks, options.min_run, options.max_gap),
     tally: found.tally(),
     marks: found.marks,
+    slips: found.slips,
+  }
+}
+
+// Returns the chosen repeat's survey, and its unit if that had to be described along the way.
+fn find_repeat(sample: Sample, options: Options, compare: Compare) -> (Survey, List<Cell?>?) {
+  threshold = options.min_agreement_per_mille
+  plain = search.smallest_repeat(sample, threshold, compare) catch NoRepeat(refusal) {
+    if not options.find_slips { fail refusal }
+    slipped = slip_search.better_repeat(none, Recall(sample), threshold, compare) else fail refusal
+    return (slipped, none)
+  }
+
+  if not options.find_slips { return (plain.survey, none) }
+  cells = unit.describe(plain.survey.witnesses, compare)
+  match slip_search.better_repeat(plain, Recall.of(plain.survey, cells), threshold, compare) {
+    some(slipped) => (slipped, none)
+    none => (plain.survey, cells)
   }
 }

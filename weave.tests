@@ -56,8 +56,13 @@ test "the caller's max_gap decides where a run ends" {
 }
 
 test "the defaults are those in README.md" {
-  expect default_options()
-    == Options { min_agreement_per_mille: 950, min_run: 3, max_gap: 4, min_clear_per_mille: 500 }
+  expect default_options() == Options {
+    min_agreement_per_mille: 950,
+    min_run: 3,
+    max_gap: 4,
+    min_clear_per_mille: 500,
+    find_slips: true,
+  }
 }
 
 test "a cell's example is one of its sound crossings" {

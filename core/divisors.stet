@@ -57,6 +57,9 @@ fn nearest(repeat: Repeat, sample: Sample) -> List<Repeat> {
   prime_factors(repeat.cell_count()).flat_map(copies => smaller_by(copies, repeat, sample))
 }
 
+// Lists the repeats that fit twice and tile just as this one does, such as a drop and a long brick.
+pub fn forms_of(repeat: Repeat, sample: Sample) -> List<Repeat> { smaller_by(1, repeat, sample) }
+
 // Lists the repeats that fit twice, and of which this one is that many copies.
 fn smaller_by(copies: Int, repeat: Repeat, sample: Sample) -> List<Repeat> {
   if repeat.cell_count() % copies != 0 { return [] }

@@ -3,9 +3,10 @@
 import ./census { Census }
 import ./divisors
 import ./repeat { Repeat }
-import ./sample { Sample, ThreadCount }
+import ./sample { Sample }
 import ./scanner { Compare, ask, offer_to_stop }
 import ./screen { Screen, Shift }
+import ./shapes { Shape, Shapes, smallest_first }
 import ./survey { Survey, Threshold }
 
 pub type NoRepeat =
@@ -18,6 +19,10 @@ pub type NoRepeat =
 
 pub data NearMiss { repeat: Repeat, agreement_per_mille: Int }
 
+// A repeat with `cell_limit` cells or more can't replace the one that's chosen, however well it
+// fits.
+pub data Choice { survey: Survey, cell_limit: Int }
+
 type Search {
   sample: Sample,
   threshold: Threshold,
@@ -29,6 +34,8 @@ type Search {
   near_miss: Survey? = none,
   // Only units with fewer cells than this are still of interest.
   cell_limit: Int,
+  // The area of the smallest unit that has been accepted.
+  least_cells: Int = Int.max_value(),
   crossings_surveyed: Int = 0,
 }
   claim @screen.sample == @sample
@@ -36,10 +43,13 @@ type Search {
   claim if @near_miss is some(miss) { miss.sample == @sample }
 
 // Returns the smallest acceptable repeat, unless one of less than twice its area fits better.
-pub fn smallest_repeat(sample: Sample, threshold: Threshold, compare: Compare) -> Survey {
+pub fn smallest_repeat(sample: Sample, threshold: Threshold, compare: Compare) -> Choice {
   claim before ask(first, second) { sample.has(first) and sample.has(second) }
-  claim if succeeds { result.sample == sample and result.is_acceptable(threshold) }
-  claim if succeeds { result.is_grounded() }
+  claim if succeeds {
+    result.survey.sample == sample and result.survey.is_acceptable(threshold)
+  }
+
+  claim if succeeds { result.survey.is_grounded() }
 
   if sample.width < 2 or sample.height < 2 { fail NoRepeat.no_pattern }
   var search = Search {
@@ -70,7 +80,8 @@ pub fn smallest_repeat(sample: Sample, threshold: Threshold, compare: Compare) -
     if not search.accept_divisor(compare) { break }
   }
 
-  search.accepted else fail search.refusal
+  survey = search.accepted else fail search.refusal
+  Choice { cell_limit: 2 * min(search.least_cells, survey.repeat.cell_count()), survey }
 }
 
 // The screen may drop a repeat and, by luck, pass one of its multiples. This replaces the accepted
@@ -218,7 +229,8 @@ fn Search.verify(edit self, repeat: Repeat, compare: Compare) {
 fn Search.accept(edit self, take survey: Survey) {
   proved require survey.sample == @sample and survey.is_acceptable(@threshold)
 
-  @cell_limit = min(@cell_limit, 2 * survey.repeat.cell_count())
+  @least_cells = min(@least_cells, survey.repeat.cell_count())
+  @cell_limit = min(@cell_limit, 2 * @least_cells)
   if @accepted is some(best) and best.tally().matches >= survey.tally().matches { return }
   @accepted = survey
 }
@@ -238,37 +250,4 @@ fn Search.reject(edit self, take survey: Survey) {
   } else if @refusal is :no_pattern {
     @refusal = :too_unclear  // It failed for its unknown cells.
   }
-}
-
-type Shape { width: ThreadCount, height: ThreadCount }
-
-fn shape_of(repeat: Repeat) -> Shape { Shape { width: repeat.width, height: repeat.height } }
-
-// One pattern can have two units of the same area, such as a square that drops and a long brick
-// that steps sideways. The squarer comes first, and then the wider.
-fn comes_before(a: Shape, b: Shape) -> Bool {
-  (a.width * a.height, a.width + a.height, a.height)
-    < (b.width * b.height, b.width + b.height, b.height)
-}
-
-fn smallest_first(take repeats: List<Repeat>) -> List<Repeat> {
-  repeats.sort_with((a, b) => comes_before(shape_of(a), shape_of(b)))
-  repeats
-}
-
-// Goes through the shapes that fit twice, in order. `waiting` has the next one of each width.
-type Shapes { waiting: Heap<Shape>, max_height: Int }
-
-fn Shapes.new(sample: Sample) -> Shapes {
-  flattest = List.filled_by(sample.width / 2, index => Shape { width: index + 1, height: 1 })
-  Shapes { waiting: Heap.of(flattest, comes_before), max_height: sample.height / 2 }
-}
-
-fn Shapes.next(edit self) -> Shape? {
-  shape = try @waiting.pop(comes_before)
-  if shape.height < @max_height {
-    @waiting.push(Shape { ..shape, height: shape.height + 1 }, comes_before)
-  }
-
-  shape
 }

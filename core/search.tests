@@ -5,7 +5,7 @@ const plain_weave = Repeat { width: 2, height: 1, step_x: 1 }
 const twill_weave = Repeat { width: 4, height: 1, step_x: 1 }
 
 fn repeat_of(cloth: Cloth, threshold: Threshold = 950) -> Repeat {
-  smallest_repeat(cloth.sample(), threshold, (a, b) => cloth.compare(a, b)).repeat
+  smallest_repeat(cloth.sample(), threshold, (a, b) => cloth.compare(a, b)).survey.repeat
 }
 
 test "the classic weaves" {
@@ -108,23 +108,23 @@ test "a sample that's too unclear says so" {
 test "a scanner that's often unclear and sometimes wrong still finds the repeat" {
   cloth = woven(40, 40, twill)
   var rng = random.new(each(0..10))
-  survey = smallest_repeat(cloth.sample(), 950, (a, b) => {
+  choice = smallest_repeat(cloth.sample(), 950, (a, b) => {
     if rng.chance(0.3) { return :unclear }
     if (cloth.compare(a, b) is :alike) != rng.chance(0.02) { :alike } else { :different }
   })
 
-  expect survey.repeat == twill_weave
+  expect choice.survey.repeat == twill_weave
 }
 
 test "mistakes that further answers clear don't count against the threshold" {
   cloth = woven(40, 40, plain)
   var rng = random.new(1), asked = 0
-  survey = smallest_repeat(cloth.sample(), 1000, (a, b) => {
+  choice = smallest_repeat(cloth.sample(), 1000, (a, b) => {
     asked += 1
     if rng.chance(0.1) { :different } else { cloth.compare(a, b) }
   })
 
-  expect survey.repeat == plain_weave and asked < 10 * 40 * 40
+  expect choice.survey.repeat == plain_weave and asked < 10 * 40 * 40
 }
 
 test "the search ends early if only the scanner's mistakes keep a repeat from the threshold" {

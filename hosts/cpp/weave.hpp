@@ -21,6 +21,7 @@ using Options = weave_Options;
 using Repeat = weave_Repeat;
 using Run = weave_Run;
 using Sample = weave_Sample;
+using Slip = weave_Slip;
 
 enum class Likeness : weave_Likeness {
   alike = weave_Likeness_alike,
@@ -100,16 +101,21 @@ class Report {
   // How each crossing of the sample compares with the unit, row by row.
   std::span<const weave_Mark> marks() const { return {report_.marks.data, report_.marks.size}; }
 
+  // The threads that were left out or doubled, warp first and then by thread.
+  std::span<const Slip> slips() const { return {report_.slips.data, report_.slips.size}; }
+
   std::span<const Run> runs() const { return {report_.faults.runs.data, report_.faults.runs.size}; }
 
   std::span<const Crossing> isolated() const {
     return {report_.faults.isolated.data, report_.faults.isolated.size};
   }
 
-  // Returns the position in unit() that a crossing maps to.
+  // Returns the position in unit() that a crossing maps to, with the slips counted.
   size_t cell_of(Crossing at) const {
     volatile size_t cell = 0;  // weave_TRY is a setjmp.
-    detail::throw_if_stopped(weave_TRY(nullptr, cell = weave_Repeat_cell_of(&report_.repeat, &at)));
+    weave_SlipSlice slips{report_.slips.data, report_.slips.size};
+    detail::throw_if_stopped(
+        weave_TRY(nullptr, cell = weave_slipped_cell(&at, &report_.repeat, slips)));
     return cell;
   }
 

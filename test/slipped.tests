@@ -1,0 +1,72 @@
+// Tries samples that have threads left out or doubled. The largest are in hosts/cpp/slips_test.cpp.
+
+import /core/cloth { Cloth, doubled, left_out, plain, slipped, twill, woven }
+import /core/repeat { Repeat }
+import /core/sample { Crossing }
+import /core/search { NoRepeat }
+import /core/slips { slipped_cell }
+import /core/survey { Tally }
+import /weave { Options, Report, analyze }
+
+const twill_weave = Repeat { width: 4, height: 1, step_x: 1 }
+
+fn report_on(cloth: Cloth, options: Options = Options {}) -> Report {
+  analyze(cloth.sample(), options, (a, b) => cloth.compare(a, b))
+}
+
+test "a doubled pick has the cells of the one before it" {
+  report = report_on(slipped(240, 240, [doubled(:weft, 60)], twill))
+  expect report.repeat == twill_weave and report.slips == [doubled(:weft, 60)]
+  expect slipped_cell(Crossing { x: 7, y: 60 }, report.repeat, report.slips)
+    == slipped_cell(Crossing { x: 7, y: 59 }, report.repeat, report.slips)
+}
+
+test "a plain weave can't show that a slip is a doubled thread" {
+  expect report_on(slipped(240, 240, [doubled(:weft, 60)], plain)).slips == [left_out(:weft, 60)]
+}
+
+test "one wrong pick is a run, and not two slips" {
+  report = report_on(woven(240, 240, (x, y) => twill(x, if y == 100 { 101 } else { y })))
+  [run] = report.faults.runs else panic("there should be one run")
+  expect run.direction == :weft and run.thread == 100 and run.crossings.size == 120
+  expect report.slips == []
+}
+
+test "a slip under a smudge is put at its first thread" {
+  var cloth = slipped(240, 240, [left_out(:weft, 120)], twill)
+  for edit row in cloth.rows[110..130] { row = List.filled(240, '?') }
+  report = report_on(cloth)
+  expect report.slips == [left_out(:weft, 110)]
+  expect report.tally == Tally { matches: 52_800, departs: 0, unclear: 4800, disputed: 0 }
+}
+
+test "a slip in the middle is taken for pattern only with find_slips off" {
+  cloth = slipped(240, 240, [left_out(:weft, 120)], twill)
+  (on, off) = (report_on(cloth), report_on(cloth, Options { find_slips: false }))
+  expect on.repeat == twill_weave and on.slips == [left_out(:weft, 120)]
+  expect off.repeat == Repeat { width: 4, height: 120, step_x: 1 }
+  expect off.slips == [] and off.tally.matches == 57_600
+}
+
+test "the threshold alone decides whether a regular skip is pattern" {
+  slips = List.filled_by(3, index => left_out(:weft, 25 + 25 * index))
+  cloth = slipped(40, 100, slips, twill)
+  expect report_on(cloth, Options { min_agreement_per_mille: 970 }).slips == slips
+
+  strict = report_on(cloth, Options { min_agreement_per_mille: 971 })
+  expect strict.repeat == Repeat { width: 4, height: 25, step_x: 2 } and strict.slips == []
+}
+
+test "min_clear_per_mille applies to a repeat with slips" {
+  var cloth = slipped(60, 100, [left_out(:weft, 13)], twill)
+  for edit row in cloth.rows[40..] { row = List.filled(60, '?') }
+  expect report_on(cloth, Options { min_clear_per_mille: 400 }).slips == [left_out(:weft, 13)]
+  expect report_on(cloth, Options { min_clear_per_mille: 401 }) fails NoRepeat.too_unclear
+}
+
+test "a drop that has no room between its slips may still fit as a brick" {
+  cloth = slipped(60, 40, [left_out(:weft, 19)], (x, y) => x % 12 < (y + x / 12 * 6) % 12)
+  report = report_on(cloth)
+  expect report.repeat == Repeat { width: 24, height: 6, step_x: 12 }
+  expect report.slips == [left_out(:weft, 19)]
+}
