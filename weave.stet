@@ -2,7 +2,6 @@
 
 import ./core/faults { Faults, RunSize, is_true_run }
 import ./core/majority { Mark }
-import ./core/recall { Recall }
 import ./core/repeat { Repeat }
 import ./core/sample { Crossing, Sample }
 import ./core/scanner { Compare, Stopped, ask }
@@ -154,13 +153,13 @@ fn find_repeat(sample: Sample, options: Options, compare: Compare) -> (Survey, L
   threshold = options.min_agreement_per_mille
   plain = search.smallest_repeat(sample, threshold, compare) catch NoRepeat(refusal) {
     if not options.find_slips { fail refusal }
-    slipped = slip_search.better_repeat(none, Recall(sample), threshold, compare) else fail refusal
+    slipped = slip_search.overturn(refusal, sample, threshold, compare) else fail refusal
     return (slipped, none)
   }
 
   if not options.find_slips { return (plain.survey, none) }
   cells = unit.describe(plain.survey.witnesses, compare)
-  match slip_search.better_repeat(plain, Recall.of(plain.survey, cells), threshold, compare) {
+  match slip_search.improve_on(plain, cells, threshold, compare) {
     some(slipped) => (slipped, none)
     none => (plain.survey, cells)
   }

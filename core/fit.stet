@@ -100,6 +100,7 @@ fn Fit.follow(
   edit recall: Recall,
   compare: Compare,
 ) {
+  if @repeat.period(direction) == 1 { return }  // No slip would change any cell.
   var places = List.filled_by(span.size, index => span.start + index), rng = random.new(1)
   rng.shuffle(edit places)
   length = min(per_thread, span.size)
@@ -208,6 +209,10 @@ fn commonest(crossings: [Crossing], edit recall: Recall, compare: Compare) -> Li
 
 // About what a survey would find, in crossings of the whole sample.
 pub data Estimate { score: Int, clear: Int }
+
+pub fn Estimate.reaches(self, per_mille: Int) -> Bool {
+  1000 * i128(@score) >= i128(per_mille) * @clear
+}
 
 // Tries this many crossings at random, or all of them if there are no more.
 pub fn Fit.estimate(self, count: Size, edit recall: Recall, compare: Compare) -> Estimate {

@@ -10,37 +10,47 @@ import ./recall { Recall }
 import ./repeat { Repeat }
 import ./sample { Crossing, Direction, Sample }
 import ./scanner { Compare, Likeness, Stopped }
-import ./screen { Shift }
+import ./screen { Shift, shifts_of }
 import ./shapes { Shape }
 import ./window { whole }
 
-// Two crossings that a shift has to carry together, along with some near the first.
-type Landmark { first: Crossing, second: Crossing? }
-
-// These only apply to units of at least `from_cells`.
-type Landmarks { places: List<Landmark>, from_cells: Int }
+// A crossing that a shift has to carry, with those around it, and with the one `beyond` if there is
+// one. `way` is 1 for along the shift, or -1 for back.
+type Landmark { at: Crossing, way: Int, beyond: Crossing? = none }
 
 type Findings = passed(u32) | refuted
 
 pub type LandmarkScreen {
   rng: Rng,
-  sets: List<Landmarks>,
+  sets: List<List<Landmark>>,
   // How many of the sets each shift of up to half the sample has passed, row by row.
   shifts: List<Findings>,
 }
 
 const landmarks_per_set = 256
 
-pub fn LandmarkScreen.new(sample: Sample) -> LandmarkScreen {
-  places = whole(sample).scatter(landmarks_per_set).map(first => Landmark { first, second: none })
+// This is enough to find some landmarks if one crossing in 1000 makes one.
+const max_draws = 32_768
+
+pub fn LandmarkScreen.new(edit recall: Recall, compare: Compare) -> LandmarkScreen {
+  sample = recall.sample
+  drawn = whole(sample).scatter(max_draws)
+  var places = List<Landmark>()
+  for index in 1..drawn.size {
+    (at, other) = (drawn[index], drawn[index - 1])
+    if at == other or recall.likeness(at, other, compare) is :unclear { continue }
+    places.extend([Landmark { at, way: 1 }, Landmark { at, way: -1 }])
+    if places.size == landmarks_per_set { break }
+  }
+
   LandmarkScreen {
     rng: random.new(1),
-    sets: [Landmarks { places, from_cells: 1 }],
+    sets: [places],
     shifts: List.filled((sample.height / 2 + 1) * (sample.width / 2 + 1), Findings.passed(0)),
   }
 }
 
-// Returns the repeats of one shape whose shifts survive. Shapes have to come from the smallest up.
+// Returns the repeats of one shape whose shifts survive.
 pub fn LandmarkScreen.survivors(
   edit self,
   shape: Shape,
@@ -48,16 +58,15 @@ pub fn LandmarkScreen.survivors(
   compare: Compare,
 ) -> List<Repeat> {
   Shape { width, height } = shape
-  cells = width * height
-  repeats_across = is_least(width, x => @supports(Shift { x, y: 0 }, cells, edit recall, compare))
-  repeats_down = is_least(height, y => @supports(Shift { x: 0, y }, cells, edit recall, compare))
+  repeats_across = is_least(width, x => @supports(Shift { x, y: 0 }, edit recall, compare))
+  repeats_down = is_least(height, y => @supports(Shift { x: 0, y }, edit recall, compare))
 
   var repeats = List<Repeat>()
   if repeats_across and repeats_down { repeats.push(Repeat { width, height }) }
 
   if repeats_across {
     for step_x in 1..width {
-      if @supports(Shift { x: step_x, y: height }, cells, edit recall, compare) {
+      if @supports(Shift { x: step_x, y: height }, edit recall, compare) {
         repeats.push(Repeat { width, height, step_x })
       }
     }
@@ -65,7 +74,7 @@ pub fn LandmarkScreen.survivors(
 
   if repeats_down {
     for step_y in 1..height {
-      if @supports(Shift { x: width, y: step_y }, cells, edit recall, compare) {
+      if @supports(Shift { x: width, y: step_y }, edit recall, compare) {
         repeats.push(Repeat { width, height, step_y })
       }
     }
@@ -74,11 +83,20 @@ pub fn LandmarkScreen.survivors(
   repeats
 }
 
-// Says whether a length holds, and not just because all the multiples of a shorter one do. In that
-// case its units would be copies of some that were screened already.
+pub fn LandmarkScreen.passes(
+  edit self,
+  repeat: Repeat,
+  edit recall: Recall,
+  compare: Compare,
+) -> Bool {
+  shifts_of(repeat).all(shift => @supports(shift, edit recall, compare))
+}
+
+// Says whether a length holds, and not just because all the multiples of a far shorter one do. In
+// that case its units would be copies of some that were screened already.
 fn is_least(length: Size, holds: fn(Size) -> Bool fails Stopped) -> Bool {
   if not holds(length) { return false }
-  for part in 1..=length / 2 {
+  for part in 1..=length / 5 {
     if length % part != 0 { continue }
     var multiple = part
     while multiple < length and holds(multiple) { multiple += part }
@@ -88,17 +106,11 @@ fn is_least(length: Size, holds: fn(Size) -> Bool fails Stopped) -> Bool {
   true
 }
 
-fn LandmarkScreen.supports(
-  edit self,
-  shift: Shift,
-  cells: Size,
-  edit recall: Recall,
-  compare: Compare,
-) -> Bool {
+fn LandmarkScreen.supports(edit self, shift: Shift, edit recall: Recall, compare: Compare) -> Bool {
   recall.count_steps(1, compare)
   edit findings = @shifts[shift.y * (recall.sample.width / 2 + 1) + shift.x]
-  while findings is :passed(count) and @sets.get(count) is some(next) and next.from_cells <= cells {
-    findings = if carries_enough(shift, next.places, edit @rng, edit recall, compare) {
+  while findings is :passed(count) and @sets.get(count) is some(next) {
+    findings = if carries_enough(shift, next, edit @rng, edit recall, compare) {
       :passed(count + 1)
     } else {
       :refuted
@@ -124,8 +136,7 @@ fn carries_enough(
   var score = 0
   for _ in 0..max_trials {
     landmark = rng.choice(landmarks) else break
-    way = if rng.chance(0.5) { 1 } else { -1 }
-    match carries(shift, way, landmark, edit rng, edit recall, compare) {
+    match carries(shift, landmark, edit rng, edit recall, compare) {
       :alike => score += success_score
       :different => score -= 1
       :unclear => {}
@@ -137,24 +148,27 @@ fn carries_enough(
   score > 0
 }
 
-// A patch is this many clear crossings, drawn from a square around its landmark.
+// A patch is this many alike crossings, drawn from a square around its landmark. It takes a few
+// more to make up for one that's different.
 const patch_size = 7
+const faulty_patch_size = 10
 const patch_side = 7
 
 fn carries(
   shift: Shift,
-  way: Int,
   landmark: Landmark,
   edit rng: Rng,
   edit recall: Recall,
   compare: Compare,
 ) -> Likeness {
-  var alike = 0
-  for place in [some(landmark.first), landmark.second] {
-    likeness = likeness_to_next(place else continue, shift, way, edit recall, compare)
-    if likeness is not :alike { return likeness }
-    alike += 1
+  own = likeness_to_next(landmark.at, shift, landmark.way, edit recall, compare)
+  if own is not :alike { return own }
+  if landmark.beyond is some(beyond) {
+    other = likeness_to_next(beyond, shift, landmark.way, edit recall, compare)
+    if other is not :alike { return other }
   }
+
+  var alike = 1, has_fault = false
 
   // Steps of 17 visit the whole square, and spread the first few over its ends and picks.
   start = rng.below(patch_side * patch_side)
@@ -162,15 +176,16 @@ fn carries(
     place = start + 17 * step
     (right, down) =
       (place % patch_side - patch_side / 2, place / patch_side % patch_side - patch_side / 2)
-    at = recall.sample.crossing(landmark.first.x + right, landmark.first.y + down) else continue
-    if at == landmark.first or at == landmark.second { continue }
-    match likeness_to_next(at, shift, way, edit recall, compare) {
+    at = recall.sample.crossing(landmark.at.x + right, landmark.at.y + down) else continue
+    if at == landmark.at { continue }
+    match likeness_to_next(at, shift, landmark.way, edit recall, compare) {
       :alike => alike += 1
-      :different => return :different
+      :different if has_fault => return :different
+      :different => has_fault = true
       :unclear => {}
     }
 
-    if alike == patch_size { return :alike }
+    if alike == (if has_fault { faulty_patch_size } else { patch_size }) { return :alike }
   }
 
   :unclear
@@ -187,37 +202,30 @@ fn likeness_to_next(
   recall.likeness(at, next, compare)
 }
 
-// `way` is 1 to go along the shift, or -1 to go back.
 fn moved(at: Crossing, shift: Shift, way: Int, sample: Sample) -> Crossing? {
   sample.crossing(at.x + way * shift.x, at.y + way * shift.y)
 }
 
-// Makes larger repeats explain what a fit lost. A true shift only breaks down at faults and slips,
-// so just the worse of its two leaves landmarks. A unit that's nearly the same size is let off,
-// since the fit may be a thread short of it, and then its few landmarks would be a poor test.
+// Makes later repeats explain what a fit lost. A true shift only breaks down at faults and slips,
+// so just the worse of its two leaves landmarks.
 pub fn LandmarkScreen.learn_from(edit self, fit: Fit, edit recall: Recall, compare: Compare) {
-  Repeat { width, height, step_x, step_y } = fit.repeat
   losses = some_losses(fit, edit recall, compare)
-  across = breakdowns(Shift { x: width, y: step_y }, losses, fit, edit recall, compare)
-  down = breakdowns(Shift { x: step_x, y: height }, losses, fit, edit recall, compare)
-  @sets.push(Landmarks {
-    places: if across.size >= down.size { across } else { down },
-    from_cells: width * height * 3 / 2 + 1,
-  })
+  [across, down] = shifts_of(fit.repeat)
+  first = breakdowns(across, losses, fit, edit recall, compare)
+  second = breakdowns(down, losses, fit, edit recall, compare)
+  @sets.push(if first.size >= second.size { first } else { second })
 }
 
-// This is enough to find some misfits if one crossing in 1000 is one.
-const max_draws = 32_768
-
 // Draws some of the crossings that a fit's score loses, which are its misfits and its slips'
-// threads.
+// threads. A slip parts a whole unit's length from its copies, so its losses are spread over that.
 fn some_losses(fit: Fit, edit recall: Recall, compare: Compare) -> List<Crossing> {
   slipped = Set.of(fit.slips.map(slip => (slip.direction, slip.thread)))
-  var losses = List<Crossing>()
+  var losses = List<Crossing>(), rng = random.new(2)
   for at in whole(recall.sample).scatter(max_draws) {
-    if slipped.has((Direction.warp, at.x))
-        or slipped.has((Direction.weft, at.y))
-        or fit.likeness(at, edit recall, compare) is :different {
+    if slipped.has((Direction.warp, at.x)) or slipped.has((Direction.weft, at.y)) {
+      (right, down) = (rng.below(fit.repeat.width), rng.below(fit.repeat.height))
+      losses.push(recall.sample.crossing(at.x + right, at.y + down) else at)
+    } else if fit.likeness(at, edit recall, compare) is :different {
       losses.push(at)
     }
 
@@ -227,8 +235,8 @@ fn some_losses(fit: Fit, edit recall: Recall, compare: Compare) -> List<Crossing
   losses
 }
 
-// Walks both ways along a shift from each loss to the first match, and keeps that and the last loss
-// before it. So a wide motif's edge gets as many landmarks as the whole motif has losses.
+// Walks both ways from each loss, so a wide motif's edge gets as many landmarks as the whole motif
+// has losses.
 fn breakdowns(
   shift: Shift,
   losses: [Crossing],
@@ -239,23 +247,39 @@ fn breakdowns(
   var landmarks = List<Landmark>()
   for loss in losses {
     for way in [1, -1] {
-      var first = loss, at = loss
-      while moved(at, shift, way, recall.sample) is some(next) {
-        at = next
-        match fit.likeness(at, edit recall, compare) {
-          :different => first = at
-          :unclear => {}
-          :alike => {
-            if recall.likeness(first, at, compare) is :different {
-              landmarks.push(Landmark { first, second: at })
-            }
-
-            break
-          }
-        }
+      if breakdown(loss, shift, way, fit, edit recall, compare) is some(landmark) {
+        landmarks.push(landmark)
       }
     }
   }
 
   landmarks
+}
+
+// Follows a shift from a loss to the first match, and returns the last loss before that.
+fn breakdown(
+  loss: Crossing,
+  shift: Shift,
+  way: Int,
+  fit: Fit,
+  edit recall: Recall,
+  compare: Compare,
+) -> Landmark? {
+  sample = recall.sample
+  var at = loss, next = loss
+  loop {
+    next = try moved(next, shift, way, sample)
+    match fit.likeness(next, edit recall, compare) {
+      :alike => break
+      :different => at = next
+      :unclear => {}
+    }
+  }
+
+  if recall.likeness(at, next, compare) is not :different { return none }
+
+  // The match tells a true shift from one that only holds across a slip. But a distant one would
+  // seldom have room to be carried too.
+  is_near = 8 * shift.x <= sample.width and 8 * shift.y <= sample.height
+  Landmark { at, way, beyond: if is_near { next } else { none } }
 }

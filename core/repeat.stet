@@ -16,6 +16,17 @@ pub data Repeat {
 
 pub fn Repeat.cell_count(self) -> Size { @width * @height }
 
+// Adds some ends or picks to the unit. Returns none if it would be too small for its step.
+pub fn Repeat.resized(self, direction: Direction, change: Int) -> Repeat? {
+  (width, height) = if direction is :warp {
+    (@width + change, Int(@height))
+  } else {
+    (Int(@width), @height + change)
+  }
+
+  if @step_x < width and @step_y < height { Repeat { ..self, width, height } } else { none }
+}
+
 // Returns the fewest ends, or picks, by which every crossing can be moved and stay in its cell.
 pub fn Repeat.period(self, direction: Direction) -> Int {
   if direction is :warp {

@@ -10,6 +10,11 @@ import ./spot_check { Evidence, Probes, spot_check }
 
 pub data Shift { x: ThreadIndex, y: ThreadIndex } where x > 0 or y > 0
 
+// Returns the shifts to a unit's copy on the right, and to its copy below.
+pub fn shifts_of(repeat: Repeat) -> [Shift; 2] {
+  [Shift { x: repeat.width, y: repeat.step_y }, Shift { x: repeat.step_x, y: repeat.height }]
+}
+
 pub type Screen {
   pub readonly sample: Sample,
   rng: Rng,
@@ -82,8 +87,8 @@ pub fn Screen.sees_shifts_of(edit self, repeat: Repeat, compare: Compare) -> Boo
     (old self).sample.has(first) and (old self).sample.has(second)
   }
 
-  @evidence_for(Shift { x: repeat.width, y: repeat.step_y }, compare) is not :unseen
-    and @evidence_for(Shift { x: repeat.step_x, y: repeat.height }, compare) is not :unseen
+  [across, down] = shifts_of(repeat)
+  @evidence_for(across, compare) is not :unseen and @evidence_for(down, compare) is not :unseen
 }
 
 // Says whether crossings look like the others of their cells, anywhere in the sample.

@@ -9,10 +9,9 @@ pub fn shape_of(repeat: Repeat) -> Shape { Shape { width: repeat.width, height: 
 
 // One pattern can have two units of the same area, such as a square that drops and a long brick
 // that steps sideways. The squarer comes first, and then the wider.
-pub fn comes_before(a: Shape, b: Shape) -> Bool {
-  (a.width * a.height, a.width + a.height, a.height)
-    < (b.width * b.height, b.width + b.height, b.height)
-}
+pub fn Shape.rank(self) -> (Int, Int, Int) { (@width * @height, @width + @height, @height) }
+
+fn comes_before(a: Shape, b: Shape) -> Bool { a.rank() < b.rank() }
 
 pub fn smallest_first(take repeats: List<Repeat>) -> List<Repeat> {
   repeats.sort_with((a, b) => comes_before(shape_of(a), shape_of(b)))

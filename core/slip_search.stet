@@ -1,113 +1,205 @@
 // Looks for a repeat with slips that's to be chosen over the best one without. Like that search, it
 // tries repeats from the smallest up, and verifies those that survive a screen.
 
+import ./divisors
 import ./fit { Estimate, Fit }
 import ./landmarks { LandmarkScreen }
 import ./recall { Recall }
 import ./repeat { Repeat }
+import ./sample { Direction, Sample }
 import ./scanner { Compare, ask }
 import ./screen { Screen }
-import ./search { Choice }
-import ./shapes { Shapes, comes_before, shape_of, smallest_first }
-import ./slips { leave_room }
+import ./search { Choice, NoRepeat }
+import ./shapes { Shapes, shape_of, smallest_first }
+import ./slips { Slip, leave_room, offset_at }
 import ./survey { Survey, Threshold }
-import ./divisors
+import ./unit { Cell }
 
-// A repeat that was fitted with slips, and the score that the fit gave it.
-type Scored { repeat: Repeat, score: Int }
+// Returns an acceptable repeat with slips, or none if the refusal stands.
+pub fn overturn(
+  refusal: NoRepeat,
+  sample: Sample,
+  threshold: Threshold,
+  compare: Compare,
+) -> Survey? {
+  claim before ask(first, second) { sample.has(first) and sample.has(second) }
+  claim if succeeds and result is some(best) {
+    is_find(best, sample, threshold) and best.is_grounded()
+  }
+
+  if not can_afford_a_slip(sample, threshold) { return none }
+  var search = SlipSearch(Recall(sample), threshold, sample.crossing_count(), compare)
+  near_miss = if refusal is :below_threshold(miss) { some(miss.repeat) } else { none }
+  best = try search.run(sample.crossing_count(), near_miss, compare)
+  if search.is_outscored(best, compare) { none } else { best }
+}
+
+// Returns a repeat with slips that displaces the one that was chosen without, or none if that
+// stands. `cells` describes its unit.
+pub fn improve_on(
+  choice: Choice,
+  cells: [Cell?],
+  threshold: Threshold,
+  compare: Compare,
+) -> Survey? {
+  claim before ask(first, second) {
+    choice.survey.sample.has(first) and choice.survey.sample.has(second)
+  }
+
+  claim if succeeds and result is some(best) {
+    is_find(best, choice.survey.sample, threshold) and best.is_grounded()
+  }
+
+  plain = choice.survey
+  if not can_afford_a_slip(plain.sample, threshold) { return none }
+
+  // If one slip costs more than all its misfits, only a unit of at most half its area can beat it.
+  tally = plain.tally()
+  is_unbeatable = tally.departs + tally.disputed < least_charge(plain.sample)
+  first_limit = if is_unbeatable { plain.repeat.cell_count() / 2 + 1 } else { choice.cell_limit }
+
+  var search = SlipSearch(Recall.of(plain, cells), threshold, choice.cell_limit, compare)
+  best = try search.run(first_limit, plain.repeat, compare)
+  if plain.repeat.cell_count() < search.cell_limit and rank(plain) <= rank(best) { return none }
+  if best.repeat != plain.repeat and search.is_outscored(best, compare) { none } else { best }
+}
+
+pub spec fn is_find(survey: Survey, sample: Sample, threshold: Threshold) -> Bool {
+  survey.sample == sample and survey.is_acceptable(threshold) and not survey.slips.is_empty()
+}
+
+fn least_charge(sample: Sample) -> Int { min(sample.width, sample.height) }
+
+fn can_afford_a_slip(sample: Sample, threshold: Threshold) -> Bool {
+  clear = sample.crossing_count()
+  Estimate { score: clear - least_charge(sample), clear }.reaches(threshold)
+}
+
+// The better score comes first, and then the shape that's tried first.
+fn rank(survey: Survey) -> (Int, (Int, Int, Int)) {
+  (-survey.score(), shape_of(survey.repeat).rank())
+}
 
 type SlipSearch {
   threshold: Threshold,
   recall: Recall,
   screen: LandmarkScreen,
-  accepted: Survey? = none,
   // Only units with fewer cells than this are still of interest.
   cell_limit: Int,
   tried: Set<Repeat> = Set(),
+  accepted: List<Survey> = [],
   // The fits that would be acceptable if their slips left room for the unit.
-  cramped: List<Scored> = [],
+  cramped: List<(Repeat, List<Slip>)> = [],
 }
-  claim if @accepted is some(best) {
-    best.sample == @recall.sample and best.is_acceptable(@threshold) and not best.slips.is_empty()
-  }
+  claim every survey in @accepted { is_find(survey, @recall.sample, @threshold) }
 
-// `plain` is what was chosen without slips, if anything. Returns none if that choice or refusal
-// stands.
-pub fn better_repeat(
-  plain: Choice?,
+fn SlipSearch.new(
   take recall: Recall,
   threshold: Threshold,
+  cell_limit: Int,
   compare: Compare,
-) -> Survey? {
-  sample = recall.sample
-  least_charge = min(sample.width, sample.height)
-  best_case = Estimate {
-    score: sample.crossing_count() - least_charge,
-    clear: sample.crossing_count(),
-  }
+) -> SlipSearch {
+  screen = LandmarkScreen(edit recall, compare)
+  SlipSearch { threshold, recall, screen, cell_limit }
+}
 
-  if not reaches(best_case, threshold) { return none }
-
-  // If a slip costs more than all its misfits, only a unit of at most half the area can displace
-  // it.
-  var first_limit = sample.crossing_count()
-  if plain is some(choice) and choice.survey.misfits().size < least_charge {
-    first_limit = choice.survey.repeat.cell_count() / 2 + 1
-  }
-
-  var search = SlipSearch {
-    threshold,
-    recall,
-    screen: LandmarkScreen(sample),
-    cell_limit: plain?.cell_limit else sample.crossing_count(),
-  }
-
-  var shapes = Shapes(sample)
-  while shapes.next() is some(shape) and shape.width * shape.height < search.cell_limit {
-    if search.accepted is none and shape.width * shape.height >= first_limit { break }
-    var repeats = search.screen.survivors(shape, edit search.recall, compare)
-    if plain is some(choice) and shape_of(choice.survey.repeat) == shape {
-      repeats.push(choice.survey.repeat)
+// Returns the best repeat with slips, provided that one has fewer cells than `first_limit`. `hint`
+// is tried even if the screen drops it.
+fn SlipSearch.run(edit self, first_limit: Int, hint: Repeat?, compare: Compare) -> Survey? {
+  var shapes = Shapes(@recall.sample)
+  while shapes.next() is some(shape) and shape.width * shape.height < @limit(first_limit) {
+    for repeat in @screen.survivors(shape, edit @recall, compare) {
+      if not @is_new(repeat) or not @screen.passes(repeat, edit @recall, compare) { continue }
+      fitted = @climb_from(repeat, compare)
+      @screen.learn_from(fitted, edit @recall, compare)
     }
-
-    for repeat in repeats { search.try_repeat(repeat, compare) }
   }
 
-  best = try search.accepted
-  if search.cramped.any(other => outscores(other, best)) { return none }
-  if plain is some(choice)
-      and choice.survey.repeat.cell_count() < search.cell_limit
-      and not fits_better(best, choice.survey) {
-    return none
+  if hint is some(repeat) and repeat.cell_count() < @limit(first_limit) and @is_new(repeat) {
+    @screen = LandmarkScreen(edit @recall, compare)  // Whatever dropped it may drop its neighbors.
+    _ = @climb_from(repeat, compare)
+  }
+
+  // The screen may drop a repeat and, by luck, pass one of its multiples.
+  loop {
+    best = try @best()
+    untried = smallest_first(divisors.promising(best, compare)).filter(repeat => @is_new(repeat))
+    if untried.is_empty() { return best }
+    for repeat in untried {
+      if @is_new(repeat) { _ = @try_repeat(repeat, compare) }
+    }
+  }
+}
+
+fn SlipSearch.limit(self, first_limit: Int) -> Int {
+  if @accepted.is_empty() { first_limit } else { @cell_limit }
+}
+
+fn SlipSearch.is_new(self, repeat: Repeat) -> Bool {
+  repeat.cell_count() < @cell_limit and not @tried.has(repeat)
+}
+
+fn SlipSearch.best(self) -> Survey? {
+  best = try @accepted.min_by(survey => (survey.repeat.cell_count() >= @cell_limit, rank(survey)))
+  best
+}
+
+// With one thread left out of a pattern of 60, the 118 around it are two copies of a false unit of
+// 59, which can follow the rest by slipping. The true one outscores it with no more slips, and that
+// rules it out even where the true one has no room to be accepted.
+fn SlipSearch.is_outscored(self, survey: Survey, compare: Compare) -> Bool {
+  cells = survey.repeat.cell_count()
+  for (repeat, slips) in @cramped {
+    is_rival = repeat.cell_count() < 2 * cells
+      and cells < 2 * repeat.cell_count()
+      and slips.size <= survey.slips.size
+    if is_rival and Survey(@recall.sample, repeat, compare, slips).score() > survey.score() {
+      return true
+    }
+  }
+
+  false
+}
+
+// A unit that's a few threads off can follow the cloth by slipping in every copy. So this tries a
+// repeat, and then those that its slips point to for as long as they fit better. It returns the
+// best fit.
+fn SlipSearch.climb_from(edit self, start: Repeat, compare: Compare) -> Fit {
+  var (best, best_score) = @try_repeat(start, compare)
+  var waiting = corrections(best, @recall.sample)
+  while waiting.pop() is some(repeat) {
+    if not @is_new(repeat) or not @screen.passes(repeat, edit @recall, compare) { continue }
+    (fitted, score) = @try_repeat(repeat, compare)
+    if score > best_score {
+      waiting = corrections(fitted, @recall.sample)
+      (best, best_score) = (fitted, score)
+    }
   }
 
   best
 }
 
-// With one thread left out of a pattern of 60, the 118 around it are two copies of a false unit of
-// 59. That's always outscored by the true one, even where the true one has no room to be accepted.
-fn outscores(other: Scored, survey: Survey) -> Bool {
-  (cells, other_cells) = (survey.repeat.cell_count(), other.repeat.cell_count())
-  other.score > survey.score() and other_cells < 2 * cells and cells < 2 * other_cells
+// Lists the repeats that would take up what a fit's slips add up to, if that's at least one thread
+// in eight copies.
+fn corrections(fitted: Fit, sample: Sample) -> List<Repeat> {
+  var repeats = List<Repeat>()
+  for direction in Direction.all {
+    count = sample.thread_count(direction)
+    length = if direction is :warp { fitted.repeat.width } else { fitted.repeat.height }
+    excess = offset_at(count, direction, fitted.slips) * length
+    if 8 * excess.abs() < count { continue }
+    for threads in 1..=excess.abs().ceil_div(count) + 1 {
+      repeat = fitted.repeat.resized(direction, -excess.sign() * threads) else continue
+      if leave_room([], repeat, sample) { repeats.push(repeat) }
+    }
+  }
+
+  repeats
 }
 
-fn fits_better(survey: Survey, other: Survey) -> Bool {
-  survey.score() > other.score()
-    or survey.score() == other.score()
-      and comes_before(shape_of(survey.repeat), shape_of(other.repeat))
-}
-
-fn reaches(estimate: Estimate, per_mille: Int) -> Bool {
-  1000 * i128(estimate.score) >= i128(per_mille) * estimate.clear
-}
-
-// A rough fit is given up if it loses half as much again as the threshold allows, and 1% more.
-fn is_hopeful(rough: Estimate, threshold: Threshold) -> Bool {
-  reaches(rough, threshold - (1000 - threshold) / 2 - 10)
-}
-
-fn SlipSearch.try_repeat(edit self, repeat: Repeat, compare: Compare) {
-  if @tried.has(repeat) { return }
+// Fits a repeat, and verifies it if it has slips and may be acceptable. Returns the fit and its
+// rough score.
+fn SlipSearch.try_repeat(edit self, repeat: Repeat, compare: Compare) -> (Fit, Int) {
   forms = smallest_first(divisors.forms_of(repeat, @recall.sample))
   @tried.extend(forms)
 
@@ -117,16 +209,23 @@ fn SlipSearch.try_repeat(edit self, repeat: Repeat, compare: Compare) {
     if not fitted.slips.is_empty() { @verify(fitted, forms, compare) }
   }
 
-  @screen.learn_from(fitted, edit @recall, compare)
+  (fitted, rough.score)
+}
+
+// A rough fit is given up if it loses half as much again as the threshold allows, and 1% more.
+fn is_hopeful(rough: Estimate, threshold: Threshold) -> Bool {
+  rough.reaches(threshold - (1000 - threshold) / 2 - 10)
 }
 
 // Surveys a fit, in the first form of its repeat that its slips leave room for.
 fn SlipSearch.verify(edit self, fitted: Fit, forms: [Repeat], compare: Compare) {
   sample = @recall.sample
-  estimate = fitted.estimate(sample.crossing_count(), edit @recall, compare)
-  if not reaches(estimate, @threshold) { return }
+  if not fitted.estimate(sample.crossing_count(), edit @recall, compare).reaches(@threshold) {
+    return
+  }
+
   repeat = forms.first_where(form => leave_room(fitted.slips, form, sample)) else {
-    @cramped.push(Scored { repeat: fitted.repeat, score: estimate.score })
+    @cramped.push((fitted.repeat, fitted.slips))
     return
   }
 
@@ -136,6 +235,5 @@ fn SlipSearch.verify(edit self, fitted: Fit, forms: [Repeat], compare: Compare) 
   if not whole_screen.sees_shifts_of(repeat, compare) { return }
 
   @cell_limit = min(@cell_limit, 2 * repeat.cell_count())
-  if @accepted is some(best) and not fits_better(survey, best) { return }
-  @accepted = survey
+  @accepted.push(survey)
 }

@@ -4,7 +4,7 @@ import ./majority { Mark, vote }
 import ./repeat { Repeat }
 import ./sample { Crossing, Sample }
 import ./scanner { Compare, Likeness, ask, was_undecided }
-import ./slips { Slip, charge, crossings_by_cell, leave_room, slipped_cell }
+import ./slips { Slip, charge, crossings_by_cell, leave_room, offsets, slipped_cell }
 
 // A share of the clear crossings, in thousandths. A unit that's built by majority needs over half.
 pub type Threshold = Int where 500 < it <= 1000
@@ -160,8 +160,11 @@ pub fn Survey.clear_per_mille(self) -> Int {
 // Returns how many more of each cell's crossings match than depart.
 pub fn Survey.leads(self) -> List<Int> {
   var leads = List.filled(@repeat.cell_count(), 0)
+  (right, down) = (offsets(:warp, @slips, @sample), offsets(:weft, @slips, @sample))
   for index, mark in @marks {
-    leads[@cell_of(@sample.crossing_at(index))] += Int(mark is :matches) - Int(mark is :departs)
+    at = @sample.crossing_at(index)
+    leads[@repeat.cell_at(at.x + right[at.x], at.y + down[at.y])] += Int(mark is :matches)
+      - Int(mark is :departs)
   }
 
   leads

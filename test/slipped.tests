@@ -1,5 +1,6 @@
 // Tries samples that have threads left out or doubled. The largest are in hosts/cpp/slips_test.cpp.
 
+import random
 import /core/cloth { Cloth, doubled, left_out, plain, slipped, twill, woven }
 import /core/repeat { Repeat }
 import /core/sample { Crossing }
@@ -69,4 +70,15 @@ test "a drop that has no room between its slips may still fit as a brick" {
   report = report_on(cloth)
   expect report.repeat == Repeat { width: 24, height: 6, step_x: 12 }
   expect report.slips == [left_out(:weft, 19)]
+}
+
+test "a unit that's a thread short doesn't follow the cloth by slipping in every copy" {
+  var rng = random.new(each(0..5))
+  motif = List.filled_by(6 * 30, _ => rng.chance(0.5))
+  slips = [left_out(:weft, 50)]
+  report = report_on(slipped(40, each(110, 170), slips, (x, y) => motif[y % 30 * 6 + x % 6]))
+  expect report.repeat == Repeat { width: 6, height: 30 } and report.slips == slips
+
+  // Here only a unit of 29 picks has room.
+  expect report_on(slipped(40, 109, slips, (x, y) => motif[y % 30 * 6 + x % 6])) fails NoRepeat(_)
 }
