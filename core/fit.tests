@@ -3,7 +3,7 @@ import ./cloth { Cloth, doubled, left_out, slipped, twill }
 const twill_weave = Repeat { width: 4, height: 1, step_x: 1 }
 
 fn fitted(cloth: Cloth, repeat: Repeat) -> (List<Slip>, Estimate) {
-  var recall = Recall(cloth.sample())
+  var recall = Recall(cloth.sample(), (a, b) => cloth.compare(a, b))
   var fit = rough(repeat, edit recall, (a, b) => cloth.compare(a, b)).0
   fit.settle(edit recall, (a, b) => cloth.compare(a, b))
   (

@@ -123,7 +123,8 @@ fn LandmarkScreen.supports(edit self, shift: Shift, edit recall: Recall, compare
 // Chance carries about one patch in 100, while slips and faults may leave a true shift one in five.
 // The score rises if over one in 12 is carried. When the trials run out, the score so far decides.
 const success_score = 11
-const decisive_score = 48
+const supporting_score = 48
+const refuting_score = -32
 const max_trials = 2048
 
 fn carries_enough(
@@ -142,7 +143,7 @@ fn carries_enough(
       :unclear => {}
     }
 
-    if score.abs() >= decisive_score { break }
+    if not (refuting_score < score < supporting_score) { break }
   }
 
   score > 0

@@ -2,7 +2,7 @@ import ./cloth { Cloth, left_out, plain, slipped, twill }
 
 // Returns the steps that survive for a shape, once some smaller repeats have been tried.
 fn surviving_steps(cloth: Cloth, shape: Shape, tried: [Repeat] = []) -> List<(Int, Int)> {
-  var recall = Recall(cloth.sample())
+  var recall = Recall(cloth.sample(), (a, b) => cloth.compare(a, b))
   var screen = LandmarkScreen(edit recall, (a, b) => cloth.compare(a, b))
   for repeat in tried {
     (rough, _) = fit.rough(repeat, edit recall, (a, b) => cloth.compare(a, b))

@@ -1,25 +1,88 @@
-// Answers the search for slips from the report that has none, where it can. That report knows the
-// look of each crossing that matches, so flawless cloth needs almost no more comparisons.
+// Answers the search for slips from what's known of the crossings' looks, and asks the scanner the
+// rest. A report without slips gives the look of each crossing that matches it, so flawless cloth
+// needs almost no more comparisons. After a refusal, a crossing's look is found once it has come up
+// often.
 
+import random
 import ./sample { Crossing, Sample }
 import ./scanner { Compare, Likeness, ask, judge, offer_to_stop }
 import ./survey { Survey }
 import ./unit { Cell }
 
-type Known = look(Size) | unclear | nothing
+type Known =
+  | look(Size)
+  | unclear
+  // It's a misfit, or has none of the common looks.
+  | odd
+  // It has been in this many questions, which is too few to pay for finding its look.
+  | asked(Size)
+
+const questions_before_look = 8
 
 pub type Recall {
   pub readonly sample: Sample,
-  // What's known of each crossing, row by row. It's empty if there's no report.
-  known: List<Known> = [],
-  // The witnesses of each look, and how the misfits that were judged against them compare.
-  witnesses: List<List<Crossing>> = [],
+  pub readonly has_report: Bool = false,
+  // What's known of each crossing, row by row.
+  known: List<Known>,
+  // The witnesses of each look, and how the odd crossings that were judged against them compare.
+  witnesses: List<List<Crossing>>,
   judged: Map<(Crossing, Size), Likeness> = Map(),
   steps_since_offer: Int = 0,
 }
   claim every crossings in @witnesses { @sample.has_all(crossings) }
 
-pub fn Recall.new(sample: Sample) -> Recall { Recall { sample } }
+// Starts with no report.
+pub fn Recall.new(sample: Sample, compare: Compare) -> Recall {
+  claim before ask(first, second) { sample.has(first) and sample.has(second) }
+  claim if succeeds { result.sample == sample }
+
+  Recall {
+    sample,
+    known: List.filled(sample.crossing_count(), Known.asked(0)),
+    witnesses: common_looks(sample, compare),
+  }
+}
+
+const look_draws = 48
+const max_common_looks = 8
+
+// Returns three witnesses for each of the looks that turn up often in a few crossings. Each is
+// alike to both of the others, so that one wrong answer can't mix two looks.
+fn common_looks(sample: Sample, compare: Compare) -> List<List<Crossing>> {
+  claim before ask(first, second) { sample.has(first) and sample.has(second) }
+  claim if succeeds {
+    every group in result { sample.has_all(group) }
+  }
+
+  var groups = List<List<Crossing>>(), rng = random.new(1)
+  for _ in 0..look_draws {
+    at = sample.crossing_at(rng.below(sample.crossing_count()))
+    if groups.any(group => group.has(at)) { continue }
+    match groups.find_where(
+      group => group.first_items(2).all(other => ask(at, other, compare) is :alike)
+    ) {
+      some(index) => if groups[index].size < 3 { groups[index].push(at) }
+      none => groups.push([at])
+    }
+
+    // The oldest loner may be a smudge or a fault.
+    if groups.size > max_common_looks {
+      _ = groups.remove(
+        groups.find_where(group => group.size == 1) else panic("one was just added")
+      )
+    }
+  }
+
+  // A wrong or unclear answer may have split one look into two groups.
+  var looks = List<List<Crossing>>()
+  for group in groups {
+    if group.size == 3 and not group.any(at => find_look(at, looks, compare) is :look(_)) {
+      looks.push(group)
+    }
+  }
+
+  looks
+}
 
 // `cells` describes the survey's unit.
 pub fn Recall.of(survey: Survey, cells: [Cell?]) -> Recall {
@@ -36,10 +99,10 @@ pub fn Recall.of(survey: Survey, cells: [Cell?]) -> Recall {
       Known.look(cell?.look else panic("a crossing only matches a known cell"))
     }
     :unclear => :unclear
-    :departs | :disputed => :nothing
+    :departs | :disputed => :odd
   })
 
-  Recall { sample: survey.sample, known, witnesses }
+  Recall { sample: survey.sample, has_report: true, known, witnesses }
 }
 
 // Says whether the crossings at two different places look alike. One that's outside the sample is
@@ -52,17 +115,39 @@ pub fn Recall.likeness(edit self, first: Crossing, second: Crossing, compare: Co
   }
 
   @count_steps(1, compare)
-  match (@known_of(first), @known_of(second)) {
+  of_first = @look_up(first, compare)
+  match (of_first, @look_up(second, compare)) {
     (:unclear, _) | (_, :unclear) => :unclear
     (:look(one), :look(other)) => if one == other { :alike } else { :different }
-    (:nothing, :look(look)) => @likeness_to_look(first, look, compare)
-    (:look(look), :nothing) => @likeness_to_look(second, look, compare)
-    (:nothing, :nothing) => ask(first, second, compare)
+    (:odd, :look(look)) => @likeness_to_look(first, look, compare)
+    (:look(look), :odd) => @likeness_to_look(second, look, compare)
+    (:odd, :odd) | (:asked(_), _) | (_, :asked(_)) => ask(first, second, compare)
   }
 }
 
-fn Recall.known_of(self, at: Crossing) -> Known {
-  if @known.is_empty() { :nothing } else { @known[@sample.index_of(at)] }
+// Counts a question about a crossing, and returns what's known of it.
+fn Recall.look_up(edit self, at: Crossing, compare: Compare) -> Known {
+  edit known = @known[@sample.index_of(at)]
+  if known is :asked(count) {
+    known = if count < questions_before_look {
+      :asked(count + 1)
+    } else {
+      find_look(at, @witnesses, compare)
+    }
+  }
+
+  known
+}
+
+fn find_look(at: Crossing, looks: [List<Crossing>], compare: Compare) -> Known {
+  var is_smudge = not looks.is_empty()
+  for look, witnesses in looks {
+    verdict = judge(at, witnesses, compare)
+    if verdict is :alike { return :look(look) }
+    if verdict is not :unclear { is_smudge = false }
+  }
+
+  if is_smudge { :unclear } else { :odd }
 }
 
 fn Recall.likeness_to_look(edit self, at: Crossing, look: Size, compare: Compare) -> Likeness {

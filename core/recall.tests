@@ -11,7 +11,12 @@ fn recall_of(cloth: Cloth) -> Recall {
 
 test "every pair gets the answer that a faultless scanner gives" {
   cloth = Cloth(picture)
-  var recall = if each(true, false) { recall_of(cloth) } else { Recall(cloth.sample()) }
+  var recall = if each(true, false) {
+    recall_of(cloth)
+  } else {
+    Recall(cloth.sample(), (a, b) => cloth.compare(a, b))
+  }
+
   for pair in 0..27 * 27 {
     (first, second) = (cloth.sample().crossing_at(pair / 27), cloth.sample().crossing_at(pair % 27))
     if first == second { continue }
@@ -34,4 +39,15 @@ test "a long run of recalled answers can be canceled" {
   (first, second) = (Crossing { x: 0, y: 0 }, Crossing { x: 1, y: 0 })
   for _ in 1..steps_per_offer { _ = recall.likeness(first, second, (_, _) => panic("asked")) }
   expect recall.likeness(first, second, (_, _) => fail Stopped {}) fails Stopped {}
+}
+
+test "without a report, crossings that keep coming up stop costing comparisons" {
+  cloth = Cloth(picture)
+  var recall = Recall(cloth.sample(), (a, b) => cloth.compare(a, b))
+  (first, second) = (Crossing { x: 0, y: 0 }, Crossing { x: each(0..9), y: 1 })
+  for _ in 0..=questions_before_look {
+    _ = recall.likeness(first, second, (a, b) => cloth.compare(a, b))
+  }
+
+  expect recall.likeness(first, second, (_, _) => panic("asked")) == cloth.compare(first, second)
 }

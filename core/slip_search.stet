@@ -28,9 +28,10 @@ pub fn overturn(
   }
 
   if not can_afford_a_slip(sample, threshold) { return none }
-  var search = SlipSearch(Recall(sample), threshold, sample.crossing_count(), compare)
   near_miss = if refusal is :below_threshold(miss) { some(miss.repeat) } else { none }
-  best = try search.run(sample.crossing_count(), near_miss, compare)
+  var search =
+    SlipSearch(Recall(sample, compare), near_miss, threshold, sample.crossing_count(), compare)
+  best = try search.run(sample.crossing_count(), compare)
   if search.is_outscored(best, compare) { none } else { best }
 }
 
@@ -58,8 +59,9 @@ pub fn improve_on(
   is_unbeatable = tally.departs + tally.disputed < least_charge(plain.sample)
   first_limit = if is_unbeatable { plain.repeat.cell_count() / 2 + 1 } else { choice.cell_limit }
 
-  var search = SlipSearch(Recall.of(plain, cells), threshold, choice.cell_limit, compare)
-  best = try search.run(first_limit, plain.repeat, compare)
+  var search =
+    SlipSearch(Recall.of(plain, cells), plain.repeat, threshold, choice.cell_limit, compare)
+  best = try search.run(first_limit, compare)
   if plain.repeat.cell_count() < search.cell_limit and rank(plain) <= rank(best) { return none }
   if best.repeat != plain.repeat and search.is_outscored(best, compare) { none } else { best }
 }
@@ -84,6 +86,8 @@ type SlipSearch {
   threshold: Threshold,
   recall: Recall,
   screen: LandmarkScreen,
+  // The best repeat without slips, which is tried even if the screen drops it.
+  hint: Repeat?,
   // Only units with fewer cells than this are still of interest.
   cell_limit: Int,
   tried: Set<Repeat> = Set(),
@@ -95,17 +99,17 @@ type SlipSearch {
 
 fn SlipSearch.new(
   take recall: Recall,
+  hint: Repeat?,
   threshold: Threshold,
   cell_limit: Int,
   compare: Compare,
 ) -> SlipSearch {
   screen = LandmarkScreen(edit recall, compare)
-  SlipSearch { threshold, recall, screen, cell_limit }
+  SlipSearch { threshold, recall, screen, hint, cell_limit }
 }
 
-// Returns the best repeat with slips, provided that one has fewer cells than `first_limit`. `hint`
-// is tried even if the screen drops it.
-fn SlipSearch.run(edit self, first_limit: Int, hint: Repeat?, compare: Compare) -> Survey? {
+// Returns the best repeat with slips, provided that one has fewer cells than `first_limit`.
+fn SlipSearch.run(edit self, first_limit: Int, compare: Compare) -> Survey? {
   var shapes = Shapes(@recall.sample)
   while shapes.next() is some(shape) and shape.width * shape.height < @limit(first_limit) {
     for repeat in @screen.survivors(shape, edit @recall, compare) {
@@ -115,7 +119,7 @@ fn SlipSearch.run(edit self, first_limit: Int, hint: Repeat?, compare: Compare) 
     }
   }
 
-  if hint is some(repeat) and repeat.cell_count() < @limit(first_limit) and @is_new(repeat) {
+  if @hint is some(repeat) and repeat.cell_count() < @limit(first_limit) and @is_new(repeat) {
     @screen = LandmarkScreen(edit @recall, compare)  // Whatever dropped it may drop its neighbors.
     _ = @climb_from(repeat, compare)
   }
@@ -204,7 +208,10 @@ fn SlipSearch.try_repeat(edit self, repeat: Repeat, compare: Compare) -> (Fit, I
   @tried.extend(forms)
 
   var (fitted, rough) = fit.rough(repeat, edit @recall, compare)
-  if is_hopeful(rough, @threshold) {
+
+  // A rough fit only misses slips that barely pay, which are worth finding for the hint alone.
+  may_slip = not fitted.slips.is_empty() or forms.any(form => @hint == form)
+  if may_slip and is_hopeful(rough, @threshold) {
     fitted.settle(edit @recall, compare)
     if not fitted.slips.is_empty() { @verify(fitted, forms, compare) }
   }
@@ -220,7 +227,10 @@ fn is_hopeful(rough: Estimate, threshold: Threshold) -> Bool {
 // Surveys a fit, in the first form of its repeat that its slips leave room for.
 fn SlipSearch.verify(edit self, fitted: Fit, forms: [Repeat], compare: Compare) {
   sample = @recall.sample
-  if not fitted.estimate(sample.crossing_count(), edit @recall, compare).reaches(@threshold) {
+
+  // A report's looks were rechecked, so they can save a survey. Others have too many false misfits.
+  if @recall.has_report
+      and not fitted.estimate(sample.crossing_count(), edit @recall, compare).reaches(@threshold) {
     return
   }
 

@@ -1,7 +1,7 @@
 import ./cloth { Cloth, doubled, left_out, slipped, twill, woven }
 
 fn windows_of(cloth: Cloth, repeat: Repeat) -> List<Window> {
-  var recall = Recall(cloth.sample())
+  var recall = Recall(cloth.sample(), (a, b) => cloth.compare(a, b))
   likeliest(repeat, edit recall, (a, b) => cloth.compare(a, b))
 }
 
