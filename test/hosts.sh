@@ -3,9 +3,10 @@
 set -e
 
 stet build --lib c weave.stet -o dist/c
-make -s -j3 dist/interface_test dist/scan dist/large_test
+make -s -j4 dist/interface_test dist/scan dist/large_test dist/slips_test
 dist/interface_test
 dist/large_test
+dist/slips_test
 
 dist/scan hosts/cpp/twill.txt > dist/printed
 diff - dist/printed <<'END'
@@ -14,6 +15,31 @@ repeat: 4 by 1, stepping 1 to the right
 crossings: 232 match, 6 depart, 2 unclear, 0 disputed
 run on end 6: 5 faults from (6, 1) to (6, 9)
 isolated fault at (17, 7)
+END
+
+# A twill with four slips, a broken end and a stain.
+awk 'BEGIN {
+  for (y = 0; y < 240; y++) {
+    for (x = 0; x < 240; x++) {
+      end = x - (x >= 50)
+      pick = y + (y >= 80) + 2 * (y >= 170)
+      if (x == 70 || x == 200 && y == 200) printf "o"
+      else printf "%s", ((end + 3 * pick) % 4 < 2 ? "#" : ".")
+    }
+    print ""
+  }
+}' > dist/slipped.txt
+dist/scan dist/slipped.txt > dist/printed
+diff - dist/printed <<'END'
+repeat: 4 by 1, stepping 1 to the right
+  ##..
+crossings: 57359 match, 241 depart, 0 unclear, 0 disputed
+slip at end 50: doubled
+slip at pick 80: left out
+slip at pick 170: left out
+slip at pick 170: left out
+run on end 70: 240 faults from (70, 0) to (70, 239)
+isolated fault at (200, 200)
 END
 
 # Takes the exit code and the message to expect, and then scan's arguments.

@@ -77,8 +77,9 @@ static void bad_arguments_throw() {
   for (weave::Sample sample : {weave::Sample{0, 8}, {8, -1}, {INT64_MAX, INT64_MAX}}) {
     thrown_by<std::logic_error>(sample, scanner_of(plain));
   }
-  for (weave::Options options : {weave::Options{500, 3, 4, 500}, {1001, 3, 4, 500}, {950, 1, 4, 500},
-                                 {950, 3, -1, 500}, {950, 3, 4, -1}, {950, 3, 4, 1001}}) {
+  for (weave::Options options :
+       {weave::Options{500, 3, 4, 500, true}, {1001, 3, 4, 500, true}, {950, 1, 4, 500, true},
+        {950, 3, -1, 500, true}, {950, 3, 4, -1, true}, {950, 3, 4, 1001, true}}) {
     thrown_by<std::logic_error>({8, 8}, scanner_of(plain), options);
   }
   thrown_by<std::logic_error>({8, 8}, [](auto, auto) { return weave::Likeness{9}; });

@@ -8,20 +8,10 @@
 
 #include "check.hpp"
 
-using Look = std::function<int(int64_t, int64_t)>;
-
 static int64_t side = 1000;
 
 // A sample that has no true repeat may come closest to the threshold with any.
 static const std::string any_refusal = "any refusal";
-
-// Returns a number below 1000 that looks random, and is always the same for one place.
-static int noise(uint64_t x, uint64_t y) {
-  uint64_t bits = ((x << 32) + y + 1) * 0x9e3779b97f4a7c15;
-  bits = (bits ^ bits >> 30) * 0xbf58476d1ce4e5b9;
-  bits = (bits ^ bits >> 27) * 0x94d049bb133111eb;
-  return (bits ^ bits >> 31) % 1000;
-}
 
 static std::string text_of(weave::Repeat repeat) {
   return std::to_string(repeat.width) + "x" + std::to_string(repeat.height) + " step " +
@@ -66,17 +56,6 @@ static void expect(const char* name, const std::string& expected, int threshold,
   expect_of_scanner(name, expected, threshold, budget, scanner_of(look));
 }
 
-// Is unclear about some in each thousand pairs, and wrong about some others.
-static weave::Compare poor_scanner_of(Look look, int unclear, int wrong) {
-  return [=](weave::Crossing a, weave::Crossing b) {
-    int64_t first = a.y * side + a.x, second = b.y * side + b.x;
-    int luck = noise(std::min(first, second), std::max(first, second));
-    if (luck < unclear) return weave::Likeness::unclear;
-    bool is_alike = (look(a.x, a.y) == look(b.x, b.y)) != (luck < unclear + wrong);
-    return is_alike ? weave::Likeness::alike : weave::Likeness::different;
-  };
-}
-
 // The caller can only cancel from a comparison. This counts the processor's time, so that a busy
 // machine can't fail it.
 static void a_stained_motif_can_be_canceled() {
@@ -117,8 +96,10 @@ int main(int argc, char** argv) {
   expect("a fifth faulty", "4x1 step 1,0", 750, 6, [](auto x, auto y) {
     return twill(x, y) ^ (noise(x, y) < 200);
   });
-  expect_of_scanner("a poor scanner", "4x1 step 1,0", 950, 8, poor_scanner_of(twill, 300, 20));
-  expect_of_scanner("unclear pairs", "4x1 step 1,0", 1000, 20, poor_scanner_of(twill, 800, 0));
+  expect_of_scanner("a poor scanner", "4x1 step 1,0", 950, 8,
+                    poor_scanner_of(twill, side, 300, 20));
+  expect_of_scanner("unclear pairs", "4x1 step 1,0", 1000, 20,
+                    poor_scanner_of(twill, side, 800, 0));
   expect("half-drop jacquard", "300x240 step 0,120", 950, 15, [](auto x, auto y) {
     return noise(x, y + side) < 10 ? 9 : noise(x % 300, (y + x / 300 * 120) % 240) % 4;
   });

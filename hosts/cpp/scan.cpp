@@ -46,6 +46,10 @@ static std::ostream& operator<<(std::ostream& out, weave::Crossing at) {
   return out << "(" << at.x << ", " << at.y << ")";
 }
 
+static std::string thread_name(weave_Direction direction, int64_t thread) {
+  return (direction == weave_Direction_warp ? "end " : "pick ") + std::to_string(thread);
+}
+
 static void print_unit(const weave::Report& report, const Image& image) {
   auto repeat = report.repeat();
   std::cout << "repeat: " << repeat.width << " by " << repeat.height;
@@ -67,11 +71,14 @@ static void print_faults(const weave::Report& report, weave::Sample sample) {
   std::cout << "crossings: " << tally.matches << " match, " << tally.departs << " depart, "
             << tally.unclear << " unclear, " << tally.disputed << " disputed\n";
 
+  for (auto slip : report.slips()) {
+    std::cout << "slip at " << thread_name(slip.direction, slip.thread) << ": "
+              << (slip.kind == weave_SlipKind_left_out ? "left out" : "doubled") << "\n";
+  }
   for (const auto& run : report.runs()) {
     auto crossings = weave::crossings(run);
-    std::cout << "run on " << (run.direction == weave_Direction_warp ? "end " : "pick ")
-              << run.thread << ": " << crossings.size() << " faults from " << crossings.front()
-              << " to " << crossings.back() << "\n";
+    std::cout << "run on " << thread_name(run.direction, run.thread) << ": " << crossings.size()
+              << " faults from " << crossings.front() << " to " << crossings.back() << "\n";
   }
   for (auto at : report.isolated()) std::cout << "isolated fault at " << at << "\n";
 

@@ -1,0 +1,123 @@
+// Analyzes many samples that have threads left out or doubled, and compares find_slips on and off.
+#include <sstream>
+
+#include "check.hpp"
+
+struct Outcome {
+  std::string summary;
+  int64_t comparisons = 0;
+};
+
+static Outcome outcome_of(weave::Sample sample, const weave::Compare& compare, int threshold = 950,
+                          bool find_slips = true) {
+  auto options = weave::default_options();
+  options.min_agreement_per_mille = threshold;
+  options.find_slips = find_slips;
+  int64_t asked = 0;
+  auto counting = [&](auto a, auto b) {
+    asked++;
+    return compare(a, b);
+  };
+
+  std::ostringstream out;
+  try {
+    auto report = weave::analyze(sample, counting, options);
+    auto [width, height, step_x, step_y] = report.repeat();
+    out << width << "x" << height << " step " << step_x << "," << step_y << "; "
+        << report.tally().matches << " match";
+    for (auto slip : report.slips()) {
+      out << (slip.direction == weave_Direction_warp ? "; end " : "; pick ") << slip.thread
+          << (slip.kind == weave_SlipKind_left_out ? " left out" : " doubled");
+    }
+    for (const auto& run : report.runs()) {
+      out << "; run of " << run.crossings.size << " on " << run.thread;
+    }
+  } catch (const weave::NoRepeat& refusal) {
+    out << "refused: " << refusal.what();
+  }
+  return {out.str(), asked};
+}
+
+static Look without_pick(int64_t pick, Look look) {
+  return [=](auto x, auto y) { return look(x, y + (y >= pick)); };
+}
+
+static void expect(const std::string& expected, weave::Sample sample, Look look,
+                   int threshold = 950) {
+  std::string found = outcome_of(sample, scanner_of(look), threshold).summary;
+  if (found != expected) std::cerr << "expected " << expected << "\nbut found " << found << "\n";
+  check(found == expected);
+}
+
+static void expect_the_same_refusal(weave::Sample sample, Look look, int threshold = 950) {
+  std::string off = outcome_of(sample, scanner_of(look), threshold, false).summary;
+  check(off.starts_with("refused"));
+  expect(off, sample, look, threshold);
+}
+
+static int color_check(int64_t x, int64_t y) { return (twill(x, y) ? x : y) % 60 < 30; }
+
+static void a_left_out_pick_is_found_wherever_it_pays() {
+  for (int pick = 3; pick <= 237; pick++) {
+    expect("4x1 step 1,0; 57600 match; pick " + std::to_string(pick) + " left out", {240, 240},
+           without_pick(pick, twill));
+  }
+  expect("4x1 step 1,0; 57360 match; run of 120 on 0; run of 120 on 1", {240, 240},
+         without_pick(2, twill));
+  expect("4x1 step 1,0; 57360 match; run of 120 on 238; run of 120 on 239", {240, 240},
+         without_pick(238, twill));
+}
+
+static void wrong_answers_leave_the_slip_where_it_is() {
+  auto report = weave::analyze({240, 240}, poor_scanner_of(without_pick(100, twill), 240, 0, 30));
+  check(report.repeat() == weave::Repeat{4, 1, 1, 0} && report.slips().size() == 1);
+  auto [direction, thread, kind] = report.slips()[0];
+  check(direction == weave_Direction_weft && thread == 100 && kind == weave_SlipKind_left_out);
+  check(report.runs().empty() && report.isolated().size() <= 5);
+  check(report.cell_of({0, 0}) == 0 && report.cell_of({2, 100}) == report.cell_of({0, 99}));
+}
+
+static void a_slip_is_charged_against_the_threshold() {
+  expect("4x1 step 1,0; 57600 match; pick 100 left out", {240, 240}, without_pick(100, twill), 995);
+  expect_the_same_refusal({240, 240}, without_pick(100, twill), 996);
+}
+
+static void a_check_has_to_fit_twice_beside_its_slip() {
+  Look slipped = without_pick(100, color_check);
+  expect("60x60 step 0,0; 57600 match", {240, 240}, color_check);
+  expect("60x60 step 0,0; 57600 match; pick 100 left out", {240, 240}, slipped);
+  expect("60x60 step 0,0; 52800 match; pick 100 left out", {240, 220}, slipped);
+  expect_the_same_refusal({240, 219}, slipped);
+  expect_the_same_refusal({240, 200}, slipped);
+}
+
+static void flawless_cloth_takes_at_most_twice_the_comparisons() {
+  Look looks[] = {
+      plain,
+      twill,
+      color_check,
+      [](auto, auto) { return 0; },
+      [](auto x, auto y) { return (x + 3 * y) % 5 == 0; },
+      [](auto x, auto y) { return (x + 3 * y) % 16 == 0; },
+      [](auto x, auto y) { return x % 30 == 7 ? 2 : twill(x, y); },
+      [](auto x, auto y) { return twill(x, y + y / 15); },
+      [](auto x, auto y) { return noise(x % 12, y % 10); },
+  };
+  for (const auto& look : looks) {
+    for (int side : {8, 24, 60, 130}) {
+      for (int threshold : {900, 950}) {
+        auto on = outcome_of({side, side}, scanner_of(look), threshold);
+        auto off = outcome_of({side, side}, scanner_of(look), threshold, false);
+        check(on.comparisons <= 2 * off.comparisons);
+      }
+    }
+  }
+}
+
+int main() {
+  a_left_out_pick_is_found_wherever_it_pays();
+  wrong_answers_leave_the_slip_where_it_is();
+  a_slip_is_charged_against_the_threshold();
+  a_check_has_to_fit_twice_beside_its_slip();
+  flawless_cloth_takes_at_most_twice_the_comparisons();
+}
