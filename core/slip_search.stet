@@ -32,7 +32,7 @@ pub fn overturn(
   var search =
     SlipSearch(Recall(sample, compare), near_miss, threshold, sample.crossing_count(), compare)
   best = try search.run(sample.crossing_count(), compare)
-  if search.is_outscored(best, compare) { none } else { best }
+  if search.is_false_unit(best, compare) { none } else { best }
 }
 
 // Returns a repeat with slips that displaces the one that was chosen without, or none if that
@@ -55,15 +55,14 @@ pub fn improve_on(
   if not can_afford_a_slip(plain.sample, threshold) { return none }
 
   // If one slip costs more than all its misfits, only a unit of at most half its area can beat it.
-  tally = plain.tally()
-  is_unbeatable = tally.departs + tally.disputed < least_charge(plain.sample)
+  is_unbeatable = plain.misfits().size < least_charge(plain.sample)
   first_limit = if is_unbeatable { plain.repeat.cell_count() / 2 + 1 } else { choice.cell_limit }
 
   var search =
     SlipSearch(Recall.of(plain, cells), plain.repeat, threshold, choice.cell_limit, compare)
   best = try search.run(first_limit, compare)
   if plain.repeat.cell_count() < search.cell_limit and rank(plain) <= rank(best) { return none }
-  if best.repeat != plain.repeat and search.is_outscored(best, compare) { none } else { best }
+  if best.repeat != plain.repeat and search.is_false_unit(best, compare) { none } else { best }
 }
 
 pub spec fn is_find(survey: Survey, sample: Sample, threshold: Threshold) -> Bool {
@@ -149,17 +148,18 @@ fn SlipSearch.best(self) -> Survey? {
 }
 
 // With one thread left out of a pattern of 60, the 118 around it are two copies of a false unit of
-// 59, which can follow the rest by slipping. The true one outscores it with no more slips, and that
-// rules it out even where the true one has no room to be accepted.
-fn SlipSearch.is_outscored(self, survey: Survey, compare: Compare) -> Bool {
+// 59. That follows the rest by calling some threads doubled, though they aren't copies and so are
+//     full of faults. The true unit
+// explains those with no more slips, which rules the false one out even if the true one has no
+// room.
+fn SlipSearch.is_false_unit(self, survey: Survey, compare: Compare) -> Bool {
   cells = survey.repeat.cell_count()
   for (repeat, slips) in @cramped {
-    is_rival = repeat.cell_count() < 2 * cells
-      and cells < 2 * repeat.cell_count()
-      and slips.size <= survey.slips.size
-    if is_rival and Survey(@recall.sample, repeat, compare, slips).score() > survey.score() {
-      return true
-    }
+    if repeat.cell_count() >= 2 * cells or cells >= 2 * repeat.cell_count() { continue }
+    if slips.size > survey.slips.size { continue }
+    explained =
+      survey.misfits().size - Survey(@recall.sample, repeat, compare, slips).misfits().size
+    if 8 * explained > least_charge(@recall.sample) { return true }
   }
 
   false

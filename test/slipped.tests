@@ -82,3 +82,11 @@ test "a unit that's a thread short doesn't follow the cloth by slipping in every
   // Here only a unit of 29 picks has room.
   expect report_on(slipped(40, 109, slips, (x, y) => motif[y % 30 * 6 + x % 6])) fails NoRepeat(_)
 }
+
+test "two doubled picks with just room between them aren't taken for one that's left out" {
+  var rng = random.new(each(0..5))
+  motif = List.filled_by(6 * 30, _ => rng.chance(0.5))
+  slips = [doubled(:weft, 20), doubled(:weft, 81)]
+  report = report_on(slipped(40, 105, slips, (x, y) => motif[y % 30 * 6 + x % 6]))
+  expect report.repeat == Repeat { width: 6, height: 30 } and report.slips == slips
+}
