@@ -279,8 +279,9 @@ fn breakdown(
 
   if recall.likeness(at, next, compare) is not :different { return none }
 
-  // The match tells a true shift from one that only holds across a slip. But a distant one would
-  // seldom have room to be carried too.
+  // The match tells a true shift from one that only holds across a slip. But a distant one seldom
+  // has room to be carried too, so it's only kept if a slip does lie between.
   is_near = 8 * shift.x <= sample.width and 8 * shift.y <= sample.height
-  Landmark { at, way, beyond: if is_near { next } else { none } }
+  is_at_slip = fit.likeness(at, edit recall, compare) is :alike
+  Landmark { at, way, beyond: if is_near or is_at_slip { next } else { none } }
 }
