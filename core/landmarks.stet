@@ -25,9 +25,14 @@ pub type LandmarkScreen {
   sets: List<List<Landmark>>,
   // How many of the sets each shift of up to half the sample has passed, row by row.
   shifts: List<Findings>,
+  // A long shift's landmarks may drop the true repeat. A small sample can afford to do without
+  // those of this many more fits.
+  spare_fits: Int,
 }
 
 const landmarks_per_set = 256
+const max_spare_fits = 16
+const spare_crossings = 100_000
 
 // This is enough to find some landmarks if one crossing in 1000 makes one.
 const max_draws = 32_768
@@ -46,6 +51,7 @@ pub fn LandmarkScreen.new(edit recall: Recall, compare: Compare) -> LandmarkScre
   LandmarkScreen {
     rng: random.new(1),
     sets: [places],
+    spare_fits: min(max_spare_fits, spare_crossings / sample.crossing_count()),
     shifts: List.filled((sample.height / 2 + 1) * (sample.width / 2 + 1), Findings.passed(0)),
   }
 }
@@ -153,7 +159,17 @@ fn carries_enough(
 // more to make up for one that's different.
 const patch_size = 7
 const faulty_patch_size = 10
-const patch_side = 7
+
+// Steps of 17 visit all of a square of 7 by 7, and spread any few over its ends and picks.
+const spread_patch: List<(Int, Int)> =
+  List.filled_by(49, step => (17 * step % 7 - 3, 17 * step / 7 % 7 - 3))
+
+// In a sample with fewer threads than this, such a patch would seldom miss a slip, so the nearest
+// crossings come first.
+const few_threads = 64
+
+const tight_patch: List<(Int, Int)> =
+  spread_patch.sorted_by(((right, down)) => right * right + down * down)
 
 fn carries(
   shift: Shift,
@@ -171,12 +187,15 @@ fn carries(
 
   var alike = 1, has_fault = false
 
-  // Steps of 17 visit the whole square, and spread the first few over its ends and picks.
-  start = rng.below(patch_side * patch_side)
-  for step in 0..patch_side * patch_side {
-    place = start + 17 * step
-    (right, down) =
-      (place % patch_side - patch_side / 2, place / patch_side % patch_side - patch_side / 2)
+  is_small = min(recall.sample.width, recall.sample.height) < few_threads
+  start = rng.below(spread_patch.size)
+  for step in 0..spread_patch.size {
+    (right, down) = if is_small {
+      tight_patch[step]
+    } else {
+      spread_patch[(start + step) % spread_patch.size]
+    }
+
     at = recall.sample.crossing(landmark.at.x + right, landmark.at.y + down) else continue
     if at == landmark.at { continue }
     match likeness_to_next(at, shift, landmark.way, edit recall, compare) {
@@ -210,11 +229,28 @@ fn moved(at: Crossing, shift: Shift, way: Int, sample: Sample) -> Crossing? {
 // Makes later repeats explain what a fit lost. A true shift only breaks down at faults and slips,
 // so just the worse of its two leaves landmarks.
 pub fn LandmarkScreen.learn_from(edit self, fit: Fit, edit recall: Recall, compare: Compare) {
+  if @spare_fits > 0 and not shifts_of(fit.repeat).all(shift => is_short(shift, recall.sample)) {
+    @spare_fits -= 1
+    return
+  }
+
   losses = some_losses(fit, edit recall, compare)
   [across, down] = shifts_of(fit.repeat)
   first = breakdowns(across, losses, fit, edit recall, compare)
   second = breakdowns(down, losses, fit, edit recall, compare)
-  @sets.push(if first.size >= second.size { first } else { second })
+
+  // A long shift often leads out of the sample, so it has fewer chances to break down.
+  is_first_worse = first.size * chances(down, losses, recall.sample)
+    >= second.size * chances(across, losses, recall.sample)
+  @sets.push(if is_first_worse { first } else { second })
+}
+
+fn is_short(shift: Shift, sample: Sample) -> Bool {
+  8 * shift.x <= sample.width and 8 * shift.y <= sample.height
+}
+
+fn chances(shift: Shift, losses: [Crossing], sample: Sample) -> Int {
+  losses.sum(loss => [1, -1].count(way => moved(loss, shift, way, sample) is not none))
 }
 
 // Draws some of the crossings that a fit's score loses, which are its misfits and its slips'
@@ -257,7 +293,8 @@ fn breakdowns(
   landmarks
 }
 
-// Follows a shift from a loss to the first match, and returns the last loss before that.
+// Follows a shift from a loss to the first match, and returns the last loss before that. It also
+// stops if the next loss has another look.
 fn breakdown(
   loss: Crossing,
   shift: Shift,
@@ -272,6 +309,7 @@ fn breakdown(
     next = try moved(next, shift, way, sample)
     match fit.likeness(next, edit recall, compare) {
       :alike => break
+      :different if at == loss and recall.likeness(at, next, compare) is :different => break
       :different => at = next
       :unclear => {}
     }
@@ -281,7 +319,6 @@ fn breakdown(
 
   // The match tells a true shift from one that only holds across a slip. But a distant one seldom
   // has room to be carried too, so it's only kept if a slip does lie between.
-  is_near = 8 * shift.x <= sample.width and 8 * shift.y <= sample.height
   is_at_slip = fit.likeness(at, edit recall, compare) is :alike
-  Landmark { at, way, beyond: if is_near or is_at_slip { next } else { none } }
+  Landmark { at, way, beyond: if is_short(shift, sample) or is_at_slip { next } else { none } }
 }

@@ -1,10 +1,11 @@
 // Compares the library with a slow model, which sees each crossing's look and tries every repeat.
 
 import random { Rng }
-import /core/cloth { Cloth }
+import /core/cloth { Cloth, shown_by }
 import /core/majority { Mark }
 import /core/repeat { Repeat }
 import /core/search { NearMiss, NoRepeat }
+import /core/slips { Slip }
 import /core/survey { Tally }
 import /weave { Options, Report, analyze }
 import ./grouping { are_same_faults, model_faults }
@@ -18,13 +19,17 @@ pub fn model_cell(repeat: Repeat, start_x: Int, start_y: Int) -> Int {
     } else if y >= repeat.height {
       (x, y) = (x - repeat.step_x, y - repeat.height)
     } else if x < 0 {
-      x += repeat.width
+      (x, y) = (x + repeat.width, y + repeat.step_y)
     } else if y < 0 {
-      y += repeat.height
+      (x, y) = (x + repeat.step_x, y + repeat.height)
     } else {
       return y * repeat.width + x
     }
   }
+}
+
+pub fn model_slipped_cell(repeat: Repeat, slips: [Slip], x: Int, y: Int) -> Int {
+  model_cell(repeat, shown_by(x, :warp, slips), shown_by(y, :weft, slips))
 }
 
 fn model_majority(clear: [u8]) -> u8? {
@@ -39,23 +44,23 @@ fn model_mark(look: u8, clear: [u8]) -> Mark {
 }
 
 // `unit` has the look of each cell's majority.
-pub data Fit { repeat: Repeat, marks: List<Mark>, unit: List<u8?> }
+pub data Fit { repeat: Repeat, slips: List<Slip>, marks: List<Mark>, unit: List<u8?> }
 
-pub fn model_fit(cloth: Cloth, repeat: Repeat) -> Fit {
+pub fn model_fit(cloth: Cloth, repeat: Repeat, slips: [Slip] = []) -> Fit {
   var cells = List.filled(repeat.width * repeat.height, List<u8>()), marks = List<Mark>()
   for y, row in cloth.rows {
     for x, look in row {
-      if look != '?' { cells[model_cell(repeat, x, y)].push(look) }
+      if look != '?' { cells[model_slipped_cell(repeat, slips, x, y)].push(look) }
     }
   }
 
   for y, row in cloth.rows {
     for x, look in row {
-      marks.push(model_mark(look, cells[model_cell(repeat, x, y)]))
+      marks.push(model_mark(look, cells[model_slipped_cell(repeat, slips, x, y)]))
     }
   }
 
-  Fit { repeat, marks, unit: cells.map(clear => model_majority(clear)) }
+  Fit { repeat, slips, marks, unit: cells.map(clear => model_majority(clear)) }
 }
 
 fn Fit.area(self) -> Int { @repeat.width * @repeat.height }
@@ -129,7 +134,8 @@ fn has_unit_of(report: Report, fit: Fit, cloth: Cloth) -> Bool {
   for look in fit.unit.filter_map(look => look) { looks.push_unique(look) }
   for index, cell in report.unit {
     at = cell?.example else continue
-    if model_cell(fit.repeat, at.x, at.y) != index or fit.unit[index] != cloth.rows[at.y][at.x] {
+    if model_slipped_cell(fit.repeat, fit.slips, at.x, at.y) != index
+        or fit.unit[index] != cloth.rows[at.y][at.x] {
       return false
     }
   }
@@ -146,7 +152,8 @@ pub fn is_report_of(report: Report, fit: Fit, cloth: Cloth, options: Options) ->
   }
 
   faults = model_faults(cloth.sample(), fit.marks, options.min_run, options.max_gap)
-  report.marks == fit.marks
+  report.slips == fit.slips
+    and report.marks == fit.marks
     and report.tally == tally
     and are_same_faults(report.faults, faults)
     and has_unit_of(report, fit, cloth)
@@ -254,9 +261,9 @@ test "however damaged a sample is, its near miss isn't a multiple of a unit that
   expect against_model(cloth, each(650, 950)) is not :wrong
 }
 
-type Outcome = accepted(Report) | refused(NoRepeat)
+pub type Outcome = accepted(Report) | refused(NoRepeat)
 
-fn outcome_of(cloth: Cloth, options: Options) -> Outcome {
+pub fn outcome_of(cloth: Cloth, options: Options) -> Outcome {
   report = analyze(cloth.sample(), options, (a, b) => cloth.compare(a, b)) catch NoRepeat(why) {
     return :refused(why)
   }
@@ -270,7 +277,8 @@ test "min_clear_per_mille refuses a report with less that's clear, and changes n
   options = Options { min_agreement_per_mille: 800, min_clear_per_mille: 0 }
   outcome = outcome_of(cloth, options)
   share = match outcome {
-    :accepted(report) => 1000 * model_fit(cloth, report.repeat).clear() / report.marks.size
+    :accepted(report) =>
+      1000 * model_fit(cloth, report.repeat, report.slips).clear() / report.marks.size
     :refused(_) => 1000
   }
 

@@ -9,7 +9,7 @@ import /core/search { NoRepeat }
 import /core/survey { Survey }
 import /weave { Options, Report, analyze }
 import ./grouping { are_same_faults, model_faults }
-import ./model { is_report_of, model_cell, model_fit, random_cloth }
+import ./model { is_report_of, model_cell, model_fit, model_slipped_cell, random_cloth }
 
 table opposite(answer: Likeness) -> Likeness {
   :alike     => :different
@@ -100,7 +100,7 @@ test "however many pairs are unclear, what's said of the rest is true" (seed: u3
     mark = report.marks[index]
     if look_at(cloth, at) == '?' { expect mark == :unclear }
     if mark is :unclear { continue }
-    expect mark == match report.unit[model_cell(report.repeat, at.x, at.y)] {
+    expect mark == match report.unit[model_slipped_cell(report.repeat, report.slips, at.x, at.y)] {
       none => :disputed
       some(cell) if look_at(cloth, cell.example) == look_at(cloth, at) => :matches
       some(_) => :departs
@@ -140,7 +140,8 @@ test "a scanner that contradicts itself gets a report that doesn't" (seed: u32) 
   expect are_same_faults(report.faults, expected)
 
   for index, cell in report.unit {
-    members = crossings_of(cloth).filter(at => model_cell(report.repeat, at.x, at.y) == index)
+    members = crossings_of(cloth)
+      .filter(at => model_slipped_cell(report.repeat, report.slips, at.x, at.y) == index)
     marks = members.map(at => report.marks[at.y * cloth.rows[0].size + at.x])
     if cell is some(known) {
       expect members.find(known.example) is some(place) and marks[place] == :matches
@@ -224,7 +225,7 @@ test "in large cells, a poor scanner's mistakes are cleared and the true faults 
     flaws = Flaws { unclear: 0.3 * rng.float(), wrong: 0.05 * rng.float() }
     options = Options { min_agreement_per_mille: 900 }
     report = analyze(cloth.sample(), options, (a, b) => flaws.steady_answer(cloth, seed, a, b))
-    for index, truth in model_fit(cloth, report.repeat).marks {
+    for index, truth in model_fit(cloth, report.repeat, report.slips).marks {
       is_listed = report.marks[index] is :departs
       faulty += Int(truth is :departs)
       found += Int(is_listed and truth is :departs)
