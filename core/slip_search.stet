@@ -241,6 +241,9 @@ fn SlipSearch.verify(edit self, fitted: Fit, forms: [Repeat], compare: Compare) 
 
   survey = Survey(sample, repeat, compare, fitted.slips)
   if not survey.is_acceptable(@threshold) { return }
+
+  // A fit counts each cell's commonest look as matching, even where a survey finds it disputed.
+  if Survey(sample, repeat, compare).score() >= survey.score() { return }
   var whole_screen = Screen(sample, compare)
   if not whole_screen.sees_shifts_of(repeat, compare) { return }
 

@@ -111,6 +111,12 @@ test "a slipped sample gets the model's slips, and no worse a repeat than it was
 test "whatever is cut from a sample, find_slips changes nothing unless it reports slips" (
   seed: u32,
 ) {
+  check_cut_sample(seed)
+}
+
+test "slips that only pay by counting disputed crossings aren't reported" { check_cut_sample(2687) }
+
+fn check_cut_sample(seed: u32) {
   var rng = random.new(seed)
   var cloth = random_cloth(edit rng, 0.15 * rng.float(), 0.3 * rng.float(), copies: 4)
   for _ in 0..rng.below(3) { _ = cloth.rows.remove(rng.below(cloth.rows.size)) }
