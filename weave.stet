@@ -6,9 +6,9 @@ import ./core/repeat { Repeat }
 import ./core/sample { Crossing, Sample }
 import ./core/scanner { Compare, Stopped, ask }
 import ./core/search { NoRepeat }
-import ./core/slips { Slip, fits_between, slipped_cell }
+import ./core/slips { Slip, fits_between, true_cell }
 import ./core/survey { Survey, Tally, Threshold, is_grounded_at, mark_at, meets_threshold }
-import ./core/unit { Cell, has_look_before }
+import ./core/unit { Cell, describes, has_look_before }
 import ./core/slip_search
 
 pub type PerMille = Int where 0 <= it <= 1000
@@ -39,7 +39,7 @@ pub data Report {
   slips: List<Slip>,
 }
 
-spec fn Report.cell_of(self, at: Crossing) -> Int { slipped_cell(at, @repeat, @slips) }
+spec fn Report.cell_of(self, at: Crossing) -> Int { true_cell(at, @repeat, @slips) }
 
 export fn default_options() -> Options { Options {} }
 
@@ -83,7 +83,7 @@ export fn analyze(sample: Sample, options: Options, compare: Compare) -> Report
   claim if succeeds {
     every at: Crossing {
       if sample.has(at) {
-        is_known = result.unit[result.cell_of(at)] is not none
+        is_known = result.unit[true_cell(at, result.repeat, result.slips)] is not none
         is_grounded_at(at, mark_at(at, sample, result.marks), is_known, result.repeat, result.slips)
       }
     }
@@ -138,18 +138,57 @@ export fn analyze(sample: Sample, options: Options, compare: Compare) -> Report
   (found, cells) = find_repeat(sample, options, compare)
   if found.clear_per_mille() < options.min_clear_per_mille { fail NoRepeat.too_unclear }
 
-  Report {
+  described = cells else unit.describe(found.witnesses, compare)
+  prove found.is_grounded()
+  prove describes(described, found.witnesses)
+  prove every at: Crossing {
+    cell = true_cell(at, found.repeat, found.slips)
+    (described[cell] is none) == found.witnesses[cell].is_empty()
+  }
+
+  prove every at: Crossing {
+    if sample.has(at) {
+      is_known = described[true_cell(at, found.repeat, found.slips)] is not none
+      is_grounded_at(at, mark_at(at, sample, found.marks), is_known, found.repeat, found.slips)
+    }
+  }
+
+  spec chosen = found
+  report = Report {
     repeat: found.repeat,
-    unit: cells else unit.describe(found.witnesses, compare),
+    unit: described,
     faults: faults.group(sample, found.marks, options.min_run, options.max_gap),
     tally: found.tally(),
     marks: found.marks,
     slips: found.slips,
   }
+
+  prove identical(report.slips, chosen.slips)
+  prove every at: Crossing {
+    true_cell(at, report.repeat, report.slips) == true_cell(at, chosen.repeat, chosen.slips)
+  }
+
+  prove every at: Crossing {
+    if sample.has(at) {
+      is_known = report.unit[true_cell(at, report.repeat, report.slips)] is not none
+      is_grounded_at(at, mark_at(at, sample, report.marks), is_known, report.repeat, report.slips)
+    }
+  }
+
+  report
 }
 
 // Returns the chosen repeat's survey, and its unit if that had to be described along the way.
 fn find_repeat(sample: Sample, options: Options, compare: Compare) -> (Survey, List<Cell?>?) {
+  claim before ask(first, second) { sample.has(first) and sample.has(second) }
+  claim if succeeds {
+    result.0.sample == sample and result.0.meets_rules(options.min_agreement_per_mille)
+  }
+
+  claim if succeeds { result.0.is_grounded() }
+  claim if succeeds and not options.find_slips { result.0.slips.is_empty() }
+  claim if succeeds and result.1 is some(cells) { describes(cells, result.0.witnesses) }
+
   threshold = options.min_agreement_per_mille
   plain = search.smallest_repeat(sample, threshold, compare) catch NoRepeat(refusal) {
     if not options.find_slips { fail refusal }

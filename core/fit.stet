@@ -6,7 +6,7 @@ import ./course { Course, Threads, best_course, tie_order }
 import ./recall { Recall }
 import ./repeat { Repeat }
 import ./sample { Crossing, Direction, Sample, crossing_on }
-import ./scanner { Compare, Likeness }
+import ./scanner { Compare, Likeness, ask }
 import ./slips { Slip, charge, offsets }
 import ./window { Span, Window, whole }
 
@@ -36,6 +36,8 @@ const rough_crossings = 4096
 
 // Returns the best of the fits that start from a window's unit, or from no slips.
 pub fn rough(repeat: Repeat, edit recall: Recall, compare: Compare) -> (Fit, Estimate) {
+  claim before ask(a, b) { (old recall).covers(a, b) }
+
   var starts = List.filled(1, Fit(repeat, recall.sample))
   for likely in window.likeliest(repeat, edit recall, compare) {
     starts.push(grown_from(likely, repeat, edit recall, compare))
@@ -75,6 +77,8 @@ const max_rounds = 4
 
 // Improves the fit on every crossing, until its slips stay as they are.
 pub fn Fit.settle(edit self, edit recall: Recall, compare: Compare) {
+  claim before ask(a, b) { (old recall).covers(a, b) }
+
   for _ in 0..max_rounds {
     before = copy @slips
     @improve(max(recall.sample.width, recall.sample.height), edit recall, compare)
@@ -216,6 +220,8 @@ pub fn Estimate.reaches(self, per_mille: Int) -> Bool {
 
 // Tries this many crossings at random, or all of them if there are no more.
 pub fn Fit.estimate(self, count: Size, edit recall: Recall, compare: Compare) -> Estimate {
+  claim before ask(a, b) { (old recall).covers(a, b) }
+
   (sample, all) = (recall.sample, recall.sample.crossing_count())
   tries = min(count, all)
   var matches = 0, clear = 0, rng = random.new(2)

@@ -9,7 +9,7 @@ import ./fit { Fit }
 import ./recall { Recall }
 import ./repeat { Repeat }
 import ./sample { Crossing, Direction, Sample }
-import ./scanner { Compare, Likeness, Stopped }
+import ./scanner { Compare, Likeness, Stopped, ask }
 import ./screen { Shift, shifts_of }
 import ./shapes { Shape }
 import ./window { whole }
@@ -38,6 +38,8 @@ const spare_crossings = 100_000
 const max_draws = 32_768
 
 pub fn LandmarkScreen.new(edit recall: Recall, compare: Compare) -> LandmarkScreen {
+  claim before ask(a, b) { (old recall).covers(a, b) }
+
   sample = recall.sample
   drawn = whole(sample).scatter(max_draws)
   var places = List<Landmark>()
@@ -63,6 +65,8 @@ pub fn LandmarkScreen.survivors(
   edit recall: Recall,
   compare: Compare,
 ) -> List<Repeat> {
+  claim before ask(a, b) { (old recall).covers(a, b) }
+
   Shape { width, height } = shape
   repeats_across = is_least(width, x => @supports(Shift { x, y: 0 }, edit recall, compare))
   repeats_down = is_least(height, y => @supports(Shift { x: 0, y }, edit recall, compare))
@@ -95,6 +99,8 @@ pub fn LandmarkScreen.passes(
   edit recall: Recall,
   compare: Compare,
 ) -> Bool {
+  claim before ask(a, b) { (old recall).covers(a, b) }
+
   shifts_of(repeat).all(shift => @supports(shift, edit recall, compare))
 }
 
@@ -229,6 +235,8 @@ fn moved(at: Crossing, shift: Shift, way: Int, sample: Sample) -> Crossing? {
 // Makes later repeats explain what a fit lost. A true shift only breaks down at faults and slips,
 // so just the worse of its two leaves landmarks.
 pub fn LandmarkScreen.learn_from(edit self, fit: Fit, edit recall: Recall, compare: Compare) {
+  claim before ask(a, b) { (old recall).covers(a, b) }
+
   if @spare_fits > 0 and not shifts_of(fit.repeat).all(shift => is_short(shift, recall.sample)) {
     @spare_fits -= 1
     return

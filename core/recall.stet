@@ -31,6 +31,10 @@ pub type Recall {
 }
   claim every crossings in @witnesses { @sample.has_all(crossings) }
 
+pub spec fn Recall.covers(self, first: Crossing, second: Crossing) -> Bool {
+  @sample.has(first) and @sample.has(second)
+}
+
 // Starts with no report.
 pub fn Recall.new(sample: Sample, compare: Compare) -> Recall {
   claim before ask(first, second) { sample.has(first) and sample.has(second) }
@@ -56,6 +60,8 @@ fn common_looks(sample: Sample, compare: Compare) -> List<List<Crossing>> {
 
   var groups = List<List<Crossing>>(), rng = random.new(1)
   for _ in 0..look_draws {
+    invariant every group in groups { sample.has_all(group) }
+
     at = sample.crossing_at(rng.below(sample.crossing_count()))
     if groups.any(group => group.has(at)) { continue }
     match groups.find_where(
@@ -76,6 +82,8 @@ fn common_looks(sample: Sample, compare: Compare) -> List<List<Crossing>> {
   // A wrong or unclear answer may have split one look into two groups.
   var looks = List<List<Crossing>>()
   for group in groups {
+    invariant every witnesses in looks { sample.has_all(witnesses) }
+
     if group.size == 3 and not group.any(at => find_look(at, looks, compare) is :look(_)) {
       looks.push(group)
     }
@@ -108,7 +116,7 @@ pub fn Recall.of(survey: Survey, cells: [Cell?]) -> Recall {
 // Says whether the crossings at two different places look alike. One that's outside the sample is
 // unclear.
 pub fn Recall.likeness(edit self, first: Crossing, second: Crossing, compare: Compare) -> Likeness {
-  claim before ask(a, b) { (old self).sample.has(a) and (old self).sample.has(b) }
+  claim before ask(a, b) { (old self).covers(a, b) }
 
   if @sample.crossing(first.x, first.y) is none or @sample.crossing(second.x, second.y) is none {
     return :unclear
@@ -140,6 +148,10 @@ fn Recall.look_up(edit self, at: Crossing, compare: Compare) -> Known {
 }
 
 fn find_look(at: Crossing, looks: [List<Crossing>], compare: Compare) -> Known {
+  claim before ask(first, second) {
+    first == at and looks.any(witnesses => witnesses.has(second))
+  }
+
   var is_smudge = not looks.is_empty()
   for look, witnesses in looks {
     verdict = judge(at, witnesses, compare)
@@ -167,7 +179,7 @@ const steps_per_offer = 100_000
 
 // Notes some work that may have needed no comparison, and now and then lets the caller cancel.
 pub fn Recall.count_steps(edit self, steps: Int, compare: Compare) {
-  claim before ask(a, b) { (old self).sample.has(a) and (old self).sample.has(b) }
+  claim before ask(a, b) { (old self).covers(a, b) }
 
   @steps_since_offer += steps
   if @steps_since_offer < steps_per_offer { return }

@@ -46,11 +46,16 @@ export fn Repeat.cell_of(self, at: Crossing) -> Size {
 
 // Returns the cell at any place in the pattern, which a slip may have moved beyond the sample.
 pub fn Repeat.cell_at(self, x: Int, y: Int) -> Size {
-  claim result < @width * @height
+  claim result == @exact_cell(x, y) and result < @width * @height
 
   column = (x - y.floor_div(@height) * @step_x).floor_mod(@width)
   row = (y - x.floor_div(@width) * @step_y).floor_mod(@height)
   row * @width + column
+}
+
+pub spec fn Repeat.exact_cell(self, x: Int, y: Int) -> Int {
+  (y - x.floor_div(@width) * @step_y).floor_mod(@height) * @width
+    + (x - y.floor_div(@height) * @step_x).floor_mod(@width)
 }
 
 pub spec fn Repeat.is_in_cell(self, at: Crossing, cell: Int, sample: Sample) -> Bool {

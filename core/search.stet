@@ -39,17 +39,20 @@ type Search {
   crossings_surveyed: Int = 0,
 }
   claim @screen.sample == @sample
-  claim if @accepted is some(best) { best.sample == @sample and best.is_acceptable(@threshold) }
+  claim if @accepted is some(best) {
+    best.sample == @sample and best.slips.is_empty() and best.meets_rules(@threshold)
+  }
   claim if @near_miss is some(miss) { miss.sample == @sample }
 
 // Returns the smallest acceptable repeat, unless one of less than twice its area fits better.
 pub fn smallest_repeat(sample: Sample, threshold: Threshold, compare: Compare) -> Choice {
   claim before ask(first, second) { sample.has(first) and sample.has(second) }
   claim if succeeds {
-    result.survey.sample == sample and result.survey.is_acceptable(threshold)
+    result.survey.sample == sample and result.survey.meets_rules(threshold)
   }
 
   claim if succeeds { result.survey.is_grounded() }
+  claim if succeeds { result.survey.slips.is_empty() }
 
   if sample.width < 2 or sample.height < 2 { fail NoRepeat.no_pattern }
   var search = Search {
@@ -110,11 +113,13 @@ fn Search.accept_divisor(edit self, compare: Compare) -> Bool {
 // Replaces the near miss with the smallest repeat that it's copies of, and that agrees at least as
 // well. The screen may have dropped one that's acceptable, and then that's accepted.
 fn Search.reduce_near_miss(edit self, compare: Compare) {
+  proved require @accepted is none
+
   claim before ask(first, second) {
     (old self).sample.has(first) and (old self).sample.has(second)
   }
 
-  claim if succeeds { identical(@accepted, old @accepted) or @is_grounded() }
+  claim if succeeds { @is_grounded() }
 
   multiple = @near_miss.take() else return
   var least = multiple.agreement() else panic("a near miss has clear crossings")
@@ -123,20 +128,37 @@ fn Search.reduce_near_miss(edit self, compare: Compare) {
 
   census = Census(multiple, compare)
   for repeat in contenders {
-    invariant identical(@accepted, old @accepted) or @is_grounded()
+    invariant @is_grounded()
 
     if @accepted is not none and repeat.cell_count() >= @cell_limit { return }
     offer_to_stop(@sample, compare)
-    if not census.may_reach(least, repeat) { continue }
-    survey = Survey(@sample, repeat, compare)
-    if survey.agreement() is some(agreement) and least <= agreement < @threshold {
-      @refusal = :below_threshold(NearMiss { repeat, agreement_per_mille: agreement })
-      least = @threshold
-    } else if survey.is_acceptable(@threshold) and @screen.sees_shifts_of(repeat, compare) {
-      @accept(survey)
+    if census.may_reach(least, repeat) and @replace_near_miss(repeat, least, compare) {
       least = @threshold
     }
   }
+}
+
+// Accepts a repeat, or else names it as the near miss if it agrees at least this well. Returns
+// false if it does neither.
+fn Search.replace_near_miss(edit self, repeat: Repeat, least: Int, compare: Compare) -> Bool {
+  claim before ask(first, second) {
+    (old self).sample.has(first) and (old self).sample.has(second)
+  }
+
+  claim if succeeds { identical(@accepted, old @accepted) or @is_grounded() }
+
+  survey = Survey(@sample, repeat, compare)
+  if survey.agreement() is some(agreement) and least <= agreement < @threshold {
+    @refusal = :below_threshold(NearMiss { repeat, agreement_per_mille: agreement })
+    return true
+  }
+
+  if not survey.is_acceptable(@threshold) or not @screen.sees_shifts_of(repeat, compare) {
+    return false
+  }
+
+  @accept(survey)
+  true
 }
 
 spec fn Search.is_grounded(self) -> Bool {
@@ -227,7 +249,9 @@ fn Search.verify(edit self, repeat: Repeat, compare: Compare) {
 // be reported as faults. So the search goes on, but it stops short of the first repeat's multiples,
 // which would take faults that recur for a part of the pattern.
 fn Search.accept(edit self, take survey: Survey) {
-  proved require survey.sample == @sample and survey.is_acceptable(@threshold)
+  proved require survey.sample == @sample
+    and survey.slips.is_empty()
+    and survey.meets_rules(@threshold)
 
   @least_cells = min(@least_cells, survey.repeat.cell_count())
   @cell_limit = min(@cell_limit, 2 * @least_cells)

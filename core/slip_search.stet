@@ -10,7 +10,7 @@ import ./sample { Direction, Sample }
 import ./scanner { Compare, ask }
 import ./screen { Screen }
 import ./search { Choice, NoRepeat }
-import ./shapes { Shapes, shape_of, smallest_first }
+import ./shapes { Shape, Shapes, shape_of, smallest_first }
 import ./slips { Slip, leave_room, offset_at }
 import ./survey { Survey, Threshold }
 import ./unit { Cell }
@@ -23,9 +23,8 @@ pub fn overturn(
   compare: Compare,
 ) -> Survey? {
   claim before ask(first, second) { sample.has(first) and sample.has(second) }
-  claim if succeeds and result is some(best) {
-    is_find(best, sample, threshold) and best.is_grounded()
-  }
+  claim if succeeds and result is some(best) { is_find(best, sample, threshold) }
+  claim if succeeds and result is some(best) { best.is_grounded() }
 
   if not can_afford_a_slip(sample, threshold) { return none }
   near_miss = if refusal is :below_threshold(miss) { some(miss.repeat) } else { none }
@@ -47,9 +46,8 @@ pub fn improve_on(
     choice.survey.sample.has(first) and choice.survey.sample.has(second)
   }
 
-  claim if succeeds and result is some(best) {
-    is_find(best, choice.survey.sample, threshold) and best.is_grounded()
-  }
+  claim if succeeds and result is some(best) { is_find(best, choice.survey.sample, threshold) }
+  claim if succeeds and result is some(best) { best.is_grounded() }
 
   plain = choice.survey
   if not can_afford_a_slip(plain.sample, threshold) { return none }
@@ -66,7 +64,7 @@ pub fn improve_on(
 }
 
 pub spec fn is_find(survey: Survey, sample: Sample, threshold: Threshold) -> Bool {
-  survey.sample == sample and survey.is_acceptable(threshold) and not survey.slips.is_empty()
+  survey.sample == sample and survey.meets_rules(threshold) and not survey.slips.is_empty()
 }
 
 fn least_charge(sample: Sample) -> Int { min(sample.width, sample.height) }
@@ -81,6 +79,10 @@ fn rank(survey: Survey) -> (Int, (Int, Int, Int)) {
   (-survey.score(), shape_of(survey.repeat).rank())
 }
 
+fn find_best(surveys: [Survey], cell_limit: Int) -> Size? {
+  surveys.find_min_by(survey => (survey.repeat.cell_count() >= cell_limit, rank(survey)))
+}
+
 type SlipSearch {
   threshold: Threshold,
   recall: Recall,
@@ -90,11 +92,11 @@ type SlipSearch {
   // Only units with fewer cells than this are still of interest.
   cell_limit: Int,
   tried: Set<Repeat> = Set(),
-  accepted: List<Survey> = [],
-  // The fits that would be acceptable if their slips left room for the unit.
+  // The fits that are waiting to be surveyed.
+  proposed: List<(Repeat, List<Slip>)> = [],
+  // The fits that might be acceptable if their slips left room for the unit.
   cramped: List<(Repeat, List<Slip>)> = [],
 }
-  claim every survey in @accepted { is_find(survey, @recall.sample, @threshold) }
 
 fn SlipSearch.new(
   take recall: Recall,
@@ -109,50 +111,75 @@ fn SlipSearch.new(
 
 // Returns the best repeat with slips, provided that one has fewer cells than `first_limit`.
 fn SlipSearch.run(edit self, first_limit: Int, compare: Compare) -> Survey? {
-  var shapes = Shapes(@recall.sample)
-  while shapes.next() is some(shape) and shape.width * shape.height < @limit(first_limit) {
-    for repeat in @screen.survivors(shape, edit @recall, compare) {
-      if not @is_new(repeat) or not @screen.passes(repeat, edit @recall, compare) { continue }
-      fitted = @climb_from(repeat, compare)
-      @screen.learn_from(fitted, edit @recall, compare)
-    }
+  claim before ask(a, b) { (old self).recall.covers(a, b) }
+  claim if succeeds and result is some(best) { is_find(best, @recall.sample, @threshold) }
+  claim if succeeds and result is some(best) { best.is_grounded() }
+
+  var accepted = List<Survey>(), limit = first_limit, shapes = Shapes(@recall.sample)
+  while shapes.next() is some(shape) and shape.width * shape.height < limit {
+    invariant @are_finds(accepted)
+    invariant are_grounded(accepted)
+
+    @try_shape(shape, compare)
+    accepted.append(@survey_proposed(compare))
+    if not accepted.is_empty() { limit = @cell_limit }
   }
 
-  if @hint is some(repeat) and repeat.cell_count() < @limit(first_limit) and @is_new(repeat) {
+  if @hint is some(repeat) and repeat.cell_count() < limit and @is_new(repeat) {
     @screen = LandmarkScreen(edit @recall, compare)  // Whatever dropped it may drop its neighbors.
     _ = @climb_from(repeat, compare)
   }
 
-  // The screen may drop a repeat and, by luck, pass one of its multiples.
   loop {
-    best = try @best()
-    untried = smallest_first(divisors.promising(best, compare)).filter(repeat => @is_new(repeat))
-    if untried.is_empty() { return best }
-    for repeat in untried {
-      if @is_new(repeat) { _ = @try_repeat(repeat, compare) }
-    }
+    invariant @are_finds(accepted)
+    invariant are_grounded(accepted)
+
+    accepted.append(@survey_proposed(compare))
+    best = accepted[try find_best(accepted, @cell_limit)]
+
+    // The screen may drop a repeat and, by luck, pass one of its multiples.
+    @try_each(divisors.promising(best, compare), compare)
+    if @proposed.is_empty() { return best }
   }
 }
 
-fn SlipSearch.limit(self, first_limit: Int) -> Int {
-  if @accepted.is_empty() { first_limit } else { @cell_limit }
+spec fn SlipSearch.are_finds(self, surveys: [Survey]) -> Bool {
+  every survey in surveys { is_find(survey, @recall.sample, @threshold) }
+}
+
+spec fn are_grounded(surveys: [Survey]) -> Bool {
+  every survey in surveys { survey.is_grounded() }
+}
+
+fn SlipSearch.try_shape(edit self, shape: Shape, compare: Compare) {
+  claim before ask(a, b) { (old self).recall.covers(a, b) }
+
+  for repeat in @screen.survivors(shape, edit @recall, compare) {
+    if not @is_new(repeat) or not @screen.passes(repeat, edit @recall, compare) { continue }
+    fitted = @climb_from(repeat, compare)
+    @screen.learn_from(fitted, edit @recall, compare)
+  }
+}
+
+fn SlipSearch.try_each(edit self, repeats: [Repeat], compare: Compare) {
+  claim before ask(a, b) { (old self).recall.covers(a, b) }
+
+  for repeat in repeats {
+    if @is_new(repeat) { _ = @try_repeat(repeat, compare) }
+  }
 }
 
 fn SlipSearch.is_new(self, repeat: Repeat) -> Bool {
   repeat.cell_count() < @cell_limit and not @tried.has(repeat)
 }
 
-fn SlipSearch.best(self) -> Survey? {
-  best = try @accepted.min_by(survey => (survey.repeat.cell_count() >= @cell_limit, rank(survey)))
-  best
-}
-
 // With one thread left out of a pattern of 60, the 118 around it are two copies of a false unit of
 // 59. That follows the rest by calling some threads doubled, though they aren't copies and so are
-//     full of faults. The true unit
-// explains those with no more slips, which rules the false one out even if the true one has no
-// room.
+// full of faults. The true unit explains those with no more slips, which rules the false one out
+// even if the true one has no room.
 fn SlipSearch.is_false_unit(self, survey: Survey, compare: Compare) -> Bool {
+  claim before ask(a, b) { @recall.covers(a, b) }
+
   cells = survey.repeat.cell_count()
   for (repeat, slips) in @cramped {
     if repeat.cell_count() >= 2 * cells or cells >= 2 * repeat.cell_count() { continue }
@@ -169,6 +196,8 @@ fn SlipSearch.is_false_unit(self, survey: Survey, compare: Compare) -> Bool {
 // repeat, and then those that its slips point to for as long as they fit better. It returns the
 // best fit.
 fn SlipSearch.climb_from(edit self, start: Repeat, compare: Compare) -> Fit {
+  claim before ask(a, b) { (old self).recall.covers(a, b) }
+
   var (best, best_score) = @try_repeat(start, compare)
   var waiting = corrections(best, @recall.sample)
   while waiting.pop() is some(repeat) {
@@ -201,9 +230,11 @@ fn corrections(fitted: Fit, sample: Sample) -> List<Repeat> {
   repeats
 }
 
-// Fits a repeat, and verifies it if it has slips and may be acceptable. Returns the fit and its
+// Fits a repeat, and proposes it if it has slips and may be acceptable. Returns the fit and its
 // rough score.
 fn SlipSearch.try_repeat(edit self, repeat: Repeat, compare: Compare) -> (Fit, Int) {
+  claim before ask(a, b) { (old self).recall.covers(a, b) }
+
   forms = smallest_first(divisors.forms_of(repeat, @recall.sample))
   @tried.extend(forms)
 
@@ -213,7 +244,7 @@ fn SlipSearch.try_repeat(edit self, repeat: Repeat, compare: Compare) -> (Fit, I
   may_slip = not fitted.slips.is_empty() or forms.any(form => @hint == form)
   if may_slip and is_hopeful(rough, @threshold) {
     fitted.settle(edit @recall, compare)
-    if not fitted.slips.is_empty() { @verify(fitted, forms, compare) }
+    if not fitted.slips.is_empty() { @propose(fitted, forms, compare) }
   }
 
   (fitted, rough.score)
@@ -224,8 +255,10 @@ fn is_hopeful(rough: Estimate, threshold: Threshold) -> Bool {
   rough.reaches(threshold - (1000 - threshold) / 2 - 10)
 }
 
-// Surveys a fit, in the first form of its repeat that its slips leave room for.
-fn SlipSearch.verify(edit self, fitted: Fit, forms: [Repeat], compare: Compare) {
+// Proposes a fit, in the first form of its repeat that its slips leave room for.
+fn SlipSearch.propose(edit self, fitted: Fit, forms: [Repeat], compare: Compare) {
+  claim before ask(a, b) { (old self).recall.covers(a, b) }
+
   sample = @recall.sample
 
   // A report's looks were rechecked, so they can save a survey. Others have too many false misfits.
@@ -234,19 +267,51 @@ fn SlipSearch.verify(edit self, fitted: Fit, forms: [Repeat], compare: Compare) 
     return
   }
 
-  repeat = forms.first_where(form => leave_room(fitted.slips, form, sample)) else {
-    @cramped.push((fitted.repeat, fitted.slips))
-    return
+  match forms.first_where(form => leave_room(fitted.slips, form, sample)) {
+    some(repeat) => @proposed.push((repeat, fitted.slips))
+    none => @cramped.push((fitted.repeat, fitted.slips))
+  }
+}
+
+// Returns the proposals that are accepted.
+fn SlipSearch.survey_proposed(edit self, compare: Compare) -> List<Survey> {
+  claim before ask(a, b) { (old self).recall.covers(a, b) }
+  claim if succeeds { @are_finds(result) }
+  claim if succeeds { are_grounded(result) }
+
+  var accepted = List<Survey>()
+  while @proposed.pop() is some((repeat, slips)) {
+    invariant @are_finds(accepted)
+    invariant are_grounded(accepted)
+
+    survey = confirm(repeat, slips, @recall.sample, @threshold, compare) else continue
+    @cell_limit = min(@cell_limit, 2 * repeat.cell_count())
+    accepted.push(survey)
   }
 
-  survey = Survey(sample, repeat, compare, fitted.slips)
-  if not survey.is_acceptable(@threshold) { return }
+  accepted
+}
+
+// Surveys a repeat with some slips. Returns none unless it's acceptable, and better than without
+// them.
+fn confirm(
+  repeat: Repeat,
+  slips: [Slip],
+  sample: Sample,
+  threshold: Threshold,
+  compare: Compare,
+) -> Survey? {
+  require not slips.is_empty()
+
+  claim before ask(first, second) { sample.has(first) and sample.has(second) }
+  claim if succeeds and result is some(found) { is_find(found, sample, threshold) }
+  claim if succeeds and result is some(found) { found.is_grounded() }
+
+  survey = Survey(sample, repeat, compare, slips)
+  if not survey.is_acceptable(threshold) { return none }
 
   // A fit counts each cell's commonest look as matching, even where a survey finds it disputed.
-  if Survey(sample, repeat, compare).score() >= survey.score() { return }
-  var whole_screen = Screen(sample, compare)
-  if not whole_screen.sees_shifts_of(repeat, compare) { return }
-
-  @cell_limit = min(@cell_limit, 2 * repeat.cell_count())
-  @accepted.push(survey)
+  if Survey(sample, repeat, compare).score() >= survey.score() { return none }
+  var screen = Screen(sample, compare)
+  if screen.sees_shifts_of(repeat, compare) { survey } else { none }
 }

@@ -12,8 +12,32 @@ pub table SlipKind | offset: Int {
 // `thread` is the first that's moved.
 pub data Slip { direction: Direction, thread: ThreadIndex, kind: SlipKind } where thread > 0
 
+// From a slip's thread onward, the pattern is one further on if it's left out, or else one back.
+pub spec fn moved_by(thread: Int, direction: Direction, slips: [Slip]) -> Int {
+  slips.sum(slip => {
+    if slip.direction != direction or thread < slip.thread {
+      0
+    } else if slip.kind is :left_out {
+      1
+    } else {
+      -1
+    }
+  })
+}
+
+pub spec fn true_cell(at: Crossing, repeat: Repeat, slips: [Slip]) -> Int {
+  opaque
+
+  claim 0 <= result < repeat.width * repeat.height
+  claim if slips.is_empty() { result == repeat.cell_of(at) }
+
+  repeat.exact_cell(at.x + moved_by(at.x, :warp, slips), at.y + moved_by(at.y, :weft, slips))
+}
+
 // Returns how many threads further on the pattern is at a thread.
 pub fn offset_at(thread: Int, direction: Direction, slips: [Slip]) -> Int {
+  claim result == moved_by(thread, direction, slips)
+
   slips.sum(slip => if slip.direction == direction and slip.thread <= thread {
     slip.kind.offset
   } else {
@@ -23,13 +47,15 @@ pub fn offset_at(thread: Int, direction: Direction, slips: [Slip]) -> Int {
 
 // Lists the offset at each of a sample's ends, or at each of its picks.
 pub fn offsets(direction: Direction, slips: [Slip], sample: Sample) -> List<Int> {
+  claim result.size == sample.thread_count(direction)
+  claim every thread, offset in result { offset == moved_by(thread, direction, slips) }
+
   List.filled_by(sample.thread_count(direction), thread => offset_at(thread, direction, slips))
 }
 
 // Returns the cell that a crossing maps to, with a report's slips counted.
 export fn slipped_cell(at: Crossing, repeat: Repeat, slips: [Slip]) -> Size {
-  claim result < repeat.width * repeat.height
-  claim if slips.is_empty() { result == repeat.cell_of(at) }
+  claim result == true_cell(at, repeat, slips) and result < repeat.width * repeat.height
   claim if at.x == 0 and at.y == 0 { result == 0 }
 
   repeat.cell_at(at.x + offset_at(at.x, :warp, slips), at.y + offset_at(at.y, :weft, slips))
@@ -40,14 +66,33 @@ pub fn crossings_by_cell(repeat: Repeat, slips: [Slip], sample: Sample) -> List<
   claim result.size == repeat.width * repeat.height
   claim every cell, crossings in result {
     every at: Crossing {
-      crossings.count_of(at) == Int(sample.has(at) and slipped_cell(at, repeat, slips) == cell)
+      crossings.count_of(at) == Int(sample.has(at) and true_cell(at, repeat, slips) == cell)
     }
   }
 
   (right, down) = (offsets(:warp, slips, sample), offsets(:weft, slips, sample))
   var cells = List.filled(repeat.cell_count(), List<Crossing>())
   for y in 0..sample.height {
+    invariant cells.size == repeat.width * repeat.height
+    invariant every cell, crossings in cells {
+      every at: Crossing {
+        crossings.count_of(at)
+          == Int(sample.has(at) and at.y < y and true_cell(at, repeat, slips) == cell)
+      }
+    }
+
     for x in 0..sample.width {
+      invariant cells.size == repeat.width * repeat.height
+      invariant every cell, crossings in cells {
+        every at: Crossing {
+          crossings.count_of(at) == Int(
+            sample.has(at)
+              and (at.y < y or at.y == y and at.x < x)
+              and true_cell(at, repeat, slips) == cell
+          )
+        }
+      }
+
       cells[repeat.cell_at(x + right[x], y + down[y])].push(Crossing { x, y })
     }
   }
@@ -62,6 +107,7 @@ pub fn charge(slips: [Slip], sample: Sample) -> Int {
 
 // Says whether some rectangle with no slip inside it holds the unit twice each way.
 pub fn leave_room(slips: [Slip], repeat: Repeat, sample: Sample) -> Bool {
+  claim never panics
   claim if result { fits_between(slips, repeat, sample) }
 
   has_stretch(2 * repeat.width, :warp, slips, sample)

@@ -4,7 +4,7 @@ import ./majority { Mark, vote }
 import ./repeat { Repeat }
 import ./sample { Crossing, Sample }
 import ./scanner { Compare, Likeness, ask, was_undecided }
-import ./slips { Slip, charge, crossings_by_cell, leave_room, offsets, slipped_cell }
+import ./slips { Slip, charge, crossings_by_cell, leave_room, offsets, slipped_cell, true_cell }
 
 // A share of the clear crossings, in thousandths. A unit that's built by majority needs over half.
 pub type Threshold = Int where 500 < it <= 1000
@@ -22,10 +22,16 @@ pub type Survey {
 }
   claim @witnesses.size == @repeat.width * @repeat.height
   claim @marks.size == @sample.width * @sample.height
+  // A clear crossing is disputed just if its cell is unknown.
+  claim every at: Crossing {
+    if mark_at(at, @sample, @marks) is some(mark) and mark is not :unclear {
+      (mark is :disputed) == @witnesses[true_cell(at, @repeat, @slips)].is_empty()
+    }
+  }
   // A cell's witnesses are crossings of that cell which match it.
   claim every cell, majority in @witnesses {
     every at in majority {
-      slipped_cell(at, @repeat, @slips) == cell and mark_at(at, @sample, @marks) is some(:matches)
+      true_cell(at, @repeat, @slips) == cell and mark_at(at, @sample, @marks) is some(:matches)
     }
   }
 
@@ -47,11 +53,18 @@ pub fn Survey.new(sample: Sample, repeat: Repeat, compare: Compare, slips: [Slip
   for cell in 0..repeat.cell_count() {
     invariant witnesses.size == cell and marks.size == sample.width * sample.height
     invariant every at: Crossing {
-      if sample.has(at) and slipped_cell(at, repeat, slips) < cell {
+      if mark_at(at, sample, marks) is some(mark) and mark is not :unclear {
+        true_cell(at, repeat, slips) < cell
+          and (mark is :disputed) == witnesses[true_cell(at, repeat, slips)].is_empty()
+      }
+    }
+
+    invariant every at: Crossing {
+      if sample.has(at) and true_cell(at, repeat, slips) < cell {
         is_grounded_at(
           at,
           mark_at(at, sample, marks),
-          not witnesses[slipped_cell(at, repeat, slips)].is_empty(),
+          not witnesses[true_cell(at, repeat, slips)].is_empty(),
           repeat,
           slips,
         )
@@ -90,7 +103,7 @@ spec fn was_told_in_cell(answer: Likeness, at: Crossing, repeat: Repeat, slips: 
   any ask(first, second) returned said {
     said == answer
       and first == at
-      and slipped_cell(second, repeat, slips) == slipped_cell(at, repeat, slips)
+      and true_cell(second, repeat, slips) == true_cell(at, repeat, slips)
   }
 }
 
@@ -116,7 +129,7 @@ pub spec fn is_grounded_at(
 pub spec fn Survey.is_grounded(self) -> Bool {
   every at: Crossing {
     if @sample.has(at) {
-      is_known = not @witnesses[slipped_cell(at, @repeat, @slips)].is_empty()
+      is_known = not @witnesses[true_cell(at, @repeat, @slips)].is_empty()
       is_grounded_at(at, mark_at(at, @sample, @marks), is_known, @repeat, @slips)
     }
   }
@@ -175,11 +188,14 @@ pub fn Survey.is_mostly_known(self) -> Bool {
   2 * @witnesses.count(majority => not majority.is_empty()) > @witnesses.size
 }
 
+pub spec fn Survey.meets_rules(self, threshold: Threshold) -> Bool {
+  leave_room(@slips, @repeat, @sample)
+    and meets_threshold(@marks, @slips, @sample, threshold)
+    and @is_mostly_known()
+}
+
 pub fn Survey.is_acceptable(self, threshold: Threshold) -> Bool {
-  claim result
-    == (leave_room(@slips, @repeat, @sample)
-      and meets_threshold(@marks, @slips, @sample, threshold)
-      and @is_mostly_known())
+  claim result == @meets_rules(threshold)
 
   agreement = @agreement() else return false
   leave_room(@slips, @repeat, @sample) and agreement >= threshold and @is_mostly_known()

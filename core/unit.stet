@@ -7,6 +7,35 @@ import ./scanner { Compare, ask, judge }
 // Looks are numbered from 0, and a cell gets a new one unless it's found alike to an earlier one.
 pub data Cell { look: Size, example: Crossing }
 
+pub spec fn describes(cells: [Cell?], majorities: [List<Crossing>]) -> Bool {
+  cells.size == majorities.size
+    and has_examples_of(cells, majorities)
+    and cells.count(cell => cell is not none)
+      == majorities.count(majority => not majority.is_empty())
+    and has_grounded_looks(cells, majorities)
+}
+
+spec fn has_examples_of(cells: [Cell?], majorities: [List<Crossing>]) -> Bool {
+  every index, cell in cells {
+    if cell is some(known) {
+      majorities[index].has(known.example)
+    } else {
+      majorities[index].is_empty()
+    }
+  }
+}
+
+// Unclear answers never give two cells the same look.
+spec fn has_grounded_looks(cells: [Cell?], majorities: [List<Crossing>]) -> Bool {
+  every index, cell in cells {
+    if cell is some(known) and has_look_before(index, known.look, cells) {
+      any earlier in 0..index {
+        cells[earlier]?.look == known.look and were_alike(majorities[index], majorities[earlier])
+      }
+    }
+  }
+}
+
 // Takes the witnesses of each cell's majority. A cell that has none is unknown.
 pub fn describe(majorities: [List<Crossing>], compare: Compare) -> List<Cell?> {
   claim before ask(first, second) {
@@ -14,31 +43,7 @@ pub fn describe(majorities: [List<Crossing>], compare: Compare) -> List<Cell?> {
       and majorities.any(majority => majority.has(second))
   }
 
-  claim if succeeds { result.size == majorities.size }
-  claim if succeeds {
-    every index, cell in result {
-      if cell is some(known) {
-        majorities[index].has(known.example)
-      } else {
-        majorities[index].is_empty()
-      }
-    }
-  }
-
-  claim if succeeds {
-    result.count(cell => cell is not none) == majorities.count(majority => not majority.is_empty())
-  }
-
-  // Unclear answers never give two cells the same look.
-  claim if succeeds {
-    every index, cell in result {
-      if cell is some(known) and has_look_before(index, known.look, result) {
-        any earlier in 0..index {
-          result[earlier]?.look == known.look and were_alike(majorities[index], majorities[earlier])
-        }
-      }
-    }
-  }
+  claim if succeeds { describes(result, majorities) }
 
   // `firsts` has the first cell of each look.
   var cells = List<Cell?>(), firsts = List<Size>()

@@ -4,7 +4,7 @@ import random
 import ./recall { Recall }
 import ./repeat { Repeat }
 import ./sample { Crossing, Direction, Sample, crossing_on }
-import ./scanner { Compare }
+import ./scanner { Compare, ask }
 
 pub data Span { start: Size, size: Size }
 pub data Window { ends: Span, picks: Span }
@@ -44,6 +44,8 @@ const pairs_per_thread = 32
 
 // Lists windows that hold the unit at least twice each way, likeliest first.
 pub fn likeliest(repeat: Repeat, edit recall: Recall, compare: Compare) -> List<Window> {
+  claim before ask(a, b) { (old recall).covers(a, b) }
+
   ends = likeliest_spans(:warp, repeat.width, repeat.step_y, edit recall, compare)
   picks = likeliest_spans(:weft, repeat.height, repeat.step_x, edit recall, compare)
   var windows = List<Window>()
