@@ -25,6 +25,7 @@ pub fn best_course(
   matches: fn(Size, Size, Int) -> Bool fails Stopped,
 ) -> Course {
   var courses = threads.offsets_near(near).map(start => Course { start, end: start })
+  var settled = List<Slip>()
   for thread in 0..threads.count {
     if thread > 0 {
       courses = threads.offsets_near(best_of(courses).end)
@@ -40,9 +41,24 @@ pub fn best_course(
         if not matches(thread, along, offset) { courses[index].loss += 1 }
       }
     }
+
+    settled.append(take_shared_slips(edit courses))
   }
 
-  best_of(courses)
+  best = best_of(courses)
+  Course { ..best, slips: settled + best.slips }
+}
+
+// Courses are copied at every thread, so the slips that they all begin with are set aside.
+fn take_shared_slips(edit courses: [Course]) -> List<Slip> {
+  var shared_slips = List<Slip>()
+  while courses[0].slips.first() is some(slip)
+      and courses.all(course => course.slips.first() == slip) {
+    shared_slips.push(slip)
+    for edit course in courses { _ = course.slips.remove(0) }
+  }
+
+  shared_slips
 }
 
 // Lists the different offsets that are within reach, nearest first.
