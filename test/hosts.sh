@@ -5,8 +5,10 @@ set -e
 stet build --lib c weave.stet -o dist/c
 make -s -j4 dist/interface_test dist/scan dist/large_test dist/slips_test
 dist/interface_test
-dist/large_test
-dist/slips_test
+dist/large_test &
+large_test=$!
+dist/slips_test || { kill $large_test; exit 1; }
+wait $large_test
 
 dist/scan hosts/cpp/twill.txt > dist/printed
 diff - dist/printed <<'END'

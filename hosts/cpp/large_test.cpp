@@ -3,8 +3,6 @@
 #include <algorithm>
 #include <chrono>
 #include <cstdio>
-#include <ctime>
-#include <utility>
 
 #include "check.hpp"
 
@@ -56,33 +54,6 @@ static void expect(const char* name, const std::string& expected, int threshold,
   expect_of_scanner(name, expected, threshold, budget, scanner_of(look));
 }
 
-// The caller can only cancel from a comparison. This counts the processor's time, so that a busy
-// machine can't fail it.
-static void a_stained_motif_can_be_canceled() {
-  auto compare = scanner_of([](auto x, auto y) { return y < 72 ? 2 : noise(x % 240, y % 240) % 2; });
-  std::clock_t last = std::clock(), longest_wait = 0;
-  auto end_wait = [&] {
-    std::clock_t now = std::clock();
-    longest_wait = std::max(longest_wait, now - std::exchange(last, now));
-  };
-
-  try {
-    weave::analyze({480, 480}, [&](auto a, auto b) {
-      end_wait();
-      return compare(a, b);
-    });
-    check(false);
-  } catch (const weave::NoRepeat& refusal) {
-    end_wait();
-    check(refusal.reason.kind == weave_NoRepeat_below_threshold);
-    check(refusal.reason.below_threshold.repeat == weave::Repeat{240, 240, 0, 0});
-    check(refusal.reason.below_threshold.agreement_per_mille == 700);
-  }
-
-  std::printf("a stained motif's longest wait: %.3f s\n", double(longest_wait) / CLOCKS_PER_SEC);
-  check(longest_wait < CLOCKS_PER_SEC / 4);
-}
-
 int main(int argc, char** argv) {
   if (argc > 1) side = std::stoll(argv[1]);
 
@@ -111,6 +82,9 @@ int main(int argc, char** argv) {
   });
   expect("large check", "200x100 step 100,0", 950, 150, [](auto x, auto y) {
     return plain(x / 100, y / 100);
+  });
+  expect("29 slips", "4x1 step 1,0", 950, 50, [](auto x, auto y) {
+    return twill(x + x * x / 70000, y + y * y / 66000);
   });
 
   expect("noise", "no pattern", 950, 1, [](auto x, auto y) { return noise(x, y) % 2; });
@@ -145,6 +119,4 @@ int main(int argc, char** argv) {
   expect("two weaves joined", any_refusal, 950, 100, [](auto x, auto y) {
     return y < side / 2 ? twill(x, y) : plain(x, y);
   });
-
-  a_stained_motif_can_be_canceled();
 }

@@ -1,5 +1,11 @@
 // Analyzes many samples that have threads left out or doubled, and compares find_slips on and off.
+// It also times the waits between comparisons.
+#include <cstdio>
+#include <ctime>
 #include <sstream>
+#include <thread>
+#include <utility>
+#include <vector>
 
 #include "check.hpp"
 
@@ -58,9 +64,14 @@ static void expect_the_same_refusal(weave::Sample sample, Look look, int thresho
 static int color_check(int64_t x, int64_t y) { return (twill(x, y) ? x : y) % 60 < 30; }
 
 static void a_left_out_pick_is_found_wherever_it_pays() {
-  for (int pick = 3; pick <= 237; pick++) {
-    expect("4x1 step 1,0; 57600 match; pick " + std::to_string(pick) + " left out", {240, 240},
-           without_pick(pick, twill));
+  std::vector<std::jthread> threads;
+  for (int first = 3; first < 7; first++) {
+    threads.emplace_back([first] {
+      for (int pick = first; pick <= 237; pick += 4) {
+        expect("4x1 step 1,0; 57600 match; pick " + std::to_string(pick) + " left out", {240, 240},
+               without_pick(pick, twill));
+      }
+    });
   }
   expect("4x1 step 1,0; 57360 match; run of 120 on 0; run of 120 on 1", {240, 240},
          without_pick(2, twill));
@@ -114,10 +125,38 @@ static void flawless_cloth_takes_at_most_twice_the_comparisons() {
   }
 }
 
+// The caller can only cancel from a comparison. This counts the processor's time, so that a busy
+// machine can't fail it.
+static void a_stained_motif_can_be_canceled() {
+  auto compare = scanner_of([](auto x, auto y) { return y < 72 ? 2 : noise(x % 240, y % 240) % 2; });
+  std::clock_t last = std::clock(), longest_wait = 0;
+  auto end_wait = [&] {
+    std::clock_t now = std::clock();
+    longest_wait = std::max(longest_wait, now - std::exchange(last, now));
+  };
+
+  try {
+    weave::analyze({480, 480}, [&](auto a, auto b) {
+      end_wait();
+      return compare(a, b);
+    });
+    check(false);
+  } catch (const weave::NoRepeat& refusal) {
+    end_wait();
+    check(refusal.reason.kind == weave_NoRepeat_below_threshold);
+    check(refusal.reason.below_threshold.repeat == weave::Repeat{240, 240, 0, 0});
+    check(refusal.reason.below_threshold.agreement_per_mille == 700);
+  }
+
+  std::printf("a stained motif's longest wait: %.3f s\n", double(longest_wait) / CLOCKS_PER_SEC);
+  check(longest_wait < CLOCKS_PER_SEC / 4);
+}
+
 int main() {
   a_left_out_pick_is_found_wherever_it_pays();
   wrong_answers_leave_the_slip_where_it_is();
   a_slip_is_charged_against_the_threshold();
   a_check_has_to_fit_twice_beside_its_slip();
   flawless_cloth_takes_at_most_twice_the_comparisons();
+  a_stained_motif_can_be_canceled();
 }
