@@ -1,11 +1,9 @@
 // Analyzes many samples that have threads left out or doubled, and compares find_slips on and off.
-// It also times the waits between comparisons.
+// It also times the waits between comparisons. The argument is how far apart the left-out picks are.
 #include <cstdio>
 #include <ctime>
 #include <sstream>
-#include <thread>
 #include <utility>
-#include <vector>
 
 #include "check.hpp"
 
@@ -63,15 +61,10 @@ static void expect_the_same_refusal(weave::Sample sample, Look look, int thresho
 
 static int color_check(int64_t x, int64_t y) { return (twill(x, y) ? x : y) % 60 < 30; }
 
-static void a_left_out_pick_is_found_wherever_it_pays() {
-  std::vector<std::jthread> threads;
-  for (int first = 3; first < 7; first++) {
-    threads.emplace_back([first] {
-      for (int pick = first; pick <= 237; pick += 4) {
-        expect("4x1 step 1,0; 57600 match; pick " + std::to_string(pick) + " left out", {240, 240},
-               without_pick(pick, twill));
-      }
-    });
+static void a_left_out_pick_is_found_wherever_it_pays(int stride) {
+  for (int pick = 3; pick <= 237; pick += stride) {
+    expect("4x1 step 1,0; 57600 match; pick " + std::to_string(pick) + " left out", {240, 240},
+           without_pick(pick, twill));
   }
   expect("4x1 step 1,0; 57360 match; run of 120 on 0; run of 120 on 1", {240, 240},
          without_pick(2, twill));
@@ -152,8 +145,8 @@ static void a_stained_motif_can_be_canceled() {
   check(longest_wait < CLOCKS_PER_SEC / 4);
 }
 
-int main() {
-  a_left_out_pick_is_found_wherever_it_pays();
+int main(int argc, char** argv) {
+  a_left_out_pick_is_found_wherever_it_pays(argc > 1 ? std::stoi(argv[1]) : 13);
   wrong_answers_leave_the_slip_where_it_is();
   a_slip_is_charged_against_the_threshold();
   a_check_has_to_fit_twice_beside_its_slip();

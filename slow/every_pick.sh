@@ -1,0 +1,7 @@
+#!/bin/sh
+# Leaves out each pick of a twill in turn, where test/hosts.sh tries one in 13.
+set -e
+
+stet build --lib c weave.stet -o dist/c
+make -s dist/slips_test
+dist/slips_test 1
