@@ -26,6 +26,7 @@ pub fn overturn(
   claim if succeeds and result is some(best) { is_find(best, sample, threshold) }
   claim if succeeds and result is some(best) { best.is_grounded() }
 
+  if sample.width < 2 or sample.height < 2 { return none }  // No unit fits twice.
   if not can_afford_a_slip(sample, threshold) { return none }
   near_miss = if refusal is :below_threshold(miss) { some(miss.repeat) } else { none }
   var search =

@@ -90,3 +90,8 @@ test "two doubled picks with just room between them aren't taken for one that's 
   report = report_on(slipped(40, 105, slips, (x, y) => motif[y % 30 * 6 + x % 6]))
   expect report.repeat == Repeat { width: 6, height: 30 } and report.slips == slips
 }
+
+test "a sample of a single thread is refused" {
+  (width, height) = each((1, 1), (40, 1), (1, 40))
+  expect report_on(woven(width, height, plain)) fails NoRepeat.no_pattern
+}
