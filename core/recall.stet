@@ -50,8 +50,7 @@ pub fn Recall.new(sample: Sample, compare: Compare) -> Recall {
 const look_draws = 48
 const max_common_looks = 8
 
-// Returns three witnesses for each of the looks that turn up often in a few crossings. Each is
-// alike to both of the others, so that one wrong answer can't mix two looks.
+// Returns three witnesses for each of the looks that turn up often in a few crossings.
 fn common_looks(sample: Sample, compare: Compare) -> List<List<Crossing>> {
   claim before ask(first, second) { sample.has(first) and sample.has(second) }
   claim if succeeds {
@@ -64,10 +63,8 @@ fn common_looks(sample: Sample, compare: Compare) -> List<List<Crossing>> {
 
     at = sample.crossing_at(rng.below(sample.crossing_count()))
     if groups.any(group => group.has(at)) { continue }
-    match groups.find_where(
-      group => group.first_items(2).all(other => ask(at, other, compare) is :alike)
-    ) {
-      some(index) => if groups[index].size < 3 { groups[index].push(at) }
+    match groups.find_where(group => judge(at, group, compare) is :alike) {
+      some(index) => groups[index] = joined(at, groups[index], compare)
       none => groups.push([at])
     }
 
@@ -90,6 +87,25 @@ fn common_looks(sample: Sample, compare: Compare) -> List<List<Crossing>> {
   }
 
   looks
+}
+
+// A newcomer puts out any witness that differs from it, and joins only if it's alike to the rest.
+// So a wrong answer seldom leaves two looks mixed.
+fn joined(at: Crossing, group: [Crossing], compare: Compare) -> List<Crossing> {
+  claim before ask(first, second) { first == at and group.has(second) }
+  claim if succeeds {
+    every witness in result { witness == at or group.has(witness) }
+  }
+
+  var kept = List<Crossing>(), is_sure = true
+  for witness in group {
+    answer = ask(at, witness, compare)
+    if answer is not :different { kept.push(witness) }
+    if answer is :unclear { is_sure = false }
+  }
+
+  if is_sure and kept.size < 3 { kept.push(at) }
+  kept
 }
 
 // `cells` describes the survey's unit.

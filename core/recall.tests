@@ -1,4 +1,4 @@
-import ./cloth { Cloth }
+import ./cloth { Cloth, twill, woven }
 import ./repeat { Repeat }
 import ./scanner { Stopped }
 
@@ -50,4 +50,19 @@ test "without a report, crossings that keep coming up stop costing comparisons" 
   }
 
   expect recall.likeness(first, second, (_, _) => panic("asked")) == cloth.compare(first, second)
+}
+
+test "a poor scanner seldom mixes two looks in one's witnesses" {
+  cloth = woven(40, 40, twill)
+  var mixed = 0, rng = random.new(1)
+  for _ in 0..500 {
+    looks = common_looks(cloth.sample(), (a, b) => {
+      if rng.chance(0.2) { return :unclear }
+      if (cloth.compare(a, b) is :alike) != rng.chance(0.03) { :alike } else { :different }
+    })
+
+    mixed += looks.count(look => look.any(at => cloth.compare(at, look[0]) is :different))
+  }
+
+  expect mixed <= 2
 }
