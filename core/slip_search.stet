@@ -202,7 +202,11 @@ fn SlipSearch.climb_from(edit self, start: Repeat, compare: Compare) -> Fit {
   var (best, best_score) = @try_repeat(start, compare)
   var waiting = corrections(best, @recall.sample)
   while waiting.pop() is some(repeat) {
-    if not @is_new(repeat) or not @screen.passes(repeat, edit @recall, compare) { continue }
+    if not @is_new(repeat) { continue }
+
+    // If a fit is about to be accepted, a mistake by the screen would leave a false unit in the
+    // report.
+    if @proposed.is_empty() and not @screen.passes(repeat, edit @recall, compare) { continue }
     (fitted, score) = @try_repeat(repeat, compare)
     if score > best_score {
       waiting = corrections(fitted, @recall.sample)
