@@ -122,6 +122,7 @@ fn SlipSearch.run(edit self, first_limit: Int, compare: Compare) -> Survey? {
     invariant are_grounded(accepted)
 
     @try_shape(shape, compare)
+    @withdraw_unless_under(limit)
     accepted.append(@survey_proposed(compare))
     if not accepted.is_empty() { limit = @cell_limit }
   }
@@ -129,6 +130,7 @@ fn SlipSearch.run(edit self, first_limit: Int, compare: Compare) -> Survey? {
   if @hint is some(repeat) and repeat.cell_count() < limit and @is_new(repeat) {
     @screen = LandmarkScreen(edit @recall, compare)  // Whatever dropped it may drop its neighbors.
     _ = @climb_from(repeat, compare)
+    @withdraw_unless_under(limit)
   }
 
   loop {
@@ -276,6 +278,12 @@ fn SlipSearch.propose(edit self, fitted: Fit, forms: [Repeat], compare: Compare)
     some(repeat) => @proposed.push((repeat, fitted.slips))
     none => @cramped.push((fitted.repeat, fitted.slips))
   }
+}
+
+// Larger proposals only matter as rivals of one that's under the limit, so alone they aren't
+// surveyed.
+fn SlipSearch.withdraw_unless_under(edit self, limit: Int) {
+  if @proposed.all(((repeat, _)) => repeat.cell_count() >= limit) { @proposed.clear() }
 }
 
 // Returns the proposals that are accepted.
