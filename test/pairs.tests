@@ -1,7 +1,7 @@
 // Tries scanners that are unclear or wrong about single pairs, however the two crossings look.
 
 import random { Rng }
-import /core/cloth { Cloth, plain, twill, woven }
+import /core/cloth { Cloth, left_out, plain, slipped, twill, woven }
 import /core/repeat { Repeat }
 import /core/sample { Crossing }
 import /core/scanner { Likeness }
@@ -274,4 +274,11 @@ test "with a poor scanner, a stained twill's near miss is its own unit, or else 
   }
 
   expect near_misses == 18
+}
+
+test "a poor scanner finds a slip, whether or not the sample is acceptable without it" {
+  (seed, slips) = (each(0..8), [left_out(:weft, each(10, 50))])
+  (cloth, flaws) = (slipped(120, 120, slips, twill), Flaws { unclear: 0.2, wrong: 0.03 })
+  report = analyze(cloth.sample(), Options {}, (a, b) => flaws.steady_answer(cloth, seed, a, b))
+  expect report.repeat == twill_weave and report.slips == slips and report.faults.runs.is_empty()
 }
