@@ -1,6 +1,6 @@
 # weave
 
-A library for C++ that finds the smallest repeating unit of a woven sample, and the faults that break it. Your scanner keeps the images, and says whether two thread crossings look alike, different or unclear. The library screens shifts by spot checks, verifies the survivors on every crossing, and builds the unit by majority. A repeat may be straight, step sideways like a twill, or drop.
+A library for C++ that finds the smallest repeating unit of a woven sample, and the faults that break it. Your scanner keeps the images, and says whether two thread crossings look alike, different or unclear. The library screens shifts by spot checks, verifies the survivors on every crossing, and builds the unit by majority. A repeat may be straight, step sideways like a twill, or drop. A thread that was left out or doubled is named as one [slip](#slips).
 
 ## Build and try it
 
@@ -46,6 +46,9 @@ int main() {
 | `min_run` | 3 | The fewest departures along one thread that make a run, at least 2 |
 | `max_gap` | 4 | The most matching crossings between two departures of a run |
 | `min_clear_per_mille` | 500 | How many in 1000 of all the crossings have to match, depart or be disputed, from 0 to 1000 |
+| `find_slips` | true | Whether to look for threads that were left out or doubled |
+
+Start from `default_options()`, since C++ makes a field that you leave out 0 or false.
 
 Set the threshold to suit the fabric's rarest detail. At 950, a stripe on one thread in 30 is reported as faults, and at 980 it's part of the unit. A sample that's over a fifth faulty may be refused however low the threshold is.
 
@@ -58,7 +61,32 @@ The report also marks each crossing as matching, departing, unclear or *disputed
 
 A simple weave takes about 4 comparisons a crossing, or 0.1 s for 1000 by 1000 with a trivial scanner. A large motif or a refusal often takes about 100, and a sample with a wide blank border nearly 300, so crop it. Refusing a mottled yarn with a scanner that's often wrong can take over 2,000, and refusing a small sample a million or so in all. Numbering the unit's looks takes up to 6 comparisons for each cell and look, which matters if there are thousands of looks. There's no limit on the work, so throw from your comparison if you need one. A pair may be asked about more than once, so cache your answers if they're costly.
 
-Looking for a smaller near miss usually adds under 20 comparisons a crossing to a refusal. A stained motif that fits only twice costs the most. One with 1,000 looks took over 500. One of 480 by 480 took 25 s, mostly between comparisons, where it can't be canceled.
+Looking for a smaller near miss usually adds under 20 comparisons a crossing to a refusal. A stained motif that fits only twice costs the most. One with 1,000 looks took over 500. One of 480 by 480 took 11 to 25 s. That work needs few answers, so it asks idle questions to let you cancel, and its longest wait was about 0.01 s. Waits grow with the sample, to about 0.6 s at 4000 by 4000.
+
+## Slips
+
+A pick or an end that's left out or doubled moves all the cloth beyond it. `report.slips()` lists each one's `direction`, its `thread`, which is the first that's moved, and its `kind`. They come warp first, and then by thread. `scan` prints them before the runs:
+
+    slip at end 50: doubled
+    slip at pick 80: left out
+
+Each slip costs one whole thread of matching crossings, so it's listed only if it gains more than that, and the threshold has to be met with the slips charged. The unit, the marks, the faults and `report.cell_of` all follow the slips. In C, use `weave_slipped_cell`, since `weave_Repeat_cell_of` doesn't know of them. A report with no slips, or a refusal, is just what you'd get with `find_slips` off.
+
+The cloth can't always show what happened:
+
+- **A plain weave can't show which kind a slip is,** so it's always called left out. The same goes for two slips together in a 2/2 twill.
+- In a smudge, a stain or a wide stripe, a slip is put at the earliest thread that fits. A poor scanner may move it to a later one.
+- A weave that skips a thread regularly is reported as a small unit with slips, if that meets the threshold.
+
+The search may miss slips, and then gives a refusal, runs on sound threads or a false unit:
+
+- **In badly damaged cloth,** from about a tenth faulty or a half smudged, or where the faults outnumber the pattern's faintest detail.
+- **Where slips crowd together:** more than four at one thread or under one smudge, or so close that most copies of the unit have one.
+- **In a small sample,** under about 50 threads one way or with only two to four copies of the unit. Here a slip that gains little more than its thread may also be missed or misplaced.
+
+In drawn samples of 12 kinds of weave, with a few slips and up to 3% of scattered faults, under 1 in 100 of the larger ones got a worse answer than they were woven with. Up to 5 in 100 of the small ones did.
+
+Flawless cloth takes almost no more comparisons with `find_slips` on, since the search reads the report that has none. [NOTES.md](NOTES.md) has two exceptions. A slipped sample or a refusal usually takes 10 to 40 more a crossing, or hundreds if it has hundreds of looks. The search also takes time of its own, about 2 s for a faulty jacquard of 1000 by 1000.
 
 ## False faults
 
@@ -77,9 +105,10 @@ A small cell has fewer crossings to ask. With 3% wrong, about 1 sound crossing i
 
 These hold for every report that `analyze` returns, whatever your scanner answers.
 
-- The repeat fits at least twice in each direction. Its matching crossings meet the threshold, with the unclear ones left out of the count, and over half of its cells are known.
+- The repeat fits at least twice in each direction, in a rectangle with no slip inside it. Its matching crossings, less a thread for each slip, meet the threshold, with the unclear ones left out of the count, and over half of its cells are known.
 - At least `min_clear_per_mille` in 1000 of the sample's crossings are marked as matching, departing or disputed.
-- Every crossing maps to one cell of the unit, and moving by a whole repeat leads to the same cell.
+- Every crossing maps to one cell of the unit, with the slips counted, and (0, 0) maps to the first. Without slips, moving by a whole repeat leads to the same cell.
+- With `find_slips` off, there are no slips.
 - Unclear comparisons never count as faults or as agreement. A crossing matches only if the scanner called it alike to another of its cell, and departs only if it called it different from one. A disputed crossing had a clear answer too, and is in an unknown cell, where none matches or departs.
 - Each crossing that departs is listed exactly once, alone or in a run, and no other is listed. Each run is on one thread, and has at least `min_run` departures.
 - The tally counts the marks.
@@ -92,6 +121,8 @@ The proofs stop at `ask` in [core/scanner.stet](core/scanner.stet), which passes
 ## What's only tested
 
 - That a repeat is found and is the smallest, that each cell follows its majority, that cells which look alike share a look, and that a refusal's near miss is true and isn't copies of a miss that agrees as well. These are compared with a [model](test/model.tests) that tries every repeat. The screen is statistical, so it can miss a repeat in a badly damaged sample ([NOTES.md](NOTES.md) says when).
+- That slips are found, are the best for their repeat and are listed in order. These are compared with a [model](test/slip_model.tests) that scores every list of up to two. It also checks that `find_slips` changes nothing unless it reports slips.
+- That a unit is accepted if the near miss is copies of it, and how long a caller may wait to cancel.
 - Which departures make a run, where it begins and ends, and so all that `max_gap` does. These are compared with [another model](test/grouping.tests).
 - How it copes with a scanner that's unclear or wrong about [single pairs](test/pairs.tests). In samples that held the unit four times each way, one such pair for every crossing left the report as the model's. No two wrong pairs made a fault in a flawless cell of five to seven crossings.
 - That a departure is compared with more of its cell before it's listed, and that `min_clear_per_mille` refuses no sample that has enough clear.
