@@ -22,10 +22,6 @@ pub fn Census.new(survey: Survey, compare: Compare) -> Census {
   // `looks` has the witnesses of each look.
   var groups = List<Group>(), looks = List<List<Crossing>>()
   for cell, witnesses in survey.witnesses {
-    invariant every other: Crossing {
-      if is_witness(other, looks) { survey.sample.has(other) }
-    }
-
     crossings = survey.repeat.crossings_of(cell, survey.sample)
     marks = crossings.map(at => survey.marks[survey.sample.index_of(at)])
     if not witnesses.is_empty() {

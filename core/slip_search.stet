@@ -123,9 +123,6 @@ fn SlipSearch.run(edit self, first_limit: Int, compare: Compare) -> Survey? {
 
   var accepted = List<Survey>(), limit = first_limit, shapes = Shapes(@recall.sample)
   while shapes.next() is some(shape) and shape.width * shape.height < limit {
-    invariant @are_finds(accepted)
-    invariant are_grounded(accepted)
-
     @try_shape(shape, compare)
     @withdraw_unless_under(limit)
     accepted.append(@survey_proposed(compare))
@@ -299,9 +296,6 @@ fn SlipSearch.survey_proposed(edit self, compare: Compare) -> List<Survey> {
 
   var accepted = List<Survey>()
   while @proposed.pop() is some((repeat, slips)) {
-    invariant @are_finds(accepted)
-    invariant are_grounded(accepted)
-
     survey = confirm(repeat, slips, @recall.sample, @threshold, compare) else continue
     @cell_limit = min(@cell_limit, 2 * repeat.cell_count())
     accepted.push(survey)

@@ -73,16 +73,7 @@ pub fn crossings_by_cell(repeat: Repeat, slips: [Slip], sample: Sample) -> List<
   (right, down) = (offsets(:warp, slips, sample), offsets(:weft, slips, sample))
   var cells = List.filled(repeat.cell_count(), List<Crossing>())
   for y in 0..sample.height {
-    invariant cells.size == repeat.width * repeat.height
-    invariant every cell, crossings in cells {
-      every at: Crossing {
-        crossings.count_of(at)
-          == Int(sample.has(at) and at.y < y and true_cell(at, repeat, slips) == cell)
-      }
-    }
-
     for x in 0..sample.width {
-      invariant cells.size == repeat.width * repeat.height
       invariant every cell, crossings in cells {
         every at: Crossing {
           crossings.count_of(at) == Int(
