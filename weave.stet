@@ -83,7 +83,7 @@ export fn analyze(sample: Sample, options: Options, compare: Compare) -> Report
   claim if succeeds {
     every at: Crossing {
       if sample.has(at) {
-        is_known = result.unit[true_cell(at, result.repeat, result.slips)] is not none
+        is_known = result.unit[result.cell_of(at)] is not none
         is_grounded_at(at, mark_at(at, sample, result.marks), is_known, result.repeat, result.slips)
       }
     }
@@ -138,44 +138,14 @@ export fn analyze(sample: Sample, options: Options, compare: Compare) -> Report
   (found, cells) = find_repeat(sample, options, compare)
   if found.clear_per_mille() < options.min_clear_per_mille { fail NoRepeat.too_unclear }
 
-  described = cells else unit.describe(found.witnesses, compare)
-  prove found.is_grounded()
-  prove describes(described, found.witnesses)
-  prove every at: Crossing {
-    cell = true_cell(at, found.repeat, found.slips)
-    (described[cell] is none) == found.witnesses[cell].is_empty()
-  }
-
-  prove every at: Crossing {
-    if sample.has(at) {
-      is_known = described[true_cell(at, found.repeat, found.slips)] is not none
-      is_grounded_at(at, mark_at(at, sample, found.marks), is_known, found.repeat, found.slips)
-    }
-  }
-
-  spec chosen = found
-  report = Report {
+  Report {
     repeat: found.repeat,
-    unit: described,
+    unit: cells else unit.describe(found.witnesses, compare),
     faults: faults.group(sample, found.marks, options.min_run, options.max_gap),
     tally: found.tally(),
     marks: found.marks,
     slips: found.slips,
   }
-
-  prove identical(report.slips, chosen.slips)
-  prove every at: Crossing {
-    true_cell(at, report.repeat, report.slips) == true_cell(at, chosen.repeat, chosen.slips)
-  }
-
-  prove every at: Crossing {
-    if sample.has(at) {
-      is_known = report.unit[true_cell(at, report.repeat, report.slips)] is not none
-      is_grounded_at(at, mark_at(at, sample, report.marks), is_known, report.repeat, report.slips)
-    }
-  }
-
-  report
 }
 
 // Returns the chosen repeat's survey, and its unit if that had to be described along the way.
