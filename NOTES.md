@@ -1,8 +1,7 @@
 # Notes
 
 ## Open questions
-- **May a repeat with slips be accepted when a better one only lacks room?** By the ticket's rules alone, the first 200 picks of its case 6 are acceptable as 60 by 59, with picks 40 and 159 doubled. That scores 47,400, and 119 picks hold it twice. The case wants a refusal, and that unit is false. So here a repeat's slips are also set aside if another repeat, of over half its area and under twice, lacks only room, has no more slips, and has fewer misfits by over an eighth of a thread. There, 60 by 60 has one slip and no misfits. This doesn't apply to the repeat that's accepted without slips.
-- **Does the limit of twice the comparisons cover all flawless cloth?** Two kinds can exceed it, since they can't be told from slipped cloth without looking. One is cloth that's refused because its unit doesn't fit twice: about 2 in 100 such samples did, by up to about seven times. The other is a tiny sample that a repeat with slips nearly displaces: about 1 in 2,000 small ones did, all at a threshold of 800, by up to three times.
+None.
 
 ## Rules that always hold
 1. A repeat is accepted only if it fits at least twice in each direction, in some rectangle of the sample that has no slip inside it.
@@ -19,10 +18,11 @@
 - A repeat's score is its matching crossings, less the sample's width for each weft slip and its height for each warp slip.
 - Agreement is the score's share of all the crossings that aren't unclear. Disputed crossings count against it.
 - A repeat's slips are those that give the best score. Ties go to fewer slips, then to earlier threads, then to left out. If they leave no rectangle for rule 1, it's judged without slips.
+- A repeat's slips are also set aside if a repeat of similar size, which lacks only room, explains its faults. That one has over half its area and under twice, no more slips, and fewer misfits by over an eighth of a thread. This doesn't apply to the repeat that's accepted without slips.
 - The threshold alone decides whether a regular skip is pattern.
 - Crossing (0, 0) is always in the first cell. Positions are the sample's own, a run goes on through a slip, and a slip adds nothing to the tally.
 - If no repeat is acceptable, the refusal takes no account of slips.
-- With `find_slips` on, flawless cloth takes at most twice the comparisons that it does with it off, apart from the open question above.
+- With `find_slips` on, flawless cloth takes at most twice the comparisons that it does with it off. That doesn't cover cloth whose regular skip is reported as slips, and it has two exceptions. One is cloth that's refused because its unit doesn't fit twice: about 2 in 100 such samples take more, up to about seven times. The other is a tiny sample that a repeat with slips nearly displaces: about 1 in 2,000 small ones took more, all at a threshold of 800, up to three times.
 - So that a caller can cancel, long work between comparisons is broken up by questions whose answers aren't used.
 - The threshold alone decides whether a rare detail is pattern. A 16-end satin is one cell with faults at 900, and a satin at 950. If the true repeat just misses the threshold, a larger unit that takes in some faults may meet it.
 - A repeat of less than twice the smallest's area wins if it has a better score, so a check of 200 threads isn't reported as one of 198.
