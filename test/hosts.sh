@@ -3,12 +3,19 @@
 set -e
 
 stet build --lib c weave.stet -o dist/c
-make -s -j4 dist/interface_test dist/scan dist/large_test dist/slips_test
+make -s -j4 dist/interface_test dist/scan dist/large_test dist/slips_test dist/looks_test
 dist/interface_test
+
+# These are slow, so they run side by side.
+failed=0
 dist/large_test &
 large_test=$!
-dist/slips_test || { kill $large_test; exit 1; }
-wait $large_test
+dist/looks_test &
+looks_test=$!
+dist/slips_test || failed=1
+wait $large_test || failed=1
+wait $looks_test || failed=1
+[ $failed = 0 ]
 
 dist/scan hosts/cpp/twill.txt > dist/printed
 diff - dist/printed <<'END'

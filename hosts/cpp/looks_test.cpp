@@ -1,0 +1,114 @@
+// Checks the unit's looks and examples, in cloth of many widths and with poor scanners. The argument
+// is how far apart the widths are.
+#include <algorithm>
+#include <cstdio>
+#include <sstream>
+
+#include "right_unit.hpp"
+
+static int stride = 10;
+
+constexpr int stain = 2;
+
+// Gives what the examples show, the looks, the number of runs and the slips.
+static std::string summary_of(const weave::Report& report, const Look& look) {
+  std::ostringstream out;
+  for (auto cell : report.unit()) out << ".#o"[look(cell.value.example.x, cell.value.example.y)];
+  out << " ";
+  for (auto cell : report.unit()) out << cell.value.look;
+  out << "; runs: " << report.runs().size();
+  for (auto slip : report.slips()) {
+    out << (slip.direction == weave_Direction_warp ? "; end " : "; pick ") << slip.thread
+        << (slip.kind == weave_SlipKind_left_out ? " left out" : " doubled");
+  }
+  return out.str();
+}
+
+struct Case {
+  const char* name;
+  Look look;
+  // How many in each thousand pairs the scanner is unclear about, and wrong about.
+  int unclear = 0, wrong = 0;
+  bool find_slips = true;
+  // How the summary ends, at a width of 240.
+  std::string expected;
+  // The most comparisons for each crossing, on average.
+  double budget;
+};
+
+static void try_widths(const Case& test) {
+  auto options = weave::default_options();
+  options.find_slips = test.find_slips;
+  int64_t asked = 0, crossings = 0;
+  int wrong_units = 0;
+  std::string summary;
+  for (int width = 220; width < 270; width += stride) {
+    auto compare = poor_scanner_of(test.look, width, test.unclear, test.wrong);
+    auto report = weave::analyze({width, 240}, [&](auto a, auto b) {
+      asked++;
+      return compare(a, b);
+    }, options);
+    crossings += width * 240;
+
+    check(std::ranges::all_of(report.unit(), [](auto cell) { return cell.is_some; }));
+    bool is_right = has_right_unit(report, {width, 240}, test.look);
+    wrong_units += !is_right;
+    if (width == 240) summary = is_right ? summary_of(report, test.look) : "a wrong unit";
+  }
+
+  std::printf("%-32s %2d wrong units, %5.1f comparisons a crossing\n", test.name, wrong_units,
+              double(asked) / crossings);
+  check(summary.ends_with(test.expected));
+  check(wrong_units <= 1);
+  check(asked <= test.budget * crossings);
+}
+
+static Look stained_picks(int count, Look look) {
+  return [=](auto x, auto y) { return y < count ? stain : look(x, y); };
+}
+
+static int herringbone(int64_t x, int64_t y) { return twill(x % 16 < 8 ? x : 17 - x % 16, y); }
+
+static void a_damaged_edge_stays_out_of_the_unit() {
+  try_widths({.name = "six stained picks", .look = stained_picks(6, twill), .wrong = 30,
+              .expected = "##.. 0011; runs: 6", .budget = 6.9});
+  try_widths({.name = "the same, with find_slips off", .look = stained_picks(6, twill), .wrong = 30,
+              .find_slips = false, .expected = "##.. 0011; runs: 6", .budget = 6.8});
+  try_widths({.name = "one stained pick", .look = stained_picks(1, twill), .unclear = 300,
+              .wrong = 20, .expected = "##.. 0011; runs: 1", .budget = 6.0});
+
+  Look miswoven = [](auto x, auto y) { return twill(x, y < 2 ? y + 3 : y); };
+  try_widths({.name = "two miswoven picks", .look = miswoven, .unclear = 300, .wrong = 20,
+              .expected = "##.. 0011; runs: 2", .budget = 6.0});
+
+  Look slipped = [](auto x, auto y) { return twill(x, y + (y >= 100)); };
+  try_widths({.name = "stained picks and a slip", .look = stained_picks(6, slipped), .wrong = 30,
+              .expected = "##.. 0011; runs: 6; pick 100 left out", .budget = 93.0});
+
+  Look stained_ends = [](auto x, auto y) { return x < 6 ? stain : herringbone(x, y); };
+  try_widths({.name = "a herringbone's stained ends", .look = stained_ends, .unclear = 300,
+              .wrong = 20, .expected = "; runs: 6", .budget = 52.6});
+}
+
+static void cells_that_cannot_be_compared_on_the_first_pick_still_share_looks() {
+  auto compare = scanner_of(twill);
+  auto report = weave::analyze({240, 240}, [&](auto a, auto b) {
+    return a.y == 0 && b.y == 0 && a.x % 4 != b.x % 4 ? weave::Likeness::unclear : compare(a, b);
+  });
+  check(summary_of(report, twill) == "##.. 0011; runs: 0" && report.tally().matches == 57600);
+}
+
+static void a_faultless_scanner_lists_the_whole_stain() {
+  Look look = stained_picks(6, twill);
+  auto report = weave::analyze({240, 240}, scanner_of(look));
+  check(summary_of(report, look) == "##.. 0011; runs: 6" && report.tally().matches == 56160);
+  for (const auto& run : report.runs()) check(run.crossings.size == 240);
+}
+
+int main(int argc, char** argv) {
+  if (argc > 1) stride = std::stoi(argv[1]);
+
+  a_faultless_scanner_lists_the_whole_stain();
+  a_damaged_edge_stays_out_of_the_unit();
+  cells_that_cannot_be_compared_on_the_first_pick_still_share_looks();
+}
