@@ -18,7 +18,7 @@ table opposite(answer: Likeness) -> Likeness {
 }
 
 // How often a scanner is unclear, and how often it's wrong when it isn't.
-data Flaws { unclear: F64, wrong: F64 = 0.0 }
+pub data Flaws { unclear: F64, wrong: F64 = 0.0 }
 
 fn Flaws.spoil(self, truth: Likeness, edit rng: Rng) -> Likeness {
   if rng.chance(@unclear) { return :unclear }
@@ -26,7 +26,7 @@ fn Flaws.spoil(self, truth: Likeness, edit rng: Rng) -> Likeness {
 }
 
 // Gives a pair the same answer each time, whichever way it's asked.
-fn Flaws.steady_answer(self, cloth: Cloth, seed: Int, a: Crossing, b: Crossing) -> Likeness {
+pub fn Flaws.steady_answer(self, cloth: Cloth, seed: Int, a: Crossing, b: Crossing) -> Likeness {
   sample = cloth.sample()
   (first, second) = (sample.index_of(a), sample.index_of(b))
   var rng = random.stream(seed, min(first, second) * sample.crossing_count() + max(first, second))
