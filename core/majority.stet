@@ -17,7 +17,7 @@ pub type Mark =
   // It's clear, but its cell has no majority, so there's no telling which side is at fault.
   | disputed
 
-// `witnesses` are a few of the crossings that match, or none if there's no majority.
+// `witnesses` are drawn from all the crossings that match, so there are none without a majority.
 // There's a mark for each crossing that voted.
 pub data Vote { witnesses: List<Crossing>, marks: List<Mark> }
 
@@ -75,7 +75,7 @@ pub fn vote(crossings: [Crossing], compare: Compare) -> Vote {
     if 2 * verdicts.count(verdict => verdict is :alike) > is_clear.count(clear => clear) {
       marks = recheck_departures(verdicts, crossings, nominee.witnesses, compare).map(mark_for)
       proof marks_count_as_verdicts(marks, verdicts, is_clear)
-      return Vote { witnesses: first_matching(crossings, marks), marks }
+      return Vote { witnesses: draw_witnesses(crossings, marks), marks }
     }
   }
 
@@ -161,18 +161,20 @@ spec fn may_become(first: Verdict, last: Verdict, at: Crossing, crossings: [Cros
       and (last is :alike or last is :tied and was_undecided(at))
 }
 
-// A nominee's own witnesses won't do, since a scanner that has changed its mind may fault them.
-fn first_matching(crossings: [Crossing], marks: [Mark]) -> List<Crossing> {
+// A nominee's own witnesses won't do, since a scanner that has changed its mind may fault them. Nor
+// will the first few matches, since a damaged edge's only matches are the scanner's mistakes.
+fn draw_witnesses(crossings: [Crossing], marks: [Mark]) -> List<Crossing> {
   claim result.is_empty() == not marks.has(:matches)
   claim every at in result { is_matching(at, crossings, marks) }
 
   var matching = List<Crossing>()
   for index, mark in marks {
     if mark is :matches { matching.push(crossings[index]) }
-    if matching.size == max_witnesses { break }
   }
 
-  matching
+  if matching.size <= max_witnesses { return matching }
+  var rng = random.new(1)
+  rng.sample(matching, max_witnesses)
 }
 
 table mark_for(verdict: Verdict) -> Mark {

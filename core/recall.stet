@@ -108,15 +108,13 @@ fn joined(at: Crossing, group: [Crossing], compare: Compare) -> List<Crossing> {
   kept
 }
 
-// `cells` describes the survey's unit, from these witnesses of each cell.
-pub fn Recall.of(survey: Survey, majorities: [List<Crossing>], cells: [Cell?]) -> Recall {
-  proved require every majority in majorities { survey.sample.has_all(majority) }
-
+// `cells` describes the survey's unit.
+pub fn Recall.of(survey: Survey, cells: [Cell?]) -> Recall {
   claim result.sample == survey.sample
 
   var witnesses = List<List<Crossing>>()
   for index, cell in cells {
-    if cell?.look == witnesses.size { witnesses.push(majorities[index]) }
+    if cell?.look == witnesses.size { witnesses.push(survey.witnesses[index]) }
   }
 
   known = List.filled_by(survey.marks.size, index => match survey.marks[index] {
@@ -129,36 +127,6 @@ pub fn Recall.of(survey: Survey, majorities: [List<Crossing>], cells: [Cell?]) -
   })
 
   Recall { sample: survey.sample, has_report: true, known, witnesses }
-}
-
-// A survey's witnesses are each cell's first matches. After many misfits, such as those before a
-// slip, they may be the scanner's mistakes. So this describes the unit again, from random matches.
-pub fn Recall.of_faulty(survey: Survey, compare: Compare) -> Recall {
-  claim before ask(first, second) { survey.sample.has(first) and survey.sample.has(second) }
-  claim if succeeds { result.sample == survey.sample }
-
-  majorities = random_matches(survey)
-  Recall.of(survey, majorities, unit.describe(majorities, compare))
-}
-
-// Draws three of each cell's matches, by reservoir sampling.
-fn random_matches(survey: Survey) -> List<List<Crossing>> {
-  claim every matches in result { survey.sample.has_all(matches) }
-
-  var drawn = List.filled(survey.repeat.cell_count(), List<Crossing>())
-  var counts = List.filled(drawn.size, 0), rng = random.new(1)
-  for index, mark in survey.marks {
-    invariant every matches in drawn { survey.sample.has_all(matches) }
-
-    if mark is not :matches { continue }
-    at = survey.sample.crossing_at(index)
-    cell = survey.cell_of(at)
-    counts[cell] += 1
-    place = rng.below(counts[cell])
-    if drawn[cell].size < 3 { drawn[cell].push(at) } else if place < 3 { drawn[cell][place] = at }
-  }
-
-  drawn
 }
 
 // Says whether the crossings at two different places look alike. One that's outside the sample is

@@ -6,11 +6,7 @@ const picture = "aabaabaab\naxbaa?aab\naabaabbax"
 
 fn recall_of(cloth: Cloth) -> Recall {
   survey = Survey(cloth.sample(), Repeat { width: 3, height: 1 }, (a, b) => cloth.compare(a, b))
-  Recall.of(
-    survey,
-    survey.witnesses,
-    unit.describe(survey.witnesses, (a, b) => cloth.compare(a, b)),
-  )
+  Recall.of(survey, unit.describe(survey.witnesses, (a, b) => cloth.compare(a, b)))
 }
 
 test "every pair gets the answer that a faultless scanner gives" {

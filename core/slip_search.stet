@@ -57,12 +57,7 @@ pub fn improve_on(
   is_unbeatable = plain.misfits().size < least_charge(plain.sample)
   first_limit = if is_unbeatable { plain.repeat.cell_count() / 2 + 1 } else { choice.cell_limit }
 
-  recall = if is_unbeatable {
-    Recall.of(plain, plain.witnesses, cells)
-  } else {
-    Recall.of_faulty(plain, compare)
-  }
-
+  recall = Recall.of(plain, cells)
   var search = SlipSearch(recall, plain.repeat, threshold, choice.cell_limit, compare)
   best = try search.run(first_limit, compare)
   if plain.repeat.cell_count() < search.cell_limit and rank(plain) <= rank(best) { return none }
