@@ -90,6 +90,13 @@ static void a_damaged_edge_stays_out_of_the_unit() {
               .wrong = 20, .expected = "; runs: 6", .budget = 52.6});
 }
 
+static void unclear_answers_add_no_looks() {
+  try_widths({.name = "a mostly unclear herringbone", .look = herringbone, .unclear = 700,
+              .expected = "; runs: 0", .budget = 74.1});
+  try_widths({.name = "a poorly scanned herringbone", .look = herringbone, .unclear = 300,
+              .wrong = 20, .expected = "; runs: 0", .budget = 47.8});
+}
+
 static void cells_that_cannot_be_compared_on_the_first_pick_still_share_looks() {
   auto compare = scanner_of(twill);
   auto report = weave::analyze({240, 240}, [&](auto a, auto b) {
@@ -110,5 +117,6 @@ int main(int argc, char** argv) {
 
   a_faultless_scanner_lists_the_whole_stain();
   a_damaged_edge_stays_out_of_the_unit();
+  unclear_answers_add_no_looks();
   cells_that_cannot_be_compared_on_the_first_pick_still_share_looks();
 }
