@@ -129,7 +129,7 @@ pub fn random_cloth(edit rng: Rng, faulty: F64, smudged: F64, copies: Size = 2) 
 }
 
 // Each known cell has an example of its majority, and looks are numbered as they first appear.
-fn has_unit_of(report: Report, fit: Fit, cloth: Cloth) -> Bool {
+pub fn has_unit_of(report: Report, fit: Fit, cloth: Cloth) -> Bool {
   var looks = List<u8>()
   for look in fit.unit.filter_map(look => look) { looks.push_unique(look) }
   for index, cell in report.unit {

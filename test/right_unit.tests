@@ -7,7 +7,7 @@ import /core/divisors
 import /core/repeat { Repeat }
 import /core/survey { Survey }
 import /weave { Options, Report, analyze }
-import ./model { model_cell, model_fit }
+import ./model { has_unit_of, model_cell, model_fit }
 import ./pairs { Flaws }
 
 const side = 48
@@ -54,6 +54,20 @@ test "wherever the damage lies, each cell's example looks like most of its cross
   flaws = each(Flaws { unclear: 0.0, wrong: 0.03 }, Flaws { unclear: 0.3, wrong: 0.02 / 0.7 })
   report = analyze(cloth.sample(), options, (a, b) => flaws.steady_answer(cloth, seed, a, b))
   expect has_true_examples(report, cloth)
+}
+
+test "however unsure the scanner is, cells share a look just when they truly look alike" {
+  seed = each(0..40)
+  var rng = random.new(seed)
+  cloth = damaged_cloth(edit rng)
+  flaws = each(
+    Flaws { unclear: 0.0, wrong: 0.03 },
+    Flaws { unclear: 0.3, wrong: 0.02 / 0.7 },
+    Flaws { unclear: 0.7 },
+  )
+
+  report = analyze(cloth.sample(), options, (a, b) => flaws.steady_answer(cloth, seed, a, b))
+  expect has_unit_of(report, model_fit(cloth, report.repeat, report.slips), cloth)
 }
 
 test "wherever a stain lies, it doesn't hide that a unit is copies of a smaller one" {
