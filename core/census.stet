@@ -2,6 +2,7 @@
 // agree. A large unit has thousands of divisors, which are too many to survey. With a faultless
 // scanner, the estimate only errs toward a needless survey.
 
+import ./majority { panel }
 import ./repeat { Repeat }
 import ./sample { Crossing }
 import ./scanner { Compare, ask, judge }
@@ -26,7 +27,8 @@ pub fn Census.new(survey: Survey, compare: Compare) -> Census {
     marks = crossings.map(at => survey.marks[survey.sample.index_of(at)])
     if not witnesses.is_empty() {
       size = marks.count(mark => mark is :matches)
-      groups.push(Group { at: crossings[0], size, look: look_of(witnesses, edit looks, compare) })
+      look = look_of(panel(witnesses), edit looks, compare)
+      groups.push(Group { at: crossings[0], size, look })
     } else if not marks.has(:disputed) {
       // It may have one clear crossing, which had nothing to be compared with.
       groups.push(Group { at: crossings[0], size: 1, look: none })

@@ -1,5 +1,6 @@
 // Finds the smaller repeats that an accepted unit or a near miss may just be copies of.
 
+import ./majority { panel }
 import ./repeat { Repeat }
 import ./sample { Crossing, Sample }
 import ./scanner { Compare, Verdict, ask, judge }
@@ -137,8 +138,8 @@ fn best_verdict(witnesses: [Crossing], others: [Crossing], compare: Compare) -> 
   claim before ask(first, second) { witnesses.has(first) and others.has(second) }
 
   var best = Verdict.unclear
-  for at in witnesses {
-    match judge(at, others, compare) {
+  for at in panel(witnesses) {
+    match judge(at, panel(others), compare) {
       :alike => return :alike
       :different => best = :different
       :tied | :unclear => {}

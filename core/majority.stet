@@ -161,6 +161,9 @@ spec fn may_become(first: Verdict, last: Verdict, at: Crossing, crossings: [Cros
       and (last is :alike or last is :tied and was_undecided(at))
 }
 
+// This gives two cells 100 pairs to compare, so some are clear even if nine in ten aren't.
+const max_witnesses = 10
+
 // A nominee's own witnesses won't do, since a scanner that has changed its mind may fault them. Nor
 // will the first few matches, since a damaged edge's only matches are the scanner's mistakes.
 fn draw_witnesses(crossings: [Crossing], marks: [Mark]) -> List<Crossing> {
@@ -177,6 +180,11 @@ fn draw_witnesses(crossings: [Crossing], marks: [Mark]) -> List<Crossing> {
   rng.sample(matching, max_witnesses)
 }
 
+const panel_size = 3
+
+// Returns as many of a majority's witnesses as it takes to judge one crossing.
+pub fn panel(witnesses: [Crossing]) -> [Crossing] { witnesses.first_items(panel_size) }
+
 table mark_for(verdict: Verdict) -> Mark {
   :alike            => :matches
   :different        => :departs
@@ -189,8 +197,6 @@ type Nominee { witnesses: List<Crossing>, support: Int, is_clear: Bool }
 spec fn is_witness(at: Crossing, nominees: [Nominee]) -> Bool {
   any nominee in nominees { nominee.witnesses.has(at) }
 }
-
-const max_witnesses = 3
 
 // Without these limits, the comparisons for a smudged cell would grow as the square of its size.
 const max_nominees = 16
@@ -249,7 +255,7 @@ fn consider(at: Crossing, edit nominees: List<Nominee>, compare: Compare) {
       :alike => {
         nominees[index].is_clear = true
         nominees[index].support += 1
-        if nominees[index].witnesses.size < max_witnesses { nominees[index].witnesses.push(at) }
+        if nominees[index].witnesses.size < panel_size { nominees[index].witnesses.push(at) }
         if index > 0 { nominees.sort_by(nominee => -nominee.support) }
         return
       }

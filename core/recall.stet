@@ -4,6 +4,7 @@
 // often.
 
 import random
+import ./majority { panel }
 import ./sample { Crossing, Sample }
 import ./scanner { Compare, Likeness, ask, judge, offer_to_stop }
 import ./survey { Survey }
@@ -114,7 +115,7 @@ pub fn Recall.of(survey: Survey, cells: [Cell?]) -> Recall {
 
   var witnesses = List<List<Crossing>>()
   for index, cell in cells {
-    if cell?.look == witnesses.size { witnesses.push(survey.witnesses[index]) }
+    if cell?.look == witnesses.size { witnesses.push(panel(survey.witnesses[index])) }
   }
 
   known = List.filled_by(survey.marks.size, index => match survey.marks[index] {

@@ -1,7 +1,7 @@
 // Describes the repeating unit, by which of its cells look alike.
 
 import ./sample { Crossing }
-import ./scanner { Compare, ask, judge }
+import ./scanner { Compare, ask }
 
 // A cell that has a majority. `example` is a crossing of that majority, whose image shows the cell.
 // Looks are numbered from 0, and a cell gets a new one unless it's found alike to an earlier one.
@@ -82,17 +82,30 @@ pub fn describe(majorities: [List<Crossing>], compare: Compare) -> List<Cell?> {
   cells
 }
 
+// With 3% of answers wrong, the wrong side gets this far ahead about once in a billion times.
+const lead_for_look = 6
+
 fn look_alike(witnesses: [Crossing], others: [Crossing], compare: Compare) -> Bool {
-  claim if succeeds and result { were_alike(witnesses, others) }
+  lead_of_alike(witnesses, others, lead_for_look, compare) > 0
+}
+
+// Returns how many more pairs are alike than different, once either is `enough` ahead or none is
+// left. Both lists take turns, so that one crossing which matched by mistake can't decide it.
+fn lead_of_alike(crossings: [Crossing], others: [Crossing], enough: Int, compare: Compare) -> Int {
+  claim before ask(first, second) { crossings.has(first) and others.has(second) }
+  claim if succeeds and result > 0 { were_alike(crossings, others) }
 
   var lead = 0
-  for at in witnesses {
-    invariant lead <= 0 or were_alike(witnesses, others)
+  for round in 0..others.size {
+    for index, at in crossings {
+      invariant lead <= 0 or were_alike(crossings, others)
 
-    lead += judge(at, others, compare).vote
+      lead += ask(at, others[(index + round) % others.size], compare).vote
+      if lead.abs() == enough { return lead }
+    }
   }
 
-  lead > 0
+  lead
 }
 
 pub spec fn has_look_before(index: Int, look: Int, cells: [Cell?]) -> Bool {

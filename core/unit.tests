@@ -30,3 +30,16 @@ test "a cell that has no majority is unknown, and takes no look's number" {
   cells = describe([[], witnesses_of(1, 2)], (_, _) => :alike)
   expect cells == [none, Cell { look: 0, example: Crossing { x: 0, y: 1 } }]
 }
+
+test "any one clear pair of witnesses settles whether two cells share a look" {
+  (first, second, answer) = (each(0..4), each(0..6), each(Likeness.alike, Likeness.different))
+  cells = describe([witnesses_of(0, 6), witnesses_of(1, 4)], (a, b) => {
+    if a.x == first and b.x == second { answer } else { :unclear }
+  })
+
+  expect cells.filter_map(cell => cell?.look) == [0, if answer is :alike { 0 } else { 1 }]
+}
+
+test "a witness that matched by mistake doesn't decide its cell's look" {
+  expect looks_of("baaaaaaaaa aaaaaaaaaa abbbbbbbbb oaaaaaaaaa") == [0, 0, 1, 0]
+}
