@@ -140,7 +140,7 @@ export fn analyze(sample: Sample, options: Options, compare: Compare) -> Report
 
   Report {
     repeat: found.repeat,
-    unit: cells else unit.describe(found.witnesses, compare),
+    unit: cells else unit_of(found, compare),
     faults: faults.group(sample, found.marks, options.min_run, options.max_gap),
     tally: found.tally(),
     marks: found.marks,
@@ -167,9 +167,13 @@ fn find_repeat(sample: Sample, options: Options, compare: Compare) -> (Survey, L
   }
 
   if not options.find_slips { return (plain.survey, none) }
-  cells = unit.describe(plain.survey.witnesses, compare)
+  cells = unit_of(plain.survey, compare)
   match slip_search.improve_on(plain, cells, threshold, compare) {
     some(slipped) => (slipped, none)
     none => (plain.survey, cells)
   }
+}
+
+fn unit_of(survey: Survey, compare: Compare) -> List<Cell?> {
+  unit.describe(survey.witnesses, compare, is_flawless: not survey.marks.has(:departs))
 }

@@ -36,8 +36,13 @@ spec fn has_grounded_looks(cells: [Cell?], majorities: [List<Crossing>]) -> Bool
   }
 }
 
-// Takes the witnesses of each cell's majority. A cell that has none is unknown.
-pub fn describe(majorities: [List<Crossing>], compare: Compare) -> List<Cell?> {
+// Takes the witnesses of each cell's majority. A cell that has none is unknown. A sample
+// `is_flawless` if no crossing departs, and then its examples aren't worth checking.
+pub fn describe(
+  majorities: [List<Crossing>],
+  compare: Compare,
+  is_flawless: Bool = false,
+) -> List<Cell?> {
   claim before ask(first, second) {
     majorities.any(majority => majority.has(first))
       and majorities.any(majority => majority.has(second))
@@ -69,17 +74,41 @@ pub fn describe(majorities: [List<Crossing>], compare: Compare) -> List<Cell?> {
       }
     }
 
-    example = witnesses.first() else {
+    if witnesses.is_empty() {
       cells.push(none)
       continue
     }
 
+    example = if is_flawless { witnesses[0] } else { choose_example(witnesses, compare) }
     found = firsts.find_where(first => look_alike(witnesses, majorities[first], compare))
     cells.push(Cell { look: found else firsts.size, example })
     if found is none { firsts.push(index) }
   }
 
   cells
+}
+
+const lead_for_example = 3
+
+// A fault may have matched by mistake, so this returns the first witness that the others bear out,
+// or else the one that came closest.
+fn choose_example(witnesses: [Crossing], compare: Compare) -> Crossing {
+  proved require not witnesses.is_empty()
+
+  claim before ask(first, second) { witnesses.has(first) and witnesses.has(second) }
+  claim if succeeds { witnesses.has(result) }
+
+  enough = min(lead_for_example, witnesses.size - 1)
+  var best = witnesses[0], best_lead = Int.min_value()
+  for index, at in witnesses {
+    // Those that were passed over are asked last, since they may all be one stain.
+    others = witnesses[index + 1..] + witnesses[..index]
+    lead = lead_of_alike([at], others, enough, compare)
+    if lead == enough { return at }
+    if lead > best_lead { (best, best_lead) = (at, lead) }
+  }
+
+  best
 }
 
 // With 3% of answers wrong, the wrong side gets this far ahead about once in a billion times.

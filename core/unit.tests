@@ -43,3 +43,17 @@ test "any one clear pair of witnesses settles whether two cells share a look" {
 test "a witness that matched by mistake doesn't decide its cell's look" {
   expect looks_of("baaaaaaaaa aaaaaaaaaa abbbbbbbbb oaaaaaaaaa") == [0, 0, 1, 0]
 }
+
+// Returns the position of the example among one cell's witnesses.
+fn example_of(looks: Str) -> Int {
+  cloth = Cloth(looks)
+  choose_example(witnesses_of(0, looks.size), (a, b) => cloth.compare(a, b)).x
+}
+
+test example_of {
+  "a"          => 0
+  "ab"         => 0
+  "oaa"        => 1
+  "o?aaa"      => 2
+  "oooaaaaaaa" => 3
+}

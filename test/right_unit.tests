@@ -56,6 +56,19 @@ test "wherever the damage lies, each cell's example looks like most of its cross
   expect has_true_examples(report, cloth)
 }
 
+test "the part of a stain that matches by mistake isn't an example, wherever it is" {
+  var cloth = woven(16, 8, twill)
+  missed = cloth.sample().crossing_at(each(0..16 * 8))
+  cloth.rows[missed.y][missed.x] = 'o'
+  cloth.rows[missed.y][missed.x ^ 1] = 'o'
+  report = analyze(cloth.sample(), options, (a, b) => {
+    is_mistaken = a == missed and b.y == 0 and b.x < 8 or b == missed and a.y == 0 and a.x < 8
+    if is_mistaken { :alike } else { cloth.compare(a, b) }
+  })
+
+  expect has_true_examples(report, cloth)
+}
+
 test "however unsure the scanner is, cells share a look just when they truly look alike" {
   seed = each(0..40)
   var rng = random.new(seed)
