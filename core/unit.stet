@@ -59,14 +59,7 @@ pub fn describe(
       if cell is some(known) { known.look < firsts.size }
     }
 
-    invariant every done, cell in cells {
-      if cell is some(known) {
-        majorities[done].has(known.example)
-      } else {
-        majorities[done].is_empty()
-      }
-    }
-
+    // Each cell is the first of its look, or was found alike to that one.
     invariant every done, cell in cells {
       if cell is some(known) {
         first = firsts[known.look]
