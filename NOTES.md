@@ -12,6 +12,7 @@ None.
 6. Every departure is listed once, alone or in a run along one thread, and nothing else is listed as a fault.
 7. No report has a smaller share of clear crossings than the caller asked for.
 8. A report with no slips is the one that `find_slips` off gives.
+9. A cell's example is one of its own matching crossings, and unclear answers never give two cells the same look.
 
 ## Other rules
 - A slip's thread is the first that's moved, so it's never 0. From there on, across the whole sample, the pattern is one thread further on if it's left out, and one back if it's doubled. Slips add up, and two may share a thread. They're listed warp first, then by thread.
@@ -31,7 +32,10 @@ None.
 - If they call it different, it's compared with the cell's other matching crossings, until different leads by three, alike leads by six or none is left. It departs if none of those is alike to it, or if at least three of all its clear answers, and most of them, say different. Otherwise it matches if most of the further clear answers say alike, and is unclear if they're tied. The agreement counts these marks.
 - In a cell of four, two answers of different outweigh one of alike.
 - A cell has a majority if at least two of its crossings, and over half of its clear ones, look alike, counting those with tied answers as clear. Otherwise it's unknown. Over half of a unit's cells have to be known.
-- A cell's example is a crossing that matches it, so it's never listed as a fault. Unclear answers never give two cells the same look.
+- Where each cell has hundreds of crossings, at least 99 in 100 samples get a right unit with the scanners in README.md's table of units, wherever the damage lies.
+- A cell's example and look come from up to ten of its matches, drawn from the whole sample. The example is the first of those for which the others' answers of alike lead by three, or else the one with the best lead.
+- If no crossing departs, the examples aren't checked, so flawless cloth takes no comparisons for them.
+- A cell takes the first look whose first cell is alike to it. Pairs of their drawn matches are compared until alike or different leads by six, or none is left, and alike has to be ahead.
 - A repeat needs some clear comparisons along each of its two shifts.
 - An accepted unit gives way to a smaller, acceptable one that it's copies of, apart from a few absorbed faults, even if the screen dropped that one.
 - Of two units that survive the screen, have the same area and fit equally well, the squarer is chosen, and then the wider.

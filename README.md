@@ -59,7 +59,7 @@ Two things call for a larger sample:
 
 The report also marks each crossing as matching, departing, unclear or *disputed*. A disputed one is in a cell that has no majority, so something is wrong there, but it isn't listed as a fault. Look at `tally().unclear` before you trust a short list of faults, since by default half of the sample may be unclear. If no repeat is acceptable, or too little is clear, `analyze` throws `weave::NoRepeat`, which says why. To cancel, throw from your comparison.
 
-A simple weave takes about 4 comparisons a crossing, or 0.1 s for 1000 by 1000 with a trivial scanner. A large motif or a refusal often takes about 100, and a sample with a wide blank border nearly 300, so crop it. Refusing a mottled yarn with a scanner that's often wrong can take over 2,000, and refusing a small sample a million or so in all. Numbering the unit's looks takes up to 6 comparisons for each cell and look, which matters if there are thousands of looks. There's no limit on the work, so throw from your comparison if you need one. A pair may be asked about more than once, so cache your answers if they're costly.
+A simple weave takes about 4 comparisons a crossing, or 0.1 s for 1000 by 1000 with a trivial scanner. A large motif or a refusal often takes about 100, and a sample with a wide blank border nearly 300, so crop it. Refusing a mottled yarn with a scanner that's often wrong can take over 2,000, and refusing a small sample a million or so in all. Numbering the unit's looks takes 6 comparisons for each cell and look, which matters if there are thousands of looks. That rises to about 20 if 70% of pairs are unclear, and never passes 100. If there are faults, checking each cell's example takes about 3 clear answers more. There's no limit on the work, so throw from your comparison if you need one. A pair may be asked about more than once, so cache your answers if they're costly.
 
 Looking for a smaller near miss usually adds under 20 comparisons a crossing to a refusal. A stained motif that fits only twice costs the most. One with 1,000 looks took over 500. One of 480 by 480 took 11 to 25 s. That work needs few answers, so it asks idle questions to let you cancel, and its longest wait was about 0.01 s. Waits grow with the sample, to about 0.6 s at 4000 by 4000.
 
@@ -101,6 +101,20 @@ Before a crossing is listed, it's compared with more of the crossings that match
 
 A small cell has fewer crossings to ask. With 3% wrong, about 1 sound crossing in 70,000 was listed where each cell had eight, 1 in 1,700 where it had five, and 1 in 400 where it had four. A wrong answer can also clear a true fault in a small cell, if few others are clear. With 2% wrong and 30% unclear, 92.7% were listed where each cell had six.
 
+## The unit
+
+Each known cell of `report.unit()` has a `look`, numbered from 0 in order of first appearance, and an `example`, which may be any of its matching crossings. A unit is *right* if each example truly looks like most of its cell, and two cells share a look just when they truly look alike. This is how many samples got one:
+
+| Pairs wrong | Pairs unclear | 4 crossings in each cell | 6 | 9 | 16 | Over 800 |
+|-|-|-|-|-|-|-|
+| 3% | none | 98.2% | 100% | 100% | 100% | 100% |
+| 2% | 30% | 89.8% | 100% | 100% | 100% | 100% |
+| none | 70% | 2.0% | 45.7% | 99.0% | 100% | 100% |
+
+Each rate in the last column is from 1,800 twills and herringbones, with up to ten threads stained, frayed or miswoven, at the edge or inside. The others are each from 1,000 motifs of 8 by 8 with a small stain, which [slow/small_cells.sh](slow/small_cells.sh) draws. They leave out unknown cells, and count a refusal as wrong.
+
+A small cell may not give enough clear answers, and then it usually gets a look of its own, with no warning. So if your scanner is often unclear, use a sample that holds the unit four times each way.
+
 ## What's proved
 
 These hold for every report that `analyze` returns, whatever your scanner answers.
@@ -125,6 +139,7 @@ The proofs stop at `ask` in [core/scanner.stet](core/scanner.stet), which passes
 - That a unit is accepted if the near miss is copies of it, and how long a caller may wait to cancel.
 - Which departures make a run, where it begins and ends, and so all that `max_gap` does. These are compared with [another model](test/grouping.tests).
 - How it copes with a scanner that's unclear or wrong about [single pairs](test/pairs.tests). In samples that held the unit four times each way, one such pair for every crossing left the report as the model's. No two wrong pairs made a fault in a flawless cell of five to seven crossings.
+- That the unit is right with a poor scanner. Its examples and looks are compared with [drawn, damaged cloth](test/right_unit.tests).
 - That a departure is compared with more of its cell before it's listed, and that `min_clear_per_mille` refuses no sample that has enough clear.
 - The defaults, the C++ interface, and the number of comparisons on large and awkward samples.
 
