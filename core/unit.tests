@@ -45,9 +45,10 @@ test "a witness that matched by mistake doesn't decide its cell's look" {
 }
 
 // Returns the position of the example among one cell's witnesses.
-fn example_of(looks: Str) -> Int {
+fn example_of(looks: Str) -> Int? {
   cloth = Cloth(looks)
-  choose_example(witnesses_of(0, looks.size), (a, b) => cloth.compare(a, b)).x
+  cell = try describe([witnesses_of(0, looks.size)], (a, b) => cloth.compare(a, b))[0]
+  cell.example.x
 }
 
 test example_of {
