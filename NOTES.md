@@ -1,27 +1,31 @@
 # Notes
 
 ## Open questions
-None.
+- Should margins count against `min_clear_per_mille`? They do today, because they're marked unclear and rule 7 is about the whole report. So by default, margins that take over half of a sample get it refused as too unclear, though its body alone would be accepted. The caller can lower the option. If the share should be the body's, rule 7 has to change.
 
 ## Rules that always hold
-1. A repeat is accepted only if it fits at least twice in each direction, in some rectangle of the sample that has no slip inside it.
+1. A repeat is accepted only if it fits at least twice in each direction, in some rectangle of the body that has no slip inside it.
 2. A repeat is accepted only if it meets the agreement threshold, with its slips charged.
 3. Every crossing maps to exactly one cell of the unit, slips counted, and is marked against that cell.
 4. Unclear comparisons never count as faults or as agreement.
 5. The unit is the smallest that survives the screen and is acceptable, or an acceptable one that it or the near miss is copies of, unless one of less than twice its area scores better. Each cell looks like the majority of its crossings.
 6. Every departure is listed once, alone or in a run along one thread, and nothing else is listed as a fault.
-7. No report has a smaller share of clear crossings than the caller asked for.
+7. No report has a smaller share of clear crossings than the caller asked for. The share is of the whole sample, margins included.
 8. A report with no slips is the one that `find_slips` off gives.
 9. A cell's example is one of its own matching crossings, and unclear answers never give two cells the same look.
+10. Nothing in a margin is ever compared, listed as a fault or used as a cell's example.
 
 ## Other rules
-- A slip's thread is the first that's moved, so it's never 0. From there on, across the whole sample, the pattern is one thread further on if it's left out, and one back if it's doubled. Slips add up, and two may share a thread. They're listed warp first, then by thread.
-- A repeat's score is its matching crossings, less the sample's width for each weft slip and its height for each warp slip.
+- The body is what's inside the margins. A report's repeat, slips, runs and isolated faults are those that the body would get if it were cut out and scanned alone. If the body alone would be refused, so is the sample, for the same reason.
+- A crossing in a margin is marked and tallied as unclear. It maps to a cell like any other.
+- A negative margin, or margins that leave no body, are an error, and the scanner is asked nothing.
+- A slip's thread is the first that's moved, so it's never the body's first. From there on, across the whole sample, the pattern is one thread further on if it's left out, and one back if it's doubled. Slips add up, and two may share a thread. They're listed warp first, then by thread.
+- A repeat's score is its matching crossings, less the body's width for each weft slip and its height for each warp slip.
 - Agreement is the score's share of all the crossings that aren't unclear. Disputed crossings count against it.
 - A repeat's slips are those that give the best score. Ties go to fewer slips, then to earlier threads, then to left out. If they leave no rectangle for rule 1, it's judged without slips.
 - A repeat's slips are also set aside if a repeat of similar size, which lacks only room, explains its faults. That one has over half its area and under twice, no more slips, and fewer misfits by over an eighth of a thread. This doesn't apply to the repeat that's accepted without slips.
 - The threshold alone decides whether a regular skip is pattern.
-- Crossing (0, 0) is always in the first cell. Positions are the sample's own, a run goes on through a slip, and a slip adds nothing to the tally.
+- Crossing (0, 0) is always in the first cell, even if it's in a margin, so margins don't move the unit. Positions are the whole sample's, in questions too. A run goes on through a slip, and a slip adds nothing to the tally.
 - If no repeat is acceptable, the refusal takes no account of slips.
 - With `find_slips` on, flawless cloth takes at most twice the comparisons that it does with it off. That doesn't cover cloth whose regular skip is reported as slips, and it has two exceptions. One is cloth that's refused because its unit doesn't fit twice: about 2 in 100 such samples take more, up to about seven times. The other is a tiny sample that a repeat with slips nearly displaces: about 1 in 2,000 small ones took more, all at a threshold of 800, up to three times.
 - So that a caller can cancel, long work between comparisons is broken up by questions whose answers aren't used.
@@ -33,9 +37,9 @@ None.
 - In a cell of four, two answers of different outweigh one of alike.
 - A cell has a majority if at least two of its crossings, and over half of its clear ones, look alike, counting those with tied answers as clear. Otherwise it's unknown. Over half of a unit's cells have to be known.
 - Where each cell has hundreds of crossings, at least 99 in 100 samples get a right unit with the scanners in README.md's table of units, wherever the damage lies.
-- A cell's example and look come from up to ten of its matches, drawn from the whole sample. The example is the first of those for which the others' answers of alike lead by three, or else the one with the best lead.
+- A cell's example and look come from up to ten of its matches, drawn from the whole body. The example is the first of those for which the others' answers of alike lead by three, or else the one with the best lead.
 - If no crossing departs, the examples aren't checked, so flawless cloth takes no comparisons for them.
-- A cell takes the first look whose first cell is alike to it. Pairs of their drawn matches are compared until alike or different leads by six, or none is left, and alike has to be ahead.
+- A cell takes the first look whose first cell is alike to it. Pairs of their drawn matches are compared until alike or different leads by six, or none is left, and alike has to be ahead. Cells take their turns from the body's corner, but the looks are numbered in the report's order.
 - A repeat needs some clear comparisons along each of its two shifts.
 - An accepted unit gives way to a smaller, acceptable one that it's copies of, apart from a few absorbed faults, even if the screen dropped that one.
 - Of two units that survive the screen, have the same area and fit equally well, the squarer is chosen, and then the wider.
