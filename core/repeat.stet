@@ -53,6 +53,11 @@ pub fn Repeat.cell_at(self, x: Int, y: Int) -> Size {
   row * @width + column
 }
 
+// Returns the cell that all of one cell's crossings are in, once they're moved right and down.
+pub fn Repeat.moved_cell(self, cell: Size, right: Int, down: Int) -> Size {
+  @cell_at(cell % @width + right, cell / @width + down)
+}
+
 pub spec fn Repeat.exact_cell(self, x: Int, y: Int) -> Int {
   (y - x.floor_div(@width) * @step_y).floor_mod(@height) * @width
     + (x - y.floor_div(@height) * @step_x).floor_mod(@width)

@@ -18,15 +18,29 @@ test "a drop repeat steps down in each column of units" {
     == ["014523", "230145", "452301"]
 }
 
-test "each crossing is listed once, under the cell that it maps to" {
-  sample = Sample { width: 11, height: 9 }
+fn each_small_repeat() -> Repeat {
   (width, height) = (each(1..5), each(1..5))
-  repeat = if each(true, false) {
+  if each(true, false) {
     Repeat { width, height, step_x: each(0..width) }
   } else {
     Repeat { width, height, step_y: each(0..height) }
   }
+}
 
+test "a cell's crossings stay together when they're moved" {
+  repeat = each_small_repeat()
+  (right, down) = each((0, 0), (1, 0), (0, 1), (7, 5), (-6, -11))
+  for y in 0..9 {
+    for x in 0..11 {
+      expect repeat.moved_cell(repeat.cell_at(x, y), right, down)
+        == repeat.cell_at(x + right, y + down)
+    }
+  }
+}
+
+test "each crossing is listed once, under the cell that it maps to" {
+  sample = Sample { width: 11, height: 9 }
+  repeat = each_small_repeat()
   var listed = List<Crossing>()
   for cell in 0..repeat.cell_count() {
     crossings = repeat.crossings_of(cell, sample)

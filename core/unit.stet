@@ -130,6 +130,21 @@ fn lead_of_alike(crossings: [Crossing], others: [Crossing], enough: Int, compare
   lead
 }
 
+// Numbers the looks in order of first appearance, after the cells have been moved.
+pub fn renumbered(cells: [Cell?]) -> List<Cell?> {
+  var numbered = List<Cell?>(), numbers = Map<Size, Size>()
+  for cell in cells {
+    known = cell else {
+      numbered.push(none)
+      continue
+    }
+
+    numbered.push(Cell { ..known, look: numbers.get_or_insert(known.look, numbers.size) })
+  }
+
+  numbered
+}
+
 pub spec fn has_look_before(index: Int, look: Int, cells: [Cell?]) -> Bool {
   any earlier, cell in cells { earlier < index and cell?.look == look }
 }
