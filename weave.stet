@@ -2,13 +2,14 @@
 
 import ./core/faults { Faults, RunSize, is_true_run }
 import ./core/majority { Mark }
+import ./core/margins { Margins }
 import ./core/repeat { Repeat }
 import ./core/sample { Crossing, Sample }
-import ./core/scanner { Compare, Stopped, ask }
+import ./core/scanner { Compare, Likeness, Stopped, ask }
 import ./core/search { NoRepeat }
 import ./core/slips { Slip, fits_between, true_cell }
-import ./core/survey { Survey, Tally, Threshold, is_grounded_at, mark_at, meets_threshold }
-import ./core/unit { Cell, describes, has_look_before }
+import ./core/survey { Survey, Tally, Threshold, is_borne_out, mark_at, meets_threshold, tally_of }
+import ./core/unit { Cell, describes }
 import ./core/slip_search
 
 pub type PerMille = Int where 0 <= it <= 1000
@@ -21,10 +22,14 @@ pub data Options {
   // The most matching crossings between two departures of a run. A missing thread only shows where
   // it should have been on top, so its run has gaps as long as the weave's floats.
   max_gap: Size = 4,
-  // How many of each thousand crossings of the sample have to match, depart or be disputed.
+  // How many of each thousand crossings of the sample have to match, depart or be disputed. Those
+  // in the margins count as unclear.
   min_clear_per_mille: PerMille = 500,
   // Whether to look for threads that were left out or doubled.
   find_slips: Bool = true,
+  // The threads to leave out at each edge, such as selvedges. They have to leave some of the
+  // sample.
+  margins: Margins = Margins {},
 }
 
 pub data Report {
@@ -41,27 +46,64 @@ pub data Report {
 
 spec fn Report.cell_of(self, at: Crossing) -> Int { true_cell(at, @repeat, @slips) }
 
+// The scanner gave this answer about one of the body's crossings and another of its cell.
+spec fn Report.was_told(self, answer: Likeness, at: Crossing, margins: Margins) -> Bool {
+  any ask(first, second) returned said {
+    said == answer
+      and first == at
+      and @cell_of(margins.place(second)) == @cell_of(margins.place(at))
+  }
+}
+
+// Says whether one cell comes before another in a unit that begins at the body's corner.
+spec fn Report.is_before(self, cell: Size, other: Size, margins: Margins) -> Bool {
+  @repeat.moved_cell(cell, -margins.left, -margins.top)
+    < @repeat.moved_cell(other, -margins.left, -margins.top)
+}
+
+spec fn Report.has_look_before(self, index: Size, look: Int, margins: Margins) -> Bool {
+  any earlier, cell in @unit { @is_before(earlier, index, margins) and cell?.look == look }
+}
+
 export fn default_options() -> Options { Options {} }
 
 // Finds the sample's repeat and its faults. `compare` says whether two crossings look alike. It's
-// called on this thread, with two different crossings of the sample, and may fail to stop the work.
-// It uses no clock or outside randomness, so the same answers always give the same report.
+// called on this thread, with two different crossings inside the margins, and may fail to stop the
+// work. Every position is the whole sample's. It uses no clock or outside randomness, so the same
+// answers always give the same report.
 export fn analyze(sample: Sample, options: Options, compare: Compare) -> Report
     fails NoRepeat | Stopped uses nothing {
-  // The scanner is never asked about a place that's outside its images.
-  claim before ask(first, second) { sample.has(first) and sample.has(second) }
+  require options.margins.leave_a_body(sample), "the margins leave nothing of the sample"
 
-  // The repeat fits twice in each direction, with no slip between.
-  claim if succeeds {
-    2 * result.repeat.width <= sample.width
-      and 2 * result.repeat.height <= sample.height
-      and fits_between(result.slips, result.repeat, sample)
+  // `ask` takes the body's positions, and the scanner gets them once they've been placed.
+  spec edges = options.margins
+  spec inside = edges.body_of(sample)
+
+  // The scanner is never asked about a place that's in a margin, or outside its images.
+  claim before ask(first, second) {
+    edges.enclose(edges.place(first), sample) and edges.enclose(edges.place(second), sample)
   }
 
-  // It meets the threshold, over the whole sample, with its slips charged.
+  // A crossing in a margin is unclear, so it's neither listed as a fault nor a cell's example.
+  claim if succeeds {
+    every at: Crossing {
+      if sample.has(at) and not edges.enclose(at, sample) {
+        mark_at(at, sample, result.marks) is some(:unclear)
+      }
+    }
+  }
+
+  // The repeat fits twice in each direction of the body, with no slip between.
+  claim if succeeds {
+    2 * result.repeat.width <= inside.width
+      and 2 * result.repeat.height <= inside.height
+      and fits_between(result.slips, result.repeat, inside, edges.left, edges.top)
+  }
+
+  // It meets the threshold, over the whole sample, with a thread of the body charged for each slip.
   claim if succeeds {
     result.marks.size == sample.width * sample.height
-      and meets_threshold(result.marks, result.slips, sample, options.min_agreement_per_mille)
+      and meets_threshold(result.marks, result.slips, inside, options.min_agreement_per_mille)
   }
 
   claim if succeeds and not options.find_slips { result.slips.is_empty() }
@@ -82,9 +124,14 @@ export fn analyze(sample: Sample, options: Options, compare: Compare) -> Report
   // cell.
   claim if succeeds {
     every at: Crossing {
-      if sample.has(at) {
-        is_known = result.unit[result.cell_of(at)] is not none
-        is_grounded_at(at, mark_at(at, sample, result.marks), is_known, result.repeat, result.slips)
+      if inside.has(at) {
+        is_borne_out(
+          at,
+          mark_at(edges.place(at), sample, result.marks),
+          is_known: result.unit[result.cell_of(edges.place(at))] is not none,
+          was_alike: result.was_told(:alike, at, edges),
+          was_different: result.was_told(:different, at, edges),
+        )
       }
     }
   }
@@ -121,30 +168,35 @@ export fn analyze(sample: Sample, options: Options, compare: Compare) -> Report
     }
   }
 
-  // A cell shares a look only if one of its crossings was found alike to an earlier cell's.
+  // A cell shares a look only if one of its crossings was found alike to an earlier cell's. Here
+  // the cells are in order from the body's corner.
   claim if succeeds {
     every index, cell in result.unit {
-      if cell is some(known) and has_look_before(index, known.look, result.unit) {
+      if cell is some(known) and result.has_look_before(index, known.look, edges) {
         any ask(first, second) returned :alike {
-          earlier = result.cell_of(second)
-          result.cell_of(first) == index
-            and earlier < index
+          earlier = result.cell_of(edges.place(second))
+          result.cell_of(edges.place(first)) == index
+            and result.is_before(earlier, index, edges)
             and result.unit[earlier]?.look == known.look
         }
       }
     }
   }
 
-  (found, cells) = find_repeat(sample, options, compare)
-  if found.clear_per_mille() < options.min_clear_per_mille { fail NoRepeat.too_unclear }
+  margins = options.margins
+  (found, described) =
+    find_repeat(margins.body_of(sample), options, (a, b) => margins.relay(a, b, compare))
+  if found.clear_per_mille(sample) < options.min_clear_per_mille { fail NoRepeat.too_unclear }
 
+  cells = described else unit_of(found, (a, b) => margins.relay(a, b, compare))
+  marks = margins.place_marks(found.marks, sample)
   Report {
     repeat: found.repeat,
-    unit: cells else unit_of(found, compare),
-    faults: faults.group(sample, found.marks, options.min_run, options.max_gap),
-    tally: found.tally(),
-    marks: found.marks,
-    slips: found.slips,
+    unit: margins.place_unit(cells, found.repeat),
+    faults: faults.group(sample, marks, options.min_run, options.max_gap),
+    tally: tally_of(marks),
+    marks,
+    slips: margins.place_slips(found.slips),
   }
 }
 

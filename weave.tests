@@ -62,6 +62,7 @@ test "the defaults are those in README.md" {
     max_gap: 4,
     min_clear_per_mille: 500,
     find_slips: true,
+    margins: Margins { left: 0, right: 0, top: 0, bottom: 0 },
   }
 }
 

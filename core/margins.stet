@@ -4,6 +4,7 @@
 import ./majority { Mark }
 import ./repeat { Repeat }
 import ./sample { Crossing, Direction, Sample }
+import ./scanner { Compare, Likeness }
 import ./slips { Slip }
 import ./unit { Cell, renumbered }
 
@@ -15,6 +16,10 @@ pub fn Margins.leave_a_body(self, sample: Sample) -> Bool {
   @left + @right < sample.width and @top + @bottom < sample.height
 }
 
+pub spec fn Margins.enclose(self, at: Crossing, sample: Sample) -> Bool {
+  @left <= at.x < sample.width - @right and @top <= at.y < sample.height - @bottom
+}
+
 pub fn Margins.body_of(self, sample: Sample) -> Sample {
   proved require @leave_a_body(sample)
 
@@ -24,6 +29,11 @@ pub fn Margins.body_of(self, sample: Sample) -> Sample {
 // Returns where one of the body's crossings is in the whole sample.
 pub fn Margins.place(self, at: Crossing) -> Crossing {
   Crossing { x: at.x + @left, y: at.y + @top }
+}
+
+// Passes a question about the body to a scanner of the whole sample.
+pub fn Margins.relay(self, first: Crossing, second: Crossing, compare: Compare) -> Likeness {
+  compare(@place(first), @place(second))
 }
 
 pub fn Margins.place_slips(self, slips: [Slip]) -> List<Slip> {

@@ -99,17 +99,18 @@ pub fn charge(slips: [Slip], sample: Sample) -> Int {
 // Says whether some rectangle with no slip inside it holds the unit twice each way.
 pub fn leave_room(slips: [Slip], repeat: Repeat, sample: Sample) -> Bool {
   claim never panics
-  claim if result { fits_between(slips, repeat, sample) }
+  claim if result { fits_between(slips, repeat, sample, 0, 0) }
 
   has_stretch(2 * repeat.width, :warp, slips, sample)
     and has_stretch(2 * repeat.height, :weft, slips, sample)
 }
 
-pub spec fn fits_between(slips: [Slip], repeat: Repeat, sample: Sample) -> Bool {
-  any left in 0..=sample.width - 2 * repeat.width {
+// The sample's first end is `x` and its first pick is `y`, as the slips number them.
+pub spec fn fits_between(slips: [Slip], repeat: Repeat, sample: Sample, x: Size, y: Size) -> Bool {
+  any left in x..=x + sample.width - 2 * repeat.width {
     is_unbroken(left, 2 * repeat.width, :warp, slips)
   }
-    and any top in 0..=sample.height - 2 * repeat.height {
+    and any top in y..=y + sample.height - 2 * repeat.height {
       is_unbroken(top, 2 * repeat.height, :weft, slips)
     }
 }

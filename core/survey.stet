@@ -108,7 +108,7 @@ spec fn was_told_in_cell(answer: Likeness, at: Crossing, repeat: Repeat, slips: 
 }
 
 // The scanner's answers bear out a crossing's mark. `is_known` says if its cell has a majority.
-pub spec fn is_grounded_at(
+spec fn is_grounded_at(
   at: Crossing,
   mark: Mark?,
   is_known: Bool,
@@ -117,6 +117,16 @@ pub spec fn is_grounded_at(
 ) -> Bool {
   was_alike = was_told_in_cell(:alike, at, repeat, slips)
   was_different = was_told_in_cell(:different, at, repeat, slips)
+  is_borne_out(at, mark, is_known, was_alike, was_different)
+}
+
+pub spec fn is_borne_out(
+  at: Crossing,
+  mark: Mark?,
+  is_known: Bool,
+  was_alike: Bool,
+  was_different: Bool,
+) -> Bool {
   match mark {
     some(:matches) => is_known and was_alike
     some(:departs) => is_known and was_different
@@ -137,12 +147,14 @@ pub spec fn Survey.is_grounded(self) -> Bool {
 
 pub fn Survey.cell_of(self, at: Crossing) -> Size { slipped_cell(at, @repeat, @slips) }
 
-pub fn Survey.tally(self) -> Tally {
+pub fn Survey.tally(self) -> Tally { tally_of(@marks) }
+
+pub fn tally_of(marks: [Mark]) -> Tally {
   Tally {
-    matches: @marks.count(mark => mark is :matches),
-    departs: @marks.count(mark => mark is :departs),
-    unclear: @marks.count(mark => mark is :unclear),
-    disputed: @marks.count(mark => mark is :disputed),
+    matches: marks.count(mark => mark is :matches),
+    departs: marks.count(mark => mark is :departs),
+    unclear: marks.count(mark => mark is :unclear),
+    disputed: marks.count(mark => mark is :disputed),
   }
 }
 
@@ -165,9 +177,9 @@ pub fn Survey.agreement(self) -> Int? {
   Int(1000 * i128(@score()) / clear)
 }
 
-// Returns the thousandths of all the crossings that aren't unclear, rounded down.
-pub fn Survey.clear_per_mille(self) -> Int {
-  Int(1000 * i128(@marks.count(mark => mark is not :unclear)) / @marks.size)
+// Returns the crossings that aren't unclear, in thousandths of the whole sample's, rounded down.
+pub fn Survey.clear_per_mille(self, whole: Sample) -> Int {
+  Int(1000 * i128(@marks.count(mark => mark is not :unclear)) / whole.crossing_count())
 }
 
 // Returns how many more of each cell's crossings match than depart.

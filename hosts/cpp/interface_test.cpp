@@ -78,8 +78,9 @@ static void bad_arguments_throw() {
     thrown_by<std::logic_error>(sample, scanner_of(plain));
   }
   for (weave::Options options :
-       {weave::Options{500, 3, 4, 500, true}, {1001, 3, 4, 500, true}, {950, 1, 4, 500, true},
-        {950, 3, -1, 500, true}, {950, 3, 4, -1, true}, {950, 3, 4, 1001, true}}) {
+       {weave::Options{500, 3, 4, 500, true, {}}, {1001, 3, 4, 500, true, {}},
+        {950, 1, 4, 500, true, {}}, {950, 3, -1, 500, true, {}}, {950, 3, 4, -1, true, {}},
+        {950, 3, 4, 1001, true, {}}}) {
     thrown_by<std::logic_error>({8, 8}, scanner_of(plain), options);
   }
   thrown_by<std::logic_error>({8, 8}, [](auto, auto) { return weave::Likeness{9}; });

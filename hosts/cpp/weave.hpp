@@ -17,6 +17,7 @@
 namespace weave {
 
 using Crossing = weave_Crossing;
+using Margins = weave_Margins;
 using Options = weave_Options;
 using Repeat = weave_Repeat;
 using Run = weave_Run;

@@ -1,0 +1,118 @@
+// Tries samples whose edges are left out by margins.
+
+import /core/cloth { Cloth, left_out, plain, slipped, twill, woven }
+import /core/margins { Margins }
+import /core/repeat { Repeat }
+import /core/sample { Crossing, Direction }
+import /core/search { NearMiss, NoRepeat }
+import /core/survey { Tally }
+import /weave { Options, Report, analyze }
+import ./model { Outcome, outcome_of }
+
+const twill_weave = Repeat { width: 4, height: 1, step_x: 1 }
+
+fn is_inside(at: Crossing, cloth: Cloth, margins: Margins) -> Bool {
+  margins.left <= at.x < cloth.rows[0].size - margins.right
+    and margins.top <= at.y < cloth.rows.size - margins.bottom
+}
+
+fn report_on(cloth: Cloth, options: Options) -> Report {
+  analyze(cloth.sample(), options, (a, b) => {
+    expect is_inside(a, cloth, options.margins) and is_inside(b, cloth, options.margins)
+    cloth.compare(a, b)
+  })
+}
+
+fn twill_report(cloth: Cloth, margins: Margins, threshold: Int = 950) -> Report {
+  report = report_on(cloth, Options { margins, min_agreement_per_mille: threshold })
+  expect report.repeat == twill_weave and report.tally.disputed == 0
+  report
+}
+
+fn twill_miss(agreement_per_mille: Int) -> Outcome {
+  :refused(:below_threshold(NearMiss { repeat: twill_weave, agreement_per_mille }))
+}
+
+fn tally(matches: Size, departs: Size, unclear: Size) -> Tally {
+  Tally { matches, departs, unclear, disputed: 0 }
+}
+
+fn runs_of(report: Report) -> List<(Direction, Int, Int)> {
+  report.faults.runs.map(run => (run.direction, Int(run.thread), Int(run.crossings.size)))
+}
+
+fn with_selvedges() -> Cloth {
+  woven(240, 240, (x, y) => if 16 <= x < 224 { twill(x, y) } else { plain(x, y) })
+}
+
+test "a twill with plain selvedges is refused unless they're left out" {
+  expect outcome_of(with_selvedges(), Options {}) == twill_miss(933)
+
+  report = twill_report(with_selvedges(), Margins { left: 16, right: 16 })
+  expect report.tally == tally(49_920, 0, 7680) and report.slips == []
+  expect report.faults.runs == [] and report.faults.isolated == []
+}
+
+test "the part of a selvedge that's inside the margins is listed as runs" {
+  margins = Margins { left: 12, right: 16 }
+  report = twill_report(with_selvedges(), margins)
+  expect report.tally == tally(50_400, 480, 6720)
+  expect runs_of(report) == List.filled_by(4, index => (Direction.warp, 12 + index, 120))
+
+  first = report.faults.runs[0].crossings
+  expect first.first() == Crossing { x: 12, y: 2 } and first.last() == Crossing { x: 12, y: 239 }
+  expect outcome_of(with_selvedges(), Options { margins, min_agreement_per_mille: 991 })
+    == twill_miss(990)
+}
+
+test "slips and faults have the whole sample's positions" {
+  var cloth = slipped(240, 240, [left_out(:weft, 80)], twill)
+  for y in 0..240 {
+    for x in 0..240 {
+      if min(x, y) < 8 or max(x, y) >= 232 or x == 70 { cloth.rows[y][x] = 'o' }
+    }
+  }
+
+  cloth.rows[200][200] = 'o'
+  report = twill_report(cloth, Margins { left: 8, right: 8, top: 8, bottom: 8 })
+  expect report.tally == tally(49_951, 225, 7424) and report.slips == [left_out(:weft, 80)]
+  expect runs_of(report) == [(:warp, 70, 224)]
+  expect report.faults.runs[0].crossings == List.filled_by(224, y => Crossing { x: 70, y: 8 + y })
+  expect report.faults.isolated == [Crossing { x: 200, y: 200 }]
+}
+
+test "a slip costs one thread of the body" {
+  cloth = slipped(240, 240, [left_out(:weft, 100)], twill)
+  margins = Margins { left: 24, right: 24 }
+  report = twill_report(cloth, margins, 995)
+  expect report.tally == tally(46_080, 0, 11_520) and report.slips == [left_out(:weft, 100)]
+  expect twill_report(cloth, margins, 996) fails NoRepeat.below_threshold(_)
+}
+
+test "a slip near the bottom margin is listed only if it pays inside the body" {
+  cloth = slipped(240, 240, [left_out(:weft, 230)], twill)
+  hidden = twill_report(cloth, Margins { bottom: 10 })
+  expect hidden.slips == [] and hidden.tally == tally(55_200, 0, 2400)
+
+  unpaid = twill_report(cloth, Margins { bottom: 8 })
+  expect unpaid.slips == [] and runs_of(unpaid) == [(:weft, 230, 120), (:weft, 231, 120)]
+
+  paid = twill_report(cloth, Margins { bottom: 7 })
+  expect paid.slips == [left_out(:weft, 230)] and paid.tally.departs == 0
+}
+
+test "the repeat has to fit twice in the body" {
+  cloth = woven(9, 9, twill)
+  expect twill_report(cloth, Margins { right: 1, bottom: 2 }).tally == tally(56, 0, 25)
+  expect twill_report(cloth, Margins { right: 2, bottom: 2 }) fails NoRepeat.no_pattern
+  expect twill_report(cloth, Margins { left: 4, right: 4, top: 8 }) fails NoRepeat.no_pattern
+}
+
+test "margins count against min_clear_per_mille" {
+  cloth = woven(40, 10, twill)
+  expect twill_report(cloth, Margins { left: 20 }).tally == tally(200, 0, 200)
+  expect twill_report(cloth, Margins { left: 21 }) fails NoRepeat.too_unclear
+
+  lenient = Options { margins: Margins { left: 21 }, min_clear_per_mille: 475 }
+  expect report_on(cloth, lenient).tally == tally(190, 0, 210)
+}
