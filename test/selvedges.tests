@@ -1,13 +1,16 @@
 // Tries samples whose edges are left out by margins.
 
+import random { Rng }
 import /core/cloth { Cloth, left_out, plain, slipped, twill, woven }
 import /core/margins { Margins }
 import /core/repeat { Repeat }
 import /core/sample { Crossing, Direction }
 import /core/search { NearMiss, NoRepeat }
+import /core/slips { Slip }
 import /core/survey { Tally }
 import /weave { Options, Report, analyze }
-import ./model { Outcome, outcome_of }
+import ./model { Outcome, is_report_of, model_fit, outcome_of, random_cloth }
+import ./pairs { Flaws }
 
 const twill_weave = Repeat { width: 4, height: 1, step_x: 1 }
 
@@ -115,4 +118,102 @@ test "margins count against min_clear_per_mille" {
 
   lenient = Options { margins: Margins { left: 21 }, min_clear_per_mille: 475 }
   expect report_on(cloth, lenient).tally == tally(190, 0, 210)
+}
+
+// Draws a damaged body, which may have a thread left out each way, and margins to put around it.
+fn random_body(edit rng: Rng) -> (Cloth, Margins) {
+  var body = random_cloth(edit rng, 0.1 * rng.float(), 0.2 * rng.float(), copies: 5)
+  if rng.chance(0.5) { _ = body.rows.remove(rng.below(body.rows.size)) }
+  if rng.chance(0.5) {
+    end = rng.below(body.rows[0].size)
+    for edit row in body.rows { _ = row.remove(end) }
+  }
+
+  margins = Margins {
+    left: rng.below(8),
+    right: rng.below(3),
+    top: rng.below(8),
+    bottom: rng.below(3),
+  }
+
+  (body, margins)
+}
+
+// Fills the margins with smudges, which the model marks as unclear.
+fn framed(body: Cloth, margins: Margins) -> Cloth {
+  (width, height) = (margins.left + body.rows[0].size, margins.top + body.rows.size)
+  rows = List.filled_by(height + margins.bottom, y => List.filled_by(width + margins.right, x => {
+    body.rows.get(y - margins.top)?.get(x - margins.left) else u8('?')
+  }))
+
+  Cloth { rows }
+}
+
+test "a report with margins has the model's marks, faults and unit for the whole sample" {
+  var rng = random.new(each(0..150))
+  (body, margins) = random_body(edit rng)
+  cloth = framed(body, margins)
+  options = Options { margins, min_agreement_per_mille: 800, min_clear_per_mille: 0, min_run: 2 }
+  report = report_on(cloth, options) catch NoRepeat(why) {
+    expect outcome_of(body, Options { ..options, margins: Margins {} }) == :refused(why)
+    return
+  }
+
+  expect is_report_of(report, model_fit(cloth, report.repeat, report.slips), cloth, options)
+}
+
+// Scans a body inside some margins. Returns the questions too, in the body's positions.
+fn scan_inside(
+  body: Cloth,
+  options: Options,
+  flaws: Flaws,
+) -> (Outcome, List<(Crossing, Crossing)>) {
+  Margins { left, top, .. } = options.margins
+  var questions = List<(Crossing, Crossing)>()
+  report = analyze(framed(body, options.margins).sample(), options, (a, b) => {
+    (first, second) = (moved(a, -left, -top), moved(b, -left, -top))
+    questions.push((first, second))
+    flaws.steady_answer(body, 1, first, second)
+  }) catch NoRepeat(why) {
+    return (:refused(why), questions)
+  }
+
+  (:accepted(report), questions)
+}
+
+fn moved(at: Crossing, right: Int, down: Int) -> Crossing {
+  Crossing { x: at.x + right, y: at.y + down }
+}
+
+test "with any scanner, a sample gets the questions and the answer that its body would alone" {
+  var rng = random.new(each(0..50))
+  flaws = each(Flaws { unclear: 0.0 }, Flaws { unclear: 0.2, wrong: 0.03 })
+  (body, margins) = random_body(edit rng)
+  options = Options {
+    min_agreement_per_mille: 750 + rng.below(200),
+    min_run: 2,
+    min_clear_per_mille: 0,
+    find_slips: rng.chance(0.8),
+  }
+
+  (alone, asked_alone) = scan_inside(body, options, flaws)
+  (outcome, asked) = scan_inside(body, Options { ..options, margins }, flaws)
+  expect asked == asked_alone
+  if alone is :accepted(cut) {
+    expect outcome is :accepted(report) and is_moved_report(report, cut, margins.left, margins.top)
+  } else {
+    expect outcome == alone
+  }
+}
+
+fn is_moved_report(report: Report, cut: Report, right: Int, down: Int) -> Bool {
+  slips = cut.slips.map(slip => {
+    Slip { ..slip, thread: slip.thread + if slip.direction is :warp { right } else { down } }
+  })
+
+  report.repeat == cut.repeat
+    and report.slips == slips
+    and report.faults.isolated == cut.faults.isolated.map(at => moved(at, right, down))
+    and report.faults.runs.map(run => run.crossings)
+      == cut.faults.runs.map(run => run.crossings.map(at => moved(at, right, down)))
 }
