@@ -73,7 +73,7 @@ export fn default_options() -> Options { Options {} }
 // answers always give the same report.
 export fn analyze(sample: Sample, options: Options, compare: Compare) -> Report
     fails NoRepeat | Stopped uses nothing {
-  require options.margins.leave_a_body(sample), "the margins leave nothing of the sample"
+  require options.margins.leave_a_body(sample)
 
   // `ask` takes the body's positions, and the scanner gets them once they've been placed.
   spec edges = options.margins

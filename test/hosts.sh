@@ -51,6 +51,35 @@ run on end 70: 240 faults from (70, 0) to (70, 239)
 isolated fault at (200, 200)
 END
 
+# A twill with a slip, a broken end and a stain, whose outer 8 threads are stained too.
+awk 'BEGIN {
+  for (y = 0; y < 240; y++) {
+    for (x = 0; x < 240; x++) {
+      if (x < 8 || x >= 232 || y < 8 || y >= 232 || x == 70 || x == 200 && y == 200) printf "o"
+      else printf "%s", ((x + 3 * (y + (y >= 80))) % 4 < 2 ? "#" : ".")
+    }
+    print ""
+  }
+}' > dist/edged.txt
+dist/scan dist/edged.txt 950 8 8 8 8 > dist/printed
+diff - dist/printed <<'END'
+repeat: 4 by 1, stepping 1 to the right
+  ##..
+crossings: 49951 match, 225 depart, 7424 unclear, 0 disputed
+slip at pick 80: left out
+run on end 70: 224 faults from (70, 8) to (70, 231)
+isolated fault at (200, 200)
+END
+
+# Each margin is different, so that none can be taken for another.
+dist/scan dist/edged.txt 950 71 8 9 40 > dist/printed
+diff - dist/printed <<'END'
+repeat: 4 by 1, stepping 1 to the right
+  ##..
+crossings: 30751 match, 0 depart, 26849 unclear, 0 disputed
+slip at pick 80: left out
+END
+
 # Takes the exit code and the message to expect, and then scan's arguments.
 refuses() {
   expected=$1 message=$2 code=0
@@ -64,6 +93,13 @@ sed '3,$s/./?/g' hosts/cpp/twill.txt > dist/smudged.txt
 refuses 1 'too little of the sample is clear' dist/smudged.txt
 refuses 2 '500 < it <= 1000' hosts/cpp/twill.txt 95
 refuses 2 "isn't a whole number" hosts/cpp/twill.txt 0.95
+refuses 2 'valid Size' dist/edged.txt 950 -1 0 0 0
+refuses 2 'valid Size' dist/edged.txt 950 9223372036854775807 9223372036854775807 0 0
+refuses 2 'leave_a_body' dist/edged.txt 950 120 120 0 0
+refuses 2 'leave_a_body' dist/edged.txt 950 0 0 0 240
+for margins in '16' '16 16' '16 16 0' '16 16 0 0 0'; do
+  refuses 2 'usage' dist/edged.txt 950 $margins
+done
 refuses 2 "can't read" hosts/cpp/missing.txt
 refuses 2 'differ in length' Makefile
 refuses 2 'is empty' /dev/null

@@ -60,6 +60,35 @@ static void the_least_clear_share_reaches_the_library() {
   check(refusal.reason.kind == weave_NoRepeat_too_unclear);
 }
 
+static void margins_leave_crossings_in_their_cells() {
+  auto options = weave::default_options();
+  options.margins = {.left = 4, .right = 0, .top = 1, .bottom = 10};
+  auto report = weave::analyze({24, 30}, scanner_of(faulty_twill), options);
+  check(report.tally().matches == 20 * 19 - 1 && report.runs().empty());
+  check(report.isolated()[0].x == 17 && report.isolated()[0].y == 5);
+  check(report.cell_of({0, 0}) == 0 && report.cell_of({0, 1}) == 3);
+  for (size_t index = 0; index < 4; index++) {
+    auto [look, example] = report.unit()[index].value;
+    check(report.cell_of(example) == index && look == (index >= 2));
+  }
+}
+
+static void bad_margins_throw_before_any_question() {
+  constexpr int64_t largest = int64_t{1} << 56;
+  auto options = weave::default_options();
+  int asked = 0;
+  for (weave::Margins margins :
+       {weave::Margins{-1, 0, 0, 0}, {0, -1, 0, 0}, {0, 0, -1, 0}, {0, 0, 0, -1}, {120, 120, 0, 0},
+        {0, 0, 0, 240}, {largest, largest, 0, 0}, {INT64_MAX, INT64_MAX, 0, 0}}) {
+    options.margins = margins;
+    thrown_by<std::logic_error>({240, 240}, [&](auto a, auto b) {
+      asked++;
+      return scanner_of(twill)(a, b);
+    }, options);
+  }
+  check(asked == 0);
+}
+
 static void a_refusal_says_why() {
   auto strict = weave::default_options();
   strict.min_agreement_per_mille = 990;
@@ -113,6 +142,8 @@ int main() {
   a_report_arrives_whole();
   the_options_reach_the_grouping();
   the_least_clear_share_reaches_the_library();
+  margins_leave_crossings_in_their_cells();
+  bad_margins_throw_before_any_question();
   a_refusal_says_why();
   bad_arguments_throw();
   a_sample_too_large_for_memory_throws();

@@ -97,9 +97,15 @@ static int64_t parse_number(const std::string& text) {
 }
 
 int main(int argc, char** argv) try {
-  if (argc < 2 || argc > 3) throw std::runtime_error("usage: scan FILE [AGREEMENT_PER_MILLE]");
+  if (argc != 2 && argc != 3 && argc != 7) {
+    throw std::runtime_error("usage: scan FILE [AGREEMENT_PER_MILLE [LEFT RIGHT TOP BOTTOM]]");
+  }
   auto options = weave::default_options();
-  if (argc == 3) options.min_agreement_per_mille = parse_number(argv[2]);
+  if (argc >= 3) options.min_agreement_per_mille = parse_number(argv[2]);
+  if (argc == 7) {
+    options.margins = {.left = parse_number(argv[3]), .right = parse_number(argv[4]),
+                       .top = parse_number(argv[5]), .bottom = parse_number(argv[6])};
+  }
 
   Image image = read_image(argv[1]);
   weave::Sample sample{.width = std::ssize(image[0]), .height = std::ssize(image)};
