@@ -2,14 +2,14 @@
 
 import ./core/faults { Faults, RunSize, is_true_run }
 import ./core/majority { Mark }
-import ./core/margins { Margins }
-import ./core/repeat { Repeat }
+import ./core/margins { Margins, crossings_keep_their_cells, slips_keep_their_room }
+import ./core/repeat { Repeat, move_is_undone }
 import ./core/sample { Crossing, Sample }
 import ./core/scanner { Compare, Likeness, Stopped, ask }
 import ./core/search { NoRepeat }
 import ./core/slips { Slip, fits_between, true_cell }
 import ./core/survey { Survey, Tally, Threshold, is_borne_out, mark_at, meets_threshold, tally_of }
-import ./core/unit { Cell, describes }
+import ./core/unit { Cell, describes, has_examples_of, has_look_before }
 import ./core/slip_search
 
 pub type PerMille = Int where 0 <= it <= 1000
@@ -46,19 +46,20 @@ pub data Report {
 
 spec fn Report.cell_of(self, at: Crossing) -> Int { true_cell(at, @repeat, @slips) }
 
+spec fn Report.placed_cell(self, at: Crossing, margins: Margins) -> Int {
+  margins.placed_cell(at, @repeat, @slips)
+}
+
 // The scanner gave this answer about one of the body's crossings and another of its cell.
 spec fn Report.was_told(self, answer: Likeness, at: Crossing, margins: Margins) -> Bool {
   any ask(first, second) returned said {
-    said == answer
-      and first == at
-      and @cell_of(margins.place(second)) == @cell_of(margins.place(at))
+    said == answer and first == at and @placed_cell(second, margins) == @placed_cell(at, margins)
   }
 }
 
 // Says whether one cell comes before another in a unit that begins at the body's corner.
 spec fn Report.is_before(self, cell: Size, other: Size, margins: Margins) -> Bool {
-  @repeat.moved_cell(cell, -margins.left, -margins.top)
-    < @repeat.moved_cell(other, -margins.left, -margins.top)
+  margins.body_cell(cell, @repeat) < margins.body_cell(other, @repeat)
 }
 
 spec fn Report.has_look_before(self, index: Size, look: Int, margins: Margins) -> Bool {
@@ -174,8 +175,8 @@ export fn analyze(sample: Sample, options: Options, compare: Compare) -> Report
     every index, cell in result.unit {
       if cell is some(known) and result.has_look_before(index, known.look, edges) {
         any ask(first, second) returned :alike {
-          earlier = result.cell_of(edges.place(second))
-          result.cell_of(edges.place(first)) == index
+          earlier = result.placed_cell(second, edges)
+          result.placed_cell(first, edges) == index
             and result.is_before(earlier, index, edges)
             and result.unit[earlier]?.look == known.look
         }
@@ -189,14 +190,123 @@ export fn analyze(sample: Sample, options: Options, compare: Compare) -> Report
   if found.clear_per_mille(sample) < options.min_clear_per_mille { fail NoRepeat.too_unclear }
 
   cells = described else unit_of(found, (a, b) => margins.relay(a, b, compare))
+  prove every index, cell in cells {
+    if cell is some(known) and has_look_before(index, known.look, cells) {
+      any ask(first, second) returned :alike {
+        earlier = true_cell(second, found.repeat, found.slips)
+        true_cell(first, found.repeat, found.slips) == index
+          and earlier < index
+          and cells[earlier]?.look == known.look
+      }
+    }
+  }
+
+  report_of(found, cells, sample, options)
+}
+
+// Places the body's survey and unit in the whole sample.
+fn report_of(found: Survey, cells: [Cell?], sample: Sample, options: Options) -> Report {
+  proved require options.margins.leave_a_body(sample)
+    and found.sample == options.margins.body_of(sample)
+  proved require fits_between(found.slips, found.repeat, found.sample, 0, 0)
+  proved require cells.size == found.witnesses.size and has_examples_of(cells, found.witnesses)
+
+  spec edges = options.margins
+
+  claim result.repeat == found.repeat and result.unit.size == cells.size
+  claim fits_between(result.slips, found.repeat, found.sample, edges.left, edges.top)
+
+  // Each of the body's crossings goes with its cell, and keeps its mark.
+  claim every at: Crossing {
+    cell = true_cell(at, found.repeat, found.slips)
+    result.placed_cell(at, edges) == found.repeat.exact_move(cell, edges.left, edges.top)
+      and edges.body_cell(result.placed_cell(at, edges), found.repeat) == cell
+  }
+
+  claim every at: Crossing {
+    if found.sample.has(at) {
+      mark_at(edges.place(at), sample, result.marks) == mark_at(at, found.sample, found.marks)
+        and (result.unit[result.cell_of(edges.place(at))] is none)
+          == found.witnesses[true_cell(at, found.repeat, found.slips)].is_empty()
+    }
+  }
+
+  claim every index, cell in result.unit {
+    if cell is some(known) {
+      result.cell_of(known.example) == index
+        and mark_at(known.example, sample, result.marks) is some(:matches)
+    }
+  }
+
+  // The cells that share a look are those that did in the body's unit.
+  claim every index, cell in result.unit {
+    from = edges.body_cell(index, found.repeat)
+    if cell is some(known) and result.has_look_before(index, known.look, edges) {
+      cells[from] is some(first) and has_look_before(from, first.look, cells)
+    }
+  }
+
+  claim every index, cell in result.unit {
+    every at: Crossing {
+      (from, other) =
+        (edges.body_cell(index, found.repeat), true_cell(at, found.repeat, found.slips))
+      (result.placed_cell(at, edges) == index) == (other == from)
+        and (result.unit[result.placed_cell(at, edges)]?.look == cell?.look)
+          == (cells[other]?.look == cells[from]?.look)
+    }
+  }
+
+  margins = options.margins
   marks = margins.place_marks(found.marks, sample)
+  slips = margins.place_slips(found.slips)
+  placed = margins.place_unit(cells, found.repeat)
+  prove every cell in 0..cells.size {
+    found.repeat.exact_move(margins.body_cell(cell, found.repeat), margins.left, margins.top)
+      == cell
+  } by {
+    move_is_undone(found.repeat, cell, -margins.left, -margins.top)
+  }
+
+  proof slips_keep_their_room(margins, found.repeat, slips, found.slips, sample)
+  prove every at: Crossing {
+    cell = true_cell(at, found.repeat, found.slips)
+    margins.placed_cell(at, found.repeat, slips)
+        == found.repeat.exact_move(cell, margins.left, margins.top)
+      and margins.body_cell(margins.placed_cell(at, found.repeat, slips), found.repeat) == cell
+  } by {
+    crossings_keep_their_cells(margins, found.repeat, slips, found.slips, at)
+  }
+
+  prove every at: Crossing {
+    if found.sample.has(at) {
+      true_cell(margins.place(at), found.repeat, slips)
+        == margins.placed_cell(at, found.repeat, slips)
+    }
+  }
+
+  prove every index, cell in placed {
+    if cell is some(known) {
+      true_cell(known.example, found.repeat, slips) == index
+        and mark_at(known.example, sample, marks) is some(:matches)
+    }
+  } by {
+    spec from = margins.body_cell(index, found.repeat)
+    move_is_undone(found.repeat, index, -margins.left, -margins.top)
+    if cell is some(known) and cells[from] is some(first) {
+      prove found.witnesses[from].has(first.example)
+      prove true_cell(first.example, found.repeat, found.slips) == from
+        and mark_at(first.example, found.sample, found.marks) is some(:matches)
+      prove known.example == margins.place(first.example)
+    }
+  }
+
   Report {
     repeat: found.repeat,
-    unit: margins.place_unit(cells, found.repeat),
+    unit: placed,
     faults: faults.group(sample, marks, options.min_run, options.max_gap),
     tally: tally_of(marks),
     marks,
-    slips: margins.place_slips(found.slips),
+    slips,
   }
 }
 

@@ -55,7 +55,17 @@ pub fn Repeat.cell_at(self, x: Int, y: Int) -> Size {
 
 // Returns the cell that all of one cell's crossings are in, once they're moved right and down.
 pub fn Repeat.moved_cell(self, cell: Size, right: Int, down: Int) -> Size {
+  claim result == @exact_move(cell, right, down)
+
   @cell_at(cell % @width + right, cell / @width + down)
+}
+
+pub spec fn Repeat.exact_move(self, cell: Int, right: Int, down: Int) -> Int {
+  opaque
+
+  claim 0 <= result < @width * @height
+
+  @exact_cell(cell % @width + right, cell / @width + down)
 }
 
 pub spec fn Repeat.exact_cell(self, x: Int, y: Int) -> Int {
@@ -133,4 +143,29 @@ pub proof fn copy_below_has_the_same_cells(repeat: Repeat, from: Crossing, to: C
   require to.x == from.x + repeat.step_x and to.y == from.y + repeat.height
 
   claim repeat.cell_of(to) == repeat.cell_of(from)
+}
+
+// Moving a place moves its cell, whichever copy of the unit it's in.
+pub proof fn cells_move_whole(repeat: Repeat, x: Int, y: Int, right: Int, down: Int) {
+  claim repeat.exact_move(repeat.exact_cell(x, y), right, down)
+    == repeat.exact_cell(x + right, y + down)
+
+  spec across = (x - y.floor_div(repeat.height) * repeat.step_x).floor_div(repeat.width)
+  spec below = (y - x.floor_div(repeat.width) * repeat.step_y).floor_div(repeat.height)
+  spec cell = repeat.exact_cell(x, y)
+  spec column = (x - y.floor_div(repeat.height) * repeat.step_x).floor_mod(repeat.width)
+  spec row = (y - x.floor_div(repeat.width) * repeat.step_y).floor_mod(repeat.height)
+  prove cell % repeat.width == column and cell / repeat.width == row
+  prove x == column + across * repeat.width + below * repeat.step_x
+  prove y == row + below * repeat.height + across * repeat.step_y
+  copies_have_the_same_cells(repeat, column + right, row + down, across, below)
+}
+
+pub proof fn move_is_undone(repeat: Repeat, cell: Int, right: Int, down: Int) {
+  require 0 <= cell < repeat.width * repeat.height
+
+  claim repeat.exact_move(repeat.exact_move(cell, right, down), -right, -down) == cell
+
+  cells_move_whole(repeat, cell % repeat.width + right, cell / repeat.width + down, -right, -down)
+  prove repeat.exact_cell(cell % repeat.width, cell / repeat.width) == cell
 }

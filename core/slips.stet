@@ -125,6 +125,6 @@ fn has_stretch(threads: Size, direction: Direction, slips: [Slip], sample: Sampl
 }
 
 // No slip lies between any two of this many threads.
-fn is_unbroken(first: Size, threads: Size, direction: Direction, slips: [Slip]) -> Bool {
+pub fn is_unbroken(first: Size, threads: Size, direction: Direction, slips: [Slip]) -> Bool {
   not slips.any(slip => slip.direction == direction and first < slip.thread < first + threads)
 }

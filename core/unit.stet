@@ -15,7 +15,7 @@ pub spec fn describes(cells: [Cell?], majorities: [List<Crossing>]) -> Bool {
     and has_grounded_looks(cells, majorities)
 }
 
-spec fn has_examples_of(cells: [Cell?], majorities: [List<Crossing>]) -> Bool {
+pub spec fn has_examples_of(cells: [Cell?], majorities: [List<Crossing>]) -> Bool {
   every index, cell in cells {
     if cell is some(known) {
       majorities[index].has(known.example)
@@ -132,8 +132,34 @@ fn lead_of_alike(crossings: [Crossing], others: [Crossing], enough: Int, compare
 
 // Numbers the looks in order of first appearance, after the cells have been moved.
 pub fn renumbered(cells: [Cell?]) -> List<Cell?> {
+  claim result.size == cells.size
+  claim result.count(cell => cell is not none) == cells.count(cell => cell is not none)
+  claim every index, cell in result { cell?.example == cells[index]?.example }
+
+  // No look is split or merged.
+  claim every index, cell in result {
+    every other in 0..cells.size {
+      (cell?.look == result[other]?.look) == (cells[index]?.look == cells[other]?.look)
+    }
+  }
+
   var numbered = List<Cell?>(), numbers = Map<Size, Size>()
-  for cell in cells {
+  for index, cell in cells {
+    invariant numbered.size == index
+    invariant numbered.count(cell => cell is not none)
+      == cells[..index].count(cell => cell is not none)
+    invariant every _, number in numbers { number < numbers.size }
+    invariant every look, number in numbers {
+      every other, other_number in numbers { look == other or number != other_number }
+    }
+
+    invariant every done, new in numbered {
+      new?.example == cells[done]?.example
+        and if cells[done] is some(known) {
+          numbers.has(known.look) and numbers.get(known.look) == new?.look
+        }
+    }
+
     known = cell else {
       numbered.push(none)
       continue
