@@ -291,12 +291,10 @@ fn report_of(found: Survey, cells: [Cell?], sample: Sample, options: Options) ->
     }
   } by {
     spec from = margins.body_cell(index, found.repeat)
-    move_is_undone(found.repeat, index, -margins.left, -margins.top)
     if cell is some(known) and cells[from] is some(first) {
       prove found.witnesses[from].has(first.example)
       prove true_cell(first.example, found.repeat, found.slips) == from
         and mark_at(first.example, found.sample, found.marks) is some(:matches)
-      prove known.example == margins.place(first.example)
     }
   }
 

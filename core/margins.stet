@@ -137,15 +137,8 @@ pub fn Margins.place_unit(self, cells: [Cell?], repeat: Repeat) -> List<Cell?> {
     }
   }
 
-  prove every cell in 0..cells.size {
-    repeat.exact_move(@body_cell(cell, repeat), @left, @top) == cell
-  } by {
-    move_is_undone(repeat, cell, -@left, -@top)
-  }
-
   var placed = List<Cell?>.filled(cells.size, none)
   for index, cell in cells {
-    invariant placed.size == cells.size
     invariant placed.count(cell => cell is not none)
       == cells[..index].count(cell => cell is not none)
     invariant every to, moved in placed {

@@ -156,8 +156,10 @@ pub proof fn cells_move_whole(repeat: Repeat, x: Int, y: Int, right: Int, down: 
   spec column = (x - y.floor_div(repeat.height) * repeat.step_x).floor_mod(repeat.width)
   spec row = (y - x.floor_div(repeat.width) * repeat.step_y).floor_mod(repeat.height)
   prove cell % repeat.width == column and cell / repeat.width == row
+
+  // The place is some whole copies of the unit away from its cell's place in the first copy.
   prove x == column + across * repeat.width + below * repeat.step_x
-  prove y == row + below * repeat.height + across * repeat.step_y
+    and y == row + below * repeat.height + across * repeat.step_y
   copies_have_the_same_cells(repeat, column + right, row + down, across, below)
 }
 

@@ -67,8 +67,6 @@ pub fn smallest_repeat(sample: Sample, threshold: Threshold, compare: Compare) -
   var shapes = Shapes(sample)
   while shapes.next() is some(shape) and shape.width * shape.height < search.cell_limit {
     for repeat in search.survivors(shape, compare) {
-      invariant search.is_grounded()
-
       if repeat.cell_count() < search.cell_limit { search.verify(repeat, compare) }
     }
   }

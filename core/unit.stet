@@ -55,9 +55,6 @@ pub fn describe(
   for index, witnesses in majorities {
     invariant cells.size == index
     invariant every look, first in firsts { first < index and cells[first]?.look == look }
-    invariant every cell in cells {
-      if cell is some(known) { known.look < firsts.size }
-    }
 
     // Each cell is the first of its look, or was found alike to that one.
     invariant every done, cell in cells {
@@ -146,8 +143,6 @@ pub fn renumbered(cells: [Cell?]) -> List<Cell?> {
   var numbered = List<Cell?>(), numbers = Map<Size, Size>()
   for index, cell in cells {
     invariant numbered.size == index
-    invariant numbered.count(cell => cell is not none)
-      == cells[..index].count(cell => cell is not none)
     invariant every _, number in numbers { number < numbers.size }
     invariant every look, number in numbers {
       every other, other_number in numbers { look == other or number != other_number }

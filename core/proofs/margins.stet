@@ -2,19 +2,6 @@
 
 part of margins
 
-proof fn slips_move_the_same_threads(
-  margins: Margins,
-  placed: [Slip],
-  slips: [Slip],
-  x: Int,
-  y: Int,
-) {
-  require margins.are_placed(placed, slips)
-
-  claim moved_by(x + margins.left, :warp, placed) == moved_by(x, :warp, slips)
-  claim moved_by(y + margins.top, :weft, placed) == moved_by(y, :weft, slips)
-}
-
 pub proof fn crossings_keep_their_cells(
   margins: Margins,
   repeat: Repeat,
@@ -30,7 +17,6 @@ pub proof fn crossings_keep_their_cells(
     == repeat.exact_move(cell, margins.left, margins.top)
   claim margins.body_cell(margins.placed_cell(at, repeat, placed), repeat) == cell
 
-  slips_move_the_same_threads(margins, placed, slips, at.x, at.y)
   cells_move_whole(
     repeat,
     at.x + moved_by(at.x, :warp, slips),
