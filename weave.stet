@@ -46,6 +46,7 @@ pub data Report {
 
 spec fn Report.cell_of(self, at: Crossing) -> Int { true_cell(at, @repeat, @slips) }
 
+// Returns the cell of a crossing whose position is the body's.
 spec fn Report.placed_cell(self, at: Crossing, margins: Margins) -> Int {
   margins.placed_cell(at, @repeat, @slips)
 }

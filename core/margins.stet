@@ -26,6 +26,11 @@ pub spec fn Margins.enclose(self, at: Crossing, sample: Sample) -> Bool {
 pub fn Margins.body_of(self, sample: Sample) -> Sample {
   proved require @leave_a_body(sample)
 
+  // The body is all that the margins enclose, and no more.
+  claim every at: Crossing {
+    @enclose(at, sample) == (0 <= at.x - @left < result.width and 0 <= at.y - @top < result.height)
+  }
+
   Sample { width: sample.width - @left - @right, height: sample.height - @top - @bottom }
 }
 
