@@ -18,6 +18,8 @@ You need Stet, make and a C++20 compiler.
     run on end 6: 5 faults from (6, 1) to (6, 9)
     isolated fault at (17, 7)
 
+After the file it takes a threshold, and then all four [margins](#margins) or none: `scan FILE [AGREEMENT_PER_MILLE [LEFT RIGHT TOP BOTTOM]]`.
+
 ## Call it
 
 Include [hosts/cpp/weave.hpp](hosts/cpp/weave.hpp), and link as the Makefile does. `x` counts warp ends and `y` weft picks, both from 0.
@@ -45,8 +47,9 @@ int main() {
 | `min_agreement_per_mille` | 950 | How many in 1000 clear crossings have to match the unit, from 501 to 1000 |
 | `min_run` | 3 | The fewest departures along one thread that make a run, at least 2 |
 | `max_gap` | 4 | The most matching crossings between two departures of a run |
-| `min_clear_per_mille` | 500 | How many in 1000 of all the crossings have to match, depart or be disputed, from 0 to 1000 |
+| `min_clear_per_mille` | 500 | How many in 1000 of all the crossings, margins included, have to match, depart or be disputed, from 0 to 1000 |
 | `find_slips` | true | Whether to look for threads that were left out or doubled |
+| `margins` | all 0 | How many ends to leave out at the `left` and `right`, and how many picks at the `top` and `bottom` |
 
 Start from `default_options()`, since C++ makes a field that you leave out 0 or false.
 
@@ -59,9 +62,21 @@ Two things call for a larger sample:
 
 The report also marks each crossing as matching, departing, unclear or *disputed*. A disputed one is in a cell that has no majority, so something is wrong there, but it isn't listed as a fault. Look at `tally().unclear` before you trust a short list of faults, since by default half of the sample may be unclear. If no repeat is acceptable, or too little is clear, `analyze` throws `weave::NoRepeat`, which says why. To cancel, throw from your comparison.
 
-A simple weave takes about 4 comparisons a crossing, or 0.1 s for 1000 by 1000 with a trivial scanner. A large motif or a refusal often takes about 100, and a sample with a wide blank border nearly 300, so crop it. Refusing a mottled yarn with a scanner that's often wrong can take over 2,000, and refusing a small sample a million or so in all. Numbering the unit's looks takes 6 comparisons for each cell and look, which matters if there are thousands of looks. That rises to about 20 if 70% of pairs are unclear, and never passes 100. If there are faults, checking each cell's example takes about 3 clear answers more. There's no limit on the work, so throw from your comparison if you need one. A pair may be asked about more than once, so cache your answers if they're costly.
+A simple weave takes about 4 comparisons a crossing, or 0.1 s for 1000 by 1000 with a trivial scanner. A large motif or a refusal often takes about 100, and a sample with a wide blank border nearly 300, so leave that out with margins. Refusing a mottled yarn with a scanner that's often wrong can take over 2,000, and refusing a small sample a million or so in all. Numbering the unit's looks takes 6 comparisons for each cell and look, which matters if there are thousands of looks. That rises to about 20 if 70% of pairs are unclear, and never passes 100. If there are faults, checking each cell's example takes about 3 clear answers more. There's no limit on the work, so throw from your comparison if you need one. A pair may be asked about more than once, so cache your answers if they're costly.
 
 Looking for a smaller near miss usually adds under 20 comparisons a crossing to a refusal. A stained motif that fits only twice costs the most. One with 1,000 looks took over 500. One of 480 by 480 took 11 to 25 s. That work needs few answers, so it asks idle questions to let you cancel, and its longest wait was about 0.01 s. Waits grow with the sample, to about 0.6 s at 4000 by 4000.
+
+## Margins
+
+To leave out selvedges or a frayed cut, set the margins. What's inside them is the *body*.
+
+```cpp
+options.margins = {.left = 16, .right = 16, .top = 0, .bottom = 0};
+```
+
+The repeat, the slips and the faults are those that the body would get if it were cut out and scanned alone, and so is a refusal. So what this page says of a sample's size, or of a thread's length, goes for the body. But every position, in a question or in the report, is the whole sample's, and (0, 0) is still in the unit's first cell. A negative margin, or margins that leave no body, throw `std::logic_error`.
+
+Your scanner is never asked about a crossing in a margin. Those are marked and tallied as unclear, so **they count against `min_clear_per_mille`**. Lower that if the margins and the smudges together may take over half of the sample.
 
 ## Slips
 
@@ -70,7 +85,7 @@ A pick or an end that's left out or doubled moves all the cloth beyond it. `repo
     slip at end 50: doubled
     slip at pick 80: left out
 
-Each slip costs one whole thread of matching crossings, so it's listed only if it gains more than that, and the threshold has to be met with the slips charged. The unit, the marks, the faults and `report.cell_of` all follow the slips. In C, use `weave_slipped_cell`, since `weave_Repeat_cell_of` doesn't know of them. A report with no slips, or a refusal, is just what you'd get with `find_slips` off.
+Each slip costs as many matching crossings as one thread of the body has, so it's listed only if it gains more than that, and the threshold has to be met with the slips charged. The unit, the marks, the faults and `report.cell_of` all follow the slips. In C, use `weave_slipped_cell`, since `weave_Repeat_cell_of` doesn't know of them. A report with no slips, or a refusal, is just what you'd get with `find_slips` off.
 
 The cloth can't always show what happened:
 
@@ -119,23 +134,25 @@ A small cell may not give enough clear answers, and then it usually gets a look 
 
 These hold for every report that `analyze` returns, whatever your scanner answers.
 
-- The repeat fits at least twice in each direction, in a rectangle with no slip inside it. Its matching crossings, less a thread for each slip, meet the threshold, with the unclear ones left out of the count, and over half of its cells are known.
+- The repeat fits at least twice in each direction, in a rectangle of the body with no slip inside it. Its matching crossings, less a thread of the body for each slip, meet the threshold, with the unclear ones left out of the count, and over half of its cells are known.
 - At least `min_clear_per_mille` in 1000 of the sample's crossings are marked as matching, departing or disputed.
 - Every crossing maps to one cell of the unit, with the slips counted, and (0, 0) maps to the first. Without slips, moving by a whole repeat leads to the same cell.
 - With `find_slips` off, there are no slips.
+- Each crossing in a margin is marked as unclear, so it's never listed as a fault or used as an example.
 - Unclear comparisons never count as faults or as agreement. A crossing matches only if the scanner called it alike to another of its cell, and departs only if it called it different from one. A disputed crossing had a clear answer too, and is in an unknown cell, where none matches or departs.
 - Each crossing that departs is listed exactly once, alone or in a run, and no other is listed. Each run is on one thread, and has at least `min_run` departures.
 - The tally counts the marks.
-- A cell's example is one of its own crossings, and is marked as matching. A cell takes an earlier one's look only if the scanner called one of its crossings alike to one in an earlier cell of that look.
+- A cell's example is one of its own crossings, and is marked as matching. A cell takes an earlier one's look only if the scanner called one of its crossings alike to one in an earlier cell of that look. With margins, that order begins at the body's corner.
 
-It's also proved that the scanner is only asked about crossings that are in the sample, even if the analysis ends in a refusal. The compiler checks that `analyze` uses no clock, outside randomness or other input.
+It's also proved that the scanner is only asked about crossings that are in the body, even if the analysis ends in a refusal. The compiler checks that `analyze` uses no clock, outside randomness or other input.
 
-The proofs stop at `ask` in [core/scanner.stet](core/scanner.stet), which passes a question to your scanner and returns its answer. No proof says that every question goes through it. They don't show that `analyze` ever returns a report, so they'd allow a needless refusal. They say that a mark has a clear answer behind it, and not that it's the right mark. They'd also allow a disputed crossing to be marked unclear, which would raise the agreement. Only tests rule that out.
+The proofs stop at `ask` in [core/scanner.stet](core/scanner.stet), which passes on a question about the body and returns its answer. No proof says that every question goes through it, or that `relay` in [core/margins.stet](core/margins.stet) then gives your scanner the whole sample's positions. They don't show that `analyze` ever returns a report, so they'd allow a needless refusal. They say that a mark has a clear answer behind it, and not that it's the right mark. They'd also allow a disputed crossing to be marked unclear, which would raise the agreement. Only tests rule that out.
 
 ## What's only tested
 
 - That a repeat is found and is the smallest, that each cell follows its majority, that cells which look alike share a look, and that a refusal's near miss is true and isn't copies of a miss that agrees as well. These are compared with a [model](test/model.tests) that tries every repeat. The screen is statistical, so it can miss a repeat in a badly damaged sample ([NOTES.md](NOTES.md) says when).
 - That slips are found, are the best for their repeat and are listed in order. These are compared with a [model](test/slip_model.tests) that scores every list of up to two. It also checks that `find_slips` changes nothing unless it reports slips.
+- That a sample with margins gets the questions, the repeat, the slips, the faults and the refusal that [its body would alone](test/selvedges.tests), and that its looks are numbered in order.
 - That a unit is accepted if the near miss is copies of it, and how long a caller may wait to cancel.
 - Which departures make a run, where it begins and ends, and so all that `max_gap` does. These are compared with [another model](test/grouping.tests).
 - How it copes with a scanner that's unclear or wrong about [single pairs](test/pairs.tests). In samples that held the unit four times each way, one such pair for every crossing left the report as the model's. No two wrong pairs made a fault in a flawless cell of five to seven crossings.
