@@ -8,12 +8,15 @@ dist/interface_test
 
 # These are slow, so they run side by side.
 failed=0
-dist/large_test &
-large_test=$!
+dist/large_test 1000 accepted &
+accepted=$!
+dist/large_test 1000 refused &
+refused=$!
 dist/looks_test &
 looks_test=$!
 dist/slips_test || failed=1
-wait $large_test || failed=1
+wait $accepted || failed=1
+wait $refused || failed=1
 wait $looks_test || failed=1
 [ $failed = 0 ]
 

@@ -1,5 +1,6 @@
 // Analyzes large samples, including those that could make the search try a great many repeats.
-// The argument is the number of threads each way, which has to be at least 1000.
+// The first argument is the number of threads each way, which has to be at least 1000. A second,
+// "accepted" or "refused", picks just those samples.
 #include <algorithm>
 #include <chrono>
 #include <cstdio>
@@ -54,9 +55,7 @@ static void expect(const char* name, const std::string& expected, int threshold,
   expect_of_scanner(name, expected, threshold, budget, scanner_of(look));
 }
 
-int main(int argc, char** argv) {
-  if (argc > 1) side = std::stoll(argv[1]);
-
+static void try_accepted_samples() {
   expect("clean twill", "4x1 step 1,0", 950, 5, twill);
   expect("faults and smudges", "4x1 step 1,0", 950, 10, [](auto x, auto y) {
     return noise(x, y) < 300 ? smudge : twill(x, y) ^ (noise(x, y) >= 970);
@@ -86,7 +85,9 @@ int main(int argc, char** argv) {
   expect("29 slips", "4x1 step 1,0", 950, 50, [](auto x, auto y) {
     return twill(x + x * x / 70000, y + y * y / 66000);
   });
+}
 
+static void try_refused_samples() {
   expect("noise", "no pattern", 950, 1, [](auto x, auto y) { return noise(x, y) % 2; });
   expect("lopsided noise", "near 1x1 step 0,0", 950, 20, [](auto x, auto y) {
     return noise(x, y) < 250;
@@ -119,4 +120,12 @@ int main(int argc, char** argv) {
   expect("two weaves joined", any_refusal, 950, 100, [](auto x, auto y) {
     return y < side / 2 ? twill(x, y) : plain(x, y);
   });
+}
+
+int main(int argc, char** argv) {
+  if (argc > 1) side = std::stoll(argv[1]);
+  std::string only = argc > 2 ? argv[2] : "";
+
+  if (only != "refused") try_accepted_samples();
+  if (only != "accepted") try_refused_samples();
 }
