@@ -134,19 +134,26 @@ A small cell may not give enough clear answers, and then it usually gets a look 
 
 These hold for every report that `analyze` returns, whatever your scanner answers.
 
-- The repeat fits at least twice in each direction, in a rectangle of the body with no slip inside it. Its matching crossings, less a thread of the body for each slip, meet the threshold, with the unclear ones left out of the count, and over half of its cells are known.
+- The repeat fits at least twice in each direction, in a rectangle of the body with no slip inside it. Over half of its cells are known.
+- The repeat meets the threshold. Each slip is charged a thread of the body, and crossings that are marked unclear aren't counted.
 - At least `min_clear_per_mille` in 1000 of the sample's crossings are marked as matching, departing or disputed.
 - Every crossing maps to one cell of the unit, with the slips counted, and (0, 0) maps to the first. Without slips, moving by a whole repeat leads to the same cell.
 - With `find_slips` off, there are no slips.
 - Each crossing in a margin is marked as unclear, so it's never listed as a fault or used as an example.
-- Unclear comparisons never count as faults or as agreement. A crossing matches only if the scanner called it alike to another of its cell, and departs only if it called it different from one. A disputed crossing had a clear answer too, and is in an unknown cell, where none matches or departs.
+- Unclear comparisons never count as faults or as agreement. The proved part is that they can't do so alone: a crossing matches only if the scanner at least once called it alike to another of its cell, and departs only if it at least once called it different from one.
+- A disputed crossing also had a clear answer. It's in an unknown cell, where no crossing matches or departs.
 - Each crossing that departs is listed exactly once, alone or in a run, and no other is listed. Each run is on one thread, and has at least `min_run` departures.
 - The tally counts the marks.
-- A cell's example is one of its own crossings, and is marked as matching. A cell takes an earlier one's look only if the scanner called one of its crossings alike to one in an earlier cell of that look. With margins, that order begins at the body's corner.
+- A cell's example is one of its own crossings, and is marked as matching.
+- Cells share a look only if answers of alike link them, directly or through other cells of that look.
 
-It's also proved that the scanner is only asked about crossings that are in the body, even if the analysis ends in a refusal. The compiler checks that `analyze` uses no clock, outside randomness or other input.
+Even if it ends in a refusal, the search only asks about crossings of the body. The compiler also checks that `analyze` uses no clock, outside randomness or other input.
 
-The proofs stop at `ask` in [core/scanner.stet](core/scanner.stet), which passes on a question about the body and returns its answer. No proof says that every question goes through it, or that `relay` in [core/margins.stet](core/margins.stet) then gives your scanner the whole sample's positions. They don't show that `analyze` ever returns a report, so they'd allow a needless refusal. They say that a mark has a clear answer behind it, and not that it's the right mark. They'd also allow a disputed crossing to be marked unclear, which would raise the agreement. Only tests rule that out.
+The proofs leave three gaps, which only tests cover:
+
+- **They don't say that a report is the right one.** They'd allow a wrong repeat, a missed or misplaced slip, or a needless refusal.
+- **They don't say that a mark is the right one.** They'd allow a false fault or a missed one. They'd also allow a disputed crossing to be marked unclear, which would raise the agreement.
+- **They stop one step short of your scanner.** They're about the questions that go through [`ask`](core/scanner.stet), in the body's positions. No proof says that every question goes that way, or that [`relay`](core/margins.stet) then adds the margins. So it's only tested that your scanner gets the whole sample's positions, and never one in a margin.
 
 ## What's only tested
 
