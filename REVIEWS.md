@@ -8,7 +8,7 @@ One bug was found. Samples are 240 by 240, with a faultless scanner and the defa
 
 All of it ran against a release build, through `scan` or a C++ caller.
 
-- About 9,000 samples built from a known answer: 19 weaves and drawn checks, stripes and motifs, with slips, stains, broken threads and smudges. About 1,000 were also given margins, and each got its body's repeat, marks and number of questions.
+- About 8,000 samples built from a known answer: 19 weaves and drawn checks, stripes and motifs, with slips, stains, broken threads and smudges. Over 700 were also given margins, and each got its body's repeat, marks and number of questions.
 - 40,000 small samples with drawn options, and scanners that are wrong, unclear or change their minds. None panicked, or asked about a margin.
 - One slip near an edge in nine weaves, and about 3,000 flawless stripes.
 - 18 kinds of cloth at sizes from 16 by 20,000 to 4,000 by 240. Most took under 10 s. The slowest were refusals of very thin strips: 30 s for random stripes at 20,000 by 24, and over 40 s, when it was stopped, for a blank border at 16 by 20,000.
