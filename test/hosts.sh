@@ -83,6 +83,20 @@ crossings: 30751 match, 0 depart, 26849 unclear, 0 disputed
 slip at pick 80: left out
 END
 
+# The margins take over half of this twill.
+awk 'BEGIN {
+  for (y = 0; y < 240; y++) {
+    for (x = 0; x < 240; x++) printf "%s", ((x + 3 * y) % 4 < 2 ? "#" : ".")
+    print ""
+  }
+}' > dist/flawless.txt
+dist/scan dist/flawless.txt 950 36 36 36 36 > dist/printed
+diff - dist/printed <<'END'
+repeat: 4 by 1, stepping 1 to the right
+  ##..
+crossings: 28224 match, 0 depart, 29376 unclear, 0 disputed
+END
+
 # Takes the exit code and the message to expect, and then scan's arguments.
 refuses() {
   expected=$1 message=$2 code=0

@@ -111,13 +111,25 @@ test "the repeat has to fit twice in the body" {
   expect twill_report(cloth, Margins { left: 4, right: 4, top: 8 }) fails NoRepeat.no_pattern
 }
 
-test "margins count against min_clear_per_mille" {
-  cloth = woven(40, 10, twill)
-  expect twill_report(cloth, Margins { left: 20 }).tally == tally(200, 0, 200)
-  expect twill_report(cloth, Margins { left: 21 }) fails NoRepeat.too_unclear
+test "margins don't count against min_clear_per_mille" {
+  cloth = woven(240, 240, twill)
+  wide = Margins { left: 36, right: 36, top: 36, bottom: 36 }
+  expect twill_report(cloth, wide).tally == tally(28_224, 0, 29_376)
 
-  lenient = Options { margins: Margins { left: 21 }, min_clear_per_mille: 475 }
-  expect report_on(cloth, lenient).tally == tally(190, 0, 210)
+  margins = Margins { left: 100, right: 100, top: 100, bottom: 100 }
+  patch = report_on(cloth, Options { margins, min_clear_per_mille: 1000 })
+  expect patch.repeat == twill_weave and patch.tally == tally(1600, 0, 56_000)
+}
+
+test "a body that's exactly as clear as the caller asked is enough" {
+  var cloth = woven(240, 240, twill)
+  for edit row in cloth.rows {
+    for x in 20..120 { row[x] = '?' }
+  }
+
+  margins = Margins { left: 20, right: 20 }
+  expect twill_report(cloth, margins).tally == tally(24_000, 0, 33_600)
+  expect report_on(cloth, Options { margins, min_clear_per_mille: 501 }) fails NoRepeat.too_unclear
 }
 
 // Draws a damaged body, which may have a thread left out each way, and margins to put around it.
