@@ -110,10 +110,10 @@ export fn analyze(sample: Sample, options: Options, compare: Compare) -> Report
 
   claim if succeeds and not options.find_slips { result.slips.is_empty() }
 
-  // At least as much of the sample is clear as the caller asked for.
+  // At least as much of the body is clear as the caller asked for.
   claim if succeeds {
     1000 * result.marks.count(mark => mark is not :unclear)
-      >= options.min_clear_per_mille * sample.width * sample.height
+      >= options.min_clear_per_mille * inside.width * inside.height
   }
 
   // The unit has every cell that a crossing can map to, and over half of them are known.

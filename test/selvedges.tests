@@ -204,8 +204,8 @@ test "with any scanner, a sample gets the questions and the answer that its body
   options = Options {
     min_agreement_per_mille: 750 + rng.below(200),
     min_run: 2,
-    min_clear_per_mille: 0,
     find_slips: rng.chance(0.8),
+    min_clear_per_mille: each(0, 600 + rng.below(401)),
   }
 
   (alone, asked_alone) = scan_inside(body, options, flaws)
