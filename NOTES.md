@@ -1,7 +1,7 @@
 # Notes
 
 ## Open questions
-- Should margins count against `min_clear_per_mille`? They do today, because they're marked unclear and rule 7 is about the whole report. So by default, margins that take over half of a sample get it refused as too unclear, though its body alone would be accepted. The caller can lower the option. If the share should be the body's, rule 7 has to change.
+None.
 
 ## Rules that always hold
 1. A repeat is accepted only if it fits at least twice in each direction, in some rectangle of the body that has no slip inside it.
@@ -10,13 +10,13 @@
 4. Unclear comparisons never count as faults or as agreement.
 5. The unit is the smallest that survives the screen and is acceptable, or an acceptable one that it or the near miss is copies of, unless one of less than twice its area scores better. Each cell looks like the majority of its crossings.
 6. Every departure is listed once, alone or in a run along one thread, and nothing else is listed as a fault.
-7. No report has a smaller share of clear crossings than the caller asked for. The share is of the whole sample, margins included.
+7. No report has a smaller share of clear crossings than the caller asked for. The share is of the body's crossings, and margins count neither for it nor against it.
 8. A report with no slips is the one that `find_slips` off gives.
 9. A cell's example is one of its own matching crossings, and unclear answers never give two cells the same look.
 10. Nothing in a margin is ever compared, listed as a fault or used as a cell's example.
 
 ## Other rules
-- The body is what's inside the margins. A report's repeat, slips, runs and isolated faults are those that the body would get if it were cut out and scanned alone. If the body alone would be refused, so is the sample, for the same reason.
+- The body is what's inside the margins. A report's repeat, slips, runs and isolated faults are those that the body would get if it were cut out and scanned alone. The sample is refused just if the body alone would be, and for the same reason.
 - A crossing in a margin is marked and tallied as unclear. It maps to a cell like any other.
 - A negative margin, or margins that leave no body, are an error, and the scanner is asked nothing.
 - A slip's thread is the first that's moved, so it's never the body's first. From there on, across the whole sample, the pattern is one thread further on if it's left out, and one back if it's doubled. Slips add up, and two may share a thread. They're listed warp first, then by thread.

@@ -47,7 +47,7 @@ int main() {
 | `min_agreement_per_mille` | 950 | How many in 1000 clear crossings have to match the unit, from 501 to 1000 |
 | `min_run` | 3 | The fewest departures along one thread that make a run, at least 2 |
 | `max_gap` | 4 | The most matching crossings between two departures of a run |
-| `min_clear_per_mille` | 500 | How many in 1000 of all the crossings, margins included, have to match, depart or be disputed, from 0 to 1000 |
+| `min_clear_per_mille` | 500 | How many in 1000 of the crossings inside the margins have to match, depart or be disputed, from 0 to 1000 |
 | `find_slips` | true | Whether to look for threads that were left out or doubled |
 | `margins` | all 0 | How many ends to leave out at the `left` and `right`, and how many picks at the `top` and `bottom` |
 
@@ -60,7 +60,7 @@ Two things call for a larger sample:
 - **A motif that steps both ways needs a very wide sample.** One that steps by (20, 3) and (-3, 20) is a 409 by 1 unit, so it needs 818 ends, or as many picks. It's refused at 200 by 200, though that holds nearly 100 copies.
 - **A unit that fits only two or three times may have taken faults for pattern.** A 40 by 40 twill with ends 2, 9 and 27 broken is accepted as 18 by 4, with only end 2 listed.
 
-The report also marks each crossing as matching, departing, unclear or *disputed*. A disputed one is in a cell that has no majority, so something is wrong there, but it isn't listed as a fault. Look at `tally().unclear` before you trust a short list of faults, since by default half of the sample may be unclear. If no repeat is acceptable, or too little is clear, `analyze` throws `weave::NoRepeat`, which says why. To cancel, throw from your comparison.
+The report also marks each crossing as matching, departing, unclear or *disputed*. A disputed one is in a cell that has no majority, so something is wrong there, but it isn't listed as a fault. Look at `tally().unclear` before you trust a short list of faults, since by default half of the sample, or of what's inside the margins, may be unclear. If no repeat is acceptable, or too little is clear, `analyze` throws `weave::NoRepeat`, which says why. To cancel, throw from your comparison.
 
 A simple weave takes about 4 comparisons a crossing, or 0.1 s for 1000 by 1000 with a trivial scanner. A large motif or a refusal often takes about 100, and a sample with a wide blank border nearly 300, so leave that out with margins. Refusing a mottled yarn with a scanner that's often wrong can take over 2,000, and refusing a small sample a million or so in all. Numbering the unit's looks takes 6 comparisons for each cell and look, which matters if there are thousands of looks. That rises to about 20 if 70% of pairs are unclear, and never passes 100. If there are faults, checking each cell's example takes about 3 clear answers more. There's no limit on the work, so throw from your comparison if you need one. A pair may be asked about more than once, so cache your answers if they're costly.
 
@@ -76,7 +76,7 @@ options.margins = {.left = 16, .right = 16, .top = 0, .bottom = 0};
 
 The repeat, the slips and the faults are those that the body would get if it were cut out and scanned alone, and so is a refusal. So what this page says of a sample's size, or of a thread's length, goes for the body. But every position, in a question or in the report, is the whole sample's, and (0, 0) is still in the unit's first cell. A negative margin, or margins that leave no body, throw `std::logic_error`.
 
-Your scanner is never asked about a crossing in a margin. Those are marked and tallied as unclear, so **they count against `min_clear_per_mille`**. Lower that if the margins and the smudges together may take over half of the sample.
+Your scanner is never asked about a crossing in a margin. Those are marked and tallied as unclear, but they count neither for nor against `min_clear_per_mille`, which is a share of the body. So you can look at one small patch of a scan.
 
 ## Slips
 
@@ -136,7 +136,7 @@ These hold for every report that `analyze` returns, whatever your scanner answer
 
 - The repeat fits at least twice in each direction, in a rectangle of the body with no slip inside it. Over half of its cells are known.
 - The repeat meets the threshold. Each slip is charged a thread of the body, and crossings that are marked unclear aren't counted.
-- At least `min_clear_per_mille` in 1000 of the sample's crossings are marked as matching, departing or disputed.
+- At least `min_clear_per_mille` in 1000 of the body's crossings are marked as matching, departing or disputed.
 - Every crossing maps to one cell of the unit, with the slips counted, and (0, 0) maps to the first. Without slips, moving by a whole repeat leads to the same cell.
 - With `find_slips` off, there are no slips.
 - Each crossing in a margin is marked as unclear, so it's never listed as a fault or used as an example.

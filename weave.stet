@@ -22,8 +22,7 @@ pub data Options {
   // The most matching crossings between two departures of a run. A missing thread only shows where
   // it should have been on top, so its run has gaps as long as the weave's floats.
   max_gap: Size = 4,
-  // How many of each thousand crossings of the sample have to match, depart or be disputed. Those
-  // in the margins count as unclear.
+  // How many of each thousand crossings inside the margins have to match, depart or be disputed.
   min_clear_per_mille: PerMille = 500,
   // Whether to look for threads that were left out or doubled.
   find_slips: Bool = true,
@@ -188,7 +187,7 @@ export fn analyze(sample: Sample, options: Options, compare: Compare) -> Report
   margins = options.margins
   (found, described) =
     find_repeat(margins.body_of(sample), options, (a, b) => margins.relay(a, b, compare))
-  if found.clear_per_mille(sample) < options.min_clear_per_mille { fail NoRepeat.too_unclear }
+  if found.clear_per_mille() < options.min_clear_per_mille { fail NoRepeat.too_unclear }
 
   cells = described else unit_of(found, (a, b) => margins.relay(a, b, compare))
   prove every index, cell in cells {

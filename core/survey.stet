@@ -177,9 +177,9 @@ pub fn Survey.agreement(self) -> Int? {
   Int(1000 * i128(@score()) / clear)
 }
 
-// Returns the crossings that aren't unclear, in thousandths of the whole sample's, rounded down.
-pub fn Survey.clear_per_mille(self, whole: Sample) -> Int {
-  Int(1000 * i128(@marks.count(mark => mark is not :unclear)) / whole.crossing_count())
+// Returns the crossings that aren't unclear, in thousandths of them all, rounded down.
+pub fn Survey.clear_per_mille(self) -> Int {
+  Int(1000 * i128(@marks.count(mark => mark is not :unclear)) / @sample.crossing_count())
 }
 
 // Returns how many more of each cell's crossings match than depart.
