@@ -159,6 +159,27 @@ test "a repeat that's slightly off gives way to the true one" {
   expect repeat_of(cloth, 900) == Repeat { width: 60, height: 1 }
 }
 
+// Its raised crossings have a second color on 12 ends in 32.
+fn striped_satin() -> Cloth {
+  var cloth = woven(240, 240, (x, y) => (x - 3 * y) % 8 == 0)
+  for edit row in cloth.rows {
+    for x in 0..240 {
+      if row[x] == '#' and x % 32 < 12 { row[x] = 'o' }
+    }
+  }
+
+  cloth
+}
+
+test "a repeat that beats the smallest gives way in turn to one of under twice its own area" {
+  expect repeat_of(striped_satin(), 955) == Repeat { width: 32, height: 8 }
+
+  // The plain satin is just acceptable here, but the screen may drop it.
+  expect [Repeat { width: 8, height: 1, step_x: 3 }, Repeat { width: 32, height: 8 }].has(
+    repeat_of(striped_satin(), 950)
+  )
+}
+
 test "a badly damaged twill gets its own unit, and not several copies of it" {
   var cloth = woven(200, 200, twill)
   for edit row in cloth.rows[..60] { row = List.filled(200, 'o') }
