@@ -3,7 +3,8 @@
 set -e
 
 stet build --lib c weave.stet -o dist/c
-make -s -j4 dist/interface_test dist/scan dist/large_test dist/slips_test dist/looks_test
+make -s -j4 dist/interface_test dist/scan dist/large_test dist/slips_test dist/looks_test \
+  dist/drawn_test
 dist/interface_test
 
 # These are slow, so they run side by side.
@@ -14,10 +15,13 @@ dist/large_test 1000 refused &
 refused=$!
 dist/looks_test &
 looks_test=$!
+dist/drawn_test &
+drawn_test=$!
 dist/slips_test || failed=1
 wait $accepted || failed=1
 wait $refused || failed=1
 wait $looks_test || failed=1
+wait $drawn_test || failed=1
 [ $failed = 0 ]
 
 dist/scan hosts/cpp/twill.txt > dist/printed

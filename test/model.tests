@@ -69,6 +69,10 @@ fn Fit.shape_rank(self) -> (Int, Int) { ((@repeat.width - @repeat.height).abs(),
 fn Fit.clear(self) -> Int { @marks.count(mark => mark is not :unclear) }
 fn Fit.agreement(self) -> Int? { (1000 * @matches()).checked_div(@clear()) }
 
+fn Fit.is_outscored(self, fits: [Fit]) -> Bool {
+  fits.any(other => other.area() < 2 * @area() and other.matches() > @matches())
+}
+
 // Says whether any two clear crossings are a whole number of such shifts apart.
 fn is_seen(cloth: Cloth, right: Int, down: Int) -> Bool {
   for y, row in cloth.rows {
@@ -195,8 +199,8 @@ fn against_model(cloth: Cloth, threshold: Int) -> Comparison {
   found = fits.first_where(fit => fit.repeat == report.repeat) else return :wrong
   if not is_report_of(report, found, cloth, options) { return :wrong }
 
-  smaller = fits.filter(fit => fit.area() < found.area())
-  is_best = smaller.all(fit => 2 * fit.area() > found.area() and fit.matches() < found.matches())
+  is_best = not found.is_outscored(fits)
+    and fits.filter(fit => fit.area() < found.area()).all(fit => fit.is_outscored(fits))
     and fits
       .filter(fit => fit.area() == found.area() and fit.matches() == found.matches())
       .all(fit => fit.shape_rank() >= found.shape_rank())

@@ -1,0 +1,138 @@
+// Draws cloth that holds its unit at least four times each way, and checks that no report is worse
+// than the cloth as it was woven. The argument is how many samples to draw for each check.
+#include <algorithm>
+#include <random>
+#include <vector>
+
+#include "check.hpp"
+
+static std::mt19937_64 rng;
+
+static int64_t draw(int64_t least, int64_t most) { return least + rng() % (most - least + 1); }
+
+static int64_t mod(int64_t a, int64_t b) { return (a % b + b) % b; }
+
+// `look` only has to cover the first copy of the unit.
+struct Weave {
+  weave::Repeat repeat;
+  Look look;
+
+  int at(int64_t x, int64_t y) const {
+    auto [width, height, step_x, step_y] = repeat;
+    return look(mod(x - y / height * step_x, width), mod(y - x / width * step_y, height));
+  }
+};
+
+static weave::Repeat any_repeat(int64_t least, int64_t most) {
+  int64_t width = draw(least, most), height = draw(least, most);
+  switch (draw(0, 3)) {
+    case 0: return {width, height, 0, 0};
+    case 1: return {width, height, width / 2, 0};
+    case 2: return {width, height, 0, height / 2};
+    default: return {width, height, draw(0, width - 1), 0};
+  }
+}
+
+static Weave striped_satin() {
+  int64_t width = 8 * draw(3, 5), stripe = draw(4, width - 4);
+  return {{width, 8, 0, 0}, [=](auto x, auto y) { return (x + 5 * y) % 8 ? 0 : 1 + (x < stripe); }};
+}
+
+static Weave pinstripe() {
+  int64_t width = 4 * draw(2, 8), stripe = draw(0, width - 1);
+  return {{width, 4, 0, 0}, [=](auto x, auto y) { return x == stripe ? 2 : twill(x, y); }};
+}
+
+static Weave herringbone() {
+  int64_t turn = 4 * draw(1, 5);
+  return {{2 * turn, 4, 0, 0}, [=](auto x, auto y) { return twill(x < turn ? x : 41 - x, y); }};
+}
+
+static Weave blocks() {
+  auto repeat = any_repeat(30, 44);
+  int64_t across = draw(4, repeat.width * 2 / 3), down = draw(4, repeat.height / 2);
+  return {repeat, [=](auto x, auto y) { return x < across && y < down; }};
+}
+
+static Weave motif() {
+  int64_t seed = draw(0, 1'000'000);
+  return {any_repeat(2, 24), [=](auto x, auto y) { return noise(seed + x, y) % 2; }};
+}
+
+static Weave any_weave() {
+  Weave (*kinds[])() = {striped_satin, pinstripe, herringbone, blocks, motif};
+  return kinds[draw(0, 4)]();
+}
+
+// `lost` is what the cloth's damage takes from the score of the repeat that it was woven with.
+struct Cloth {
+  weave::Sample sample;
+  int64_t area;
+  Look look;
+  int64_t lost = 0;
+};
+
+static Cloth transposed(Cloth cloth) {
+  std::swap(cloth.sample.width, cloth.sample.height);
+  cloth.look = [look = cloth.look](auto x, auto y) { return look(y, x); };
+  return cloth;
+}
+
+static Cloth either_way(Cloth cloth) { return draw(0, 1) ? transposed(cloth) : cloth; }
+
+// The sample may begin anywhere in the pattern. Its looks run from -1 to one past its last thread.
+static Cloth flawless(Weave weave) {
+  auto side = [](int64_t unit) {
+    return std::max<int64_t>(4 * unit, 120) + (draw(0, 1) ? draw(0, 40) : 0);
+  };
+  int64_t right = draw(1, 100), down = draw(1, 100);
+  return {{side(weave.repeat.width), side(weave.repeat.height)},
+          weave.repeat.width * weave.repeat.height,
+          [=](auto x, auto y) { return weave.at(x + right, y + down); }};
+}
+
+static bool is_reported_well(const Cloth& cloth) {
+  auto [width, height] = cloth.sample;
+  std::vector<int> looks;
+  for (int64_t y = 0; y < height; y++) {
+    for (int64_t x = 0; x < width; x++) looks.push_back(cloth.look(x, y));
+  }
+
+  auto options = weave::default_options();
+  options.min_agreement_per_mille = draw(0, 1) ? 950 : draw(900, 990);
+  auto scanner = scanner_of([&](auto x, auto y) { return looks[y * cloth.sample.width + x]; });
+  try {
+    auto report = weave::analyze(cloth.sample, scanner, options);
+    int64_t score = report.tally().matches;
+    for (auto slip : report.slips()) {
+      score -= slip.direction == weave_Direction_warp ? height : width;
+    }
+    return cloth.area >= 2 * report.repeat().width * report.repeat().height ||
+           score >= width * height - cloth.lost;
+  } catch (const weave::NoRepeat&) {
+    return false;
+  }
+}
+
+static bool all_are_reported_well(const char* name, int count, Cloth (*draw_cloth)()) {
+  int failures = 0;
+  for (int seed = 0; seed < count; seed++) {
+    rng.seed(seed);
+    if (is_reported_well(either_way(draw_cloth()))) continue;
+    std::cerr << name << ", seed " << seed << ": refused, or worse than it was woven\n";
+    failures++;
+  }
+  return failures == 0;
+}
+
+int main(int argc, char** argv) {
+  int count = argc > 1 ? std::stoi(argv[1]) : 50;
+  bool passed = true;
+  auto try_all = [&](const char* name, Cloth (*draw_cloth)()) {
+    passed &= all_are_reported_well(name, count, draw_cloth);
+  };
+
+  try_all("flawless cloth", [] { return flawless(any_weave()); });
+  try_all("flawless satins", [] { return flawless(striped_satin()); });
+  check(passed);
+}
