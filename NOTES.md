@@ -8,7 +8,7 @@ None.
 2. A repeat is accepted only if it meets the agreement threshold, with its slips charged.
 3. Every crossing maps to exactly one cell of the unit, slips counted, and is marked against that cell.
 4. Unclear comparisons never count as faults or as agreement.
-5. The unit is the smallest that survives the screen and is acceptable, or an acceptable one that it or the near miss is copies of, unless one of less than twice its area scores better. Each cell looks like the majority of its crossings.
+5. The unit is the smallest acceptable repeat that no acceptable repeat of less than twice its own area outscores. The repeats that count are those that survive the screen, and those that the unit or the near miss is copies of. Each cell looks like the majority of its crossings.
 6. Every departure is listed once, alone or in a run along one thread, and nothing else is listed as a fault.
 7. No report has a smaller share of clear crossings than the caller asked for. The share is of the body's crossings, and margins count neither for it nor against it.
 8. A report with no slips is the one that `find_slips` off gives.
@@ -30,7 +30,8 @@ None.
 - With `find_slips` on, flawless cloth takes at most twice the comparisons that it does with it off. That doesn't cover cloth whose regular skip is reported as slips, and it has two exceptions. One is cloth that's refused because its unit doesn't fit twice: about 2 in 100 such samples take more, up to about seven times. The other is a tiny sample that a repeat with slips nearly displaces: about 1 in 2,000 small ones took more, all at a threshold of 800, up to three times.
 - So that a caller can cancel, long work between comparisons is broken up by questions whose answers aren't used.
 - The threshold alone decides whether a rare detail is pattern. A 16-end satin is one cell with faults at 900, and a satin at 950. If the true repeat just misses the threshold, a larger unit that takes in some faults may meet it.
-- A repeat of less than twice the smallest's area wins if it has a better score, so a check of 200 threads isn't reported as one of 198.
+- "Twice" in rule 5 is measured from whichever repeat is winning. So a check of 200 threads isn't reported as one of 198, and a satin of 32 ends that's acceptable as 16 isn't reported as 31.
+- Rule 8 outranks rule 5. A repeat without slips counts only if the search with `find_slips` off reaches it, so one of twice that search's area or more can't displace a repeat with slips.
 - "Fits twice" is measured on the unit's rectangle. A 2/2 twill is a 4 by 1 unit that steps by 1, so it needs 8 ends and 2 picks.
 - A crossing is judged against up to three members of its cell's majority, its witnesses. It's unclear if their clear answers are tied, or if there are none.
 - If they call it different, it's compared with the cell's other matching crossings, until different leads by three, alike leads by six or none is left. It departs if none of those is alike to it, or if at least three of all its clear answers, and most of them, say different. Otherwise it matches if most of the further clear answers say alike, and is unclear if they're tied. The agreement counts these marks.
@@ -41,7 +42,7 @@ None.
 - If no crossing departs, the examples aren't checked, so flawless cloth takes no comparisons for them.
 - A cell takes the first look whose first cell is alike to it. Pairs of their drawn matches are compared until alike or different leads by six, or none is left, and alike has to be ahead. Cells take their turns from the body's corner, but the looks are numbered in the report's order.
 - A repeat needs some clear comparisons along each of its two shifts.
-- An accepted unit gives way to a smaller, acceptable one that it's copies of, apart from a few absorbed faults, even if the screen dropped that one.
+- An accepted unit gives way to a smaller, acceptable one that it's copies of, apart from a few absorbed faults, even if the screen dropped that one. It doesn't if that one is outscored under rule 5.
 - Of two units that survive the screen, have the same area and fit equally well, the squarer is chosen, and then the wider.
 - Thresholds down to 501 are allowed, but whatever the threshold, the screen drops a shift under which fewer than about 63% of the pairs are alike. So it may miss a repeat when a fifth of the sample is faulty, or less in a tiny one.
 - After a repeat is accepted, or is rejected once 100,000 crossings have been verified, another is tried only if it explains about a third of that one's misfits. So a detail that's fainter than the faults may be missed, and its sample refused.

@@ -7,6 +7,7 @@ import ./sample { Sample }
 import ./scanner { Compare, ask, offer_to_stop }
 import ./screen { Screen, Shift }
 import ./shapes { Shape, Shapes, smallest_first }
+import ./standings { Standing, find_winner, rival_limit }
 import ./survey { Survey, Threshold }
 
 pub type NoRepeat =
@@ -19,23 +20,22 @@ pub type NoRepeat =
 
 pub data NearMiss { repeat: Repeat, agreement_per_mille: Int }
 
-// A repeat with `cell_limit` cells or more can't replace the one that's chosen, however well it
-// fits.
-pub data Choice { survey: Survey, cell_limit: Int }
+// `standings` has each acceptable repeat that was found, including the one that's chosen.
+pub data Choice { survey: Survey, standings: List<Standing> }
 
 type Search {
   sample: Sample,
   threshold: Threshold,
   screen: Screen,
+  standings: List<Standing> = [],
+  // The survey of the repeat that's winning.
   accepted: Survey? = none,
   // What to say if nothing is accepted.
   refusal: NoRepeat = :no_pattern,
   // The survey of the near miss that it names.
   near_miss: Survey? = none,
-  // Only units with fewer cells than this are still of interest.
-  cell_limit: Int,
-  // The area of the smallest unit that has been accepted.
-  least_cells: Int = Int.max_value(),
+  // Some repeat had no misfits but the scanner's mistakes, so none can do better.
+  is_over: Bool = false,
   crossings_surveyed: Int = 0,
 }
   claim @screen.sample == @sample
@@ -44,7 +44,7 @@ type Search {
   }
   claim if @near_miss is some(miss) { miss.sample == @sample }
 
-// Returns the smallest acceptable repeat, unless one of less than twice its area fits better.
+// Returns the smallest acceptable repeat that none of less than twice its area outscores.
 pub fn smallest_repeat(sample: Sample, threshold: Threshold, compare: Compare) -> Choice {
   claim before ask(first, second) { sample.has(first) and sample.has(second) }
   claim if succeeds {
@@ -55,19 +55,13 @@ pub fn smallest_repeat(sample: Sample, threshold: Threshold, compare: Compare) -
   claim if succeeds { result.survey.slips.is_empty() }
 
   if sample.width < 2 or sample.height < 2 { fail NoRepeat.no_pattern }
-  var search = Search {
-    sample,
-    threshold,
-    screen: Screen(sample, compare),
-    cell_limit: sample.crossing_count(),
-  }
-
+  var search = Search { sample, threshold, screen: Screen(sample, compare) }
   if search.screen.sees_nothing() { fail NoRepeat.too_unclear }
 
   var shapes = Shapes(sample)
-  while shapes.next() is some(shape) and shape.width * shape.height < search.cell_limit {
+  while shapes.next_under(search.cell_limit()) is some(shape) {
     for repeat in search.survivors(shape, compare) {
-      if repeat.cell_count() < search.cell_limit { search.verify(repeat, compare) }
+      if repeat.cell_count() < search.cell_limit() { search.verify(repeat, compare) }
     }
   }
 
@@ -80,7 +74,13 @@ pub fn smallest_repeat(sample: Sample, threshold: Threshold, compare: Compare) -
   }
 
   survey = search.accepted else fail search.refusal
-  Choice { cell_limit: 2 * min(search.least_cells, survey.repeat.cell_count()), survey }
+  Choice { survey, standings: search.standings }
+}
+
+// Only units with fewer cells than this are still of interest.
+fn Search.cell_limit(self) -> Int {
+  if @is_over { return 0 }
+  if @accepted is some(best) { rival_limit(best.repeat) } else { @sample.crossing_count() }
 }
 
 // The screen may drop a repeat and, by luck, pass one of its multiples. This replaces the accepted
@@ -96,10 +96,7 @@ fn Search.accept_divisor(edit self, compare: Compare) -> Bool {
   for repeat in smallest_first(divisors.promising(multiple, compare)) {
     if @screen.sees_shifts_of(repeat, compare) {
       survey = Survey(@sample, repeat, compare)
-      if survey.is_acceptable(@threshold) {
-        @accepted = survey
-        return true
-      }
+      if survey.is_acceptable(@threshold) and @accept(survey) { return true }
     }
   }
 
@@ -126,7 +123,7 @@ fn Search.reduce_near_miss(edit self, compare: Compare) {
   for repeat in contenders {
     invariant @is_grounded()
 
-    if @accepted is not none and repeat.cell_count() >= @cell_limit { return }
+    if @accepted is not none and repeat.cell_count() >= @cell_limit() { return }
     offer_to_stop(@sample, compare)
     if census.may_reach(least, repeat) and @replace_near_miss(repeat, least, compare) {
       least = @threshold
@@ -153,7 +150,7 @@ fn Search.replace_near_miss(edit self, repeat: Repeat, least: Int, compare: Comp
     return false
   }
 
-  @accept(survey)
+  _ = @accept(survey)
   true
 }
 
@@ -231,28 +228,26 @@ fn Search.verify(edit self, repeat: Repeat, compare: Compare) {
   // can do better.
   if @screen.explains(repeat, misfits, compare) {
     misfits = @screen.unexplained(repeat, misfits, compare)
-    if misfits.is_empty() { @cell_limit = 0 }
+    if misfits.is_empty() { @is_over = true }
   }
 
   if is_acceptable or @crossings_surveyed >= thorough_crossings {
-    if misfits.is_empty() { @cell_limit = 0 } else { @screen.require_explaining(misfits) }
+    if misfits.is_empty() { @is_over = true } else { @screen.require_explaining(misfits) }
   }
 
-  if is_acceptable { @accept(survey) } else { @reject(survey) }
+  if is_acceptable { _ = @accept(survey) } else { @reject(survey) }
 }
 
-// A check that's 200 threads wide may meet the threshold with a repeat of 198, whose errors would
-// be reported as faults. So the search goes on, but it stops short of the first repeat's multiples,
-// which would take faults that recur for a part of the pattern.
-fn Search.accept(edit self, take survey: Survey) {
+// Enters an acceptable repeat in the standings, and says whether it's now winning.
+fn Search.accept(edit self, take survey: Survey) -> Bool {
   proved require survey.sample == @sample
     and survey.slips.is_empty()
     and survey.meets_rules(@threshold)
 
-  @least_cells = min(@least_cells, survey.repeat.cell_count())
-  @cell_limit = min(@cell_limit, 2 * @least_cells)
-  if @accepted is some(best) and best.tally().matches >= survey.tally().matches { return }
+  @standings.push(Standing { repeat: survey.repeat, score: survey.score() })
+  if find_winner(@standings) != @standings.size - 1 { return false }
   @accepted = survey
+  true
 }
 
 fn Search.reject(edit self, take survey: Survey) {

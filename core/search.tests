@@ -142,9 +142,9 @@ test "a later repeat that fits just as well doesn't replace the first" {
   cloth = woven(8, 8, plain)
   sample = cloth.sample()
   screen = Screen(sample, (a, b) => cloth.compare(a, b))
-  var search = Search { sample, threshold: 950, screen, cell_limit: 64 }
+  var search = Search { sample, threshold: 950, screen }
   for repeat in [plain_weave, Repeat { width: 1, height: 2, step_y: 1 }] {
-    search.accept(Survey(sample, repeat, (a, b) => cloth.compare(a, b)))
+    _ = search.accept(Survey(sample, repeat, (a, b) => cloth.compare(a, b)))
   }
 
   expect search.accepted?.repeat == plain_weave

@@ -26,8 +26,11 @@ pub fn Shapes.new(sample: Sample) -> Shapes {
   Shapes { waiting: Heap.of(flattest, comes_before), max_height: sample.height / 2 }
 }
 
-pub fn Shapes.next(edit self) -> Shape? {
-  shape = try @waiting.pop(comes_before)
+// Returns the next shape, if it has fewer cells than a limit.
+pub fn Shapes.next_under(edit self, cell_limit: Int) -> Shape? {
+  shape = try @waiting.peek()
+  if shape.width * shape.height >= cell_limit { return none }
+  _ = @waiting.pop(comes_before)
   if shape.height < @max_height {
     @waiting.push(Shape { ..shape, height: shape.height + 1 }, comes_before)
   }

@@ -10,8 +10,9 @@ import ./sample { Direction, Sample }
 import ./scanner { Compare, ask }
 import ./screen { Screen }
 import ./search { Choice, NoRepeat }
-import ./shapes { Shape, Shapes, shape_of, smallest_first }
+import ./shapes { Shape, Shapes, smallest_first }
 import ./slips { Slip, leave_room, offset_at }
+import ./standings { Standing, find_winner, rival_limit }
 import ./survey { Survey, Threshold }
 import ./unit { Cell }
 
@@ -29,8 +30,7 @@ pub fn overturn(
   if sample.width < 2 or sample.height < 2 { return none }  // No unit fits twice.
   if not can_afford_a_slip(sample, threshold) { return none }
   near_miss = if refusal is :below_threshold(miss) { some(miss.repeat) } else { none }
-  var search =
-    SlipSearch(Recall(sample, compare), near_miss, threshold, sample.crossing_count(), compare)
+  var search = SlipSearch(Recall(sample, compare), near_miss, [], threshold, compare)
   best = try search.run(sample.crossing_count(), compare)
   if search.is_false_unit(best, compare) { none } else { best }
 }
@@ -55,12 +55,15 @@ pub fn improve_on(
 
   // If one slip costs more than all its misfits, only a unit of at most half its area can beat it.
   is_unbeatable = plain.misfits().size < least_charge(plain.sample)
-  first_limit = if is_unbeatable { plain.repeat.cell_count() / 2 + 1 } else { choice.cell_limit }
+  first_limit = if is_unbeatable {
+    plain.repeat.cell_count() / 2 + 1
+  } else {
+    rival_limit(plain.repeat)
+  }
 
   recall = Recall.of(plain, cells)
-  var search = SlipSearch(recall, plain.repeat, threshold, choice.cell_limit, compare)
+  var search = SlipSearch(recall, plain.repeat, choice.standings, threshold, compare)
   best = try search.run(first_limit, compare)
-  if plain.repeat.cell_count() < search.cell_limit and rank(plain) <= rank(best) { return none }
   if best.repeat != plain.repeat and search.is_false_unit(best, compare) { none } else { best }
 }
 
@@ -75,23 +78,14 @@ fn can_afford_a_slip(sample: Sample, threshold: Threshold) -> Bool {
   Estimate { score: clear - least_charge(sample), clear }.reaches(threshold)
 }
 
-// The better score comes first, and then the shape that's tried first.
-fn rank(survey: Survey) -> (Int, (Int, Int, Int)) {
-  (-survey.score(), shape_of(survey.repeat).rank())
-}
-
-fn find_best(surveys: [Survey], cell_limit: Int) -> Size? {
-  surveys.find_min_by(survey => (survey.repeat.cell_count() >= cell_limit, rank(survey)))
-}
-
 type SlipSearch {
   threshold: Threshold,
   recall: Recall,
   screen: LandmarkScreen,
   // The best repeat without slips, which is tried even if the screen drops it.
   hint: Repeat?,
-  // Only units with fewer cells than this are still of interest.
-  cell_limit: Int,
+  // The acceptable repeats. Those that the search without slips found come first.
+  standings: List<Standing>,
   tried: Set<Repeat> = Set(),
   // The fits that are waiting to be surveyed.
   proposed: List<(Repeat, List<Slip>)> = [],
@@ -102,45 +96,64 @@ type SlipSearch {
 fn SlipSearch.new(
   take recall: Recall,
   hint: Repeat?,
+  take standings: List<Standing>,
   threshold: Threshold,
-  cell_limit: Int,
   compare: Compare,
 ) -> SlipSearch {
   screen = LandmarkScreen(edit recall, compare)
-  SlipSearch { threshold, recall, screen, hint, cell_limit }
+  SlipSearch { threshold, recall, screen, hint, standings }
 }
 
-// Returns the best repeat with slips, provided that one has fewer cells than `first_limit`.
+// Only units with fewer cells than this are still of interest.
+fn SlipSearch.cell_limit(self) -> Int {
+  winner = find_winner(@standings) else return @recall.sample.crossing_count()
+  rival_limit(@standings[winner].repeat)
+}
+
+// Returns the winner, or none if it has no slips. Until one with slips is winning, only repeats
+// with fewer cells than `first_limit` are sought.
 fn SlipSearch.run(edit self, first_limit: Int, compare: Compare) -> Survey? {
   claim before ask(a, b) { (old self).recall.covers(a, b) }
   claim if succeeds and result is some(best) { is_find(best, @recall.sample, @threshold) }
   claim if succeeds and result is some(best) { best.is_grounded() }
 
-  var accepted = List<Survey>(), limit = first_limit, shapes = Shapes(@recall.sample)
-  while shapes.next() is some(shape) and shape.width * shape.height < limit {
-    @try_shape(shape, compare)
-    @withdraw_unless_under(limit)
-    accepted.append(@survey_proposed(compare))
-    if not accepted.is_empty() { limit = @cell_limit }
-  }
-
-  if @hint is some(repeat) and repeat.cell_count() < limit and @is_new(repeat) {
-    @screen = LandmarkScreen(edit @recall, compare)  // Whatever dropped it may drop its neighbors.
-    _ = @climb_from(repeat, compare)
-    @withdraw_unless_under(limit)
-  }
-
+  var accepted = List<Survey>(), shapes = Shapes(@recall.sample), limit = first_limit
+  var divided = Set<Repeat>()
   loop {
     invariant @are_finds(accepted)
     invariant are_grounded(accepted)
 
-    accepted.append(@survey_proposed(compare))
-    best = accepted[try find_best(accepted, @cell_limit)]
+    if shapes.next_under(limit) is some(shape) {
+      @try_shape(shape, compare)
+      @withdraw_unless_under(limit)
+    } else if @hint is some(repeat) and repeat.cell_count() < limit and @is_new(repeat) {
+      // Whatever dropped it may drop its neighbors.
+      @screen = LandmarkScreen(edit @recall, compare)
+      _ = @climb_from(repeat, compare)
+      @withdraw_unless_under(limit)
+    } else {
+      // If a repeat without slips is winning, a divisor of the best with some may still beat it.
+      winner = @find_winner_in(accepted)
+      best = accepted[winner else try accepted.find_max_by(survey => survey.score())]
+      if divided.has(best.repeat) {
+        return if winner is none { none } else { best }
+      }
 
-    // The screen may drop a repeat and, by luck, pass one of its multiples.
-    @try_each(divisors.promising(best, compare), compare)
-    if @proposed.is_empty() { return best }
+      divided.add(best.repeat)
+      @try_divisors(best, compare)
+    }
+
+    if not @proposed.is_empty() {
+      accepted.append(@survey_proposed(compare))
+      limit = if @find_winner_in(accepted) is none { first_limit } else { @cell_limit() }
+    }
   }
+}
+
+// Finds the winner's survey, among those that this search has accepted, which are the last in the
+// standings. Returns none if it has no slips.
+fn SlipSearch.find_winner_in(self, accepted: [Survey]) -> Size? {
+  Size.of(try find_winner(@standings) - (@standings.size - accepted.size))
 }
 
 spec fn SlipSearch.are_finds(self, surveys: [Survey]) -> Bool {
@@ -161,16 +174,19 @@ fn SlipSearch.try_shape(edit self, shape: Shape, compare: Compare) {
   }
 }
 
-fn SlipSearch.try_each(edit self, repeats: [Repeat], compare: Compare) {
+// The screen may drop a repeat and, by luck, pass one of its multiples.
+fn SlipSearch.try_divisors(edit self, multiple: Survey, compare: Compare) {
+  proved require multiple.sample == @recall.sample
+
   claim before ask(a, b) { (old self).recall.covers(a, b) }
 
-  for repeat in repeats {
+  for repeat in divisors.promising(multiple, compare) {
     if @is_new(repeat) { _ = @try_repeat(repeat, compare) }
   }
 }
 
 fn SlipSearch.is_new(self, repeat: Repeat) -> Bool {
-  repeat.cell_count() < @cell_limit and not @tried.has(repeat)
+  repeat.cell_count() < @cell_limit() and not @tried.has(repeat)
 }
 
 // With one thread left out of a pattern of 60, the 118 around it are two copies of a false unit of
@@ -292,7 +308,7 @@ fn SlipSearch.survey_proposed(edit self, compare: Compare) -> List<Survey> {
   var accepted = List<Survey>()
   while @proposed.pop() is some((repeat, slips)) {
     survey = confirm(repeat, slips, @recall.sample, @threshold, compare) else continue
-    @cell_limit = min(@cell_limit, 2 * repeat.cell_count())
+    @standings.push(Standing { repeat, score: survey.score() })
     accepted.push(survey)
   }
 

@@ -91,6 +91,20 @@ test "two doubled picks with just room between them aren't taken for one that's 
   expect report.repeat == Repeat { width: 6, height: 30 } and report.slips == slips
 }
 
+test "a repeat without slips isn't reported unless it would be with find_slips off" {
+  bands = ".".repeat(21) + "o".repeat(19) + "#".repeat(10) + "o" + ".".repeat(5)
+  cloth = Cloth { rows: List.filled(40, List.filled_by(240, x => bands[(x + Int(x >= 109)) % 56])) }
+
+  // This takes the slip for pattern, and so scores best.
+  strict = report_on(cloth, Options { min_agreement_per_mille: 1000 })
+  expect strict.repeat == Repeat { width: 111, height: 1 }
+
+  // But without slips, the search stops short of twice 55.
+  expect report_on(cloth, Options { find_slips: false }).repeat == Repeat { width: 55, height: 1 }
+  report = report_on(cloth)
+  expect report.repeat == Repeat { width: 56, height: 1 } and report.slips == [left_out(:warp, 107)]
+}
+
 test "a sample of a single thread is refused" {
   (width, height) = each((1, 1), (40, 1), (1, 40))
   expect report_on(woven(width, height, plain)) fails NoRepeat.no_pattern
