@@ -1,5 +1,5 @@
 #!/bin/sh
-# Leaves out each pick of a twill in turn, where test/hosts.sh tries one in 13.
+# Leaves out each pick of a twill, and stains each of a brick, where test/hosts.sh tries one in 13.
 set -e
 
 stet build --lib c weave.stet -o dist/c

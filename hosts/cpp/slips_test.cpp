@@ -1,5 +1,6 @@
 // Analyzes many samples that have threads left out or doubled, and compares find_slips on and off.
-// It also times the waits between comparisons. The argument is how far apart the left-out picks are.
+// It also times the waits between comparisons. The argument is how far apart the picks are that
+// it leaves out or stains.
 #include <cstdio>
 #include <ctime>
 #include <sstream>
@@ -70,6 +71,27 @@ static void a_left_out_pick_is_found_wherever_it_pays(int stride) {
          without_pick(2, twill));
   expect("4x1 step 1,0; 57360 match; run of 120 on 238; run of 120 on 239", {240, 240},
          without_pick(238, twill));
+}
+
+// Its unit is `size` each way, and steps by half of that.
+static Look stained_brick(int64_t size, int64_t pick) {
+  return [=](auto x, auto y) {
+    return y == pick ? 2 : (x + y / size * size / 2) % size < size / 2 && y % size < size / 3;
+  };
+}
+
+static void a_stained_thread_is_one_run_and_no_slip(int stride) {
+  auto expect_stain_on = [](int pick) {
+    expect("60x60 step 30,0; 57360 match; run of 240 on " + std::to_string(pick), {240, 240},
+           stained_brick(60, pick));
+  };
+  for (int pick : {180, 65, 120}) expect_stain_on(pick);
+  for (int pick = 0; pick < 240; pick += stride) expect_stain_on(pick);
+
+  expect("60x60 step 0,30; 57360 match; run of 240 on 180", {240, 240},
+         [brick = stained_brick(60, 180)](auto x, auto y) { return brick(y, x); });
+  expect("60x60 step 30,0; 89700 match; run of 300 on 124", {300, 300}, stained_brick(60, 124));
+  expect("150x150 step 75,0; 359400 match; run of 600 on 300", {600, 600}, stained_brick(150, 300));
 }
 
 static void wrong_answers_leave_the_slip_where_it_is() {
@@ -146,7 +168,9 @@ static void a_stained_motif_can_be_canceled() {
 }
 
 int main(int argc, char** argv) {
-  a_left_out_pick_is_found_wherever_it_pays(argc > 1 ? std::stoi(argv[1]) : 13);
+  int stride = argc > 1 ? std::stoi(argv[1]) : 13;
+  a_left_out_pick_is_found_wherever_it_pays(stride);
+  a_stained_thread_is_one_run_and_no_slip(stride);
   wrong_answers_leave_the_slip_where_it_is();
   a_slip_is_charged_against_the_threshold();
   a_check_has_to_fit_twice_beside_its_slip();
