@@ -91,6 +91,13 @@ static Cloth flawless(Weave weave) {
           [=](auto x, auto y) { return weave.at(x + right, y + down); }};
 }
 
+static Cloth stained(Cloth cloth) {
+  int64_t end = draw(0, cloth.sample.width - 1);
+  cloth.look = [=, look = cloth.look](auto x, auto y) { return x == end ? 9 : look(x, y); };
+  cloth.lost = cloth.sample.height;
+  return cloth;
+}
+
 static bool is_reported_well(const Cloth& cloth) {
   auto [width, height] = cloth.sample;
   std::vector<int> looks;
@@ -134,5 +141,7 @@ int main(int argc, char** argv) {
 
   try_all("flawless cloth", [] { return flawless(any_weave()); });
   try_all("flawless satins", [] { return flawless(striped_satin()); });
+  try_all("stained cloth", [] { return stained(either_way(flawless(any_weave()))); });
+  try_all("stained blocks", [] { return stained(either_way(flawless(blocks()))); });
   check(passed);
 }
