@@ -45,7 +45,7 @@ None.
 - An accepted unit gives way to a smaller, acceptable one that it's copies of, apart from a few absorbed faults, even if the screen dropped that one. It doesn't if that one is outscored under rule 5.
 - Of two units that survive the screen, have the same area and fit equally well, the squarer is chosen, and then the wider.
 - Thresholds down to 501 are allowed, but whatever the threshold, the screen drops a shift under which fewer than about 63% of the pairs are alike. So it may miss a repeat when a fifth of the sample is faulty, or less in a tiny one.
-- After a repeat is accepted, or is rejected once 100,000 crossings have been verified, another is tried only if it explains about a third of that one's misfits. So a detail that's fainter than the faults may be missed, and its sample refused.
+- After a repeat is accepted, or is rejected once 100,000 crossings have been verified, another is tried only if it explains about a third of that one's misfits, or of those that are left once one stained thread is set aside. So a detail that's fainter than the faults may be missed, and its sample refused.
 - The search stops early if all of a repeat's misfits match on a second look, as the scanner's mistakes do.
 - Of two groups in a cell that can't be compared with each other, one wins and the other is unclear, even if that hides a fault there. The one with more alike crossings is tried first, or the earlier if they're equal.
 - In a cell, a group that can't be compared with the others is passed over if 16 looks stand before it, or if three or more smudges lie between each of its crossings and the next.

@@ -61,6 +61,10 @@ fn nearest(repeat: Repeat, sample: Sample) -> List<Repeat> {
 // Lists the repeats that fit twice and tile just as this one does, such as a drop and a long brick.
 pub fn forms_of(repeat: Repeat, sample: Sample) -> List<Repeat> { smaller_by(1, repeat, sample) }
 
+pub fn tile_alike(repeat: Repeat, other: Repeat) -> Bool {
+  repeat.cell_count() == other.cell_count() and is_copies_of(repeat, other)
+}
+
 // Lists the repeats that fit twice, and of which this one is that many copies.
 fn smaller_by(copies: Int, repeat: Repeat, sample: Sample) -> List<Repeat> {
   if repeat.cell_count() % copies != 0 { return [] }

@@ -12,6 +12,15 @@ pub data Crossing { x: ThreadIndex, y: ThreadIndex }
 // A warp end's crossings share an x, and a weft pick's share a y.
 pub type Direction = warp | weft
 
+// One warp end, or one weft pick.
+pub data Thread { direction: Direction, index: ThreadIndex }
+
+pub fn Crossing.thread(self, direction: Direction) -> Thread {
+  Thread { direction, index: if direction is :warp { @x } else { @y } }
+}
+
+pub fn Crossing.is_on(self, thread: Thread) -> Bool { @thread(thread.direction) == thread }
+
 pub fn crossing_on(direction: Direction, thread: Size, along: Size) -> Crossing {
   if direction is :warp {
     Crossing { x: thread, y: along }

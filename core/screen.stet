@@ -62,7 +62,7 @@ pub fn Screen.sees_nothing(self) -> Bool { @probe_sets[0].crossings.is_empty() }
 pub fn Screen.require_explaining(edit self, take crossings: List<Crossing>) {
   proved require @sample.has_all(crossings)
 
-  @probe_sets.push(Probes { kind: :departures, crossings })
+  @probe_sets.push(Probes { kind: :departures, crossings, forgive_a_thread: true })
 }
 
 // Says whether crossings look like those that are a whole number of such shifts away.

@@ -44,6 +44,20 @@ test "a rare stripe counts once it has to be explained" {
   expect screen.on_shift(40, 0, cloth) == :supported
 }
 
+test "one stained thread doesn't keep a shift from explaining the rest" {
+  var cloth = woven(80, 8, plain)
+  for edit row in cloth.rows { (row[0], row[20], row[40], row[60]) = ('r', 'r', 'o', 'r') }
+
+  // The stain is a partner of each stripe, and may be one of the departures too.
+  var screen = screen_of(cloth)
+  screen.require_explaining([Crossing { x: 20, y: 3 }, Crossing { x: each(0, 40), y: 5 }])
+  expect screen.on_shift(2, 0, cloth) == :refuted
+  expect screen.on_shift(20, 0, cloth) == :supported
+
+  screen.require_explaining([Crossing { x: 40, y: 5 }])
+  expect screen.on_shift(20, 0, cloth) == :refuted
+}
+
 test "a crossing that's unlike all the others is still clear" {
   expect not screen_of(Cloth("ab\ncd")).sees_nothing()
 }

@@ -218,6 +218,8 @@ fn Search.verify(edit self, repeat: Repeat, compare: Compare) {
 
   claim if succeeds { identical(@accepted, old @accepted) or @is_grounded() }
 
+  // Another form of an accepted repeat could only outscore it by the scanner's mistakes.
+  if @standings.any(standing => divisors.tile_alike(standing.repeat, repeat)) { return }
   if not @screen.passes(repeat, compare) { return }
   survey = Survey(@sample, repeat, compare)
   @crossings_surveyed += survey.marks.size

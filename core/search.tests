@@ -150,6 +150,16 @@ test "a later repeat that fits just as well doesn't replace the first" {
   expect search.accepted?.repeat == plain_weave
 }
 
+test "another form of an accepted repeat isn't given a chance to win by luck" {
+  cloth = woven(8, 8, plain)
+  sample = cloth.sample()
+  screen = Screen(sample, (a, b) => cloth.compare(a, b))
+  var search = Search { sample, threshold: 950, screen }
+  search.verify(plain_weave, (a, b) => cloth.compare(a, b))
+  search.verify(Repeat { width: 1, height: 2, step_y: 1 }, (_, _) => panic("asked again"))
+  expect search.accepted?.repeat == plain_weave
+}
+
 test "a repeat that's slightly off gives way to the true one" {
   var cloth = woven(240, 8, (x, _) => x % 60 < 30)
   for fault in 0..each(0, 30) { cloth.rows[fault % 8][fault * 7] = 'o' }

@@ -5,14 +5,17 @@
 // going.
 
 import random { Rng }
-import ./sample { Crossing }
+import ./sample { Crossing, Thread }
 import ./scanner { Compare, ask }
 
 pub type Evidence = supported | refuted | unseen
 
 // By chance, a typical crossing may be like half of the others. A departure is like far fewer.
 pub type ProbeKind = typical | departures
-pub data Probes { kind: ProbeKind, crossings: List<Crossing> }
+
+// One stained thread may hold most of the departures, or a partner of each, and no repeat explains
+// it. Probes that `forgive_a_thread` are tried again without it, if it alone refutes them.
+pub data Probes { kind: ProbeKind, crossings: List<Crossing>, forgive_a_thread: Bool = false }
 
 const partners_per_trial = 3
 const failure_cost = 5
@@ -44,7 +47,45 @@ pub fn spot_check(
   count_of: fn(Crossing) -> Int,
   partner_of: fn(Crossing, Size) -> Crossing?,
 ) -> Evidence {
-  var score = 0, draws = 0, saw_any = false, drawn = List<Int>()
+  (evidence, mismatches) = run_trials(probes, edit rng, compare, count_of, partner_of)
+  if evidence is not :refuted or not probes.forgive_a_thread { return evidence }
+
+  stain = thread_to_blame(mismatches) else return :refuted
+  rest = Probes { ..probes, crossings: probes.crossings.filter(at => not at.is_on(stain)) }
+  if rest.crossings.is_empty() { return :refuted }
+  run_trials(rest, edit rng, compare, count_of, (at, place) => {
+    partner = try partner_of(at, place)
+    if partner.is_on(stain) { none } else { partner }
+  }).0
+}
+
+type Mismatch { probe: Crossing, partner: Crossing }
+
+fn Mismatch.is_on(self, thread: Thread) -> Bool { @probe.is_on(thread) or @partner.is_on(thread) }
+
+// Returns a thread that seven in eight of the mismatches are on. It's nearly sure to be a thread of
+// one of the first two.
+fn thread_to_blame(mismatches: [Mismatch]) -> Thread? {
+  for first in mismatches.first_items(2) {
+    for at in [first.probe, first.partner] {
+      for thread in [at.thread(:warp), at.thread(:weft)] {
+        on_it = mismatches.count(mismatch => mismatch.is_on(thread))
+        if 8 * on_it >= 7 * mismatches.size { return thread }
+      }
+    }
+  }
+
+  none
+}
+
+fn run_trials(
+  probes: Probes,
+  edit rng: Rng,
+  compare: Compare,
+  count_of: fn(Crossing) -> Int,
+  partner_of: fn(Crossing, Size) -> Crossing?,
+) -> (Evidence, List<Mismatch>) {
+  var score = 0, draws = 0, saw_any = false, drawn = List<Int>(), mismatches = List<Mismatch>()
   while score.abs() < decisive_score and draws < max_draws {
     probe = rng.choice(probes.crossings) else break
     drawn.clear()
@@ -53,17 +94,20 @@ pub fn spot_check(
 
     match outcome {
       :all_alike(partners) => score += success_score(probes.kind, partners)
-      :mismatch => score -= failure_cost
+      :mismatch(partner) => {
+        score -= failure_cost
+        mismatches.push(Mismatch { probe, partner })
+      }
       :unclear => continue
     }
 
     saw_any = true
   }
 
-  if not saw_any { :unseen } else if score > 0 { :supported } else { :refuted }
+  (if not saw_any { :unseen } else if score > 0 { :supported } else { :refuted }, mismatches)
 }
 
-type Trial = all_alike(Int) | mismatch | unclear
+type Trial = all_alike(Int) | mismatch(Crossing) | unclear
 
 // No place is drawn twice, since a second answer about the same pair isn't more evidence.
 fn trial(
@@ -86,7 +130,7 @@ fn trial(
     if partner == probe { continue }
     match ask(probe, partner, compare) {
       :alike => alike += 1
-      :different => return :mismatch
+      :different => return :mismatch(partner)
       :unclear => {}
     }
   }

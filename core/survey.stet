@@ -2,7 +2,7 @@
 
 import ./majority { Mark, vote }
 import ./repeat { Repeat }
-import ./sample { Crossing, Sample }
+import ./sample { Crossing, Direction, Sample, Thread }
 import ./scanner { Compare, Likeness, ask, was_undecided }
 import ./slips { Slip, charge, crossings_by_cell, leave_room, offsets, slipped_cell, true_cell }
 
@@ -225,14 +225,28 @@ pub fn Survey.misfits(self) -> List<Crossing> {
   crossings
 }
 
-// Lists the misfits of the cells that have at least half as many as the worst. A repeat that's
+// Lists the misfits of the cells that are at least half as bad as the worst. A repeat that's
 // slightly off piles them up at the pattern's edges, while real faults are spread among the cells.
+// A stained thread piles them up too, so the worst is found without the faultiest end and pick.
 pub fn Survey.worst_misfits(self) -> List<Crossing> {
   claim @sample.has_all(result)
 
   misfits = @misfits()
-  var counts = List.filled(@repeat.cell_count(), 0)
-  for at in misfits { counts[@cell_of(at)] += 1 }
-  worst = counts.max() else panic("a unit has at least one cell")
-  misfits.filter(at => 2 * counts[@cell_of(at)] >= worst)
+  (end, pick) = (@faultiest(:warp, misfits), @faultiest(:weft, misfits))
+  worst = @weigh_by_cell(misfits.filter(at => not at.is_on(end) and not at.is_on(pick))).max()
+    else panic("a unit has at least one cell")
+  weights = @weigh_by_cell(misfits)
+  misfits.filter(at => 2 * weights[@cell_of(at)] >= worst)
+}
+
+fn Survey.weigh_by_cell(self, misfits: [Crossing]) -> List<Int> {
+  var weights = List.filled(@repeat.cell_count(), 0)
+  for at in misfits { weights[@cell_of(at)] += 1 }
+  weights
+}
+
+fn Survey.faultiest(self, direction: Direction, misfits: [Crossing]) -> Thread {
+  var counts = List.filled(@sample.thread_count(direction), 0)
+  for at in misfits { counts[at.thread(direction).index] += 1 }
+  Thread { direction, index: counts.find_max_by(count => count) else panic("there's a thread") }
 }

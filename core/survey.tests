@@ -36,6 +36,13 @@ test "a tied cell has no faults, but all of it counts against the agreement" {
   expect survey.misfits().map(at => (at.x, at.y)) == [(3, 0), (7, 0), (3, 1), (7, 1)]
 }
 
+test "a stained thread doesn't hide the worst of the other misfits" {
+  sound = "ab".repeat(6) + "\n"
+  picture = "o".repeat(12) + "\n" + sound + sound + "xb" + sound[2..] + sound.repeat(4)
+  survey = survey_of(picture, Repeat { width: 2, height: 2 })
+  expect survey.misfits().size == 13 and survey.worst_misfits() == survey.misfits()
+}
+
 test "a repeat that agrees perfectly still has to fit twice" {
   expect not survey_of(each("#.#\n.#.", "#.#.#.")).is_acceptable(501)
 }
