@@ -104,6 +104,16 @@ test "a slip near the bottom margin is listed only if it pays inside the body" {
   expect paid.slips == [left_out(:weft, 230)] and paid.tally.departs == 0
 }
 
+test "a slip just inside a margin is found where it is" {
+  set_time_limit(120s)
+  slips = List.filled(1, left_out(:warp, 24)) + List.filled(each(0, 1), left_out(:weft, 58))
+  cloth = slipped(240, 240, slips, (x, y) => twill(if x % 16 < 8 { x } else { 1 - x }, y))
+  margins = Margins { left: 20, right: 20 }
+  report = report_on(cloth, Options { margins, min_agreement_per_mille: each(950, 985) })
+  expect report.repeat == Repeat { width: 16, height: 4 } and report.slips == slips
+  expect report.tally == tally(48_000, 0, 9600)
+}
+
 test "the repeat has to fit twice in the body" {
   cloth = woven(9, 9, twill)
   expect twill_report(cloth, Margins { right: 1, bottom: 2 }).tally == tally(56, 0, 25)

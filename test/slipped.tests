@@ -41,6 +41,32 @@ test "a slip under a smudge is put at its first thread" {
   expect report.tally == Tally { matches: 52_800, departs: 0, unclear: 4800, disputed: 0 }
 }
 
+// A twill with a stripe on one end in every few, whose first stripe is left out.
+fn pinstripe(spacing: Size, stripe: Size) -> Cloth {
+  var cloth = slipped(240, 240, [left_out(:warp, stripe)], twill)
+  for edit row in cloth.rows {
+    for x in stripe + spacing - 1..240 by spacing { row[x] = 'o' }
+  }
+
+  cloth
+}
+
+const all_match = Tally { matches: 57_600, departs: 0, unclear: 0, disputed: 0 }
+
+test "a slip near the first end is found and placed as one in the middle is" {
+  (width, stripe, threshold) = each((12, 5, 950), (24, 11, 970))
+  report = report_on(pinstripe(width, stripe), Options { min_agreement_per_mille: threshold })
+  expect report.repeat == Repeat { width, height: 4 } and report.tally == all_match
+  expect report.slips == [left_out(:warp, stripe)]
+}
+
+test "a slip near the first pick is found" {
+  rows = pinstripe(12, 5).rows
+  report = report_on(Cloth { rows: List.filled_by(240, y => rows.map(row => row[y])) })
+  expect report.repeat == Repeat { width: 4, height: 12 } and report.tally == all_match
+  expect report.slips == [left_out(:weft, 5)]
+}
+
 test "a slip in the middle is taken for pattern only with find_slips off" {
   cloth = slipped(240, 240, [left_out(:weft, 120)], twill)
   (on, off) = (report_on(cloth), report_on(cloth, Options { find_slips: false }))
