@@ -1,5 +1,5 @@
 import random
-import ./cloth { doubled, left_out, shown_by }
+import ./cloth { doubled, left_out, shown_by, twill }
 
 // Each letter is a pick. A digit is the one offset that it matches, and any other matches none.
 fn slips_of(picks: Str, period: Int) -> List<Slip> {
@@ -64,6 +64,26 @@ fn loss_of(start: Int, slips: [Slip], misses: [List<Int>]) -> Int {
   }
 
   loss
+}
+
+// A twill has a stripe on one thread in `period`, so offsets that are four apart match elsewhere.
+test "one slip costs no more than its thread, however near an edge it is" {
+  (period, stripe, at) = (each(12, 24), each(0..12), each(1..40))
+  slips = [each(left_out(:weft, at), doubled(:weft, at))]
+
+  // The unit may have been learned on either side of the slip.
+  near = each(0, slips[0].kind.offset)
+  threads = Threads { direction: :weft, count: 40, length: 4, period }
+  course = best_course(threads, near, (pick, along, offset) => {
+    striped(along, shown_by(pick, :weft, slips), period, stripe)
+      == striped(along, pick + offset, period, stripe)
+  })
+
+  expect course.loss <= threads.length
+}
+
+fn striped(x: Int, y: Int, period: Int, stripe: Int) -> Int {
+  if y.floor_mod(period) == stripe { 2 } else { Int(twill(x, y)) }
 }
 
 test "an offset that's plainly wrong takes about one question on each thread" {

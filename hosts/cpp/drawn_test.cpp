@@ -98,6 +98,15 @@ static Cloth stained(Cloth cloth) {
   return cloth;
 }
 
+// Leaves out or doubles an end that's within some distance of either edge.
+static Cloth slipped(Cloth cloth, int64_t distance) {
+  int64_t end = draw(1, std::min(distance, cloth.sample.width - 1)), offset = draw(0, 1) ? 1 : -1;
+  if (draw(0, 1)) end = cloth.sample.width - end;
+  cloth.look = [=, look = cloth.look](auto x, auto y) { return look(x + offset * (x >= end), y); };
+  cloth.lost = cloth.sample.height;
+  return cloth;
+}
+
 static bool is_reported_well(const Cloth& cloth) {
   auto [width, height] = cloth.sample;
   std::vector<int> looks;
@@ -143,5 +152,9 @@ int main(int argc, char** argv) {
   try_all("flawless satins", [] { return flawless(striped_satin()); });
   try_all("stained cloth", [] { return stained(either_way(flawless(any_weave()))); });
   try_all("stained blocks", [] { return stained(either_way(flawless(blocks()))); });
+  try_all("a slip near an edge", [] { return slipped(either_way(flawless(any_weave())), 20); });
+  try_all("a slip in stripes", [] {
+    return slipped(flawless(draw(0, 1) ? pinstripe() : herringbone()), 12);
+  });
   check(passed);
 }
