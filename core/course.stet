@@ -28,7 +28,7 @@ pub fn best_course(
   var settled = List<Slip>()
   for thread in 0..threads.count {
     if thread > 0 {
-      courses = threads.offsets_near(best_of(courses).end)
+      courses = threads.offsets_to_follow(courses, near)
         .map(offset => threads.best_way_to(offset, thread, courses))
     }
 
@@ -59,6 +59,21 @@ fn take_shared_slips(edit courses: [Course]) -> List<Slip> {
   }
 
   shared_slips
+}
+
+// A course starts at any offset for nothing, so one that only fits the ground may lead for a while,
+// and the true one would drop out of reach. So this also stays near the course that would lead if
+// it had to slip to its start, as it would in the middle of the cloth.
+fn Threads.offsets_to_follow(self, courses: [Course], near: Int) -> List<Int> {
+  steadiest = courses.min_by(course => course.loss + @length * @jump(near, course.start).abs())
+    else panic("there's always a course")
+  best = best_of(courses)
+  var offsets = @offsets_near(best.end)
+  if steadiest.start != best.start {
+    for offset in @offsets_near(steadiest.end) { offsets.push_unique(offset) }
+  }
+
+  offsets
 }
 
 // Lists the different offsets that are within reach, nearest first.
