@@ -103,6 +103,12 @@ static void wrong_answers_leave_the_slip_where_it_is() {
   check(report.cell_of({0, 0}) == 0 && report.cell_of({2, 100}) == report.cell_of({0, 99}));
 }
 
+static void wrong_answers_dont_double_a_slipped_unit() {
+  Look look = [](auto x, auto y) { return (x + (x >= 119) - (x >= 45) + 3 * y + 3) % 4 < 3; };
+  check(outcome_of({244, 228}, poor_scanner_of(look, 244, 0, 30)).summary ==
+        "4x1 step 1,0; 55632 match; end 45 doubled; end 119 left out");
+}
+
 static void a_slip_is_charged_against_the_threshold() {
   expect("4x1 step 1,0; 57600 match; pick 100 left out", {240, 240}, without_pick(100, twill), 995);
   expect_the_same_refusal({240, 240}, without_pick(100, twill), 996);
@@ -172,6 +178,7 @@ int main(int argc, char** argv) {
   a_left_out_pick_is_found_wherever_it_pays(stride);
   a_stained_thread_is_one_run_and_no_slip(stride);
   wrong_answers_leave_the_slip_where_it_is();
+  wrong_answers_dont_double_a_slipped_unit();
   a_slip_is_charged_against_the_threshold();
   a_check_has_to_fit_twice_beside_its_slip();
   flawless_cloth_takes_at_most_twice_the_comparisons();
