@@ -42,7 +42,7 @@ None.
 - If no crossing departs, the examples aren't checked, so flawless cloth takes no comparisons for them.
 - A cell takes the first look whose first cell is alike to it. Pairs of their drawn matches are compared until alike or different leads by six, or none is left, and alike has to be ahead. Cells take their turns from the body's corner, but the looks are numbered in the report's order.
 - A repeat needs some clear comparisons along each of its two shifts.
-- An accepted unit gives way to a smaller, acceptable one that it's copies of, apart from a few absorbed faults, even if the screen dropped that one. It doesn't if that one is outscored under rule 5.
+- An accepted unit, with or without slips, gives way to a smaller, acceptable one that it's copies of, apart from a few absorbed faults, even if the screen dropped that one. It doesn't if that one is outscored under rule 5.
 - Of two units that survive the screen, have the same area and fit equally well, the squarer is chosen, and then the wider.
 - Thresholds down to 501 are allowed, but whatever the threshold, the screen drops a shift under which fewer than about 63% of the pairs are alike. So it may miss a repeat when a fifth of the sample is faulty, or less in a tiny one.
 - After a repeat is accepted, or is rejected once 100,000 crossings have been verified, another is tried only if it explains about a third of that one's misfits, or of those that are left once one stained thread is set aside. So a detail that's fainter than the faults may be missed, and its sample refused.

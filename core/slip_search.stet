@@ -174,13 +174,15 @@ fn SlipSearch.try_shape(edit self, shape: Shape, compare: Compare) {
   }
 }
 
-// The screen may drop a repeat and, by luck, pass one of its multiples.
+// The screen may drop a repeat and, by luck, pass one of its multiples. A poor scanner may spoil
+// its fit too, so it's also proposed with the multiple's slips.
 fn SlipSearch.try_divisors(edit self, multiple: Survey, compare: Compare) {
   proved require multiple.sample == @recall.sample
 
   claim before ask(a, b) { (old self).recall.covers(a, b) }
 
   for repeat in divisors.promising(multiple, compare) {
+    @propose(repeat, multiple.slips)
     if @is_new(repeat) { _ = @try_repeat(repeat, compare) }
   }
 }
@@ -255,7 +257,7 @@ fn corrections(fitted: Fit, sample: Sample) -> List<Repeat> {
 fn SlipSearch.try_repeat(edit self, repeat: Repeat, compare: Compare) -> (Fit, Int) {
   claim before ask(a, b) { (old self).recall.covers(a, b) }
 
-  forms = smallest_first(divisors.forms_of(repeat, @recall.sample))
+  forms = divisors.forms_of(repeat, @recall.sample)
   @tried.extend(forms)
 
   var (fitted, rough) = fit.rough(repeat, edit @recall, compare)
@@ -264,7 +266,9 @@ fn SlipSearch.try_repeat(edit self, repeat: Repeat, compare: Compare) -> (Fit, I
   may_slip = not fitted.slips.is_empty() or forms.any(form => @hint == form)
   if may_slip and is_hopeful(rough, @threshold) {
     fitted.settle(edit @recall, compare)
-    if not fitted.slips.is_empty() { @propose(fitted, forms, compare) }
+    if not fitted.slips.is_empty() and @may_accept(fitted, compare) {
+      @propose(repeat, fitted.slips)
+    }
   }
 
   (fitted, rough.score)
@@ -275,21 +279,20 @@ fn is_hopeful(rough: Estimate, threshold: Threshold) -> Bool {
   rough.reaches(threshold - (1000 - threshold) / 2 - 10)
 }
 
-// Proposes a fit, in the first form of its repeat that its slips leave room for.
-fn SlipSearch.propose(edit self, fitted: Fit, forms: [Repeat], compare: Compare) {
+// A report's looks were rechecked, so they can save a survey. Others have too many false misfits.
+fn SlipSearch.may_accept(edit self, fitted: Fit, compare: Compare) -> Bool {
   claim before ask(a, b) { (old self).recall.covers(a, b) }
 
-  sample = @recall.sample
+  not @recall.has_report
+    or fitted.estimate(@recall.sample.crossing_count(), edit @recall, compare).reaches(@threshold)
+}
 
-  // A report's looks were rechecked, so they can save a survey. Others have too many false misfits.
-  if @recall.has_report
-      and not fitted.estimate(sample.crossing_count(), edit @recall, compare).reaches(@threshold) {
-    return
-  }
-
-  match forms.first_where(form => leave_room(fitted.slips, form, sample)) {
-    some(repeat) => @proposed.push((repeat, fitted.slips))
-    none => @cramped.push((fitted.repeat, fitted.slips))
+// Proposes a repeat, in the first of its forms that some slips leave room for.
+fn SlipSearch.propose(edit self, repeat: Repeat, slips: [Slip]) {
+  forms = smallest_first(divisors.forms_of(repeat, @recall.sample))
+  match forms.first_where(form => leave_room(slips, form, @recall.sample)) {
+    some(form) => @proposed.push_unique((form, slips))
+    none => @cramped.push((repeat, slips))
   }
 }
 
