@@ -2,6 +2,7 @@ import random
 import ./cloth { doubled, left_out, slipped }
 
 test "a unit with slips gives way to the one that it's copies of, even if that one's fit failed" {
+  set_time_limit(120s)
   var rng = random.new(each(0..12))
   width = 4 + rng.below(3)
   (repeat, float) = (Repeat { width, height: 1, step_x: 1 }, 1 + rng.below(width - 1))

@@ -67,6 +67,31 @@ test "a slip near the first pick is found" {
   expect report.slips == [left_out(:weft, 5)]
 }
 
+// A blank ground with a small block in each copy of the unit, and one end left out.
+fn sparse_blocks(repeat: Repeat, block_width: Int, block_height: Int, end: Size) -> Cloth {
+  slipped(128, 128, [left_out(:warp, end)], (x, y) => {
+    cell = repeat.cell_at(x, y)
+    cell % repeat.width < block_width and cell / repeat.width < block_height
+  })
+}
+
+test "a slip that doesn't pay doesn't leave the unit a thread short" {
+  repeat = Repeat { width: 30, height: 27, step_x: 15 }
+  report = report_on(sparse_blocks(repeat, 9, 5, end: 49))
+  expect report.repeat == repeat and report.slips == [] and report.tally.matches == 16_309
+}
+
+test "a slip that only just pays is found, even if its unit loses without it" {
+  (repeat, block_width, block_height, end, earliest) = each(
+    (Repeat { width: 20, height: 18 }, 9, 5, 88, 80),
+    (Repeat { width: 28, height: 25 }, 18, 8, 76, 74),
+  )
+
+  report = report_on(sparse_blocks(repeat, block_width, block_height, end))
+  expect report.repeat == repeat and report.slips == [left_out(:warp, earliest)]
+  expect report.tally.matches == 128 * 128
+}
+
 test "a slip in the middle is taken for pattern only with find_slips off" {
   cloth = slipped(240, 240, [left_out(:weft, 120)], twill)
   (on, off) = (report_on(cloth), report_on(cloth, Options { find_slips: false }))
