@@ -54,6 +54,13 @@ static Weave blocks() {
   return {repeat, [=](auto x, auto y) { return x < across && y < down; }};
 }
 
+// A slip may gain little more than its thread here, or less.
+static Weave sparse_blocks() {
+  auto repeat = any_repeat(20, 30);
+  int64_t across = draw(4, repeat.width * 2 / 3), down = draw(3, repeat.height / 3);
+  return {repeat, [=](auto x, auto y) { return x < across && y < down; }};
+}
+
 static Weave motif() {
   int64_t seed = draw(0, 1'000'000);
   return {any_repeat(2, 24), [=](auto x, auto y) { return noise(seed + x, y) % 2; }};
@@ -156,5 +163,7 @@ int main(int argc, char** argv) {
   try_all("a slip in stripes", [] {
     return slipped(flawless(draw(0, 1) ? pinstripe() : herringbone()), 12);
   });
+  try_all("a slip anywhere", [] { return slipped(either_way(flawless(any_weave())), 100); });
+  try_all("a slip in sparse blocks", [] { return slipped(flawless(sparse_blocks()), 100); });
   check(passed);
 }
