@@ -239,9 +239,14 @@ pub fn Survey.worst_misfits(self) -> List<Crossing> {
   misfits.filter(at => 2 * weights[@cell_of(at)] >= worst)
 }
 
+// A disputed crossing weighs half as much as a departure, since half of its cell may be sound.
+// Otherwise a few tied cells would hide all the others.
 fn Survey.weigh_by_cell(self, misfits: [Crossing]) -> List<Int> {
   var weights = List.filled(@repeat.cell_count(), 0)
-  for at in misfits { weights[@cell_of(at)] += 1 }
+  for at in misfits {
+    weights[@cell_of(at)] += if @marks[@sample.index_of(at)] is :departs { 2 } else { 1 }
+  }
+
   weights
 }
 

@@ -43,6 +43,13 @@ test "a stained thread doesn't hide the worst of the other misfits" {
   expect survey.misfits().size == 13 and survey.worst_misfits() == survey.misfits()
 }
 
+test "a tied cell doesn't hide one that has nearly half as many misfits" {
+  picks = ["ab", "ab", "ab", "xb", "ao", "ao", "xo", "xo"].map(pair => pair.repeat(20))
+  survey = survey_of(picks.join("\n"), Repeat { width: 2, height: 1 })
+  expect survey.tally() == Tally { matches: 100, departs: 60, unclear: 0, disputed: 160 }
+  expect survey.worst_misfits() == survey.misfits()
+}
+
 test "a repeat that agrees perfectly still has to fit twice" {
   expect not survey_of(each("#.#\n.#.", "#.#.#.")).is_acceptable(501)
 }
