@@ -191,6 +191,29 @@ fn Recall.likeness_to_look(edit self, at: Crossing, look: Size, compare: Compare
   answer
 }
 
+pub const sorted_looks = 8
+
+// Returns the number of a crossing's look, or none if it's unclear. The last number stands for all
+// the looks that have no other.
+pub fn Recall.sorted_look(edit self, at: Crossing, compare: Compare) -> Size? {
+  claim before ask(a, b) { (old self).covers(a, b) }
+
+  if @sample.crossing(at.x, at.y) is none { return none }
+  @count_steps(1, compare)
+  last = sorted_looks - 1
+  match @known[@sample.index_of(at)] {
+    :look(look) => min(look, last)
+    :unclear => none
+    :odd | :asked(_) => {
+      for look in 0..min(@witnesses.size, last) {
+        if @likeness_to_look(at, look, compare) is :alike { return look }
+      }
+
+      last
+    }
+  }
+}
+
 // This many take a few milliseconds.
 const steps_per_offer = 100_000
 

@@ -4,6 +4,7 @@
 import ./divisors
 import ./fit { Estimate, Fit }
 import ./landmarks { LandmarkScreen }
+import ./lone_slip
 import ./recall { Recall }
 import ./repeat { Repeat }
 import ./sample { Direction, Sample }
@@ -63,8 +64,25 @@ pub fn improve_on(
 
   recall = Recall.of(plain, cells)
   var search = SlipSearch(recall, plain.repeat, choice.standings, threshold, compare)
+  search.close_runners = close_runners(choice)
   best = try search.run(first_limit, compare)
   if best.repeat != plain.repeat and search.is_false_unit(best, compare) { none } else { best }
+}
+
+// A fit is sure to see a slip that explains more misfits than this many threads have.
+const plain_threads = 4
+const max_close_runners = 4
+
+// Lists the best few repeats without slips, if a slip that barely pays could put one of them ahead.
+// The true one may have lost to a unit that's a thread off.
+fn close_runners(choice: Choice) -> List<Repeat> {
+  (sample, misfits) = (choice.survey.sample, choice.survey.misfits().size)
+  if misfits <= least_charge(sample) or misfits > plain_threads * max(sample.width, sample.height) {
+    return []
+  }
+
+  best_first = choice.standings.sorted_by(standing => -standing.score)
+  best_first.first_items(max_close_runners).map(standing => standing.repeat)
 }
 
 pub spec fn is_find(survey: Survey, sample: Sample, threshold: Threshold) -> Bool {
@@ -84,6 +102,8 @@ type SlipSearch {
   screen: LandmarkScreen,
   // The best repeat without slips, which is tried even if the screen drops it.
   hint: Repeat?,
+  // The repeats that are still to be tried with every single slip.
+  close_runners: List<Repeat> = [],
   // The acceptable repeats. Those that the search without slips found come first.
   standings: List<Standing>,
   tried: Set<Repeat> = Set(),
@@ -131,6 +151,9 @@ fn SlipSearch.run(edit self, first_limit: Int, compare: Compare) -> Survey? {
       @screen = LandmarkScreen(edit @recall, compare)
       _ = @climb_from(repeat, compare)
       @withdraw_unless_under(limit)
+    } else if @close_runners.pop() is some(repeat) {
+      if accepted.any(survey => survey.repeat == repeat) { continue }
+      if lone_slip.best(repeat, edit @recall, compare) is some(slip) { @propose(repeat, [slip]) }
     } else {
       // If a repeat without slips is winning, a divisor of the best with some may still beat it.
       winner = @find_winner_in(accepted)
