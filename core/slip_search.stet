@@ -64,25 +64,9 @@ pub fn improve_on(
 
   recall = Recall.of(plain, cells)
   var search = SlipSearch(recall, plain.repeat, choice.standings, threshold, compare)
-  search.close_runners = close_runners(choice)
+  search.clear_crossings = plain.marks.size - plain.tally().unclear
   best = try search.run(first_limit, compare)
   if best.repeat != plain.repeat and search.is_false_unit(best, compare) { none } else { best }
-}
-
-// A fit is sure to see a slip that explains more misfits than this many threads have.
-const plain_threads = 4
-const max_close_runners = 4
-
-// Lists the best few repeats without slips, if a slip that barely pays could put one of them ahead.
-// The true one may have lost to a unit that's a thread off.
-fn close_runners(choice: Choice) -> List<Repeat> {
-  (sample, misfits) = (choice.survey.sample, choice.survey.misfits().size)
-  if misfits <= least_charge(sample) or misfits > plain_threads * max(sample.width, sample.height) {
-    return []
-  }
-
-  best_first = choice.standings.sorted_by(standing => -standing.score)
-  best_first.first_items(max_close_runners).map(standing => standing.repeat)
 }
 
 pub spec fn is_find(survey: Survey, sample: Sample, threshold: Threshold) -> Bool {
@@ -102,8 +86,8 @@ type SlipSearch {
   screen: LandmarkScreen,
   // The best repeat without slips, which is tried even if the screen drops it.
   hint: Repeat?,
-  // The repeats that are still to be tried with every single slip.
-  close_runners: List<Repeat> = [],
+  // This is known if there's a report without slips.
+  clear_crossings: Int? = none,
   // The acceptable repeats. Those that the search without slips found come first.
   standings: List<Standing>,
   tried: Set<Repeat> = Set(),
@@ -138,7 +122,7 @@ fn SlipSearch.run(edit self, first_limit: Int, compare: Compare) -> Survey? {
   claim if succeeds and result is some(best) { best.is_grounded() }
 
   var accepted = List<Survey>(), shapes = Shapes(@recall.sample), limit = first_limit
-  var divided = Set<Repeat>()
+  var swept = Set<Repeat>(), divided = Set<Repeat>()
   loop {
     invariant @are_finds(accepted)
     invariant are_grounded(accepted)
@@ -151,8 +135,9 @@ fn SlipSearch.run(edit self, first_limit: Int, compare: Compare) -> Survey? {
       @screen = LandmarkScreen(edit @recall, compare)
       _ = @climb_from(repeat, compare)
       @withdraw_unless_under(limit)
-    } else if @close_runners.pop() is some(repeat) {
-      if accepted.any(survey => survey.repeat == repeat) { continue }
+    } else if @close_runners(accepted).first_where(runner => not swept.has(runner))
+        is some(repeat) {
+      swept.add(repeat)
       if lone_slip.best(repeat, edit @recall, compare) is some(slip) { @propose(repeat, [slip]) }
     } else {
       // If a repeat without slips is winning, a divisor of the best with some may still beat it.
@@ -171,6 +156,29 @@ fn SlipSearch.run(edit self, first_limit: Int, compare: Compare) -> Survey? {
       limit = if @find_winner_in(accepted) is none { first_limit } else { @cell_limit() }
     }
   }
+}
+
+// A fit is sure to see a slip that explains more misfits than this many threads have.
+const plain_threads = 4
+const max_close_runners = 4
+
+// Lists the winner's best few rivals that have no slips yet, if one that barely pays could put them
+// ahead. The true unit may be losing to one that's a thread off.
+fn SlipSearch.close_runners(self, accepted: [Survey]) -> List<Repeat> {
+  clear = @clear_crossings else return []
+  winner = @standings[find_winner(@standings) else panic("the report has a standing")]
+  (sample, lost) = (@recall.sample, clear - winner.score)
+  if lost <= least_charge(sample) or lost > plain_threads * max(sample.width, sample.height) {
+    return []
+  }
+
+  var rivals = @standings.filter(standing => {
+    standing.repeat.cell_count() < rival_limit(winner.repeat)
+      and not accepted.any(survey => survey.repeat == standing.repeat)
+  })
+
+  rivals.sort_by(standing => -standing.score)
+  rivals.first_items(max_close_runners).map(standing => standing.repeat)
 }
 
 // Finds the winner's survey, among those that this search has accepted, which are the last in the

@@ -92,6 +92,19 @@ test "a slip that only just pays is found, even if its unit loses without it" {
   expect report.tally.matches == 128 * 128
 }
 
+test "a unit that's a thread short doesn't win just because its slip is easier to see" {
+  repeat = Repeat { width: 42, height: 30, step_y: 15 }
+  cloth = slipped(168, 120, [left_out(:warp, 97)], (x, y) => {
+    cell = repeat.cell_at(x + 29, y + 6)
+    cell % 42 < 13 and cell / 42 < 13
+  })
+
+  // With a slip, 41 by 30 scores 19,936. The true unit beats that with 20,040, but loses in turn.
+  report = report_on(cloth)
+  expect report.repeat == Repeat { width: 83, height: 30 }
+  expect report.slips == [] and report.tally.matches == 20_056
+}
+
 test "a slip in the middle is taken for pattern only with find_slips off" {
   cloth = slipped(240, 240, [left_out(:weft, 120)], twill)
   (on, off) = (report_on(cloth), report_on(cloth, Options { find_slips: false }))
