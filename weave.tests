@@ -184,3 +184,8 @@ test "rechecking costs a flawless plain weave or twill nothing, and at most doub
   expect comparisons_for(woven(60, 60, twill)) <= 16_674
   expect comparisons_for(woven(60, 60, (x, y) => (x - 2 * y) % 5 == 0)) <= 2 * 244_458
 }
+
+test "a flawless satin takes no more comparisons than it has" {
+  (ends, step, most) = each((5, 2, 274_698), (8, 3, 488_664), (16, 3, 457_756))
+  expect comparisons_for(woven(60, 60, (x, y) => (x - step * y) % ends == 0)) <= most
+}
