@@ -158,27 +158,34 @@ fn SlipSearch.run(edit self, first_limit: Int, compare: Compare) -> Survey? {
   }
 }
 
-// A fit is sure to see a slip that explains more misfits than this many threads have.
-const plain_threads = 4
-const max_close_runners = 4
+// A winner that loses more than this many threads' worth is taken to be faulty cloth.
+const faulty_threads = 8
+const max_close_runners = 5
 
-// Lists the winner's best few rivals that have no slips yet, if one that barely pays could put them
-// ahead. The true unit may be losing to one that's a thread off.
+// Lists the winner's likeliest rivals that have no slips yet, if a single one could put them ahead.
+// The true unit may be losing to one that's a thread off, or the screens may have dropped it.
 fn SlipSearch.close_runners(self, accepted: [Survey]) -> List<Repeat> {
   clear = @clear_crossings else return []
   winner = @standings[find_winner(@standings) else panic("the report has a standing")]
   (sample, lost) = (@recall.sample, clear - winner.score)
-  if lost <= least_charge(sample) or lost > plain_threads * max(sample.width, sample.height) {
+  if lost <= least_charge(sample) or lost > faulty_threads * max(sample.width, sample.height) {
     return []
   }
 
-  var rivals = @standings.filter(standing => {
-    standing.repeat.cell_count() < rival_limit(winner.repeat)
-      and not accepted.any(survey => survey.repeat == standing.repeat)
-  })
+  best_first = @standings.sorted_by(standing => -standing.score)
+  var rivals = best_first.first_items(max_close_runners).map(standing => standing.repeat)
 
-  rivals.sort_by(standing => -standing.score)
-  rivals.first_items(max_close_runners).map(standing => standing.repeat)
+  // A unit can only be a thread off if the pattern lets several be acceptable.
+  if @standings.any(standing => standing.repeat != winner.repeat) {
+    for direction in Direction.all {
+      rivals.extend([-1, 1].filter_map(change => winner.repeat.resized(direction, change)))
+    }
+  }
+
+  rivals.filter(rival => {
+    rival.cell_count() < rival_limit(winner.repeat)
+      and not accepted.any(survey => survey.repeat == rival)
+  })
 }
 
 // Finds the winner's survey, among those that this search has accepted, which are the last in the

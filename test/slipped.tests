@@ -1,7 +1,7 @@
 // Tries samples that have threads left out or doubled. The largest are in hosts/cpp/slips_test.cpp.
 
 import random
-import /core/cloth { Cloth, doubled, left_out, plain, slipped, twill, woven }
+import /core/cloth { Cloth, doubled, left_out, plain, shown_by, slipped, twill, woven }
 import /core/repeat { Repeat }
 import /core/sample { Crossing }
 import /core/search { NoRepeat }
@@ -103,6 +103,19 @@ test "a unit that's a thread short doesn't win just because its slip is easier t
   report = report_on(cloth)
   expect report.repeat == Repeat { width: 83, height: 30 }
   expect report.slips == [] and report.tally.matches == 20_056
+}
+
+test "a unit that's a thread short doesn't win by slips that cancel out" {
+  set_time_limit(120s)
+  (repeat, slips) = (Repeat { width: 58, height: 58, step_x: 28 }, [left_out(:weft, 120)])
+  rows = List.filled_by(240, y => List.filled_by(240, x => {
+    pick = shown_by(y, :weft, slips)
+    cell = repeat.cell_at(x + 12, pick + 16)
+    if cell % 58 < 15 and cell / 58 < 38 { u8('o') } else { ".#"[(x + pick) % 2] }
+  }))
+
+  report = report_on(Cloth { rows })
+  expect report.repeat == repeat and report.slips == slips and report.tally == all_match
 }
 
 test "a slip in the middle is taken for pattern only with find_slips off" {
