@@ -53,6 +53,8 @@ int main() {
 
 Start from `default_options()`, since C++ makes a field that you leave out 0 or false.
 
+The unit is the smallest repeat that meets the threshold, and that no such repeat of less than twice its area outscores. A repeat's *score* is its matching crossings, less a thread for each slip.
+
 Set the threshold to suit the fabric's rarest detail. At 950, a stripe on one thread in 30 is reported as faults, and at 980 it's part of the unit. A sample that's over a fifth faulty may be refused however low the threshold is.
 
 Two things call for a larger sample:
@@ -98,10 +100,20 @@ The search may miss slips, and then gives a refusal, runs on sound threads or a 
 - **In badly damaged cloth,** from about a tenth faulty or a half smudged, or where the faults outnumber the pattern's faintest detail.
 - **Where slips crowd together:** more than four at one thread or under one smudge, or so close that most copies of the unit have one.
 - **In a small sample,** under about 50 threads one way or with only two to four copies of the unit. Here a slip that gains little more than its thread may also be missed or misplaced.
+- **In a very sparse motif,** where a slip costs about as much as it explains. The unit may then be a thread off.
+- **With a poor scanner,** which can spoil the fit of the true unit and of all its multiples.
 
 In drawn samples of 12 kinds of weave, with a few slips and up to 3% of scattered faults, under 1 in 100 of the larger ones got a worse answer than they were woven with. Up to 5 in 100 of the small ones did.
 
 Flawless cloth takes almost no more comparisons with `find_slips` on, since the search reads the report that has none. [NOTES.md](NOTES.md) has the exceptions. A slipped sample or a refusal usually takes 10 to 40 more a crossing, but one with very many looks can take hundreds or a few thousand. The search also takes time of its own, about 2 s for a faulty jacquard of 1000 by 1000, or 25 s if it has slipped both ways.
+
+## One stain or one slip
+
+Take cloth of 120 threads or more each way that holds its unit at least four times each way, with at most one stained thread or one slip, and a faultless scanner. The report should score at least as well as the cloth was woven, unless its unit has at most half the area. That's tested and not proved, and the search has limits:
+
+- **With a slip,** about 1 in 3,000 drawn samples got a worse report, in a very sparse motif. Up to 1 in 1,000 were refused, each a block motif on a woven ground. None of thousands did with a stain, or with no damage.
+- **The search sets aside only one stained thread.** With several, a large motif may get a unit that's a thread off.
+- **A better score isn't always the truth.** In a sparse motif, a unit that's one thread short of two copies can outscore the true one by taking its slip for pattern. About 3 in 100 drawn block motifs with one slip got such a unit, so be wary of one that fits only twice.
 
 ## False faults
 
@@ -157,9 +169,10 @@ The proofs leave three gaps, which only tests cover:
 
 ## What's only tested
 
-- That a repeat is found and is the smallest, that each cell follows its majority, that cells which look alike share a look, and that a refusal's near miss is true and isn't copies of a miss that agrees as well. These are compared with a [model](test/model.tests) that tries every repeat. The screen is statistical, so it can miss a repeat in a badly damaged sample ([NOTES.md](NOTES.md) says when).
+- That a repeat is found and is the smallest that isn't outscored, that each cell follows its majority, that cells which look alike share a look, and that a refusal's near miss is true and isn't copies of a miss that agrees as well. These are compared with a [model](test/model.tests) that tries every repeat. The screen is statistical, so it can miss a repeat in a badly damaged sample ([NOTES.md](NOTES.md) says when).
 - That slips are found, are the best for their repeat and are listed in order. These are compared with a [model](test/slip_model.tests) that scores every list of up to two. It also checks that `find_slips` changes nothing unless it reports slips.
-- That a sample with margins gets the questions, the repeat, the slips, the faults and the refusal that [its body would alone](test/selvedges.tests), and that its looks are numbered in order.
+- That no report is worse than [drawn cloth](hosts/cpp/drawn_test.cpp) was woven, with one stain or one slip, and that a unit with slips gives way to one that it's copies of.
+- That a sample with margins is accepted just when its body would be, and gets the questions, the repeat, the slips, the faults and the refusal that [its body would alone](test/selvedges.tests), and that its looks are numbered in order.
 - That a unit is accepted if the near miss is copies of it, and how long a caller may wait to cancel.
 - Which departures make a run, where it begins and ends, and so all that `max_gap` does. These are compared with [another model](test/grouping.tests).
 - How it copes with a scanner that's unclear or wrong about [single pairs](test/pairs.tests). In samples that held the unit four times each way, one such pair for every crossing left the report as the model's. No two wrong pairs made a fault in a flawless cell of five to seven crossings.
