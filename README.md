@@ -105,7 +105,7 @@ The search may miss slips, and then gives a refusal, runs on sound threads or a 
 
 In drawn samples of 12 kinds of weave, with a few slips and up to 3% of scattered faults, under 1 in 100 of the larger ones got a worse answer than they were woven with. Up to 5 in 100 of the small ones did.
 
-Flawless cloth takes almost no more comparisons with `find_slips` on, since the search reads the report that has none. [NOTES.md](NOTES.md) has the exceptions. A slipped sample or a refusal usually takes 10 to 40 more a crossing, but one with very many looks can take hundreds or a few thousand. The search also takes time of its own, about 2 s for a faulty jacquard of 1000 by 1000, or 25 s if it has slipped both ways.
+Flawless cloth takes almost no more comparisons with `find_slips` on, since the search reads the report that has none. [NOTES.md](NOTES.md) has the exceptions. A slipped sample or a refusal usually takes 10 to 40 more a crossing, but one with very many looks can take hundreds or a few thousand. The search also takes time of its own, about 2 s for a faulty jacquard of 1000 by 1000, or 25 s if it has slipped both ways. If a report has between one and eight threads' worth of faults, every single slip is scored too, which adds about 0.2 s for each million crossings of a twill.
 
 ## One stain or one slip
 
