@@ -3,9 +3,9 @@
 import random
 import /core/cloth { Cloth, doubled, left_out, plain, shown_by, slipped, twill, woven }
 import /core/repeat { Repeat }
-import /core/sample { Crossing }
+import /core/sample { Crossing, Direction }
 import /core/search { NoRepeat }
-import /core/slips { slipped_cell }
+import /core/slips { Slip, slipped_cell }
 import /core/survey { Tally }
 import /weave { Options, Report, analyze }
 
@@ -99,10 +99,35 @@ test "a unit that's a thread short doesn't win just because its slip is easier t
     cell % 42 < 13 and cell / 42 < 13
   })
 
-  // With a slip, 41 by 30 scores 19,936. The true unit beats that with 20,040, but loses in turn.
+  // With a slip, 41 by 30 scores 19,936, and the true unit 20,040. With none, 83 by 30 scores
+  // 20,056.
   report = report_on(cloth)
-  expect report.repeat == Repeat { width: 83, height: 30 }
-  expect report.slips == [] and report.tally.matches == 20_056
+  expect report.repeat == repeat and report.slips == [left_out(:warp, 97)]
+  expect report.tally.matches == 168 * 120
+}
+
+// Blocks of one size at the corner of each copy of a straight unit, in a square sample.
+fn blocks(side: Size, block: (Int, Int), unit: (Int, Int), slip: Slip) -> Cloth {
+  slipped(side, side, [slip], (x, y) => x % unit.0 < block.0 and y % unit.1 < block.1)
+}
+
+test "a left-out thread isn't taken for pattern by a unit that's a thread short of two copies" {
+  set_time_limit(120s)
+  (direction, block, unit) = each((Direction.warp, (20, 8), (48, 32)), (:weft, (8, 20), (32, 48)))
+  report = report_on(blocks(240, block, unit, left_out(direction, 124)))
+  expect report.repeat == Repeat { width: unit.0, height: unit.1 }
+  expect report.slips == [left_out(direction, 116)] and report.tally == all_match
+}
+
+test "a few faults don't let the larger unit take the slip for pattern" {
+  set_time_limit(120s)
+  var cloth = blocks(240, (20, 8), (48, 32), left_out(:warp, 124))
+  spots = [(30, 20), (150, 100), (200, 210)].map(((x, y)) => Crossing { x, y })
+  for at in spots { cloth.rows[at.y][at.x] = 'o' }
+  report = report_on(cloth)
+  expect report.repeat == Repeat { width: 48, height: 32 }
+    and report.slips == [left_out(:warp, 116)]
+  expect report.tally.matches == 57_597 and report.faults.isolated == spots
 }
 
 test "a unit that's a thread short doesn't win by slips that cancel out" {
