@@ -1,5 +1,5 @@
 #!/bin/sh
-# Draws 1,000 samples for each kind of damage, where test/hosts.sh draws 50.
+# Draws 1,000 samples for most kinds of damage, where test/hosts.sh draws 50.
 set -e
 
 stet build --lib c weave.stet -o dist/c

@@ -1,6 +1,8 @@
 // Draws cloth that holds its unit at least four times each way, and checks that no report is worse
-// than the cloth as it was woven. The argument is how many samples to draw for each check.
+// than the cloth as it was woven, or has a much larger unit that takes a slip for pattern. The
+// argument is how many samples to draw for most checks.
 #include <algorithm>
+#include <map>
 #include <random>
 #include <vector>
 
@@ -17,9 +19,13 @@ struct Weave {
   weave::Repeat repeat;
   Look look;
 
-  int at(int64_t x, int64_t y) const {
+  int cell(int64_t x, int64_t y) const {
     auto [width, height, step_x, step_y] = repeat;
-    return look(mod(x - y / height * step_x, width), mod(y - x / width * step_y, height));
+    return mod(x - y / height * step_x, width) + width * mod(y - x / width * step_y, height);
+  }
+
+  int at(int64_t x, int64_t y) const {
+    return look(cell(x, y) % repeat.width, cell(x, y) / repeat.width);
   }
 };
 
@@ -72,16 +78,19 @@ static Weave any_weave() {
 }
 
 // `lost` is what the cloth's damage takes from the score of the repeat that it was woven with.
+// `cell` is that repeat's, with no slip counted.
 struct Cloth {
   weave::Sample sample;
   int64_t area;
   Look look;
+  Look cell;
   int64_t lost = 0;
 };
 
 static Cloth transposed(Cloth cloth) {
   std::swap(cloth.sample.width, cloth.sample.height);
   cloth.look = [look = cloth.look](auto x, auto y) { return look(y, x); };
+  cloth.cell = [cell = cloth.cell](auto x, auto y) { return cell(y, x); };
   return cloth;
 }
 
@@ -95,7 +104,8 @@ static Cloth flawless(Weave weave) {
   int64_t right = draw(1, 100), down = draw(1, 100);
   return {{side(weave.repeat.width), side(weave.repeat.height)},
           weave.repeat.width * weave.repeat.height,
-          [=](auto x, auto y) { return weave.at(x + right, y + down); }};
+          [=](auto x, auto y) { return weave.at(x + right, y + down); },
+          [=](auto x, auto y) { return weave.cell(x + right, y + down); }};
 }
 
 static Cloth stained(Cloth cloth) {
@@ -105,13 +115,44 @@ static Cloth stained(Cloth cloth) {
   return cloth;
 }
 
-// Leaves out or doubles an end that's within some distance of either edge.
-static Cloth slipped(Cloth cloth, int64_t distance) {
-  int64_t end = draw(1, std::min(distance, cloth.sample.width - 1)), offset = draw(0, 1) ? 1 : -1;
-  if (draw(0, 1)) end = cloth.sample.width - end;
+constexpr int left_out = 1, doubled = -1;
+
+static Cloth slipped_at(Cloth cloth, int64_t end, int offset) {
   cloth.look = [=, look = cloth.look](auto x, auto y) { return look(x + offset * (x >= end), y); };
   cloth.lost = cloth.sample.height;
   return cloth;
+}
+
+// Leaves out or doubles an end that's within some distance of either edge.
+static Cloth slipped(Cloth cloth, int64_t distance) {
+  int64_t end = draw(1, std::min(distance, cloth.sample.width - 1));
+  int offset = draw(0, 1) ? left_out : doubled;
+  if (draw(0, 1)) end = cloth.sample.width - end;
+  return slipped_at(cloth, end, offset);
+}
+
+// A slip is easiest to take for pattern where it would be in the second copy of a larger unit.
+static Cloth slipped_midway(Cloth cloth, int offset) {
+  return slipped_at(cloth, draw(cloth.sample.width * 2 / 5, cloth.sample.width * 3 / 5), offset);
+}
+
+static bool has_a_slip_that_pays(const Cloth& cloth) {
+  auto [width, height] = cloth.sample;
+  std::vector<std::map<int, int64_t>> looks_by_cell(cloth.area);
+  for (int64_t y = 0; y < height; y++) {
+    for (int64_t x = 0; x < width; x++) looks_by_cell[cloth.cell(x, y)][cloth.look(x, y)]++;
+  }
+
+  int64_t score_without = 0;
+  for (const auto& looks : looks_by_cell) {
+    int64_t all = 0, most = 0;
+    for (auto [look, count] : looks) {
+      all += count;
+      most = std::max(most, count);
+    }
+    if (2 * most > all) score_without += most;
+  }
+  return width * height - cloth.lost > score_without;
 }
 
 static bool is_reported_well(const Cloth& cloth) {
@@ -130,8 +171,9 @@ static bool is_reported_well(const Cloth& cloth) {
     for (auto slip : report.slips()) {
       score -= slip.direction == weave_Direction_warp ? height : width;
     }
-    return cloth.area >= 2 * report.repeat().width * report.repeat().height ||
-           score >= width * height - cloth.lost;
+    int64_t area = report.repeat().width * report.repeat().height;
+    if (2 * area > 3 * cloth.area && has_a_slip_that_pays(cloth)) return false;
+    return cloth.area >= 2 * area || score >= width * height - cloth.lost;
   } catch (const weave::NoRepeat&) {
     return false;
   }
@@ -142,7 +184,7 @@ static bool all_are_reported_well(const char* name, int count, Cloth (*draw_clot
   for (int seed = 0; seed < count; seed++) {
     rng.seed(seed);
     if (is_reported_well(either_way(draw_cloth()))) continue;
-    std::cerr << name << ", seed " << seed << ": refused, or worse than it was woven\n";
+    std::cerr << name << ", seed " << seed << ": refused, too large, or worse than it was woven\n";
     failures++;
   }
   return failures == 0;
@@ -165,5 +207,9 @@ int main(int argc, char** argv) {
   });
   try_all("a slip anywhere", [] { return slipped(either_way(flawless(any_weave())), 100); });
   try_all("a slip in sparse blocks", [] { return slipped(flawless(sparse_blocks()), 100); });
+
+  // These are slow, and many of them are hard.
+  count /= 3;
+  try_all("an end left out midway", [] { return slipped_midway(flawless(blocks()), left_out); });
   check(passed);
 }
