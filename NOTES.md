@@ -1,14 +1,14 @@
 # Notes
 
 ## Open questions
-- Should a unit that's one thread short of two copies be able to beat the true unit with its slip? Rule 5 lets it, since it has just under twice the area, and it can score better by taking the slip for pattern. Blocks of 10 by 5 in a unit of 32 by 24, at 128 by 128 with end 73 left out, are reported as 63 by 24 with no slip. About 3 in 100 drawn block motifs with one slip get such a unit. A lower limit than twice, or asking for a lead of over one thread, would stop it.
+None.
 
 ## Rules that always hold
 1. A repeat is accepted only if it fits at least twice in each direction, in some rectangle of the body that has no slip inside it.
 2. A repeat is accepted only if it meets the agreement threshold, with its slips charged.
 3. Every crossing maps to exactly one cell of the unit, slips counted, and is marked against that cell.
 4. Unclear comparisons never count as faults or as agreement.
-5. The unit is the smallest acceptable repeat that no acceptable repeat of less than twice its own area outscores. The repeats that count are those that survive the screen, and those that the unit or the near miss is copies of. Each cell looks like the majority of its crossings.
+5. The unit is the smallest acceptable repeat that no acceptable repeat of less than twice its own area outscores. Against a rival that has over one and a half times its area, and fewer slips, a repeat is let off the charge for its dearest slip. The repeats that count are those that survive the screen, and those that the unit or the near miss is copies of. Each cell looks like the majority of its crossings.
 6. Every departure is listed once, alone or in a run along one thread, and nothing else is listed as a fault.
 7. No report has a smaller share of clear crossings than the caller asked for. The share is of the body's crossings, and margins count neither for it nor against it.
 8. A report with no slips is the one that `find_slips` off gives.
@@ -21,6 +21,7 @@
 - A negative margin, or margins that leave no body, are an error, and the scanner is asked nothing.
 - A slip's thread is the first that's moved, so it's never the body's first. From there on, across the whole sample, the pattern is one thread further on if it's left out, and one back if it's doubled. Slips add up, and two may share a thread. They're listed warp first, then by thread.
 - A repeat's score is its matching crossings, less the body's width for each weft slip and its height for each warp slip.
+- A repeat is let off a slip only against a rival. The threshold, and the choice of its slips, charge every one.
 - Agreement is the score's share of all the crossings that aren't unclear. Disputed crossings count against it.
 - A repeat's slips are those that give the best score, however near an edge of the body they are. Ties go to fewer slips, then to earlier threads, then to left out. If they leave no rectangle for rule 1, it's judged without slips.
 - A single slip that pays only by settling disputed cells is listed if it leaves almost no misfits. Otherwise it may just have broken a tie in sound cloth, and isn't sought.
@@ -33,7 +34,7 @@
 - The threshold alone decides whether a rare detail is pattern. A 16-end satin is one cell with faults at 900, and a satin at 950. If the true repeat just misses the threshold, a larger unit that takes in some faults may meet it.
 - "Twice" in rule 5 is measured from whichever repeat is winning. So a check of 200 threads isn't reported as one of 198, and a satin of 32 ends that's acceptable as 16 isn't reported as 31.
 - Rule 8 outranks rule 5. A repeat without slips can't displace one with slips if it has at least twice the area of the unit that `find_slips` off gives.
-- In large cloth that holds its unit four times each way, with at most one stained thread or one slip and a faultless scanner, a report scores at least as well as the cloth was woven, unless its unit has at most half the area. README.md says when the search can still miss.
+- In large cloth that holds its unit four times each way, with at most one stained thread or one slip and a faultless scanner, a report scores at least as well as the cloth was woven, unless its unit has at most half the area or is let off a slip against the woven one. If the slip pays, the unit has at most one and a half times the woven area. README.md says when the search can still miss.
 - "Fits twice" is measured on the unit's rectangle. A 2/2 twill is a 4 by 1 unit that steps by 1, so it needs 8 ends and 2 picks.
 - A crossing is judged against up to three members of its cell's majority, its witnesses. It's unclear if their clear answers are tied, or if there are none.
 - If they call it different, it's compared with the cell's other matching crossings, until different leads by three, alike leads by six or none is left. It departs if none of those is alike to it, or if at least three of all its clear answers, and most of them, say different. Otherwise it matches if most of the further clear answers say alike, and is unclear if they're tied. The agreement counts these marks.

@@ -12,8 +12,8 @@ import ./scanner { Compare, ask }
 import ./screen { Screen }
 import ./search { Choice, NoRepeat }
 import ./shapes { Shape, Shapes, smallest_first }
-import ./slips { Slip, leave_room, offset_at }
-import ./standings { Standing, find_winner, rival_limit }
+import ./slips { Slip, dearest_charge, leave_room, offset_at }
+import ./standings { Standing, find_winner, let_off_limit, rival_limit }
 import ./survey { Survey, Threshold }
 import ./unit { Cell }
 
@@ -54,12 +54,15 @@ pub fn improve_on(
   plain = choice.survey
   if not can_afford_a_slip(plain.sample, threshold) { return none }
 
-  // If one slip costs more than all its misfits, only a unit of at most half its area can beat it.
-  is_unbeatable = plain.misfits().size < least_charge(plain.sample)
-  first_limit = if is_unbeatable {
-    plain.repeat.cell_count() / 2 + 1
-  } else {
+  // If one slip costs more than all its misfits, a unit can only beat it by being let off that
+  // slip, or by having at most half its area.
+  misfits = plain.misfits().size
+  first_limit = if misfits >= least_charge(plain.sample) {
     rival_limit(plain.repeat)
+  } else if misfits > 0 or may_hide_a_slip(plain.repeat, plain.sample) {
+    let_off_limit(plain.repeat)
+  } else {
+    plain.repeat.cell_count() / 2 + 1
   }
 
   recall = Recall.of(plain, cells)
@@ -74,6 +77,18 @@ pub spec fn is_find(survey: Survey, sample: Sample, threshold: Threshold) -> Boo
 }
 
 fn least_charge(sample: Sample) -> Int { min(sample.width, sample.height) }
+
+// A unit takes a slip for pattern by having one in each copy. The false ones are bound to leave
+// misfits if it fits four times, or if each thread goes through every cell, as in a twill.
+fn may_hide_a_slip(repeat: Repeat, sample: Sample) -> Bool {
+  not fits_four_times(repeat, sample)
+    and Direction.all.any(direction => repeat.period(direction) < repeat.cell_count())
+}
+
+fn fits_four_times(repeat: Repeat, sample: Sample) -> Bool {
+  divisors.forms_of(repeat, sample)
+    .any(form => 4 * form.width <= sample.width and 4 * form.height <= sample.height)
+}
 
 fn can_afford_a_slip(sample: Sample, threshold: Threshold) -> Bool {
   clear = sample.crossing_count()
@@ -349,11 +364,16 @@ fn SlipSearch.survey_proposed(edit self, compare: Compare) -> List<Survey> {
   var accepted = List<Survey>()
   while @proposed.pop() is some((repeat, slips)) {
     survey = confirm(repeat, slips, @recall.sample, @threshold, compare) else continue
-    @standings.push(Standing { repeat, score: survey.score() })
+    @standings.push(@standing_of(survey))
     accepted.push(survey)
   }
 
   accepted
+}
+
+fn SlipSearch.standing_of(self, survey: Survey) -> Standing {
+  let_off = dearest_charge(survey.slips, @recall.sample)
+  Standing { repeat: survey.repeat, score: survey.score(), slip_count: survey.slips.size, let_off }
 }
 
 // Surveys a repeat with some slips. Returns none unless it's acceptable, and better than without

@@ -96,6 +96,10 @@ pub fn charge(slips: [Slip], sample: Sample) -> Int {
   slips.sum(slip => Int(sample.thread_length(slip.direction)))
 }
 
+pub fn dearest_charge(slips: [Slip], sample: Sample) -> Int {
+  slips.map(slip => charge([slip], sample)).max() else 0
+}
+
 // Says whether some rectangle with no slip inside it holds the unit twice each way.
 pub fn leave_room(slips: [Slip], repeat: Repeat, sample: Sample) -> Bool {
   claim never panics

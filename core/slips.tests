@@ -40,3 +40,8 @@ test "a unit has to fit twice in both directions" {
   expect not leave_room([], repeat, Sample { width: 7, height: 6 })
   expect not leave_room([], repeat, Sample { width: 8, height: 5 })
 }
+
+test "the dearest slip is the one with the longest thread" {
+  (sample, end, pick) = (Sample { width: 30, height: 20 }, left_out(:warp, 5), doubled(:weft, 5))
+  expect dearest_charge([end, pick], sample) == 30 and dearest_charge([end, end], sample) == 20
+}

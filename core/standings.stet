@@ -3,15 +3,29 @@
 import ./repeat { Repeat }
 import ./shapes { shape_of }
 
-pub data Standing { repeat: Repeat, score: Int }
+// `let_off` is the charge that's given back against a much larger repeat with fewer slips.
+pub data Standing { repeat: Repeat, score: Int, slip_count: Size = 0, let_off: Int = 0 }
 
 // A check that's 200 threads wide may meet the threshold with a repeat of 198, whose errors would
 // be reported as faults. So a repeat has rivals, which have fewer cells than this. Its own
 // multiples don't, since they would take faults that recur for a part of the pattern.
 pub fn rival_limit(repeat: Repeat) -> Int { 2 * repeat.cell_count() }
 
+// A unit that's one thread short of two copies can take a slip for pattern, and so save its charge.
+// So a repeat is let off a slip against one that has over one and a half times its area, which is
+// to say that it has fewer cells than this.
+pub fn let_off_limit(larger: Repeat) -> Int { (2 * larger.cell_count()).ceil_div(3) }
+
+fn Standing.is_let_off_against(self, other: Standing) -> Bool {
+  @repeat.cell_count() < let_off_limit(other.repeat) and other.slip_count < @slip_count
+}
+
+fn Standing.is_behind(self, other: Standing) -> Bool {
+  other.score > @score + (if @is_let_off_against(other) { @let_off } else { 0 })
+}
+
 fn Standing.is_outscored_by(self, other: Standing) -> Bool {
-  other.repeat.cell_count() < rival_limit(@repeat) and other.score > @score
+  other.repeat.cell_count() < rival_limit(@repeat) and @is_behind(other)
 }
 
 // Finds the smallest repeat that no rival outscores. Ties go to the shape that's tried first, and

@@ -14,3 +14,25 @@ test winner_of {
   [(32, 57_600), (31, 56_400), (16, 55_080)] => 32
   [(32, 57_600), (31, 56_400), (15, 55_080)] => 15
 }
+
+// The same, where each entry also has a number of slips, of which the dearest costs 100.
+fn slipped_winner_of(entries: [(Int, Int, Size)]) -> Int? {
+  standings = entries.map(((width, score, slip_count)) => {
+    Standing { repeat: Repeat { width, height: 1 }, score, slip_count, let_off: 100 }
+  })
+
+  standings[try find_winner(standings)].repeat.width
+}
+
+test slipped_winner_of {
+  [(40, 900, 1), (79, 1000, 0)] => 40
+  [(40, 899, 1), (79, 1000, 0)] => 79
+  [(40, 900, 1), (61, 1000, 0)] => 40
+  [(40, 900, 1), (60, 901, 0)]  => 60
+  [(41, 900, 1), (62, 1000, 0)] => 41
+  [(41, 900, 1), (61, 901, 0)]  => 61
+  [(40, 800, 2), (79, 900, 1)]  => 40
+  [(40, 800, 2), (79, 901, 0)]  => 79
+  [(40, 800, 1), (79, 801, 1)]  => 79
+  [(40, 800, 1), (79, 801, 2)]  => 79
+}

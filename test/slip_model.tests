@@ -74,6 +74,14 @@ fn model_slips(cloth: Cloth, repeat: Repeat) -> List<Slip> {
   if has_room(cloth, repeat, best) { best } else { [] }
 }
 
+// Returns what a repeat scores against a rival. It's let off its dearest slip if the rival has over
+// one and a half times its area, and fewer slips.
+fn score_against(cloth: Cloth, own: (Repeat, List<Slip>), rival: (Repeat, List<Slip>)) -> Int {
+  is_let_off = 2 * rival.0.cell_count() > 3 * own.0.cell_count() and rival.1.size < own.1.size
+  dearest = own.1.map(slip => charge([slip], cloth)).max() else 0
+  score(cloth, own.0, own.1) + (if is_let_off { dearest } else { 0 })
+}
+
 fn slipped_cloth(repeat: Repeat, edit rng: Rng) -> Cloth {
   unit = List.filled_by(repeat.width * repeat.height, _ => "abcd"[rng.below(4)])
   slips = rng.choice(every_list()) else panic("there are many")
@@ -103,9 +111,11 @@ test "a slipped sample gets the model's slips, and no worse a repeat than it was
   report = analyze(cloth.sample(), options, (a, b) => cloth.compare(a, b))
   slips = if report.repeat == woven { woven_slips } else { model_slips(cloth, report.repeat) }
   expect is_report_of(report, model_fit(cloth, report.repeat, slips), cloth, options)
+  found = (report.repeat, slips)
+  truth = (woven, woven_slips)
   expect 2 * report.repeat.cell_count() <= woven.cell_count()
     or report.repeat.cell_count() < 2 * woven.cell_count()
-      and score(cloth, report.repeat, slips) >= score(cloth, woven, woven_slips)
+      and score_against(cloth, found, truth) >= score_against(cloth, truth, found)
 }
 
 test "whatever is cut from a sample, find_slips changes nothing unless it reports slips" (

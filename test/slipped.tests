@@ -211,3 +211,17 @@ test "a sample of a single thread is refused" {
   (width, height) = each((1, 1), (40, 1), (1, 40))
   expect report_on(woven(width, height, plain)) fails NoRepeat.no_pattern
 }
+
+test "wide stripes that fit only twice aren't taken for narrower ones with slips" {
+  report = report_on(woven(400, 40, (x, _) => x % 200 < 100))
+  expect report.repeat == Repeat { width: 200, height: 1 } and report.slips == []
+}
+
+test "a striped satin isn't taken for half of its unit with a slip" {
+  rows = List.filled_by(240, y => List.filled_by(240, x => {
+    if (x - 3 * y) % 8 != 0 { u8('.') } else if x % 32 < 12 { 'o' } else { '#' }
+  }))
+
+  report = report_on(Cloth { rows }, Options { min_agreement_per_mille: 955 })
+  expect report.repeat == Repeat { width: 32, height: 8 } and report.slips == []
+}
