@@ -371,9 +371,18 @@ fn SlipSearch.survey_proposed(edit self, compare: Compare) -> List<Survey> {
   accepted
 }
 
+// Three motifs in 50 ends can be read as one in 17 with slips, and only a rival of 33 stops that.
+// So a repeat isn't let off if it would still be behind one that has no slips and fits four times.
 fn SlipSearch.standing_of(self, survey: Survey) -> Standing {
-  let_off = dearest_charge(survey.slips, @recall.sample)
-  Standing { repeat: survey.repeat, score: survey.score(), slip_count: survey.slips.size, let_off }
+  (score, dearest) = (survey.score(), dearest_charge(survey.slips, survey.sample))
+  is_sound_cloth = @standings.any(other => {
+    other.slip_count == 0
+      and other.score > score + dearest
+      and fits_four_times(other.repeat, survey.sample)
+  })
+
+  let_off = if is_sound_cloth { 0 } else { dearest }
+  Standing { repeat: survey.repeat, score, slip_count: survey.slips.size, let_off }
 }
 
 // Surveys a repeat with some slips. Returns none unless it's acceptable, and better than without

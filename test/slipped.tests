@@ -225,3 +225,9 @@ test "a striped satin isn't taken for half of its unit with a slip" {
   report = report_on(Cloth { rows }, Options { min_agreement_per_mille: 955 })
   expect report.repeat == Repeat { width: 32, height: 8 } and report.slips == []
 }
+
+test "being let off a slip doesn't turn sound, unevenly spaced motifs into one with slips" {
+  (across, down) = each((4, 5), (6, 3), (8, 5))
+  report = report_on(woven(200, 120, (x, y) => x % 50 % 17 < across and y % 20 < down))
+  expect report.repeat == Repeat { width: 50, height: 20 } and report.slips == []
+}
