@@ -119,6 +119,37 @@ test "a left-out thread isn't taken for pattern by a unit that's a thread short 
   expect report.slips == [left_out(direction, 116)] and report.tally == all_match
 }
 
+test "a slip that pays little is found, though a larger unit has under a thread of faults" {
+  set_time_limit(120s)
+  (side, block, unit, slip, earliest) = each(
+    (128, (10, 5), (32, 24), left_out(:warp, 73), 64),
+    (240, (16, 6), (40, 40), left_out(:warp, 139), 136),
+    (240, (16, 6), (40, 24), doubled(:warp, 108), 97),
+    (200, (16, 12), (48, 48), doubled(:warp, 110), 97),
+  )
+
+  report = report_on(blocks(side, block, unit, slip))
+  expect report.repeat == Repeat { width: unit.0, height: unit.1 }
+  expect report.slips == [Slip { ..slip, thread: earliest }] and report.tally.matches == side * side
+}
+
+test "a doubled thread is still taken for pattern with find_slips off" {
+  cloth = blocks(200, (16, 12), (48, 48), doubled(:warp, 110))
+  report = report_on(cloth, Options { find_slips: false })
+  expect report.repeat == Repeat { width: 97, height: 48 } and report.slips == []
+}
+
+test "a unit that both screens drop is found from the larger one that hides its slip" {
+  repeat = Repeat { width: 38, height: 30, step_y: 15 }
+  cloth = slipped(152, 137, [left_out(:warp, 52)], (x, y) => {
+    cell = repeat.cell_at(x + 100, y + 11)
+    cell % 38 < 16 and cell / 38 < 8
+  })
+
+  report = report_on(cloth)
+  expect report.repeat == repeat and report.slips == [left_out(:warp, 52)]
+}
+
 test "a few faults don't let the larger unit take the slip for pattern" {
   set_time_limit(120s)
   var cloth = blocks(240, (20, 8), (48, 32), left_out(:warp, 124))
