@@ -136,7 +136,8 @@ static Cloth slipped_midway(Cloth cloth, int offset) {
   return slipped_at(cloth, draw(cloth.sample.width * 2 / 5, cloth.sample.width * 3 / 5), offset);
 }
 
-static bool has_a_slip_that_pays(const Cloth& cloth) {
+// Returns how much better the woven repeat scores with its slip than without.
+static int64_t gain_of_slip(const Cloth& cloth) {
   auto [width, height] = cloth.sample;
   std::vector<std::map<int, int64_t>> looks_by_cell(cloth.area);
   for (int64_t y = 0; y < height; y++) {
@@ -152,7 +153,19 @@ static bool has_a_slip_that_pays(const Cloth& cloth) {
     }
     if (2 * most > all) score_without += most;
   }
-  return width * height - cloth.lost > score_without;
+  return width * height - cloth.lost - score_without;
+}
+
+// Draws until the slip pays, but by under a thread. The sample has room for a unit that's one end
+// more than two copies.
+static Cloth blocks_with_a_faint_slip(int offset) {
+  while (true) {
+    Cloth cloth = flawless(blocks());
+    cloth.sample.width += 2;
+    cloth = slipped_midway(cloth, offset);
+    int64_t gain = gain_of_slip(cloth);
+    if (0 < gain && gain < cloth.sample.height) return cloth;
+  }
 }
 
 static bool is_reported_well(const Cloth& cloth) {
@@ -172,7 +185,7 @@ static bool is_reported_well(const Cloth& cloth) {
       score -= slip.direction == weave_Direction_warp ? height : width;
     }
     int64_t area = report.repeat().width * report.repeat().height;
-    if (2 * area > 3 * cloth.area && has_a_slip_that_pays(cloth)) return false;
+    if (2 * area > 3 * cloth.area && gain_of_slip(cloth) > 0) return false;
     return cloth.area >= 2 * area || score >= width * height - cloth.lost;
   } catch (const weave::NoRepeat&) {
     return false;
@@ -211,5 +224,7 @@ int main(int argc, char** argv) {
   // These are slow, and many of them are hard.
   count /= 3;
   try_all("an end left out midway", [] { return slipped_midway(flawless(blocks()), left_out); });
+  try_all("an end faintly left out", [] { return blocks_with_a_faint_slip(left_out); });
+  try_all("an end faintly doubled", [] { return blocks_with_a_faint_slip(doubled); });
   check(passed);
 }
