@@ -66,7 +66,7 @@ pub fn tile_alike(repeat: Repeat, other: Repeat) -> Bool {
 }
 
 // Lists the repeats that fit twice, and of which this one is that many copies.
-fn smaller_by(copies: Int, repeat: Repeat, sample: Sample) -> List<Repeat> {
+pub fn smaller_by(copies: Int, repeat: Repeat, sample: Sample) -> List<Repeat> {
   if repeat.cell_count() % copies != 0 { return [] }
   repeats_of_area(repeat.cell_count() / copies, sample)
     .filter(smaller => is_copies_of(repeat, smaller))

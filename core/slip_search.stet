@@ -183,24 +183,41 @@ fn SlipSearch.close_runners(self, accepted: [Survey]) -> List<Repeat> {
   clear = @clear_crossings else return []
   winner = @standings[find_winner(@standings) else panic("the report has a standing")]
   (sample, lost) = (@recall.sample, clear - winner.score)
-  if lost <= least_charge(sample) or lost > faulty_threads * max(sample.width, sample.height) {
-    return []
+  if lost > faulty_threads * max(sample.width, sample.height) { return [] }
+
+  best_first = @standings.sorted_by(standing => -standing.score).map(standing => standing.repeat)
+  var rivals = List<Repeat>()
+  if lost > least_charge(sample) {
+    rivals.extend(best_first.first_items(max_close_runners))
+
+    // A unit can only be a thread off if the pattern lets several be acceptable.
+    if best_first.any(repeat => repeat != winner.repeat) {
+      rivals.append(a_thread_off(winner.repeat))
+    }
   }
 
-  best_first = @standings.sorted_by(standing => -standing.score)
-  var rivals = best_first.first_items(max_close_runners).map(standing => standing.repeat)
-
-  // A unit can only be a thread off if the pattern lets several be acceptable.
-  if @standings.any(standing => standing.repeat != winner.repeat) {
-    for direction in Direction.all {
-      rivals.extend([-1, 1].filter_map(change => winner.repeat.resized(direction, change)))
-    }
+  // These would be let off their slip, so they can win however little the winner has lost.
+  may_hide = may_hide_a_slip(winner.repeat, sample)
+  if winner.slip_count == 0 and (lost > 0 or may_hide) {
+    smaller = best_first.filter(repeat => repeat.cell_count() < let_off_limit(winner.repeat))
+    rivals.extend(smaller.first_items(max_close_runners))
+    if may_hide { rivals.append(near_divisors(winner.repeat, sample)) }
   }
 
   rivals.filter(rival => {
     rival.cell_count() < rival_limit(winner.repeat)
       and not accepted.any(survey => survey.repeat == rival)
   })
+}
+
+fn a_thread_off(repeat: Repeat) -> List<Repeat> {
+  Direction.all.flat_map(way => [-1, 1].filter_map(change => repeat.resized(way, change)))
+}
+
+// Lists the repeats of which this one is two or three copies, but for one thread.
+fn near_divisors(repeat: Repeat, sample: Sample) -> List<Repeat> {
+  a_thread_off(repeat)
+    .flat_map(near => [2, 3].flat_map(copies => divisors.smaller_by(copies, near, sample)))
 }
 
 // Finds the winner's survey, among those that this search has accepted, which are the last in the
