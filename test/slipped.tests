@@ -133,6 +133,12 @@ test "a slip that pays little is found, though a larger unit has under a thread 
   expect report.slips == [Slip { ..slip, thread: earliest }] and report.tally.matches == side * side
 }
 
+test "a unit that's a thread too wide doesn't open the way for one that's twice as wide" {
+  // The true unit scores 14,760 with its slip, 29 by 20 scores 14,784, and 57 by 20 is flawless.
+  report = report_on(slipped(124, 120, [doubled(:warp, 64)], (x, y) => x % 28 < 16 and y % 20 < 4))
+  expect report.repeat == Repeat { width: 28, height: 20 } and report.slips == [doubled(:warp, 57)]
+}
+
 test "a doubled thread is still taken for pattern with find_slips off" {
   cloth = blocks(200, (16, 12), (48, 48), doubled(:warp, 110))
   report = report_on(cloth, Options { find_slips: false })
