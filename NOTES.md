@@ -2,6 +2,7 @@
 
 ## Open questions
 - Should the let-off apply in sound cloth too? It clashes with "cloth with no slip keeps its report". Flawless blocks of 6 by 3, spaced 17, 17 and 16 ends apart, are 50 by 20 at 200 by 120. Let off against a rival of 33 ends, a unit of 17 with a slip and 198 faults would win, and about 4 in 100 drawn uneven motifs would change like that. The report is kept, by rule 5's first exception.
+- Should a near rival count if it's outscored itself? Judging it as before clashes with "at most one and a half times the woven area". Blocks of 16 by 4 in 28 by 20, at 124 by 120 with end 64 doubled, are outscored by 29 by 20, and that by 57 by 20, which would win with no slip. That's about 1 in 200 drawn block motifs with a slip that pays. The bound is kept, by rule 5's second exception, and the true unit is reported with its slip.
 
 ## Rules that always hold
 1. A repeat is accepted only if it fits at least twice in each direction, in some rectangle of the body that has no slip inside it.
@@ -10,6 +11,7 @@
 4. Unclear comparisons never count as faults or as agreement.
 5. The unit is the smallest acceptable repeat that no acceptable repeat of less than twice its own area outscores. Against a rival that has over one and a half times its area, and fewer slips, a repeat is let off the charge for its dearest slip. The repeats that count are those that survive the screen, and those that the unit or the near miss is copies of. Each cell looks like the majority of its crossings.
    - It isn't let off if it would still be behind a repeat, of any size, that has no slips and fits four times each way.
+   - A winner without slips gives way to a repeat with one slip that's let off against it and then isn't behind, even if a nearer rival outscores that one.
 6. Every departure is listed once, alone or in a run along one thread, and nothing else is listed as a fault.
 7. No report has a smaller share of clear crossings than the caller asked for. The share is of the body's crossings, and margins count neither for it nor against it.
 8. A report with no slips is the one that `find_slips` off gives.

@@ -30,8 +30,21 @@ fn Standing.is_outscored_by(self, other: Standing) -> Bool {
 
 // Finds the smallest repeat that no rival outscores. Ties go to the shape that's tried first, and
 // then to the earlier standing.
-pub fn find_winner(standings: [Standing]) -> Size? {
+fn find_smallest_unbeaten(standings: [Standing]) -> Size? {
   standings.find_min_by(standing => {
     (standings.any(other => standing.is_outscored_by(other)), shape_of(standing.repeat).rank())
   })
+}
+
+// With one thread doubled, a unit of 40 may be outscored by one of 41, and that by one of 81. So
+// the smallest unbeaten repeat gives way to one with a single slip, which isn't behind it once let
+// off.
+pub fn find_winner(standings: [Standing]) -> Size? {
+  unbeaten = try find_smallest_unbeaten(standings)
+  level = standings.filter(standing => {
+    standing.is_let_off_against(standings[unbeaten]) and not standing.is_behind(standings[unbeaten])
+  })
+
+  best = level[find_smallest_unbeaten(level) else return unbeaten]
+  if best.slip_count == 1 { standings.find(best) } else { unbeaten }
 }

@@ -36,3 +36,11 @@ test slipped_winner_of {
   [(40, 800, 1), (79, 801, 1)]  => 79
   [(40, 800, 1), (79, 801, 2)]  => 79
 }
+
+test "a near rival that loses in turn doesn't hand the win to a much larger repeat" {
+  expect slipped_winner_of([(40, 900, 1), (41, 950, 0)]) == 41
+  expect slipped_winner_of([(40, 900, 1), (41, 950, 0), (81, 1000, 0)]) == 40
+  expect slipped_winner_of([(39, 860, 1), (40, 900, 1), (41, 950, 0), (81, 960, 0)]) == 40
+  expect slipped_winner_of([(40, 899, 1), (41, 950, 0), (81, 1000, 0)]) == 81
+  expect slipped_winner_of([(40, 800, 2), (41, 850, 1), (81, 900, 1)]) == 81
+}
