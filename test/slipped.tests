@@ -133,6 +133,15 @@ test "a slip that pays little is found, though a larger unit has under a thread 
   expect report.slips == [Slip { ..slip, thread: earliest }] and report.tally.matches == side * side
 }
 
+test "a stain doesn't hide a slip that pays little" {
+  var cloth = blocks(128, (10, 5), (32, 24), left_out(:warp, 73))
+  stained = each(40, 128)
+  for edit row in cloth.rows[..stained] { row[20] = 'o' }
+  report = report_on(cloth)
+  expect report.repeat == Repeat { width: 32, height: 24 } and report.slips == [left_out(:warp, 64)]
+  expect report.tally.departs == stained and report.tally.matches == 128 * 128 - stained
+}
+
 test "a unit that's a thread too wide doesn't open the way for one that's twice as wide" {
   // The true unit scores 14,760 with its slip, 29 by 20 scores 14,784, and 57 by 20 is flawless.
   report = report_on(slipped(124, 120, [doubled(:warp, 64)], (x, y) => x % 28 < 16 and y % 20 < 4))
