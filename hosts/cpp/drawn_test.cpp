@@ -85,6 +85,8 @@ struct Cloth {
   Look look;
   Look cell;
   int64_t lost = 0;
+  // With both a slip and a stain, only the unit's area is promised.
+  bool may_score_less = false;
 };
 
 static Cloth transposed(Cloth cloth) {
@@ -111,7 +113,8 @@ static Cloth flawless(Weave weave) {
 static Cloth stained(Cloth cloth) {
   int64_t end = draw(0, cloth.sample.width - 1);
   cloth.look = [=, look = cloth.look](auto x, auto y) { return x == end ? 9 : look(x, y); };
-  cloth.lost = cloth.sample.height;
+  cloth.may_score_less = cloth.lost > 0;
+  cloth.lost += cloth.sample.height;
   return cloth;
 }
 
@@ -186,7 +189,7 @@ static bool is_reported_well(const Cloth& cloth) {
     }
     int64_t area = report.repeat().width * report.repeat().height;
     if (2 * area > 3 * cloth.area && gain_of_slip(cloth) > 0) return false;
-    return cloth.area >= 2 * area || score >= width * height - cloth.lost;
+    return cloth.may_score_less || cloth.area >= 2 * area || score >= width * height - cloth.lost;
   } catch (const weave::NoRepeat&) {
     return false;
   }
@@ -226,5 +229,6 @@ int main(int argc, char** argv) {
   try_all("an end left out midway", [] { return slipped_midway(flawless(blocks()), left_out); });
   try_all("an end faintly left out", [] { return blocks_with_a_faint_slip(left_out); });
   try_all("an end faintly doubled", [] { return blocks_with_a_faint_slip(doubled); });
+  try_all("a faint slip and a stain", [] { return stained(blocks_with_a_faint_slip(left_out)); });
   check(passed);
 }
