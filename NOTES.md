@@ -27,7 +27,7 @@
 - A repeat is let off a slip only against a rival. The threshold, and the choice of its slips, charge every one.
 - Agreement is the score's share of all the crossings that aren't unclear. Disputed crossings count against it.
 - A repeat's slips are those that give the best score, however near an edge of the body they are. Ties go to fewer slips, then to earlier threads, then to left out. If they leave no rectangle for rule 1, it's judged without slips.
-- A single slip that pays only by settling disputed cells is listed if it leaves almost no misfits. Otherwise it may just have broken a tie in sound cloth, and isn't sought.
+- A single slip that pays only by settling disputed cells is listed if it leaves almost no misfits, or no more than a winner that it would be let off against. Otherwise it may just have broken a tie in sound cloth, and isn't sought.
 - A repeat's slips are also set aside if a repeat of similar size, which lacks only room, explains its faults. That one has over half its area and under twice, no more slips, and fewer misfits by over an eighth of a thread. This doesn't apply to the repeat that's accepted without slips.
 - The threshold alone decides whether a regular skip is pattern.
 - Crossing (0, 0) is always in the first cell, even if it's in a margin, so margins don't move the unit. Positions are the whole sample's, in questions too. A run goes on through a slip, and a slip adds nothing to the tally.

@@ -24,8 +24,9 @@ fn Ballot.add(edit self, cell: Size, look: Size, change: Int) -> Int {
 }
 
 // Returns the slip that gives the best score, of those that pay and leave under an eighth of a
-// thread's worth of misfits. One that leaves more may only have broken a tie in sound cloth.
-pub fn best(repeat: Repeat, edit recall: Recall, compare: Compare) -> Slip? {
+// thread's worth of misfits, or at most `spare`. One that leaves more may only have broken a tie in
+// sound cloth.
+pub fn best(repeat: Repeat, edit recall: Recall, compare: Compare, spare: Int = 0) -> Slip? {
   claim before ask(a, b) { (old recall).covers(a, b) }
 
   if repeat.cell_count() == 1 { return none }
@@ -55,7 +56,8 @@ pub fn best(repeat: Repeat, edit recall: Recall, compare: Compare) -> Slip? {
           explained += ballot.add(repeat.cell_at(at.x + right, at.y + down), look, 1)
         }
 
-        if explained > length and 8 * (misfits - explained) < length {
+        left = misfits - explained
+        if explained > length and (8 * left < length or left <= spare) {
           gains.push((Slip { direction, thread, kind }, explained - length))
         }
       }

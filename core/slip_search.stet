@@ -153,7 +153,10 @@ fn SlipSearch.run(edit self, first_limit: Int, compare: Compare) -> Survey? {
     } else if @close_runners(accepted).first_where(runner => not swept.has(runner))
         is some(repeat) {
       swept.add(repeat)
-      if lone_slip.best(repeat, edit @recall, compare) is some(slip) { @propose(repeat, [slip]) }
+      spare = @spare_misfits(repeat)
+      if lone_slip.best(repeat, edit @recall, compare, spare) is some(slip) {
+        @propose(repeat, [slip])
+      }
     } else {
       // If a repeat without slips is winning, a divisor of the best with some may still beat it.
       winner = @find_winner_in(accepted)
@@ -181,7 +184,7 @@ const max_close_runners = 5
 // The true unit may be losing to one that's a thread off, or the screens may have dropped it.
 fn SlipSearch.close_runners(self, accepted: [Survey]) -> List<Repeat> {
   clear = @clear_crossings else return []
-  winner = @standings[find_winner(@standings) else panic("the report has a standing")]
+  winner = @winner()
   (sample, lost) = (@recall.sample, clear - winner.score)
   if lost > faulty_threads * max(sample.width, sample.height) { return [] }
 
@@ -208,6 +211,18 @@ fn SlipSearch.close_runners(self, accepted: [Survey]) -> List<Repeat> {
     rival.cell_count() < rival_limit(winner.repeat)
       and not accepted.any(survey => survey.repeat == rival)
   })
+}
+
+// A repeat that would be let off a single slip can have as many misfits as the winner, and win.
+fn SlipSearch.spare_misfits(self, repeat: Repeat) -> Int {
+  clear = @clear_crossings else return 0
+  winner = @winner()
+  would_be_let_off = winner.slip_count == 0 and repeat.cell_count() < let_off_limit(winner.repeat)
+  if would_be_let_off { clear - winner.score } else { 0 }
+}
+
+fn SlipSearch.winner(self) -> Standing {
+  @standings[find_winner(@standings) else panic("the report has a standing")]
 }
 
 fn a_thread_off(repeat: Repeat) -> List<Repeat> {
