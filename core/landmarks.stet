@@ -104,6 +104,19 @@ pub fn LandmarkScreen.passes(
   shifts_of(repeat).all(shift => @supports(shift, edit recall, compare))
 }
 
+// Only tries patches from all over the sample, since a fit's landmarks may drop the true repeat.
+pub fn LandmarkScreen.passes_without_landmarks(
+  self,
+  repeat: Repeat,
+  edit recall: Recall,
+  compare: Compare,
+) -> Bool {
+  claim before ask(a, b) { (old recall).covers(a, b) }
+
+  var rng = random.new(1)
+  shifts_of(repeat).all(shift => carries_enough(shift, @sets[0], edit rng, edit recall, compare))
+}
+
 // Says whether a length holds, and not just because all the multiples of a far shorter one do. In
 // that case its units would be copies of some that were screened already.
 fn is_least(length: Size, holds: fn(Size) -> Bool fails Stopped) -> Bool {

@@ -153,10 +153,7 @@ fn SlipSearch.run(edit self, first_limit: Int, compare: Compare) -> Survey? {
     } else if @close_runners(accepted).first_where(runner => not swept.has(runner))
         is some(repeat) {
       swept.add(repeat)
-      spare = @spare_misfits(repeat)
-      if lone_slip.best(repeat, edit @recall, compare, spare) is some(slip) {
-        @propose(repeat, [slip])
-      }
+      @try_single_slips(repeat, compare)
     } else {
       // If a repeat without slips is winning, a divisor of the best with some may still beat it.
       winner = @find_winner_in(accepted)
@@ -213,12 +210,21 @@ fn SlipSearch.close_runners(self, accepted: [Survey]) -> List<Repeat> {
   })
 }
 
-// A repeat that would be let off a single slip can have as many misfits as the winner, and win.
-fn SlipSearch.spare_misfits(self, repeat: Repeat) -> Int {
-  clear = @clear_crossings else return 0
+// Scores every single slip for a close runner, and proposes the best.
+fn SlipSearch.try_single_slips(edit self, repeat: Repeat, compare: Compare) {
+  claim before ask(a, b) { (old self).recall.covers(a, b) }
+
   winner = @winner()
-  would_be_let_off = winner.slip_count == 0 and repeat.cell_count() < let_off_limit(winner.repeat)
-  if would_be_let_off { clear - winner.score } else { 0 }
+  var spare = 0
+  if winner.slip_count == 0 and repeat.cell_count() < let_off_limit(winner.repeat) {
+    // Most near divisors are nothing like the cloth, and each would take five passes over it.
+    if not @screen.passes_without_landmarks(repeat, edit @recall, compare) { return }
+
+    // It would be let off its slip, so it can have as many misfits as the winner.
+    spare = (@clear_crossings else panic("close runners need a report")) - winner.score
+  }
+
+  if lone_slip.best(repeat, edit @recall, compare, spare) is some(slip) { @propose(repeat, [slip]) }
 }
 
 fn SlipSearch.winner(self) -> Standing {
