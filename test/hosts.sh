@@ -15,13 +15,16 @@ dist/large_test 1000 refused &
 refused=$!
 dist/looks_test &
 looks_test=$!
-dist/drawn_test &
-drawn_test=$!
+dist/drawn_test 50 usual &
+usual=$!
+dist/drawn_test 50 hidden &
+hidden=$!
 dist/slips_test || failed=1
 wait $accepted || failed=1
 wait $refused || failed=1
 wait $looks_test || failed=1
-wait $drawn_test || failed=1
+wait $usual || failed=1
+wait $hidden || failed=1
 [ $failed = 0 ]
 
 dist/scan hosts/cpp/twill.txt > dist/printed

@@ -1,6 +1,7 @@
 // Draws cloth that holds its unit at least four times each way, and checks that no report is worse
 // than the cloth as it was woven, or has a much larger unit that takes a slip for pattern. The
-// argument is how many samples to draw for most checks.
+// first argument is how many samples to draw for most checks. A second, "usual" or "hidden", picks
+// just those checks.
 #include <algorithm>
 #include <map>
 #include <random>
@@ -208,27 +209,32 @@ static bool all_are_reported_well(const char* name, int count, Cloth (*draw_clot
 
 int main(int argc, char** argv) {
   int count = argc > 1 ? std::stoi(argv[1]) : 50;
+  std::string only = argc > 2 ? argv[2] : "";
   bool passed = true;
   auto try_all = [&](const char* name, Cloth (*draw_cloth)()) {
     passed &= all_are_reported_well(name, count, draw_cloth);
   };
 
-  try_all("flawless cloth", [] { return flawless(any_weave()); });
-  try_all("flawless satins", [] { return flawless(striped_satin()); });
-  try_all("stained cloth", [] { return stained(either_way(flawless(any_weave()))); });
-  try_all("stained blocks", [] { return stained(either_way(flawless(blocks()))); });
-  try_all("a slip near an edge", [] { return slipped(either_way(flawless(any_weave())), 20); });
-  try_all("a slip in stripes", [] {
-    return slipped(flawless(draw(0, 1) ? pinstripe() : herringbone()), 12);
-  });
-  try_all("a slip anywhere", [] { return slipped(either_way(flawless(any_weave())), 100); });
-  try_all("a slip in sparse blocks", [] { return slipped(flawless(sparse_blocks()), 100); });
+  if (only != "hidden") {
+    try_all("flawless cloth", [] { return flawless(any_weave()); });
+    try_all("flawless satins", [] { return flawless(striped_satin()); });
+    try_all("stained cloth", [] { return stained(either_way(flawless(any_weave()))); });
+    try_all("stained blocks", [] { return stained(either_way(flawless(blocks()))); });
+    try_all("a slip near an edge", [] { return slipped(either_way(flawless(any_weave())), 20); });
+    try_all("a slip in stripes", [] {
+      return slipped(flawless(draw(0, 1) ? pinstripe() : herringbone()), 12);
+    });
+    try_all("a slip anywhere", [] { return slipped(either_way(flawless(any_weave())), 100); });
+    try_all("a slip in sparse blocks", [] { return slipped(flawless(sparse_blocks()), 100); });
+  }
 
-  // These are slow, and many of them are hard.
-  count /= 3;
-  try_all("an end left out midway", [] { return slipped_midway(flawless(blocks()), left_out); });
-  try_all("an end faintly left out", [] { return blocks_with_a_faint_slip(left_out); });
-  try_all("an end faintly doubled", [] { return blocks_with_a_faint_slip(doubled); });
-  try_all("a faint slip and a stain", [] { return stained(blocks_with_a_faint_slip(left_out)); });
+  // These are slow, and in many of them a larger unit can hide the slip.
+  if (only != "usual") {
+    count /= 3;
+    try_all("an end left out midway", [] { return slipped_midway(flawless(blocks()), left_out); });
+    try_all("an end faintly left out", [] { return blocks_with_a_faint_slip(left_out); });
+    try_all("an end faintly doubled", [] { return blocks_with_a_faint_slip(doubled); });
+    try_all("a faint slip and a stain", [] { return stained(blocks_with_a_faint_slip(left_out)); });
+  }
   check(passed);
 }
