@@ -1,7 +1,7 @@
 # Notes
 
 ## Open questions
-- Should the let-off apply in sound cloth too? It clashes with "cloth with no slip keeps its report". Flawless blocks of 6 by 3, spaced 17, 17 and 16 ends apart, are 50 by 20 at 200 by 120. Let off against a rival of 33 ends, a unit of 17 with a slip and 198 faults would win, and about 4 in 100 drawn uneven motifs would change like that. The report is kept, by rule 5's first exception.
+- Should the let-off apply in sound cloth too? It clashes with "cloth with no slip keeps its report". Flawless blocks of 6 by 3, spaced 17, 17 and 16 ends apart, are 50 by 20 at 200 by 120. Let off against a rival of 33 ends, a unit of 17 with a slip and 198 faults would win, and about 4 in 100 drawn uneven motifs would change like that. The report is kept, by rule 5's first exception. With under four copies the let-off stands, and 6 in 100 such samples now get the small unit.
 - Should a near rival count if it's outscored itself? Judging it as before clashes with "at most one and a half times the woven area". Blocks of 16 by 4 in 28 by 20, at 124 by 120 with end 64 doubled, are outscored by 29 by 20, and that by 57 by 20, which would win with no slip. That's about 1 in 200 drawn block motifs with a slip that pays. The bound is kept, by rule 5's second exception, and the true unit is reported with its slip.
 
 ## Rules that always hold
@@ -33,6 +33,7 @@
 - Crossing (0, 0) is always in the first cell, even if it's in a margin, so margins don't move the unit. Positions are the whole sample's, in questions too. A run goes on through a slip, and a slip adds nothing to the tally.
 - If no repeat is acceptable, the refusal takes no account of slips.
 - With `find_slips` on, flawless cloth takes at most twice the comparisons that it does with it off. That doesn't cover cloth whose regular skip is reported as slips, and it has two exceptions. One is cloth that's refused because its unit doesn't fit twice: about 2 in 100 such samples take more, up to about seven times. The other is a tiny sample that a repeat with slips nearly displaces: about 1 in 2,000 small ones took more, all at a threshold of 800, up to three times.
+- Seeking a repeat that's let off a slip costs a flawless plain weave, twill or satin no comparisons, unless the sample is too small to hold its unit four times. Of 4,860 samples, four took up to 23 more, and none of those held its unit twice.
 - So that a caller can cancel, long work between comparisons is broken up by questions whose answers aren't used.
 - The threshold alone decides whether a rare detail is pattern. A 16-end satin is one cell with faults at 900, and a satin at 950. If the true repeat just misses the threshold, a larger unit that takes in some faults may meet it.
 - "Twice" in rule 5 is measured from whichever repeat is winning. So a check of 200 threads isn't reported as one of 198, and a satin of 32 ends that's acceptable as 16 isn't reported as 31.

@@ -53,7 +53,7 @@ int main() {
 
 Start from `default_options()`, since C++ makes a field that you leave out 0 or false.
 
-The unit is the smallest repeat that meets the threshold, and that no such repeat of less than twice its area outscores. A repeat's *score* is its matching crossings, less a thread for each slip.
+The unit is the smallest repeat that meets the threshold, and that no such repeat of less than twice its area outscores. A repeat's *score* is its matching crossings, less a thread for each slip. Against a rival that has over one and a half times its area, and fewer slips, a repeat is let off its dearest slip. [NOTES.md](NOTES.md) has two exceptions, under rule 5.
 
 Set the threshold to suit the fabric's rarest detail. At 950, a stripe on one thread in 30 is reported as faults, and at 980 it's part of the unit. A sample that's over a fifth faulty may be refused however low the threshold is.
 
@@ -94,6 +94,8 @@ The cloth can't always show what happened:
 - **A plain weave can't show which kind a slip is,** so it's always called left out. The same goes for two slips together in a 2/2 twill.
 - In a smudge, a stain or a wide stripe, a slip is put at the earliest thread that fits. A poor scanner may move it to a later one.
 - A weave that skips a thread regularly is reported as a small unit with slips, if that meets the threshold.
+- **A slip that doesn't pay for its thread may be taken for pattern,** even by a unit two or three times too wide. So may one that pays, by a unit that's one thread off.
+- **Like motifs that are spaced unevenly may be reported as one motif with regular slips.** Flawless blocks of 10 by 8, alternately 32 and 31 ends apart, are 32 by 24 with two slips at 252 by 240. A threshold of 990 gives the true 63 by 24.
 
 The search may miss slips, and then gives a refusal, runs on sound threads or a false unit:
 
@@ -105,15 +107,15 @@ The search may miss slips, and then gives a refusal, runs on sound threads or a 
 
 In drawn samples of 12 kinds of weave, with a few slips and up to 3% of scattered faults, under 1 in 100 of the larger ones got a worse answer than they were woven with. Up to 5 in 100 of the small ones did.
 
-Flawless cloth takes almost no more comparisons with `find_slips` on, since the search reads the report that has none. [NOTES.md](NOTES.md) has the exceptions. A slipped sample or a refusal usually takes 10 to 40 more a crossing, but one with very many looks can take hundreds or a few thousand. The search also takes time of its own, about 2 s for a faulty jacquard of 1000 by 1000, or 25 s if it has slipped both ways. If a report has between one and eight threads' worth of faults, every single slip is scored too, which adds about 0.2 s for each million crossings of a twill.
+Flawless cloth takes almost no more comparisons with `find_slips` on, since the search reads the report that has none. [NOTES.md](NOTES.md) has the exceptions. A slipped sample or a refusal usually takes 10 to 40 more a crossing, but one with very many looks can take hundreds or a few thousand. The search also takes time of its own, about 2 s for a faulty jacquard of 1000 by 1000, or 25 s if it has slipped both ways. If a report has between one and eight threads' worth of faults, every single slip is scored too, which adds about 0.2 s for each million crossings of a twill. With fewer faults, that's done just for the smaller units that the report's might be hiding a slip in.
 
 ## One stain or one slip
 
-Take cloth of 120 threads or more each way that holds its unit at least four times each way, with at most one stained thread or one slip, and a faultless scanner. The report should score at least as well as the cloth was woven, unless its unit has at most half the area. That's tested and not proved, and the search has limits:
+Take cloth of 120 threads or more each way that holds its unit at least four times each way, with at most one stained thread or one slip, and a faultless scanner. The report should score at least as well as the cloth was woven, unless its unit has at most half the area, or is let off a slip against the woven one. If the slip pays for its thread, the unit should have at most one and a half times the woven area. That's tested and not proved, and the search has limits:
 
 - **With a slip,** about 1 in 3,000 drawn samples got a worse report, in a very sparse motif. Up to 1 in 1,000 were refused, each a block motif on a woven ground. None of thousands did with a stain, or with no damage.
 - **The search sets aside only one stained thread.** With several, a large motif may get a unit that's a thread off.
-- **A better score isn't always the truth.** In a sparse motif, a unit that's one thread short of two copies can outscore the true one by taking its slip for pattern. About 3 in 100 drawn block motifs with one slip got such a unit, so be wary of one that fits only twice.
+- **A unit can still be too large if there's other damage.** None was, in about 4,200 drawn samples with just one slip that pays. With a stain or scattered faults as well, 2 in 1,100 block motifs got about twice the area. With a slip each way, about 3 in 100 did.
 
 ## False faults
 
@@ -171,7 +173,7 @@ The proofs leave three gaps, which only tests cover:
 
 - That a repeat is found and is the smallest that isn't outscored, that each cell follows its majority, that cells which look alike share a look, and that a refusal's near miss is true and isn't copies of a miss that agrees as well. These are compared with a [model](test/model.tests) that tries every repeat. The screen is statistical, so it can miss a repeat in a badly damaged sample ([NOTES.md](NOTES.md) says when).
 - That slips are found, are the best for their repeat and are listed in order. These are compared with a [model](test/slip_model.tests) that scores every list of up to two. It also checks that `find_slips` changes nothing unless it reports slips.
-- That no report is worse than [drawn cloth](hosts/cpp/drawn_test.cpp) was woven, with one stain or one slip, and that a unit with slips gives way to one that it's copies of.
+- That no report is worse than [drawn cloth](hosts/cpp/drawn_test.cpp) was woven, with one stain or one slip, that a slip that pays doesn't leave the unit much too large, and that a unit with slips gives way to one that it's copies of.
 - That a sample with margins is accepted just when its body would be, and gets the questions, the repeat, the slips, the faults and the refusal that [its body would alone](test/selvedges.tests), and that its looks are numbered in order.
 - That a unit is accepted if the near miss is copies of it, and how long a caller may wait to cancel.
 - Which departures make a run, where it begins and ends, and so all that `max_gap` does. These are compared with [another model](test/grouping.tests).

@@ -123,6 +123,13 @@ static void a_check_has_to_fit_twice_beside_its_slip() {
   expect_the_same_refusal({240, 200}, slipped);
 }
 
+static void unevenly_spaced_motifs_need_a_strict_threshold() {
+  Look look = [](auto x, auto y) { return x % 63 % 32 < 10 && y % 24 < 8; };
+  std::string found = outcome_of({252, 240}, scanner_of(look)).summary;
+  check(found.starts_with("32x24 step 0,0; 60240 match; end 105 left out; end 168 left out; run"));
+  expect("63x24 step 0,0; 60480 match", {252, 240}, look, 990);
+}
+
 static void flawless_cloth_takes_at_most_twice_the_comparisons() {
   Look looks[] = {
       plain,
@@ -181,6 +188,7 @@ int main(int argc, char** argv) {
   wrong_answers_dont_double_a_slipped_unit();
   a_slip_is_charged_against_the_threshold();
   a_check_has_to_fit_twice_beside_its_slip();
+  unevenly_spaced_motifs_need_a_strict_threshold();
   flawless_cloth_takes_at_most_twice_the_comparisons();
   a_stained_motif_can_be_canceled();
 }
