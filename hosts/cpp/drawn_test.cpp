@@ -180,7 +180,10 @@ static bool is_reported_well(const Cloth& cloth) {
   }
 
   auto options = weave::default_options();
-  options.min_agreement_per_mille = draw(0, 1) ? 950 : draw(900, 990);
+
+  // A slip and a stain together may put the woven repeat below a strict threshold.
+  int64_t woven_agreement = 1000 * (width * height - cloth.lost) / (width * height);
+  options.min_agreement_per_mille = std::min(woven_agreement, draw(0, 1) ? 950 : draw(900, 990));
   auto scanner = scanner_of([&](auto x, auto y) { return looks[y * cloth.sample.width + x]; });
   try {
     auto report = weave::analyze(cloth.sample, scanner, options);
