@@ -142,6 +142,14 @@ test "a stain doesn't hide a slip that pays little" {
   expect report.tally.departs == stained and report.tally.matches == 128 * 128 - stained
 }
 
+test "a unit that needs its slip to meet the threshold isn't reported five times too wide" {
+  set_time_limit(120s)
+  cloth = slipped(240, 177, [left_out(:warp, 123)], (x, y) => x % 24 < 10 and (y + 45) % 41 < 4)
+  report = report_on(cloth, Options { min_agreement_per_mille: 995 })
+  expect report.repeat == Repeat { width: 24, height: 41 }
+    and report.slips == [left_out(:warp, 120)]
+}
+
 test "a unit that's a thread too wide doesn't open the way for one that's twice as wide" {
   // The true unit scores 14,760 with its slip, 29 by 20 scores 14,784, and 57 by 20 is flawless.
   report = report_on(slipped(124, 120, [doubled(:warp, 64)], (x, y) => x % 28 < 16 and y % 20 < 4))
