@@ -199,9 +199,15 @@ fn SlipSearch.close_runners(self, accepted: [Survey]) -> List<Repeat> {
   // These would be let off their slip, so they can win however little the winner has lost.
   may_hide = may_hide_a_slip(winner.repeat, sample)
   if winner.slip_count == 0 and (lost > 0 or may_hide) {
-    smaller = best_first.filter(repeat => repeat.cell_count() < let_off_limit(winner.repeat))
+    limit = let_off_limit(winner.repeat)
+    smaller = best_first.filter(repeat => repeat.cell_count() < limit)
     rivals.extend(smaller.first_items(max_close_runners))
     if may_hide { rivals.append(near_divisors(winner.repeat, sample)) }
+
+    // At a strict threshold the true unit has no standing, and the winner may be off in other ways.
+    if may_hide and lost > 0 {
+      rivals.append(@tried.keys().filter(repeat => repeat.cell_count() < limit))
+    }
   }
 
   rivals.filter(rival => {
