@@ -114,8 +114,9 @@ Flawless cloth takes almost no more comparisons with `find_slips` on, since the 
 Take cloth of 120 threads or more each way that holds its unit at least four times each way, with at most one stained thread or one slip, and a faultless scanner. The report should score at least as well as the cloth was woven, unless its unit has at most half the area, or is let off a slip against the woven one. If the slip pays for its thread, the unit should have at most one and a half times the woven area. That's tested and not proved, and the search has limits:
 
 - **With a slip,** about 1 in 3,000 drawn samples got a worse report, in a very sparse motif. Up to 1 in 1,000 were refused, each a block motif on a woven ground. None of thousands did with a stain, or with no damage.
+- **At a threshold that the true unit meets only with its slip,** about 2 in 100 block motifs whose slip pays by under a thread were refused.
 - **The search sets aside only one stained thread.** With several, a large motif may get a unit that's a thread off.
-- **A unit can still be too large if there's other damage.** None was, in about 4,200 drawn samples with just one slip that pays. With a stain or scattered faults as well, 2 in 1,100 block motifs got about twice the area. With a slip each way, about 3 in 100 did.
+- **A unit can still be too large if there's other damage.** None was, in about 4,200 drawn samples with just one slip that pays. With a stain or scattered faults as well, 2 in 1,100 block motifs got about twice the area, and it's likelier at a threshold that the true unit only just meets. With a slip each way, about 3 in 100 did.
 
 ## False faults
 

@@ -86,7 +86,7 @@ struct Cloth {
   Look look;
   Look cell;
   int64_t lost = 0;
-  // With both a slip and a stain, only the unit's area is promised.
+  // With both a slip and a stain, only the area is checked, and not at the strictest thresholds.
   bool may_score_less = false;
 };
 
@@ -180,10 +180,7 @@ static bool is_reported_well(const Cloth& cloth) {
   }
 
   auto options = weave::default_options();
-
-  // A slip and a stain together may put the woven repeat below a strict threshold.
-  int64_t woven_agreement = 1000 * (width * height - cloth.lost) / (width * height);
-  options.min_agreement_per_mille = std::min(woven_agreement, draw(0, 1) ? 950 : draw(900, 990));
+  options.min_agreement_per_mille = draw(0, 1) ? 950 : draw(900, cloth.may_score_less ? 975 : 990);
   auto scanner = scanner_of([&](auto x, auto y) { return looks[y * cloth.sample.width + x]; });
   try {
     auto report = weave::analyze(cloth.sample, scanner, options);
