@@ -1,12 +1,8 @@
-import ./core/cloth { Cloth, plain, twill, woven }
+import ./core/cloth { Cloth, plain, twill, twill_weave, woven }
 import ./core/sample { Crossing }
 
 fn report_on(cloth: Cloth, threshold: Threshold = 900) -> Report {
-  analyze(
-    cloth.sample(),
-    Options { min_agreement_per_mille: threshold },
-    (a, b) => cloth.compare(a, b),
-  )
+  analyze(cloth.sample(), Options { min_agreement_per_mille: threshold }, cloth.scanner())
 }
 
 test "a twill with a missing end, a knot and a smudge" {
@@ -16,7 +12,7 @@ test "a twill with a missing end, a knot and a smudge" {
   cloth.rows[2][9] = '?'
 
   report = report_on(cloth)
-  expect report.repeat == Repeat { width: 4, height: 1, step_x: 1 }
+  expect report.repeat == twill_weave
   expect report.unit.filter_map(cell => cell?.look) == [0, 0, 1, 1]
   expect report.tally == Tally { matches: 232, departs: 7, unclear: 1, disputed: 0 }
   expect report.faults.isolated == [Crossing { x: 13, y: 7 }]
@@ -33,7 +29,7 @@ fn run_sizes(pick: Str, options: Options) -> List<Size> {
     if letter == 'X' { cloth.rows[5][x] = 'o' }
   }
 
-  report = analyze(cloth.sample(), options, (a, b) => cloth.compare(a, b))
+  report = analyze(cloth.sample(), options, cloth.scanner())
   report.faults.runs.map(run => run.crossings.size)
 }
 
@@ -139,7 +135,7 @@ test "a small sample still shows its fault" {
   var cloth = woven(8, 3, twill)
   cloth.rows[1][5] = 'o'
   report = report_on(cloth, 950)
-  expect report.repeat == Repeat { width: 4, height: 1, step_x: 1 } and report.tally.matches == 23
+  expect report.repeat == twill_weave and report.tally.matches == 23
   expect report.faults == Faults { runs: [], isolated: [Crossing { x: 5, y: 1 }] }
 }
 
@@ -163,9 +159,9 @@ test "exactly the caller's min_clear_per_mille is enough" {
   cloth = smudged_twill(2)
   (enough, too_much) =
     (Options { min_clear_per_mille: each(0, 20) }, Options { min_clear_per_mille: 21 })
-  report = analyze(cloth.sample(), enough, (a, b) => cloth.compare(a, b))
+  report = analyze(cloth.sample(), enough, cloth.scanner())
   expect report.tally == Tally { matches: 200, departs: 0, unclear: 9800, disputed: 0 }
-  expect analyze(cloth.sample(), too_much, (a, b) => cloth.compare(a, b)) fails NoRepeat.too_unclear
+  expect analyze(cloth.sample(), too_much, cloth.scanner()) fails NoRepeat.too_unclear
 }
 
 fn comparisons_for(cloth: Cloth) -> Int {

@@ -6,11 +6,11 @@ test "with a faultless scanner, the census reaches just the agreement that a sur
 ) {
   var rng = random.new(seed)
   cloth = Cloth { rows: List.filled_by(5, _ => List.filled_by(13, _ => "aaaabbc"[rng.below(7)])) }
-  multiple = Survey(cloth.sample(), Repeat { width: 6, height: 2 }, (a, b) => cloth.compare(a, b))
-  census = Census(multiple, (a, b) => cloth.compare(a, b))
+  multiple = Survey(cloth.sample(), Repeat { width: 6, height: 2 }, cloth.scanner())
+  census = Census(multiple, cloth.scanner())
   for width in [1, 2, 3, 6] {
     divisor = Repeat { width, height: 1 + rng.below(2) }
-    survey = Survey(cloth.sample(), divisor, (a, b) => cloth.compare(a, b))
+    survey = Survey(cloth.sample(), divisor, cloth.scanner())
     agreement = survey.agreement() else panic("nothing is smudged")
     expect census.may_reach(agreement, divisor) and not census.may_reach(agreement + 1, divisor)
   }
@@ -19,13 +19,12 @@ test "with a faultless scanner, the census reaches just the agreement that a sur
 test "a look that comes after the last numbered one can still be the majority" {
   unit = "abcdefghijklmnopqrst" + "z".repeat(30)
   cloth = Cloth("{unit}{unit}\n".repeat(2))
-  survey = Survey(cloth.sample(), Repeat { width: 50, height: 1 }, (a, b) => cloth.compare(a, b))
-  expect Census(survey, (a, b) => cloth.compare(a, b))
-    .may_reach(600, Repeat { width: 1, height: 1 })
+  survey = Survey(cloth.sample(), Repeat { width: 50, height: 1 }, cloth.scanner())
+  expect Census(survey, cloth.scanner()).may_reach(600, Repeat { width: 1, height: 1 })
 }
 
 test "unclear answers don't rule out a divisor" {
   cloth = Cloth("abab\nabab")
-  survey = Survey(cloth.sample(), Repeat { width: 2, height: 1 }, (a, b) => cloth.compare(a, b))
+  survey = Survey(cloth.sample(), Repeat { width: 2, height: 1 }, cloth.scanner())
   expect Census(survey, (_, _) => :unclear).may_reach(1000, Repeat { width: 1, height: 1 })
 }

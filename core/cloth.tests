@@ -1,5 +1,6 @@
 // A scanner for tests. Each crossing is a character, and '?' is a smudge that's always unclear.
 
+import ./repeat { Repeat }
 import ./sample { Crossing, Direction, Sample, ThreadIndex }
 import ./scanner { Likeness }
 import ./slips { Slip }
@@ -17,6 +18,9 @@ pub fn Cloth.compare(self, first: Crossing, second: Crossing) -> Likeness {
   if a == '?' or b == '?' { :unclear } else if a == b { :alike } else { :different }
 }
 
+// Returns a faultless scanner for a copy of the cloth.
+pub fn Cloth.scanner(self) -> fn(Crossing, Crossing) -> Likeness { Cloth.compare(self, _, _) }
+
 // Weaves a cloth in which `is_raised` says where the warp is on top.
 pub fn woven(width: Size, height: Size, is_raised: fn(Int, Int) -> Bool) -> Cloth {
   rows = List.filled_by(height, y => {
@@ -31,6 +35,9 @@ const sunk: u8 = '.'
 
 pub fn plain(x: Int, y: Int) -> Bool { (x + y) % 2 == 0 }
 pub fn twill(x: Int, y: Int) -> Bool { (x - y).floor_mod(4) < 2 }
+
+pub const plain_weave = Repeat { width: 2, height: 1, step_x: 1 }
+pub const twill_weave = Repeat { width: 4, height: 1, step_x: 1 }
 
 pub fn left_out(direction: Direction, thread: ThreadIndex) -> Slip {
   Slip { direction, thread, kind: :left_out }

@@ -20,8 +20,8 @@ fn promising_widths(unit: Str, knots: Size) -> List<Int> {
   }
 
   repeat = Repeat { width: unit.size, height: 1 }
-  survey = Survey(cloth.sample(), repeat, (a, b) => cloth.compare(a, b))
-  promising(survey, (a, b) => cloth.compare(a, b)).map(divisor => Int(divisor.width))
+  survey = Survey(cloth.sample(), repeat, cloth.scanner())
+  promising(survey, cloth.scanner()).map(divisor => Int(divisor.width))
 }
 
 test "a divisor is promising if the known cells that it merges are alike" {

@@ -1,15 +1,10 @@
-import ./cloth { Cloth, doubled, left_out, slipped, twill }
-
-const twill_weave = Repeat { width: 4, height: 1, step_x: 1 }
+import ./cloth { Cloth, doubled, left_out, slipped, twill, twill_weave }
 
 fn fitted(cloth: Cloth, repeat: Repeat) -> (List<Slip>, Estimate) {
-  var recall = Recall(cloth.sample(), (a, b) => cloth.compare(a, b))
-  var fit = rough(repeat, edit recall, (a, b) => cloth.compare(a, b)).0
-  fit.settle(edit recall, (a, b) => cloth.compare(a, b))
-  (
-    fit.slips,
-    fit.estimate(cloth.sample().crossing_count(), edit recall, (a, b) => cloth.compare(a, b)),
-  )
+  var recall = Recall(cloth.sample(), cloth.scanner())
+  var fit = rough(repeat, edit recall, cloth.scanner()).0
+  fit.settle(edit recall, cloth.scanner())
+  (fit.slips, fit.estimate(cloth.sample().crossing_count(), edit recall, cloth.scanner()))
 }
 
 test "slips in both directions are fitted, among faults and smudges" {

@@ -1,16 +1,15 @@
-import ./cloth { Cloth, left_out, plain, slipped, twill }
+import ./cloth { Cloth, left_out, plain, slipped, twill, twill_weave }
 
 // Returns the steps that survive for a shape, once some smaller repeats have been tried.
 fn surviving_steps(cloth: Cloth, shape: Shape, tried: [Repeat] = []) -> List<(Int, Int)> {
-  var recall = Recall(cloth.sample(), (a, b) => cloth.compare(a, b))
-  var screen = LandmarkScreen(edit recall, (a, b) => cloth.compare(a, b))
+  var recall = Recall(cloth.sample(), cloth.scanner())
+  var screen = LandmarkScreen(edit recall, cloth.scanner())
   for repeat in tried {
-    (rough, _) = fit.rough(repeat, edit recall, (a, b) => cloth.compare(a, b))
-    screen.learn_from(rough, edit recall, (a, b) => cloth.compare(a, b))
+    (rough, _) = fit.rough(repeat, edit recall, cloth.scanner())
+    screen.learn_from(rough, edit recall, cloth.scanner())
   }
 
-  screen
-    .survivors(shape, edit recall, (a, b) => cloth.compare(a, b))
+  screen.survivors(shape, edit recall, cloth.scanner())
     .map(repeat => (Int(repeat.step_x), Int(repeat.step_y)))
 }
 
@@ -36,7 +35,7 @@ test "a repeat that's larger than the ground's has to carry the motif's edges" {
 
 test "a repeat that's larger than a slipped one has to explain its slips" {
   cloth = slipped(40, 60, List.filled_by(5, index => left_out(:weft, 10 + 10 * index)), twill)
-  (own, height) = (Repeat { width: 4, height: 1, step_x: 1 }, each(2..20))
+  (own, height) = (twill_weave, each(2..20))
   expect surviving_steps(cloth, Shape { width: 4, height }, [own])
     == if height == 10 { [(3, 0)] } else { [] }
 }

@@ -3,12 +3,12 @@ import ./cloth { Cloth, doubled, left_out, slipped }
 import ./survey { Survey }
 
 fn best_for(cloth: Cloth, repeat: Repeat) -> Slip? {
-  var recall = Recall(cloth.sample(), (a, b) => cloth.compare(a, b))
-  best(repeat, edit recall, (a, b) => cloth.compare(a, b))
+  var recall = Recall(cloth.sample(), cloth.scanner())
+  best(repeat, edit recall, cloth.scanner())
 }
 
 fn score(cloth: Cloth, repeat: Repeat, slips: [Slip]) -> Int {
-  Survey(cloth.sample(), repeat, (a, b) => cloth.compare(a, b), slips).score()
+  Survey(cloth.sample(), repeat, cloth.scanner(), slips).score()
 }
 
 test "the slip in a drawn motif is the first that a survey scores best, if it pays" {

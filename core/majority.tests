@@ -13,7 +13,7 @@ fn row_of(size: Size) -> List<Crossing> { List.filled_by(size, x => Crossing { x
 
 fn marks_of(looks: Str) -> Text {
   cloth = Cloth(looks)
-  vote(row_of(looks.size), (a, b) => cloth.compare(a, b)).marks.map(letter).join("")
+  vote(row_of(looks.size), cloth.scanner()).marks.map(letter).join("")
 }
 
 test marks_of {

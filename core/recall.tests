@@ -5,8 +5,8 @@ import ./scanner { Stopped }
 const picture = "aabaabaab\naxbaa?aab\naabaabbax"
 
 fn recall_of(cloth: Cloth) -> Recall {
-  survey = Survey(cloth.sample(), Repeat { width: 3, height: 1 }, (a, b) => cloth.compare(a, b))
-  Recall.of(survey, unit.describe(survey.witnesses, (a, b) => cloth.compare(a, b)))
+  survey = Survey(cloth.sample(), Repeat { width: 3, height: 1 }, cloth.scanner())
+  Recall.of(survey, unit.describe(survey.witnesses, cloth.scanner()))
 }
 
 test "every pair gets the answer that a faultless scanner gives" {
@@ -14,14 +14,13 @@ test "every pair gets the answer that a faultless scanner gives" {
   var recall = if each(true, false) {
     recall_of(cloth)
   } else {
-    Recall(cloth.sample(), (a, b) => cloth.compare(a, b))
+    Recall(cloth.sample(), cloth.scanner())
   }
 
   for pair in 0..27 * 27 {
     (first, second) = (cloth.sample().crossing_at(pair / 27), cloth.sample().crossing_at(pair % 27))
     if first == second { continue }
-    expect recall.likeness(first, second, (a, b) => cloth.compare(a, b))
-      == cloth.compare(first, second)
+    expect recall.likeness(first, second, cloth.scanner()) == cloth.compare(first, second)
   }
 }
 
@@ -29,7 +28,7 @@ test "a misfit is judged against a look only once, and a match never" {
   cloth = Cloth(picture)
   var recall = recall_of(cloth)
   (fault, sound) = (Crossing { x: 1, y: 1 }, Crossing { x: 0, y: 0 })
-  _ = recall.likeness(fault, sound, (a, b) => cloth.compare(a, b))
+  _ = recall.likeness(fault, sound, cloth.scanner())
   expect recall.likeness(Crossing { x: 4, y: 2 }, fault, (_, _) => panic("asked")) == :different
   expect recall.likeness(Crossing { x: 4, y: 2 }, sound, (_, _) => panic("asked")) == :alike
 }
@@ -43,11 +42,9 @@ test "a long run of recalled answers can be canceled" {
 
 test "without a report, crossings that keep coming up stop costing comparisons" {
   cloth = Cloth(picture)
-  var recall = Recall(cloth.sample(), (a, b) => cloth.compare(a, b))
+  var recall = Recall(cloth.sample(), cloth.scanner())
   (first, second) = (Crossing { x: 0, y: 0 }, Crossing { x: each(0..9), y: 1 })
-  for _ in 0..=questions_before_look {
-    _ = recall.likeness(first, second, (a, b) => cloth.compare(a, b))
-  }
+  for _ in 0..=questions_before_look { _ = recall.likeness(first, second, cloth.scanner()) }
 
   expect recall.likeness(first, second, (_, _) => panic("asked")) == cloth.compare(first, second)
 }

@@ -1,9 +1,9 @@
 import ./cloth { Cloth, plain, twill, woven }
 
-fn screen_of(cloth: Cloth) -> Screen { Screen(cloth.sample(), (a, b) => cloth.compare(a, b)) }
+fn screen_of(cloth: Cloth) -> Screen { Screen(cloth.sample(), cloth.scanner()) }
 
 fn Screen.on_shift(edit self, x: ThreadIndex, y: ThreadIndex, cloth: Cloth) -> Evidence {
-  @evidence_for(Shift { x, y }, (a, b) => cloth.compare(a, b))
+  @evidence_for(Shift { x, y }, cloth.scanner())
 }
 
 test "only the shifts that carry a twill onto itself survive" {
@@ -20,7 +20,7 @@ test "only the right step survives" {
   cloth = woven(16, 16, twill)
   var screen = screen_of(cloth)
   repeat = Repeat { width: 4, height: 1, step_x: each(0..4) }
-  expect screen.passes(repeat, (a, b) => cloth.compare(a, b)) == (repeat.step_x == 1)
+  expect screen.passes(repeat, cloth.scanner()) == (repeat.step_x == 1)
 }
 
 test "a shift isn't screened twice" {

@@ -1,11 +1,8 @@
 import random
-import ./cloth { Cloth, plain, twill, woven }
-
-const plain_weave = Repeat { width: 2, height: 1, step_x: 1 }
-const twill_weave = Repeat { width: 4, height: 1, step_x: 1 }
+import ./cloth { Cloth, plain, plain_weave, twill, twill_weave, woven }
 
 fn repeat_of(cloth: Cloth, threshold: Threshold = 950) -> Repeat {
-  smallest_repeat(cloth.sample(), threshold, (a, b) => cloth.compare(a, b)).survey.repeat
+  smallest_repeat(cloth.sample(), threshold, cloth.scanner()).survey.repeat
 }
 
 test "the classic weaves" {
@@ -141,10 +138,10 @@ test "the search ends early if only the scanner's mistakes keep a repeat from th
 test "a later repeat that fits just as well doesn't replace the first" {
   cloth = woven(8, 8, plain)
   sample = cloth.sample()
-  screen = Screen(sample, (a, b) => cloth.compare(a, b))
+  screen = Screen(sample, cloth.scanner())
   var search = Search { sample, threshold: 950, screen }
   for repeat in [plain_weave, Repeat { width: 1, height: 2, step_y: 1 }] {
-    _ = search.accept(Survey(sample, repeat, (a, b) => cloth.compare(a, b)))
+    _ = search.accept(Survey(sample, repeat, cloth.scanner()))
   }
 
   expect search.accepted?.repeat == plain_weave
@@ -153,9 +150,9 @@ test "a later repeat that fits just as well doesn't replace the first" {
 test "another form of an accepted repeat isn't given a chance to win by luck" {
   cloth = woven(8, 8, plain)
   sample = cloth.sample()
-  screen = Screen(sample, (a, b) => cloth.compare(a, b))
+  screen = Screen(sample, cloth.scanner())
   var search = Search { sample, threshold: 950, screen }
-  search.verify(plain_weave, (a, b) => cloth.compare(a, b))
+  search.verify(plain_weave, cloth.scanner())
   search.verify(Repeat { width: 1, height: 2, step_y: 1 }, (_, _) => panic("asked again"))
   expect search.accepted?.repeat == plain_weave
 }
@@ -164,7 +161,7 @@ test "a repeat that's slightly off gives way to the true one" {
   var cloth = woven(240, 8, (x, _) => x % 60 < 30)
   for fault in 0..each(0, 30) { cloth.rows[fault % 8][fault * 7] = 'o' }
 
-  short = Survey(cloth.sample(), Repeat { width: 59, height: 1 }, (a, b) => cloth.compare(a, b))
+  short = Survey(cloth.sample(), Repeat { width: 59, height: 1 }, cloth.scanner())
   expect short.is_acceptable(900)
   expect repeat_of(cloth, 900) == Repeat { width: 60, height: 1 }
 }

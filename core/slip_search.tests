@@ -11,8 +11,8 @@ test "a unit with slips gives way to the one that it's copies of, even if that o
 
   copies = each(2, 3, 4)
   multiple = Repeat { width, height: copies, step_x: copies % width }
-  recall = Recall(cloth.sample(), (a, b) => cloth.compare(a, b))
-  var search = SlipSearch(recall, multiple, [], 950, (a, b) => cloth.compare(a, b))
+  recall = Recall(cloth.sample(), cloth.scanner())
+  var search = SlipSearch(recall, multiple, [], 950, cloth.scanner())
 
   // Each smaller repeat has been tried already, and nothing came of it.
   for across in 1..multiple.cell_count() {
@@ -27,6 +27,6 @@ test "a unit with slips gives way to the one that it's copies of, even if that o
     }
   }
 
-  best = search.run(multiple.cell_count() + 1, (a, b) => cloth.compare(a, b))
+  best = search.run(multiple.cell_count() + 1, cloth.scanner())
   expect best is some(found) and found.repeat == repeat and found.slips == slips
 }

@@ -1,10 +1,8 @@
-import ./cloth { Cloth, left_out, plain, slipped }
-
-const plain_weave = Repeat { width: 2, height: 1, step_x: 1 }
+import ./cloth { Cloth, left_out, plain, plain_weave, slipped }
 
 fn survey_of(picture: Str, repeat: Repeat = plain_weave) -> Survey {
   cloth = Cloth(picture)
-  Survey(cloth.sample(), repeat, (a, b) => cloth.compare(a, b))
+  Survey(cloth.sample(), repeat, cloth.scanner())
 }
 
 test "a fault in the first copy of the unit is outvoted" {
@@ -64,7 +62,7 @@ test "a slip is charged against the threshold, and adds nothing to the tally" {
   slips = [left_out(:weft, 4)]
   var cloth = slipped(20, 10, slips, plain)
   cloth.rows[7][3] = 'o'
-  survey = Survey(cloth.sample(), plain_weave, (a, b) => cloth.compare(a, b), slips)
+  survey = Survey(cloth.sample(), plain_weave, cloth.scanner(), slips)
   expect survey.tally() == Tally { matches: 199, departs: 1, unclear: 0, disputed: 0 }
   expect survey.score() == 179 and survey.misfits() == [Crossing { x: 3, y: 7 }]
   expect survey.is_acceptable(895) and not survey.is_acceptable(896)
@@ -74,6 +72,6 @@ test "a repeat has to fit twice on one side of a slip" {
   end = each(1..6)
   slips = [left_out(:warp, end)]
   cloth = slipped(6, 10, slips, plain)
-  survey = Survey(cloth.sample(), plain_weave, (a, b) => cloth.compare(a, b), slips)
+  survey = Survey(cloth.sample(), plain_weave, cloth.scanner(), slips)
   expect survey.is_acceptable(800) == (end != 3)
 }

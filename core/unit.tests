@@ -9,7 +9,7 @@ fn witnesses_of(cell: Size, count: Size) -> List<Crossing> {
 fn looks_of(cells: Str) -> List<Size> {
   cloth = Cloth(cells.replace(" ", "\n"))
   majorities = List.filled_by(cloth.rows.size, cell => witnesses_of(cell, cloth.rows[cell].size))
-  describe(majorities, (a, b) => cloth.compare(a, b)).filter_map(cell => cell?.look)
+  describe(majorities, cloth.scanner()).filter_map(cell => cell?.look)
 }
 
 test looks_of {
@@ -47,7 +47,7 @@ test "a witness that matched by mistake doesn't decide its cell's look" {
 // Returns the position of the example among one cell's witnesses.
 fn example_of(looks: Str) -> Int? {
   cloth = Cloth(looks)
-  cell = try describe([witnesses_of(0, looks.size)], (a, b) => cloth.compare(a, b))[0]
+  cell = try describe([witnesses_of(0, looks.size)], cloth.scanner())[0]
   cell.example.x
 }
 

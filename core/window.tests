@@ -1,8 +1,8 @@
-import ./cloth { Cloth, doubled, left_out, slipped, twill, woven }
+import ./cloth { Cloth, doubled, left_out, slipped, twill, twill_weave, woven }
 
 fn windows_of(cloth: Cloth, repeat: Repeat) -> List<Window> {
-  var recall = Recall(cloth.sample(), (a, b) => cloth.compare(a, b))
-  likeliest(repeat, edit recall, (a, b) => cloth.compare(a, b))
+  var recall = Recall(cloth.sample(), cloth.scanner())
+  likeliest(repeat, edit recall, cloth.scanner())
 }
 
 test "the likeliest window is the only rectangle with no slip" {
@@ -16,13 +16,12 @@ test "the likeliest window is the only rectangle with no slip" {
 
 test "a stain doesn't take every window" {
   cloth = woven(100, 100, (x, y) => y < 25 or twill(x, y))
-  expect windows_of(cloth, Repeat { width: 4, height: 1, step_x: 1 })
-    .any(window => window.picks.start >= 25)
+  expect windows_of(cloth, twill_weave).any(window => window.picks.start >= 25)
 }
 
 test "a unit that only just fits twice has the whole sample as its window" {
   cloth = woven(8, 2, twill)
-  expect windows_of(cloth, Repeat { width: 4, height: 1, step_x: 1 }) == [whole(cloth.sample())]
+  expect windows_of(cloth, twill_weave) == [whole(cloth.sample())]
 }
 
 test "a small window is scattered whole, and a large one in part" {

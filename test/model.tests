@@ -191,7 +191,7 @@ fn against_model(cloth: Cloth, threshold: Int) -> Comparison {
     min_clear_per_mille: 0,
   }
 
-  report = analyze(cloth.sample(), options, (a, b) => cloth.compare(a, b)) catch NoRepeat(why) {
+  report = analyze(cloth.sample(), options, cloth.scanner()) catch NoRepeat(why) {
     if why is :below_threshold(miss) and not is_true_miss(miss, cloth, threshold) { return :wrong }
     return if fits.is_empty() { :same } else { :missed }
   }
@@ -243,9 +243,7 @@ test "however damaged a sample is, its unit isn't a multiple of one that fits as
   var rng = random.new(each(0..200))
   cloth = random_cloth(edit rng, 0.35, 0.05, copies: 4)
   options = Options { min_agreement_per_mille: 600 }
-  report = analyze(cloth.sample(), options, (a, b) => cloth.compare(a, b)) catch NoRepeat(_) {
-    return
-  }
+  report = analyze(cloth.sample(), options, cloth.scanner()) catch NoRepeat(_) { return }
 
   for repeat in fitting_repeats(cloth) {
     if is_multiple_of(report.repeat, repeat) {
@@ -268,7 +266,7 @@ test "however damaged a sample is, its near miss isn't a multiple of a unit that
 pub type Outcome = accepted(Report) | refused(NoRepeat)
 
 pub fn outcome_of(cloth: Cloth, options: Options) -> Outcome {
-  report = analyze(cloth.sample(), options, (a, b) => cloth.compare(a, b)) catch NoRepeat(why) {
+  report = analyze(cloth.sample(), options, cloth.scanner()) catch NoRepeat(why) {
     return :refused(why)
   }
 

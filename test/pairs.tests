@@ -1,7 +1,7 @@
 // Tries scanners that are unclear or wrong about single pairs, however the two crossings look.
 
 import random { Rng }
-import /core/cloth { Cloth, left_out, plain, slipped, twill, woven }
+import /core/cloth { Cloth, left_out, plain, slipped, twill, twill_weave, woven }
 import /core/repeat { Repeat }
 import /core/sample { Crossing }
 import /core/scanner { Likeness }
@@ -60,7 +60,7 @@ test "one wrong or unclear pair for every crossing leaves the report as the mode
   is_wrong = each(true, false)
   cloth = random_cloth(edit rng, 0.03, 0.0, copies: 4)
   options = Options { min_agreement_per_mille: 900, min_run: 2 }
-  repeat = analyze(cloth.sample(), options, (a, b) => cloth.compare(a, b)).repeat
+  repeat = analyze(cloth.sample(), options, cloth.scanner()).repeat
 
   partners = random_partners(cloth, repeat, edit rng)
   report = analyze(cloth.sample(), options, (a, b) => {
@@ -79,7 +79,7 @@ test "unclear pairs alone never make a flawless cloth look faulty" {
   flaws = Flaws { unclear: each(0.2, 0.6) }
   options = Options { min_agreement_per_mille: 1000 }
   report = analyze(cloth.sample(), options, (a, b) => flaws.steady_answer(cloth, seed, a, b))
-  expect report.repeat == analyze(cloth.sample(), options, (a, b) => cloth.compare(a, b)).repeat
+  expect report.repeat == analyze(cloth.sample(), options, cloth.scanner()).repeat
   expect report.tally.departs == 0 and report.tally.disputed == 0
 }
 
@@ -158,7 +158,7 @@ test "a broken end is found by a poor scanner, with no false faults" {
   for edit row in cloth.rows { row[17] = 'o' }
   flaws = Flaws { unclear: 0.1, wrong: 0.02 }
   report = analyze(cloth.sample(), Options {}, (a, b) => flaws.steady_answer(cloth, seed, a, b))
-  expect report.repeat == Repeat { width: 4, height: 1, step_x: 1 }
+  expect report.repeat == twill_weave
 
   [run] = report.faults.runs else panic("there should be one run")
   expect run.direction == :warp and run.thread == 17 and run.crossings.size >= 57
@@ -194,8 +194,6 @@ test "a flawless cloth isn't refused if its repeat meets the threshold despite w
   options = Options { min_agreement_per_mille: survey.agreement() else panic("most is clear") }
   _ = analyze(cloth.sample(), options, (a, b) => flaws.steady_answer(cloth, seed, a, b))
 }
-
-const twill_weave = Repeat { width: 4, height: 1, step_x: 1 }
 
 test "wrong answers don't make a flawless twill look faulty" {
   cloth = woven(240, 240, twill)

@@ -1,7 +1,7 @@
 // Tries samples whose edges are left out by margins.
 
 import random { Rng }
-import /core/cloth { Cloth, left_out, plain, slipped, twill, woven }
+import /core/cloth { Cloth, left_out, plain, slipped, twill, twill_weave, woven }
 import /core/margins { Margins }
 import /core/repeat { Repeat }
 import /core/sample { Crossing, Direction }
@@ -11,8 +11,6 @@ import /core/survey { Tally }
 import /weave { Options, Report, analyze }
 import ./model { Outcome, is_report_of, model_fit, outcome_of, random_cloth }
 import ./pairs { Flaws }
-
-const twill_weave = Repeat { width: 4, height: 1, step_x: 1 }
 
 fn is_inside(at: Crossing, cloth: Cloth, margins: Margins) -> Bool {
   margins.left <= at.x < cloth.rows[0].size - margins.right

@@ -108,7 +108,7 @@ test "a slipped sample gets the model's slips, and no worse a repeat than it was
   cloth = slipped_cloth(woven, edit rng)
   woven_slips = model_slips(cloth, woven)
   options = Options { min_agreement_per_mille: threshold, min_run: 2 }
-  report = analyze(cloth.sample(), options, (a, b) => cloth.compare(a, b))
+  report = analyze(cloth.sample(), options, cloth.scanner())
   slips = if report.repeat == woven { woven_slips } else { model_slips(cloth, report.repeat) }
   expect is_report_of(report, model_fit(cloth, report.repeat, slips), cloth, options)
   found = (report.repeat, slips)

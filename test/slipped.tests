@@ -1,7 +1,7 @@
 // Tries samples that have threads left out or doubled. The largest are in hosts/cpp/slips_test.cpp.
 
 import random
-import /core/cloth { Cloth, doubled, left_out, plain, shown_by, slipped, twill, woven }
+import /core/cloth { Cloth, doubled, left_out, plain, shown_by, slipped, twill, twill_weave, woven }
 import /core/repeat { Repeat }
 import /core/sample { Crossing, Direction }
 import /core/search { NoRepeat }
@@ -9,10 +9,8 @@ import /core/slips { Slip, slipped_cell }
 import /core/survey { Tally }
 import /weave { Options, Report, analyze }
 
-const twill_weave = Repeat { width: 4, height: 1, step_x: 1 }
-
 fn report_on(cloth: Cloth, options: Options = Options {}) -> Report {
-  analyze(cloth.sample(), options, (a, b) => cloth.compare(a, b))
+  analyze(cloth.sample(), options, cloth.scanner())
 }
 
 test "a doubled pick has the cells of the one before it" {
