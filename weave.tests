@@ -1,9 +1,9 @@
 import ./core/cloth { Cloth, plain, twill, twill_weave, woven }
 import ./core/sample { Crossing }
+import ./test/reports { report_on }
 
-fn report_on(cloth: Cloth, threshold: Threshold = 900) -> Report {
-  analyze(cloth.sample(), Options { min_agreement_per_mille: threshold }, cloth.scanner())
-}
+// A few faults are a large share of these small samples.
+const lenient = Options { min_agreement_per_mille: 900 }
 
 test "a twill with a missing end, a knot and a smudge" {
   var cloth = woven(20, 12, twill)
@@ -11,7 +11,7 @@ test "a twill with a missing end, a knot and a smudge" {
   cloth.rows[7][13] = 'o'
   cloth.rows[2][9] = '?'
 
-  report = report_on(cloth)
+  report = report_on(cloth, lenient)
   expect report.repeat == twill_weave
   expect report.unit.filter_map(cell => cell?.look) == [0, 0, 1, 1]
   expect report.tally == Tally { matches: 232, departs: 7, unclear: 1, disputed: 0 }
@@ -29,7 +29,7 @@ fn run_sizes(pick: Str, options: Options) -> List<Size> {
     if letter == 'X' { cloth.rows[5][x] = 'o' }
   }
 
-  report = analyze(cloth.sample(), options, cloth.scanner())
+  report = report_on(cloth, options)
   report.faults.runs.map(run => run.crossings.size)
 }
 
@@ -65,7 +65,7 @@ test "the defaults are those in README.md" {
 test "a cell's example is one of its sound crossings" {
   var cloth = woven(20, 12, twill)
   cloth.rows[0][each(0..4)] = each('o', '?')
-  report = report_on(cloth)
+  report = report_on(cloth, lenient)
   for index, cell in report.unit {
     at = cell?.example else panic("every cell has a majority")
     expect report.repeat.cell_of(at) == index and cloth.rows[at.y][at.x] == "##.."[index]
@@ -84,7 +84,7 @@ test "a cell's example is never listed as a fault, even if the scanner contradic
 }
 
 test "a cell that's always unclear is unknown, and has no faults" {
-  report = report_on(Cloth("ab?ab?ab?\nab?ab?ab?"))
+  report = report_on(Cloth("ab?ab?ab?\nab?ab?ab?"), lenient)
   expect report.unit.map(cell => cell is none) == [false, false, true]
   expect report.faults == Faults { runs: [], isolated: [] }
 }
@@ -134,7 +134,7 @@ test "a strip of tape with a blurred edge doesn't hide the cloth below it" {
 test "a small sample still shows its fault" {
   var cloth = woven(8, 3, twill)
   cloth.rows[1][5] = 'o'
-  report = report_on(cloth, 950)
+  report = report_on(cloth)
   expect report.repeat == twill_weave and report.tally.matches == 23
   expect report.faults == Faults { runs: [], isolated: [Crossing { x: 5, y: 1 }] }
 }
@@ -147,21 +147,22 @@ fn smudged_twill(clear_picks: Size) -> Cloth {
 }
 
 test "by default, half of the sample has to be clear" {
-  expect report_on(smudged_twill(2)) fails NoRepeat.too_unclear
+  expect report_on(smudged_twill(2), lenient) fails NoRepeat.too_unclear
 
   var cloth = smudged_twill(50)
-  expect report_on(cloth).tally == Tally { matches: 5000, departs: 0, unclear: 5000, disputed: 0 }
+  expect report_on(cloth, lenient).tally
+    == Tally { matches: 5000, departs: 0, unclear: 5000, disputed: 0 }
   cloth.rows[0][0] = '?'
-  expect report_on(cloth) fails NoRepeat.too_unclear
+  expect report_on(cloth, lenient) fails NoRepeat.too_unclear
 }
 
 test "exactly the caller's min_clear_per_mille is enough" {
   cloth = smudged_twill(2)
   (enough, too_much) =
     (Options { min_clear_per_mille: each(0, 20) }, Options { min_clear_per_mille: 21 })
-  report = analyze(cloth.sample(), enough, cloth.scanner())
+  report = report_on(cloth, enough)
   expect report.tally == Tally { matches: 200, departs: 0, unclear: 9800, disputed: 0 }
-  expect analyze(cloth.sample(), too_much, cloth.scanner()) fails NoRepeat.too_unclear
+  expect report_on(cloth, too_much) fails NoRepeat.too_unclear
 }
 
 fn comparisons_for(cloth: Cloth) -> Int {

@@ -1,4 +1,5 @@
 import ./cloth { Cloth, twill, woven }
+import ./flaws { Flaws }
 import ./repeat { Repeat }
 import ./scanner { Stopped }
 
@@ -50,14 +51,10 @@ test "without a report, crossings that keep coming up stop costing comparisons" 
 }
 
 test "a poor scanner seldom mixes two looks in one's witnesses" {
-  cloth = woven(40, 40, twill)
+  (cloth, flaws) = (woven(40, 40, twill), Flaws { unclear: 0.2, wrong: 0.03 })
   var mixed = 0, rng = random.new(1)
   for _ in 0..500 {
-    looks = common_looks(cloth.sample(), (a, b) => {
-      if rng.chance(0.2) { return :unclear }
-      if (cloth.compare(a, b) is :alike) != rng.chance(0.03) { :alike } else { :different }
-    })
-
+    looks = common_looks(cloth.sample(), (a, b) => flaws.spoil(cloth.compare(a, b), edit rng))
     mixed += looks.count(look => look.any(at => cloth.compare(at, look[0]) is :different))
   }
 

@@ -1,5 +1,6 @@
 import random
 import ./cloth { Cloth, plain, plain_weave, twill, twill_weave, woven }
+import ./flaws { Flaws }
 
 fn repeat_of(cloth: Cloth, threshold: Threshold = 950) -> Repeat {
   smallest_repeat(cloth.sample(), threshold, cloth.scanner()).survey.repeat
@@ -103,13 +104,10 @@ test "a sample that's too unclear says so" {
 }
 
 test "a scanner that's often unclear and sometimes wrong still finds the repeat" {
-  cloth = woven(40, 40, twill)
+  (cloth, flaws) = (woven(40, 40, twill), Flaws { unclear: 0.3, wrong: 0.02 })
   var rng = random.new(each(0..10))
-  choice = smallest_repeat(cloth.sample(), 950, (a, b) => {
-    if rng.chance(0.3) { return :unclear }
-    if (cloth.compare(a, b) is :alike) != rng.chance(0.02) { :alike } else { :different }
-  })
-
+  choice =
+    smallest_repeat(cloth.sample(), 950, (a, b) => flaws.spoil(cloth.compare(a, b), edit rng))
   expect choice.survey.repeat == twill_weave
 }
 

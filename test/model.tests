@@ -7,8 +7,9 @@ import /core/repeat { Repeat }
 import /core/search { NearMiss, NoRepeat }
 import /core/slips { Slip }
 import /core/survey { Tally }
-import /weave { Options, Report, analyze }
+import /weave { Options, Report }
 import ./grouping { are_same_faults, model_faults }
+import ./reports { outcome_of, report_on }
 
 // Slides a crossing by whole copies of the unit until it's in the first, and returns its cell.
 pub fn model_cell(repeat: Repeat, start_x: Int, start_y: Int) -> Int {
@@ -191,7 +192,7 @@ fn against_model(cloth: Cloth, threshold: Int) -> Comparison {
     min_clear_per_mille: 0,
   }
 
-  report = analyze(cloth.sample(), options, cloth.scanner()) catch NoRepeat(why) {
+  report = report_on(cloth, options) catch NoRepeat(why) {
     if why is :below_threshold(miss) and not is_true_miss(miss, cloth, threshold) { return :wrong }
     return if fits.is_empty() { :same } else { :missed }
   }
@@ -243,7 +244,7 @@ test "however damaged a sample is, its unit isn't a multiple of one that fits as
   var rng = random.new(each(0..200))
   cloth = random_cloth(edit rng, 0.35, 0.05, copies: 4)
   options = Options { min_agreement_per_mille: 600 }
-  report = analyze(cloth.sample(), options, cloth.scanner()) catch NoRepeat(_) { return }
+  report = report_on(cloth, options) catch NoRepeat(_) { return }
 
   for repeat in fitting_repeats(cloth) {
     if is_multiple_of(report.repeat, repeat) {
@@ -261,16 +262,6 @@ test "however damaged a sample is, its near miss isn't a multiple of a unit that
   for edit row in cloth.rows[top..top + stained] { row = List.filled(row.size, 'o') }
 
   expect against_model(cloth, each(650, 950)) is not :wrong
-}
-
-pub type Outcome = accepted(Report) | refused(NoRepeat)
-
-pub fn outcome_of(cloth: Cloth, options: Options) -> Outcome {
-  report = analyze(cloth.sample(), options, cloth.scanner()) catch NoRepeat(why) {
-    return :refused(why)
-  }
-
-  :accepted(report)
 }
 
 test "min_clear_per_mille refuses a report with less that's clear, and changes nothing else" {

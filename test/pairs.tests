@@ -2,36 +2,15 @@
 
 import random { Rng }
 import /core/cloth { Cloth, left_out, plain, slipped, twill, twill_weave, woven }
+import /core/flaws { Flaws, opposite }
 import /core/repeat { Repeat }
 import /core/sample { Crossing }
-import /core/scanner { Likeness }
 import /core/search { NoRepeat }
 import /core/survey { Survey }
-import /weave { Options, Report, analyze }
+import /weave { Options, analyze }
 import ./grouping { are_same_faults, model_faults }
 import ./model { is_report_of, model_cell, model_fit, model_slipped_cell, random_cloth }
-
-table opposite(answer: Likeness) -> Likeness {
-  :alike     => :different
-  :different => :alike
-  :unclear   => :unclear
-}
-
-// How often a scanner is unclear, and how often it's wrong when it isn't.
-pub data Flaws { unclear: F64, wrong: F64 = 0.0 }
-
-fn Flaws.spoil(self, truth: Likeness, edit rng: Rng) -> Likeness {
-  if rng.chance(@unclear) { return :unclear }
-  if rng.chance(@wrong) { opposite(truth) } else { truth }
-}
-
-// Gives a pair the same answer each time, whichever way it's asked.
-pub fn Flaws.steady_answer(self, cloth: Cloth, seed: Int, a: Crossing, b: Crossing) -> Likeness {
-  sample = cloth.sample()
-  (first, second) = (sample.index_of(a), sample.index_of(b))
-  var rng = random.stream(seed, min(first, second) * sample.crossing_count() + max(first, second))
-  @spoil(cloth.compare(a, b), edit rng)
-}
+import ./reports { report_on }
 
 fn look_at(cloth: Cloth, at: Crossing) -> u8 { cloth.rows[at.y][at.x] }
 
@@ -60,7 +39,7 @@ test "one wrong or unclear pair for every crossing leaves the report as the mode
   is_wrong = each(true, false)
   cloth = random_cloth(edit rng, 0.03, 0.0, copies: 4)
   options = Options { min_agreement_per_mille: 900, min_run: 2 }
-  repeat = analyze(cloth.sample(), options, cloth.scanner()).repeat
+  repeat = report_on(cloth, options).repeat
 
   partners = random_partners(cloth, repeat, edit rng)
   report = analyze(cloth.sample(), options, (a, b) => {
@@ -78,8 +57,8 @@ test "unclear pairs alone never make a flawless cloth look faulty" {
   cloth = random_cloth(edit rng, 0.0, 0.0, copies: 4)
   flaws = Flaws { unclear: each(0.2, 0.6) }
   options = Options { min_agreement_per_mille: 1000 }
-  report = analyze(cloth.sample(), options, (a, b) => flaws.steady_answer(cloth, seed, a, b))
-  expect report.repeat == analyze(cloth.sample(), options, cloth.scanner()).repeat
+  report = analyze(cloth.sample(), options, flaws.scanner(cloth, seed))
+  expect report.repeat == report_on(cloth, options).repeat
   expect report.tally.departs == 0 and report.tally.disputed == 0
 }
 
@@ -88,13 +67,7 @@ test "however many pairs are unclear, what's said of the rest is true" (seed: u3
   cloth = random_cloth(edit rng, 0.08, 0.1)
   flaws = Flaws { unclear: 0.9 * rng.float() }
   options = Options { min_agreement_per_mille: 800, min_clear_per_mille: 0 }
-  report = analyze(
-    cloth.sample(),
-    options,
-    (a, b) => flaws.steady_answer(cloth, seed, a, b),
-  ) catch NoRepeat(_) {
-    return
-  }
+  report = analyze(cloth.sample(), options, flaws.scanner(cloth, seed)) catch NoRepeat(_) { return }
 
   for index, at in crossings_of(cloth) {
     mark = report.marks[index]
@@ -157,7 +130,7 @@ test "a broken end is found by a poor scanner, with no false faults" {
   var cloth = woven(60, 60, twill)
   for edit row in cloth.rows { row[17] = 'o' }
   flaws = Flaws { unclear: 0.1, wrong: 0.02 }
-  report = analyze(cloth.sample(), Options {}, (a, b) => flaws.steady_answer(cloth, seed, a, b))
+  report = analyze(cloth.sample(), Options {}, flaws.scanner(cloth, seed))
   expect report.repeat == twill_weave
 
   [run] = report.faults.runs else panic("there should be one run")
@@ -179,7 +152,7 @@ test "a poor scanner's mistakes don't hide a stripe" {
   seed = each(0..5)
   (cloth, flaws) = (striped(30), Flaws { unclear: 0.0, wrong: 0.08 })
   options = Options { min_agreement_per_mille: 970 }
-  report = analyze(cloth.sample(), options, (a, b) => flaws.steady_answer(cloth, seed, a, b))
+  report = analyze(cloth.sample(), options, flaws.scanner(cloth, seed))
   expect report.repeat == Repeat { width: 30, height: 2 }
 }
 
@@ -189,16 +162,16 @@ test "a flawless cloth isn't refused if its repeat meets the threshold despite w
   repeat = Repeat { width: 2 * (5 + rng.below(16)), height: 2 }
   cloth = striped(repeat.width)
   flaws = Flaws { unclear: 0.3 * rng.float(), wrong: 0.1 * rng.float() }
-  survey = Survey(cloth.sample(), repeat, (a, b) => flaws.steady_answer(cloth, seed, a, b))
+  survey = Survey(cloth.sample(), repeat, flaws.scanner(cloth, seed))
 
   options = Options { min_agreement_per_mille: survey.agreement() else panic("most is clear") }
-  _ = analyze(cloth.sample(), options, (a, b) => flaws.steady_answer(cloth, seed, a, b))
+  _ = analyze(cloth.sample(), options, flaws.scanner(cloth, seed))
 }
 
 test "wrong answers don't make a flawless twill look faulty" {
   cloth = woven(240, 240, twill)
   flaws = each(Flaws { unclear: 0.0, wrong: 0.03 }, Flaws { unclear: 0.3, wrong: 0.02 / 0.7 })
-  report = analyze(cloth.sample(), Options {}, (a, b) => flaws.steady_answer(cloth, 1, a, b))
+  report = analyze(cloth.sample(), Options {}, flaws.scanner(cloth, 1))
   expect report.repeat == twill_weave
   expect report.faults.isolated.size <= 5
   expect report.faults.runs.is_empty()
@@ -208,7 +181,7 @@ test "a broken end stands out from the scanner's wrong answers" {
   var cloth = woven(240, 240, twill)
   for edit row in cloth.rows { row[70] = 'o' }
   flaws = Flaws { unclear: 0.0, wrong: 0.03 }
-  report = analyze(cloth.sample(), Options {}, (a, b) => flaws.steady_answer(cloth, 1, a, b))
+  report = analyze(cloth.sample(), Options {}, flaws.scanner(cloth, 1))
   expect report.faults.isolated.size <= 5
 
   [run] = report.faults.runs else panic("there should be one run")
@@ -222,7 +195,7 @@ test "in large cells, a poor scanner's mistakes are cleared and the true faults 
     cloth = random_cloth(edit rng, 0.04, 0.05, copies: 8)
     flaws = Flaws { unclear: 0.3 * rng.float(), wrong: 0.05 * rng.float() }
     options = Options { min_agreement_per_mille: 900 }
-    report = analyze(cloth.sample(), options, (a, b) => flaws.steady_answer(cloth, seed, a, b))
+    report = analyze(cloth.sample(), options, flaws.scanner(cloth, seed))
     for index, truth in model_fit(cloth, report.repeat, report.slips).marks {
       is_listed = report.marks[index] is :departs
       faulty += Int(truth is :departs)
@@ -239,11 +212,7 @@ test "a stain isn't cleared by the few of its crossings that were mistaken for s
   (seed, top) = (each(0..8), each(0, 25, 50))
   cloth = woven(80, 80, (_, y) => top <= y < top + 30)
   flaws = Flaws { unclear: 0.3, wrong: 0.03 }
-  survey = Survey(
-    cloth.sample(),
-    Repeat { width: 1, height: 1 },
-    (a, b) => flaws.steady_answer(cloth, seed, a, b),
-  )
+  survey = Survey(cloth.sample(), Repeat { width: 1, height: 1 }, flaws.scanner(cloth, seed))
 
   // The witnesses leave about 6 in 100 unclear or matching.
   expect survey.tally().departs >= 80 * 30 * 92 / 100
@@ -254,13 +223,9 @@ test "with a poor scanner, a stained twill's near miss is its own unit, or else 
   for edit row in cloth.rows[34..50] { row = List.filled(64, 'o') }
   for seed in 0..20 {
     flaws = Flaws { unclear: if seed < 10 { 0.3 } else { 0.0 }, wrong: 0.03 }
-    own = Survey(cloth.sample(), twill_weave, (a, b) => flaws.steady_answer(cloth, seed, a, b))
+    own = Survey(cloth.sample(), twill_weave, flaws.scanner(cloth, seed))
     agreement = own.agreement() else panic("most is clear")
-    _ = analyze(
-      cloth.sample(),
-      Options {},
-      (a, b) => flaws.steady_answer(cloth, seed, a, b),
-    ) catch NoRepeat(why) {
+    _ = analyze(cloth.sample(), Options {}, flaws.scanner(cloth, seed)) catch NoRepeat(why) {
       // With over a fifth of the sample faulty, the screen may drop every repeat.
       :below_threshold(miss) = why else continue
       expect miss.repeat.cell_count() == 4 or miss.agreement_per_mille > agreement
@@ -277,6 +242,6 @@ test "with a poor scanner, a stained twill's near miss is its own unit, or else 
 test "a poor scanner finds a slip, whether or not the sample is acceptable without it" {
   (seed, slips) = (each(0..8), [left_out(:weft, each(10, 50))])
   (cloth, flaws) = (slipped(120, 120, slips, twill), Flaws { unclear: 0.2, wrong: 0.03 })
-  report = analyze(cloth.sample(), Options {}, (a, b) => flaws.steady_answer(cloth, seed, a, b))
+  report = analyze(cloth.sample(), Options {}, flaws.scanner(cloth, seed))
   expect report.repeat == twill_weave and report.slips == slips and report.faults.runs.is_empty()
 }

@@ -4,11 +4,11 @@
 import random { Rng }
 import /core/cloth { Cloth, twill, woven }
 import /core/divisors
+import /core/flaws { Flaws }
 import /core/repeat { Repeat }
 import /core/survey { Survey }
 import /weave { Options, Report, analyze }
 import ./model { has_unit_of, model_cell, model_fit }
-import ./pairs { Flaws }
 
 const side = 48
 const options = Options { min_agreement_per_mille: 850 }
@@ -52,7 +52,7 @@ test "wherever the damage lies, each cell's example looks like most of its cross
   var rng = random.new(seed)
   cloth = damaged_cloth(edit rng)
   flaws = each(Flaws { unclear: 0.0, wrong: 0.03 }, Flaws { unclear: 0.3, wrong: 0.02 / 0.7 })
-  report = analyze(cloth.sample(), options, (a, b) => flaws.steady_answer(cloth, seed, a, b))
+  report = analyze(cloth.sample(), options, flaws.scanner(cloth, seed))
   expect has_true_examples(report, cloth)
 }
 
@@ -79,7 +79,7 @@ test "however unsure the scanner is, cells share a look just when they truly loo
     Flaws { unclear: 0.7 },
   )
 
-  report = analyze(cloth.sample(), options, (a, b) => flaws.steady_answer(cloth, seed, a, b))
+  report = analyze(cloth.sample(), options, flaws.scanner(cloth, seed))
   expect has_unit_of(report, model_fit(cloth, report.repeat, report.slips), cloth)
 }
 
@@ -91,7 +91,7 @@ test "wherever a stain lies, it doesn't hide that a unit is copies of a smaller 
 
   flaws = Flaws { unclear: 0.3, wrong: 0.02 / 0.7 }
   double = Repeat { width: 8, height: 1, step_x: 1 }
-  survey = Survey(cloth.sample(), double, (a, b) => flaws.steady_answer(cloth, seed, a, b))
-  promising = divisors.promising(survey, (a, b) => flaws.steady_answer(cloth, seed, a, b))
+  survey = Survey(cloth.sample(), double, flaws.scanner(cloth, seed))
+  promising = divisors.promising(survey, flaws.scanner(cloth, seed))
   expect promising.has(Repeat { ..double, width: 4 })
 }

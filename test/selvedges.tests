@@ -2,6 +2,7 @@
 
 import random { Rng }
 import /core/cloth { Cloth, left_out, plain, slipped, twill, twill_weave, woven }
+import /core/flaws { Flaws }
 import /core/margins { Margins }
 import /core/repeat { Repeat }
 import /core/sample { Crossing, Direction }
@@ -9,20 +10,8 @@ import /core/search { NearMiss, NoRepeat }
 import /core/slips { Slip }
 import /core/survey { Tally }
 import /weave { Options, Report, analyze }
-import ./model { Outcome, is_report_of, model_fit, outcome_of, random_cloth }
-import ./pairs { Flaws }
-
-fn is_inside(at: Crossing, cloth: Cloth, margins: Margins) -> Bool {
-  margins.left <= at.x < cloth.rows[0].size - margins.right
-    and margins.top <= at.y < cloth.rows.size - margins.bottom
-}
-
-fn report_on(cloth: Cloth, options: Options) -> Report {
-  analyze(cloth.sample(), options, (a, b) => {
-    expect is_inside(a, cloth, options.margins) and is_inside(b, cloth, options.margins)
-    cloth.compare(a, b)
-  })
-}
+import ./model { is_report_of, model_fit, random_cloth }
+import ./reports { Outcome, outcome_of, report_on }
 
 fn twill_report(cloth: Cloth, margins: Margins, threshold: Int = 950) -> Report {
   report = report_on(cloth, Options { margins, min_agreement_per_mille: threshold })

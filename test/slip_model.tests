@@ -5,8 +5,9 @@ import /core/cloth { Cloth, doubled, left_out }
 import /core/repeat { Repeat }
 import /core/sample { Direction }
 import /core/slips { Slip }
-import /weave { Options, analyze }
-import ./model { is_report_of, model_fit, model_slipped_cell, outcome_of, random_cloth }
+import /weave { Options }
+import ./model { is_report_of, model_fit, model_slipped_cell, random_cloth }
+import ./reports { outcome_of, report_on }
 
 // At this threshold, a sample of this size can afford two slips and not three.
 const width = 18
@@ -108,7 +109,7 @@ test "a slipped sample gets the model's slips, and no worse a repeat than it was
   cloth = slipped_cloth(woven, edit rng)
   woven_slips = model_slips(cloth, woven)
   options = Options { min_agreement_per_mille: threshold, min_run: 2 }
-  report = analyze(cloth.sample(), options, cloth.scanner())
+  report = report_on(cloth, options)
   slips = if report.repeat == woven { woven_slips } else { model_slips(cloth, report.repeat) }
   expect is_report_of(report, model_fit(cloth, report.repeat, slips), cloth, options)
   found = (report.repeat, slips)

@@ -7,11 +7,8 @@ import /core/sample { Crossing, Direction }
 import /core/search { NoRepeat }
 import /core/slips { Slip, slipped_cell }
 import /core/survey { Tally }
-import /weave { Options, Report, analyze }
-
-fn report_on(cloth: Cloth, options: Options = Options {}) -> Report {
-  analyze(cloth.sample(), options, cloth.scanner())
-}
+import /weave { Options }
+import ./reports { report_on }
 
 test "a doubled pick has the cells of the one before it" {
   report = report_on(slipped(240, 240, [doubled(:weft, 60)], twill))
