@@ -39,6 +39,18 @@ pub fn twill(x: Int, y: Int) -> Bool { (x - y).floor_mod(4) < 2 }
 pub const plain_weave = Repeat { width: 2, height: 1, step_x: 1 }
 pub const twill_weave = Repeat { width: 4, height: 1, step_x: 1 }
 
+// A satin whose raised crossings have a second color on 12 ends in 32.
+pub fn striped_satin() -> Cloth {
+  var cloth = woven(240, 240, (x, y) => (x - 3 * y) % 8 == 0)
+  for edit row in cloth.rows {
+    for x in 0..240 {
+      if row[x] == '#' and x % 32 < 12 { row[x] = 'o' }
+    }
+  }
+
+  cloth
+}
+
 pub fn left_out(direction: Direction, thread: ThreadIndex) -> Slip {
   Slip { direction, thread, kind: :left_out }
 }

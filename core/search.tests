@@ -1,5 +1,5 @@
 import random
-import ./cloth { Cloth, plain, plain_weave, twill, twill_weave, woven }
+import ./cloth { Cloth, plain, plain_weave, striped_satin, twill, twill_weave, woven }
 import ./flaws { Flaws }
 
 fn repeat_of(cloth: Cloth, threshold: Threshold = 950) -> Repeat {
@@ -162,18 +162,6 @@ test "a repeat that's slightly off gives way to the true one" {
   short = Survey(cloth.sample(), Repeat { width: 59, height: 1 }, cloth.scanner())
   expect short.is_acceptable(900)
   expect repeat_of(cloth, 900) == Repeat { width: 60, height: 1 }
-}
-
-// Its raised crossings have a second color on 12 ends in 32.
-fn striped_satin() -> Cloth {
-  var cloth = woven(240, 240, (x, y) => (x - 3 * y) % 8 == 0)
-  for edit row in cloth.rows {
-    for x in 0..240 {
-      if row[x] == '#' and x % 32 < 12 { row[x] = 'o' }
-    }
-  }
-
-  cloth
 }
 
 test "a repeat that beats the smallest gives way in turn to one of under twice its own area" {

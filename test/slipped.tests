@@ -1,7 +1,9 @@
 // Tries samples that have threads left out or doubled. The largest are in hosts/cpp/slips_test.cpp.
 
 import random
-import /core/cloth { Cloth, doubled, left_out, plain, shown_by, slipped, twill, twill_weave, woven }
+import /core/cloth {
+  Cloth, doubled, left_out, plain, shown_by, slipped, striped_satin, twill, twill_weave, woven,
+}
 import /core/repeat { Repeat }
 import /core/sample { Crossing, Direction }
 import /core/search { NoRepeat }
@@ -9,6 +11,22 @@ import /core/slips { Slip, slipped_cell }
 import /core/survey { Tally }
 import /weave { Options }
 import ./reports { report_on }
+
+const all_match = Tally { matches: 57_600, departs: 0, unclear: 0, disputed: 0 }
+
+// A motif that's one block of `size` ends and picks, at the corner of each copy of a unit. The
+// sample begins this far `into` the pattern.
+type Blocks { repeat: Repeat, size: (Int, Int), into: (Int, Int) = (0, 0) }
+
+fn Blocks.cover(self, x: Int, y: Int) -> Bool {
+  cell = @repeat.cell_at(x + @into.0, y + @into.1)
+  cell % @repeat.width < @size.0 and cell / @repeat.width < @size.1
+}
+
+// Weaves the blocks on a blank ground.
+fn Blocks.with_slip(self, width: Size, height: Size, slip: Slip) -> Cloth {
+  slipped(width, height, [slip], (x, y) => @cover(x, y))
+}
 
 test "a doubled pick has the cells of the one before it" {
   report = report_on(slipped(240, 240, [doubled(:weft, 60)], twill))
@@ -46,8 +64,6 @@ fn pinstripe(spacing: Size, stripe: Size) -> Cloth {
   cloth
 }
 
-const all_match = Tally { matches: 57_600, departs: 0, unclear: 0, disputed: 0 }
-
 test "a slip near the first end is found and placed as one in the middle is" {
   (width, stripe, threshold) = each((12, 5, 950), (24, 11, 970))
   report = report_on(pinstripe(width, stripe), Options { min_agreement_per_mille: threshold })
@@ -62,37 +78,26 @@ test "a slip near the first pick is found" {
   expect report.slips == [left_out(:weft, 5)]
 }
 
-// A blank ground with a small block in each copy of the unit, and one end left out.
-fn sparse_blocks(repeat: Repeat, block_width: Int, block_height: Int, end: Size) -> Cloth {
-  slipped(128, 128, [left_out(:warp, end)], (x, y) => {
-    cell = repeat.cell_at(x, y)
-    cell % repeat.width < block_width and cell / repeat.width < block_height
-  })
-}
-
 test "a slip that doesn't pay doesn't leave the unit a thread short" {
   repeat = Repeat { width: 30, height: 27, step_x: 15 }
-  report = report_on(sparse_blocks(repeat, 9, 5, end: 49))
+  report = report_on(Blocks { repeat, size: (9, 5) }.with_slip(128, 128, left_out(:warp, 49)))
   expect report.repeat == repeat and report.slips == [] and report.tally.matches == 16_309
 }
 
 test "a slip that only just pays is found, even if its unit loses without it" {
-  (repeat, block_width, block_height, end, earliest) = each(
-    (Repeat { width: 20, height: 18 }, 9, 5, 88, 80),
-    (Repeat { width: 28, height: 25 }, 18, 8, 76, 74),
+  (repeat, size, end, earliest) = each(
+    (Repeat { width: 20, height: 18 }, (9, 5), 88, 80),
+    (Repeat { width: 28, height: 25 }, (18, 8), 76, 74),
   )
 
-  report = report_on(sparse_blocks(repeat, block_width, block_height, end))
+  report = report_on(Blocks { repeat, size }.with_slip(128, 128, left_out(:warp, end)))
   expect report.repeat == repeat and report.slips == [left_out(:warp, earliest)]
   expect report.tally.matches == 128 * 128
 }
 
 test "a unit that's a thread short doesn't win just because its slip is easier to see" {
   repeat = Repeat { width: 42, height: 30, step_y: 15 }
-  cloth = slipped(168, 120, [left_out(:warp, 97)], (x, y) => {
-    cell = repeat.cell_at(x + 29, y + 6)
-    cell % 42 < 13 and cell / 42 < 13
-  })
+  cloth = Blocks { repeat, size: (13, 13), into: (29, 6) }.with_slip(168, 120, left_out(:warp, 97))
 
   // With a slip, 41 by 30 scores 19,936, and the true unit 20,040. With none, 83 by 30 scores
   // 20,056.
@@ -101,91 +106,89 @@ test "a unit that's a thread short doesn't win just because its slip is easier t
   expect report.tally.matches == 168 * 120
 }
 
-// Blocks of one size at the corner of each copy of a straight unit, in a square sample.
-fn blocks(side: Size, block: (Int, Int), unit: (Int, Int), slip: Slip) -> Cloth {
-  slipped(side, side, [slip], (x, y) => x % unit.0 < block.0 and y % unit.1 < block.1)
-}
-
 test "a left-out thread isn't taken for pattern by a unit that's a thread short of two copies" {
   set_time_limit(120s)
-  (direction, block, unit) = each((Direction.warp, (20, 8), (48, 32)), (:weft, (8, 20), (32, 48)))
-  report = report_on(blocks(240, block, unit, left_out(direction, 124)))
-  expect report.repeat == Repeat { width: unit.0, height: unit.1 }
+  (direction, repeat, size) = each(
+    (Direction.warp, Repeat { width: 48, height: 32 }, (20, 8)),
+    (Direction.weft, Repeat { width: 32, height: 48 }, (8, 20)),
+  )
+
+  report = report_on(Blocks { repeat, size }.with_slip(240, 240, left_out(direction, 124)))
+  expect report.repeat == repeat
   expect report.slips == [left_out(direction, 116)] and report.tally == all_match
 }
 
 test "a slip that pays little is found, though a larger unit has under a thread of faults" {
   set_time_limit(120s)
-  (side, block, unit, slip, earliest) = each(
-    (128, (10, 5), (32, 24), left_out(:warp, 73), 64),
-    (240, (16, 6), (40, 40), left_out(:warp, 139), 136),
-    (240, (16, 6), (40, 24), doubled(:warp, 108), 97),
-    (200, (16, 12), (48, 48), doubled(:warp, 110), 97),
+  (side, repeat, size, slip, earliest) = each(
+    (128, Repeat { width: 32, height: 24 }, (10, 5), left_out(:warp, 73), 64),
+    (240, Repeat { width: 40, height: 40 }, (16, 6), left_out(:warp, 139), 136),
+    (240, Repeat { width: 40, height: 24 }, (16, 6), doubled(:warp, 108), 97),
+    (200, Repeat { width: 48, height: 48 }, (16, 12), doubled(:warp, 110), 97),
   )
 
-  report = report_on(blocks(side, block, unit, slip))
-  expect report.repeat == Repeat { width: unit.0, height: unit.1 }
+  report = report_on(Blocks { repeat, size }.with_slip(side, side, slip))
+  expect report.repeat == repeat
   expect report.slips == [Slip { ..slip, thread: earliest }] and report.tally.matches == side * side
 }
 
 test "a stain doesn't hide a slip that pays little" {
-  var cloth = blocks(128, (10, 5), (32, 24), left_out(:warp, 73))
+  repeat = Repeat { width: 32, height: 24 }
+  var cloth = Blocks { repeat, size: (10, 5) }.with_slip(128, 128, left_out(:warp, 73))
   stained = each(40, 128)
   for edit row in cloth.rows[..stained] { row[20] = 'o' }
   report = report_on(cloth)
-  expect report.repeat == Repeat { width: 32, height: 24 } and report.slips == [left_out(:warp, 64)]
+  expect report.repeat == repeat and report.slips == [left_out(:warp, 64)]
   expect report.tally.departs == stained and report.tally.matches == 128 * 128 - stained
 }
 
 test "a unit that needs its slip to meet the threshold isn't reported five times too wide" {
   set_time_limit(120s)
-  cloth = slipped(240, 177, [left_out(:warp, 123)], (x, y) => x % 24 < 10 and (y + 45) % 41 < 4)
+  repeat = Repeat { width: 24, height: 41 }
+  cloth = Blocks { repeat, size: (10, 4), into: (0, 45) }.with_slip(240, 177, left_out(:warp, 123))
   report = report_on(cloth, Options { min_agreement_per_mille: 995 })
-  expect report.repeat == Repeat { width: 24, height: 41 }
-    and report.slips == [left_out(:warp, 120)]
+  expect report.repeat == repeat and report.slips == [left_out(:warp, 120)]
 }
 
 test "a unit that's a thread too wide doesn't open the way for one that's twice as wide" {
   // The true unit scores 14,760 with its slip, 29 by 20 scores 14,784, and 57 by 20 is flawless.
-  report = report_on(slipped(124, 120, [doubled(:warp, 64)], (x, y) => x % 28 < 16 and y % 20 < 4))
-  expect report.repeat == Repeat { width: 28, height: 20 } and report.slips == [doubled(:warp, 57)]
+  repeat = Repeat { width: 28, height: 20 }
+  report = report_on(Blocks { repeat, size: (16, 4) }.with_slip(124, 120, doubled(:warp, 64)))
+  expect report.repeat == repeat and report.slips == [doubled(:warp, 57)]
 }
 
 test "a doubled thread is still taken for pattern with find_slips off" {
-  cloth = blocks(200, (16, 12), (48, 48), doubled(:warp, 110))
+  repeat = Repeat { width: 48, height: 48 }
+  cloth = Blocks { repeat, size: (16, 12) }.with_slip(200, 200, doubled(:warp, 110))
   report = report_on(cloth, Options { find_slips: false })
   expect report.repeat == Repeat { width: 97, height: 48 } and report.slips == []
 }
 
 test "a unit that both screens drop is found from the larger one that hides its slip" {
   repeat = Repeat { width: 38, height: 30, step_y: 15 }
-  cloth = slipped(152, 137, [left_out(:warp, 52)], (x, y) => {
-    cell = repeat.cell_at(x + 100, y + 11)
-    cell % 38 < 16 and cell / 38 < 8
-  })
-
+  cloth = Blocks { repeat, size: (16, 8), into: (100, 11) }.with_slip(152, 137, left_out(:warp, 52))
   report = report_on(cloth)
   expect report.repeat == repeat and report.slips == [left_out(:warp, 52)]
 }
 
 test "a few faults don't let the larger unit take the slip for pattern" {
   set_time_limit(120s)
-  var cloth = blocks(240, (20, 8), (48, 32), left_out(:warp, 124))
+  repeat = Repeat { width: 48, height: 32 }
+  var cloth = Blocks { repeat, size: (20, 8) }.with_slip(240, 240, left_out(:warp, 124))
   spots = [(30, 20), (150, 100), (200, 210)].map(((x, y)) => Crossing { x, y })
   for at in spots { cloth.rows[at.y][at.x] = 'o' }
   report = report_on(cloth)
-  expect report.repeat == Repeat { width: 48, height: 32 }
-    and report.slips == [left_out(:warp, 116)]
+  expect report.repeat == repeat and report.slips == [left_out(:warp, 116)]
   expect report.tally.matches == 57_597 and report.faults.isolated == spots
 }
 
 test "a unit that's a thread short doesn't win by slips that cancel out" {
   set_time_limit(120s)
   (repeat, slips) = (Repeat { width: 58, height: 58, step_x: 28 }, [left_out(:weft, 120)])
+  blocks = Blocks { repeat, size: (15, 38), into: (12, 16) }
   rows = List.filled_by(240, y => List.filled_by(240, x => {
     pick = shown_by(y, :weft, slips)
-    cell = repeat.cell_at(x + 12, pick + 16)
-    if cell % 58 < 15 and cell / 58 < 38 { u8('o') } else { ".#"[(x + pick) % 2] }
+    if blocks.cover(x, pick) { u8('o') } else { ".#"[(x + pick) % 2] }
   }))
 
   report = report_on(Cloth { rows })
@@ -267,11 +270,7 @@ test "wide stripes that fit only twice aren't taken for narrower ones with slips
 }
 
 test "a striped satin isn't taken for half of its unit with a slip" {
-  rows = List.filled_by(240, y => List.filled_by(240, x => {
-    if (x - 3 * y) % 8 != 0 { u8('.') } else if x % 32 < 12 { 'o' } else { '#' }
-  }))
-
-  report = report_on(Cloth { rows }, Options { min_agreement_per_mille: 955 })
+  report = report_on(striped_satin(), Options { min_agreement_per_mille: 955 })
   expect report.repeat == Repeat { width: 32, height: 8 } and report.slips == []
 }
 
