@@ -1,4 +1,5 @@
 // Tries samples that have threads left out or doubled. The largest are in hosts/cpp/slips_test.cpp.
+// The tests are grouped by the rules in NOTES.md.
 
 import random
 import /core/cloth {
@@ -27,6 +28,8 @@ fn Blocks.cover(self, x: Int, y: Int) -> Bool {
 fn Blocks.with_slip(self, width: Size, height: Size, slip: Slip) -> Cloth {
   slipped(width, height, [slip], (x, y) => @cover(x, y))
 }
+
+// --- A repeat's slips are those that score best, and ties go to the earliest thread.
 
 test "a doubled pick has the cells of the one before it" {
   report = report_on(slipped(240, 240, [doubled(:weft, 60)], twill))
@@ -78,6 +81,59 @@ test "a slip near the first pick is found" {
   expect report.slips == [left_out(:weft, 5)]
 }
 
+// --- Rule 1: the unit fits twice between its slips.
+
+test "a sample of a single thread is refused" {
+  (width, height) = each((1, 1), (40, 1), (1, 40))
+  expect report_on(woven(width, height, plain)) fails NoRepeat.no_pattern
+}
+
+test "a drop that has no room between its slips may still fit as a brick" {
+  cloth = slipped(60, 40, [left_out(:weft, 19)], (x, y) => x % 12 < (y + x / 12 * 6) % 12)
+  report = report_on(cloth)
+  expect report.repeat == Repeat { width: 24, height: 6, step_x: 12 }
+  expect report.slips == [left_out(:weft, 19)]
+}
+
+test "a unit that's a thread short doesn't follow the cloth by slipping in every copy" {
+  var rng = random.new(each(0..5))
+  motif = List.filled_by(6 * 30, _ => rng.chance(0.5))
+  slips = [left_out(:weft, 50)]
+  report = report_on(slipped(40, each(110, 170), slips, (x, y) => motif[y % 30 * 6 + x % 6]))
+  expect report.repeat == Repeat { width: 6, height: 30 } and report.slips == slips
+
+  // Here only a unit of 29 picks has room.
+  expect report_on(slipped(40, 109, slips, (x, y) => motif[y % 30 * 6 + x % 6])) fails NoRepeat(_)
+}
+
+test "two doubled picks with just room between them aren't taken for one that's left out" {
+  var rng = random.new(each(0..5))
+  motif = List.filled_by(6 * 30, _ => rng.chance(0.5))
+  slips = [doubled(:weft, 20), doubled(:weft, 81)]
+  report = report_on(slipped(40, 105, slips, (x, y) => motif[y % 30 * 6 + x % 6]))
+  expect report.repeat == Repeat { width: 6, height: 30 } and report.slips == slips
+}
+
+// --- Rules 2 and 7: a repeat with slips has to meet the threshold, and have enough that's clear.
+
+test "the threshold alone decides whether a regular skip is pattern" {
+  slips = List.filled_by(3, index => left_out(:weft, 25 + 25 * index))
+  cloth = slipped(40, 100, slips, twill)
+  expect report_on(cloth, Options { min_agreement_per_mille: 970 }).slips == slips
+
+  strict = report_on(cloth, Options { min_agreement_per_mille: 971 })
+  expect strict.repeat == Repeat { width: 4, height: 25, step_x: 2 } and strict.slips == []
+}
+
+test "min_clear_per_mille applies to a repeat with slips" {
+  var cloth = slipped(60, 100, [left_out(:weft, 13)], twill)
+  for edit row in cloth.rows[40..] { row = List.filled(60, '?') }
+  expect report_on(cloth, Options { min_clear_per_mille: 400 }).slips == [left_out(:weft, 13)]
+  expect report_on(cloth, Options { min_clear_per_mille: 401 }) fails NoRepeat.too_unclear
+}
+
+// --- Rule 5: the true unit outscores a near rival.
+
 test "a slip that doesn't pay doesn't leave the unit a thread short" {
   repeat = Repeat { width: 30, height: 27, step_x: 15 }
   report = report_on(Blocks { repeat, size: (9, 5) }.with_slip(128, 128, left_out(:warp, 49)))
@@ -105,6 +161,31 @@ test "a unit that's a thread short doesn't win just because its slip is easier t
   expect report.repeat == repeat and report.slips == [left_out(:warp, 97)]
   expect report.tally.matches == 168 * 120
 }
+
+test "a unit that's a thread short doesn't win by slips that cancel out" {
+  set_time_limit(120s)
+  (repeat, slips) = (Repeat { width: 58, height: 58, step_x: 28 }, [left_out(:weft, 120)])
+  blocks = Blocks { repeat, size: (15, 38), into: (12, 16) }
+  rows = List.filled_by(240, y => List.filled_by(240, x => {
+    pick = shown_by(y, :weft, slips)
+    if blocks.cover(x, pick) { u8('o') } else { ".#"[(x + pick) % 2] }
+  }))
+
+  report = report_on(Cloth { rows })
+  expect report.repeat == repeat and report.slips == slips and report.tally == all_match
+}
+
+test "wide stripes that fit only twice aren't taken for narrower ones with slips" {
+  report = report_on(woven(400, 40, (x, _) => x % 200 < 100))
+  expect report.repeat == Repeat { width: 200, height: 1 } and report.slips == []
+}
+
+test "a striped satin isn't taken for half of its unit with a slip" {
+  report = report_on(striped_satin(), Options { min_agreement_per_mille: 955 })
+  expect report.repeat == Repeat { width: 32, height: 8 } and report.slips == []
+}
+
+// --- Rule 5: a repeat is let off a slip against a much larger rival.
 
 test "a left-out thread isn't taken for pattern by a unit that's a thread short of two copies" {
   set_time_limit(120s)
@@ -142,35 +223,6 @@ test "a stain doesn't hide a slip that pays little" {
   expect report.tally.departs == stained and report.tally.matches == 128 * 128 - stained
 }
 
-test "a unit that needs its slip to meet the threshold isn't reported five times too wide" {
-  set_time_limit(120s)
-  repeat = Repeat { width: 24, height: 41 }
-  cloth = Blocks { repeat, size: (10, 4), into: (0, 45) }.with_slip(240, 177, left_out(:warp, 123))
-  report = report_on(cloth, Options { min_agreement_per_mille: 995 })
-  expect report.repeat == repeat and report.slips == [left_out(:warp, 120)]
-}
-
-test "a unit that's a thread too wide doesn't open the way for one that's twice as wide" {
-  // The true unit scores 14,760 with its slip, 29 by 20 scores 14,784, and 57 by 20 is flawless.
-  repeat = Repeat { width: 28, height: 20 }
-  report = report_on(Blocks { repeat, size: (16, 4) }.with_slip(124, 120, doubled(:warp, 64)))
-  expect report.repeat == repeat and report.slips == [doubled(:warp, 57)]
-}
-
-test "a doubled thread is still taken for pattern with find_slips off" {
-  repeat = Repeat { width: 48, height: 48 }
-  cloth = Blocks { repeat, size: (16, 12) }.with_slip(200, 200, doubled(:warp, 110))
-  report = report_on(cloth, Options { find_slips: false })
-  expect report.repeat == Repeat { width: 97, height: 48 } and report.slips == []
-}
-
-test "a unit that both screens drop is found from the larger one that hides its slip" {
-  repeat = Repeat { width: 38, height: 30, step_y: 15 }
-  cloth = Blocks { repeat, size: (16, 8), into: (100, 11) }.with_slip(152, 137, left_out(:warp, 52))
-  report = report_on(cloth)
-  expect report.repeat == repeat and report.slips == [left_out(:warp, 52)]
-}
-
 test "a few faults don't let the larger unit take the slip for pattern" {
   set_time_limit(120s)
   repeat = Repeat { width: 48, height: 32 }
@@ -182,18 +234,37 @@ test "a few faults don't let the larger unit take the slip for pattern" {
   expect report.tally.matches == 57_597 and report.faults.isolated == spots
 }
 
-test "a unit that's a thread short doesn't win by slips that cancel out" {
+test "a unit that needs its slip to meet the threshold isn't reported five times too wide" {
   set_time_limit(120s)
-  (repeat, slips) = (Repeat { width: 58, height: 58, step_x: 28 }, [left_out(:weft, 120)])
-  blocks = Blocks { repeat, size: (15, 38), into: (12, 16) }
-  rows = List.filled_by(240, y => List.filled_by(240, x => {
-    pick = shown_by(y, :weft, slips)
-    if blocks.cover(x, pick) { u8('o') } else { ".#"[(x + pick) % 2] }
-  }))
-
-  report = report_on(Cloth { rows })
-  expect report.repeat == repeat and report.slips == slips and report.tally == all_match
+  repeat = Repeat { width: 24, height: 41 }
+  cloth = Blocks { repeat, size: (10, 4), into: (0, 45) }.with_slip(240, 177, left_out(:warp, 123))
+  report = report_on(cloth, Options { min_agreement_per_mille: 995 })
+  expect report.repeat == repeat and report.slips == [left_out(:warp, 120)]
 }
+
+test "a unit that both screens drop is found from the larger one that hides its slip" {
+  repeat = Repeat { width: 38, height: 30, step_y: 15 }
+  cloth = Blocks { repeat, size: (16, 8), into: (100, 11) }.with_slip(152, 137, left_out(:warp, 52))
+  report = report_on(cloth)
+  expect report.repeat == repeat and report.slips == [left_out(:warp, 52)]
+}
+
+// --- Rule 5's two exceptions.
+
+test "being let off a slip doesn't turn sound, unevenly spaced motifs into one with slips" {
+  (across, down) = each((4, 5), (6, 3), (8, 5))
+  report = report_on(woven(200, 120, (x, y) => x % 50 % 17 < across and y % 20 < down))
+  expect report.repeat == Repeat { width: 50, height: 20 } and report.slips == []
+}
+
+test "a unit that's a thread too wide doesn't open the way for one that's twice as wide" {
+  // The true unit scores 14,760 with its slip, 29 by 20 scores 14,784, and 57 by 20 is flawless.
+  repeat = Repeat { width: 28, height: 20 }
+  report = report_on(Blocks { repeat, size: (16, 4) }.with_slip(124, 120, doubled(:warp, 64)))
+  expect report.repeat == repeat and report.slips == [doubled(:warp, 57)]
+}
+
+// --- Rule 8: a report with no slips is the one that `find_slips` off gives.
 
 test "a slip in the middle is taken for pattern only with find_slips off" {
   cloth = slipped(240, 240, [left_out(:weft, 120)], twill)
@@ -203,46 +274,11 @@ test "a slip in the middle is taken for pattern only with find_slips off" {
   expect off.slips == [] and off.tally.matches == 57_600
 }
 
-test "the threshold alone decides whether a regular skip is pattern" {
-  slips = List.filled_by(3, index => left_out(:weft, 25 + 25 * index))
-  cloth = slipped(40, 100, slips, twill)
-  expect report_on(cloth, Options { min_agreement_per_mille: 970 }).slips == slips
-
-  strict = report_on(cloth, Options { min_agreement_per_mille: 971 })
-  expect strict.repeat == Repeat { width: 4, height: 25, step_x: 2 } and strict.slips == []
-}
-
-test "min_clear_per_mille applies to a repeat with slips" {
-  var cloth = slipped(60, 100, [left_out(:weft, 13)], twill)
-  for edit row in cloth.rows[40..] { row = List.filled(60, '?') }
-  expect report_on(cloth, Options { min_clear_per_mille: 400 }).slips == [left_out(:weft, 13)]
-  expect report_on(cloth, Options { min_clear_per_mille: 401 }) fails NoRepeat.too_unclear
-}
-
-test "a drop that has no room between its slips may still fit as a brick" {
-  cloth = slipped(60, 40, [left_out(:weft, 19)], (x, y) => x % 12 < (y + x / 12 * 6) % 12)
-  report = report_on(cloth)
-  expect report.repeat == Repeat { width: 24, height: 6, step_x: 12 }
-  expect report.slips == [left_out(:weft, 19)]
-}
-
-test "a unit that's a thread short doesn't follow the cloth by slipping in every copy" {
-  var rng = random.new(each(0..5))
-  motif = List.filled_by(6 * 30, _ => rng.chance(0.5))
-  slips = [left_out(:weft, 50)]
-  report = report_on(slipped(40, each(110, 170), slips, (x, y) => motif[y % 30 * 6 + x % 6]))
-  expect report.repeat == Repeat { width: 6, height: 30 } and report.slips == slips
-
-  // Here only a unit of 29 picks has room.
-  expect report_on(slipped(40, 109, slips, (x, y) => motif[y % 30 * 6 + x % 6])) fails NoRepeat(_)
-}
-
-test "two doubled picks with just room between them aren't taken for one that's left out" {
-  var rng = random.new(each(0..5))
-  motif = List.filled_by(6 * 30, _ => rng.chance(0.5))
-  slips = [doubled(:weft, 20), doubled(:weft, 81)]
-  report = report_on(slipped(40, 105, slips, (x, y) => motif[y % 30 * 6 + x % 6]))
-  expect report.repeat == Repeat { width: 6, height: 30 } and report.slips == slips
+test "a doubled thread is still taken for pattern with find_slips off" {
+  repeat = Repeat { width: 48, height: 48 }
+  cloth = Blocks { repeat, size: (16, 12) }.with_slip(200, 200, doubled(:warp, 110))
+  report = report_on(cloth, Options { find_slips: false })
+  expect report.repeat == Repeat { width: 97, height: 48 } and report.slips == []
 }
 
 test "a repeat without slips isn't reported unless it would be with find_slips off" {
@@ -257,25 +293,4 @@ test "a repeat without slips isn't reported unless it would be with find_slips o
   expect report_on(cloth, Options { find_slips: false }).repeat == Repeat { width: 55, height: 1 }
   report = report_on(cloth)
   expect report.repeat == Repeat { width: 56, height: 1 } and report.slips == [left_out(:warp, 107)]
-}
-
-test "a sample of a single thread is refused" {
-  (width, height) = each((1, 1), (40, 1), (1, 40))
-  expect report_on(woven(width, height, plain)) fails NoRepeat.no_pattern
-}
-
-test "wide stripes that fit only twice aren't taken for narrower ones with slips" {
-  report = report_on(woven(400, 40, (x, _) => x % 200 < 100))
-  expect report.repeat == Repeat { width: 200, height: 1 } and report.slips == []
-}
-
-test "a striped satin isn't taken for half of its unit with a slip" {
-  report = report_on(striped_satin(), Options { min_agreement_per_mille: 955 })
-  expect report.repeat == Repeat { width: 32, height: 8 } and report.slips == []
-}
-
-test "being let off a slip doesn't turn sound, unevenly spaced motifs into one with slips" {
-  (across, down) = each((4, 5), (6, 3), (8, 5))
-  report = report_on(woven(200, 120, (x, y) => x % 50 % 17 < across and y % 20 < down))
-  expect report.repeat == Repeat { width: 50, height: 20 } and report.slips == []
 }
