@@ -175,14 +175,23 @@ fn comparisons_for(cloth: Cloth) -> Int {
   asked
 }
 
-// Each number is what the cloth takes if no departure is rechecked.
-test "rechecking costs a flawless plain weave or twill nothing, and at most doubles a satin's" {
-  expect comparisons_for(woven(60, 60, plain)) <= 15_869
-  expect comparisons_for(woven(60, 60, twill)) <= 16_674
-  expect comparisons_for(woven(60, 60, (x, y) => (x - 2 * y) % 5 == 0)) <= 2 * 244_458
+// A lab pays for each comparison, and most cloth is flawless. That has nothing to recheck and no
+// slip to find, so it should pay only for the screen and for surveys. The budgets below have no
+// slack, so that any other question shows up.
+//
+// A survey takes two comparisons to nominate each crossing's look, and two to judge it.
+const one_survey = 4 * 60 * 60
+
+test "a flawless plain weave or twill takes one survey, and the screen's spot checks" {
+  // The screen draws 1,024 probes, and then checks a few shifts. A twill has more to rule out.
+  expect comparisons_for(woven(60, 60, plain)) <= one_survey + 1469
+  expect comparisons_for(woven(60, 60, twill)) <= one_survey + 2274
 }
 
-test "a flawless satin takes no more comparisons than it has" {
+// A satin is mostly of one look, so false repeats pass the screen, and each takes a survey. The
+// screen is narrowed once 100,000 crossings have been surveyed, which is 28 surveys here. The satin
+// of five ends is found before that.
+test "a flawless satin takes only the surveys of the false repeats that come before its own" {
   (ends, step, most) = each((5, 2, 274_698), (8, 3, 488_664), (16, 3, 457_756))
   expect comparisons_for(woven(60, 60, (x, y) => (x - step * y) % ends == 0)) <= most
 }
