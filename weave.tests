@@ -1,4 +1,5 @@
 import ./core/cloth { Cloth, plain, twill, twill_weave, woven }
+import ./core/faults { Run }
 import ./core/sample { Crossing }
 import ./test/reports { report_on }
 
@@ -49,6 +50,21 @@ test "the caller's max_gap decides where a run ends" {
   max_gap = each(0..=8)
   expect run_sizes("XXX" + ".".repeat(max_gap) + "XXX", Options { max_gap }) == [6]
   expect run_sizes("XXX" + ".".repeat(max_gap + 1) + "XXX", Options { max_gap }) == [3, 3]
+}
+
+test "a floating end in a long satin is a run only if max_gap spans the floats" {
+  cloth = woven(240, 240, (x, y) => x != 70 and (x - 3 * y) % 8 == 0)
+  missing = List.filled_by(30, index => Crossing { x: 70, y: 2 + 8 * index })
+  options = each(Options {}, Options { max_gap: 6 }, Options { max_gap: 7 })
+  report = report_on(cloth, options)
+  expect report.repeat == Repeat { width: 8, height: 1, step_x: 3 }
+  expect report.tally == Tally { matches: 57_570, departs: 30, unclear: 0, disputed: 0 }
+  expect report.faults
+    == if options.max_gap == 7 {
+      Faults { runs: [Run { direction: :warp, thread: 70, crossings: missing }], isolated: [] }
+    } else {
+      Faults { runs: [], isolated: missing }
+    }
 }
 
 test "the defaults are those in README.md" {
@@ -163,6 +179,17 @@ test "exactly the caller's min_clear_per_mille is enough" {
   report = report_on(cloth, enough)
   expect report.tally == Tally { matches: 200, departs: 0, unclear: 9800, disputed: 0 }
   expect report_on(cloth, too_much) fails NoRepeat.too_unclear
+}
+
+test "a weave with one look that's always unclear passes as 1 by 1, unless over half must be clear" {
+  var cloth = woven(240, 240, twill)
+  for edit row in cloth.rows { row = row.replace(".", "?") }
+
+  report = report_on(cloth)
+  expect report.repeat == Repeat { width: 1, height: 1 }
+  expect report.tally == Tally { matches: 28_800, departs: 0, unclear: 28_800, disputed: 0 }
+  expect report.faults == Faults { runs: [], isolated: [] }
+  expect report_on(cloth, Options { min_clear_per_mille: 501 }) fails NoRepeat.too_unclear
 }
 
 fn comparisons_for(cloth: Cloth) -> Int {

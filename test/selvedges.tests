@@ -101,6 +101,16 @@ test "a slip just inside a margin is found where it is" {
   expect report.tally == tally(48_000, 0, 9600)
 }
 
+test "a repeat is let off its slip inside margins too" {
+  set_time_limit(120s)
+  body = slipped(240, 240, [left_out(:warp, 124)], (x, y) => x % 48 < 20 and y % 32 < 8)
+  margins = Margins { left: 10, right: 6, top: 3 }
+  report = report_on(framed(body, margins, 'o'), Options { margins })
+  expect report.repeat == Repeat { width: 48, height: 32 }
+    and report.slips == [left_out(:warp, 126)]
+  expect report.tally == tally(57_600, 0, 4608)
+}
+
 test "the repeat has to fit twice in the body" {
   cloth = woven(9, 9, twill)
   expect twill_report(cloth, Margins { right: 1, bottom: 2 }).tally == tally(56, 0, 25)
@@ -148,11 +158,11 @@ fn random_body(edit rng: Rng) -> (Cloth, Margins) {
   (body, margins)
 }
 
-// Fills the margins with smudges, which the model marks as unclear.
-fn framed(body: Cloth, margins: Margins) -> Cloth {
+// Fills the margins with one look. By default it's a smudge, which the model marks as unclear.
+fn framed(body: Cloth, margins: Margins, look: u8 = '?') -> Cloth {
   (width, height) = (margins.left + body.rows[0].size, margins.top + body.rows.size)
   rows = List.filled_by(height + margins.bottom, y => List.filled_by(width + margins.right, x => {
-    body.rows.get(y - margins.top)?.get(x - margins.left) else u8('?')
+    body.rows.get(y - margins.top)?.get(x - margins.left) else look
   }))
 
   Cloth { rows }

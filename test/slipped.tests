@@ -125,6 +125,16 @@ test "the threshold alone decides whether a regular skip is pattern" {
   expect strict.repeat == Repeat { width: 4, height: 25, step_x: 2 } and strict.slips == []
 }
 
+test "a threshold that leaves no room for a slip's charge gets a unit that hides it" {
+  cloth = slipped(240, 240, [left_out(:weft, 120)], twill)
+  shown = report_on(cloth, Options { min_agreement_per_mille: 995 })
+  expect shown.repeat == twill_weave and shown.slips == [left_out(:weft, 120)]
+
+  hidden = report_on(cloth, Options { min_agreement_per_mille: 996 })
+  expect hidden.repeat == Repeat { width: 4, height: 120, step_x: 1 } and hidden.slips == []
+  expect shown.tally == all_match and hidden.tally == all_match
+}
+
 test "min_clear_per_mille applies to a repeat with slips" {
   var cloth = slipped(60, 100, [left_out(:weft, 13)], twill)
   for edit row in cloth.rows[40..] { row = List.filled(60, '?') }
