@@ -5,49 +5,28 @@
 #include <chrono>
 #include <cstdio>
 
-#include "check.hpp"
+#include "outcome.hpp"
 
 static int64_t side = 1000;
 
 // A sample that has no true repeat may come closest to the threshold with any.
 static const std::string any_refusal = "any refusal";
 
-static std::string text_of(weave::Repeat repeat) {
-  return std::to_string(repeat.width) + "x" + std::to_string(repeat.height) + " step " +
-         std::to_string(repeat.step_x) + "," + std::to_string(repeat.step_y);
-}
-
 // `budget` is the most comparisons that the analysis may make for each crossing.
 static void expect_of_scanner(const char* name, const std::string& expected, int threshold,
                               int budget, weave::Compare compare) {
-  auto options = weave::default_options();
-  options.min_agreement_per_mille = threshold;
+  auto options = options_of(threshold);
   options.min_clear_per_mille = 0;  // The search has to cope with mostly unclear samples too.
-  int64_t asked = 0;
-  auto counting = [&](weave::Crossing a, weave::Crossing b) {
-    if (++asked > budget * side * side) throw std::length_error("over budget");
-    return compare(a, b);
-  };
 
+  // The name comes first, to show which sample it was if that goes over its budget.
+  std::printf("%-24s ", name);
+  std::fflush(stdout);
   auto start = std::chrono::steady_clock::now();
-  std::string found;
-  bool was_refused = false;
-  try {
-    found = text_of(weave::analyze({side, side}, counting, options).repeat());
-  } catch (const weave::NoRepeat& refusal) {
-    was_refused = true;
-    const auto& reason = refusal.reason;
-    if (reason.kind == weave_NoRepeat_no_pattern) found = "no pattern";
-    else if (reason.kind == weave_NoRepeat_too_unclear) found = "too unclear";
-    else found = "near " + text_of(reason.below_threshold.repeat);
-  } catch (const std::length_error& error) {
-    found = error.what();
-  }
-
+  auto outcome = outcome_of({side, side}, compare, options, budget * side * side);
   std::chrono::duration<double> time = std::chrono::steady_clock::now() - start;
-  std::printf("%-24s %-22s %6.1f comparisons a crossing, %5.2f s\n", name, found.c_str(),
-              double(asked) / (side * side), time.count());
-  check(expected == any_refusal ? was_refused : found == expected);
+  std::printf("%-22s %6.1f comparisons a crossing, %5.2f s\n", outcome.headline().c_str(),
+              double(outcome.comparisons) / (side * side), time.count());
+  check(expected == any_refusal ? !outcome.report : outcome.headline() == expected);
 }
 
 static void expect(const char* name, const std::string& expected, int threshold, int budget,

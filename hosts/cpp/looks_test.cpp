@@ -1,27 +1,22 @@
 // Checks the unit's looks and examples, in cloth of many widths and with poor scanners. The argument
 // is how far apart the widths are.
 #include <algorithm>
+#include <array>
 #include <cstdio>
-#include <sstream>
 
+#include "outcome.hpp"
 #include "right_unit.hpp"
 
 static int stride = 10;
 
 constexpr int stain = 2;
 
-// Gives what the examples show, the looks, the number of runs and the slips.
-static std::string summary_of(const weave::Report& report, const Look& look) {
-  std::ostringstream out;
-  for (auto cell : report.unit()) out << ".#o"[look(cell.value.example.x, cell.value.example.y)];
-  out << " ";
-  for (auto cell : report.unit()) out << cell.value.look;
-  out << "; runs: " << report.runs().size();
-  for (auto slip : report.slips()) {
-    out << (slip.direction == weave_Direction_warp ? "; end " : "; pick ") << slip.thread
-        << (slip.kind == weave_SlipKind_left_out ? " left out" : " doubled");
-  }
-  return out.str();
+// Two cells have look 0 and a raised example, and then two have look 1 and a sunk one.
+static bool has_twill_unit(const weave::Report& report, const Look& look) {
+  return std::ranges::equal(report.unit(), std::array{0, 0, 1, 1}, [&](auto cell, int number) {
+    auto example = cell.value.example;
+    return cell.value.look == number && look(example.x, example.y) == (number == 0);
+  });
 }
 
 struct Case {
@@ -30,35 +25,37 @@ struct Case {
   // How many in each thousand pairs the scanner is unclear about, and wrong about.
   int unclear = 0, wrong = 0;
   bool find_slips = true;
-  // How the summary ends, at a width of 240.
-  std::string expected;
+  // What the report has at a width of 240, where its unit has to be right.
+  bool is_twill = true;
+  size_t runs = 0;
+  std::string slips = "";
   // The most comparisons for each crossing, on average.
   double budget;
 };
 
 static void try_widths(const Case& test) {
-  auto options = weave::default_options();
-  options.find_slips = test.find_slips;
+  auto options = options_of(950, test.find_slips);
   int64_t asked = 0, crossings = 0;
   int wrong_units = 0;
-  std::string summary;
+  bool is_as_expected = false;
   for (int width = 220; width < 270; width += stride) {
     auto compare = poor_scanner_of(test.look, width, test.unclear, test.wrong);
-    auto report = weave::analyze({width, 240}, [&](auto a, auto b) {
-      asked++;
-      return compare(a, b);
-    }, options);
+    auto outcome = outcome_of({width, 240}, compare, options);
+    const auto& report = outcome.report.value();
+    asked += outcome.comparisons;
     crossings += width * 240;
 
     check(std::ranges::all_of(report.unit(), [](auto cell) { return cell.is_some; }));
     bool is_right = has_right_unit(report, {width, 240}, test.look);
     wrong_units += !is_right;
-    if (width == 240) summary = is_right ? summary_of(report, test.look) : "a wrong unit";
+    if (width != 240) continue;
+    is_as_expected = is_right && (!test.is_twill || has_twill_unit(report, test.look)) &&
+                     report.runs().size() == test.runs && text_of(report.slips()) == test.slips;
   }
 
   std::printf("%-32s %2d wrong units, %5.1f comparisons a crossing\n", test.name, wrong_units,
               double(asked) / crossings);
-  check(summary.ends_with(test.expected));
+  check(is_as_expected);
   check(wrong_units <= 1);
   check(asked <= test.budget * crossings);
 }
@@ -71,45 +68,46 @@ static int herringbone(int64_t x, int64_t y) { return twill(x % 16 < 8 ? x : 17 
 
 static void a_damaged_edge_stays_out_of_the_unit() {
   try_widths({.name = "six stained picks", .look = stained_picks(6, twill), .wrong = 30,
-              .expected = "##.. 0011; runs: 6", .budget = 6.9});
+              .runs = 6, .budget = 6.9});
   try_widths({.name = "the same, with find_slips off", .look = stained_picks(6, twill), .wrong = 30,
-              .find_slips = false, .expected = "##.. 0011; runs: 6", .budget = 6.8});
+              .find_slips = false, .runs = 6, .budget = 6.8});
   try_widths({.name = "one stained pick", .look = stained_picks(1, twill), .unclear = 300,
-              .wrong = 20, .expected = "##.. 0011; runs: 1", .budget = 6.0});
+              .wrong = 20, .runs = 1, .budget = 6.0});
 
   Look miswoven = [](auto x, auto y) { return twill(x, y < 2 ? y + 3 : y); };
   try_widths({.name = "two miswoven picks", .look = miswoven, .unclear = 300, .wrong = 20,
-              .expected = "##.. 0011; runs: 2", .budget = 6.0});
+              .runs = 2, .budget = 6.0});
 
   Look slipped = [](auto x, auto y) { return twill(x, y + (y >= 100)); };
   try_widths({.name = "stained picks and a slip", .look = stained_picks(6, slipped), .wrong = 30,
-              .expected = "##.. 0011; runs: 6; pick 100 left out", .budget = 93.0});
+              .runs = 6, .slips = "pick 100 left out", .budget = 93.0});
 
   Look stained_ends = [](auto x, auto y) { return x < 6 ? stain : herringbone(x, y); };
   try_widths({.name = "a herringbone's stained ends", .look = stained_ends, .unclear = 300,
-              .wrong = 20, .expected = "; runs: 6", .budget = 52.6});
+              .wrong = 20, .is_twill = false, .runs = 6, .budget = 52.6});
 }
 
 static void unclear_answers_add_no_looks() {
   try_widths({.name = "a mostly unclear herringbone", .look = herringbone, .unclear = 700,
-              .expected = "; runs: 0", .budget = 74.1});
+              .is_twill = false, .runs = 0, .budget = 74.1});
   try_widths({.name = "a poorly scanned herringbone", .look = herringbone, .unclear = 300,
-              .wrong = 20, .expected = "; runs: 0", .budget = 47.8});
+              .wrong = 20, .is_twill = false, .runs = 0, .budget = 47.8});
 }
 
 static void cells_that_cannot_be_compared_on_the_first_pick_still_share_looks() {
   auto compare = scanner_of(twill);
-  auto report = weave::analyze({240, 240}, [&](auto a, auto b) {
+  auto outcome = outcome_of({240, 240}, [&](auto a, auto b) {
     return a.y == 0 && b.y == 0 && a.x % 4 != b.x % 4 ? weave::Likeness::unclear : compare(a, b);
   });
-  check(summary_of(report, twill) == "##.. 0011; runs: 0" && report.tally().matches == 57600);
+  check(outcome.summary() == "4x1 step 1,0; 57600 match" && has_twill_unit(*outcome.report, twill));
 }
 
 static void a_faultless_scanner_lists_the_whole_stain() {
   Look look = stained_picks(6, twill);
-  auto report = weave::analyze({240, 240}, scanner_of(look));
-  check(summary_of(report, look) == "##.. 0011; runs: 6" && report.tally().matches == 56160);
-  for (const auto& run : report.runs()) check(run.crossings.size == 240);
+  std::string expected = "4x1 step 1,0; 56160 match";
+  for (int pick = 0; pick < 6; pick++) expected += "; run of 240 on " + std::to_string(pick);
+  auto outcome = outcome_of({240, 240}, scanner_of(look));
+  check(outcome.summary() == expected && has_twill_unit(*outcome.report, look));
 }
 
 int main(int argc, char** argv) {

@@ -3,74 +3,31 @@
 // it leaves out or stains.
 #include <cstdio>
 #include <ctime>
-#include <sstream>
 #include <utility>
 
-#include "check.hpp"
-
-struct Outcome {
-  std::string summary;
-  int64_t comparisons = 0;
-};
-
-static Outcome outcome_of(weave::Sample sample, const weave::Compare& compare, int threshold = 950,
-                          bool find_slips = true) {
-  auto options = weave::default_options();
-  options.min_agreement_per_mille = threshold;
-  options.find_slips = find_slips;
-  int64_t asked = 0;
-  auto counting = [&](auto a, auto b) {
-    asked++;
-    return compare(a, b);
-  };
-
-  std::ostringstream out;
-  try {
-    auto report = weave::analyze(sample, counting, options);
-    auto [width, height, step_x, step_y] = report.repeat();
-    out << width << "x" << height << " step " << step_x << "," << step_y << "; "
-        << report.tally().matches << " match";
-    for (auto slip : report.slips()) {
-      out << (slip.direction == weave_Direction_warp ? "; end " : "; pick ") << slip.thread
-          << (slip.kind == weave_SlipKind_left_out ? " left out" : " doubled");
-    }
-    for (const auto& run : report.runs()) {
-      out << "; run of " << run.crossings.size << " on " << run.thread;
-    }
-  } catch (const weave::NoRepeat& refusal) {
-    out << "refused: " << refusal.what();
-  }
-  return {out.str(), asked};
-}
+#include "outcome.hpp"
 
 static Look without_pick(int64_t pick, Look look) {
   return [=](auto x, auto y) { return look(x, y + (y >= pick)); };
 }
 
-static void expect(const std::string& expected, weave::Sample sample, Look look,
-                   int threshold = 950) {
-  std::string found = outcome_of(sample, scanner_of(look), threshold).summary;
-  if (found != expected) std::cerr << "expected " << expected << "\nbut found " << found << "\n";
-  check(found == expected);
-}
-
 static void expect_the_same_refusal(weave::Sample sample, Look look, int threshold = 950) {
-  std::string off = outcome_of(sample, scanner_of(look), threshold, false).summary;
-  check(off.starts_with("refused"));
-  expect(off, sample, look, threshold);
+  auto off = outcome_of(sample, scanner_of(look), options_of(threshold, false));
+  check(!off.report);
+  expect_summary(off.summary(), sample, look, threshold);
 }
 
 static int color_check(int64_t x, int64_t y) { return (twill(x, y) ? x : y) % 60 < 30; }
 
 static void a_left_out_pick_is_found_wherever_it_pays(int stride) {
   for (int pick = 3; pick <= 237; pick += stride) {
-    expect("4x1 step 1,0; 57600 match; pick " + std::to_string(pick) + " left out", {240, 240},
-           without_pick(pick, twill));
+    expect_summary("4x1 step 1,0; 57600 match; pick " + std::to_string(pick) + " left out",
+                   {240, 240}, without_pick(pick, twill));
   }
-  expect("4x1 step 1,0; 57360 match; run of 120 on 0; run of 120 on 1", {240, 240},
-         without_pick(2, twill));
-  expect("4x1 step 1,0; 57360 match; run of 120 on 238; run of 120 on 239", {240, 240},
-         without_pick(238, twill));
+  expect_summary("4x1 step 1,0; 57360 match; run of 120 on 0; run of 120 on 1", {240, 240},
+                 without_pick(2, twill));
+  expect_summary("4x1 step 1,0; 57360 match; run of 120 on 238; run of 120 on 239", {240, 240},
+                 without_pick(238, twill));
 }
 
 // Its unit is `size` each way, and steps by half of that.
@@ -82,16 +39,18 @@ static Look stained_brick(int64_t size, int64_t pick) {
 
 static void a_stained_thread_is_one_run_and_no_slip(int stride) {
   auto expect_stain_on = [](int pick) {
-    expect("60x60 step 30,0; 57360 match; run of 240 on " + std::to_string(pick), {240, 240},
-           stained_brick(60, pick));
+    expect_summary("60x60 step 30,0; 57360 match; run of 240 on " + std::to_string(pick),
+                   {240, 240}, stained_brick(60, pick));
   };
   for (int pick : {180, 65, 120}) expect_stain_on(pick);
   for (int pick = 0; pick < 240; pick += stride) expect_stain_on(pick);
 
-  expect("60x60 step 0,30; 57360 match; run of 240 on 180", {240, 240},
-         [brick = stained_brick(60, 180)](auto x, auto y) { return brick(y, x); });
-  expect("60x60 step 30,0; 89700 match; run of 300 on 124", {300, 300}, stained_brick(60, 124));
-  expect("150x150 step 75,0; 359400 match; run of 600 on 300", {600, 600}, stained_brick(150, 300));
+  expect_summary("60x60 step 0,30; 57360 match; run of 240 on 180", {240, 240},
+                 [brick = stained_brick(60, 180)](auto x, auto y) { return brick(y, x); });
+  expect_summary("60x60 step 30,0; 89700 match; run of 300 on 124", {300, 300},
+                 stained_brick(60, 124));
+  expect_summary("150x150 step 75,0; 359400 match; run of 600 on 300", {600, 600},
+                 stained_brick(150, 300));
 }
 
 static void wrong_answers_leave_the_slip_where_it_is() {
@@ -105,29 +64,30 @@ static void wrong_answers_leave_the_slip_where_it_is() {
 
 static void wrong_answers_dont_double_a_slipped_unit() {
   Look look = [](auto x, auto y) { return (x + (x >= 119) - (x >= 45) + 3 * y + 3) % 4 < 3; };
-  check(outcome_of({244, 228}, poor_scanner_of(look, 244, 0, 30)).summary ==
+  check(outcome_of({244, 228}, poor_scanner_of(look, 244, 0, 30)).summary() ==
         "4x1 step 1,0; 55632 match; end 45 doubled; end 119 left out");
 }
 
 static void a_slip_is_charged_against_the_threshold() {
-  expect("4x1 step 1,0; 57600 match; pick 100 left out", {240, 240}, without_pick(100, twill), 995);
-  expect_the_same_refusal({240, 240}, without_pick(100, twill), 996);
+  Look slipped = without_pick(100, twill);
+  expect_summary("4x1 step 1,0; 57600 match; pick 100 left out", {240, 240}, slipped, 995);
+  expect_the_same_refusal({240, 240}, slipped, 996);
 }
 
 static void a_check_has_to_fit_twice_beside_its_slip() {
   Look slipped = without_pick(100, color_check);
-  expect("60x60 step 0,0; 57600 match", {240, 240}, color_check);
-  expect("60x60 step 0,0; 57600 match; pick 100 left out", {240, 240}, slipped);
-  expect("60x60 step 0,0; 52800 match; pick 100 left out", {240, 220}, slipped);
+  expect_summary("60x60 step 0,0; 57600 match", {240, 240}, color_check);
+  expect_summary("60x60 step 0,0; 57600 match; pick 100 left out", {240, 240}, slipped);
+  expect_summary("60x60 step 0,0; 52800 match; pick 100 left out", {240, 220}, slipped);
   expect_the_same_refusal({240, 219}, slipped);
   expect_the_same_refusal({240, 200}, slipped);
 }
 
 static void unevenly_spaced_motifs_need_a_strict_threshold() {
   Look look = [](auto x, auto y) { return x % 63 % 32 < 10 && y % 24 < 8; };
-  std::string found = outcome_of({252, 240}, scanner_of(look)).summary;
+  std::string found = outcome_of({252, 240}, scanner_of(look)).summary();
   check(found.starts_with("32x24 step 0,0; 60240 match; end 105 left out; end 168 left out; run"));
-  expect("63x24 step 0,0; 60480 match", {252, 240}, look, 990);
+  expect_summary("63x24 step 0,0; 60480 match", {252, 240}, look, 990);
 }
 
 static void flawless_cloth_takes_at_most_twice_the_comparisons() {
@@ -145,8 +105,8 @@ static void flawless_cloth_takes_at_most_twice_the_comparisons() {
   for (const auto& look : looks) {
     for (int side : {8, 24, 60, 130}) {
       for (int threshold : {900, 950}) {
-        auto on = outcome_of({side, side}, scanner_of(look), threshold);
-        auto off = outcome_of({side, side}, scanner_of(look), threshold, false);
+        auto on = outcome_of({side, side}, scanner_of(look), options_of(threshold));
+        auto off = outcome_of({side, side}, scanner_of(look), options_of(threshold, false));
         check(on.comparisons <= 2 * off.comparisons);
       }
     }
@@ -163,18 +123,12 @@ static void a_stained_motif_can_be_canceled() {
     longest_wait = std::max(longest_wait, now - std::exchange(last, now));
   };
 
-  try {
-    weave::analyze({480, 480}, [&](auto a, auto b) {
-      end_wait();
-      return compare(a, b);
-    });
-    check(false);
-  } catch (const weave::NoRepeat& refusal) {
+  auto outcome = outcome_of({480, 480}, [&](auto a, auto b) {
     end_wait();
-    check(refusal.reason.kind == weave_NoRepeat_below_threshold);
-    check(refusal.reason.below_threshold.repeat == weave::Repeat{240, 240, 0, 0});
-    check(refusal.reason.below_threshold.agreement_per_mille == 700);
-  }
+    return compare(a, b);
+  });
+  end_wait();
+  check(outcome.summary() == "near 240x240 step 0,0; 700 in 1000");
 
   std::printf("a stained motif's longest wait: %.3f s\n", double(longest_wait) / CLOCKS_PER_SEC);
   check(longest_wait < CLOCKS_PER_SEC / 4);
