@@ -3,5 +3,6 @@
 set -e
 
 stet build --lib c weave.stet -o dist/c
-make -s dist/slips_test
+make -s dist/slips_test dist/stains_test
 dist/slips_test 1
+dist/stains_test 1

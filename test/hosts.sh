@@ -2,29 +2,36 @@
 # Builds the library, and runs the C++ tests against it.
 set -e
 
-stet build --lib c weave.stet -o dist/c
-make -s -j4 dist/interface_test dist/scan dist/large_test dist/slips_test dist/looks_test \
-  dist/drawn_test
-dist/interface_test
+# Each line is a program in hosts/cpp/ and its arguments.
+runs='cancel_test
+drawn_test 50 hidden
+drawn_test 50 usual
+interface_test
+large_test 1000 accepted
+large_test 1000 refused
+looks_test
+slips_test
+stains_test'
 
-# These are slow, so they run side by side.
+stet build --lib c weave.stet -o dist/c
+make -s -j4 dist/scan $(echo "$runs" | sed 's/ .*//; s|^|dist/|' | uniq)
+
+# Most are slow, so they run side by side. Each prints once it has ended, so that lines don't mix.
+pids=
+while read -r run; do
+  if printed=$(dist/$run 2>&1); then
+    printf '%s passed\n%s\n' "$run" "$printed"
+  else
+    printf '%s FAILED\n%s\n' "$run" "$printed"
+    exit 1
+  fi &
+  pids="$pids $!"
+done <<END
+$runs
+END
+
 failed=0
-dist/large_test 1000 accepted &
-accepted=$!
-dist/large_test 1000 refused &
-refused=$!
-dist/looks_test &
-looks_test=$!
-dist/drawn_test 50 usual &
-usual=$!
-dist/drawn_test 50 hidden &
-hidden=$!
-dist/slips_test || failed=1
-wait $accepted || failed=1
-wait $refused || failed=1
-wait $looks_test || failed=1
-wait $usual || failed=1
-wait $hidden || failed=1
+for pid in $pids; do wait "$pid" || failed=1; done
 [ $failed = 0 ]
 
 dist/scan hosts/cpp/twill.txt > dist/printed

@@ -1,10 +1,5 @@
 // Analyzes many samples that have threads left out or doubled, and compares find_slips on and off.
-// It also times the waits between comparisons. The argument is how far apart the picks are that
-// it leaves out or stains.
-#include <cstdio>
-#include <ctime>
-#include <utility>
-
+// The argument is how far apart the picks are that it leaves out.
 #include "outcome.hpp"
 
 static Look without_pick(int64_t pick, Look look) {
@@ -28,29 +23,6 @@ static void a_left_out_pick_is_found_wherever_it_pays(int stride) {
                  without_pick(2, twill));
   expect_summary("4x1 step 1,0; 57360 match; run of 120 on 238; run of 120 on 239", {240, 240},
                  without_pick(238, twill));
-}
-
-// Its unit is `size` each way, and steps by half of that.
-static Look stained_brick(int64_t size, int64_t pick) {
-  return [=](auto x, auto y) {
-    return y == pick ? 2 : (x + y / size * size / 2) % size < size / 2 && y % size < size / 3;
-  };
-}
-
-static void a_stained_thread_is_one_run_and_no_slip(int stride) {
-  auto expect_stain_on = [](int pick) {
-    expect_summary("60x60 step 30,0; 57360 match; run of 240 on " + std::to_string(pick),
-                   {240, 240}, stained_brick(60, pick));
-  };
-  for (int pick : {180, 65, 120}) expect_stain_on(pick);
-  for (int pick = 0; pick < 240; pick += stride) expect_stain_on(pick);
-
-  expect_summary("60x60 step 0,30; 57360 match; run of 240 on 180", {240, 240},
-                 [brick = stained_brick(60, 180)](auto x, auto y) { return brick(y, x); });
-  expect_summary("60x60 step 30,0; 89700 match; run of 300 on 124", {300, 300},
-                 stained_brick(60, 124));
-  expect_summary("150x150 step 75,0; 359400 match; run of 600 on 300", {600, 600},
-                 stained_brick(150, 300));
 }
 
 static void wrong_answers_leave_the_slip_where_it_is() {
@@ -113,36 +85,13 @@ static void flawless_cloth_takes_at_most_twice_the_comparisons() {
   }
 }
 
-// The caller can only cancel from a comparison. This counts the processor's time, so that a busy
-// machine can't fail it.
-static void a_stained_motif_can_be_canceled() {
-  auto compare = scanner_of([](auto x, auto y) { return y < 72 ? 2 : noise(x % 240, y % 240) % 2; });
-  std::clock_t last = std::clock(), longest_wait = 0;
-  auto end_wait = [&] {
-    std::clock_t now = std::clock();
-    longest_wait = std::max(longest_wait, now - std::exchange(last, now));
-  };
-
-  auto outcome = outcome_of({480, 480}, [&](auto a, auto b) {
-    end_wait();
-    return compare(a, b);
-  });
-  end_wait();
-  check(outcome.summary() == "near 240x240 step 0,0; 700 in 1000");
-
-  std::printf("a stained motif's longest wait: %.3f s\n", double(longest_wait) / CLOCKS_PER_SEC);
-  check(longest_wait < CLOCKS_PER_SEC / 4);
-}
-
 int main(int argc, char** argv) {
   int stride = argc > 1 ? std::stoi(argv[1]) : 13;
   a_left_out_pick_is_found_wherever_it_pays(stride);
-  a_stained_thread_is_one_run_and_no_slip(stride);
   wrong_answers_leave_the_slip_where_it_is();
   wrong_answers_dont_double_a_slipped_unit();
   a_slip_is_charged_against_the_threshold();
   a_check_has_to_fit_twice_beside_its_slip();
   unevenly_spaced_motifs_need_a_strict_threshold();
   flawless_cloth_takes_at_most_twice_the_comparisons();
-  a_stained_motif_can_be_canceled();
 }
