@@ -84,6 +84,29 @@ repeat: 4 by 1, stepping 1 to the right
 crossings: 28224 match, 0 depart, 29376 unclear, 0 disputed
 END
 
+# The last cell has no majority.
+printf 'abcdabcx\nabcdabcx\n' > $dir/disputed.txt
+prints $dir/disputed.txt 750 <<'END'
+repeat: 4 by 1
+  abc?
+crossings: 12 match, 0 depart, 0 unclear, 4 disputed
+disputed crossing at (3, 0)
+disputed crossing at (7, 0)
+disputed crossing at (3, 1)
+disputed crossing at (7, 1)
+END
+
+# A repeat that drops, in lines that end with a carriage return and a line feed.
+printf '%s\r\n' '#.' '#.' '.#' '.#' '#.' '#.' '.#' '.#' > $dir/dropped.txt
+prints $dir/dropped.txt <<'END'
+repeat: 1 by 4, dropping 2
+  #
+  #
+  .
+  .
+crossings: 16 match, 0 depart, 0 unclear, 0 disputed
+END
+
 # Takes the exit code and the message to expect, and then scan's arguments.
 refuses() {
   expected=$1 message=$2 code=0
@@ -95,6 +118,9 @@ refuses() {
 refuses 1 'likeliest repeat is 4 by 1, but only 974 in 1000' hosts/cpp/twill.txt 990
 sed '3,$s/./?/g' hosts/cpp/twill.txt > $dir/smudged.txt
 refuses 1 'too little of the sample is clear' $dir/smudged.txt
+twill 7 > $dir/small.txt
+refuses 1 '^scan: found no repeat that fits twice each way$' $dir/small.txt > $dir/report
+[ ! -s $dir/report ]
 refuses 2 '500 < it <= 1000' hosts/cpp/twill.txt 95
 refuses 2 "isn't a whole number" hosts/cpp/twill.txt 0.95
 refuses 2 'valid Size' $dir/edged.txt 950 -1 0 0 0
