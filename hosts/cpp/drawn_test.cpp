@@ -7,7 +7,7 @@
 #include <random>
 #include <vector>
 
-#include "check.hpp"
+#include "outcome.hpp"
 
 static std::mt19937_64 rng;
 
@@ -78,22 +78,30 @@ static Weave any_weave() {
   return kinds[draw(0, 4)]();
 }
 
-// `lost` is what the cloth's damage takes from the score of the repeat that it was woven with.
-// `cell` is that repeat's, with no slip counted.
+// Slips change `look`, and a stain lies over that, so they can be added in either order. `cell` is
+// the woven repeat's, with no slip counted.
 struct Cloth {
   weave::Sample sample;
   int64_t area;
   Look look;
   Look cell;
-  int64_t lost = 0;
-  // With both a slip and a stain, only the area is checked, and not at the strictest thresholds.
-  bool may_score_less = false;
+  Look is_stained = [](auto, auto) { return false; };
+  // What each kind of damage takes from the score of the woven repeat.
+  int64_t lost_to_slips = 0, lost_to_stains = 0;
+
+  int at(int64_t x, int64_t y) const { return is_stained(x, y) ? 9 : look(x, y); }
+  bool has_slip_and_stain() const { return lost_to_slips > 0 && lost_to_stains > 0; }
+
+  int64_t woven_score() const {
+    return sample.width * sample.height - lost_to_slips - lost_to_stains;
+  }
 };
 
 static Cloth transposed(Cloth cloth) {
   std::swap(cloth.sample.width, cloth.sample.height);
-  cloth.look = [look = cloth.look](auto x, auto y) { return look(y, x); };
-  cloth.cell = [cell = cloth.cell](auto x, auto y) { return cell(y, x); };
+  for (Look* look : {&cloth.look, &cloth.cell, &cloth.is_stained}) {
+    *look = [before = *look](auto x, auto y) { return before(y, x); };
+  }
   return cloth;
 }
 
@@ -113,9 +121,8 @@ static Cloth flawless(Weave weave) {
 
 static Cloth stained(Cloth cloth) {
   int64_t end = draw(0, cloth.sample.width - 1);
-  cloth.look = [=, look = cloth.look](auto x, auto y) { return x == end ? 9 : look(x, y); };
-  cloth.may_score_less = cloth.lost > 0;
-  cloth.lost += cloth.sample.height;
+  cloth.is_stained = [=, was = cloth.is_stained](auto x, auto y) { return x == end || was(x, y); };
+  cloth.lost_to_stains += cloth.sample.height;
   return cloth;
 }
 
@@ -123,7 +130,7 @@ constexpr int left_out = 1, doubled = -1;
 
 static Cloth slipped_at(Cloth cloth, int64_t end, int offset) {
   cloth.look = [=, look = cloth.look](auto x, auto y) { return look(x + offset * (x >= end), y); };
-  cloth.lost = cloth.sample.height;
+  cloth.lost_to_slips += cloth.sample.height;
   return cloth;
 }
 
@@ -145,7 +152,7 @@ static int64_t gain_of_slip(const Cloth& cloth) {
   auto [width, height] = cloth.sample;
   std::vector<std::map<int, int64_t>> looks_by_cell(cloth.area);
   for (int64_t y = 0; y < height; y++) {
-    for (int64_t x = 0; x < width; x++) looks_by_cell[cloth.cell(x, y)][cloth.look(x, y)]++;
+    for (int64_t x = 0; x < width; x++) looks_by_cell[cloth.cell(x, y)][cloth.at(x, y)]++;
   }
 
   int64_t score_without = 0;
@@ -157,7 +164,7 @@ static int64_t gain_of_slip(const Cloth& cloth) {
     }
     if (2 * most > all) score_without += most;
   }
-  return width * height - cloth.lost - score_without;
+  return cloth.woven_score() - score_without;
 }
 
 // Draws until the slip pays, but by under a thread. The sample has room for a unit that's one end
@@ -172,28 +179,33 @@ static Cloth blocks_with_a_faint_slip(int offset) {
   }
 }
 
+// At the strictest thresholds, the search may miss a slip that comes with a stain. README.md lists
+// that among its limits.
+static int any_threshold(const Cloth& cloth) {
+  return draw(0, 1) ? 950 : draw(900, cloth.has_slip_and_stain() ? 975 : 990);
+}
+
 static bool is_reported_well(const Cloth& cloth) {
   auto [width, height] = cloth.sample;
   std::vector<int> looks;
   for (int64_t y = 0; y < height; y++) {
-    for (int64_t x = 0; x < width; x++) looks.push_back(cloth.look(x, y));
+    for (int64_t x = 0; x < width; x++) looks.push_back(cloth.at(x, y));
   }
 
-  auto options = weave::default_options();
-  options.min_agreement_per_mille = draw(0, 1) ? 950 : draw(900, cloth.may_score_less ? 975 : 990);
   auto scanner = scanner_of([&](auto x, auto y) { return looks[y * cloth.sample.width + x]; });
-  try {
-    auto report = weave::analyze(cloth.sample, scanner, options);
-    int64_t score = report.tally().matches;
-    for (auto slip : report.slips()) {
-      score -= slip.direction == weave_Direction_warp ? height : width;
-    }
-    int64_t area = report.repeat().width * report.repeat().height;
-    if (2 * area > 3 * cloth.area && gain_of_slip(cloth) > 0) return false;
-    return cloth.may_score_less || cloth.area >= 2 * area || score >= width * height - cloth.lost;
-  } catch (const weave::NoRepeat&) {
-    return false;
+  auto report = outcome_of(cloth.sample, scanner, options_of(any_threshold(cloth))).report;
+  if (!report) return false;
+
+  int64_t area = report->repeat().width * report->repeat().height;
+  if (2 * area > 3 * cloth.area && gain_of_slip(cloth) > 0) return false;
+
+  // The woven score is only promised with one kind of damage, and not of a far smaller unit.
+  if (cloth.has_slip_and_stain() || cloth.area >= 2 * area) return true;
+  int64_t score = report->tally().matches;
+  for (auto slip : report->slips()) {
+    score -= slip.direction == weave_Direction_warp ? height : width;
   }
+  return score >= cloth.woven_score();
 }
 
 static bool all_are_reported_well(const char* name, int count, Cloth (*draw_cloth)()) {
