@@ -10,8 +10,8 @@ import ./recall { Recall }
 import ./repeat { Repeat }
 import ./sample { Crossing, Direction, Sample }
 import ./scanner { Compare, Likeness, Stopped, ask }
-import ./screen { Shift, shifts_of }
 import ./shapes { Shape }
+import ./shifts { Shift, ShiftTable, repeats_that_hold, shifts_of }
 import ./window { whole }
 
 // A crossing that a shift has to carry, with those around it, and with the one `beyond` if there is
@@ -23,8 +23,8 @@ type Findings = passed(u32) | refuted
 pub type LandmarkScreen {
   rng: Rng,
   sets: List<List<Landmark>>,
-  // How many of the sets each shift of up to half the sample has passed, row by row.
-  shifts: List<Findings>,
+  // How many of the sets each shift has passed.
+  shifts: ShiftTable<Findings>,
   // A long shift's landmarks may drop the true repeat. A small sample can afford to do without
   // those of this many more fits.
   spare_fits: Int,
@@ -54,7 +54,7 @@ pub fn LandmarkScreen.new(edit recall: Recall, compare: Compare) -> LandmarkScre
     rng: random.new(1),
     sets: [places],
     spare_fits: min(max_spare_fits, spare_crossings / sample.crossing_count()),
-    shifts: List.filled((sample.height / 2 + 1) * (sample.width / 2 + 1), Findings.passed(0)),
+    shifts: ShiftTable(sample, Findings.passed(0)),
   }
 }
 
@@ -67,30 +67,9 @@ pub fn LandmarkScreen.survivors(
 ) -> List<Repeat> {
   claim before ask(a, b) { (old recall).covers(a, b) }
 
-  Shape { width, height } = shape
-  repeats_across = is_least(width, x => @supports(Shift { x, y: 0 }, edit recall, compare))
-  repeats_down = is_least(height, y => @supports(Shift { x: 0, y }, edit recall, compare))
-
-  var repeats = List<Repeat>()
-  if repeats_across and repeats_down { repeats.push(Repeat { width, height }) }
-
-  if repeats_across {
-    for step_x in 1..width {
-      if @supports(Shift { x: step_x, y: height }, edit recall, compare) {
-        repeats.push(Repeat { width, height, step_x })
-      }
-    }
-  }
-
-  if repeats_down {
-    for step_y in 1..height {
-      if @supports(Shift { x: width, y: step_y }, edit recall, compare) {
-        repeats.push(Repeat { width, height, step_y })
-      }
-    }
-  }
-
-  repeats
+  across = is_least(shape.width, x => @supports(Shift { x, y: 0 }, edit recall, compare))
+  down = is_least(shape.height, y => @supports(Shift { x: 0, y }, edit recall, compare))
+  repeats_that_hold(shape, across, down, shift => @supports(shift, edit recall, compare))
 }
 
 pub fn LandmarkScreen.passes(
@@ -133,7 +112,7 @@ fn is_least(length: Size, holds: fn(Size) -> Bool fails Stopped) -> Bool {
 
 fn LandmarkScreen.supports(edit self, shift: Shift, edit recall: Recall, compare: Compare) -> Bool {
   recall.count_steps(1, compare)
-  edit findings = @shifts[shift.y * (recall.sample.width / 2 + 1) + shift.x]
+  edit findings = @shifts.at(shift)
   while findings is :passed(count) and @sets.get(count) is some(next) {
     findings = if carries_enough(shift, next, edit @rng, edit recall, compare) {
       :passed(count + 1)

@@ -4,16 +4,11 @@
 
 import random { Rng }
 import ./repeat { Repeat }
-import ./sample { Crossing, Sample, ThreadIndex }
+import ./sample { Crossing, Sample }
 import ./scanner { Compare, ask }
+import ./shapes { Shape }
+import ./shifts { Shift, ShiftTable, repeats_that_hold, shifts_of }
 import ./spot_check { Evidence, Probes, spot_check }
-
-pub data Shift { x: ThreadIndex, y: ThreadIndex } where x > 0 or y > 0
-
-// Returns the shifts to a unit's copy on the right, and to its copy below.
-pub fn shifts_of(repeat: Repeat) -> [Shift; 2] {
-  [Shift { x: repeat.width, y: repeat.step_y }, Shift { x: repeat.step_x, y: repeat.height }]
-}
 
 pub type Screen {
   pub readonly sample: Sample,
@@ -21,8 +16,7 @@ pub type Screen {
   // A spot check starts from each set in turn. The first is spread over the sample, and each of the
   // others has the crossings that some repeat failed to explain.
   probe_sets: List<Probes>,
-  // What's known of each shift of up to half the sample, row by row.
-  shifts: List<Findings>,
+  shifts: ShiftTable<Findings>,
 }
   claim every probes in @probe_sets { @sample.has_all(probes.crossings) }
 
@@ -52,7 +46,7 @@ pub fn Screen.new(sample: Sample, compare: Compare) -> Screen {
     if probes.size == wanted { break }
   }
 
-  shifts = List.filled((sample.height / 2 + 1) * (sample.width / 2 + 1), Findings {})
+  shifts = ShiftTable(sample, Findings {})
   Screen { sample, rng, probe_sets: [Probes { kind: :typical, crossings: probes }], shifts }
 }
 
@@ -65,13 +59,39 @@ pub fn Screen.require_explaining(edit self, take crossings: List<Crossing>) {
   @probe_sets.push(Probes { kind: :departures, crossings, forgive_a_thread: true })
 }
 
-// Says whether crossings look like those that are a whole number of such shifts away.
-pub fn Screen.evidence_for(edit self, shift: Shift, compare: Compare) -> Evidence {
+// Returns the repeats of one shape whose shifts survive.
+pub fn Screen.survivors(edit self, shape: Shape, compare: Compare) -> List<Repeat> {
   claim before ask(first, second) {
     (old self).sample.has(first) and (old self).sample.has(second)
   }
 
-  edit findings = @shifts[shift.y * (@sample.width / 2 + 1) + shift.x]
+  across = @evidence_for(Shift { x: shape.width, y: 0 }, compare) is :supported
+  down = @evidence_for(Shift { x: 0, y: shape.height }, compare) is :supported
+  repeats_that_hold(shape, across, down, shift => {
+    @evidence_for(shift, compare) is :supported
+      and @evidence_for(to_distant_copy(shift, shape, @sample), compare) is not :refuted
+  })
+}
+
+// Nearby copies of a unit that steps or drops may all be in one faulty band. This takes its
+// slanting shift, and returns the one to a copy that's a quarter of the sample away.
+fn to_distant_copy(shift: Shift, shape: Shape, sample: Sample) -> Shift {
+  if shift.y == shape.height {
+    copies = sample.height.ceil_div(4 * shape.height)
+    Shift { x: copies * shift.x % shape.width, y: copies * shift.y }
+  } else {
+    copies = sample.width.ceil_div(4 * shape.width)
+    Shift { x: copies * shift.x, y: copies * shift.y % shape.height }
+  }
+}
+
+// Says whether crossings look like those that are a whole number of such shifts away.
+fn Screen.evidence_for(edit self, shift: Shift, compare: Compare) -> Evidence {
+  claim before ask(first, second) {
+    (old self).sample.has(first) and (old self).sample.has(second)
+  }
+
+  edit findings = @shifts.at(shift)
   while findings.evidence is not :refuted and findings.sets_checked < @probe_sets.size {
     evidence = check_shift(shift, @sample, @probe_sets[findings.sets_checked], edit @rng, compare)
     if evidence is not :unseen { findings.evidence = evidence }
@@ -162,12 +182,6 @@ fn check_shift(
       sample.crossing(at.x + times * shift.x, at.y + times * shift.y)
     },
   )
-}
-
-fn Shift.times_within(self, room_x: Int, room_y: Int) -> Int {
-  if @x == 0 { return room_y / @y }
-  if @y == 0 { return room_x / @x }
-  min(room_x / @x, room_y / @y)
 }
 
 // A probe's partners are the crossings of its cell, one in each block.

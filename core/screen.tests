@@ -1,4 +1,5 @@
 import ./cloth { Cloth, plain, twill, woven }
+import ./sample { ThreadIndex }
 
 fn screen_of(cloth: Cloth) -> Screen { Screen(cloth.sample(), cloth.scanner()) }
 

@@ -5,8 +5,8 @@ import ./divisors
 import ./repeat { Repeat }
 import ./sample { Sample }
 import ./scanner { Compare, ask, offer_to_stop }
-import ./screen { Screen, Shift }
-import ./shapes { Shape, Shapes, smallest_first }
+import ./screen { Screen }
+import ./shapes { Shapes, smallest_first }
 import ./standings { Standing, find_winner, rival_limit }
 import ./survey { Survey, Threshold }
 
@@ -60,7 +60,7 @@ pub fn smallest_repeat(sample: Sample, threshold: Threshold, compare: Compare) -
 
   var shapes = Shapes(sample)
   while shapes.next_under(search.cell_limit()) is some(shape) {
-    for repeat in search.survivors(shape, compare) {
+    for repeat in search.screen.survivors(shape, compare) {
       if repeat.cell_count() < search.cell_limit() { search.verify(repeat, compare) }
     }
   }
@@ -156,53 +156,6 @@ fn Search.replace_near_miss(edit self, repeat: Repeat, least: Int, compare: Comp
 
 spec fn Search.is_grounded(self) -> Bool {
   if @accepted is some(best) { best.is_grounded() }
-}
-
-// Returns the repeats of one shape whose shifts survive the screen. Nearby copies of a stepped unit
-// may all be in one faulty band, so one that's a quarter of the sample away is tried too.
-fn Search.survivors(edit self, shape: Shape, compare: Compare) -> List<Repeat> {
-  claim before ask(first, second) {
-    (old self).sample.has(first) and (old self).sample.has(second)
-  }
-
-  claim identical(@accepted, old @accepted)
-
-  Shape { width, height } = shape
-  repeats_across = @supports(Shift { x: width, y: 0 }, compare)
-  repeats_down = @supports(Shift { x: 0, y: height }, compare)
-
-  var repeats = List<Repeat>()
-  if repeats_across and repeats_down { repeats.push(Repeat { width, height }) }
-
-  if repeats_across {
-    copies = @sample.height.ceil_div(4 * height)
-    for step_x in 1..width {
-      if @supports(Shift { x: step_x, y: height }, compare)
-          and not @refutes(Shift { x: copies * step_x % width, y: copies * height }, compare) {
-        repeats.push(Repeat { width, height, step_x })
-      }
-    }
-  }
-
-  if repeats_down {
-    copies = @sample.width.ceil_div(4 * width)
-    for step_y in 1..height {
-      if @supports(Shift { x: width, y: step_y }, compare)
-          and not @refutes(Shift { x: copies * width, y: copies * step_y % height }, compare) {
-        repeats.push(Repeat { width, height, step_y })
-      }
-    }
-  }
-
-  repeats
-}
-
-fn Search.supports(edit self, shift: Shift, compare: Compare) -> Bool {
-  @screen.evidence_for(shift, compare) is :supported
-}
-
-fn Search.refutes(edit self, shift: Shift, compare: Compare) -> Bool {
-  @screen.evidence_for(shift, compare) is :refuted
 }
 
 // Millions of repeats may fit no better than one that was surveyed, such as its multiples, so the
