@@ -3,6 +3,7 @@
 
 import random
 import ./course { Course, Threads, best_course, tie_order }
+import ./majority { panel }
 import ./recall { Recall }
 import ./repeat { Repeat }
 import ./sample { Crossing, Direction, Sample, crossing_on }
@@ -178,7 +179,6 @@ fn Fit.likeness_to(
 
 const voters_per_cell = 32
 const votes_to_win = 8
-const max_witnesses = 3
 
 fn Fit.learn_unit(edit self, within: Window, edit recall: Recall, compare: Compare) {
   var voters = List.filled(@repeat.cell_count(), List<Crossing>())
@@ -204,11 +204,7 @@ fn commonest(crossings: [Crossing], edit recall: Recall, compare: Compare) -> Li
     if groups[index].size == votes_to_win { break }
   }
 
-  if groups.max_by(group => group.size) is some(most) and most.size >= 2 {
-    most.first_items(max_witnesses)
-  } else {
-    []
-  }
+  if groups.max_by(group => group.size) is some(most) and most.size >= 2 { panel(most) } else { [] }
 }
 
 // About what a survey would find, in crossings of the whole sample.

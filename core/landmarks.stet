@@ -96,11 +96,15 @@ pub fn LandmarkScreen.passes_without_landmarks(
   shifts_of(repeat).all(shift => carries_enough(shift, @sets[0], edit rng, edit recall, compare))
 }
 
+// A true length may be a few copies of one that holds on most patches, and dropping those loses
+// true repeats. So a length is only dropped for being this many copies of another, or more.
+const min_copies_to_drop = 5
+
 // Says whether a length holds, and not just because all the multiples of a far shorter one do. In
 // that case its units would be copies of some that were screened already.
 fn is_least(length: Size, holds: fn(Size) -> Bool fails Stopped) -> Bool {
   if not holds(length) { return false }
-  for part in 1..=length / 5 {
+  for part in 1..=length / min_copies_to_drop {
     if length % part != 0 { continue }
     var multiple = part
     while multiple < length and holds(multiple) { multiple += part }
@@ -245,8 +249,11 @@ pub fn LandmarkScreen.learn_from(edit self, fit: Fit, edit recall: Recall, compa
   @sets.push(if is_first_worse { first } else { second })
 }
 
+// A short shift fits in the sample this many times each way, so it seldom leads out of it.
+const short_shift_fits = 8
+
 fn is_short(shift: Shift, sample: Sample) -> Bool {
-  8 * shift.x <= sample.width and 8 * shift.y <= sample.height
+  short_shift_fits * shift.x <= sample.width and short_shift_fits * shift.y <= sample.height
 }
 
 fn chances(shift: Shift, losses: [Crossing], sample: Sample) -> Int {

@@ -2,16 +2,16 @@
 // disputed cell as matching, so it can miss a slip that gains little more than its thread.
 
 import ./course { tie_order }
-import ./recall { Recall, sorted_looks }
+import ./recall { Recall, look_numbers }
 import ./repeat { Repeat }
 import ./sample { Crossing, Direction, crossing_on }
 import ./scanner { Compare, ask }
-import ./slips { Slip, SlipKind }
+import ./slips { Slip, SlipKind, negligible_ratio }
 
 // How many crossings of each look are in each cell.
-type Ballot { cells: List<[Int; sorted_looks]> }
+type Ballot { cells: List<[Int; look_numbers]> }
 
-fn matches_in(counts: [Int; sorted_looks]) -> Int {
+fn matches_in(counts: [Int; look_numbers]) -> Int {
   most = counts.max() else panic("there's a count for each look")
   if most >= 2 and 2 * most > counts.sum() { most } else { 0 }
 }
@@ -23,18 +23,17 @@ fn Ballot.add(edit self, cell: Size, look: Size, change: Int) -> Int {
   matches_in(@cells[cell]) - before
 }
 
-// Returns the slip that gives the best score, of those that pay and leave under an eighth of a
-// thread's worth of misfits, or at most `spare`. One that leaves more may only have broken a tie in
-// sound cloth.
+// Returns the slip that gives the best score, of those that pay and leave negligible misfits, or at
+// most `spare`. One that leaves more may only have broken a tie in sound cloth.
 pub fn best(repeat: Repeat, edit recall: Recall, compare: Compare, spare: Int = 0) -> Slip? {
   claim before ask(a, b) { (old recall).covers(a, b) }
 
   if repeat.cell_count() == 1 { return none }
   sample = recall.sample
-  var unmoved = Ballot { cells: List.filled(repeat.cell_count(), [0; sorted_looks]) }
+  var unmoved = Ballot { cells: List.filled(repeat.cell_count(), [0; look_numbers]) }
   for index in 0..sample.crossing_count() {
     at = sample.crossing_at(index)
-    look = recall.sorted_look(at, compare) else continue
+    look = recall.look_number(at, compare) else continue
     unmoved.cells[repeat.cell_of(at)][look] += 1
   }
 
@@ -51,13 +50,13 @@ pub fn best(repeat: Repeat, edit recall: Recall, compare: Compare, spare: Int = 
       for thread in reverse 1..sample.thread_count(direction) {
         for along in 0..length {
           at = crossing_on(direction, thread, along)
-          look = recall.sorted_look(at, compare) else continue
+          look = recall.look_number(at, compare) else continue
           explained += ballot.add(repeat.cell_of(at), look, -1)
           explained += ballot.add(repeat.cell_at(at.x + right, at.y + down), look, 1)
         }
 
         left = misfits - explained
-        if explained > length and (8 * left < length or left <= spare) {
+        if explained > length and (negligible_ratio * left < length or left <= spare) {
           gains.push((Slip { direction, thread, kind }, explained - length))
         }
       }

@@ -180,7 +180,8 @@ fn draw_witnesses(crossings: [Crossing], marks: [Mark]) -> List<Crossing> {
   rng.sample(matching, max_witnesses)
 }
 
-const panel_size = 3
+// This many witnesses judge a crossing, so that no single wrong or unclear answer decides it.
+pub const panel_size = 3
 
 // Returns as many of a majority's witnesses as it takes to judge one crossing.
 pub fn panel(witnesses: [Crossing]) -> [Crossing] { witnesses.first_items(panel_size) }

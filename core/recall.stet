@@ -4,7 +4,7 @@
 // often.
 
 import random
-import ./majority { panel }
+import ./majority { panel, panel_size }
 import ./sample { Crossing, Sample }
 import ./scanner { Compare, Likeness, ask, judge, offer_to_stop }
 import ./survey { Survey }
@@ -51,7 +51,7 @@ pub fn Recall.new(sample: Sample, compare: Compare) -> Recall {
 const look_draws = 48
 const max_common_looks = 8
 
-// Returns three witnesses for each of the looks that turn up often in a few crossings.
+// Returns a panel of witnesses for each of the looks that turn up often in a few crossings.
 fn common_looks(sample: Sample, compare: Compare) -> List<List<Crossing>> {
   claim before ask(first, second) { sample.has(first) and sample.has(second) }
   claim if succeeds {
@@ -82,7 +82,7 @@ fn common_looks(sample: Sample, compare: Compare) -> List<List<Crossing>> {
   for group in groups {
     invariant every witnesses in looks { sample.has_all(witnesses) }
 
-    if group.size == 3 and not group.any(at => find_look(at, looks, compare) is :look(_)) {
+    if group.size == panel_size and not group.any(at => find_look(at, looks, compare) is :look(_)) {
       looks.push(group)
     }
   }
@@ -105,7 +105,7 @@ fn joined(at: Crossing, group: [Crossing], compare: Compare) -> List<Crossing> {
     if answer is :unclear { is_sure = false }
   }
 
-  if is_sure and kept.size < 3 { kept.push(at) }
+  if is_sure and kept.size < panel_size { kept.push(at) }
   kept
 }
 
@@ -191,16 +191,17 @@ fn Recall.likeness_to_look(edit self, at: Crossing, look: Size, compare: Compare
   answer
 }
 
-pub const sorted_looks = 8
+// Looks are numbered from 0 to one less than this, so that a cell can count them in an array.
+pub const look_numbers = 8
 
 // Returns the number of a crossing's look, or none if it's unclear. The last number stands for all
 // the looks that have no other.
-pub fn Recall.sorted_look(edit self, at: Crossing, compare: Compare) -> Size? {
+pub fn Recall.look_number(edit self, at: Crossing, compare: Compare) -> Size? {
   claim before ask(a, b) { (old self).covers(a, b) }
 
   if @sample.crossing(at.x, at.y) is none { return none }
   @count_steps(1, compare)
-  last = sorted_looks - 1
+  last = look_numbers - 1
   match @known[@sample.index_of(at)] {
     :look(look) => min(look, last)
     :unclear => none

@@ -12,7 +12,7 @@ import ./scanner { Compare, ask }
 import ./screen { Screen }
 import ./search { Choice, NoRepeat }
 import ./shapes { Shape, Shapes, smallest_first }
-import ./slips { Slip, dearest_charge, leave_room, offset_at }
+import ./slips { Slip, dearest_charge, leave_room, negligible_ratio, offset_at }
 import ./standings { Standing, find_winner, let_off_limit, rival_limit }
 import ./survey { Survey, Threshold }
 import ./unit { Cell }
@@ -301,7 +301,7 @@ fn SlipSearch.is_false_unit(self, survey: Survey, compare: Compare) -> Bool {
     if slips.size > survey.slips.size { continue }
     explained =
       survey.misfits().size - Survey(@recall.sample, repeat, compare, slips).misfits().size
-    if 8 * explained > least_charge(@recall.sample) { return true }
+    if negligible_ratio * explained > least_charge(@recall.sample) { return true }
   }
 
   false
@@ -331,15 +331,17 @@ fn SlipSearch.climb_from(edit self, start: Repeat, compare: Compare) -> Fit {
   best
 }
 
-// Lists the repeats that would take up what a fit's slips add up to, if that's at least one thread
-// in eight copies.
+// Slips that add up to a thread in this many copies, or fewer, suggest that the unit's size is off.
+const copies_per_drift = 8
+
+// Lists the repeats that would take up what a fit's slips add up to, if they drift that fast.
 fn corrections(fitted: Fit, sample: Sample) -> List<Repeat> {
   var repeats = List<Repeat>()
   for direction in Direction.all {
     count = sample.thread_count(direction)
     length = if direction is :warp { fitted.repeat.width } else { fitted.repeat.height }
     excess = offset_at(count, direction, fitted.slips) * length
-    if 8 * excess.abs() < count { continue }
+    if copies_per_drift * excess.abs() < count { continue }
     for threads in 1..=excess.abs().ceil_div(count) + 1 {
       repeat = fitted.repeat.resized(direction, -excess.sign() * threads) else continue
       if leave_room([], repeat, sample) { repeats.push(repeat) }

@@ -96,6 +96,10 @@ pub fn charge(slips: [Slip], sample: Sample) -> Int {
   slips.sum(slip => Int(sample.thread_length(slip.direction)))
 }
 
+// Misfits are negligible beside a thread that has this many times as many crossings. So an eighth
+// of a thread is what it takes to tell one fit from another.
+pub const negligible_ratio = 8
+
 pub fn dearest_charge(slips: [Slip], sample: Sample) -> Int {
   slips.map(slip => charge([slip], sample)).max() else 0
 }
