@@ -199,7 +199,7 @@ fn Search.accept(edit self, take survey: Survey) -> Bool {
     and survey.slips.is_empty()
     and survey.meets_rules(@threshold)
 
-  @standings.push(Standing { repeat: survey.repeat, score: survey.score() })
+  @standings.push(Standing.of(survey))
   if find_winner(@standings) != @standings.size - 1 { return false }
   @accepted = survey
   true

@@ -12,8 +12,8 @@ import ./scanner { Compare, ask }
 import ./screen { Screen }
 import ./search { Choice, NoRepeat }
 import ./shapes { Shape, Shapes, smallest_first }
-import ./slips { Slip, dearest_charge, leave_room, negligible_ratio, offset_at }
-import ./standings { Standing, find_winner, let_off_limit, rival_limit }
+import ./slips { Slip, least_charge, leave_room, negligible_ratio, offset_at }
+import ./standings { Standing, find_winner, rival_limit }
 import ./survey { Survey, Threshold }
 import ./unit { Cell }
 
@@ -54,40 +54,17 @@ pub fn improve_on(
   plain = choice.survey
   if not can_afford_a_slip(plain.sample, threshold) { return none }
 
-  // If one slip costs more than all its misfits, a unit can only beat it by being let off that
-  // slip, or by having at most half its area.
-  misfits = plain.misfits().size
-  first_limit = if misfits >= least_charge(plain.sample) {
-    rival_limit(plain.repeat)
-  } else if misfits > 0 or may_hide_a_slip(plain.repeat, plain.sample) {
-    let_off_limit(plain.repeat)
-  } else {
-    plain.repeat.cell_count() / 2 + 1
-  }
-
+  (standing, clear) = (Standing.of(plain), plain.marks.size - plain.tally().unclear)
+  first_limit = standing.limit_with_slips(clear - standing.score, plain.sample)
   recall = Recall.of(plain, cells)
   var search = SlipSearch(recall, plain.repeat, choice.standings, threshold, compare)
-  search.clear_crossings = plain.marks.size - plain.tally().unclear
+  search.clear_crossings = clear
   best = try search.run(first_limit, compare)
   if best.repeat != plain.repeat and search.is_false_unit(best, compare) { none } else { best }
 }
 
 pub spec fn is_find(survey: Survey, sample: Sample, threshold: Threshold) -> Bool {
   survey.sample == sample and survey.meets_rules(threshold) and not survey.slips.is_empty()
-}
-
-fn least_charge(sample: Sample) -> Int { min(sample.width, sample.height) }
-
-// A unit takes a slip for pattern by having one in each copy. The false ones are bound to leave
-// misfits if it fits four times, or if each thread goes through every cell, as in a twill.
-fn may_hide_a_slip(repeat: Repeat, sample: Sample) -> Bool {
-  not fits_four_times(repeat, sample)
-    and Direction.all.any(direction => repeat.period(direction) < repeat.cell_count())
-}
-
-fn fits_four_times(repeat: Repeat, sample: Sample) -> Bool {
-  divisors.forms_of(repeat, sample)
-    .any(form => 4 * form.width <= sample.width and 4 * form.height <= sample.height)
 }
 
 fn can_afford_a_slip(sample: Sample, threshold: Threshold) -> Bool {
@@ -197,16 +174,15 @@ fn SlipSearch.close_runners(self, accepted: [Survey]) -> List<Repeat> {
   }
 
   // These would be let off their slip, so they can win however little the winner has lost.
-  may_hide = may_hide_a_slip(winner.repeat, sample)
-  if winner.slip_count == 0 and (lost > 0 or may_hide) {
-    limit = let_off_limit(winner.repeat)
-    smaller = best_first.filter(repeat => repeat.cell_count() < limit)
+  may_hide = winner.may_hide_a_slip()
+  if winner.may_lose_to_a_let_off(lost) {
+    smaller = best_first.filter(repeat => winner.lets_off(repeat, slip_count: 1))
     rivals.extend(smaller.first_items(max_close_runners))
     if may_hide { rivals.append(near_divisors(winner.repeat, sample)) }
 
     // At a strict threshold the true unit has no standing, and the winner may be off in other ways.
     if may_hide and lost > 0 {
-      rivals.append(@tried.keys().filter(repeat => repeat.cell_count() < limit))
+      rivals.append(@tried.keys().filter(repeat => winner.lets_off(repeat, slip_count: 1)))
     }
   }
 
@@ -222,7 +198,7 @@ fn SlipSearch.try_single_slips(edit self, repeat: Repeat, compare: Compare) {
 
   winner = @winner()
   var spare = 0
-  if winner.slip_count == 0 and repeat.cell_count() < let_off_limit(winner.repeat) {
+  if winner.lets_off(repeat, slip_count: 1) {
     // Most near divisors are nothing like the cloth, and each would take five passes over it.
     if not @screen.passes_without_landmarks(repeat, edit @recall, compare) { return }
 
@@ -410,25 +386,11 @@ fn SlipSearch.survey_proposed(edit self, compare: Compare) -> List<Survey> {
   var accepted = List<Survey>()
   while @proposed.pop() is some((repeat, slips)) {
     survey = confirm(repeat, slips, @recall.sample, @threshold, compare) else continue
-    @standings.push(@standing_of(survey))
+    @standings.push(Standing.of(survey))
     accepted.push(survey)
   }
 
   accepted
-}
-
-// Three motifs in 50 ends can be read as one in 17 with slips, and only a rival of 33 stops that.
-// So a repeat isn't let off if it would still be behind one that has no slips and fits four times.
-fn SlipSearch.standing_of(self, survey: Survey) -> Standing {
-  (score, dearest) = (survey.score(), dearest_charge(survey.slips, survey.sample))
-  is_sound_cloth = @standings.any(other => {
-    other.slip_count == 0
-      and other.score > score + dearest
-      and fits_four_times(other.repeat, survey.sample)
-  })
-
-  let_off = if is_sound_cloth { 0 } else { dearest }
-  Standing { repeat: survey.repeat, score, slip_count: survey.slips.size, let_off }
 }
 
 // Surveys a repeat with some slips. Returns none unless it's acceptable, and better than without

@@ -96,6 +96,9 @@ pub fn charge(slips: [Slip], sample: Sample) -> Int {
   slips.sum(slip => Int(sample.thread_length(slip.direction)))
 }
 
+// Returns what the cheapest slip would cost.
+pub fn least_charge(sample: Sample) -> Int { min(sample.width, sample.height) }
+
 // Misfits are negligible beside a thread that has this many times as many crossings. So an eighth
 // of a thread is what it takes to tell one fit from another.
 pub const negligible_ratio = 8
