@@ -2,17 +2,16 @@
 // tries repeats from the smallest up, and verifies those that survive a screen.
 
 import ./divisors
-import ./fit { Estimate, Fit }
-import ./landmarks { LandmarkScreen }
-import ./lone_slip
+import ./fit { Estimate }
+import ./proposer { Proposal, Proposer }
 import ./recall { Recall }
 import ./repeat { Repeat }
 import ./sample { Direction, Sample }
 import ./scanner { Compare, ask }
 import ./screen { Screen }
 import ./search { Choice, NoRepeat }
-import ./shapes { Shape, Shapes, smallest_first }
-import ./slips { Slip, least_charge, leave_room, negligible_ratio, offset_at }
+import ./shapes { Shapes }
+import ./slips { Slip, least_charge, negligible_ratio }
 import ./standings { Standing, find_winner, rival_limit }
 import ./survey { Survey, Threshold }
 import ./unit { Cell }
@@ -73,20 +72,11 @@ fn can_afford_a_slip(sample: Sample, threshold: Threshold) -> Bool {
 }
 
 type SlipSearch {
-  threshold: Threshold,
-  recall: Recall,
-  screen: LandmarkScreen,
-  // The best repeat without slips, which is tried even if the screen drops it.
-  hint: Repeat?,
+  proposer: Proposer,
   // This is known if there's a report without slips.
   clear_crossings: Int? = none,
   // The acceptable repeats. Those that the search without slips found come first.
   standings: List<Standing>,
-  tried: Set<Repeat> = Set(),
-  // The fits that are waiting to be surveyed.
-  proposed: List<(Repeat, List<Slip>)> = [],
-  // The fits that might be acceptable if their slips left room for the unit.
-  cramped: List<(Repeat, List<Slip>)> = [],
 }
 
 fn SlipSearch.new(
@@ -96,37 +86,38 @@ fn SlipSearch.new(
   threshold: Threshold,
   compare: Compare,
 ) -> SlipSearch {
-  screen = LandmarkScreen(edit recall, compare)
-  SlipSearch { threshold, recall, screen, hint, standings }
+  SlipSearch { proposer: Proposer(recall, hint, threshold, compare), standings }
 }
 
 // Only units with fewer cells than this are still of interest.
 fn SlipSearch.cell_limit(self) -> Int {
-  winner = find_winner(@standings) else return @recall.sample.crossing_count()
+  winner = find_winner(@standings) else return @proposer.recall.sample.crossing_count()
   rival_limit(@standings[winner].repeat)
 }
 
 // Returns the winner, or none if it has no slips. Until one with slips is winning, only repeats
 // with fewer cells than `first_limit` are sought.
 fn SlipSearch.run(edit self, first_limit: Int, compare: Compare) -> Survey? {
-  claim before ask(a, b) { (old self).recall.covers(a, b) }
-  claim if succeeds and result is some(best) { is_find(best, @recall.sample, @threshold) }
+  claim before ask(a, b) { (old self).proposer.recall.covers(a, b) }
+  claim if succeeds and result is some(best) {
+    is_find(best, @proposer.recall.sample, @proposer.threshold)
+  }
+
   claim if succeeds and result is some(best) { best.is_grounded() }
 
-  var accepted = List<Survey>(), shapes = Shapes(@recall.sample), limit = first_limit
+  var accepted = List<Survey>(), shapes = Shapes(@proposer.recall.sample), limit = first_limit
   var swept = Set<Repeat>(), divided = Set<Repeat>()
   loop {
     invariant @are_finds(accepted)
     invariant are_grounded(accepted)
 
     if shapes.next_under(limit) is some(shape) {
-      @try_shape(shape, compare)
-      @withdraw_unless_under(limit)
-    } else if @hint is some(repeat) and repeat.cell_count() < limit and @is_new(repeat) {
-      // Whatever dropped it may drop its neighbors.
-      @screen = LandmarkScreen(edit @recall, compare)
-      _ = @climb_from(repeat, compare)
-      @withdraw_unless_under(limit)
+      @proposer.try_shape(shape, @cell_limit(), compare)
+      @proposer.withdraw_unless_under(limit)
+    } else if @proposer.untried_hint() is some(repeat)
+        and repeat.cell_count() < min(limit, @cell_limit()) {
+      @proposer.try_dropped(repeat, @cell_limit(), compare)
+      @proposer.withdraw_unless_under(limit)
     } else if @close_runners(accepted).first_where(runner => not swept.has(runner))
         is some(repeat) {
       swept.add(repeat)
@@ -140,11 +131,12 @@ fn SlipSearch.run(edit self, first_limit: Int, compare: Compare) -> Survey? {
       }
 
       divided.add(best.repeat)
-      @try_divisors(best, compare)
+      @proposer.try_divisors(best, @cell_limit(), compare)
     }
 
-    if not @proposed.is_empty() {
-      accepted.append(@survey_proposed(compare))
+    newly_accepted = @survey_proposed(compare)
+    if not newly_accepted.is_empty() {
+      accepted.append(newly_accepted)
       limit = if @find_winner_in(accepted) is none { first_limit } else { @cell_limit() }
     }
   }
@@ -159,7 +151,7 @@ const max_close_runners = 5
 fn SlipSearch.close_runners(self, accepted: [Survey]) -> List<Repeat> {
   clear = @clear_crossings else return []
   winner = @winner()
-  (sample, lost) = (@recall.sample, clear - winner.score)
+  (sample, lost) = (@proposer.recall.sample, clear - winner.score)
   if lost > faulty_threads * max(sample.width, sample.height) { return [] }
 
   best_first = @standings.sorted_by(standing => -standing.score).map(standing => standing.repeat)
@@ -182,7 +174,7 @@ fn SlipSearch.close_runners(self, accepted: [Survey]) -> List<Repeat> {
 
     // At a strict threshold the true unit has no standing, and the winner may be off in other ways.
     if may_hide and lost > 0 {
-      rivals.append(@tried.keys().filter(repeat => winner.lets_off(repeat, slip_count: 1)))
+      rivals.append(@proposer.tried.keys().filter(repeat => winner.lets_off(repeat, slip_count: 1)))
     }
   }
 
@@ -194,19 +186,12 @@ fn SlipSearch.close_runners(self, accepted: [Survey]) -> List<Repeat> {
 
 // Scores every single slip for a close runner, and proposes the best.
 fn SlipSearch.try_single_slips(edit self, repeat: Repeat, compare: Compare) {
-  claim before ask(a, b) { (old self).recall.covers(a, b) }
+  claim before ask(a, b) { (old self).proposer.recall.covers(a, b) }
 
   winner = @winner()
-  var spare = 0
-  if winner.lets_off(repeat, slip_count: 1) {
-    // Most near divisors are nothing like the cloth, and each would take five passes over it.
-    if not @screen.passes_without_landmarks(repeat, edit @recall, compare) { return }
-
-    // It would be let off its slip, so it can have as many misfits as the winner.
-    spare = (@clear_crossings else panic("close runners need a report")) - winner.score
-  }
-
-  if lone_slip.best(repeat, edit @recall, compare, spare) is some(slip) { @propose(repeat, [slip]) }
+  clear = @clear_crossings else panic("close runners need a report")
+  misfits = if winner.lets_off(repeat, slip_count: 1) { some(clear - winner.score) } else { none }
+  @proposer.try_single_slips(repeat, misfits, compare)
 }
 
 fn SlipSearch.winner(self) -> Standing {
@@ -230,38 +215,13 @@ fn SlipSearch.find_winner_in(self, accepted: [Survey]) -> Size? {
 }
 
 spec fn SlipSearch.are_finds(self, surveys: [Survey]) -> Bool {
-  every survey in surveys { is_find(survey, @recall.sample, @threshold) }
+  every survey in surveys {
+    is_find(survey, @proposer.recall.sample, @proposer.threshold)
+  }
 }
 
 spec fn are_grounded(surveys: [Survey]) -> Bool {
   every survey in surveys { survey.is_grounded() }
-}
-
-fn SlipSearch.try_shape(edit self, shape: Shape, compare: Compare) {
-  claim before ask(a, b) { (old self).recall.covers(a, b) }
-
-  for repeat in @screen.survivors(shape, edit @recall, compare) {
-    if not @is_new(repeat) or not @screen.passes(repeat, edit @recall, compare) { continue }
-    fitted = @climb_from(repeat, compare)
-    @screen.learn_from(fitted, edit @recall, compare)
-  }
-}
-
-// The screen may drop a repeat and, by luck, pass one of its multiples. A poor scanner may spoil
-// its fit too, so it's also proposed with the multiple's slips.
-fn SlipSearch.try_divisors(edit self, multiple: Survey, compare: Compare) {
-  proved require multiple.sample == @recall.sample
-
-  claim before ask(a, b) { (old self).recall.covers(a, b) }
-
-  for repeat in divisors.promising(multiple, compare) {
-    @propose(repeat, multiple.slips)
-    if @is_new(repeat) { _ = @try_repeat(repeat, compare) }
-  }
-}
-
-fn SlipSearch.is_new(self, repeat: Repeat) -> Bool {
-  repeat.cell_count() < @cell_limit() and not @tried.has(repeat)
 }
 
 // With one thread left out of a pattern of 60, the 118 around it are two copies of a false unit of
@@ -269,123 +229,31 @@ fn SlipSearch.is_new(self, repeat: Repeat) -> Bool {
 // full of faults. The true unit explains those with no more slips, which rules the false one out
 // even if the true one has no room.
 fn SlipSearch.is_false_unit(self, survey: Survey, compare: Compare) -> Bool {
-  claim before ask(a, b) { @recall.covers(a, b) }
+  claim before ask(a, b) { @proposer.recall.covers(a, b) }
 
   cells = survey.repeat.cell_count()
-  for (repeat, slips) in @cramped {
+  for proposal in @proposer.cramped {
+    Proposal { repeat, slips } = proposal
     if repeat.cell_count() >= 2 * cells or cells >= 2 * repeat.cell_count() { continue }
     if slips.size > survey.slips.size { continue }
     explained =
-      survey.misfits().size - Survey(@recall.sample, repeat, compare, slips).misfits().size
-    if negligible_ratio * explained > least_charge(@recall.sample) { return true }
+      survey.misfits().size - Survey(@proposer.recall.sample, repeat, compare, slips).misfits().size
+    if negligible_ratio * explained > least_charge(@proposer.recall.sample) { return true }
   }
 
   false
 }
 
-// A unit that's a few threads off can follow the cloth by slipping in every copy. So this tries a
-// repeat, and then those that its slips point to for as long as they fit better. It returns the
-// best fit.
-fn SlipSearch.climb_from(edit self, start: Repeat, compare: Compare) -> Fit {
-  claim before ask(a, b) { (old self).recall.covers(a, b) }
-
-  var (best, best_score) = @try_repeat(start, compare)
-  var waiting = corrections(best, @recall.sample)
-  while waiting.pop() is some(repeat) {
-    if not @is_new(repeat) { continue }
-
-    // If a fit is about to be accepted, a mistake by the screen would leave a false unit in the
-    // report.
-    if @proposed.is_empty() and not @screen.passes(repeat, edit @recall, compare) { continue }
-    (fitted, score) = @try_repeat(repeat, compare)
-    if score > best_score {
-      waiting = corrections(fitted, @recall.sample)
-      (best, best_score) = (fitted, score)
-    }
-  }
-
-  best
-}
-
-// Slips that add up to a thread in this many copies, or fewer, suggest that the unit's size is off.
-const copies_per_drift = 8
-
-// Lists the repeats that would take up what a fit's slips add up to, if they drift that fast.
-fn corrections(fitted: Fit, sample: Sample) -> List<Repeat> {
-  var repeats = List<Repeat>()
-  for direction in Direction.all {
-    count = sample.thread_count(direction)
-    length = if direction is :warp { fitted.repeat.width } else { fitted.repeat.height }
-    excess = offset_at(count, direction, fitted.slips) * length
-    if copies_per_drift * excess.abs() < count { continue }
-    for threads in 1..=excess.abs().ceil_div(count) + 1 {
-      repeat = fitted.repeat.resized(direction, -excess.sign() * threads) else continue
-      if leave_room([], repeat, sample) { repeats.push(repeat) }
-    }
-  }
-
-  repeats
-}
-
-// Fits a repeat, and proposes it if it has slips and may be acceptable. Returns the fit and its
-// rough score.
-fn SlipSearch.try_repeat(edit self, repeat: Repeat, compare: Compare) -> (Fit, Int) {
-  claim before ask(a, b) { (old self).recall.covers(a, b) }
-
-  forms = divisors.forms_of(repeat, @recall.sample)
-  @tried.extend(forms)
-
-  var (fitted, rough) = fit.rough(repeat, edit @recall, compare)
-
-  // A rough fit only misses slips that barely pay, which are worth finding for the hint alone.
-  may_slip = not fitted.slips.is_empty() or forms.any(form => @hint == form)
-  if may_slip and is_hopeful(rough, @threshold) {
-    fitted.settle(edit @recall, compare)
-    if not fitted.slips.is_empty() and @may_accept(fitted, compare) {
-      @propose(repeat, fitted.slips)
-    }
-  }
-
-  (fitted, rough.score)
-}
-
-// A rough fit is given up if it loses half as much again as the threshold allows, and 1% more.
-fn is_hopeful(rough: Estimate, threshold: Threshold) -> Bool {
-  rough.reaches(threshold - (1000 - threshold) / 2 - 10)
-}
-
-// A report's looks were rechecked, so they can save a survey. Others have too many false misfits.
-fn SlipSearch.may_accept(edit self, fitted: Fit, compare: Compare) -> Bool {
-  claim before ask(a, b) { (old self).recall.covers(a, b) }
-
-  not @recall.has_report
-    or fitted.estimate(@recall.sample.crossing_count(), edit @recall, compare).reaches(@threshold)
-}
-
-// Proposes a repeat, in the first of its forms that some slips leave room for.
-fn SlipSearch.propose(edit self, repeat: Repeat, slips: [Slip]) {
-  forms = smallest_first(divisors.forms_of(repeat, @recall.sample))
-  match forms.first_where(form => leave_room(slips, form, @recall.sample)) {
-    some(form) => @proposed.push_unique((form, slips))
-    none => @cramped.push((repeat, slips))
-  }
-}
-
-// Larger proposals only matter as rivals of one that's under the limit, so alone they aren't
-// surveyed.
-fn SlipSearch.withdraw_unless_under(edit self, limit: Int) {
-  if @proposed.all(((repeat, _)) => repeat.cell_count() >= limit) { @proposed.clear() }
-}
-
 // Returns the proposals that are accepted.
 fn SlipSearch.survey_proposed(edit self, compare: Compare) -> List<Survey> {
-  claim before ask(a, b) { (old self).recall.covers(a, b) }
+  claim before ask(a, b) { (old self).proposer.recall.covers(a, b) }
   claim if succeeds { @are_finds(result) }
   claim if succeeds { are_grounded(result) }
 
   var accepted = List<Survey>()
-  while @proposed.pop() is some((repeat, slips)) {
-    survey = confirm(repeat, slips, @recall.sample, @threshold, compare) else continue
+  while @proposer.next_proposal() is some(Proposal { repeat, slips }) {
+    survey =
+      confirm(repeat, slips, @proposer.recall.sample, @proposer.threshold, compare) else continue
     @standings.push(Standing.of(survey))
     accepted.push(survey)
   }

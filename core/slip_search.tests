@@ -18,11 +18,11 @@ test "a unit with slips gives way to the one that it's copies of, even if that o
   for across in 1..multiple.cell_count() {
     for down in 1..multiple.cell_count().ceil_div(across) {
       for step_x in 0..across {
-        search.tried.add(Repeat { width: across, height: down, step_x })
+        search.proposer.rule_out([Repeat { width: across, height: down, step_x }])
       }
 
       for step_y in 1..down {
-        search.tried.add(Repeat { width: across, height: down, step_y })
+        search.proposer.rule_out([Repeat { width: across, height: down, step_y }])
       }
     }
   }
