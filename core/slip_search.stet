@@ -1,12 +1,12 @@
 // Looks for a repeat with slips that's to be chosen over the best one without. Like that search, it
 // tries repeats from the smallest up, and verifies those that survive a screen.
 
-import ./divisors
+import ./close_runners { CloseRunner }
 import ./fit { Estimate }
 import ./proposer { Proposal, Proposer }
 import ./recall { Recall }
 import ./repeat { Repeat }
-import ./sample { Direction, Sample }
+import ./sample { Sample }
 import ./scanner { Compare, ask }
 import ./screen { Screen }
 import ./search { Choice, NoRepeat }
@@ -118,10 +118,9 @@ fn SlipSearch.run(edit self, first_limit: Int, compare: Compare) -> Survey? {
         and repeat.cell_count() < min(limit, @cell_limit()) {
       @proposer.try_dropped(repeat, @cell_limit(), compare)
       @proposer.withdraw_unless_under(limit)
-    } else if @close_runners(accepted).first_where(runner => not swept.has(runner))
-        is some(repeat) {
-      swept.add(repeat)
-      @try_single_slips(repeat, compare)
+    } else if @close_runners().first_where(one => not swept.has(one.repeat)) is some(runner) {
+      swept.add(runner.repeat)
+      @proposer.try_single_slips(runner.repeat, runner.let_off_misfits, compare)
     } else {
       // If a repeat without slips is winning, a divisor of the best with some may still beat it.
       winner = @find_winner_in(accepted)
@@ -142,70 +141,16 @@ fn SlipSearch.run(edit self, first_limit: Int, compare: Compare) -> Survey? {
   }
 }
 
-// A winner that loses more than this many threads' worth is taken to be faulty cloth.
-const faulty_threads = 8
-const max_close_runners = 5
-
-// Lists the winner's likeliest rivals that have no slips yet, if a single one could put them ahead.
-// The true unit may be losing to one that's a thread off, or the screens may have dropped it.
-fn SlipSearch.close_runners(self, accepted: [Survey]) -> List<Repeat> {
+fn SlipSearch.close_runners(self) -> List<CloseRunner> {
   clear = @clear_crossings else return []
-  winner = @winner()
-  (sample, lost) = (@proposer.recall.sample, clear - winner.score)
-  if lost > faulty_threads * max(sample.width, sample.height) { return [] }
-
-  best_first = @standings.sorted_by(standing => -standing.score).map(standing => standing.repeat)
-  var rivals = List<Repeat>()
-  if lost > least_charge(sample) {
-    rivals.extend(best_first.first_items(max_close_runners))
-
-    // A unit can only be a thread off if the pattern lets several be acceptable.
-    if best_first.any(repeat => repeat != winner.repeat) {
-      rivals.append(a_thread_off(winner.repeat))
-    }
-  }
-
-  // These would be let off their slip, so they can win however little the winner has lost.
-  may_hide = winner.may_hide_a_slip()
-  if winner.may_lose_to_a_let_off(lost) {
-    smaller = best_first.filter(repeat => winner.lets_off(repeat, slip_count: 1))
-    rivals.extend(smaller.first_items(max_close_runners))
-    if may_hide { rivals.append(near_divisors(winner.repeat, sample)) }
-
-    // At a strict threshold the true unit has no standing, and the winner may be off in other ways.
-    if may_hide and lost > 0 {
-      rivals.append(@proposer.tried.keys().filter(repeat => winner.lets_off(repeat, slip_count: 1)))
-    }
-  }
-
-  rivals.filter(rival => {
-    rival.cell_count() < rival_limit(winner.repeat)
-      and not accepted.any(survey => survey.repeat == rival)
-  })
-}
-
-// Scores every single slip for a close runner, and proposes the best.
-fn SlipSearch.try_single_slips(edit self, repeat: Repeat, compare: Compare) {
-  claim before ask(a, b) { (old self).proposer.recall.covers(a, b) }
-
-  winner = @winner()
-  clear = @clear_crossings else panic("close runners need a report")
-  misfits = if winner.lets_off(repeat, slip_count: 1) { some(clear - winner.score) } else { none }
-  @proposer.try_single_slips(repeat, misfits, compare)
-}
-
-fn SlipSearch.winner(self) -> Standing {
-  @standings[find_winner(@standings) else panic("the report has a standing")]
-}
-
-fn a_thread_off(repeat: Repeat) -> List<Repeat> {
-  Direction.all.flat_map(way => [-1, 1].filter_map(change => repeat.resized(way, change)))
-}
-
-// Lists the repeats of which this one is two or three copies, but for one thread.
-fn near_divisors(repeat: Repeat, sample: Sample) -> List<Repeat> {
-  a_thread_off(repeat)
-    .flat_map(near => [2, 3].flat_map(copies => divisors.smaller_by(copies, near, sample)))
+  winner = @standings[find_winner(@standings) else return []]
+  close_runners.of(
+    winner,
+    clear - winner.score,
+    @standings,
+    @proposer.tried,
+    @proposer.recall.sample,
+  )
 }
 
 // Finds the winner's survey, among those that this search has accepted, which are the last in the
