@@ -1,18 +1,19 @@
 // Looks for a repeat with slips that's to be chosen over the best one without. Like that search, it
 // tries repeats from the smallest up, and verifies those that survive a screen.
 
-import ./close_runners { CloseRunner }
+import ./close_runners
+import ./contest { Contest }
 import ./fit { Estimate }
 import ./proposer { Proposal, Proposer }
 import ./recall { Recall }
 import ./repeat { Repeat }
-import ./sample { Sample }
+import ./sample { Crossing, Sample }
 import ./scanner { Compare, ask }
 import ./screen { Screen }
 import ./search { Choice, NoRepeat }
 import ./shapes { Shapes }
-import ./slips { Slip, least_charge, negligible_ratio }
-import ./standings { Standing, find_winner, rival_limit }
+import ./slips { least_charge, negligible_ratio }
+import ./standings { Standing, rival_limit }
 import ./survey { Survey, Threshold }
 import ./unit { Cell }
 
@@ -30,9 +31,9 @@ pub fn overturn(
   if sample.width < 2 or sample.height < 2 { return none }  // No unit fits twice.
   if not can_afford_a_slip(sample, threshold) { return none }
   near_miss = if refusal is :below_threshold(miss) { some(miss.repeat) } else { none }
-  var search = SlipSearch(Recall(sample, compare), near_miss, [], threshold, compare)
-  best = try search.run(sample.crossing_count(), compare)
-  if search.is_false_unit(best, compare) { none } else { best }
+  proposer = Proposer(Recall(sample, compare), near_miss, threshold, compare)
+  var search = SlipSearch(proposer, report: none, standings: [])
+  search.run(compare)
 }
 
 // Returns a repeat with slips that displaces the one that was chosen without, or none if that
@@ -53,13 +54,9 @@ pub fn improve_on(
   plain = choice.survey
   if not can_afford_a_slip(plain.sample, threshold) { return none }
 
-  (standing, clear) = (Standing.of(plain), plain.marks.size - plain.tally().unclear)
-  first_limit = standing.limit_with_slips(clear - standing.score, plain.sample)
-  recall = Recall.of(plain, cells)
-  var search = SlipSearch(recall, plain.repeat, choice.standings, threshold, compare)
-  search.clear_crossings = clear
-  best = try search.run(first_limit, compare)
-  if best.repeat != plain.repeat and search.is_false_unit(best, compare) { none } else { best }
+  proposer = Proposer(Recall.of(plain, cells), plain.repeat, threshold, compare)
+  var search = SlipSearch(proposer, PlainReport.of(plain), choice.standings)
+  search.run(compare)
 }
 
 pub spec fn is_find(survey: Survey, sample: Sample, threshold: Threshold) -> Bool {
@@ -71,102 +68,147 @@ fn can_afford_a_slip(sample: Sample, threshold: Threshold) -> Bool {
   Estimate { score: clear - least_charge(sample), clear }.reaches(threshold)
 }
 
-type SlipSearch {
-  proposer: Proposer,
-  // This is known if there's a report without slips.
-  clear_crossings: Int? = none,
-  // The acceptable repeats. Those that the search without slips found come first.
-  standings: List<Standing>,
+// What the search needs to know of the report that has no slips.
+type PlainReport {
+  repeat: Repeat,
+  clear_crossings: Int,
+  // A repeat with slips needs fewer cells than this to beat it.
+  cell_limit: Int,
 }
+
+fn PlainReport.of(survey: Survey) -> PlainReport {
+  (standing, clear) = (Standing.of(survey), survey.marks.size - survey.tally().unclear)
+  PlainReport {
+    repeat: survey.repeat,
+    clear_crossings: clear,
+    cell_limit: standing.limit_with_slips(clear - standing.score, survey.sample),
+  }
+}
+
+type SlipSearch {
+  sample: Sample,
+  proposer: Proposer,
+  contest: Contest,
+  // There's none after a refusal.
+  report: PlainReport?,
+  // What's been done: the shapes that are left, the close runners that have had every single slip
+  // scored, and the repeats whose divisors have been tried.
+  shapes: Shapes,
+  swept: Set<Repeat> = Set(),
+  divided: Set<Repeat> = Set(),
+}
+  claim @proposer.recall.sample == @sample
 
 fn SlipSearch.new(
-  take recall: Recall,
-  hint: Repeat?,
-  take standings: List<Standing>,
-  threshold: Threshold,
-  compare: Compare,
+  take proposer: Proposer,
+  report: PlainReport?,
+  standings: [Standing],
 ) -> SlipSearch {
-  SlipSearch { proposer: Proposer(recall, hint, threshold, compare), standings }
+  sample = proposer.recall.sample
+  SlipSearch { sample, proposer, contest: Contest(standings), report, shapes: Shapes(sample) }
 }
 
-// Only units with fewer cells than this are still of interest.
-fn SlipSearch.cell_limit(self) -> Int {
-  winner = find_winner(@standings) else return @proposer.recall.sample.crossing_count()
-  rival_limit(@standings[winner].repeat)
-}
+// Returns the winner, or none if it has no slips or is a false unit.
+fn SlipSearch.run(edit self, compare: Compare) -> Survey? {
+  proved require every entry in @contest.entries { entry.survey is none }
 
-// Returns the winner, or none if it has no slips. Until one with slips is winning, only repeats
-// with fewer cells than `first_limit` are sought.
-fn SlipSearch.run(edit self, first_limit: Int, compare: Compare) -> Survey? {
-  claim before ask(a, b) { (old self).proposer.recall.covers(a, b) }
-  claim if succeeds and result is some(best) {
-    is_find(best, @proposer.recall.sample, @proposer.threshold)
-  }
-
+  claim before ask(a, b) { (old self).covers(a, b) }
+  claim if succeeds and result is some(best) { is_find(best, @sample, @proposer.threshold) }
   claim if succeeds and result is some(best) { best.is_grounded() }
 
-  var accepted = List<Survey>(), shapes = Shapes(@proposer.recall.sample), limit = first_limit
-  var swept = Set<Repeat>(), divided = Set<Repeat>()
-  loop {
-    invariant @are_finds(accepted)
-    invariant are_grounded(accepted)
+  // Each step returns false if it has nothing to try. A new winner may give an earlier one more.
+  while @try_next_shape(compare)
+      or @try_hint(compare)
+      or @try_close_runner(compare)
+      or @try_divisors(compare) {
+    invariant @has_only_finds() and @is_grounded()
 
-    if shapes.next_under(limit) is some(shape) {
-      @proposer.try_shape(shape, @cell_limit(), compare)
-      @proposer.withdraw_unless_under(limit)
-    } else if @proposer.untried_hint() is some(repeat)
-        and repeat.cell_count() < min(limit, @cell_limit()) {
-      @proposer.try_dropped(repeat, @cell_limit(), compare)
-      @proposer.withdraw_unless_under(limit)
-    } else if @close_runners().first_where(one => not swept.has(one.repeat)) is some(runner) {
-      swept.add(runner.repeat)
-      @proposer.try_single_slips(runner.repeat, runner.let_off_misfits, compare)
-    } else {
-      // If a repeat without slips is winning, a divisor of the best with some may still beat it.
-      winner = @find_winner_in(accepted)
-      best = accepted[winner else try accepted.find_max_by(survey => survey.score())]
-      if divided.has(best.repeat) {
-        return if winner is none { none } else { best }
-      }
+    while @proposer.next_proposal() is some(proposal) {
+      invariant @has_only_finds() and @is_grounded()
 
-      divided.add(best.repeat)
-      @proposer.try_divisors(best, @cell_limit(), compare)
+      survey = confirm(proposal, @sample, @proposer.threshold, compare) else continue
+      @contest.enter(survey)
     }
+  }
 
-    newly_accepted = @survey_proposed(compare)
-    if not newly_accepted.is_empty() {
-      accepted.append(newly_accepted)
-      limit = if @find_winner_in(accepted) is none { first_limit } else { @cell_limit() }
-    }
+  best = try @contest.winner()?.survey
+  if @is_false_unit(best, compare) { none } else { best }
+}
+
+spec fn SlipSearch.covers(self, first: Crossing, second: Crossing) -> Bool {
+  @sample.has(first) and @sample.has(second)
+}
+
+spec fn SlipSearch.has_only_finds(self) -> Bool {
+  every entry in @contest.entries {
+    if entry.survey is some(survey) { is_find(survey, @sample, @proposer.threshold) }
   }
 }
 
-fn SlipSearch.close_runners(self) -> List<CloseRunner> {
-  clear = @clear_crossings else return []
-  winner = @standings[find_winner(@standings) else return []]
-  close_runners.of(
-    winner,
-    clear - winner.score,
-    @standings,
-    @proposer.tried,
-    @proposer.recall.sample,
-  )
-}
-
-// Finds the winner's survey, among those that this search has accepted, which are the last in the
-// standings. Returns none if it has no slips.
-fn SlipSearch.find_winner_in(self, accepted: [Survey]) -> Size? {
-  Size.of(try find_winner(@standings) - (@standings.size - accepted.size))
-}
-
-spec fn SlipSearch.are_finds(self, surveys: [Survey]) -> Bool {
-  every survey in surveys {
-    is_find(survey, @proposer.recall.sample, @proposer.threshold)
+spec fn SlipSearch.is_grounded(self) -> Bool {
+  every entry in @contest.entries {
+    if entry.survey is some(survey) { survey.is_grounded() }
   }
 }
 
-spec fn are_grounded(surveys: [Survey]) -> Bool {
-  every survey in surveys { survey.is_grounded() }
+// Only a repeat with fewer cells than this is a rival of the winner, and so worth fitting.
+fn SlipSearch.cell_limit(self) -> Int {
+  winner = @contest.winner() else return @sample.crossing_count()
+  rival_limit(winner.standing.repeat)
+}
+
+// Only a repeat with fewer cells than this is sought. Until one with slips is winning, it has to be
+// able to beat the report.
+fn SlipSearch.sought_limit(self) -> Int {
+  if @report is some(report) and @contest.winner()?.survey is none { return report.cell_limit }
+  @cell_limit()
+}
+
+fn SlipSearch.try_next_shape(edit self, compare: Compare) -> Bool {
+  claim before ask(a, b) { (old self).covers(a, b) }
+
+  limit = @sought_limit()
+  shape = @shapes.next_under(limit) else return false
+  @proposer.try_shape(shape, @cell_limit(), compare)
+  @proposer.withdraw_unless_under(limit)
+  true
+}
+
+fn SlipSearch.try_hint(edit self, compare: Compare) -> Bool {
+  claim before ask(a, b) { (old self).covers(a, b) }
+
+  hint = @proposer.untried_hint() else return false
+  if hint.cell_count() >= min(@sought_limit(), @cell_limit()) { return false }
+  @proposer.try_dropped(hint, @cell_limit(), compare)
+  @proposer.withdraw_unless_under(@sought_limit())
+  true
+}
+
+// This needs a report, whose looks save a comparison for nearly every crossing.
+fn SlipSearch.try_close_runner(edit self, compare: Compare) -> Bool {
+  claim before ask(a, b) { (old self).covers(a, b) }
+
+  report = @report else return false
+  winner = @contest.winner()?.standing else return false
+  lost = report.clear_crossings - winner.score
+  runners = close_runners.of(winner, lost, @contest.standings(), @proposer.tried, @sample)
+  runner = runners.first_where(one => not @swept.has(one.repeat)) else return false
+  @swept.add(runner.repeat)
+  @proposer.try_single_slips(runner.repeat, runner.let_off_misfits, compare)
+  true
+}
+
+// Even if a repeat without slips is winning, a divisor of the best with some may still beat it.
+fn SlipSearch.try_divisors(edit self, compare: Compare) -> Bool {
+  proved require @has_only_finds()
+
+  claim before ask(a, b) { (old self).covers(a, b) }
+
+  best = @contest.best_with_slips()?.survey else return false
+  if @divided.has(best.repeat) { return false }
+  @divided.add(best.repeat)
+  @proposer.try_divisors(best, @cell_limit(), compare)
+  true
 }
 
 // With one thread left out of a pattern of 60, the 118 around it are two copies of a false unit of
@@ -174,53 +216,30 @@ spec fn are_grounded(surveys: [Survey]) -> Bool {
 // full of faults. The true unit explains those with no more slips, which rules the false one out
 // even if the true one has no room.
 fn SlipSearch.is_false_unit(self, survey: Survey, compare: Compare) -> Bool {
-  claim before ask(a, b) { @proposer.recall.covers(a, b) }
+  claim before ask(a, b) { @covers(a, b) }
 
+  if @report?.repeat == survey.repeat { return false }  // It's acceptable even without slips.
   cells = survey.repeat.cell_count()
   for proposal in @proposer.cramped {
     Proposal { repeat, slips } = proposal
     if repeat.cell_count() >= 2 * cells or cells >= 2 * repeat.cell_count() { continue }
     if slips.size > survey.slips.size { continue }
-    explained =
-      survey.misfits().size - Survey(@proposer.recall.sample, repeat, compare, slips).misfits().size
-    if negligible_ratio * explained > least_charge(@proposer.recall.sample) { return true }
+    explained = survey.misfits().size - Survey(@sample, repeat, compare, slips).misfits().size
+    if negligible_ratio * explained > least_charge(@sample) { return true }
   }
 
   false
 }
 
-// Returns the proposals that are accepted.
-fn SlipSearch.survey_proposed(edit self, compare: Compare) -> List<Survey> {
-  claim before ask(a, b) { (old self).proposer.recall.covers(a, b) }
-  claim if succeeds { @are_finds(result) }
-  claim if succeeds { are_grounded(result) }
-
-  var accepted = List<Survey>()
-  while @proposer.next_proposal() is some(Proposal { repeat, slips }) {
-    survey =
-      confirm(repeat, slips, @proposer.recall.sample, @proposer.threshold, compare) else continue
-    @standings.push(Standing.of(survey))
-    accepted.push(survey)
-  }
-
-  accepted
-}
-
-// Surveys a repeat with some slips. Returns none unless it's acceptable, and better than without
-// them.
-fn confirm(
-  repeat: Repeat,
-  slips: [Slip],
-  sample: Sample,
-  threshold: Threshold,
-  compare: Compare,
-) -> Survey? {
-  require not slips.is_empty()
+// Surveys a proposal. Returns none unless it's acceptable, and better than without its slips.
+fn confirm(proposal: Proposal, sample: Sample, threshold: Threshold, compare: Compare) -> Survey? {
+  require not proposal.slips.is_empty()
 
   claim before ask(first, second) { sample.has(first) and sample.has(second) }
   claim if succeeds and result is some(found) { is_find(found, sample, threshold) }
   claim if succeeds and result is some(found) { found.is_grounded() }
 
+  Proposal { repeat, slips } = proposal
   survey = Survey(sample, repeat, compare, slips)
   if not survey.is_acceptable(threshold) { return none }
 

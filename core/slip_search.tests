@@ -12,21 +12,22 @@ test "a unit with slips gives way to the one that it's copies of, even if that o
   copies = each(2, 3, 4)
   multiple = Repeat { width, height: copies, step_x: copies % width }
   recall = Recall(cloth.sample(), cloth.scanner())
-  var search = SlipSearch(recall, multiple, [], 950, cloth.scanner())
+  var proposer = Proposer(recall, multiple, 950, cloth.scanner())
 
   // Each smaller repeat has been tried already, and nothing came of it.
   for across in 1..multiple.cell_count() {
     for down in 1..multiple.cell_count().ceil_div(across) {
       for step_x in 0..across {
-        search.proposer.rule_out([Repeat { width: across, height: down, step_x }])
+        proposer.rule_out([Repeat { width: across, height: down, step_x }])
       }
 
       for step_y in 1..down {
-        search.proposer.rule_out([Repeat { width: across, height: down, step_y }])
+        proposer.rule_out([Repeat { width: across, height: down, step_y }])
       }
     }
   }
 
-  best = search.run(multiple.cell_count() + 1, cloth.scanner())
+  var search = SlipSearch(proposer, report: none, standings: [])
+  best = search.run(cloth.scanner())
   expect best is some(found) and found.repeat == repeat and found.slips == slips
 }
