@@ -116,18 +116,15 @@ fn SlipSearch.run(edit self, compare: Compare) -> Survey? {
   claim if succeeds and result is some(best) { is_find(best, @sample, @proposer.threshold) }
   claim if succeeds and result is some(best) { best.is_grounded() }
 
-  // Each step returns false if it has nothing to try. A new winner may give an earlier one more.
-  while @try_next_shape(compare)
-      or @try_hint(compare)
-      or @try_close_runner(compare)
-      or @try_divisors(compare) {
-    invariant @has_only_finds() and @is_grounded()
+  loop {
+    invariant @sample == old @sample and @has_only_finds()
+    invariant @is_grounded()
 
-    while @proposer.next_proposal() is some(proposal) {
-      invariant @has_only_finds() and @is_grounded()
-
+    if @proposer.next_proposal() is some(proposal) {
       survey = confirm(proposal, @sample, @proposer.threshold, compare) else continue
       @contest.enter(survey)
+    } else if not @take_step(compare) {
+      break
     }
   }
 
@@ -162,6 +159,20 @@ fn SlipSearch.cell_limit(self) -> Int {
 fn SlipSearch.sought_limit(self) -> Int {
   if @report is some(report) and @contest.winner()?.survey is none { return report.cell_limit }
   @cell_limit()
+}
+
+// Takes the first kind of step that has anything to try, or returns false if none has. A new winner
+// may give an earlier kind more to try.
+fn SlipSearch.take_step(edit self, compare: Compare) -> Bool {
+  proved require @has_only_finds()
+
+  claim before ask(a, b) { (old self).covers(a, b) }
+  claim identical(@contest, old @contest)
+
+  @try_next_shape(compare)
+    or @try_hint(compare)
+    or @try_close_runner(compare)
+    or @try_divisors(compare)
 }
 
 fn SlipSearch.try_next_shape(edit self, compare: Compare) -> Bool {
