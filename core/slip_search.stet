@@ -7,7 +7,7 @@ import ./fit { Estimate }
 import ./proposer { Proposal, Proposer }
 import ./recall { Recall }
 import ./repeat { Repeat }
-import ./sample { Crossing, Sample }
+import ./sample { Sample }
 import ./scanner { Compare, ask }
 import ./screen { Screen }
 import ./search { Choice, NoRepeat }
@@ -86,7 +86,6 @@ fn PlainReport.of(survey: Survey) -> PlainReport {
 }
 
 type SlipSearch {
-  sample: Sample,
   proposer: Proposer,
   contest: Contest,
   // There's none after a refusal.
@@ -97,31 +96,32 @@ type SlipSearch {
   swept: Set<Repeat> = Set(),
   divided: Set<Repeat> = Set(),
 }
-  claim @proposer.recall.sample == @sample
 
 fn SlipSearch.new(
   take proposer: Proposer,
   report: PlainReport?,
   standings: [Standing],
 ) -> SlipSearch {
-  sample = proposer.recall.sample
-  SlipSearch { sample, proposer, contest: Contest(standings), report, shapes: Shapes(sample) }
+  shapes = Shapes(proposer.recall.sample)
+  SlipSearch { proposer, contest: Contest(standings), report, shapes }
 }
+
+fn SlipSearch.sample(self) -> Sample { @proposer.recall.sample }
 
 // Returns the winner, or none if it has no slips or is a false unit.
 fn SlipSearch.run(edit self, compare: Compare) -> Survey? {
   proved require every entry in @contest.entries { entry.survey is none }
 
-  claim before ask(a, b) { (old self).covers(a, b) }
-  claim if succeeds and result is some(best) { is_find(best, @sample, @proposer.threshold) }
+  claim before ask(a, b) { (old self).proposer.recall.covers(a, b) }
+  claim if succeeds and result is some(best) { is_find(best, @sample(), @proposer.threshold) }
   claim if succeeds and result is some(best) { best.is_grounded() }
 
   loop {
-    invariant @sample == old @sample and @has_only_finds()
+    invariant @has_only_finds()
     invariant @is_grounded()
 
     if @proposer.next_proposal() is some(proposal) {
-      survey = confirm(proposal, @sample, @proposer.threshold, compare) else continue
+      survey = confirm(proposal, @sample(), @proposer.threshold, compare) else continue
       @contest.enter(survey)
     } else if not @take_step(compare) {
       break
@@ -132,13 +132,9 @@ fn SlipSearch.run(edit self, compare: Compare) -> Survey? {
   if @is_false_unit(best, compare) { none } else { best }
 }
 
-spec fn SlipSearch.covers(self, first: Crossing, second: Crossing) -> Bool {
-  @sample.has(first) and @sample.has(second)
-}
-
 spec fn SlipSearch.has_only_finds(self) -> Bool {
   every entry in @contest.entries {
-    if entry.survey is some(survey) { is_find(survey, @sample, @proposer.threshold) }
+    if entry.survey is some(survey) { is_find(survey, @sample(), @proposer.threshold) }
   }
 }
 
@@ -150,7 +146,7 @@ spec fn SlipSearch.is_grounded(self) -> Bool {
 
 // Only a repeat with fewer cells than this is a rival of the winner, and so worth fitting.
 fn SlipSearch.cell_limit(self) -> Int {
-  winner = @contest.winner() else return @sample.crossing_count()
+  winner = @contest.winner() else return @sample().crossing_count()
   rival_limit(winner.standing.repeat)
 }
 
@@ -166,7 +162,7 @@ fn SlipSearch.sought_limit(self) -> Int {
 fn SlipSearch.take_step(edit self, compare: Compare) -> Bool {
   proved require @has_only_finds()
 
-  claim before ask(a, b) { (old self).covers(a, b) }
+  claim before ask(a, b) { (old self).proposer.recall.covers(a, b) }
   claim identical(@contest, old @contest)
 
   @try_next_shape(compare)
@@ -176,7 +172,7 @@ fn SlipSearch.take_step(edit self, compare: Compare) -> Bool {
 }
 
 fn SlipSearch.try_next_shape(edit self, compare: Compare) -> Bool {
-  claim before ask(a, b) { (old self).covers(a, b) }
+  claim before ask(a, b) { (old self).proposer.recall.covers(a, b) }
 
   limit = @sought_limit()
   shape = @shapes.next_under(limit) else return false
@@ -186,7 +182,7 @@ fn SlipSearch.try_next_shape(edit self, compare: Compare) -> Bool {
 }
 
 fn SlipSearch.try_hint(edit self, compare: Compare) -> Bool {
-  claim before ask(a, b) { (old self).covers(a, b) }
+  claim before ask(a, b) { (old self).proposer.recall.covers(a, b) }
 
   hint = @proposer.untried_hint() else return false
   if hint.cell_count() >= min(@sought_limit(), @cell_limit()) { return false }
@@ -197,12 +193,12 @@ fn SlipSearch.try_hint(edit self, compare: Compare) -> Bool {
 
 // This needs a report, whose looks save a comparison for nearly every crossing.
 fn SlipSearch.try_close_runner(edit self, compare: Compare) -> Bool {
-  claim before ask(a, b) { (old self).covers(a, b) }
+  claim before ask(a, b) { (old self).proposer.recall.covers(a, b) }
 
   report = @report else return false
   winner = @contest.winner()?.standing else return false
   lost = report.clear_crossings - winner.score
-  runners = close_runners.of(winner, lost, @contest.standings(), @proposer.tried, @sample)
+  runners = close_runners.of(winner, lost, @contest.standings(), @proposer.tried, @sample())
   runner = runners.first_where(one => not @swept.has(one.repeat)) else return false
   @swept.add(runner.repeat)
   @proposer.try_single_slips(runner.repeat, runner.let_off_misfits, compare)
@@ -213,7 +209,7 @@ fn SlipSearch.try_close_runner(edit self, compare: Compare) -> Bool {
 fn SlipSearch.try_divisors(edit self, compare: Compare) -> Bool {
   proved require @has_only_finds()
 
-  claim before ask(a, b) { (old self).covers(a, b) }
+  claim before ask(a, b) { (old self).proposer.recall.covers(a, b) }
 
   best = @contest.best_with_slips()?.survey else return false
   if @divided.has(best.repeat) { return false }
@@ -227,7 +223,7 @@ fn SlipSearch.try_divisors(edit self, compare: Compare) -> Bool {
 // full of faults. The true unit explains those with no more slips, which rules the false one out
 // even if the true one has no room.
 fn SlipSearch.is_false_unit(self, survey: Survey, compare: Compare) -> Bool {
-  claim before ask(a, b) { @covers(a, b) }
+  claim before ask(a, b) { @proposer.recall.covers(a, b) }
 
   if @report?.repeat == survey.repeat { return false }  // It's acceptable even without slips.
   cells = survey.repeat.cell_count()
@@ -235,8 +231,8 @@ fn SlipSearch.is_false_unit(self, survey: Survey, compare: Compare) -> Bool {
     Proposal { repeat, slips } = proposal
     if repeat.cell_count() >= 2 * cells or cells >= 2 * repeat.cell_count() { continue }
     if slips.size > survey.slips.size { continue }
-    explained = survey.misfits().size - Survey(@sample, repeat, compare, slips).misfits().size
-    if negligible_ratio * explained > least_charge(@sample) { return true }
+    explained = survey.misfits().size - Survey(@sample(), repeat, compare, slips).misfits().size
+    if negligible_ratio * explained > least_charge(@sample()) { return true }
   }
 
   false
