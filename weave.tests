@@ -181,7 +181,7 @@ test "exactly the caller's min_clear_per_mille is enough" {
   expect report_on(cloth, too_much) fails NoRepeat.too_unclear
 }
 
-test "a weave with one look that's always unclear passes as 1 by 1, unless over half must be clear" {
+test "a weave with one look that's always unclear passes as 1 by 1, if half may be unclear" {
   var cloth = woven(240, 240, twill)
   for edit row in cloth.rows { row = row.replace(".", "?") }
 

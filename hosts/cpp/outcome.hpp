@@ -47,7 +47,8 @@ struct Outcome {
     text += "; " + std::to_string(report->tally().matches) + " match";
     if (!report->slips().empty()) text += "; " + text_of(report->slips());
     for (const auto& run : report->runs()) {
-      text += "; run of " + std::to_string(run.crossings.size) + " on " + std::to_string(run.thread);
+      text += "; run of " + std::to_string(run.crossings.size) + " on " +
+              std::to_string(run.thread);
     }
     return text;
   }
